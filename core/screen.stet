@@ -1,0 +1,71 @@
+// The visible lines. Only this module can change them, so it keeps the rules about line breaks,
+// speakers and reading time, whatever the rest of the package asks of it.
+
+import ./settings { Settings }
+import ./words { ShownWord }
+
+pub data Line {
+  // Lines are numbered from 0 as they appear, and keep their numbers as they scroll.
+  number: Int,
+  words: List<ShownWord>,
+  // A frozen line takes no more words. Only the last line can be open.
+  is_frozen: Bool,
+  // When the line appeared, or last had a word added or corrected.
+  changed_at: Duration,
+}
+
+pub fn Line.speaker(self) -> Str { @words[0].word.speaker }
+
+pub fn Line.text(self) -> Text { @words.map(shown => shown.word.text).join(" ") }
+
+pub type Screen {
+  pub readonly settings: Settings,
+  pub readonly lines: List<Line> = [],
+  // How many lines have scrolled off.
+  pub readonly scrolled: Int = 0,
+  // When the top line became the top line.
+  top_since: Duration = 0s,
+}
+
+pub fn Screen.new(settings: Settings) -> Screen { Screen { settings } }
+
+// Whether these words make a line: they have one speaker, and they fit. A single word always does,
+// since it would be no better off on another line.
+pub fn can_be_line(words: [ShownWord], settings: Settings) -> Bool {
+  if words.size <= 1 { return words.size == 1 }
+  width = words.sum(shown => Int(shown.word.width)) + (words.size - 1) * settings.space_width
+  width <= settings.line_width and words.all(shown => shown.word.speaker == words[0].word.speaker)
+}
+
+// Shows a word after the others. If it can't go on the open line, that line freezes. Returns false
+// if the word then has to wait for a scroll.
+pub fn Screen.add(edit self, word: ShownWord, now: Duration) -> Bool {
+  if not @lines.is_empty() and not @lines[@lines.size - 1].is_frozen {
+    edit line = @lines[@lines.size - 1]
+    longer = line.words + [word]
+    if can_be_line(longer, @settings) {
+      line.words = longer
+      line.changed_at = now
+      return true
+    }
+
+    line.is_frozen = true
+  }
+
+  if @lines.size >= @settings.max_lines { return false }
+  if @lines.is_empty() { @top_since = now }
+  number = @scrolled + @lines.size
+  @lines.push(Line { number, words: [word], is_frozen: false, changed_at: now })
+  true
+}
+
+// Removes the top line and returns it, unless the viewer may still be reading it.
+pub fn Screen.scroll(edit self, now: Duration) -> Line? {
+  top = try @lines.first()
+  if now - top.changed_at < @settings.min_reading_time { return none }
+  if now - @top_since < @settings.time_per_word * top.words.size { return none }
+
+  @scrolled += 1
+  @top_since = now
+  @lines.remove(0)
+}

@@ -1,0 +1,19 @@
+// The size of the caption box, and the pace of the captions.
+
+import ./words { Width }
+
+pub type LineCount = Int where it >= 1
+pub type Delay = Duration where it >= 0s
+
+// It can't be zero, or a line could come and go within one call and never be drawn.
+pub type ReadingTime = Duration where it > 0s
+
+pub data Settings {
+  line_width: Width,
+  space_width: Width = 1,
+  max_lines: LineCount = 2,
+  // How long a line stays up after it last changed.
+  min_reading_time: ReadingTime = 2s,
+  // How long the top line stays at the top, for each of its words. This spaces out the scrolls.
+  time_per_word: Delay = 200ms,
+}

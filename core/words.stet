@@ -1,0 +1,20 @@
+// Words as the recognizer gives them, and as the viewer sees them.
+
+import unicode
+
+// A width in the caller's own unit, such as pixels or terminal columns.
+pub type Width = Int where 0 <= it <= 0xffff_ffff
+
+// One recognized word, with its punctuation. The width is that of the text, without a space.
+pub data Word { text: Text, width: Width, speaker: Text }
+
+// A `:provisional` word comes from a partial result, and may still change. The final result then
+// makes it `:confirmed`, or `:outdated` if it disagrees and its correction can't be shown.
+pub type Status = provisional | confirmed | outdated
+
+pub data ShownWord { word: Word, status: Status }
+
+// Splits a text at its white space, and asks `measure` for the width of each word.
+pub fn split(speaker: Str, text: Str, measure: fn(Str) -> Int) -> List<Word> {
+  unicode.words(text).map(part => Word { text: part, width: measure(part), speaker })
+}
