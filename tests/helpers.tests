@@ -1,0 +1,40 @@
+import captions { Captioner, View, Word }
+
+// Reads a text such as "hello Ben: hi there" as words that are one unit wide for each character.
+// Ana speaks until a word that ends in a colon names someone else.
+pub fn script(text: Str) -> List<Word> {
+  var speaker = "Ana", heard = List<Word>()
+  for part in text.words() {
+    if part.strip_suffix(":") is some(name) {
+      speaker = name
+    } else {
+      heard.push(Word { text: part, width: part.char_count(), speaker })
+    }
+  }
+
+  heard
+}
+
+// Writes a view with a slash between its lines, and with the speaker of each that isn't Ana's.
+// A provisional word is marked with ~ and an outdated one with #.
+pub fn drawn(view: View) -> Text {
+  lines = view.lines.map(line => {
+    marked = line.words.map(shown => match shown.status {
+      :provisional => "~{shown.word.text}"
+      :confirmed => shown.word.text
+      :outdated => "#{shown.word.text}"
+    })
+
+    if line.speaker() == "Ana" { marked.join(" ") } else { "{line.speaker()}: {marked.join(" ")}" }
+  })
+
+  lines.join(" / ")
+}
+
+pub fn after_final(edit captioner: Captioner, text: Str, now: Duration) -> Text {
+  drawn(captioner.add_final(script(text), now))
+}
+
+pub fn after_waiting(edit captioner: Captioner, now: Duration) -> Text {
+  drawn(captioner.advance(now))
+}
