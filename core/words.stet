@@ -18,3 +18,16 @@ pub data ShownWord { word: Word, status: Status }
 pub fn split(speaker: Str, text: Str, measure: fn(Str) -> Int) -> List<Word> {
   unicode.words(text).map(part => Word { text: part, width: measure(part), speaker })
 }
+
+// Marks that a recognizer puts around a word without changing which word it is. Those that can
+// change its meaning, as in "-5", "5%" and "C#", aren't among them.
+const opening_marks = "\"'([¿¡«»“”„‘「『（"
+const closing_marks = "\"')].,!?:;…«»“”’」』）。、，！？：；،؟।"
+
+// What's left of a word without its case and the punctuation around it. Two words with the same key
+// are the same word, written in different styles.
+pub fn Word.key(self) -> Text {
+  (_, opened) = unicode.split_prefix_where(@text, c => opening_marks.chars.any(mark => mark == c))
+  (bare, _) = unicode.split_suffix_where(opened, c => closing_marks.chars.any(mark => mark == c))
+  unicode.lower(if bare.is_empty() { @text } else { bare })
+}
