@@ -1,0 +1,43 @@
+// Splits a new result into its version of the words that have been shown, and the words to come.
+
+import ./align { align }
+import ./queue { Waiting }
+import ./words { Word }
+
+// A word that's showing or has scrolled off, and the number of its line.
+pub data Placed { word: Word, line: Int }
+
+// A place on a line, with the word that's there and the word that the new result has for it.
+pub data Slot { line: Int, shown: Word?, heard: Word?, is_same_word: Bool }
+
+// A word that isn't showing yet, and the word that was waiting in its place.
+pub data Upcoming { word: Word, earlier: Waiting? = none }
+
+pub data Revision { slots: List<Slot> = [], upcoming: List<Upcoming> = [] }
+
+// The waiting words are aligned too. They keep their times that way, and they help to tell where
+// the words that are showing end.
+pub fn Revision.new(placed: [Placed], waiting: [Waiting], heard: [Word]) -> Revision {
+  known = placed.map(each => each.word.key()) + waiting.map(each => each.shown.word.key())
+  var revision = Revision {}, known_done = 0, heard_done = 0
+  for step in align(known, heard.map(word => word.key())) {
+    has_known = step is not :inserted(_)
+    word = if step is :removed(_) { none } else { some(heard[heard_done]) }
+
+    // An inserted word belongs with the word after it.
+    if placed.get(known_done) is some(place) {
+      shown = if has_known { some(place.word) } else { none }
+      is_same_word = step is :kept(_, _)
+      revision.slots.push(Slot { line: place.line, shown, heard: word, is_same_word })
+    } else if word is some(unshown) {
+      earlier = if has_known { some(waiting[known_done - placed.size]) } else { none }
+      revision.upcoming.push(Upcoming { word: unshown, earlier })
+    }
+
+    if has_known { known_done += 1 }
+    if word is not none { heard_done += 1 }
+  }
+
+  for word in heard[heard_done..] { revision.upcoming.push(Upcoming { word }) }
+  revision
+}
