@@ -5,7 +5,9 @@
 
 pub module
 
-import ./core/queue { Queue, Waiting }
+import ./core/corrections
+import ./core/queue { Queue }
+import ./core/revision { Placed, Revision }
 import ./core/screen { Screen }
 import ./core/settings
 import ./core/words
@@ -43,7 +45,9 @@ pub type Captioner {
   // Every final result, exactly as it was given.
   pub readonly transcript: List<Utterance> = [],
   screen: Screen,
-  queue: Queue = Queue(),
+  queue: Queue,
+  // The current utterance's words that have left the screen, so that they aren't shown again.
+  scrolled_off: List<Placed> = [],
   now: Duration = 0s,
 }
 
@@ -52,17 +56,32 @@ pub fn split_words(speaker: Str, text: Str, measure: fn(Str) -> Int) -> List<Wor
   words.split(speaker, text, measure)
 }
 
-pub fn Captioner.new(options: Settings) -> Captioner { Captioner { screen: Screen(options) } }
+pub fn Captioner.new(options: Settings) -> Captioner {
+  Captioner { screen: Screen(options), queue: Queue(options) }
+}
 
-// Takes the recognizer's last word on the current utterance, and saves it in the transcript.
+// Takes the recognizer's latest guess at the whole of the current utterance.
+pub fn Captioner.add_partial(edit self, heard: [Word], now: Duration) -> View fails TimeWentBack {
+  @set_time(now)
+  revised = @compare(heard)
+  @queue.add(revised.upcoming, is_final: false, now: now)
+  @show_due_words()
+  @view()
+}
+
+// Takes the final result for the current utterance, and saves it in the transcript. The next result
+// starts a new utterance.
 pub fn Captioner.add_final(edit self, heard: [Word], now: Duration) -> View fails TimeWentBack {
   @set_time(now)
   @transcript.push(Utterance { words: copy heard, received_at: now })
-  @queue.add(heard.map(word => Waiting {
-    shown: ShownWord { word, status: :confirmed },
-    heard_at: now,
-  }))
 
+  revised = @compare(heard)
+  for row in 0..@screen.lines.size {
+    @screen.rewrite(row, corrections.settled_words(@screen.lines[row], revised.slots), now)
+  }
+
+  @scrolled_off.clear()
+  @queue.add(revised.upcoming, is_final: true, now: now)
   @show_due_words()
   @view()
 }
@@ -91,12 +110,19 @@ fn Captioner.set_time(edit self, now: Duration) fails TimeWentBack {
   @now = now
 }
 
+// Aligns a result with the current utterance, whose waiting words it takes out of the queue.
+fn Captioner.compare(edit self, heard: [Word]) -> Revision {
+  placed = @scrolled_off + @screen.lines.flat_map(revision.provisional_words)
+  Revision(placed, @queue.take_provisional(), heard)
+}
+
 fn Captioner.show_due_words(edit self) {
-  while @queue.next() is some(word) {
+  while @queue.next_due(@now) is some(word) {
     if @screen.add(word, @now) {
       @queue.remove_next()
-    } else if @screen.scroll(@now) is none {
-      return
+    } else {
+      line = @screen.scroll(@now) else return
+      @scrolled_off.append(revision.provisional_words(line))
     }
   }
 }

@@ -1,16 +1,23 @@
-// The words that have been heard and aren't showing yet.
+// The words that have been heard and aren't showing yet, and when each may be shown.
 
-import ./words { ShownWord }
+import ./settings { Settings }
+import ./words { ShownWord, Word }
 
 pub data Waiting {
   shown: ShownWord,
   // When the recognizer first put a word in this place.
   heard_at: Duration,
+  // When the recognizer last changed its mind about it, or none if it needn't be held back.
+  guessed_at: Duration? = none,
 }
 
-pub type Queue { items: Deque<Waiting> = Deque() }
+// A word that isn't showing yet, and the word that was waiting in its place.
+pub data Upcoming { word: Word, earlier: Waiting? = none }
 
-pub fn Queue.new() -> Queue { Queue {} }
+// The words of finished utterances come first, and then the provisional ones.
+pub type Queue { settings: Settings, items: Deque<Waiting> = Deque() }
+
+pub fn Queue.new(settings: Settings) -> Queue { Queue { settings } }
 
 pub fn Queue.size(self) -> Size { @items.size }
 
@@ -19,10 +26,54 @@ pub fn Queue.lag(self, now: Duration) -> Duration {
   if @items.first() is some(next) { now - next.heard_at } else { 0s }
 }
 
-pub fn Queue.next(self) -> ShownWord? { @items.first()?.shown }
+// Whether the next word has been held back for as long as any word may be.
+pub fn Queue.is_overdue(self, now: Duration) -> Bool {
+  not @items.is_empty() and @lag(now) >= @settings.max_hold_time
+}
+
+// The next word, unless it's still being held back.
+pub fn Queue.next_due(self, now: Duration) -> ShownWord? {
+  next = try @items.first()
+  is_steady = next.guessed_at is not some(time) or now - time >= @settings.hold_time
+  if is_steady or @is_overdue(now) { next.shown } else { none }
+}
 
 pub fn Queue.remove_next(edit self) { @items.pop_front() }
 
-pub fn Queue.add(edit self, take batch: List<Waiting>) {
+// Removes the words of the last partial result, and returns them in order.
+pub fn Queue.take_provisional(edit self) -> List<Waiting> {
+  var taken = List<Waiting>()
+  while @items.last() is some(last) and last.shown.status is :provisional {
+    taken.push(@items.remove(@items.size - 1))
+  }
+
+  taken.reverse()
+  taken
+}
+
+pub fn Queue.add(edit self, upcoming: [Upcoming], is_final: Bool, now: Duration) {
+  var batch = upcoming.map(each => to_waiting(each, is_final, now))
+
+  // A word that's inserted before an older one takes on its age. Otherwise each insertion would
+  // hide the lag, and could keep the older word back past max_hold_time.
+  for i in reverse 1..batch.size {
+    batch[i - 1].heard_at = min(batch[i - 1].heard_at, batch[i].heard_at)
+  }
+
   for item in take batch { @items.push_back(item) }
+}
+
+fn to_waiting(upcoming: Upcoming, is_final: Bool, now: Duration) -> Waiting {
+  word = upcoming.word
+  heard_at = upcoming.earlier?.heard_at else now
+  if is_final {
+    return Waiting { shown: ShownWord { word, status: :confirmed }, heard_at }
+  }
+
+  shown = ShownWord { word, status: :provisional }
+  if upcoming.earlier is some(earlier) and word.says_the_same_as(earlier.shown.word) {
+    Waiting { ..earlier, shown }
+  } else {
+    Waiting { shown, heard_at, guessed_at: now }
+  }
 }

@@ -1,7 +1,8 @@
 // Splits a new result into its version of the words that have been shown, and the words to come.
 
 import ./align { align }
-import ./queue { Waiting }
+import ./queue { Upcoming, Waiting }
+import ./screen { Line }
 import ./words { Word }
 
 // A word that's showing or has scrolled off, and the number of its line.
@@ -10,10 +11,12 @@ pub data Placed { word: Word, line: Int }
 // A place on a line, with the word that's there and the word that the new result has for it.
 pub data Slot { line: Int, shown: Word?, heard: Word?, is_same_word: Bool }
 
-// A word that isn't showing yet, and the word that was waiting in its place.
-pub data Upcoming { word: Word, earlier: Waiting? = none }
-
 pub data Revision { slots: List<Slot> = [], upcoming: List<Upcoming> = [] }
+
+pub fn provisional_words(line: Line) -> List<Placed> {
+  guesses = line.words.filter(shown => shown.status is :provisional)
+  guesses.map(shown => Placed { word: shown.word, line: line.number })
+}
 
 // The waiting words are aligned too. They keep their times that way, and they help to tell where
 // the words that are showing end.

@@ -59,6 +59,15 @@ pub fn Screen.add(edit self, word: ShownWord, now: Duration) -> Bool {
   true
 }
 
+// Replaces a line's words. Its reading time starts again, unless only their statuses changed.
+pub fn Screen.rewrite(edit self, row: Size, take words: List<ShownWord>, now: Duration) {
+  require row < @lines.size and can_be_line(words, @settings)
+
+  edit line = @lines[row]
+  if words.map(shown => shown.word) != line.words.map(shown => shown.word) { line.changed_at = now }
+  line.words = words
+}
+
 // Removes the top line and returns it, unless the viewer may still be reading it.
 pub fn Screen.scroll(edit self, now: Duration) -> Line? {
   top = try @lines.first()

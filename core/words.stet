@@ -31,3 +31,7 @@ pub fn Word.key(self) -> Text {
   (bare, _) = unicode.split_suffix_where(opened, c => closing_marks.chars.any(mark => mark == c))
   unicode.lower(if bare.is_empty() { @text } else { bare })
 }
+
+pub fn Word.says_the_same_as(self, other: Word) -> Bool {
+  @speaker == other.speaker and (@text == other.text or @key() == other.key())
+}

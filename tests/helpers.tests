@@ -31,6 +31,10 @@ pub fn drawn(view: View) -> Text {
   lines.join(" / ")
 }
 
+pub fn after_partial(edit captioner: Captioner, text: Str, now: Duration) -> Text {
+  drawn(captioner.add_partial(script(text), now))
+}
+
 pub fn after_final(edit captioner: Captioner, text: Str, now: Duration) -> Text {
   drawn(captioner.add_final(script(text), now))
 }
