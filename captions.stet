@@ -41,6 +41,9 @@ TimeWentBack is Shown {
   fn text(self) -> Text { "the time went back from {@latest} to {@now}" }
 }
 
+// The words that a partial result wants the open line to have, and since when.
+type Correction { words: List<ShownWord>, guessed_at: Duration }
+
 pub type Captioner {
   // Every final result, exactly as it was given.
   pub readonly transcript: List<Utterance> = [],
@@ -48,6 +51,7 @@ pub type Captioner {
   queue: Queue,
   // The current utterance's words that have left the screen, so that they aren't shown again.
   scrolled_off: List<Placed> = [],
+  correction: Correction? = none,
   now: Duration = 0s,
 }
 
@@ -65,6 +69,7 @@ pub fn Captioner.add_partial(edit self, heard: [Word], now: Duration) -> View fa
   @set_time(now)
   revised = @compare(heard)
   @queue.add(revised.upcoming, is_final: false, now: now)
+  @correction = @correction_for(revised)
   @show_due_words()
   @view()
 }
@@ -76,12 +81,17 @@ pub fn Captioner.add_final(edit self, heard: [Word], now: Duration) -> View fail
   @transcript.push(Utterance { words: copy heard, received_at: now })
 
   revised = @compare(heard)
-  for row in 0..@screen.lines.size {
-    @screen.rewrite(row, corrections.settled_words(@screen.lines[row], revised.slots), now)
+  @queue.add(revised.upcoming, is_final: true, now: now)
+  for row, corrected in corrections.corrected_lines(@screen, revised, is_final: true) {
+    if @screen.lines[row].is_frozen {
+      @screen.rewrite(row, corrected, now)
+    } else {
+      @correct_open_line(corrected)
+    }
   }
 
+  @correction = none
   @scrolled_off.clear()
-  @queue.add(revised.upcoming, is_final: true, now: now)
   @show_due_words()
   @view()
 }
@@ -116,7 +126,28 @@ fn Captioner.compare(edit self, heard: [Word]) -> Revision {
   Revision(placed, @queue.take_provisional(), heard)
 }
 
+fn Captioner.correction_for(self, revised: Revision) -> Correction? {
+  line = try @screen.open_line()
+  wanted = try corrections.corrected_lines(@screen, revised, is_final: false).last()
+  if wanted == line.words { return none }
+  if @correction is some(earlier) and earlier.words == wanted { return earlier }
+  Correction { words: wanted, guessed_at: @now }
+}
+
+fn Captioner.correct_open_line(edit self, corrected: [ShownWord]) {
+  @queue.put_back(@screen.refill_open_line(corrected, @now), @now)
+}
+
 fn Captioner.show_due_words(edit self) {
+  // New words wait for a correction that's being held back, since they may make no sense without
+  // it.
+  if @correction is some(correction) {
+    is_steady = @now - correction.guessed_at >= @screen.settings.hold_time
+    if not is_steady and not @queue.is_overdue(@now) { return }
+    @correct_open_line(correction.words)
+    @correction = none
+  }
+
   while @queue.next_due(@now) is some(word) {
     if @screen.add(word, @now) {
       @queue.remove_next()

@@ -40,6 +40,12 @@ pub fn Queue.next_due(self, now: Duration) -> ShownWord? {
 
 pub fn Queue.remove_next(edit self) { @items.pop_front() }
 
+// Takes back words that a correction pushed off the open line. They're due again at once.
+pub fn Queue.put_back(edit self, words: [ShownWord], now: Duration) {
+  heard_at = @items.first()?.heard_at else now
+  for shown in reverse words { @items.push_front(Waiting { shown, heard_at }) }
+}
+
 // Removes the words of the last partial result, and returns them in order.
 pub fn Queue.take_provisional(edit self) -> List<Waiting> {
   var taken = List<Waiting>()

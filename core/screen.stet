@@ -29,6 +29,14 @@ pub type Screen {
 
 pub fn Screen.new(settings: Settings) -> Screen { Screen { settings } }
 
+pub fn Screen.open_line(self) -> read Line? {
+  line = try @lines.last()
+  if line.is_frozen { none } else { line }
+}
+
+// The number of the first line that can still take a word: the open line, or else the next one.
+pub fn Screen.next_word_line(self) -> Int { @open_line()?.number else (@scrolled + @lines.size) }
+
 // Whether these words make a line: they have one speaker, and they fit. A single word always does,
 // since it would be no better off on another line.
 pub fn can_be_line(words: [ShownWord], settings: Settings) -> Bool {
@@ -66,6 +74,16 @@ pub fn Screen.rewrite(edit self, row: Size, take words: List<ShownWord>, now: Du
   edit line = @lines[row]
   if words.map(shown => shown.word) != line.words.map(shown => shown.word) { line.changed_at = now }
   line.words = words
+}
+
+// Replaces the open line's words with as many of these as can go on it, and returns the rest.
+pub fn Screen.refill_open_line(edit self, words: [ShownWord], now: Duration) -> List<ShownWord> {
+  require @open_line() is not none and not words.is_empty()
+
+  var count = 1
+  while count < words.size and can_be_line(words[..count + 1], @settings) { count += 1 }
+  @rewrite(@lines.size - 1, copy words[..count], now)
+  copy words[count..]
 }
 
 // Removes the top line and returns it, unless the viewer may still be reading it.

@@ -16,7 +16,7 @@ pub data Settings {
   min_reading_time: ReadingTime = 2s,
   // How long the top line stays at the top, for each of its words. This spaces out the scrolls.
   time_per_word: Delay = 200ms,
-  // How long a word from a partial result has to stay the same before it's shown.
+  // How long a partial result's word or correction has to stay the same before it's shown.
   hold_time: Delay = 300ms,
   // How long a word that keeps changing is held back, before the latest guess is shown anyway.
   max_hold_time: Delay = 1s,
