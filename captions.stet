@@ -16,6 +16,7 @@ pub type Settings = settings.Settings
 pub type LineCount = settings.LineCount
 pub type ReadingTime = settings.ReadingTime
 pub type Delay = settings.Delay
+pub type FrozenCorrections = settings.FrozenCorrections
 pub type Word = words.Word
 pub type Width = words.Width
 pub type Status = words.Status

@@ -2,12 +2,15 @@
 // slots over the shown ones, so afterward the slots say what each line should read.
 
 import ./revision { Revision, Slot }
-import ./screen { Line, Screen }
-import ./words { ShownWord }
+import ./screen { Line, Screen, can_be_line }
+import ./words { ShownWord, Word }
 
 // The slots from `start` up to `end`. They're corrected together or not at all, since half of a
 // change from "ice cream" to "I scream" would be worse than none.
 type Change { start: Size, end: Size }
+
+// The corrections that have been accepted so far. No line before `first_line` may be corrected.
+type Draft { screen: read Screen, first_line: Int, slots: List<Slot> }
 
 // Returns the words that each line of the screen should have. Those of the open line may be too
 // many for it.
@@ -16,20 +19,31 @@ pub fn corrected_lines(
   revision: Revision,
   is_final: Bool,
 ) -> List<List<ShownWord>> {
-  var slots = copy revision.slots
+  // Each correction restarts a line's reading time. If partial results could correct a frozen line,
+  // a restless recognizer could keep it from ever scrolling.
+  frozen = if is_final { screen.settings.frozen_corrections } else { :nothing }
+  first_line = if frozen is :nothing { screen.next_word_line() } else { screen.scrolled }
+  var draft = Draft { screen, first_line, slots: revision.slots }
+
+  for line in screen.lines {
+    if line.is_frozen { draft.correct_speaker(line) }
+  }
+
   moves = Moves(revision, screen.next_word_line())
-  for change in wording_changes(slots) {
-    if not slots[change.start..change.end].any(slot => moves.involve(slot)) {
-      accept_if_allowed(edit slots, change, screen)
+  for change in wording_changes(revision.slots) {
+    if not revision.slots[change.start..change.end].any(slot => moves.involve(slot)) {
+      draft.correct_words(change)
     }
   }
 
-  // The open line takes new punctuation and speaker labels too.
-  for edit slot in slots {
-    if slot.is_same_word and slot.line == screen.next_word_line() { slot.shown = slot.heard }
+  // Style comes last, so that a comma can't take the room that a word needs.
+  for at, slot in revision.slots {
+    if slot.is_same_word and (slot.line == screen.next_word_line() or frozen is :everything) {
+      draft.correct_words(Change { start: at, end: at + 1 })
+    }
   }
 
-  screen.lines.map(line => words_of(line, slots, is_final))
+  screen.lines.map(line => draft.words_of(line, is_final))
 }
 
 fn wording_changes(slots: [Slot]) -> List<Change> {
@@ -46,21 +60,61 @@ fn wording_changes(slots: [Slot]) -> List<Change> {
   changes
 }
 
-fn accept_if_allowed(edit slots: List<Slot>, change: Change, screen: Screen) {
-  if slots[change.start].line != screen.next_word_line() { return }
+fn Draft.correct_words(edit self, change: Change) {
+  wanted = @slots[change.start..change.end].map(slot => Slot { ..slot, shown: slot.heard })
+  @accept_if_allowed(change.start, wanted)
+}
 
-  before = copy slots[change.start..change.end]
-  for edit slot in slots[change.start..change.end] { slot.shown = slot.heard }
-  if words_of(screen.lines[screen.lines.size - 1], slots, is_final: false).is_empty() {
-    for at, slot in before { slots[change.start + at] = slot }
+// A frozen line can't be split, so it only changes its speaker if all of its words do.
+fn Draft.correct_speaker(edit self, line: Line) {
+  (start, end) = @slots_of(line)
+  labels = @slots[start..end].filter_map(slot => if slot.shown is none {
+    none
+  } else {
+    slot.heard?.speaker
+  })
+
+  speaker = labels.first() else return
+  if labels.any(label => label != speaker) { return }
+
+  wanted = @slots[start..end].map(slot => Slot {
+    ..slot,
+    shown: slot.shown.map(word => Word { ..word, speaker }),
+  })
+
+  @accept_if_allowed(start, wanted)
+}
+
+// Puts these slots in from `start` on, unless that would spoil one of their lines.
+fn Draft.accept_if_allowed(edit self, start: Size, wanted: [Slot]) {
+  end = start + wanted.size
+  if wanted[0].line < @first_line or wanted == @slots[start..end] { return }
+
+  before = copy @slots[start..end]
+  for at, slot in wanted { @slots[start + at] = slot }
+  if not wanted.chunks_by(slot => slot.line).all(run => @is_sound(run[0].line)) {
+    for at, slot in before { @slots[start + at] = slot }
   }
 }
 
+// The open line can pass words on to the next, but a frozen line has to hold all of its own. No
+// line may be emptied, since that would cut its reading time short.
+fn Draft.is_sound(self, line_number: Int) -> Bool {
+  line = @screen.lines[line_number - @screen.scrolled]
+  words = @words_of(line, is_final: false)
+  if line.is_frozen { can_be_line(words, @screen.settings) } else { not words.is_empty() }
+}
+
+fn Draft.slots_of(self, line: Line) -> (Size, Size) {
+  start = @slots.partition_point(slot => slot.line < line.number)
+  (start, @slots.partition_point(slot => slot.line <= line.number))
+}
+
 // A line's words from earlier utterances, followed by those of its slots.
-fn words_of(line: Line, slots: [Slot], is_final: Bool) -> List<ShownWord> {
+fn Draft.words_of(self, line: Line, is_final: Bool) -> List<ShownWord> {
   var words = line.words.filter(shown => shown.status is not :provisional)
-  for slot in slots[slots.partition_point(each => each.line < line.number)..] {
-    if slot.line > line.number { break }
+  (start, end) = @slots_of(line)
+  for slot in @slots[start..end] {
     word = slot.shown else continue
     is_right = slot.heard is some(heard) and heard.says_the_same_as(word)
     words.push(ShownWord {

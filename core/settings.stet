@@ -8,6 +8,10 @@ pub type Delay = Duration where it >= 0s
 // It can't be zero, or a line could come and go within one call and never be drawn.
 pub type ReadingTime = Duration where it > 0s
 
+// Which of a final result's corrections a frozen line shows, where they fit. `:wording` is a change
+// of words or of speaker, and `:everything` adds changes that are only of case or punctuation.
+pub type FrozenCorrections = nothing | wording | everything
+
 pub data Settings {
   line_width: Width,
   space_width: Width = 1,
@@ -20,4 +24,5 @@ pub data Settings {
   hold_time: Delay = 300ms,
   // How long a word that keeps changing is held back, before the latest guess is shown anyway.
   max_hold_time: Delay = 1s,
+  frozen_corrections: FrozenCorrections = :wording,
 }

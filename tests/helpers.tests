@@ -1,4 +1,4 @@
-import captions { Captioner, View, Word }
+import captions { Captioner, FrozenCorrections, Settings, View, Word }
 
 // Reads a text such as "hello Ben: hi there" as words that are one unit wide for each character.
 // Ana speaks until a word that ends in a colon names someone else.
@@ -41,4 +41,16 @@ pub fn after_final(edit captioner: Captioner, text: Str, now: Duration) -> Text 
 
 pub fn after_waiting(edit captioner: Captioner, now: Duration) -> Text {
   drawn(captioner.advance(now))
+}
+
+// A captioner that has been showing this partial result since 1s.
+pub fn showing(
+  text: Str,
+  line_width: Int = 40,
+  frozen_corrections: FrozenCorrections = :wording,
+) -> Captioner {
+  var captioner = Captioner(Settings { line_width, frozen_corrections })
+  _ = after_partial(edit captioner, text, 0s)
+  _ = after_waiting(edit captioner, 1s)
+  captioner
 }

@@ -1,13 +1,5 @@
 import captions { Captioner, Settings }
-import ./helpers { after_final, after_partial, after_waiting }
-
-// A captioner that's showing this partial result at 1s.
-fn showing(text: Str, line_width: Int = 40) -> Captioner {
-  var captioner = Captioner(Settings { line_width })
-  _ = after_partial(edit captioner, text, 0s)
-  _ = after_waiting(edit captioner, 1s)
-  captioner
-}
+import ./helpers { after_final, after_partial, after_waiting, showing }
 
 test "a correction shows once it has held still, and new words wait for it" {
   var captioner = showing("I can recognize")
