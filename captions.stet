@@ -53,6 +53,9 @@ pub type Captioner {
   // The current utterance's words that have left the screen, so that they aren't shown again.
   scrolled_off: List<Placed> = [],
   correction: Correction? = none,
+  // When the last final result with any words arrived. Some recognizers send empty ones in a
+  // silence.
+  quiet_since: Duration = 0s,
   now: Duration = 0s,
 }
 
@@ -71,8 +74,7 @@ pub fn Captioner.add_partial(edit self, heard: [Word], now: Duration) -> View fa
   revised = @compare(heard)
   @queue.add(revised.upcoming, is_final: false, now: now)
   @correction = @correction_for(revised)
-  @show_due_words()
-  @view()
+  @refresh()
 }
 
 // Takes the final result for the current utterance, and saves it in the transcript. The next result
@@ -80,6 +82,7 @@ pub fn Captioner.add_partial(edit self, heard: [Word], now: Duration) -> View fa
 pub fn Captioner.add_final(edit self, heard: [Word], now: Duration) -> View fails TimeWentBack {
   @set_time(now)
   @transcript.push(Utterance { words: copy heard, received_at: now })
+  if not heard.is_empty() { @quiet_since = now }
 
   revised = @compare(heard)
   @queue.add(revised.upcoming, is_final: true, now: now)
@@ -93,15 +96,13 @@ pub fn Captioner.add_final(edit self, heard: [Word], now: Duration) -> View fail
 
   @correction = none
   @scrolled_off.clear()
-  @show_due_words()
-  @view()
+  @refresh()
 }
 
 // Lets time pass. Words only appear and lines only scroll during a call, so call this on a timer.
 pub fn Captioner.advance(edit self, now: Duration) -> View fails TimeWentBack {
   @set_time(now)
-  @show_due_words()
-  @view()
+  @refresh()
 }
 
 // The transcript as text, with a line such as "Ana: Hello there." for each speaker's turn.
@@ -139,6 +140,12 @@ fn Captioner.correct_open_line(edit self, corrected: [ShownWord]) {
   @queue.put_back(@screen.refill_open_line(corrected, @now), @now)
 }
 
+fn Captioner.refresh(edit self) -> View {
+  @show_due_words()
+  @clear_if_idle()
+  View { lines: @screen.lines, lag: @queue.lag(@now), waiting_words: @queue.size() }
+}
+
 fn Captioner.show_due_words(edit self) {
   // New words wait for a correction that's being held back, since they may make no sense without
   // it.
@@ -159,6 +166,13 @@ fn Captioner.show_due_words(edit self) {
   }
 }
 
-fn Captioner.view(self) -> View {
-  View { lines: @screen.lines, lag: @queue.lag(@now), waiting_words: @queue.size() }
+fn Captioner.clear_if_idle(edit self) {
+  delay = @screen.settings.clear_after else return
+  if @queue.size() > 0 or @now - @quiet_since < delay { return }
+  for line in @screen.lines {
+    is_unfinished = line.words.any(shown => shown.status is :provisional)
+    if is_unfinished or @now - line.changed_at < delay { return }
+  }
+
+  while @screen.scroll(@now) is not none {}
 }

@@ -25,4 +25,6 @@ pub data Settings {
   // How long a word that keeps changing is held back, before the latest guess is shown anyway.
   max_hold_time: Delay = 1s,
   frozen_corrections: FrozenCorrections = :wording,
+  // How long finished captions stay unchanged before they scroll away, or none to leave them up.
+  clear_after: Delay? = 5s,
 }
