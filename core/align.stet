@@ -1,7 +1,7 @@
 // Works out which words of a revision stand for which earlier words.
 //
 // This isn't an ordinary diff, because speech goes on: new words at the end are expected, and cost
-// nothing. A diff would match the last "to" that's showing with any later "to", and take all the
+// nothing. A diff might match the last "the" that's showing with any later "the", and take all the
 // new words between them for a correction.
 
 // What became of one word, with its position in each list that has it.
@@ -11,18 +11,16 @@ pub type Step =
   | removed(before: Size)
   | inserted(after: Size)
 
-// A word is recognized again behind one or two inserted words. Behind three, it's likelier to have
-// been replaced and then said afresh. Removing costs more than replacing, or a misheard last word
-// would be taken as removed, and its replacement as the next word.
-const insert_cost = 2
-const replace_cost = 5
-const remove_cost = 6
-
 type Move = pair | remove | insert
 
-// Returns the cheapest steps that turn all of `before` into the start of `after`. The words of
-// `after` that no step names are new speech.
+// Returns steps that turn all of `before` into the start of `after`. The words of `after` that no
+// step names are new speech. It keeps as many words as it can, since one that it fails to recognize
+// could be shown again on another line. After that, it inserts and removes as few as it can.
 pub fn align(before: [Text], after: [Text]) -> List<Step> {
+  insert_cost = 1
+  replace_cost = before.size + after.size + 1
+  remove_cost = replace_cost + 1
+
   // costs[j] is the least cost of turning the words of `before` so far into after[..j].
   var costs = List.filled_by(after.size + 1, j => j * insert_cost)
   var moves: List<List<Move>> = [List.filled(after.size + 1, Move.insert)]

@@ -81,3 +81,9 @@ test "an earlier utterance on a frozen line keeps its speaker" {
   _ = after_waiting(edit captioner, 2s)
   expect after_final(edit captioner, "Ben: oh hello", 2s) == "hi #oh / Ben: hello"
 }
+
+test "a frozen word isn't shown again when the words around it all change" {
+  var captioner = showing("left now", line_width: 4)
+  expect after_final(edit captioner, "so we all left", 1s) == "left / #now"
+  expect captioner.advance(1s).waiting_words == 0
+}
