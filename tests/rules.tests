@@ -1,0 +1,138 @@
+// Runs the package against made-up recognizers, with a viewer watching every frame.
+
+import captions { Captioner, FrozenCorrections, Settings, Utterance, View, Word }
+import random
+import ./viewer { Viewer }
+
+type Call = partial | final_result | tick
+
+type Session {
+  captioner: Captioner,
+  viewer: Viewer,
+  now: Duration = 0s,
+  finals: List<Utterance> = [],
+}
+
+fn Session.new(edit rng: random.Rng) -> Session {
+  settings = Settings {
+    line_width: rng.below(24),
+    space_width: rng.below(3),
+    max_lines: 1 + rng.below(3),
+    min_reading_time: 1ms + rng.below(4) * 700ms,
+    time_per_word: rng.below(3) * 150ms,
+    hold_time: rng.below(3) * 200ms,
+    max_hold_time: rng.below(3) * 500ms,
+    frozen_corrections: FrozenCorrections.all[rng.below(3)],
+    clear_after: if rng.below(2) == 0 { none } else { rng.below(3) * 2s },
+  }
+
+  Session { captioner: Captioner(settings), viewer: Viewer { settings } }
+}
+
+fn Session.call(edit self, call: Call, heard: [Word], pause: Duration) -> View {
+  @now += pause
+  view = match call {
+    :partial => @captioner.add_partial(heard, @now)
+    :final_result => @captioner.add_final(heard, @now)
+    :tick => @captioner.advance(@now)
+  }
+
+  if call is :final_result {
+    @finals.push(Utterance { words: copy heard, received_at: @now })
+  }
+
+  @viewer.watch(view, @now, after_final: call is :final_result)
+  expect @captioner.transcript == @finals
+  view
+}
+
+// Ends the utterance, and checks that the display catches up by at least a word at a time.
+fn Session.finish(edit self, heard: [Word]) {
+  var waiting = @call(:final_result, heard, 0s).waiting_words
+  while waiting > 0 {
+    left = @call(:tick, [], 1h).waiting_words
+    expect left < waiting
+    waiting = left
+  }
+}
+
+fn any_call(edit rng: random.Rng) -> Call {
+  match rng.below(12) {
+    0 => :final_result
+    1..=3 => :tick
+    else => :partial
+  }
+}
+
+fn any_word(edit rng: random.Rng, text: Str) -> Word {
+  Word { text, width: rng.below(8), speaker: if rng.below(8) == 0 { "Ben" } else { "Ana" } }
+}
+
+const few_words: List<Text> = ["the", "The", "the,", "a", "no", "No!", "", "?"]
+
+test "the rules hold however wildly the recognizer revises" (seed: u64) {
+  var rng = random.new(seed), heard = List<Word>()
+  var session = Session(edit rng)
+  for _ in 0..80 {
+    word = any_word(edit rng, few_words[rng.below(few_words.size)])
+    at = rng.below(heard.size + 1)
+    match rng.below(10) {
+      0 => heard.truncate(at)
+      1 => rng.shuffle(edit heard)
+      2 => heard.insert(at, word)
+      3 => if at < heard.size { heard[at] = word }
+      4 => for edit earlier in heard[at..] { earlier.speaker = word.speaker }
+      else => heard.push(word)
+    }
+
+    call = any_call(edit rng)
+    _ = session.call(call, heard, rng.below(5) * 150ms)
+    if call is :final_result { heard.clear() }
+  }
+
+  session.finish(heard)
+}
+
+test "every word is shown once and in order if the recognizer only adds to its guess" (seed: u64) {
+  var rng = random.new(seed), heard = List<Word>()
+  var session = Session(edit rng)
+  for _ in 0..80 {
+    for _ in 0..rng.below(4) {
+      heard.push(any_word(edit rng, few_words[rng.below(few_words.size)]))
+    }
+
+    call = any_call(edit rng)
+    _ = session.call(call, heard, rng.below(5) * 150ms)
+    if call is :final_result { heard.clear() }
+  }
+
+  session.finish(heard)
+  expect session.viewer.words_read() == session.finals.flat_map(utterance => utterance.words)
+}
+
+// No two words have the same text here, so the viewer can tell if one turns up somewhere else.
+test "a word on a frozen line is never seen on another line" (seed: u64) {
+  var rng = random.new(seed), heard = List<Word>(), homes = Map<Text, Int>()
+  var session = Session(edit rng)
+  for n in 0..120 {
+    word = any_word(edit rng, "w{n}")
+    at = rng.below(heard.size + 1)
+    match rng.below(8) {
+      0 => heard.insert(at, word)
+      1 => if at < heard.size { heard[at] = word }
+      2 => if at < heard.size { _ = heard.remove(at) }
+      3 => for edit earlier in heard[at..] { earlier.speaker = word.speaker }
+      else => heard.push(word)
+    }
+
+    call = any_call(edit rng)
+    for line in session.call(call, heard, rng.below(5) * 150ms).lines {
+      for shown in line.words {
+        expect (homes.get(shown.word.text) else line.number) == line.number
+        if line.is_frozen { homes[shown.word.text] = line.number }
+      }
+    }
+
+    if call is :final_result { heard.clear() }
+  }
+}

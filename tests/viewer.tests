@@ -1,0 +1,50 @@
+// A viewer who checks the rules from the drawn frames alone. It keeps its own clock and takes any
+// line with another below it to be frozen, so it doesn't rely on the package's bookkeeping.
+
+import captions { Settings, View, Word }
+
+pub data SeenLine { words: List<Word>, since: Duration, is_frozen: Bool }
+
+pub data Viewer {
+  settings: Settings,
+  // Every line so far by its number, as it last looked. Those before `top` have left.
+  lines: List<SeenLine> = [],
+  top: Size = 0,
+}
+
+// Checks the rules that hold for any input at all.
+pub fn Viewer.watch(edit self, view: View, now: Duration, after_final: Bool) {
+  top = view.lines.first()?.number else @lines.size
+  expect @top <= top <= @lines.size and top + view.lines.size >= @lines.size
+  expect view.lines.size <= @settings.max_lines
+  for line in @lines[@top..top] { expect now - line.since >= @settings.min_reading_time }
+  @top = top
+
+  for row, line in view.lines {
+    expect line.number == top + row
+    words = line.words.map(shown => shown.word)
+    width = words.sum(word => word.width + @settings.space_width) - @settings.space_width
+    expect words.size == 1 or (words.size > 1 and width <= @settings.line_width)
+    expect words.all(word => word.speaker == line.speaker())
+    if after_final {
+      expect line.words.all(shown => shown.status is not :provisional)
+    }
+
+    if line.number == @lines.size {
+      @lines.push(SeenLine { words, since: now, is_frozen: false })
+    }
+
+    edit seen = @lines[line.number]
+    if seen.words != words {
+      expect after_final or not seen.is_frozen
+      (seen.words, seen.since) = (words, now)
+    }
+
+    seen.is_frozen = seen.is_frozen or line.is_frozen or row < view.lines.size - 1
+    expect seen.is_frozen == line.is_frozen
+  }
+
+  expect 0s <= view.lag <= now and (view.waiting_words > 0 or view.lag == 0s)
+}
+
+pub fn Viewer.words_read(self) -> List<Word> { @lines.flat_map(line => line.words) }
