@@ -4,52 +4,82 @@
 // nothing. A diff might match the last "the" that's showing with any later "the", and take all the
 // new words between them for a correction.
 
-// What became of one word, with its position in each list that has it.
-pub type Step =
-  | kept(before: Size, after: Size)
-  | replaced(before: Size, after: Size)
-  | removed(before: Size)
-  | inserted(after: Size)
+// What became of a word.
+pub type Step = kept | replaced | removed | inserted
 
 type Move = pair | remove | insert
+
+// The cost of a cell that the search leaves out, which is more than that of any alignment.
+const outside_band = 1 << 62
 
 // Returns steps that turn all of `before` into the start of `after`. The words of `after` that no
 // step names are new speech. It keeps as many words as it can, since one that it fails to recognize
 // could be shown again on another line. After that, it inserts and removes as few as it can.
 pub fn align(before: [Text], after: [Text]) -> List<Step> {
+  var same = 0
+  while same < min(before.size, after.size) and before[same] == after[same] { same += 1 }
+
+  // Most revisions change few words, so a narrow search nearly always does.
+  var max_lost = max(before.size - after.size, 0) + 2
+  loop {
+    steps = search(before[same..], after[same..], max_lost)
+    if steps.count(step => step is :replaced | :removed) <= max_lost {
+      return List.filled(same, Step.kept) + steps
+    }
+
+    max_lost *= 2
+  }
+}
+
+// The last move of the cheapest way to each prefix of `after`, from the one of size `first` on.
+type Row { first: Int, moves: List<Move> }
+
+// Finds the best alignment if it fails to keep at most `max_lost` words, and otherwise a worse one.
+// Such an alignment can't stray far from the diagonal, so only a band of the table is filled in.
+fn search(before: [Text], after: [Text], max_lost: Int) -> List<Step> {
   insert_cost = 1
   replace_cost = before.size + after.size + 1
   remove_cost = replace_cost + 1
+  max_ahead = after.size - before.size + max_lost
 
   // costs[j] is the least cost of turning the words of `before` so far into after[..j].
-  var costs = List.filled_by(after.size + 1, j => j * insert_cost)
-  var moves: List<List<Move>> = [List.filled(after.size + 1, Move.insert)]
-  for word in before {
-    var next_costs: List<Int> = [costs[0] + remove_cost], row: List<Move> = [:remove]
-    for j, other in after {
+  var costs =
+    List.filled_by(after.size + 1, j => if j <= max_ahead { j * insert_cost } else { outside_band })
+  var rows: List<Row> = [Row { first: 0, moves: List.filled(after.size + 1, Move.insert) }]
+  for at, word in before {
+    var row = Row { first: max(at + 1 - max_lost, 0), moves: [] }
+    var diagonal = if row.first > 0 { costs[row.first - 1] } else { outside_band }
+    var left = outside_band
+    for j in row.first..=min(at + 1 + max_ahead, after.size) {
       (cost, move) = cheapest(
-        pairing: costs[j] + (if word == other { 0 } else { replace_cost }),
-        removing: costs[j + 1] + remove_cost,
-        inserting: next_costs[j] + insert_cost,
+        pairing: diagonal + (if j > 0 and word == after[j - 1] { 0 } else { replace_cost }),
+        removing: costs[j] + remove_cost,
+        inserting: left + insert_cost,
       )
-      next_costs.push(cost)
-      row.push(move)
+
+      diagonal = replace(edit costs[j], cost)
+      left = cost
+      row.moves.push(move)
     }
 
-    costs = next_costs
-    moves.push(row)
+    rows.push(row)
   }
 
-  var i = before.size, j = costs.find_min_by(cost => cost) else panic("costs is never empty")
-  var steps = List<Step>()
+  first = rows[before.size].first
+  best = costs[first..].find_min_by(cost => cost) else panic("the band reaches the last row")
+  trace_back(rows, before, after[..first + best])
+}
+
+fn trace_back(rows: [Row], before: [Text], after: [Text]) -> List<Step> {
+  var steps = List<Step>(), i = before.size, j = after.size
   while i > 0 or j > 0 {
-    move = moves[i][j]
+    move = rows[i].moves[j - rows[i].first]
     if move is not :insert { i -= 1 }
     if move is not :remove { j -= 1 }
     steps.push(match move {
-      :pair => if before[i] == after[j] { :kept(i, j) } else { :replaced(i, j) }
-      :remove => :removed(i)
-      :insert => :inserted(j)
+      :pair => if before[i] == after[j] { :kept } else { :replaced }
+      :remove => :removed
+      :insert => :inserted
     })
   }
 

@@ -1,12 +1,18 @@
 fn described(before_text: Str, after_text: Str) -> Text {
   before: List<Text> = before_text.words().map(word => "{word}")
   after: List<Text> = after_text.words().map(word => "{word}")
-  parts = align(before, after).map(step => match step {
-    :kept(i, _) => "{before[i]}"
-    :replaced(i, j) => "{before[i]}>{after[j]}"
-    :removed(i) => "-{before[i]}"
-    :inserted(j) => "+{after[j]}"
-  })
+  var parts = List<Text>(), i = 0, j = 0
+  for step in align(before, after) {
+    parts.push(match step {
+      :kept => before[i]
+      :replaced => "{before[i]}>{after[j]}"
+      :removed => "-{before[i]}"
+      :inserted => "+{after[j]}"
+    })
+
+    if step is not :inserted { i += 1 }
+    if step is not :removed { j += 1 }
+  }
 
   parts.join(" ")
 }
@@ -43,23 +49,17 @@ fn checked_cost(steps: [Step], before: [Text], after: [Text]) -> Cost {
   var i = 0, j = 0, cost: Cost = (0, 0)
   for step in steps {
     match step {
-      :kept(a, b) => {
-        expect a == i and b == j and before[a] == after[b]
-        (i, j) = (i + 1, j + 1)
+      :kept => expect before[i] == after[j]
+      :replaced => {
+        expect before[i] != after[j]
+        cost = plus(cost, 1, 0)
       }
-      :replaced(a, b) => {
-        expect a == i and b == j and before[a] != after[b]
-        (i, j, cost) = (i + 1, j + 1, plus(cost, 1, 0))
-      }
-      :removed(a) => {
-        expect a == i
-        (i, cost) = (i + 1, plus(cost, 1, 1))
-      }
-      :inserted(b) => {
-        expect b == j
-        (j, cost) = (j + 1, plus(cost, 0, 1))
-      }
+      :removed => cost = plus(cost, 1, 1)
+      :inserted => cost = plus(cost, 0, 1)
     }
+
+    if step is not :inserted { i += 1 }
+    if step is not :removed { j += 1 }
   }
 
   expect i == before.size and j <= after.size
@@ -72,4 +72,17 @@ test "no alignment is cheaper" (first: List<Sound>, second: List<Sound>) {
   before = first.first_items(6).map(sound => "{sound.name}")
   after = second.first_items(7).map(sound => "{sound.name}")
   expect checked_cost(align(before, after), before, after) == least_cost(before, after)
+}
+
+test "the band loses nothing against the whole table" (first: List<Sound>, second: List<Sound>) {
+  before = first.map(sound => "{sound.name}")
+  after = second.map(sound => "{sound.name}")
+  whole = search(before, after, max_lost: before.size)
+  expect checked_cost(align(before, after), before, after) == checked_cost(whole, before, after)
+}
+
+test "words are found again after a long run that was removed" {
+  before = List.filled_by(300, n => "w{n}")
+  after = before[100..] + List.filled_by(150, n => "new{n}")
+  expect align(before, after) == List.filled(100, Step.removed) + List.filled(200, Step.kept)
 }

@@ -24,13 +24,13 @@ pub fn Revision.new(placed: [Placed], waiting: [Waiting], heard: [Word]) -> Revi
   known = placed.map(each => each.word.key()) + waiting.map(each => each.shown.word.key())
   var revision = Revision {}, known_done = 0, heard_done = 0
   for step in align(known, heard.map(word => word.key())) {
-    has_known = step is not :inserted(_)
-    word = if step is :removed(_) { none } else { some(heard[heard_done]) }
+    has_known = step is not :inserted
+    word = if step is :removed { none } else { some(heard[heard_done]) }
 
     // An inserted word belongs with the word after it.
     if placed.get(known_done) is some(place) {
       shown = if has_known { some(place.word) } else { none }
-      is_same_word = step is :kept(_, _)
+      is_same_word = step is :kept
       revision.slots.push(Slot { line: place.line, shown, heard: word, is_same_word })
     } else if word is some(unshown) {
       earlier = if has_known { some(waiting[known_done - placed.size]) } else { none }
