@@ -74,6 +74,7 @@ pub fn Captioner.add_partial(edit self, heard: [Word], now: Duration) -> View fa
   revised = @compare(heard)
   @queue.add(revised.upcoming, is_final: false, now: now)
   @correction = @correction_for(revised)
+  @scrolled_off = revised.update_scrolled_off(@scrolled_off)
   @refresh()
 }
 

@@ -44,3 +44,27 @@ pub fn Revision.new(placed: [Placed], waiting: [Waiting], heard: [Word]) -> Revi
   for word in heard[heard_done..] { revision.upcoming.push(Upcoming { word }) }
   revision
 }
+
+// How many of the words that scrolled off last are remembered as the viewer saw them. They keep the
+// alignment's bearings if a partial result drops them for a moment.
+const recent_words = 16
+
+// Returns the words that have scrolled off, with all but the recent ones as this revision has them.
+// Otherwise each correction that came too late would be found again in every later result, and a
+// long utterance would get slower and slower to align.
+pub fn Revision.update_scrolled_off(self, scrolled_off: [Placed]) -> List<Placed> {
+  var updated = List<Placed>(), passed = 0
+
+  // The two versions can only be joined at a word that they agree on.
+  var agreed_size = 0, agreed_passed = 0
+  for slot in @slots {
+    if passed >= scrolled_off.size - recent_words { break }
+    if slot.shown is not none { passed += 1 }
+    if slot.heard is some(word) { updated.push(Placed { word, line: slot.line }) }
+    if slot.is_same_word { (agreed_size, agreed_passed) = (updated.size, passed) }
+  }
+
+  updated.truncate(agreed_size)
+  updated.extend(scrolled_off[agreed_passed..])
+  updated
+}

@@ -113,6 +113,7 @@ test "every word is shown once and in order if the recognizer only adds to its g
 // No two words have the same text here, so the viewer can tell if one turns up somewhere else.
 test "a word on a frozen line is never seen on another line" (seed: u64) {
   var rng = random.new(seed), heard = List<Word>(), homes = Map<Text, Int>()
+  is_one_utterance = rng.below(2) == 0
   var session = Session(edit rng)
   for n in 0..120 {
     word = any_word(edit rng, "w{n}")
@@ -125,7 +126,7 @@ test "a word on a frozen line is never seen on another line" (seed: u64) {
       else => heard.push(word)
     }
 
-    call = any_call(edit rng)
+    call = if is_one_utterance and n < 119 { :partial } else { any_call(edit rng) }
     for line in session.call(call, heard, rng.below(5) * 150ms).lines {
       for shown in line.words {
         expect (homes.get(shown.word.text) else line.number) == line.number

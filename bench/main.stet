@@ -1,0 +1,56 @@
+// Times the package on long and awkward input, and checks that nothing is lost at that size.
+
+import captions { Captioner, Settings, Word }
+
+fn spoken(position: Int) -> Word {
+  text = "w{position * 7919 % 1009}"
+  Word { text, width: text.size, speaker: "Ana" }
+}
+
+fn misheard(position: Int) -> Word { Word { ..spoken(position), text: "oops{position}" } }
+
+// Sends a partial result after each word. Every 20th word is misheard, and put right 30 words later
+// or by the final result. Returns the words that are still waiting at the end.
+fn speak(utterances: Int, length: Int, pace: Duration) -> Int {
+  var captioner = Captioner(Settings { line_width: 42 }), now = 0s, waiting = 0
+  for _ in 0..utterances {
+    var heard = List<Word>()
+    for position in 0..length {
+      heard.push(if position % 20 == 0 { misheard(position) } else { spoken(position) })
+      if position >= 30 { heard[position - 30] = spoken(position - 30) }
+      now += pace
+      _ = captioner.add_partial(heard, now)
+    }
+
+    waiting = captioner.add_final(List.filled_by(length, spoken), now).waiting_words
+  }
+
+  if captioner.transcript.sum(each => each.words.size) != utterances * length {
+    panic("lost words")
+  }
+
+  waiting
+}
+
+// Sends one partial result, and then a final one that changes every 20th word.
+fn rescore(length: Int) -> Int {
+  var captioner = Captioner(Settings { line_width: 42 })
+  guess = List.filled_by(length, at => if at % 20 == 0 { misheard(at) } else { spoken(at) })
+  _ = captioner.add_partial(guess, 0s)
+  view = captioner.add_final(List.filled_by(length, spoken), 1s)
+  if view.lines.sum(line => line.words.size) + view.waiting_words != length { panic("lost words") }
+  view.waiting_words
+}
+
+fn timed<E>(name: Str, run: fn() -> Int fails E) fails E {
+  start = Clock.monotonic()
+  waiting = run()
+  Console.print("{name}: {(Clock.monotonic() - start).ms()} ms, {waiting} words waiting")
+}
+
+fn main() {
+  timed("a day of 20-word utterances (216,000 partials)", () => speak(10_800, 20, 400ms))
+  timed("20 minutes with no final result (3,000 partials)", () => speak(1, 3000, 400ms))
+  timed("the same, too fast to read", () => speak(1, 3000, 50ms))
+  timed("an hour's 9,000 words, revised all at once", () => rescore(9000))
+}
