@@ -8,6 +8,7 @@ pub module
 import ./core/corrections
 import ./core/queue { Queue }
 import ./core/revision { Placed, Revision }
+import ./core/rules { gives_time_to_read, leaves_frozen_lines, thaws_no_line }
 import ./core/screen { Screen }
 import ./core/settings
 import ./core/words
@@ -65,11 +66,25 @@ pub fn split_words(speaker: Str, text: Str, measure: fn(Str) -> Int) -> List<Wor
 }
 
 pub fn Captioner.new(options: Settings) -> Captioner {
+  claim result.transcript.is_empty()
+    and result.screen.lines.is_empty()
+    and result.screen.settings == options
+
   Captioner { screen: Screen(options), queue: Queue(options) }
 }
 
 // Takes the recognizer's latest guess at the whole of the current utterance.
 pub fn Captioner.add_partial(edit self, heard: [Word], now: Duration) -> View fails TimeWentBack {
+  claim fails == (now < old @now)
+  claim if fails {
+    identical(self, old self)
+  } else {
+    @now == now and result.lines == @screen.lines
+  }
+
+  claim gives_time_to_read(old @screen, @screen, now) and leaves_frozen_lines(old @screen, @screen)
+  claim @transcript == old @transcript
+
   @set_time(now)
   revised = @compare(heard)
   @queue.add(revised.upcoming, is_final: false, now: now)
@@ -81,20 +96,25 @@ pub fn Captioner.add_partial(edit self, heard: [Word], now: Duration) -> View fa
 // Takes the final result for the current utterance, and saves it in the transcript. The next result
 // starts a new utterance.
 pub fn Captioner.add_final(edit self, heard: [Word], now: Duration) -> View fails TimeWentBack {
+  claim fails == (now < old @now)
+  claim if fails {
+    identical(self, old self)
+  } else {
+    @now == now and result.lines == @screen.lines
+  }
+
+  claim gives_time_to_read(old @screen, @screen, now) and thaws_no_line(old @screen, @screen)
+  claim if succeeds {
+    @transcript == old @transcript + [Utterance { words: copy heard, received_at: now }]
+  }
+
   @set_time(now)
   @transcript.push(Utterance { words: copy heard, received_at: now })
   if not heard.is_empty() { @quiet_since = now }
 
   revised = @compare(heard)
   @queue.add(revised.upcoming, is_final: true, now: now)
-  for row, corrected in corrections.corrected_lines(@screen, revised, is_final: true) {
-    if @screen.lines[row].is_frozen {
-      @screen.rewrite(row, corrected, now)
-    } else {
-      @correct_open_line(corrected)
-    }
-  }
-
+  @correct_lines(corrections.corrected_lines(@screen, revised, is_final: true))
   @correction = none
   @scrolled_off.clear()
   @refresh()
@@ -102,6 +122,16 @@ pub fn Captioner.add_final(edit self, heard: [Word], now: Duration) -> View fail
 
 // Lets time pass. Words only appear and lines only scroll during a call, so call this on a timer.
 pub fn Captioner.advance(edit self, now: Duration) -> View fails TimeWentBack {
+  claim fails == (now < old @now)
+  claim if fails {
+    identical(self, old self)
+  } else {
+    @now == now and result.lines == @screen.lines
+  }
+
+  claim gives_time_to_read(old @screen, @screen, now) and leaves_frozen_lines(old @screen, @screen)
+  claim @transcript == old @transcript
+
   @set_time(now)
   @refresh()
 }
@@ -137,11 +167,30 @@ fn Captioner.correction_for(self, revised: Revision) -> Correction? {
   Correction { words: wanted, guessed_at: @now }
 }
 
+fn Captioner.correct_lines(edit self, lines: [List<ShownWord>]) {
+  claim gives_time_to_read(old @screen, @screen, @now) and thaws_no_line(old @screen, @screen)
+  claim @now == old @now and @transcript == old @transcript
+
+  for row, corrected in lines {
+    invariant gives_time_to_read(old @screen, @screen, @now) and thaws_no_line(old @screen, @screen)
+
+    if @screen.lines[row].is_frozen {
+      // allow(slow-guard): the corrections are only tested, so the screen checks each line of them.
+      @screen.rewrite(row, corrected, @now)
+    } else {
+      @correct_open_line(corrected)
+    }
+  }
+}
+
 fn Captioner.correct_open_line(edit self, corrected: [ShownWord]) {
   @queue.put_back(@screen.refill_open_line(corrected, @now), @now)
 }
 
 fn Captioner.refresh(edit self) -> View {
+  claim gives_time_to_read(old @screen, @screen, @now) and leaves_frozen_lines(old @screen, @screen)
+  claim result.lines == @screen.lines and @now == old @now and @transcript == old @transcript
+
   @show_due_words()
   @clear_if_idle()
   View { lines: @screen.lines, lag: @queue.lag(@now), waiting_words: @queue.size() }

@@ -1,6 +1,7 @@
 // The visible lines. Only this module can change them, so it keeps the rules about line breaks,
 // speakers and reading time, whatever the rest of the package asks of it.
 
+import ./rules { fits, gives_time_to_read, has_one_speaker, leaves_frozen_lines, thaws_no_line }
 import ./settings { Settings }
 import ./words { ShownWord }
 
@@ -26,6 +27,14 @@ pub type Screen {
   // When the top line became the top line.
   top_since: Duration = 0s,
 }
+  // A new speaker starts a new line.
+  claim every line in @lines { has_one_speaker(line.words) }
+  // The captions fit their box.
+  claim @lines.size <= @settings.max_lines and every line in @lines { fits(line.words, @settings) }
+  // A line keeps its number, and is frozen if there's another below it.
+  claim every row, line in @lines {
+    line.number == @scrolled + row and (line.is_frozen or row == @lines.size - 1)
+  }
 
 pub fn Screen.new(settings: Settings) -> Screen { Screen { settings } }
 
@@ -40,6 +49,8 @@ pub fn Screen.next_word_line(self) -> Int { @open_line()?.number else (@scrolled
 // Whether these words make a line: they have one speaker, and they fit. A single word always does,
 // since it would be no better off on another line.
 pub fn can_be_line(words: [ShownWord], settings: Settings) -> Bool {
+  claim result == (has_one_speaker(words) and fits(words, settings))
+
   if words.size <= 1 { return words.size == 1 }
   width = words.sum(shown => Int(shown.word.width)) + (words.size - 1) * settings.space_width
   width <= settings.line_width and words.all(shown => shown.word.speaker == words[0].word.speaker)
@@ -48,6 +59,13 @@ pub fn can_be_line(words: [ShownWord], settings: Settings) -> Bool {
 // Shows a word after the others. If it can't go on the open line, that line freezes. Returns false
 // if the word then has to wait for a scroll.
 pub fn Screen.add(edit self, word: ShownWord, now: Duration) -> Bool {
+  claim gives_time_to_read(old self, self, now) and leaves_frozen_lines(old self, self)
+  claim if result {
+    @lines.last() is some(line) and line.words.last() == word
+  } else {
+    @lines.size == @settings.max_lines
+  }
+
   if not @lines.is_empty() and not @lines[@lines.size - 1].is_frozen {
     edit line = @lines[@lines.size - 1]
     longer = line.words + [word]
@@ -70,6 +88,8 @@ pub fn Screen.add(edit self, word: ShownWord, now: Duration) -> Bool {
 // Replaces a line's words. Its reading time starts again, unless only their statuses changed.
 pub fn Screen.rewrite(edit self, row: Size, take words: List<ShownWord>, now: Duration) {
   require row < @lines.size and can_be_line(words, @settings)
+  claim gives_time_to_read(old self, self, now) and thaws_no_line(old self, self)
+  claim if not (old @lines)[row].is_frozen { leaves_frozen_lines(old self, self) }
 
   edit line = @lines[row]
   if words.map(shown => shown.word) != line.words.map(shown => shown.word) { line.changed_at = now }
@@ -79,15 +99,20 @@ pub fn Screen.rewrite(edit self, row: Size, take words: List<ShownWord>, now: Du
 // Replaces the open line's words with as many of these as can go on it, and returns the rest.
 pub fn Screen.refill_open_line(edit self, words: [ShownWord], now: Duration) -> List<ShownWord> {
   require @open_line() is not none and not words.is_empty()
+  claim gives_time_to_read(old self, self, now) and leaves_frozen_lines(old self, self)
 
   var count = 1
   while count < words.size and can_be_line(words[..count + 1], @settings) { count += 1 }
+
+  // allow(slow-guard): it's one more pass over one line.
   @rewrite(@lines.size - 1, copy words[..count], now)
   copy words[count..]
 }
 
 // Removes the top line and returns it, unless the viewer may still be reading it.
 pub fn Screen.scroll(edit self, now: Duration) -> Line? {
+  claim gives_time_to_read(old self, self, now) and leaves_frozen_lines(old self, self)
+
   top = try @lines.first()
   if now - top.changed_at < @settings.min_reading_time { return none }
   if now - @top_since < @settings.time_per_word * top.words.size { return none }

@@ -1,0 +1,53 @@
+// The terms that the package's claims are written in. None of this is compiled.
+
+import ./screen { Line, Screen }
+import ./settings { Settings }
+import ./words { ShownWord }
+
+pub spec fn has_one_speaker(words: [ShownWord]) -> Bool {
+  words.size >= 1 and every shown in words { shown.word.speaker == words[0].word.speaker }
+}
+
+pub spec fn fits(words: [ShownWord], settings: Settings) -> Bool {
+  spaces = (words.size - 1) * settings.space_width
+  words.size == 1 or words.sum(shown => Int(shown.word.width)) + spaces <= settings.line_width
+}
+
+// Going from one screen to the next at the time `now` cuts no line's reading time short.
+pub spec fn gives_time_to_read(before: Screen, after: Screen, now: Duration) -> Bool {
+  gone = after.scrolled - before.scrolled
+
+  // Lines only leave from the top, and none comes and goes without being seen.
+  after.settings == before.settings
+    and 0 <= gone <= before.lines.size <= gone + after.lines.size
+    // Those that leave have been unchanged for long enough.
+    and (every row in 0..gone {
+      now - before.lines[row].changed_at >= before.settings.min_reading_time
+    })
+    // That's measured from the right time: a line that's new or reads differently starts from now.
+    and every row, line in after.lines {
+      line.changed_at == now
+        or (row + gone < before.lines.size and is_unchanged(before.lines[row + gone], line))
+    }
+}
+
+pub spec fn is_unchanged(before: Line, after: Line) -> Bool {
+  after.changed_at == before.changed_at
+    and after.words.map(shown => shown.word) == before.words.map(shown => shown.word)
+}
+
+// Each frozen line is exactly as it was, unless it has scrolled off.
+pub spec fn leaves_frozen_lines(before: Screen, after: Screen) -> Bool {
+  every row, line in before.lines {
+    at = row + before.scrolled - after.scrolled
+    if line.is_frozen and at >= 0 { at < after.lines.size and after.lines[at] == line }
+  }
+}
+
+// No frozen line is open again.
+pub spec fn thaws_no_line(before: Screen, after: Screen) -> Bool {
+  every row, line in before.lines {
+    at = row + before.scrolled - after.scrolled
+    if line.is_frozen and at >= 0 { at < after.lines.size and after.lines[at].is_frozen }
+  }
+}
