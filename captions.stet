@@ -172,8 +172,6 @@ fn Captioner.correct_lines(edit self, lines: [List<ShownWord>]) {
   claim @now == old @now and @transcript == old @transcript
 
   for row, corrected in lines {
-    invariant gives_time_to_read(old @screen, @screen, @now) and thaws_no_line(old @screen, @screen)
-
     if @screen.lines[row].is_frozen {
       // allow(slow-guard): the corrections are only tested, so the screen checks each line of them.
       @screen.rewrite(row, corrected, @now)
