@@ -5,6 +5,11 @@ SPEC.md is a short brief. These are the readings that were chosen where it's sil
 - **When is a line frozen?** As soon as a word is due that can't go on it, because the line is full
   or the speaker has changed.
 - **May a frozen line be corrected?** Yes, but only by a final result, and only in place.
+- **When is a word the same word?** When it's spelled the same, apart from case and the punctuation
+  around it, and keeps its order among the others. If the recognizer reorders words, one from a frozen
+  line may be taken for new speech and appear again. If it's unclear whether a word was said again
+  or had words inserted before it, it's taken to be the same word, even though the inserted words may
+  then be too late to show.
 - **When does the reading time start?** When the line last changed, so its last word and any
   correction get the whole time too.
 - **May words be skipped to catch up?** No. The display falls behind, and says how far.
@@ -20,3 +25,16 @@ SPEC.md is a short brief. These are the readings that were chosen where it's sil
 5. The captions fit their box. Only a word that's wider than a whole line sticks out, on a line of
    its own.
 6. No word is skipped, repeated or shown out of order because the display is behind.
+
+## Other rules
+- Changed words that are next to each other make one correction, which is shown whole or not at all.
+- New words wait behind a correction that's being held back, for at most `max_hold_time`.
+- A change of case or punctuation doesn't restart a waiting word's hold time. A change of speaker does.
+- A word that a correction pushes off the open line is hidden until there's room for a new line.
+- A frozen line changes its speaker only if all its words do. Otherwise the mislabeled words stay, and
+  are marked as outdated.
+- A word that's inserted at a line break goes on the later line.
+- A word that's missing from a line, because it was inserted too late, leaves no mark there.
+- An empty final result is saved in the transcript, and doesn't end a silence.
+- Lines aren't cleared while any word is provisional or waiting.
+- An empty speaker label is a speaker like any other, but `transcript_text()` writes no name for it.

@@ -1,3 +1,105 @@
 # Steady Live Captions
 
 A Stet package that turns a speech recognizer's changing guesses into caption lines that hold still.
+You pass in partial and final results and the time, and get back the lines to draw. It aligns each
+revision with what's showing, holds back unstable words, freezes line breaks and paces the scrolling.
+It reads no clock and does no input or output.
+
+## Using it
+Add it to your project with `stet add PATH/TO/THIS/FOLDER live/captions`.
+
+```stet
+import unicode
+import live/captions { Captioner, Settings, View, Word }
+
+fn said(speaker: Str, text: Str) -> List<Word> {
+  captions.split_words(speaker, text, unicode.display_width)
+}
+
+fn draw(view: View) {
+  for line in view.lines {
+    words = line.words.map(shown => {
+      if shown.status is :provisional { "({shown.word.text})" } else { shown.word.text }
+    })
+
+    Console.print("{line.speaker()}: {words.join(" ")}")
+  }
+}
+
+fn main() {
+  var captioner = Captioner(Settings { line_width: 32 })
+
+  draw(captioner.add_partial(said("Ana", "good mourning"), 0s))  // Nothing yet.
+  draw(captioner.add_partial(said("Ana", "good morning"), 0.2s))  // Nothing yet.
+  draw(captioner.advance(0.5s))  // Ana: (good) (morning)
+  draw(captioner.add_final(said("Ana", "Good morning."), 1s))  // Ana: Good morning.
+
+  Console.print(captioner.transcript_text())
+}
+```
+
+demo/main.stet plays a longer conversation. Build it with `stet build demo/main.stet -o tmp/demo`,
+and run `tmp/demo`.
+
+| Call | What it does |
+|-|-|
+| `add_partial(words, now)` | Takes the latest guess at the whole of the current utterance. |
+| `add_final(words, now)` | Ends the utterance, and saves it. If the recognizer abandons one, pass no words. |
+| `advance(now)` | Lets time pass. Nothing happens between calls, so call it every 100 ms or so. |
+| `transcript`, `transcript_text()` | The final results, exactly as given, or as text with a line for each turn. |
+
+Each `Word` has a `text`, a `width` in any unit that you like, and a `speaker`. `now` is the time
+since the captions began. If it goes back, the call fails with `TimeWentBack` and changes nothing.
+
+The first three calls return a `View`. Draw every one, since reading time counts from that call.
+- `lines` runs from top to bottom. Each has a `number` that it keeps as it scrolls, its `words`,
+  `is_frozen`, `speaker()` and `text()`. Speaker labels take no room in a line, so draw them beside it.
+- Each word's `status` is `:provisional`, `:confirmed`, or `:outdated` if the final result disagrees
+  and the correction couldn't be shown.
+- `lag` is how long ago the first word that isn't showing was heard, and `waiting_words` counts those
+  words. None is skipped to catch up, so the lag grows while speech is too fast to read.
+
+| Setting | Default | What it is |
+|-|-|-|
+| `line_width` | | The width of a line, in the words' unit. |
+| `space_width` | 1 | The width of a space. Set it if you measure in pixels. |
+| `max_lines` | 2 | How many lines show at once. |
+| `min_reading_time` | 2s | How long a line stays up after it last changed. |
+| `time_per_word` | 200ms | How long the top line stays at the top, for each of its words. |
+| `hold_time` | 300ms | How long a guess has to stay the same before it's shown. |
+| `max_hold_time` | 1s | When a word that keeps changing is shown anyway. |
+| `frozen_corrections` | `:wording` | What a frozen line takes from a final result: `:nothing`, changes of words or speaker, or `:everything`, with case and punctuation too. |
+| `clear_after` | 5s | How long a silence lasts before the lines scroll away, or `none`. |
+
+## Which corrections are shown
+The last line is *open* until a word is due that can't go on it, and then it's *frozen*.
+- The open line takes a partial result's correction once that has held still, and a final one's at
+  once. Words that no longer fit go on to the next line.
+- A frozen line only takes a final result's corrections, in place, and only those that fit.
+- No correction is shown if it would move a word between lines in any other way, empty a line, or
+  change one that has scrolled off. The transcript still gets it.
+
+## What's proved and what's tested
+Proved, for every call that returns:
+- A partial result or the passing of time never changes a frozen line at all, and nothing reopens one.
+- A line only leaves once it has read the same for the minimum reading time.
+- All of a line's words have the same speaker label.
+- There are at most `max_lines` lines, and each fits its width or is a single word.
+- Each final result is added to `transcript` exactly as it was given, and no other call changes it.
+- A call fails only if its time goes back, and then it changes nothing.
+
+For a corrected line, the rules about speakers and width are checked on every call, and a bug in
+choosing the corrections would panic.
+
+Only tested, with examples and with generated recognizers that a simulated viewer watches:
+- A final result's corrections move no word off a frozen line, and a word that has been on one isn't
+  shown again on another.
+- The alignment, the choice of corrections, the words' statuses, holding back, `time_per_word`,
+  clearing, the lag and `transcript_text()`.
+- Every waiting word is shown in the end, once and in order.
+
+## Speed
+A call's work grows with the length of the current utterance. On one core, a partial result took
+about 3 µs in utterances of 20 words, and 0.2 ms on average in one of 3,000 (test/long_sessions.stet).
+A revision that rewrites most of a long utterance takes time and memory in proportion to the square
+of its length. The transcript is kept in memory.
