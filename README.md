@@ -81,7 +81,7 @@ The last line is *open* until a word is due that can't go on it, and then it's *
 
 ## What's proved and what's tested
 Proved, for every call that returns:
-- A partial result or the passing of time never changes a frozen line at all, and nothing reopens one.
+- A partial result or the passing of time never changes a frozen line's words, and nothing reopens one.
 - A line only leaves once it has read the same for the minimum reading time.
 - All of a line's words have the same speaker label.
 - There are at most `max_lines` lines, and each fits its width or is a single word.

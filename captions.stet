@@ -43,6 +43,9 @@ TimeWentBack is Shown {
   fn text(self) -> Text { "the time went back from {@latest} to {@now}" }
 }
 
+// A recognizer that carries words over sends them again promptly. Later, they've been said afresh.
+const leftover_lifetime = 2s
+
 // The words that a partial result wants the open line to have, and since when.
 type Correction { words: List<ShownWord>, guessed_at: Duration }
 
@@ -53,6 +56,8 @@ pub type Captioner {
   queue: Queue,
   // The current utterance's words that have left the screen, so that they aren't shown again.
   scrolled_off: List<Placed> = [],
+  // The last words shown, if the last final result stopped short of them.
+  leftovers: List<Placed> = [],
   correction: Correction? = none,
   // When the last final result with any words arrived. Some recognizers send empty ones in a
   // silence.
@@ -109,14 +114,16 @@ pub fn Captioner.add_final(edit self, heard: [Word], now: Duration) -> View fail
   }
 
   @set_time(now)
-  @transcript.push(Utterance { words: copy heard, received_at: now })
-  if not heard.is_empty() { @quiet_since = now }
-
   revised = @compare(heard)
   @queue.add(revised.upcoming, is_final: true, now: now)
-  @correct_lines(corrections.corrected_lines(@screen, revised, is_final: true))
+  corrected = corrections.correct(@screen, revised, is_final: true)
+  @correct_lines(corrected.lines)
+  @leftovers = if @queue.size() == 0 { corrected.leftovers } else { [] }
   @correction = none
   @scrolled_off.clear()
+
+  @transcript.push(Utterance { words: copy heard, received_at: now })
+  if not heard.is_empty() { @quiet_since = now }
   @refresh()
 }
 
@@ -155,13 +162,30 @@ fn Captioner.set_time(edit self, now: Duration) fails TimeWentBack {
 
 // Aligns a result with the current utterance, whose waiting words it takes out of the queue.
 fn Captioner.compare(edit self, heard: [Word]) -> Revision {
+  if heard.first() is some(first) { @resume_leftovers(first) }
   placed = @scrolled_off + @screen.lines.flat_map(revision.provisional_words)
   Revision(placed, @queue.take_provisional(), heard)
 }
 
+// Some recognizers finalize only the start of their last guess, and begin the next utterance with
+// the rest. Those words then belong to the new utterance, so that they aren't shown twice.
+fn Captioner.resume_leftovers(edit self, first_heard: Word) {
+  claim gives_time_to_read(old @screen, @screen, @now) and leaves_frozen_lines(old @screen, @screen)
+  claim @now == old @now and @transcript == old @transcript
+
+  leftovers = replace(edit @leftovers, [])
+  if leftovers.is_empty() or not leftovers[0].word.says_the_same_as(first_heard) { return }
+  if @transcript.last() is some(last) and @now - last.received_at > leftover_lifetime { return }
+
+  @scrolled_off = leftovers.filter(each => each.line < @screen.scrolled)
+  for row in 0..@screen.lines.size {
+    @screen.mark_provisional(row, leftovers.count(each => each.line == @screen.lines[row].number))
+  }
+}
+
 fn Captioner.correction_for(self, revised: Revision) -> Correction? {
   line = try @screen.open_line()
-  wanted = try corrections.corrected_lines(@screen, revised, is_final: false).last()
+  wanted = try corrections.correct(@screen, revised, is_final: false).lines.last()
   if wanted == line.words { return none }
   if @correction is some(earlier) and earlier.words == wanted { return earlier }
   Correction { words: wanted, guessed_at: @now }

@@ -1,7 +1,7 @@
 // Decides which of a revision's corrections are shown. Accepting one copies the heard words of its
 // slots over the shown ones, so afterward the slots say what each line should read.
 
-import ./revision { Revision, Slot }
+import ./revision { Placed, Revision, Slot }
 import ./screen { Line, Screen, can_be_line }
 import ./words { ShownWord, Word }
 
@@ -12,13 +12,14 @@ type Change { start: Size, end: Size }
 // The corrections that have been accepted so far. No line before `first_line` may be corrected.
 type Draft { screen: read Screen, first_line: Int, slots: List<Slot> }
 
-// Returns the words that each line of the screen should have. Those of the open line may be too
-// many for it.
-pub fn corrected_lines(
-  screen: Screen,
-  revision: Revision,
-  is_final: Bool,
-) -> List<List<ShownWord>> {
+pub data Corrected {
+  // The words that each line of the screen should have. The open line's may be too many for it.
+  lines: List<List<ShownWord>>,
+  // The last words shown, if the revision stops short of them and they weren't removed.
+  leftovers: List<Placed>,
+}
+
+pub fn correct(screen: Screen, revision: Revision, is_final: Bool) -> Corrected {
   // Each correction restarts a line's reading time. If partial results could correct a frozen line,
   // a restless recognizer could keep it from ever scrolling.
   frozen = if is_final { screen.settings.frozen_corrections } else { :nothing }
@@ -31,9 +32,14 @@ pub fn corrected_lines(
 
   moves = Moves(revision, screen.next_word_line())
   for change in wording_changes(revision.slots) {
-    if not revision.slots[change.start..change.end].any(slot => moves.involve(slot)) {
-      draft.correct_words(change)
-    }
+    if revision.slots[change.start..change.end].any(slot => moves.involve(slot)) { continue }
+
+    // Words that are cut off the end may start the next utterance, so a frozen line keeps them.
+    last = revision.slots[change.end - 1]
+    is_cut_off = change.end > revision.heard_slots() and revision.upcoming.is_empty()
+    if is_cut_off and last.line < screen.next_word_line() { continue }
+
+    draft.correct_words(change)
   }
 
   // Style comes last, so that a comma can't take the room that a word needs.
@@ -43,7 +49,13 @@ pub fn corrected_lines(
     }
   }
 
-  screen.lines.map(line => draft.words_of(line, is_final))
+  Corrected {
+    lines: screen.lines.map(line => draft.words_of(line, is_final)),
+    leftovers: draft.slots[revision.heard_slots()..].filter_map(slot => Placed {
+      word: try slot.shown,
+      line: slot.line,
+    }),
+  }
 }
 
 fn wording_changes(slots: [Slot]) -> List<Change> {

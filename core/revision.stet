@@ -45,6 +45,11 @@ pub fn Revision.new(placed: [Placed], waiting: [Waiting], heard: [Word]) -> Revi
   revision
 }
 
+// How many slots there are up to the last one that the new result has a word for.
+pub fn Revision.heard_slots(self) -> Size {
+  if @slots.find_last_where(slot => slot.heard is not none) is some(at) { at + 1 } else { 0 }
+}
+
 // How many of the words that scrolled off last are remembered as the viewer saw them. They keep the
 // alignment's bearings if a partial result drops them for a moment.
 const recent_words = 16

@@ -36,11 +36,13 @@ pub spec fn is_unchanged(before: Line, after: Line) -> Bool {
     and after.words.map(shown => shown.word) == before.words.map(shown => shown.word)
 }
 
-// Each frozen line is exactly as it was, unless it has scrolled off.
+// Each frozen line is still frozen and has the same words, unless it has scrolled off.
 pub spec fn leaves_frozen_lines(before: Screen, after: Screen) -> Bool {
   every row, line in before.lines {
     at = row + before.scrolled - after.scrolled
-    if line.is_frozen and at >= 0 { at < after.lines.size and after.lines[at] == line }
+    if line.is_frozen and at >= 0 {
+      at < after.lines.size and after.lines[at].is_frozen and is_unchanged(line, after.lines[at])
+    }
   }
 }
 

@@ -96,6 +96,16 @@ pub fn Screen.rewrite(edit self, row: Size, take words: List<ShownWord>, now: Du
   line.words = words
 }
 
+// Makes the last `count` words of a line provisional again.
+pub fn Screen.mark_provisional(edit self, row: Size, count: Size) {
+  require row < @lines.size and count <= @lines[row].words.size
+  claim every now: Duration { gives_time_to_read(old self, self, now) }
+  claim leaves_frozen_lines(old self, self)
+
+  edit words = @lines[row].words
+  for at in words.size - count..words.size { words[at].status = :provisional }
+}
+
 // Replaces the open line's words with as many of these as can go on it, and returns the rest.
 pub fn Screen.refill_open_line(edit self, words: [ShownWord], now: Duration) -> List<ShownWord> {
   require @open_line() is not none and not words.is_empty()

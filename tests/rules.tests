@@ -137,3 +137,23 @@ test "a word on a frozen line is never seen on another line" (seed: u64) {
     if call is :final_result { heard.clear() }
   }
 }
+
+test "no word is repeated or lost if a final result leaves some for the next utterance" (
+  seed: u64,
+) {
+  var rng = random.new(seed), heard = List<Word>()
+  var session = Session(edit rng)
+  for n in 0..60 {
+    heard.push(any_word(edit rng, "w{n}"))
+    if rng.below(5) == 0 {
+      rest = heard.split_off(rng.below(heard.size + 1))
+      _ = session.call(:final_result, heard, 0s)
+      heard = rest
+    }
+
+    _ = session.call(:partial, heard, rng.below(5) * 150ms)
+  }
+
+  session.finish(heard)
+  expect session.viewer.words_read() == session.finals.flat_map(utterance => utterance.words)
+}

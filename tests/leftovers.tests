@@ -1,0 +1,38 @@
+import captions { Captioner, Settings }
+import ./helpers { after_final, after_partial, after_waiting, showing }
+
+test "words that a final result leaves for the next utterance aren't shown twice" {
+  var captioner = showing("okay so we go", line_width: 7)
+  expect after_final(edit captioner, "okay", 1s) == "okay #so / #we #go"
+  expect after_partial(edit captioner, "so we go", 1.2s) == "okay ~so / ~we ~go"
+  expect after_final(edit captioner, "so we go.", 1.4s) == "okay so / we go."
+  expect captioner.transcript_text() == "Ana: okay so we go.\n"
+}
+
+test "leftover words don't hide an utterance that starts differently" {
+  var captioner = showing("okay so we", line_width: 7)
+  _ = after_final(edit captioner, "okay", 1s)
+  expect after_final(edit captioner, "next", 2s) == "okay #so / #we next"
+}
+
+test "a leftover word isn't taken off a frozen line to start the next" {
+  var captioner = Captioner(Settings { line_width: 7, max_lines: 1, hold_time: 0s })
+  expect after_partial(edit captioner, "okay so we", 0s) == "~okay ~so"
+  expect after_final(edit captioner, "okay", 1s) == "okay #so"
+  expect after_final(edit captioner, "so we go", 1s) == "okay so"
+  expect after_waiting(edit captioner, 2s) == "we go"
+}
+
+test "leftover words are forgotten in a silence" {
+  var captioner = showing("thank you")
+  _ = after_final(edit captioner, "", 1s)
+  expect after_waiting(edit captioner, 10s) == ""
+  expect after_final(edit captioner, "thank you", 11s) == "thank you"
+}
+
+test "leftover words aren't shown again just because the screen was cleared" {
+  var captioner = Captioner(Settings { line_width: 20, hold_time: 0s, clear_after: 0s })
+  _ = after_partial(edit captioner, "so we", 0s)
+  expect after_final(edit captioner, "", 3s) == ""
+  expect after_partial(edit captioner, "so we go", 3.2s) == "~go"
+}
