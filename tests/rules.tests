@@ -1,72 +1,8 @@
 // Runs the package against made-up recognizers, with a viewer watching every frame.
 
-import captions { Captioner, FrozenCorrections, Settings, Utterance, View, Word }
+import captions { Word }
 import random
-import ./viewer { Viewer }
-
-type Call = partial | final_result | tick
-
-type Session {
-  captioner: Captioner,
-  viewer: Viewer,
-  now: Duration = 0s,
-  finals: List<Utterance> = [],
-}
-
-fn Session.new(edit rng: random.Rng) -> Session {
-  settings = Settings {
-    line_width: rng.below(24),
-    space_width: rng.below(3),
-    max_lines: 1 + rng.below(3),
-    min_reading_time: 1ms + rng.below(4) * 700ms,
-    time_per_word: rng.below(3) * 150ms,
-    hold_time: rng.below(3) * 200ms,
-    max_hold_time: rng.below(3) * 500ms,
-    frozen_corrections: FrozenCorrections.all[rng.below(3)],
-    clear_after: if rng.below(2) == 0 { none } else { rng.below(3) * 2s },
-  }
-
-  Session { captioner: Captioner(settings), viewer: Viewer { settings } }
-}
-
-fn Session.call(edit self, call: Call, heard: [Word], pause: Duration) -> View {
-  @now += pause
-  view = match call {
-    :partial => @captioner.add_partial(heard, @now)
-    :final_result => @captioner.add_final(heard, @now)
-    :tick => @captioner.advance(@now)
-  }
-
-  if call is :final_result {
-    @finals.push(Utterance { words: copy heard, received_at: @now })
-  }
-
-  @viewer.watch(view, @now, after_final: call is :final_result)
-  expect @captioner.transcript == @finals
-  view
-}
-
-// Ends the utterance, and checks that the display catches up by at least a word at a time.
-fn Session.finish(edit self, heard: [Word]) {
-  var waiting = @call(:final_result, heard, 0s).waiting_words
-  while waiting > 0 {
-    left = @call(:tick, [], 1h).waiting_words
-    expect left < waiting
-    waiting = left
-  }
-}
-
-fn any_call(edit rng: random.Rng) -> Call {
-  match rng.below(12) {
-    0 => :final_result
-    1..=3 => :tick
-    else => :partial
-  }
-}
-
-fn any_word(edit rng: random.Rng, text: Str) -> Word {
-  Word { text, width: rng.below(8), speaker: if rng.below(8) == 0 { "Ben" } else { "Ana" } }
-}
+import ./session { Session, any_call, any_word }
 
 const few_words: List<Text> = ["the", "The", "the,", "a", "no", "No!", "", "?"]
 

@@ -10,6 +10,7 @@ pub data Viewer {
   // Every line so far by its number, as it last looked. Those before `top` have left.
   lines: List<SeenLine> = [],
   top: Size = 0,
+  top_since: Duration = 0s,
 }
 
 // Checks the rules that hold for any input at all.
@@ -17,8 +18,11 @@ pub fn Viewer.watch(edit self, view: View, now: Duration, after_final: Bool) {
   top = view.lines.first()?.number else @lines.size
   expect @top <= top <= @lines.size and top + view.lines.size >= @lines.size
   expect view.lines.size <= @settings.max_lines
-  for line in @lines[@top..top] { expect now - line.since >= @settings.min_reading_time }
-  @top = top
+  if @top == @lines.size { @top_since = now }
+  while @top < top {
+    expect @has_read_top_line(now)
+    (@top, @top_since) = (@top + 1, now)
+  }
 
   for row, line in view.lines {
     expect line.number == top + row
@@ -45,6 +49,18 @@ pub fn Viewer.watch(edit self, view: View, now: Duration, after_final: Bool) {
   }
 
   expect 0s <= view.lag <= now and (view.waiting_words > 0 or view.lag == 0s)
+
+  // A word that can't be held back any longer only waits for the top line to be read.
+  if view.waiting_words > 0 and (after_final or view.lag >= @settings.max_hold_time) {
+    expect view.lines.size == @settings.max_lines and view.lines.all(line => line.is_frozen)
+    expect not @has_read_top_line(now)
+  }
+}
+
+fn Viewer.has_read_top_line(self, now: Duration) -> Bool {
+  line = @lines[@top]
+  now - line.since >= @settings.min_reading_time
+    and now - @top_since >= @settings.time_per_word * line.words.size
 }
 
 pub fn Viewer.words_read(self) -> List<Word> { @lines.flat_map(line => line.words) }
