@@ -30,7 +30,8 @@ SPEC.md is a short brief. These are the readings that were chosen where it's sil
 - Changed words that are next to each other make one correction, which is shown whole or not at all.
 - New words wait behind a correction that's being held back, for at most `max_hold_time`.
 - A change of case or punctuation doesn't restart a waiting word's hold time. A change of speaker does.
-- A word that a correction pushes off the open line is hidden until there's room for a new line.
+- A word that a correction pushes off the open line is hidden until there's room for a new line. For
+  `lag`, it counts as heard when the next waiting word was, or if there's none, when it was pushed off.
 - A frozen line changes its speaker only if all its words do. Otherwise the mislabeled words stay, and
   are marked as outdated.
 - A word that's inserted at a line break goes on the later line.

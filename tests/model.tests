@@ -1,0 +1,188 @@
+// Compares every frame with a plain model of when words appear, are corrected and scroll away.
+//
+// The model aligns nothing, since it's told what the recognizer changed. So the recognizer here
+// makes one change at a time, and leaves frozen lines alone.
+
+import captions { Line, Settings, ShownWord, View, Word }
+import random
+import ./session { Call, Session, any_call, any_word }
+
+type Guess { word: Word, heard_at: Duration, steady_at: Duration }
+
+type ModelLine { start: Size, words: List<Word>, is_frozen: Bool = false, changed_at: Duration }
+
+type Model {
+  settings: Settings,
+  // The latest version of every word since the captions began.
+  guesses: List<Guess> = [],
+  // How many of them are in final results.
+  finished: Size = 0,
+  // Every line so far. Those before `top` have left.
+  lines: List<ModelLine> = [],
+  top: Size = 0,
+  top_since: Duration = 0s,
+  correction_steady_at: Duration = 0s,
+  last_final_at: Duration = 0s,
+}
+
+fn Model.shown(self) -> Int { @lines.sum(line => line.words.size) }
+
+fn Model.has_open_line(self) -> Bool {
+  @top < @lines.size and not @lines[@lines.size - 1].is_frozen
+}
+
+fn Model.open_start(self) -> Int {
+  if @has_open_line() { @lines[@lines.size - 1].start } else { @shown() }
+}
+
+fn Model.words(self, start: Int, end: Int) -> List<Word> {
+  @guesses[start..end].map(guess => guess.word)
+}
+
+fn Model.lag(self, now: Duration) -> Duration { now - (@guesses.get(@shown())?.heard_at else now) }
+
+fn Model.is_one_line(self, words: [Word]) -> Bool {
+  var width = Int(words[0].width)
+  for word in words[1..] {
+    width += @settings.space_width + word.width
+    if width > @settings.line_width or word.speaker != words[0].speaker { return false }
+  }
+
+  true
+}
+
+fn Model.insert(edit self, at: Int, word: Word, now: Duration) {
+  heard_at = @guesses.get(at)?.heard_at else now
+  @guesses.insert(at, Guess { word, heard_at, steady_at: now + @settings.hold_time })
+}
+
+fn Model.change(edit self, at: Int, word: Word, now: Duration, is_only_style: Bool) {
+  if word == @guesses[at].word { return }
+  @guesses[at].word = word
+  if not is_only_style { @guesses[at].steady_at = now + @settings.hold_time }
+  if at < @shown() { @correction_steady_at = now + @settings.hold_time }
+}
+
+fn Model.finish_utterance(edit self, now: Duration) {
+  if @finished < @guesses.size { @last_final_at = now }
+  for edit guess in @guesses[@finished..] { guess.steady_at = now }
+  (@finished, @correction_steady_at) = (@guesses.size, now)
+}
+
+fn Model.is_due(self, steady_at: Duration, now: Duration) -> Bool {
+  now >= steady_at or (@shown() < @guesses.size and @lag(now) >= @settings.max_hold_time)
+}
+
+// Returns false if the open line has a correction that's still held back.
+fn Model.correct_open_line(edit self, now: Duration) -> Bool {
+  var wanted = @words(@open_start(), @shown())
+  if not @has_open_line() or wanted == @lines[@lines.size - 1].words { return true }
+  if not @is_due(@correction_steady_at, now) { return false }
+
+  heard_at = now - @lag(now)
+  while not @is_one_line(wanted) {
+    word = wanted.remove(wanted.size - 1)
+    @guesses[@open_start() + wanted.size] = Guess { word, heard_at, steady_at: now }
+  }
+
+  edit line = @lines[@lines.size - 1]
+  if wanted != line.words { (line.words, line.changed_at) = (wanted, now) }
+  true
+}
+
+fn Model.scroll(edit self, now: Duration) -> Bool {
+  line = @lines.get(@top) else return false
+  read_at = line.changed_at + @settings.min_reading_time
+  if now < max(read_at, @top_since + @settings.time_per_word * line.words.size) { return false }
+  (@top, @top_since) = (@top + 1, now)
+  true
+}
+
+// Returns false if there's no room for the word yet.
+fn Model.show(edit self, word: Word, now: Duration) -> Bool {
+  if @has_open_line() {
+    longer = @lines[@lines.size - 1].words + [word]
+    has_room = @is_one_line(longer)
+    edit line = @lines[@lines.size - 1]
+    if has_room {
+      (line.words, line.changed_at) = (longer, now)
+      return true
+    }
+
+    line.is_frozen = true
+  }
+
+  if @lines.size - @top == @settings.max_lines and not @scroll(now) { return false }
+  if @top == @lines.size { @top_since = now }
+  @lines.push(ModelLine { start: @shown(), words: [word], changed_at: now })
+  true
+}
+
+fn Model.is_silent(self, now: Duration) -> Bool {
+  delay = @settings.clear_after else return false
+  @shown() == @guesses.size
+    and @finished == @guesses.size
+    and now >= @last_final_at + delay
+    and @lines[@top..].all(line => now >= line.changed_at + delay)
+}
+
+fn Model.frame(edit self, now: Duration) -> View {
+  if @correct_open_line(now) {
+    while @guesses.get(@shown()) is some(next) and @is_due(next.steady_at, now) {
+      if not @show(next.word, now) { break }
+    }
+  }
+
+  if @is_silent(now) {
+    while @scroll(now) {}
+  }
+
+  var lines = List<Line>()
+  for number in @top..@lines.size {
+    line = @lines[number]
+    words = List.filled_by(line.words.size, at => ShownWord {
+      word: line.words[at],
+      status: if line.start + at < @finished { :confirmed } else { :provisional },
+    })
+
+    lines.push(Line { number, words, is_frozen: line.is_frozen, changed_at: line.changed_at })
+  }
+
+  View { lines, lag: @lag(now), waiting_words: @guesses.size - @shown() }
+}
+
+// Makes at most one change to the words that aren't final or frozen, or adds some after them.
+fn Model.revise(edit self, edit rng: random.Rng, word: Word, now: Duration) {
+  first = max(@finished, @open_start())
+  at = first + rng.below(@guesses.size - first + 1)
+  earlier = @guesses.get(at)?.word else return @insert(at, word, now)
+  match rng.below(8) {
+    0 | 1 => @change(at, word, now, is_only_style: false)
+    2 => @change(at, Word { ..earlier, text: "{earlier.text}," }, now, is_only_style: true)
+    3 => @change(at, Word { ..earlier, speaker: word.speaker }, now, is_only_style: false)
+    4 => if at >= @shown() { @insert(at, word, now) }
+    5 => if at >= @shown() { _ = @guesses.remove(at) }
+    else => @insert(@guesses.size, word, now)
+  }
+}
+
+test "every frame is the model's, with its lag and its count of waiting words" (seed: u64) {
+  var rng = random.new(seed)
+  var session = Session(edit rng)
+  var model = Model { settings: session.viewer.settings }
+  pace = 50ms * (1 + rng.below(4))
+  for n in 0..120 {
+    is_silence = rng.below(20) == 0
+    pause = if is_silence { rng.below(5) * 1s } else { rng.below(5) * pace }
+    now = session.now + pause
+    call = if is_silence { Call.tick } else { any_call(edit rng) }
+    if call is not :tick and rng.below(4) > 0 {
+      word = any_word(edit rng, "w{n}")
+      model.revise(edit rng, word, now)
+    }
+
+    heard = model.words(model.finished, model.guesses.size)
+    if call is :final_result { model.finish_utterance(now) }
+    expect session.call(call, heard, pause) == model.frame(now)
+  }
+}
