@@ -1,9 +1,9 @@
 // A viewer who checks the rules from the drawn frames alone. It keeps its own clock and takes any
 // line with another below it to be frozen, so it doesn't rely on the package's bookkeeping.
 
-import captions { Settings, View, Word }
+import captions { Settings, ShownWord, View, Word }
 
-pub data SeenLine { words: List<Word>, since: Duration, is_frozen: Bool }
+pub data SeenLine { words: List<ShownWord>, since: Duration, is_frozen: Bool }
 
 pub data Viewer {
   settings: Settings,
@@ -35,15 +35,16 @@ pub fn Viewer.watch(edit self, view: View, now: Duration, after_final: Bool) {
     }
 
     if line.number == @lines.size {
-      @lines.push(SeenLine { words, since: now, is_frozen: false })
+      @lines.push(SeenLine { words: line.words, since: now, is_frozen: false })
     }
 
     edit seen = @lines[line.number]
-    if seen.words != words {
+    if seen.words.map(shown => shown.word) != words {
       expect after_final or not seen.is_frozen
-      (seen.words, seen.since) = (words, now)
+      seen.since = now
     }
 
+    seen.words = line.words
     seen.is_frozen = seen.is_frozen or line.is_frozen or row < view.lines.size - 1
     expect seen.is_frozen == line.is_frozen
   }
@@ -63,4 +64,7 @@ fn Viewer.has_read_top_line(self, now: Duration) -> Bool {
     and now - @top_since >= @settings.time_per_word * line.words.size
 }
 
-pub fn Viewer.words_read(self) -> List<Word> { @lines.flat_map(line => line.words) }
+// Every word so far, as it last looked.
+pub fn Viewer.shown_words(self) -> List<ShownWord> { @lines.flat_map(line => line.words) }
+
+pub fn Viewer.words_read(self) -> List<Word> { @shown_words().map(shown => shown.word) }
