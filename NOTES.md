@@ -10,6 +10,10 @@ SPEC.md is a short brief. These are the readings that were chosen where it's sil
   line may be taken for new speech and appear again. If it's unclear whether a word was said again
   or had words inserted before it, it's taken to be the same word, even though the inserted words may
   then be too late to show.
+- **When is a word new speech?** When it comes after the words that have been shown. If a result
+  drops the last few of those and they can't be taken off the screen, as many of its next words are
+  taken for their corrections, and may be too late to show. So when a frozen "twenty five dollars"
+  becomes "$25 for that", "for that" only appears if the final result's correction fits.
 - **When does the reading time start?** When the line last changed, so its last word and any
   correction get the whole time too.
 - **May words be skipped to catch up?** No. The display falls behind, and says how far.

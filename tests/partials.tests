@@ -74,3 +74,11 @@ test "a word that the final result corrects too late is marked as outdated" {
   expect after_final(edit captioner, "one twelve three", 1s) == "one #too / three"
   expect captioner.transcript_text() == "Ana: one twelve three\n"
 }
+
+test "dropped words that have scrolled off use up as many new ones, and no more" {
+  var captioner = Captioner(Settings { line_width: 11, max_lines: 1, hold_time: 0s })
+  _ = after_partial(edit captioner, "twenty five dollars", 0s)
+  expect after_waiting(edit captioner, 2s) == "~dollars"
+  expect after_partial(edit captioner, "$25", 3s) == "~dollars"
+  expect after_final(edit captioner, "$25 for that one", 4s) == "#dollars one"
+}

@@ -2,7 +2,7 @@
 
 import captions { Word }
 import random
-import ./session { Session, any_call, any_word }
+import ./session { Session, any_call, any_word, plain, revise }
 
 const few_words: List<Text> = ["the", "The", "the,", "a", "no", "No!", "", "?"]
 
@@ -44,6 +44,44 @@ test "every word is shown once and in order if the recognizer only adds to its g
 
   session.finish(heard)
   expect session.viewer.words_read() == session.finals.flat_map(utterance => utterance.words)
+}
+
+// Returns where a result's words can only be new speech. That's after the last one that the viewer
+// has read, and after as many more as could be corrections of what was read since. `passed_over`
+// collects the words that a later one was shown without.
+fn new_speech_start(heard: [Text], read_so_far: [Text], edit passed_over: Set<Text>) -> Int {
+  start = 1 + (heard.find_last_where(word => read_so_far.has(word)) else -1)
+  gone = read_so_far.size - 1 - (read_so_far.find_last_where(word => heard.has(word)) else -1)
+  passed_over.extend(heard[..start].filter(word => not read_so_far.has(word)))
+
+  // More than 16 words back, a correction may also be of a word that was passed over.
+  min(start + gone + (if gone > 16 { passed_over.size } else { 0 }), heard.size)
+}
+
+test "new speech is shown once and in order, however the words before it are revised" (seed: u64) {
+  var rng = random.new(seed), heard = List<Word>(), owed = Set<Text>(), passed_over = Set<Text>()
+  length = 5 + rng.below(100)
+  var session = Session(edit rng)
+  for n in 0..100 {
+    utterance = "u{session.finals.size}w"
+    for change in 0..rng.below(4) {
+      word = any_word(edit rng, "{utterance}{n}-{change}")
+      revise(edit heard, edit rng, word)
+    }
+
+    read_so_far = session.viewer.words_read().map(plain).filter(text => text.starts_with(utterance))
+    texts = heard.map(plain)
+    owed.extend(texts[new_speech_start(texts, read_so_far, edit passed_over)..])
+    is_last = rng.below(length) == 0
+    _ = session.call(if is_last { :final_result } else { :partial }, heard, rng.below(5) * 150ms)
+    if is_last { (heard, passed_over) = ([], Set()) }
+  }
+
+  session.finish(heard)
+  said = session.finals.flat_map(utterance => utterance.words.map(plain))
+  shown = session.viewer.words_read().map(plain)
+  expect shown.filter(word => said.has(word))
+    == said.filter(word => owed.has(word) or shown.has(word))
 }
 
 // No two words have the same text here, so the viewer can tell if one turns up somewhere else.
