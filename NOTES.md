@@ -6,10 +6,16 @@ SPEC.md is a short brief. These are the readings that were chosen where it's sil
   or the speaker has changed.
 - **May a frozen line be corrected?** Yes, but only by a final result, and only in place.
 - **When is a word the same word?** When it's spelled the same, apart from case and the punctuation
-  around it, and keeps its order among the others. If the recognizer reorders words, one from a frozen
-  line may be taken for new speech and appear again. If it's unclear whether a word was said again
-  or had words inserted before it, it's taken to be the same word, even though the inserted words may
+  around it, and keeps its order among the others. If it's unclear whether a word was said again or
+  had words inserted before it, it's taken to be the same word, even though the inserted words may
   then be too late to show.
+- **And if the recognizer reorders words?** A word that one result moves past others that the previous
+  result had is the same word too. If it can't leave its line, it stays there, ends up outdated, and
+  isn't shown again. It's taken for new speech, and so does appear again, if:
+  - a new word comes before it, as when "the cat" becomes "a cat on the mat"
+  - an earlier result had dropped it
+  - it was a stammer, as in "I I think"
+  - more than 16 later words have scrolled off.
 - **When is a word new speech?** When it comes after the words that have been shown. If a result
   drops the last few of those and they can't be taken off the screen, as many of its next words are
   taken for their corrections, and may be too late to show. So when a frozen "twenty five dollars"
@@ -32,6 +38,7 @@ SPEC.md is a short brief. These are the readings that were chosen where it's sil
 
 ## Other rules
 - Changed words that are next to each other make one correction, which is shown whole or not at all.
+  So do both ends of a move along a line.
 - New words wait behind a correction that's being held back, for at most `max_hold_time`.
 - A change of case or punctuation doesn't restart a waiting word's hold time. A change of speaker does.
 - A word that a correction pushes off the open line is hidden until there's room for a new line. For

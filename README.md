@@ -93,7 +93,8 @@ choosing the corrections would panic.
 
 Only tested, with examples and with generated recognizers that a simulated viewer watches:
 - A final result's corrections move no word off a frozen line, and a word that has been on one isn't
-  shown again on another.
+  shown again on another, even if the recognizer reorders it. NOTES.md says when a word that's dropped
+  and comes back counts as new speech instead.
 - The alignment, the choice of corrections, the words' statuses, holding back, `time_per_word`,
   clearing, the lag and `transcript_text()`.
 - Every waiting word is shown in the end, once and in order.

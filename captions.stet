@@ -5,7 +5,7 @@
 
 pub module
 
-import ./core/corrections
+import ./core/corrections { Corrected }
 import ./core/queue { Queue }
 import ./core/revision { Placed, Revision }
 import ./core/rules { gives_time_to_read, leaves_frozen_lines, thaws_no_line }
@@ -56,6 +56,8 @@ pub type Captioner {
   queue: Queue,
   // The current utterance's words that have left the screen, so that they aren't shown again.
   scrolled_off: List<Placed> = [],
+  // The keys of the last partial result's words, to tell reordered words from new ones.
+  last_guess: List<Text> = [],
   // The last words shown, if the last final result stopped short of them.
   leftovers: List<Placed> = [],
   correction: Correction? = none,
@@ -91,10 +93,13 @@ pub fn Captioner.add_partial(edit self, heard: [Word], now: Duration) -> View fa
   claim @transcript == old @transcript
 
   @set_time(now)
-  revised = @compare(heard)
+  var revised = @compare(heard)
+  corrected = corrections.correct(@screen, revised, is_final: false)
+  revised.upcoming.retain(each => not corrected.still_shows(each))
   @queue.add(revised.upcoming, is_final: false, now: now)
-  @correction = @correction_for(revised)
+  @correction = @correction_for(corrected)
   @scrolled_off = revised.update_scrolled_off(@scrolled_off)
+  @last_guess = take revised.keys
   @refresh()
 }
 
@@ -114,13 +119,15 @@ pub fn Captioner.add_final(edit self, heard: [Word], now: Duration) -> View fail
   }
 
   @set_time(now)
-  revised = @compare(heard)
-  @queue.add(revised.upcoming, is_final: true, now: now)
+  var revised = @compare(heard)
   corrected = corrections.correct(@screen, revised, is_final: true)
+  revised.upcoming.retain(each => not corrected.still_shows(each))
+  @queue.add(revised.upcoming, is_final: true, now: now)
   @correct_lines(corrected.lines)
   @leftovers = if @queue.size() == 0 { corrected.leftovers } else { [] }
   @correction = none
   @scrolled_off.clear()
+  @last_guess.clear()
 
   @transcript.push(Utterance { words: copy heard, received_at: now })
   if not heard.is_empty() { @quiet_since = now }
@@ -164,7 +171,7 @@ fn Captioner.set_time(edit self, now: Duration) fails TimeWentBack {
 fn Captioner.compare(edit self, heard: [Word]) -> Revision {
   if heard.first() is some(first) { @resume_leftovers(first) }
   placed = @scrolled_off + @screen.lines.flat_map(revision.provisional_words)
-  Revision(placed, @queue.take_provisional(), heard)
+  Revision(placed, @queue.take_provisional(), heard, @last_guess)
 }
 
 // Some recognizers finalize only the start of their last guess, and begin the next utterance with
@@ -177,15 +184,16 @@ fn Captioner.resume_leftovers(edit self, first_heard: Word) {
   if leftovers.is_empty() or not leftovers[0].word.says_the_same_as(first_heard) { return }
   if @transcript.last() is some(last) and @now - last.received_at > leftover_lifetime { return }
 
+  @last_guess = leftovers.map(each => each.word.key())
   @scrolled_off = leftovers.filter(each => each.line < @screen.scrolled)
   for row in 0..@screen.lines.size {
     @screen.mark_provisional(row, leftovers.count(each => each.line == @screen.lines[row].number))
   }
 }
 
-fn Captioner.correction_for(self, revised: Revision) -> Correction? {
+fn Captioner.correction_for(self, corrected: Corrected) -> Correction? {
   line = try @screen.open_line()
-  wanted = try corrections.correct(@screen, revised, is_final: false).lines.last()
+  wanted = try corrected.lines.last()
   if wanted == line.words { return none }
   if @correction is some(earlier) and earlier.words == wanted { return earlier }
   Correction { words: wanted, guessed_at: @now }

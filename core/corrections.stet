@@ -1,6 +1,7 @@
 // Decides which of a revision's corrections are shown. Accepting one copies the heard words of its
 // slots over the shown ones, so afterward the slots say what each line should read.
 
+import ./queue { Upcoming }
 import ./revision { Placed, Revision, Slot }
 import ./screen { Line, Screen, can_be_line }
 import ./words { ShownWord, Word }
@@ -17,6 +18,8 @@ pub data Corrected {
   lines: List<List<ShownWord>>,
   // The last words shown, if the revision stops short of them and they weren't removed.
   leftovers: List<Placed>,
+  // The slots, with the corrections that are shown.
+  slots: List<Slot>,
 }
 
 pub fn correct(screen: Screen, revision: Revision, is_final: Bool) -> Corrected {
@@ -30,8 +33,10 @@ pub fn correct(screen: Screen, revision: Revision, is_final: Bool) -> Corrected 
     if line.is_frozen { draft.correct_speaker(line) }
   }
 
-  moves = Moves(revision, screen.next_word_line())
-  for change in wording_changes(revision.slots) {
+  changes =
+    wording_changes(revision.slots).filter(each => revision.slots[each.start].line >= first_line)
+  moves = if changes.is_empty() { Moves {} } else { Moves(revision, screen.next_word_line()) }
+  for change in changes {
     if revision.slots[change.start..change.end].any(slot => moves.involve(slot)) { continue }
 
     // Words that are cut off the end may start the next utterance, so a frozen line keeps them.
@@ -45,7 +50,7 @@ pub fn correct(screen: Screen, revision: Revision, is_final: Bool) -> Corrected 
   // Style comes last, so that a comma can't take the room that a word needs.
   for at, slot in revision.slots {
     if slot.is_same_word and (slot.line == screen.next_word_line() or frozen is :everything) {
-      draft.correct_words(Change { start: at, end: at + 1 })
+      draft.accept_if_allowed(at, [Slot { ..slot, shown: slot.heard }])
     }
   }
 
@@ -55,25 +60,50 @@ pub fn correct(screen: Screen, revision: Revision, is_final: Bool) -> Corrected 
       word: try slot.shown,
       line: slot.line,
     }),
+    slots: draft.slots,
   }
 }
 
+// A reordered word that has to stay where it was isn't shown a second time.
+pub fn Corrected.still_shows(self, upcoming: Upcoming) -> Bool {
+  upcoming.moved_from is some(at) and @slots[at].shown?.key() == upcoming.word.key()
+}
+
+// Changed words that are next to each other make one change, and so do both ends of a move along a
+// line.
 fn wording_changes(slots: [Slot]) -> List<Change> {
-  var changes = List<Change>()
+  var changes = List<Change>(), line_start = 0
   for at, slot in slots {
+    if slot.line != slots[line_start].line { line_start = at }
     if slot.is_same_word { continue }
-    if edit changes.last() is some(change) and change.end == at {
-      change.end = at + 1
-    } else {
-      changes.push(Change { start: at, end: at + 1 })
+
+    other_end = slots[line_start..at].find_where(other => gives(other, slot) or gives(slot, other))
+    var start = if other_end is some(offset) { line_start + offset } else { at }
+    while changes.last() is some(earlier) and earlier.end >= start {
+      start = min(start, changes.remove(changes.size - 1).start)
     }
+
+    changes.push(Change { start, end: at + 1 })
   }
 
   changes
 }
 
+// Whether the revision takes a word out of one slot and has it in the other.
+fn gives(from: Slot, to: Slot) -> Bool {
+  not from.is_same_word
+    and not to.is_same_word
+    and from.shown is some(shown)
+    and to.heard is some(heard)
+    and shown.key() == heard.key()
+}
+
 fn Draft.correct_words(edit self, change: Change) {
-  wanted = @slots[change.start..change.end].map(slot => Slot { ..slot, shown: slot.heard })
+  wanted = @slots[change.start..change.end].map(slot => Slot {
+    ..slot,
+    shown: if slot.is_same_word { slot.shown } else { slot.heard },
+  })
+
   @accept_if_allowed(change.start, wanted)
 }
 
@@ -164,6 +194,7 @@ fn Moves.new(revision: Revision, next_word_line: Int) -> Moves {
 
 // Both ends of a move count. Showing just one of them would drop the word, or show it twice.
 fn Moves.involve(self, slot: Slot) -> Bool {
+  if slot.is_same_word { return false }
   (slot.shown is some(shown) and has_other_line(@arriving, shown.key(), slot.line))
     or (slot.heard is some(heard) and has_other_line(@leaving, heard.key(), slot.line))
 }

@@ -9,10 +9,18 @@ pub data Waiting {
   heard_at: Duration,
   // When the recognizer last changed its mind about it, or none if it needn't be held back.
   guessed_at: Duration? = none,
+  // Whether it's waiting to move along the open line, where it may still be showing.
+  is_reordered: Bool = false,
 }
 
-// A word that isn't showing yet, and the word that was waiting in its place.
-pub data Upcoming { word: Word, earlier: Waiting? = none }
+// A word that comes after those that have been shown.
+pub data Upcoming {
+  word: Word,
+  // The word that was waiting in its place.
+  earlier: Waiting? = none,
+  // The slot that it was shown in, if the recognizer has only reordered it.
+  moved_from: Size? = none,
+}
 
 // The words of finished utterances come first, and then the provisional ones.
 pub type Queue { settings: Settings, items: Deque<Waiting> = Deque() }
@@ -77,9 +85,10 @@ fn to_waiting(upcoming: Upcoming, is_final: Bool, now: Duration) -> Waiting {
   }
 
   shown = ShownWord { word, status: :provisional }
+  is_reordered = upcoming.moved_from is not none
   if upcoming.earlier is some(earlier) and word.says_the_same_as(earlier.shown.word) {
-    Waiting { ..earlier, shown }
+    Waiting { ..earlier, shown, is_reordered }
   } else {
-    Waiting { shown, heard_at, guessed_at: now }
+    Waiting { shown, heard_at, guessed_at: now, is_reordered }
   }
 }

@@ -2,6 +2,7 @@
 
 import ./align { align }
 import ./queue { Upcoming, Waiting }
+import ./reordering { Reordering, reorderings }
 import ./screen { Line }
 import ./words { Word }
 
@@ -11,7 +12,12 @@ pub data Placed { word: Word, line: Int }
 // A place on a line, with the word that's there and the word that the new result has for it.
 pub data Slot { line: Int, shown: Word?, heard: Word?, is_same_word: Bool }
 
-pub data Revision { slots: List<Slot> = [], upcoming: List<Upcoming> = [] }
+pub data Revision {
+  slots: List<Slot> = [],
+  upcoming: List<Upcoming> = [],
+  // The key of each of the result's words.
+  keys: List<Text> = [],
+}
 
 pub fn provisional_words(line: Line) -> List<Placed> {
   guesses = line.words.filter(shown => shown.status is :provisional)
@@ -19,11 +25,18 @@ pub fn provisional_words(line: Line) -> List<Placed> {
 }
 
 // The waiting words are aligned too. They keep their times that way, and they help to tell where
-// the words that are showing end.
-pub fn Revision.new(placed: [Placed], waiting: [Waiting], heard: [Word]) -> Revision {
+// the words that are showing end. `previous` is the `keys` of the result that this one replaces.
+pub fn Revision.new(
+  placed: [Placed],
+  waiting: [Waiting],
+  heard: [Word],
+  previous: [Text] = [],
+) -> Revision {
   known = placed.map(each => each.word.key()) + waiting.map(each => each.shown.word.key())
+  keys = heard.map(word => word.key())
+  steps = align(known, keys)
   var revision = Revision {}, known_done = 0, heard_done = 0
-  for step in align(known, heard.map(word => word.key())) {
+  for step in steps {
     has_known = step is not :inserted
     word = if step is :removed { none } else { some(heard[heard_done]) }
 
@@ -42,7 +55,28 @@ pub fn Revision.new(placed: [Placed], waiting: [Waiting], heard: [Word]) -> Revi
   }
 
   for word in heard[heard_done..] { revision.upcoming.push(Upcoming { word }) }
+  revision.mark_reordered(reorderings(steps, known, keys, previous), waiting, keys)
+  revision.keys = keys
   revision
+}
+
+// Tells each upcoming word that has moved out of a slot which one that was.
+fn Revision.mark_reordered(edit self, moves: [Reordering], waiting: [Waiting], keys: [Text]) {
+  first = keys.size - @upcoming.size
+  for move in moves {
+    if move.step < @slots.size and move.to >= first {
+      @upcoming[move.to - first].moved_from = move.step
+    }
+  }
+
+  // A word that was already waiting to move is known twice, so the alignment may keep it.
+  for each in waiting {
+    if not each.is_reordered { continue }
+    key = each.shown.word.key()
+    at = keys[first..].find(key) else continue
+    @upcoming[at].moved_from =
+      @slots.find_last_where(slot => not slot.is_same_word and slot.shown?.key() == key)
+  }
 }
 
 // How many slots there are up to the last one that the new result has a word for.

@@ -37,7 +37,59 @@ test "a change across a line break is shown whole or not at all" {
 
 test "a word isn't taken off a frozen line to be put on the next" {
   var captioner = showing("we so left", line_width: 8)
-  expect after_final(edit captioner, "we left so", 1s) == "we #so / left so"
+  expect after_final(edit captioner, "we left so", 1s) == "we #so / left"
+}
+
+test "a frozen word that the recognizer reorders isn't shown again" {
+  var captioner = showing("I think we really should", line_width: 18)
+  if each(false, true) {
+    _ = after_partial(edit captioner, "I think we should really", 1s)
+    expect after_waiting(edit captioner, 2s) == "~I ~think ~we ~really / ~should"
+  }
+
+  expect after_final(edit captioner, "I think we should really go", 2s)
+    == "I think we #really / should go"
+  expect captioner.transcript_text() == "Ana: I think we should really go\n"
+}
+
+test "a reordered word moves along the open line" {
+  var captioner = showing("we really should")
+  expect after_final(edit captioner, "we should really go", 1s) == "we should really go"
+}
+
+test "a move along a line is shown whole or not at all" {
+  var roomy = showing("so we go afterward", line_width: 12)
+  expect after_final(edit roomy, "go so we afterward", 1s) == "go so we / afterward"
+
+  var tight = showing("so we go afterward", line_width: 9)
+  expect after_final(edit tight, "then go so we afterward", 1s) == "so we #go / afterward"
+}
+
+test "a dropped word that's said again is new speech" {
+  (guess, settled, expected) = each<(Text, Text, Text)>(
+    // It was misheard.
+    ("not the cat on", "not a cat on the", "not #the cat / on the"),
+    // A new word comes before it.
+    ("not the cats", "not cats on the", "not #the / cats on the"),
+    // It was a stammer.
+    ("well I I think", "well I think I do", "well I #I / think I do"),
+  )
+
+  var captioner = showing(guess, line_width: 11)
+  expect after_final(edit captioner, settled, 1s) == expected
+}
+
+test "a word that an earlier result dropped is new speech when it comes again" {
+  var captioner = showing("not the cats", line_width: 11)
+  _ = after_partial(edit captioner, "not cats", 1s)
+  expect after_final(edit captioner, "not cats the", 1s) == "not #the / cats the"
+}
+
+test "a frozen word isn't shown again when it swaps places with a waiting one" {
+  var captioner = showing("dollars and", line_width: 9)
+  _ = after_partial(edit captioner, "dollars and cents", 1s)
+  _ = after_partial(edit captioner, "cents and dollars", 1s)
+  expect after_final(edit captioner, "cents and dollars too", 1s) == "#dollars / and too"
 }
 
 test "a correction gets the whole reading time" {

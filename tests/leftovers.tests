@@ -36,3 +36,9 @@ test "leftover words aren't shown again just because the screen was cleared" {
   expect after_final(edit captioner, "", 3s) == ""
   expect after_partial(edit captioner, "so we go", 3.2s) == "~go"
 }
+
+test "a leftover word isn't shown again if the next utterance reorders it" {
+  var captioner = showing("okay so we go", line_width: 10)
+  _ = after_final(edit captioner, "okay", 1s)
+  expect after_final(edit captioner, "so go we all", 1s) == "okay so #we / go all"
+}

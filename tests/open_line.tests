@@ -76,3 +76,11 @@ test "words that swap places across a line break stay where they are" {
   var captioner = showing("I really don't know", line_width: 10)
   expect after_final(edit captioner, "I don't really know", 1s) == "I really / #don't know"
 }
+
+test "a word that was about to move along the open line isn't repeated if it has to stay" {
+  var captioner = showing("tomorrow we go up", line_width: 9)
+  _ = after_partial(edit captioner, "tomorrow go up we", 1s)
+  _ = after_partial(edit captioner, "go up we", 1.1s)
+  expect after_waiting(edit captioner, 2s) == "~tomorrow / ~we ~go ~up"
+  expect captioner.advance(2s).waiting_words == 0
+}

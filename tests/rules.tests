@@ -1,8 +1,8 @@
 // Runs the package against made-up recognizers, with a viewer watching every frame.
 
-import captions { Word }
+import captions { View, Word }
 import random
-import ./session { Session, any_call, any_word, plain, revise }
+import ./session { Call, Session, any_call, any_word, plain, revise }
 
 const few_words: List<Text> = ["the", "The", "the,", "a", "no", "No!", "", "?"]
 
@@ -84,6 +84,16 @@ test "new speech is shown once and in order, however the words before it are rev
     == said.filter(word => owed.has(word) or shown.has(word))
 }
 
+// `homes` has the frozen line that each word has been seen on.
+fn check_homes(edit homes: Map<Text, Int>, view: View) {
+  for line in view.lines {
+    for shown in line.words {
+      expect (homes.get(shown.word.text) else line.number) == line.number
+      if line.is_frozen { homes[shown.word.text] = line.number }
+    }
+  }
+}
+
 // No two words have the same text here, so the viewer can tell if one turns up somewhere else.
 test "a word on a frozen line is never seen on another line" (seed: u64) {
   var rng = random.new(seed), heard = List<Word>(), homes = Map<Text, Int>()
@@ -101,14 +111,32 @@ test "a word on a frozen line is never seen on another line" (seed: u64) {
     }
 
     call = if is_one_utterance and n < 119 { :partial } else { any_call(edit rng) }
-    for line in session.call(call, heard, rng.below(5) * 150ms).lines {
-      for shown in line.words {
-        expect (homes.get(shown.word.text) else line.number) == line.number
-        if line.is_frozen { homes[shown.word.text] = line.number }
+    check_homes(edit homes, session.call(call, heard, rng.below(5) * 150ms))
+    if call is :final_result { heard.clear() }
+  }
+}
+
+test "a frozen word isn't seen again when the recognizer reorders its words" (seed: u64) {
+  var rng = random.new(seed), heard = List<Word>(), homes = Map<Text, Int>(), reordered = 0
+  var session = Session(edit rng)
+
+  // Only the last 16 words that scrolled off are remembered as they were shown. So an utterance
+  // either stays that short, or has each of its words reordered once and within a phrase.
+  is_short = rng.below(2) == 0
+  for n in 0..120 {
+    call = if is_short and heard.size >= 14 { Call.final_result } else { any_call(edit rng) }
+    if call is not :tick {
+      if rng.below(4) == 0 {
+        start = max(if is_short { 0 } else { reordered }, heard.size - rng.below(17))
+        reordered = min(start + rng.below(if is_short { 17 } else { 8 }), heard.size)
+        rng.shuffle(edit heard[start..reordered])
       }
+
+      for count in 0..rng.below(3) { heard.push(any_word(edit rng, "w{n}-{count}")) }
     }
 
-    if call is :final_result { heard.clear() }
+    check_homes(edit homes, session.call(call, heard, rng.below(5) * 150ms))
+    if call is :final_result { (heard, reordered) = ([], 0) }
   }
 }
 
