@@ -18,6 +18,7 @@ pub fn Viewer.watch(edit self, view: View, now: Duration, after_final: Bool) {
   top = view.lines.first()?.number else @lines.size
   expect @top <= top <= @lines.size and top + view.lines.size >= @lines.size
   expect view.lines.size <= @settings.max_lines
+  if after_final { @check_no_word_hops(view) }
   if @top == @lines.size { @top_since = now }
   while @top < top {
     expect @has_read_top_line(now)
@@ -56,6 +57,23 @@ pub fn Viewer.watch(edit self, view: View, now: Duration, after_final: Bool) {
     expect view.lines.size == @settings.max_lines and view.lines.all(line => line.is_frozen)
     expect not @has_read_top_line(now)
   }
+}
+
+// If a frozen line loses a word, no other frozen line gains it, and nor do the lines below those.
+fn Viewer.check_no_word_hops(self, view: View) {
+  frozen_count = @top + @lines[@top..].count(line => line.is_frozen)
+  frozen = view.lines.filter(line => line.number < frozen_count)
+  below_before = @lines[frozen_count..].flat_map(line => line.words)
+  below = view.lines[frozen.size..].flat_map(line => line.words)
+  for shown in frozen.flat_map(line => @lines[line.number].words) {
+    gains = frozen.map(line => copies(line.words, shown) - copies(@lines[line.number].words, shown))
+    if gains.all(gain => gain >= 0) { continue }
+    expect gains.all(gain => gain <= 0) and copies(below, shown) <= copies(below_before, shown)
+  }
+}
+
+fn copies(words: [ShownWord], of: ShownWord) -> Int {
+  words.count(shown => shown.word.key() == of.word.key())
 }
 
 fn Viewer.has_read_top_line(self, now: Duration) -> Bool {
