@@ -66,6 +66,7 @@ pub type Captioner {
   quiet_since: Duration = 0s,
   now: Duration = 0s,
 }
+  claim @queue.settings == @screen.settings
 
 // Splits a text at its white space, and asks `measure` for the width of each word.
 pub fn split_words(speaker: Str, text: Str, measure: fn(Str) -> Int) -> List<Word> {
@@ -86,7 +87,7 @@ pub fn Captioner.add_partial(edit self, heard: [Word], now: Duration) -> View fa
   claim if fails {
     identical(self, old self)
   } else {
-    @now == now and result.lines == @screen.lines
+    @now == now and @is_drawn_by(result) and @shows_all_it_can()
   }
 
   claim gives_time_to_read(old @screen, @screen, now) and leaves_frozen_lines(old @screen, @screen)
@@ -110,7 +111,7 @@ pub fn Captioner.add_final(edit self, heard: [Word], now: Duration) -> View fail
   claim if fails {
     identical(self, old self)
   } else {
-    @now == now and result.lines == @screen.lines
+    @now == now and @is_drawn_by(result) and @shows_all_it_can()
   }
 
   claim gives_time_to_read(old @screen, @screen, now) and thaws_no_line(old @screen, @screen)
@@ -140,7 +141,7 @@ pub fn Captioner.advance(edit self, now: Duration) -> View fails TimeWentBack {
   claim if fails {
     identical(self, old self)
   } else {
-    @now == now and result.lines == @screen.lines
+    @now == now and @is_drawn_by(result) and @shows_all_it_can()
   }
 
   claim gives_time_to_read(old @screen, @screen, now) and leaves_frozen_lines(old @screen, @screen)
@@ -160,6 +161,26 @@ pub fn Captioner.transcript_text(self) -> Text {
   }
 
   text
+}
+
+// The view has the screen's lines, and says how many words are waiting, and since when.
+spec fn Captioner.is_drawn_by(self, view: View) -> Bool {
+  waiting = @queue.waiting()
+  view.lines == @screen.lines
+    and view.waiting_words == waiting.size
+    and view.lag == if waiting.size > 0 { @now - waiting[0].heard_at } else { 0s }
+}
+
+// A word only waits if there's no room for it, or if it or a correction before it was guessed less
+// than `hold_time` ago. It isn't held back for that any longer than `max_hold_time`.
+spec fn Captioner.shows_all_it_can(self) -> Bool {
+  next = @queue.waiting().first() else return true
+  hold_time = @screen.settings.hold_time
+  is_unsteady = (next.guessed_at is some(time) and @now - time < hold_time)
+    or (@correction is some(correction) and @now - correction.guessed_at < hold_time)
+
+  @screen.has_no_room(@now)
+    or (is_unsteady and @now - next.heard_at < @screen.settings.max_hold_time)
 }
 
 fn Captioner.set_time(edit self, now: Duration) fails TimeWentBack {
@@ -219,7 +240,8 @@ fn Captioner.correct_open_line(edit self, corrected: [ShownWord]) {
 
 fn Captioner.refresh(edit self) -> View {
   claim gives_time_to_read(old @screen, @screen, @now) and leaves_frozen_lines(old @screen, @screen)
-  claim result.lines == @screen.lines and @now == old @now and @transcript == old @transcript
+  claim @is_drawn_by(result) and @shows_all_it_can()
+  claim @now == old @now and @transcript == old @transcript
 
   @show_due_words()
   @clear_if_idle()
@@ -227,6 +249,10 @@ fn Captioner.refresh(edit self) -> View {
 }
 
 fn Captioner.show_due_words(edit self) {
+  claim gives_time_to_read(old @screen, @screen, @now) and leaves_frozen_lines(old @screen, @screen)
+  claim @shows_all_it_can()
+  claim @now == old @now and @transcript == old @transcript
+
   // New words wait for a correction that's being held back, since they may make no sense without
   // it.
   if @correction is some(correction) {

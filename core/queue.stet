@@ -23,11 +23,13 @@ pub data Upcoming {
 }
 
 // The words of finished utterances come first, and then the provisional ones.
-pub type Queue { settings: Settings, items: Deque<Waiting> = Deque() }
+pub type Queue { pub readonly settings: Settings, items: Deque<Waiting> = Deque() }
 
 pub fn Queue.new(settings: Settings) -> Queue { Queue { settings } }
 
 pub fn Queue.size(self) -> Size { @items.size }
+
+pub spec fn Queue.waiting(self) -> [Waiting] { @items.items() }
 
 // How long the next word has been waiting.
 pub fn Queue.lag(self, now: Duration) -> Duration {

@@ -63,7 +63,7 @@ pub fn Screen.add(edit self, word: ShownWord, now: Duration) -> Bool {
   claim if result {
     @lines.last() is some(line) and line.words.last() == word
   } else {
-    @lines.size == @settings.max_lines
+    @lines.size == @settings.max_lines and every line in @lines { line.is_frozen }
   }
 
   if not @lines.is_empty() and not @lines[@lines.size - 1].is_frozen {
@@ -119,9 +119,24 @@ pub fn Screen.refill_open_line(edit self, words: [ShownWord], now: Duration) -> 
   copy words[count..]
 }
 
+// Whether the viewer has had time to read the top line.
+pub spec fn Screen.top_line_is_read(self, now: Duration) -> Bool {
+  @lines.first() is some(top)
+    and now - top.changed_at >= @settings.min_reading_time
+    and now - @top_since >= @settings.time_per_word * top.words.size
+}
+
+// No line can take another word, and none may leave yet.
+pub spec fn Screen.has_no_room(self, now: Duration) -> Bool {
+  @lines.size == @settings.max_lines
+    and (every line in @lines { line.is_frozen })
+    and not @top_line_is_read(now)
+}
+
 // Removes the top line and returns it, unless the viewer may still be reading it.
 pub fn Screen.scroll(edit self, now: Duration) -> Line? {
   claim gives_time_to_read(old self, self, now) and leaves_frozen_lines(old self, self)
+  claim (result is not none) == (old self).top_line_is_read(now)
 
   top = try @lines.first()
   if now - top.changed_at < @settings.min_reading_time { return none }
