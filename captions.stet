@@ -8,7 +8,7 @@ pub module
 import ./core/corrections { Corrected }
 import ./core/queue { Queue }
 import ./core/revision { Placed, Revision }
-import ./core/rules { gives_time_to_read, leaves_frozen_lines, thaws_no_line }
+import ./core/rules { ends_with, gives_time_to_read, leaves_frozen_lines, thaws_no_line }
 import ./core/screen { Screen }
 import ./core/settings
 import ./core/words
@@ -146,6 +146,7 @@ pub fn Captioner.advance(edit self, now: Duration) -> View fails TimeWentBack {
 
   claim gives_time_to_read(old @screen, @screen, now) and leaves_frozen_lines(old @screen, @screen)
   claim @transcript == old @transcript
+  claim @loses_no_word_of(old self)
 
   @set_time(now)
   @refresh()
@@ -161,6 +162,18 @@ pub fn Captioner.transcript_text(self) -> Text {
   }
 
   text
+}
+
+// Every word that has scrolled off, is showing or is waiting, in reading order.
+spec fn Captioner.all_words(self) -> [ShownWord] { @screen.words_shown() + @queue.words() }
+
+// No word is lost, repeated or reordered, apart from what a correction does to the open line.
+spec fn Captioner.loses_no_word_of(self, before: Captioner) -> Bool {
+  if before.correction is none {
+    @all_words() == before.all_words()
+  } else {
+    ends_with(@all_words(), before.queue.words())
+  }
 }
 
 // The view has the screen's lines, and says how many words are waiting, and since when.
@@ -241,6 +254,7 @@ fn Captioner.correct_open_line(edit self, corrected: [ShownWord]) {
 fn Captioner.refresh(edit self) -> View {
   claim gives_time_to_read(old @screen, @screen, @now) and leaves_frozen_lines(old @screen, @screen)
   claim @is_drawn_by(result) and @shows_all_it_can()
+  claim @loses_no_word_of(old self)
   claim @now == old @now and @transcript == old @transcript
 
   @show_due_words()
@@ -251,6 +265,7 @@ fn Captioner.refresh(edit self) -> View {
 fn Captioner.show_due_words(edit self) {
   claim gives_time_to_read(old @screen, @screen, @now) and leaves_frozen_lines(old @screen, @screen)
   claim @shows_all_it_can()
+  claim @loses_no_word_of(old self)
   claim @now == old @now and @transcript == old @transcript
 
   // New words wait for a correction that's being held back, since they may make no sense without
@@ -262,7 +277,11 @@ fn Captioner.show_due_words(edit self) {
     @correction = none
   }
 
+  spec due = @all_words()
+  prove ends_with(due, (old @queue).words())
   while @queue.next_due(@now) is some(word) {
+    invariant @all_words() == due
+
     if @screen.add(word, @now) {
       @queue.remove_next()
     } else {

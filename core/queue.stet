@@ -31,6 +31,8 @@ pub fn Queue.size(self) -> Size { @items.size }
 
 pub spec fn Queue.waiting(self) -> [Waiting] { @items.items() }
 
+pub spec fn Queue.words(self) -> [ShownWord] { @waiting().map(each => each.shown) }
+
 // How long the next word has been waiting.
 pub fn Queue.lag(self, now: Duration) -> Duration {
   if @items.first() is some(next) { now - next.heard_at } else { 0s }
@@ -52,8 +54,14 @@ pub fn Queue.remove_next(edit self) { @items.pop_front() }
 
 // Takes back words that a correction pushed off the open line. They're due again at once.
 pub fn Queue.put_back(edit self, words: [ShownWord], now: Duration) {
+  claim @words() == words + (old self).words()
+
   heard_at = @items.first()?.heard_at else now
-  for shown in reverse words { @items.push_front(Waiting { shown, heard_at }) }
+  for at, shown in reverse words {
+    invariant @words() == words[at..] + (old self).words()
+
+    @items.push_front(Waiting { shown, heard_at })
+  }
 }
 
 // Removes the words of the last partial result, and returns them in order.

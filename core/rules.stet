@@ -53,3 +53,7 @@ pub spec fn thaws_no_line(before: Screen, after: Screen) -> Bool {
     if line.is_frozen and at >= 0 { at < after.lines.size and after.lines[at].is_frozen }
   }
 }
+
+pub spec fn ends_with(words: [ShownWord], last: [ShownWord]) -> Bool {
+  last.size <= words.size and words[words.size - last.size..] == last
+}

@@ -26,6 +26,8 @@ pub type Screen {
   pub readonly scrolled: Int = 0,
   // When the top line became the top line.
   top_since: Duration = 0s,
+  // The words of the lines that have scrolled off, as they last looked.
+  words_gone: ProofOnly<List<ShownWord>> = proof_only([]),
 }
   // A new speaker starts a new line.
   claim every line in @lines { has_one_speaker(line.words) }
@@ -37,6 +39,11 @@ pub type Screen {
   }
 
 pub fn Screen.new(settings: Settings) -> Screen { Screen { settings } }
+
+// Every word that has scrolled off or is showing, in reading order.
+pub spec fn Screen.words_shown(self) -> [ShownWord] {
+  @words_gone + @lines.flat_map(line => line.words)
+}
 
 pub fn Screen.open_line(self) -> read Line? {
   line = try @lines.last()
@@ -60,6 +67,8 @@ pub fn can_be_line(words: [ShownWord], settings: Settings) -> Bool {
 // if the word then has to wait for a scroll.
 pub fn Screen.add(edit self, word: ShownWord, now: Duration) -> Bool {
   claim gives_time_to_read(old self, self, now) and leaves_frozen_lines(old self, self)
+  claim @words_shown()
+    == if result { (old self).words_shown() + [word] } else { (old self).words_shown() }
   claim if result {
     @lines.last() is some(line) and line.words.last() == word
   } else {
@@ -137,11 +146,13 @@ pub spec fn Screen.has_no_room(self, now: Duration) -> Bool {
 pub fn Screen.scroll(edit self, now: Duration) -> Line? {
   claim gives_time_to_read(old self, self, now) and leaves_frozen_lines(old self, self)
   claim (result is not none) == (old self).top_line_is_read(now)
+  claim @words_shown() == (old self).words_shown()
 
   top = try @lines.first()
   if now - top.changed_at < @settings.min_reading_time { return none }
   if now - @top_since < @settings.time_per_word * top.words.size { return none }
 
+  @words_gone = proof_only(@words_gone + top.words)
   @scrolled += 1
   @top_since = now
   @lines.remove(0)
