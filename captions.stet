@@ -5,9 +5,9 @@
 
 pub module
 
-import ./core/corrections { Corrected }
+import ./core/corrections { Corrected, spoil_no_line, words_of }
 import ./core/queue { Queue }
-import ./core/revision { Placed, Revision }
+import ./core/revision { Placed, Revision, Slot, placed_words, stand_for }
 import ./core/rules { ends_with, gives_time_to_read, leaves_frozen_lines, thaws_no_line }
 import ./core/screen { Screen }
 import ./core/settings
@@ -67,6 +67,8 @@ pub type Captioner {
   now: Duration = 0s,
 }
   claim @queue.settings == @screen.settings
+  claim every each in @scrolled_off { each.line < @screen.scrolled }
+  claim if @correction is some(pending) { @screen.has_open_line() and pending.words.size >= 1 }
 
 // Splits a text at its white space, and asks `measure` for the width of each word.
 pub fn split_words(speaker: Str, text: Str, measure: fn(Str) -> Int) -> List<Word> {
@@ -124,7 +126,7 @@ pub fn Captioner.add_final(edit self, heard: [Word], now: Duration) -> View fail
   corrected = corrections.correct(@screen, revised, is_final: true)
   revised.upcoming.retain(each => not corrected.still_shows(each))
   @queue.add(revised.upcoming, is_final: true, now: now)
-  @correct_lines(corrected.lines)
+  @correct_lines(corrected.slots)
   @leftovers = if @queue.size() == 0 { corrected.leftovers } else { [] }
   @correction = none
   @scrolled_off.clear()
@@ -203,9 +205,10 @@ fn Captioner.set_time(edit self, now: Duration) fails TimeWentBack {
 
 // Aligns a result with the current utterance, whose waiting words it takes out of the queue.
 fn Captioner.compare(edit self, heard: [Word]) -> Revision {
+  claim stand_for(result.slots, @screen)
+
   if heard.first() is some(first) { @resume_leftovers(first) }
-  placed = @scrolled_off + @screen.lines.flat_map(revision.provisional_words)
-  Revision(placed, @queue.take_provisional(), heard, @last_guess)
+  Revision(placed_words(@scrolled_off, @screen), @queue.take_provisional(), heard, @last_guess)
 }
 
 // Some recognizers finalize only the start of their last guess, and begin the next utterance with
@@ -227,19 +230,24 @@ fn Captioner.resume_leftovers(edit self, first_heard: Word) {
 
 fn Captioner.correction_for(self, corrected: Corrected) -> Correction? {
   line = try @screen.open_line()
-  wanted = try corrected.lines.last()
+  wanted = words_of(line, corrected.slots, is_final: false)
   if wanted == line.words { return none }
   if @correction is some(earlier) and earlier.words == wanted { return earlier }
   Correction { words: wanted, guessed_at: @now }
 }
 
-fn Captioner.correct_lines(edit self, lines: [List<ShownWord>]) {
+fn Captioner.correct_lines(edit self, slots: [Slot]) {
+  proved require spoil_no_line(slots, @screen)
   claim gives_time_to_read(old @screen, @screen, @now) and thaws_no_line(old @screen, @screen)
   claim @now == old @now and @transcript == old @transcript
 
-  for row, corrected in lines {
+  for row in 0..@screen.lines.size {
+    invariant @screen.lines.size == (old @screen).lines.size
+      and @screen.lines[row..] == (old @screen).lines[row..]
+
+    corrected = words_of(@screen.lines[row], slots, is_final: true)
+    proof rules.statuses_take_no_room(corrected, @screen.settings)
     if @screen.lines[row].is_frozen {
-      // allow(slow-guard): the corrections are only tested, so the screen checks each line of them.
       @screen.rewrite(row, corrected, @now)
     } else {
       @correct_open_line(corrected)
@@ -248,6 +256,8 @@ fn Captioner.correct_lines(edit self, lines: [List<ShownWord>]) {
 }
 
 fn Captioner.correct_open_line(edit self, corrected: [ShownWord]) {
+  proved require @screen.has_open_line() and not corrected.is_empty()
+
   @queue.put_back(@screen.refill_open_line(corrected, @now), @now)
 }
 
@@ -293,7 +303,7 @@ fn Captioner.show_due_words(edit self) {
 
 fn Captioner.clear_if_idle(edit self) {
   delay = @screen.settings.clear_after else return
-  if @queue.size() > 0 or @now - @quiet_since < delay { return }
+  if @queue.size() > 0 or @correction is not none or @now - @quiet_since < delay { return }
   for line in @screen.lines {
     is_unfinished = line.words.any(shown => shown.status is :provisional)
     if is_unfinished or @now - line.changed_at < delay { return }

@@ -16,6 +16,8 @@ const outside_band = 1 << 62
 // step names are new speech. It keeps as many words as it can, since one that it fails to recognize
 // could be shown again on another line. After that, it inserts and removes as few as it can.
 pub fn align(before: [Text], after: [Text]) -> List<Step> {
+  claim result.count(step => step is not :inserted) == before.size
+
   var same = 0
   while same < min(before.size, after.size) and before[same] == after[same] { same += 1 }
 
@@ -37,6 +39,8 @@ type Row { first: Int, moves: List<Move> }
 // Finds the best alignment if it fails to keep at most `max_lost` words, and otherwise a worse one.
 // Such an alignment can't stray far from the diagonal, so only a band of the table is filled in.
 fn search(before: [Text], after: [Text], max_lost: Int) -> List<Step> {
+  claim result.count(step => step is not :inserted) == before.size
+
   insert_cost = 1
   replace_cost = before.size + after.size + 1
   remove_cost = replace_cost + 1
@@ -71,8 +75,12 @@ fn search(before: [Text], after: [Text], max_lost: Int) -> List<Step> {
 }
 
 fn trace_back(rows: [Row], before: [Text], after: [Text]) -> List<Step> {
-  var steps = List<Step>(), i = before.size, j = after.size
+  claim result.count(step => step is not :inserted) == before.size
+
+  var steps = List<Step>(), i: Size = before.size, j = after.size
   while i > 0 or j > 0 {
+    invariant steps.count(step => step is not :inserted) + i == before.size
+
     move = rows[i].moves[j - rows[i].first]
     if move is not :insert { i -= 1 }
     if move is not :remove { j -= 1 }

@@ -2,8 +2,10 @@
 // slots over the shown ones, so afterward the slots say what each line should read.
 
 import ./queue { Upcoming }
-import ./revision { Placed, Revision, Slot }
+import ./revision { Placed, Revision, Slot, guessed_words, shown_on, stand_for }
+import ./rules { bare, fits, has_one_speaker, make_a_line, statuses_take_no_room }
 import ./screen { Line, Screen, can_be_line }
+import ./settings { Settings }
 import ./words { ShownWord, Word }
 
 // The slots from `start` up to `end`. They're corrected together or not at all, since half of a
@@ -12,17 +14,58 @@ type Change { start: Size, end: Size }
 
 // The corrections that have been accepted so far. No line before `first_line` may be corrected.
 type Draft { screen: read Screen, first_line: Int, slots: List<Slot> }
+  claim spoil_no_line(@slots, @screen)
 
 pub data Corrected {
-  // The words that each line of the screen should have. The open line's may be too many for it.
-  lines: List<List<ShownWord>>,
   // The last words shown, if the revision stops short of them and they weren't removed.
   leftovers: List<Placed>,
   // The slots, with the corrections that are shown.
   slots: List<Slot>,
 }
 
+// What a line reads with these slots: its words from earlier utterances, and then theirs.
+pub spec fn reading(line: Line, slots: [Slot]) -> [Word] {
+  bare(line.words.filter(shown => shown.status is not :provisional)) + shown_on(slots, line.number)
+}
+
+// The open line can pass words on to the next, but a frozen line has to hold all of its own. No
+// line may be emptied, since that would cut its reading time short.
+pub spec fn can_hold(line: Line, words: [Word], settings: Settings) -> Bool {
+  if line.is_frozen { make_a_line(words, settings) } else { words.size >= 1 }
+}
+
+pub spec fn spoil_no_line(slots: [Slot], screen: Screen) -> Bool {
+  every line in screen.lines { can_hold(line, reading(line, slots), screen.settings) }
+}
+
+spec fn have_the_same_lines(slots: [Slot], others: [Slot]) -> Bool {
+  slots.size == others.size and every at, slot in slots { slot.line == others[at].line }
+}
+
+proof fn uncorrected_line_is_sound(line: Line, slots: [Slot], settings: Settings) {
+  require has_one_speaker(line.words), fits(line.words, settings)
+  require shown_on(slots, line.number) == guessed_words(line)
+  claim make_a_line(reading(line, slots), settings)
+
+  settled = line.words.filter(shown => shown.status is not :provisional)
+  guessed = line.words.filter(shown => shown.status is :provisional)
+  prove settled.size + guessed.size == line.words.size
+  prove settled.sum(shown => Int(shown.word.width)) + guessed.sum(shown => Int(shown.word.width))
+    == line.words.sum(shown => Int(shown.word.width))
+  prove reading(line, slots) == bare(settled + guessed)
+  statuses_take_no_room(settled + guessed, settings)
+}
+
 pub fn correct(screen: Screen, revision: Revision, is_final: Bool) -> Corrected {
+  proved require stand_for(revision.slots, screen)
+  claim spoil_no_line(result.slots, screen)
+
+  prove every line in screen.lines {
+    make_a_line(reading(line, revision.slots), screen.settings)
+  } by {
+    uncorrected_line_is_sound(line, revision.slots, screen.settings)
+  }
+
   // Each correction restarts a line's reading time. If partial results could correct a frozen line,
   // a restless recognizer could keep it from ever scrolling.
   frozen = if is_final { screen.settings.frozen_corrections } else { :nothing }
@@ -30,13 +73,17 @@ pub fn correct(screen: Screen, revision: Revision, is_final: Bool) -> Corrected 
   var draft = Draft { screen, first_line, slots: revision.slots }
 
   for line in screen.lines {
-    if line.is_frozen { draft.correct_speaker(line) }
+    invariant identical(draft.screen, screen) and have_the_same_lines(draft.slots, revision.slots)
+
+    if line.is_frozen and line.number >= first_line { draft.correct_speaker(line) }
   }
 
   changes =
     wording_changes(revision.slots).filter(each => revision.slots[each.start].line >= first_line)
   moves = if changes.is_empty() { Moves {} } else { Moves(revision, screen.next_word_line()) }
   for change in changes {
+    invariant identical(draft.screen, screen) and have_the_same_lines(draft.slots, revision.slots)
+
     if revision.slots[change.start..change.end].any(slot => moves.involve(slot)) { continue }
 
     // Words that are cut off the end may start the next utterance, so a frozen line keeps them.
@@ -49,13 +96,14 @@ pub fn correct(screen: Screen, revision: Revision, is_final: Bool) -> Corrected 
 
   // Style comes last, so that a comma can't take the room that a word needs.
   for at, slot in revision.slots {
+    invariant identical(draft.screen, screen) and have_the_same_lines(draft.slots, revision.slots)
+
     if slot.is_same_word and (slot.line == screen.next_word_line() or frozen is :everything) {
       draft.accept_if_allowed(at, [Slot { ..slot, shown: slot.heard }])
     }
   }
 
   Corrected {
-    lines: screen.lines.map(line => draft.words_of(line, is_final)),
     leftovers: draft.slots[revision.heard_slots()..].filter_map(slot => Placed {
       word: try slot.shown,
       line: slot.line,
@@ -99,6 +147,8 @@ fn gives(from: Slot, to: Slot) -> Bool {
 }
 
 fn Draft.correct_words(edit self, change: Change) {
+  claim identical(@screen, old @screen) and have_the_same_lines(@slots, old @slots)
+
   wanted = @slots[change.start..change.end].map(slot => Slot {
     ..slot,
     shown: if slot.is_same_word { slot.shown } else { slot.heard },
@@ -109,6 +159,8 @@ fn Draft.correct_words(edit self, change: Change) {
 
 // A frozen line can't be split, so it only changes its speaker if all of its words do.
 fn Draft.correct_speaker(edit self, line: Line) {
+  claim identical(@screen, old @screen) and have_the_same_lines(@slots, old @slots)
+
   (start, end) = @slots_of(line)
   labels = @slots[start..end].filter_map(slot => if slot.shown is none {
     none
@@ -129,22 +181,37 @@ fn Draft.correct_speaker(edit self, line: Line) {
 
 // Puts these slots in from `start` on, unless that would spoil one of their lines.
 fn Draft.accept_if_allowed(edit self, start: Size, wanted: [Slot]) {
+  proved require start + wanted.size <= @slots.size
+  proved require every at, slot in wanted { slot.line == @slots[start + at].line }
+  claim identical(@screen, old @screen)
+  claim @slots == old @slots
+    or @slots == (old @slots)[..start] + wanted + (old @slots)[start + wanted.size..]
+
   end = start + wanted.size
   if wanted[0].line < @first_line or wanted == @slots[start..end] { return }
 
   before = copy @slots[start..end]
-  for at, slot in wanted { @slots[start + at] = slot }
-  if not wanted.chunks_by(slot => slot.line).all(run => @is_sound(run[0].line)) {
-    for at, slot in before { @slots[start + at] = slot }
+  overwrite(edit @slots, start, wanted)
+  if not @screen.lines.all(
+    line => wanted.all(slot => slot.line != line.number) or is_sound(line, @slots, @screen.settings)
+  ) {
+    overwrite(edit @slots, start, before)
   }
 }
 
-// The open line can pass words on to the next, but a frozen line has to hold all of its own. No
-// line may be emptied, since that would cut its reading time short.
-fn Draft.is_sound(self, line_number: Int) -> Bool {
-  line = @screen.lines[line_number - @screen.scrolled]
-  words = @words_of(line, is_final: false)
-  if line.is_frozen { can_be_line(words, @screen.settings) } else { not words.is_empty() }
+fn overwrite(edit slots: List<Slot>, start: Size, wanted: [Slot]) {
+  proved require start + wanted.size <= slots.size
+  claim slots == (old slots)[..start] + wanted + (old slots)[start + wanted.size..]
+
+  for at, slot in wanted { slots[start + at] = slot }
+}
+
+fn is_sound(line: Line, slots: [Slot], settings: Settings) -> Bool {
+  claim result == can_hold(line, reading(line, slots), settings)
+
+  words = words_of(line, slots, is_final: false)
+  proof statuses_take_no_room(words, settings)
+  if line.is_frozen { can_be_line(words, settings) } else { not words.is_empty() }
 }
 
 fn Draft.slots_of(self, line: Line) -> (Size, Size) {
@@ -152,11 +219,15 @@ fn Draft.slots_of(self, line: Line) -> (Size, Size) {
   (start, @slots.partition_point(slot => slot.line <= line.number))
 }
 
-// A line's words from earlier utterances, followed by those of its slots.
-fn Draft.words_of(self, line: Line, is_final: Bool) -> List<ShownWord> {
+// The words that a line should have. The open line's may be too many for it.
+pub fn words_of(line: Line, slots: [Slot], is_final: Bool) -> List<ShownWord> {
+  claim bare(result) == reading(line, slots)
+
   var words = line.words.filter(shown => shown.status is not :provisional)
-  (start, end) = @slots_of(line)
-  for slot in @slots[start..end] {
+  for at, slot in slots {
+    invariant bare(words) == reading(line, slots[..at])
+
+    if slot.line != line.number { continue }
     word = slot.shown else continue
     is_right = slot.heard is some(heard) and heard.says_the_same_as(word)
     words.push(ShownWord {

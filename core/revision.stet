@@ -3,7 +3,7 @@
 import ./align { align }
 import ./queue { Upcoming, Waiting }
 import ./reordering { Reordering, reorderings }
-import ./screen { Line }
+import ./screen { Line, Screen }
 import ./words { Word }
 
 // A word that's showing or has scrolled off, and the number of its line.
@@ -19,7 +19,45 @@ pub data Revision {
   keys: List<Text> = [],
 }
 
+pub spec fn placed_on(placed: [Placed], line: Int) -> [Word] {
+  placed.filter(each => each.line == line).map(each => each.word)
+}
+
+pub spec fn shown_on(slots: [Slot], line: Int) -> [Word] {
+  slots.flat_map(slot => if slot.line == line and slot.shown is some(word) { [word] } else { [] })
+}
+
+pub spec fn guessed_words(line: Line) -> [Word] {
+  line.words.filter(shown => shown.status is :provisional).map(shown => shown.word)
+}
+
+// The slots of each line have just its provisional words.
+pub spec fn stand_for(slots: [Slot], screen: Screen) -> Bool {
+  every line in screen.lines { shown_on(slots, line.number) == guessed_words(line) }
+}
+
+// The current utterance's words that have scrolled off or are showing.
+pub fn placed_words(scrolled_off: [Placed], screen: Screen) -> List<Placed> {
+  proved require every each in scrolled_off { each.line < screen.scrolled }
+  claim every line in screen.lines { placed_on(result, line.number) == guessed_words(line) }
+
+  var placed = copy scrolled_off
+  for row, line in screen.lines {
+    invariant every each in placed { each.line < screen.scrolled + row }
+    invariant every at in 0..row {
+      placed_on(placed, screen.lines[at].number) == guessed_words(screen.lines[at])
+    }
+
+    placed.append(provisional_words(line))
+  }
+
+  placed
+}
+
 pub fn provisional_words(line: Line) -> List<Placed> {
+  claim every each in result { each.line == line.number }
+  claim result.map(each => each.word) == guessed_words(line)
+
   guesses = line.words.filter(shown => shown.status is :provisional)
   guesses.map(shown => Placed { word: shown.word, line: line.number })
 }
@@ -32,11 +70,18 @@ pub fn Revision.new(
   heard: [Word],
   previous: [Text] = [],
 ) -> Revision {
+  claim every line: Int { shown_on(result.slots, line) == placed_on(placed, line) }
+
   known = placed.map(each => each.word.key()) + waiting.map(each => each.shown.word.key())
   keys = heard.map(word => word.key())
   steps = align(known, keys)
   var revision = Revision {}, known_done = 0, heard_done = 0
-  for step in steps {
+  for at, step in steps {
+    invariant known_done == steps[..at].count(each => each is not :inserted)
+    invariant every line: Int {
+      shown_on(revision.slots, line) == placed_on(placed[..min(known_done, placed.size)], line)
+    }
+
     has_known = step is not :inserted
     word = if step is :removed { none } else { some(heard[heard_done]) }
 
@@ -92,14 +137,21 @@ const recent_words = 16
 // Otherwise each correction that came too late would be found again in every later result, and a
 // long utterance would get slower and slower to align.
 pub fn Revision.update_scrolled_off(self, scrolled_off: [Placed]) -> List<Placed> {
+  claim every each in result {
+    any earlier in scrolled_off { each.line == earlier.line }
+  }
+
   var updated = List<Placed>(), passed = 0
 
   // The two versions can only be joined at a word that they agree on.
   var agreed_size = 0, agreed_passed = 0
   for slot in @slots {
     if passed >= scrolled_off.size - recent_words { break }
+    if slot.heard is some(word) {
+      updated.push(Placed { word, line: scrolled_off[passed].line })
+    }
+
     if slot.shown is not none { passed += 1 }
-    if slot.heard is some(word) { updated.push(Placed { word, line: slot.line }) }
     if slot.is_same_word { (agreed_size, agreed_passed) = (updated.size, passed) }
   }
 

@@ -2,7 +2,7 @@
 
 import ./screen { Line, Screen }
 import ./settings { Settings }
-import ./words { ShownWord }
+import ./words { ShownWord, Word }
 
 pub spec fn has_one_speaker(words: [ShownWord]) -> Bool {
   words.size >= 1 and every shown in words { shown.word.speaker == words[0].word.speaker }
@@ -11,6 +11,20 @@ pub spec fn has_one_speaker(words: [ShownWord]) -> Bool {
 pub spec fn fits(words: [ShownWord], settings: Settings) -> Bool {
   spaces = (words.size - 1) * settings.space_width
   words.size == 1 or words.sum(shown => Int(shown.word.width)) + spaces <= settings.line_width
+}
+
+pub spec fn bare(words: [ShownWord]) -> [Word] { words.map(shown => shown.word) }
+
+// These words have one speaker and fit, whatever their statuses.
+pub spec fn make_a_line(words: [Word], settings: Settings) -> Bool {
+  spaces = (words.size - 1) * settings.space_width
+  words.size >= 1
+    and (every word in words { word.speaker == words[0].speaker })
+    and (words.size == 1 or words.sum(word => Int(word.width)) + spaces <= settings.line_width)
+}
+
+pub proof fn statuses_take_no_room(words: [ShownWord], settings: Settings) {
+  claim make_a_line(bare(words), settings) == (has_one_speaker(words) and fits(words, settings))
 }
 
 // Going from one screen to the next at the time `now` cuts no line's reading time short.

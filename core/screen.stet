@@ -45,6 +45,10 @@ pub spec fn Screen.words_shown(self) -> [ShownWord] {
   @words_gone + @lines.flat_map(line => line.words)
 }
 
+pub spec fn Screen.has_open_line(self) -> Bool {
+  @lines.last() is some(line) and not line.is_frozen
+}
+
 pub fn Screen.open_line(self) -> read Line? {
   line = try @lines.last()
   if line.is_frozen { none } else { line }
@@ -96,7 +100,7 @@ pub fn Screen.add(edit self, word: ShownWord, now: Duration) -> Bool {
 
 // Replaces a line's words. Its reading time starts again, unless only their statuses changed.
 pub fn Screen.rewrite(edit self, row: Size, take words: List<ShownWord>, now: Duration) {
-  require row < @lines.size and can_be_line(words, @settings)
+  proved require row < @lines.size and has_one_speaker(words) and fits(words, @settings)
   claim gives_time_to_read(old self, self, now) and thaws_no_line(old self, self)
   claim if not (old @lines)[row].is_frozen { leaves_frozen_lines(old self, self) }
 
@@ -117,13 +121,11 @@ pub fn Screen.mark_provisional(edit self, row: Size, count: Size) {
 
 // Replaces the open line's words with as many of these as can go on it, and returns the rest.
 pub fn Screen.refill_open_line(edit self, words: [ShownWord], now: Duration) -> List<ShownWord> {
-  require @open_line() is not none and not words.is_empty()
+  proved require @has_open_line() and not words.is_empty()
   claim gives_time_to_read(old self, self, now) and leaves_frozen_lines(old self, self)
 
   var count = 1
   while count < words.size and can_be_line(words[..count + 1], @settings) { count += 1 }
-
-  // allow(slow-guard): it's one more pass over one line.
   @rewrite(@lines.size - 1, copy words[..count], now)
   copy words[count..]
 }
