@@ -5,13 +5,18 @@
 
 pub module
 
-import ./core/corrections { Corrected, spoil_no_line, words_of }
+part proofs/captions
+
+import ./core/corrections { Corrected, gain, reading, spoil_no_line, words_of }
 import ./core/queue { Queue }
-import ./core/revision { Placed, Revision, Slot, placed_words, stand_for }
-import ./core/rules { ends_with, gives_time_to_read, leaves_frozen_lines, thaws_no_line }
+import ./core/revision { Placed, Revision, Slot, agree_where_marked, placed_words, stand_for }
+import ./core/rules {
+  bare, frozen_gain, hops_off_no_frozen_line, reads_the_same, ends_with, gives_time_to_read,
+  leaves_frozen_lines, thaws_no_line,
+}
 import ./core/screen { Screen }
 import ./core/settings
-import ./core/words
+import ./core/words { copies }
 
 pub type Settings = settings.Settings
 pub type LineCount = settings.LineCount
@@ -117,24 +122,22 @@ pub fn Captioner.add_final(edit self, heard: [Word], now: Duration) -> View fail
   }
 
   claim gives_time_to_read(old @screen, @screen, now) and thaws_no_line(old @screen, @screen)
+  claim if succeeds { @moves_no_frozen_word_of(old self) }
   claim if succeeds {
     @transcript == old @transcript + [Utterance { words: copy heard, received_at: now }]
   }
 
   @set_time(now)
-  var revised = @compare(heard)
-  corrected = corrections.correct(@screen, revised, is_final: true)
-  revised.upcoming.retain(each => not corrected.still_shows(each))
-  @queue.add(revised.upcoming, is_final: true, now: now)
-  @correct_lines(corrected.slots)
-  @leftovers = if @queue.size() == 0 { corrected.leftovers } else { [] }
-  @correction = none
-  @scrolled_off.clear()
-  @last_guess.clear()
+  revised = @compare(heard)
+  spec compared = self
+  @finish_utterance(revised)
+  spec finished = self
 
   @transcript.push(Utterance { words: copy heard, received_at: now })
   if not heard.is_empty() { @quiet_since = now }
-  @refresh()
+  view = @refresh()
+  proof final_result_moves_no_word(old self, compared, finished, self, now)
+  view
 }
 
 // Lets time pass. Words only appear and lines only scroll during a call, so call this on a timer.
@@ -168,6 +171,21 @@ pub fn Captioner.transcript_text(self) -> Text {
 
 // Every word that has scrolled off, is showing or is waiting, in reading order.
 spec fn Captioner.all_words(self) -> [ShownWord] { @screen.words_shown() + @queue.words() }
+
+spec fn Captioner.copies(self, spelling: Text?) -> Int {
+  @screen.copies(spelling) + copies(bare(@queue.words()), spelling)
+}
+
+spec fn Captioner.moves_no_frozen_word_of(self, before: Captioner) -> Bool {
+  every spelling: Text? {
+    hops_off_no_frozen_line(
+      before.screen,
+      @screen,
+      spelling,
+      @copies(spelling) - before.copies(spelling),
+    )
+  }
+}
 
 // No word is lost, repeated or reordered, apart from what a correction does to the open line.
 spec fn Captioner.loses_no_word_of(self, before: Captioner) -> Bool {
@@ -205,7 +223,9 @@ fn Captioner.set_time(edit self, now: Duration) fails TimeWentBack {
 
 // Aligns a result with the current utterance, whose waiting words it takes out of the queue.
 fn Captioner.compare(edit self, heard: [Word]) -> Revision {
-  claim stand_for(result.slots, @screen)
+  claim stand_for(result.slots, @screen) and agree_where_marked(result.slots)
+  claim reads_the_same(old @screen, @screen)
+  claim every spelling: Text? { @copies(spelling) <= (old self).copies(spelling) }
 
   if heard.first() is some(first) { @resume_leftovers(first) }
   Revision(placed_words(@scrolled_off, @screen), @queue.take_provisional(), heard, @last_guess)
@@ -216,6 +236,8 @@ fn Captioner.compare(edit self, heard: [Word]) -> Revision {
 fn Captioner.resume_leftovers(edit self, first_heard: Word) {
   claim gives_time_to_read(old @screen, @screen, @now) and leaves_frozen_lines(old @screen, @screen)
   claim @now == old @now and @transcript == old @transcript
+  claim reads_the_same(old @screen, @screen) and identical(@queue, old @queue)
+  claim every spelling: Text? { @screen.copies(spelling) == (old @screen).copies(spelling) }
 
   leftovers = replace(edit @leftovers, [])
   if leftovers.is_empty() or not leftovers[0].word.says_the_same_as(first_heard) { return }
@@ -225,6 +247,43 @@ fn Captioner.resume_leftovers(edit self, first_heard: Word) {
   @scrolled_off = leftovers.filter(each => each.line < @screen.scrolled)
   for row in 0..@screen.lines.size {
     @screen.mark_provisional(row, leftovers.count(each => each.line == @screen.lines[row].number))
+  }
+}
+
+fn Captioner.finish_utterance(edit self, take revised: Revision) {
+  proved require stand_for(revised.slots, @screen) and agree_where_marked(revised.slots)
+  claim gives_time_to_read(old @screen, @screen, @now) and thaws_no_line(old @screen, @screen)
+  claim @screen.scrolled == (old @screen).scrolled
+    and @screen.lines.size == (old @screen).lines.size
+  claim @now == old @now and @transcript == old @transcript and @correction is none
+  claim @moves_no_frozen_word_of(old self)
+
+  corrected = corrections.correct(@screen, revised, is_final: true)
+  revised.upcoming.retain(each => not corrected.still_shows(each))
+  @queue.add(revised.upcoming, is_final: true, now: @now)
+  @correct_lines(corrected.slots)
+  spec slots = corrected.slots
+  @leftovers = if @queue.size() == 0 { corrected.leftovers } else { [] }
+  @correction = none
+  @scrolled_off.clear()
+  @last_guess.clear()
+  prove every spelling: Text? {
+    hops_off_no_frozen_line(
+      old @screen,
+      @screen,
+      spelling,
+      @copies(spelling) - (old self).copies(spelling),
+    )
+  } by {
+    corrections.corrected_lines_have_no_hop(
+      old @screen,
+      @screen,
+      slots,
+      (old revised).upcoming,
+      revised.upcoming,
+      spelling,
+      @copies(spelling) - (old self).copies(spelling),
+    )
   }
 }
 
@@ -238,12 +297,32 @@ fn Captioner.correction_for(self, corrected: Corrected) -> Correction? {
 
 fn Captioner.correct_lines(edit self, slots: [Slot]) {
   proved require spoil_no_line(slots, @screen)
+  claim @screen.scrolled == (old @screen).scrolled
+    and @screen.lines.size == (old @screen).lines.size
+  claim every row, line in (old @screen).lines {
+    if line.is_frozen { bare(@screen.lines[row].words) == reading(line, slots) }
+  }
+
+  claim every spelling: Text? {
+    @copies(spelling) - (old self).copies(spelling)
+      == (old @screen).lines.sum(line => gain(line, slots, spelling))
+  }
+
   claim gives_time_to_read(old @screen, @screen, @now) and thaws_no_line(old @screen, @screen)
   claim @now == old @now and @transcript == old @transcript
 
   for row in 0..@screen.lines.size {
     invariant @screen.lines.size == (old @screen).lines.size
       and @screen.lines[row..] == (old @screen).lines[row..]
+
+    invariant every at, line in (old @screen).lines[..row] {
+      if line.is_frozen { bare(@screen.lines[at].words) == reading(line, slots) }
+    }
+
+    invariant every spelling: Text? {
+      @copies(spelling) - (old self).copies(spelling)
+        == (old @screen).lines[..row].sum(line => gain(line, slots, spelling))
+    }
 
     corrected = words_of(@screen.lines[row], slots, is_final: true)
     proof rules.statuses_take_no_room(corrected, @screen.settings)
@@ -257,6 +336,11 @@ fn Captioner.correct_lines(edit self, slots: [Slot]) {
 
 fn Captioner.correct_open_line(edit self, corrected: [ShownWord]) {
   proved require @screen.has_open_line() and not corrected.is_empty()
+  claim every spelling: Text? {
+    @copies(spelling) - (old self).copies(spelling)
+      == copies(bare(corrected), spelling)
+        - copies(bare((old @screen).lines[(old @screen).lines.size - 1].words), spelling)
+  }
 
   @queue.put_back(@screen.refill_open_line(corrected, @now), @now)
 }

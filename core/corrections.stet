@@ -1,12 +1,17 @@
 // Decides which of a revision's corrections are shown. Accepting one copies the heard words of its
 // slots over the shown ones, so afterward the slots say what each line should read.
 
+part proofs/corrections
+
 import ./queue { Upcoming }
-import ./revision { Placed, Revision, Slot, guessed_words, shown_on, stand_for }
-import ./rules { bare, fits, has_one_speaker, make_a_line, statuses_take_no_room }
+import ./revision { Placed, Revision, Slot, agree_where_marked, guessed_words, shown_on, stand_for }
+import ./rules {
+  bare, frozen_gain, hops_off_no_frozen_line, fits, has_one_speaker, make_a_line,
+  statuses_take_no_room,
+}
 import ./screen { Line, Screen, can_be_line }
 import ./settings { Settings }
-import ./words { ShownWord, Word }
+import ./words { ShownWord, Word, copies }
 
 // The slots from `start` up to `end`. They're corrected together or not at all, since half of a
 // change from "ice cream" to "I scream" would be worse than none.
@@ -38,27 +43,30 @@ pub spec fn spoil_no_line(slots: [Slot], screen: Screen) -> Bool {
   every line in screen.lines { can_hold(line, reading(line, slots), screen.settings) }
 }
 
-spec fn have_the_same_lines(slots: [Slot], others: [Slot]) -> Bool {
-  slots.size == others.size and every at, slot in slots { slot.line == others[at].line }
+// How many more times a line has this word with these slots than it has now.
+pub spec fn gain(line: Line, slots: [Slot], spelling: Text?) -> Int {
+  copies(reading(line, slots), spelling) - copies(bare(line.words), spelling)
 }
 
-proof fn uncorrected_line_is_sound(line: Line, slots: [Slot], settings: Settings) {
-  require has_one_speaker(line.words), fits(line.words, settings)
-  require shown_on(slots, line.number) == guessed_words(line)
-  claim make_a_line(reading(line, slots), settings)
-
-  settled = line.words.filter(shown => shown.status is not :provisional)
-  guessed = line.words.filter(shown => shown.status is :provisional)
-  prove settled.size + guessed.size == line.words.size
-  prove settled.sum(shown => Int(shown.word.width)) + guessed.sum(shown => Int(shown.word.width))
-    == line.words.sum(shown => Int(shown.word.width))
-  prove reading(line, slots) == bare(settled + guessed)
-  statuses_take_no_room(settled + guessed, settings)
+// If a frozen line loses this word, no line gains it, and it isn't still to come.
+pub spec fn move_no_frozen_word(
+  slots: [Slot],
+  upcoming: [Upcoming],
+  screen: Screen,
+  spelling: Text?,
+) -> Bool {
+  if (any line in screen.lines { line.is_frozen and gain(line, slots, spelling) < 0 }) {
+    (every line in screen.lines { gain(line, slots, spelling) <= 0 })
+      and every each in upcoming { each.word.spelling() != spelling }
+  }
 }
 
 pub fn correct(screen: Screen, revision: Revision, is_final: Bool) -> Corrected {
-  proved require stand_for(revision.slots, screen)
+  proved require stand_for(revision.slots, screen) and agree_where_marked(revision.slots)
   claim spoil_no_line(result.slots, screen)
+  claim every spelling: Text? {
+    move_no_frozen_word(result.slots, revision.upcoming, screen, spelling)
+  }
 
   prove every line in screen.lines {
     make_a_line(reading(line, revision.slots), screen.settings)
@@ -73,7 +81,8 @@ pub fn correct(screen: Screen, revision: Revision, is_final: Bool) -> Corrected 
   var draft = Draft { screen, first_line, slots: revision.slots }
 
   for line in screen.lines {
-    invariant identical(draft.screen, screen) and have_the_same_lines(draft.slots, revision.slots)
+    invariant identical(draft.screen, screen)
+      and are_safe(draft.slots, revision, screen.next_word_line())
 
     if line.is_frozen and line.number >= first_line { draft.correct_speaker(line) }
   }
@@ -82,7 +91,8 @@ pub fn correct(screen: Screen, revision: Revision, is_final: Bool) -> Corrected 
     wording_changes(revision.slots).filter(each => revision.slots[each.start].line >= first_line)
   moves = if changes.is_empty() { Moves {} } else { Moves(revision, screen.next_word_line()) }
   for change in changes {
-    invariant identical(draft.screen, screen) and have_the_same_lines(draft.slots, revision.slots)
+    invariant identical(draft.screen, screen)
+      and are_safe(draft.slots, revision, screen.next_word_line())
 
     if revision.slots[change.start..change.end].any(slot => moves.involve(slot)) { continue }
 
@@ -96,11 +106,19 @@ pub fn correct(screen: Screen, revision: Revision, is_final: Bool) -> Corrected 
 
   // Style comes last, so that a comma can't take the room that a word needs.
   for at, slot in revision.slots {
-    invariant identical(draft.screen, screen) and have_the_same_lines(draft.slots, revision.slots)
+    invariant identical(draft.screen, screen)
+      and are_safe(draft.slots, revision, screen.next_word_line())
 
     if slot.is_same_word and (slot.line == screen.next_word_line() or frozen is :everything) {
       draft.accept_if_allowed(at, [Slot { ..slot, shown: slot.heard }])
     }
+  }
+
+  spec next_word_line = screen.next_word_line()
+  prove every spelling: Text? {
+    move_no_frozen_word(draft.slots, revision.upcoming, screen, spelling)
+  } by {
+    safe_slots_move_no_word(draft.slots, revision, screen, next_word_line, spelling)
   }
 
   Corrected {
@@ -147,7 +165,11 @@ fn gives(from: Slot, to: Slot) -> Bool {
 }
 
 fn Draft.correct_words(edit self, change: Change) {
-  claim identical(@screen, old @screen) and have_the_same_lines(@slots, old @slots)
+  claim identical(@screen, old @screen) and @slots.size == (old @slots).size
+  claim every at, earlier in old @slots {
+    keeps_its_word(@slots[at], earlier)
+      or (change.start <= at < change.end and is_corrected(@slots[at], earlier))
+  }
 
   wanted = @slots[change.start..change.end].map(slot => Slot {
     ..slot,
@@ -159,7 +181,8 @@ fn Draft.correct_words(edit self, change: Change) {
 
 // A frozen line can't be split, so it only changes its speaker if all of its words do.
 fn Draft.correct_speaker(edit self, line: Line) {
-  claim identical(@screen, old @screen) and have_the_same_lines(@slots, old @slots)
+  claim identical(@screen, old @screen) and @slots.size == (old @slots).size
+  claim every at, earlier in old @slots { keeps_its_word(@slots[at], earlier) }
 
   (start, end) = @slots_of(line)
   labels = @slots[start..end].filter_map(slot => if slot.shown is none {
@@ -244,6 +267,12 @@ pub fn words_of(line: Line, slots: [Slot], is_final: Bool) -> List<ShownWord> {
 type Moves { leaving: Map<Text, Set<Int>> = Map(), arriving: Map<Text, Set<Int>> = Map() }
 
 fn Moves.new(revision: Revision, next_word_line: Int) -> Moves {
+  claim every slot in revision.slots {
+    if not slot.is_same_word and slot.heard is some(word) { result.arrives(word, slot.line) }
+  }
+
+  claim every each in revision.upcoming { result.arrives(each.word, next_word_line) }
+
   var moves = Moves {}
   for slot in revision.slots {
     if slot.is_same_word { continue }

@@ -1,5 +1,6 @@
 // The words that have been heard and aren't showing yet, and when each may be shown.
 
+import ./rules { bare }
 import ./settings { Settings }
 import ./words { ShownWord, Word }
 
@@ -66,6 +67,8 @@ pub fn Queue.put_back(edit self, words: [ShownWord], now: Duration) {
 
 // Removes the words of the last partial result, and returns them in order.
 pub fn Queue.take_provisional(edit self) -> List<Waiting> {
+  claim @waiting().is_prefix_of((old self).waiting())
+
   var taken = List<Waiting>()
   while @items.last() is some(last) and last.shown.status is :provisional {
     taken.push(@items.remove(@items.size - 1))
@@ -76,6 +79,8 @@ pub fn Queue.take_provisional(edit self) -> List<Waiting> {
 }
 
 pub fn Queue.add(edit self, upcoming: [Upcoming], is_final: Bool, now: Duration) {
+  claim bare(@words()) == bare((old self).words()) + upcoming.map(each => each.word)
+
   var batch = upcoming.map(each => to_waiting(each, is_final, now))
 
   // A word that's inserted before an older one takes on its age. Otherwise each insertion would

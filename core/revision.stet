@@ -36,6 +36,16 @@ pub spec fn stand_for(slots: [Slot], screen: Screen) -> Bool {
   every line in screen.lines { shown_on(slots, line.number) == guessed_words(line) }
 }
 
+pub spec fn agree_where_marked(slots: [Slot]) -> Bool {
+  every slot in slots {
+    if slot.is_same_word {
+      slot.shown is some(shown)
+        and slot.heard is some(heard)
+        and shown.spelling() == heard.spelling()
+    }
+  }
+}
+
 // The current utterance's words that have scrolled off or are showing.
 pub fn placed_words(scrolled_off: [Placed], screen: Screen) -> List<Placed> {
   proved require every each in scrolled_off { each.line < screen.scrolled }
@@ -71,12 +81,14 @@ pub fn Revision.new(
   previous: [Text] = [],
 ) -> Revision {
   claim every line: Int { shown_on(result.slots, line) == placed_on(placed, line) }
+  claim agree_where_marked(result.slots)
 
   known = placed.map(each => each.word.key()) + waiting.map(each => each.shown.word.key())
   keys = heard.map(word => word.key())
   steps = align(known, keys)
   var revision = Revision {}, known_done = 0, heard_done = 0
   for at, step in steps {
+    invariant agree_where_marked(revision.slots)
     invariant known_done == steps[..at].count(each => each is not :inserted)
     invariant every line: Int {
       shown_on(revision.slots, line) == placed_on(placed[..min(known_done, placed.size)], line)
@@ -88,7 +100,7 @@ pub fn Revision.new(
     // An inserted word belongs with the word after it.
     if placed.get(known_done) is some(place) {
       shown = if has_known { some(place.word) } else { none }
-      is_same_word = step is :kept
+      is_same_word = has_known and word is not none and known[known_done] == keys[heard_done]
       revision.slots.push(Slot { line: place.line, shown, heard: word, is_same_word })
     } else if word is some(unshown) {
       earlier = if has_known { some(waiting[known_done - placed.size]) } else { none }

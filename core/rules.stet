@@ -1,8 +1,10 @@
 // The terms that the package's claims are written in. None of this is compiled.
 
+part proofs/rules
+
 import ./screen { Line, Screen }
 import ./settings { Settings }
-import ./words { ShownWord, Word }
+import ./words { ShownWord, Word, copies }
 
 pub spec fn has_one_speaker(words: [ShownWord]) -> Bool {
   words.size >= 1 and every shown in words { shown.word.speaker == words[0].word.speaker }
@@ -21,10 +23,6 @@ pub spec fn make_a_line(words: [Word], settings: Settings) -> Bool {
   words.size >= 1
     and (every word in words { word.speaker == words[0].speaker })
     and (words.size == 1 or words.sum(word => Int(word.width)) + spaces <= settings.line_width)
-}
-
-pub proof fn statuses_take_no_room(words: [ShownWord], settings: Settings) {
-  claim make_a_line(bare(words), settings) == (has_one_speaker(words) and fits(words, settings))
 }
 
 // Going from one screen to the next at the time `now` cuts no line's reading time short.
@@ -70,4 +68,40 @@ pub spec fn thaws_no_line(before: Screen, after: Screen) -> Bool {
 
 pub spec fn ends_with(words: [ShownWord], last: [ShownWord]) -> Bool {
   last.size <= words.size and words[words.size - last.size..] == last
+}
+
+// How many more times the line at this row has a word afterward, if it was frozen and is still up.
+pub spec fn frozen_gain(before: Screen, after: Screen, row: Int, spelling: Text?) -> Int {
+  at = row + before.scrolled - after.scrolled
+  if before.lines.get(row) is some(line) and line.is_frozen and after.lines.get(at) is some(later) {
+    copies(bare(later.words), spelling) - copies(bare(line.words), spelling)
+  } else {
+    0
+  }
+}
+
+// If a frozen line loses this word, it turns up nowhere else. No other frozen line gains it, and
+// nor does the rest of `total_gain`, which also counts the lines below them and the waiting words.
+pub spec fn hops_off_no_frozen_line(
+  before: Screen,
+  after: Screen,
+  spelling: Text?,
+  total_gain: Int,
+) -> Bool {
+  opaque
+  rows = before.lines.size
+  if (any row in 0..rows { frozen_gain(before, after, row, spelling) < 0 }) {
+    (every row in 0..rows { frozen_gain(before, after, row, spelling) <= 0 })
+      and total_gain <= range_list(0, rows).sum(row => frozen_gain(before, after, row, spelling))
+  }
+}
+
+// The lines are the same, apart from their words' statuses.
+pub spec fn reads_the_same(before: Screen, after: Screen) -> Bool {
+  after.scrolled == before.scrolled
+    and after.lines.size == before.lines.size
+    and every row, line in before.lines {
+      after.lines[row].is_frozen == line.is_frozen
+        and bare(after.lines[row].words) == bare(line.words)
+    }
 }

@@ -1,9 +1,14 @@
 // The visible lines. Only this module can change them, so it keeps the rules about line breaks,
 // speakers and reading time, whatever the rest of the package asks of it.
 
-import ./rules { fits, gives_time_to_read, has_one_speaker, leaves_frozen_lines, thaws_no_line }
+part proofs/screen
+
+import ./rules {
+  bare, reads_the_same, fits, gives_time_to_read, has_one_speaker, leaves_frozen_lines,
+  thaws_no_line,
+}
 import ./settings { Settings }
-import ./words { ShownWord }
+import ./words { ShownWord, copies }
 
 pub data Line {
   // Lines are numbered from 0 as they appear, and keep their numbers as they scroll.
@@ -43,6 +48,10 @@ pub fn Screen.new(settings: Settings) -> Screen { Screen { settings } }
 // Every word that has scrolled off or is showing, in reading order.
 pub spec fn Screen.words_shown(self) -> [ShownWord] {
   @words_gone + @lines.flat_map(line => line.words)
+}
+
+pub spec fn Screen.copies(self, spelling: Text?) -> Int {
+  copies(bare(@words_gone), spelling) + @lines.sum(line => copies(bare(line.words), spelling))
 }
 
 pub spec fn Screen.has_open_line(self) -> Bool {
@@ -103,6 +112,10 @@ pub fn Screen.rewrite(edit self, row: Size, take words: List<ShownWord>, now: Du
   proved require row < @lines.size and has_one_speaker(words) and fits(words, @settings)
   claim gives_time_to_read(old self, self, now) and thaws_no_line(old self, self)
   claim if not (old @lines)[row].is_frozen { leaves_frozen_lines(old self, self) }
+  claim every spelling: Text? {
+    @copies(spelling) - (old self).copies(spelling)
+      == copies(bare(old words), spelling) - copies(bare((old @lines)[row].words), spelling)
+  }
 
   edit line = @lines[row]
   if words.map(shown => shown.word) != line.words.map(shown => shown.word) { line.changed_at = now }
@@ -113,7 +126,8 @@ pub fn Screen.rewrite(edit self, row: Size, take words: List<ShownWord>, now: Du
 pub fn Screen.mark_provisional(edit self, row: Size, count: Size) {
   require row < @lines.size and count <= @lines[row].words.size
   claim every now: Duration { gives_time_to_read(old self, self, now) }
-  claim leaves_frozen_lines(old self, self)
+  claim leaves_frozen_lines(old self, self) and reads_the_same(old self, self)
+  claim every spelling: Text? { @copies(spelling) == (old self).copies(spelling) }
 
   edit words = @lines[row].words
   for at in words.size - count..words.size { words[at].status = :provisional }

@@ -26,12 +26,23 @@ const closing_marks = "\"')].,!?:;…«»“”’」』）。、，！？：；
 
 // What's left of a word without its case and the punctuation around it. Two words with the same key
 // are the same word, written in different styles.
-pub fn Word.key(self) -> Text {
-  (_, opened) = unicode.split_prefix_where(@text, c => opening_marks.chars.any(mark => mark == c))
+pub fn Word.key(self) -> Text { key_of_text(@text) }
+
+fn key_of_text(text: Str) -> Text {
+  (_, opened) = unicode.split_prefix_where(text, c => opening_marks.chars.any(mark => mark == c))
   (bare, _) = unicode.split_suffix_where(opened, c => closing_marks.chars.any(mark => mark == c))
-  unicode.lower(if bare.is_empty() { @text } else { bare })
+  unicode.lower(if bare.is_empty() { text } else { bare })
 }
 
 pub fn Word.says_the_same_as(self, other: Word) -> Bool {
   @speaker == other.speaker and (@text == other.text or @key() == other.key())
+}
+
+// The key, for claims. It's only none for a text so long that there's no room to work it out.
+pub spec fn Word.spelling(self) -> Text? {
+  if key_of_text(@text) returns _ { some(key_of_text(@text)) } else { none }
+}
+
+pub spec fn copies(words: [Word], spelling: Text?) -> Int {
+  words.count(word => word.spelling() == spelling)
 }

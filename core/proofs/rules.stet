@@ -1,0 +1,30 @@
+// Facts about the terms that the claims are written in.
+
+part of rules
+
+pub proof fn statuses_take_no_room(words: [ShownWord], settings: Settings) {
+  claim make_a_line(bare(words), settings) == (has_one_speaker(words) and fits(words, settings))
+}
+
+// A line only scrolls off in the call that corrects it if it reads as it did.
+pub proof fn scrolling_hides_no_hop(
+  first: Screen,
+  compared: Screen,
+  corrected: Screen,
+  last: Screen,
+  now: Duration,
+  spelling: Text?,
+  gain: Int,
+  total_gain: Int,
+) {
+  require reads_the_same(first, compared), total_gain <= gain
+  require corrected.scrolled == compared.scrolled, corrected.lines.size == compared.lines.size
+  require gives_time_to_read(compared, corrected, now), thaws_no_line(compared, corrected)
+  require gives_time_to_read(corrected, last, now), leaves_frozen_lines(corrected, last)
+  require hops_off_no_frozen_line(compared, corrected, spelling, gain)
+  claim hops_off_no_frozen_line(first, last, spelling, total_gain)
+
+  prove every row in 0..first.lines.size {
+    frozen_gain(first, last, row, spelling) == frozen_gain(compared, corrected, row, spelling)
+  }
+}
