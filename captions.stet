@@ -9,7 +9,10 @@ part proofs/captions
 
 import ./core/corrections { Corrected, gain, reading, spoil_no_line, words_of }
 import ./core/queue { Queue }
-import ./core/revision { Placed, Revision, Slot, agree_where_marked, placed_words, stand_for }
+import ./core/revision {
+  Placed, Revision, Slot, are_all_new, guessed_words, only_adds, agree_where_marked, placed_words,
+  stand_for,
+}
 import ./core/rules {
   bare, frozen_gain, hops_off_no_frozen_line, reads_the_same, ends_with, gives_time_to_read,
   leaves_frozen_lines, thaws_no_line,
@@ -98,12 +101,13 @@ pub fn Captioner.add_partial(edit self, heard: [Word], now: Duration) -> View fa
   }
 
   claim gives_time_to_read(old @screen, @screen, now) and leaves_frozen_lines(old @screen, @screen)
+  claim if succeeds { @has_new_speech(heard, old self) }
   claim @transcript == old @transcript
 
   @set_time(now)
   var revised = @compare(heard)
   corrected = corrections.correct(@screen, revised, is_final: false)
-  revised.upcoming.retain(each => not corrected.still_shows(each))
+  corrected.drop_repeats(edit revised.upcoming)
   @queue.add(revised.upcoming, is_final: false, now: now)
   @correction = @correction_for(corrected)
   @scrolled_off = revised.update_scrolled_off(@scrolled_off)
@@ -122,7 +126,10 @@ pub fn Captioner.add_final(edit self, heard: [Word], now: Duration) -> View fail
   }
 
   claim gives_time_to_read(old @screen, @screen, now) and thaws_no_line(old @screen, @screen)
-  claim if succeeds { @moves_no_frozen_word_of(old self) }
+  claim if succeeds {
+    @moves_no_frozen_word_of(old self) and @has_new_speech(heard, old self)
+  }
+
   claim if succeeds {
     @transcript == old @transcript + [Utterance { words: copy heard, received_at: now }]
   }
@@ -187,6 +194,24 @@ spec fn Captioner.moves_no_frozen_word_of(self, before: Captioner) -> Bool {
   }
 }
 
+// The current utterance's words that have scrolled off or are showing.
+spec fn Captioner.shown_so_far(self) -> [Word] {
+  @scrolled_off.map(each => each.word) + @screen.lines.flat_map(guessed_words)
+}
+
+// A result starts an utterance with nothing carried over, or only adds to the words so far.
+spec fn Captioner.is_continued_by(self, heard: [Word]) -> Bool {
+  @leftovers.is_empty() and only_adds(heard, @shown_so_far(), @queue.provisional())
+}
+
+// All of such a result's words that hadn't been shown are now showing or waiting, last and in
+// order.
+spec fn Captioner.has_new_speech(self, heard: [Word], before: Captioner) -> Bool {
+  if before.is_continued_by(heard) {
+    ends_with(bare(@all_words()), heard[before.shown_so_far().size..])
+  }
+}
+
 // No word is lost, repeated or reordered, apart from what a correction does to the open line.
 spec fn Captioner.loses_no_word_of(self, before: Captioner) -> Bool {
   if before.correction is none {
@@ -224,6 +249,10 @@ fn Captioner.set_time(edit self, now: Duration) fails TimeWentBack {
 // Aligns a result with the current utterance, whose waiting words it takes out of the queue.
 fn Captioner.compare(edit self, heard: [Word]) -> Revision {
   claim stand_for(result.slots, @screen) and agree_where_marked(result.slots)
+  claim if (old self).is_continued_by(heard) {
+    are_all_new(result.upcoming, heard[(old self).shown_so_far().size..])
+  }
+
   claim reads_the_same(old @screen, @screen)
   claim every spelling: Text? { @copies(spelling) <= (old self).copies(spelling) }
 
@@ -238,6 +267,7 @@ fn Captioner.resume_leftovers(edit self, first_heard: Word) {
   claim @now == old @now and @transcript == old @transcript
   claim reads_the_same(old @screen, @screen) and identical(@queue, old @queue)
   claim every spelling: Text? { @screen.copies(spelling) == (old @screen).copies(spelling) }
+  claim if (old @leftovers).is_empty() { identical(self, old self) }
 
   leftovers = replace(edit @leftovers, [])
   if leftovers.is_empty() or not leftovers[0].word.says_the_same_as(first_heard) { return }
@@ -257,9 +287,12 @@ fn Captioner.finish_utterance(edit self, take revised: Revision) {
     and @screen.lines.size == (old @screen).lines.size
   claim @now == old @now and @transcript == old @transcript and @correction is none
   claim @moves_no_frozen_word_of(old self)
+  claim if (every each in (old revised).upcoming { each.moved_from is none }) {
+    ends_with(bare(@queue.words()), (old revised).upcoming.map(each => each.word))
+  }
 
   corrected = corrections.correct(@screen, revised, is_final: true)
-  revised.upcoming.retain(each => not corrected.still_shows(each))
+  corrected.drop_repeats(edit revised.upcoming)
   @queue.add(revised.upcoming, is_final: true, now: @now)
   @correct_lines(corrected.slots)
   spec slots = corrected.slots
@@ -297,6 +330,7 @@ fn Captioner.correction_for(self, corrected: Corrected) -> Correction? {
 
 fn Captioner.correct_lines(edit self, slots: [Slot]) {
   proved require spoil_no_line(slots, @screen)
+  claim ends_with(@queue.words(), (old @queue).words())
   claim @screen.scrolled == (old @screen).scrolled
     and @screen.lines.size == (old @screen).lines.size
   claim every row, line in (old @screen).lines {
@@ -315,6 +349,7 @@ fn Captioner.correct_lines(edit self, slots: [Slot]) {
     invariant @screen.lines.size == (old @screen).lines.size
       and @screen.lines[row..] == (old @screen).lines[row..]
 
+    invariant ends_with(@queue.words(), (old @queue).words())
     invariant every at, line in (old @screen).lines[..row] {
       if line.is_frozen { bare(@screen.lines[at].words) == reading(line, slots) }
     }
@@ -336,6 +371,7 @@ fn Captioner.correct_lines(edit self, slots: [Slot]) {
 
 fn Captioner.correct_open_line(edit self, corrected: [ShownWord]) {
   proved require @screen.has_open_line() and not corrected.is_empty()
+  claim ends_with(@queue.words(), (old @queue).words())
   claim every spelling: Text? {
     @copies(spelling) - (old self).copies(spelling)
       == copies(bare(corrected), spelling)

@@ -17,9 +17,13 @@ const outside_band = 1 << 62
 // could be shown again on another line. After that, it inserts and removes as few as it can.
 pub fn align(before: [Text], after: [Text]) -> List<Step> {
   claim result.count(step => step is not :inserted) == before.size
+  claim if before.is_prefix_of(after) {
+    every step in result { step is :kept }
+  }
 
   var same = 0
   while same < min(before.size, after.size) and before[same] == after[same] { same += 1 }
+  if same == before.size { return List.filled(same, Step.kept) }
 
   // Most revisions change few words, so a narrow search nearly always does.
   var max_lost = max(before.size - after.size, 0) + 2

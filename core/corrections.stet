@@ -131,7 +131,16 @@ pub fn correct(screen: Screen, revision: Revision, is_final: Bool) -> Corrected 
 }
 
 // A reordered word that has to stay where it was isn't shown a second time.
-pub fn Corrected.still_shows(self, upcoming: Upcoming) -> Bool {
+pub fn Corrected.drop_repeats(self, edit upcoming: List<Upcoming>) {
+  claim every each in upcoming { (old upcoming).has(each) }
+  claim if (every each in old upcoming { each.moved_from is none }) { upcoming == old upcoming }
+
+  if upcoming.any(each => each.moved_from is not none) {
+    upcoming.retain(each => not @still_shows(each))
+  }
+}
+
+fn Corrected.still_shows(self, upcoming: Upcoming) -> Bool {
   upcoming.moved_from is some(at) and @slots[at].shown?.key() == upcoming.word.key()
 }
 

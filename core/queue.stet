@@ -34,6 +34,12 @@ pub spec fn Queue.waiting(self) -> [Waiting] { @items.items() }
 
 pub spec fn Queue.words(self) -> [ShownWord] { @waiting().map(each => each.shown) }
 
+// The waiting words of the current utterance.
+pub spec fn Queue.provisional(self) -> [Waiting] {
+  last_final = @waiting().find_last_where(each => each.shown.status is not :provisional)
+  @waiting()[(last_final else -1) + 1..]
+}
+
 // How long the next word has been waiting.
 pub fn Queue.lag(self, now: Duration) -> Duration {
   if @items.first() is some(next) { now - next.heard_at } else { 0s }
@@ -67,7 +73,7 @@ pub fn Queue.put_back(edit self, words: [ShownWord], now: Duration) {
 
 // Removes the words of the last partial result, and returns them in order.
 pub fn Queue.take_provisional(edit self) -> List<Waiting> {
-  claim @waiting().is_prefix_of((old self).waiting())
+  claim @waiting() + result == (old self).waiting() and result == (old self).provisional()
 
   var taken = List<Waiting>()
   while @items.last() is some(last) and last.shown.status is :provisional {

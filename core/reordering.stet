@@ -20,6 +20,8 @@ pub fn reorderings(
   after: [Text],
   previous: [Text],
 ) -> List<Reordering> {
+  claim if (every step in steps { step is :kept }) { result.is_empty() }
+
   edits = edits_of(steps, before, after)
   dropped = Set.of(edits.filter_map(each => each.dropped))
   if not edits.any(each => each.added is some(at) and dropped.has(after[at])) { return [] }
@@ -49,6 +51,10 @@ pub fn reorderings(
 }
 
 fn edits_of(steps: [Step], before: [Text], after: [Text]) -> List<Edit> {
+  claim if (every step in steps { step is :kept }) {
+    every each in result { each.dropped is none }
+  }
+
   var edits = List<Edit>(), i = 0, j = 0
   for step, outcome in steps {
     if outcome is not :kept {

@@ -46,13 +46,28 @@ pub spec fn agree_where_marked(slots: [Slot]) -> Bool {
   }
 }
 
+// A result starts with the words that have been shown and those that are waiting, just as they are.
+pub spec fn only_adds(heard: [Word], shown: [Word], waiting: [Waiting]) -> Bool {
+  (shown + waiting.map(each => each.shown.word)).is_prefix_of(heard)
+    and every each in waiting { not each.is_reordered }
+}
+
+// These are all of the words, and none is taken for one that has been shown.
+pub spec fn are_all_new(upcoming: [Upcoming], words: [Word]) -> Bool {
+  upcoming.map(each => each.word) == words and every each in upcoming { each.moved_from is none }
+}
+
 // The current utterance's words that have scrolled off or are showing.
 pub fn placed_words(scrolled_off: [Placed], screen: Screen) -> List<Placed> {
   proved require every each in scrolled_off { each.line < screen.scrolled }
   claim every line in screen.lines { placed_on(result, line.number) == guessed_words(line) }
+  claim result.map(each => each.word)
+    == scrolled_off.map(each => each.word) + screen.lines.flat_map(guessed_words)
 
   var placed = copy scrolled_off
   for row, line in screen.lines {
+    invariant placed.map(each => each.word)
+      == scrolled_off.map(each => each.word) + screen.lines[..row].flat_map(guessed_words)
     invariant every each in placed { each.line < screen.scrolled + row }
     invariant every at in 0..row {
       placed_on(placed, screen.lines[at].number) == guessed_words(screen.lines[at])
@@ -82,12 +97,21 @@ pub fn Revision.new(
 ) -> Revision {
   claim every line: Int { shown_on(result.slots, line) == placed_on(placed, line) }
   claim agree_where_marked(result.slots)
+  spec is_longer = only_adds(heard, placed.map(each => each.word), waiting)
+  claim if is_longer { are_all_new(result.upcoming, heard[placed.size..]) }
 
   known = placed.map(each => each.word.key()) + waiting.map(each => each.shown.word.key())
   keys = heard.map(word => word.key())
+  prove if is_longer { known.is_prefix_of(keys) }
   steps = align(known, keys)
   var revision = Revision {}, known_done = 0, heard_done = 0
   for at, step in steps {
+    invariant if is_longer {
+      known_done == at
+        and heard_done == at
+        and are_all_new(revision.upcoming, heard[placed.size..max(at, placed.size)])
+    }
+
     invariant agree_where_marked(revision.slots)
     invariant known_done == steps[..at].count(each => each is not :inserted)
     invariant every line: Int {
@@ -119,6 +143,11 @@ pub fn Revision.new(
 
 // Tells each upcoming word that has moved out of a slot which one that was.
 fn Revision.mark_reordered(edit self, moves: [Reordering], waiting: [Waiting], keys: [Text]) {
+  claim @slots == old @slots
+  claim if moves.is_empty() and (every each in waiting { not each.is_reordered }) {
+    @upcoming == old @upcoming
+  }
+
   first = keys.size - @upcoming.size
   for move in moves {
     if move.step < @slots.size and move.to >= first {

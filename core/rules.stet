@@ -66,7 +66,7 @@ pub spec fn thaws_no_line(before: Screen, after: Screen) -> Bool {
   }
 }
 
-pub spec fn ends_with(words: [ShownWord], last: [ShownWord]) -> Bool {
+pub spec fn ends_with<T: Exact + Equal>(words: [T], last: [T]) -> Bool {
   last.size <= words.size and words[words.size - last.size..] == last
 }
 
