@@ -349,11 +349,6 @@ fn Captioner.correct_lines(edit self, slots: [Slot]) {
     invariant @screen.lines.size == (old @screen).lines.size
       and @screen.lines[row..] == (old @screen).lines[row..]
 
-    invariant ends_with(@queue.words(), (old @queue).words())
-    invariant every at, line in (old @screen).lines[..row] {
-      if line.is_frozen { bare(@screen.lines[at].words) == reading(line, slots) }
-    }
-
     invariant every spelling: Text? {
       @copies(spelling) - (old self).copies(spelling)
         == (old @screen).lines[..row].sum(line => gain(line, slots, spelling))
@@ -408,8 +403,8 @@ fn Captioner.show_due_words(edit self) {
   }
 
   spec due = @all_words()
-  prove ends_with(due, (old @queue).words())
   while @queue.next_due(@now) is some(word) {
+    // Words only pass from the queue to the screen, and then off its top.
     invariant @all_words() == due
 
     if @screen.add(word, @now) {

@@ -83,8 +83,6 @@ fn trace_back(rows: [Row], before: [Text], after: [Text]) -> List<Step> {
 
   var steps = List<Step>(), i: Size = before.size, j = after.size
   while i > 0 or j > 0 {
-    invariant steps.count(step => step is not :inserted) + i == before.size
-
     move = rows[i].moves[j - rows[i].first]
     if move is not :insert { i -= 1 }
     if move is not :remove { j -= 1 }

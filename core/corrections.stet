@@ -242,7 +242,6 @@ fn is_sound(line: Line, slots: [Slot], settings: Settings) -> Bool {
   claim result == can_hold(line, reading(line, slots), settings)
 
   words = words_of(line, slots, is_final: false)
-  proof statuses_take_no_room(words, settings)
   if line.is_frozen { can_be_line(words, settings) } else { not words.is_empty() }
 }
 

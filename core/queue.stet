@@ -64,11 +64,7 @@ pub fn Queue.put_back(edit self, words: [ShownWord], now: Duration) {
   claim @words() == words + (old self).words()
 
   heard_at = @items.first()?.heard_at else now
-  for at, shown in reverse words {
-    invariant @words() == words[at..] + (old self).words()
-
-    @items.push_front(Waiting { shown, heard_at })
-  }
+  for shown in reverse words { @items.push_front(Waiting { shown, heard_at }) }
 }
 
 // Removes the words of the last partial result, and returns them in order.

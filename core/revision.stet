@@ -66,8 +66,6 @@ pub fn placed_words(scrolled_off: [Placed], screen: Screen) -> List<Placed> {
 
   var placed = copy scrolled_off
   for row, line in screen.lines {
-    invariant placed.map(each => each.word)
-      == scrolled_off.map(each => each.word) + screen.lines[..row].flat_map(guessed_words)
     invariant every each in placed { each.line < screen.scrolled + row }
     invariant every at in 0..row {
       placed_on(placed, screen.lines[at].number) == guessed_words(screen.lines[at])

@@ -35,6 +35,7 @@ proof fn final_result_moves_no_word(
       last.copies(spelling) - first.copies(spelling),
     )
   } by {
+    // Showing and scrolling keep all the words, so the count is the same at both ends.
     copies_are_of_all_words(finished, spelling)
     copies_are_of_all_words(last, spelling)
     rules.scrolling_hides_no_hop(

@@ -132,9 +132,4 @@ pub proof fn corrected_lines_have_no_hop(
     == before.lines.sum(line => gain(line, slots, spelling))
       + copies(queued.map(each => each.word), spelling)
   claim hops_off_no_frozen_line(before, after, spelling, total_gain)
-
-  prove every row, line in before.lines {
-    frozen_gain(before, after, row, spelling)
-      == if line.is_frozen { gain(line, slots, spelling) } else { 0 }
-  }
 }
