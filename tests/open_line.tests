@@ -84,3 +84,9 @@ test "a word that was about to move along the open line isn't repeated if it has
   expect after_waiting(edit captioner, 2s) == "~tomorrow / ~we ~go ~up"
   expect captioner.advance(2s).waiting_words == 0
 }
+
+test "a word that has to stay on the open line is shown once, however often it's reordered" {
+  var captioner = showing("a")
+  for text in ["b a c d", "b c a d", "c b d a"] { _ = after_partial(edit captioner, text, 1s) }
+  expect after_final(edit captioner, "c b d a e", 1s) == "#a c b d e"
+}
