@@ -12,7 +12,7 @@ SPEC.md is a short brief. These are the readings that were chosen where it's sil
 - **And if the recognizer reorders words?** A word that one result moves past others that the previous
   result had is the same word too. If it can't leave its line, it stays there, ends up outdated, and
   isn't shown again. It's taken for new speech, and so does appear again, if:
-  - a new word comes before it, as when "the cat" becomes "a cat on the mat"
+  - a new word takes its place or comes in between, as when "the cat" becomes "a cat on the mat"
   - an earlier result had dropped it
   - it was a stammer, as in "I I think"
   - more than 16 later words have scrolled off.

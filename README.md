@@ -78,26 +78,41 @@ The last line is *open* until a word is due that can't go on it, and then it's *
 - A frozen line only takes a final result's corrections, in place, and only those that fit.
 - No correction is shown if it would move a word between lines in any other way, empty a line, or
   change one that has scrolled off. The transcript still gets it.
+- So a frozen word that the recognizer reorders stays where it is. If "I think we really / should"
+  is settled as "I think we should really go", the second line reads "should go".
 
 ## What's proved and what's tested
 Proved, for every call that returns:
 - A partial result or the passing of time never changes a frozen line's words, and nothing reopens one.
+- A final result moves no word off a frozen line. If the line loses a word, the call leaves no more
+  copies of it than before on any other frozen line, or among the lines below and the waiting words.
 - A line only leaves once it has read the same for the minimum reading time.
-- All of a line's words have the same speaker label.
+- All of a line's words have the same speaker label, even after a correction.
 - There are at most `max_lines` lines, and each fits its width or is a single word.
+- If a result starts an utterance, or only adds to the words so far, all of its words that hadn't been
+  shown end up showing or waiting, last and in order. That leaves out the result after one that left
+  words over, and one that arrives while a reordered word is waiting.
+- `advance` loses, repeats and reorders no word. If a correction of the open line is being held back,
+  that's only proved of the waiting words.
+- Words only wait if the box is full and its top line is still being read, or if the next one or a
+  correction is within `hold_time` and `lag` is under `max_hold_time`. `waiting_words` counts them.
 - Each final result is added to `transcript` exactly as it was given, and no other call changes it.
 - A call fails only if its time goes back, and then it changes nothing.
 
-For a corrected line, the rules about speakers and width are checked on every call, and a bug in
-choosing the corrections would panic.
+The proofs take the package's word for which spellings are the same word, for which words belong to
+the current utterance, and for when a word was heard or guessed and a line reached the top. Those are
+only tested. It isn't proved that a call never panics: positions in lists, and the number of leftover
+words on a line, are checked at run time.
 
 Only tested, with examples and with generated recognizers that a simulated viewer watches:
-- A final result's corrections move no word off a frozen line, and a word that has been on one isn't
-  shown again on another, even if the recognizer reorders it. NOTES.md says when a word that's dropped
-  and comes back counts as new speech instead.
-- The alignment, the choice of corrections, the words' statuses, holding back, `time_per_word`,
-  clearing, the lag and `transcript_text()`.
-- Every waiting word is shown in the end, once and in order.
+- A word that stays on a frozen line isn't shown again on another, even if the recognizer reorders
+  it. The exception is a word that counts as new speech, as the second "the" does when "the cat"
+  becomes "a cat on the mat". NOTES.md lists those cases.
+- New speech is shown once and in order when the words before it are revised. But words that take the
+  place of shown ones count as their corrections, and may be too late to show.
+- A `:confirmed` word agrees with the final result, and one that disagrees is `:outdated`.
+- The value of `lag`, holding back, `time_per_word` and clearing, frame by frame against a plain model.
+- The alignment, which corrections are chosen, and `transcript_text()`.
 
 ## Speed
 A call's work grows with the length of the current utterance. On one core, a partial result took
