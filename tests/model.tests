@@ -186,3 +186,32 @@ test "every frame is the model's, with its lag and its count of waiting words" (
     expect session.call(call, heard, pause) == model.frame(now)
   }
 }
+
+// A partial result can't correct a frozen line, so the model isn't even told of these rewritings.
+test "new speech after a rewriting is held back and counted like any other" (seed: u64) {
+  var rng = random.new(seed), rewritten = List<Word>(), replaced = 0
+  var session = Session(edit rng)
+  var model = Model { settings: session.viewer.settings }
+  for n in 0..80 {
+    pause = rng.below(5) * 200ms
+    now = session.now + pause
+    start = max(replaced, model.open_start() - 1 - rng.below(4))
+    if rng.below(3) == 0 and start < min(model.open_start(), model.shown() - 1) {
+      count = 1 + rng.below(model.shown() - start - 1)
+      few = List.filled_by(count, at => any_word(edit rng, "r{n}-{at}"))
+      rewritten += model.words(replaced, start) + few
+      replaced = model.shown()
+    } else {
+      // It may change any word so far, but not the last of the few while it adds another.
+      at = rng.below(rewritten.size * 2 + 1)
+      if at < rewritten.size { rewritten[at] = any_word(edit rng, "c{n}") }
+      if at != rewritten.size - 1 and rng.below(2) == 0 {
+        word = any_word(edit rng, "w{n}")
+        model.insert(model.guesses.size, word, now)
+      }
+    }
+
+    heard = rewritten + model.words(replaced, model.guesses.size)
+    expect session.call(:partial, heard, pause) == model.frame(now)
+  }
+}
