@@ -13,6 +13,7 @@ import ./core/revision {
   Placed, Revision, Slot, are_all_new, guessed_words, only_adds, agree_where_marked, placed_words,
   stand_for,
 }
+import ./core/rewriting { Rewriting }
 import ./core/rules {
   bare, frozen_gain, hops_off_no_frozen_line, reads_the_same, ends_with, gives_time_to_read,
   leaves_frozen_lines, thaws_no_line,
@@ -54,8 +55,9 @@ TimeWentBack is Shown {
 // A recognizer that carries words over sends them again promptly. Later, they've been said afresh.
 const leftover_lifetime = 2s
 
-// The words that a partial result wants the open line to have, and since when.
-type Correction { words: List<ShownWord>, guessed_at: Duration }
+// The words that a partial result wants the open line to have, and since when. Showing them may
+// change how many words come before a rewriting, so the rewritings as they'll be then go with it.
+type Correction { words: List<ShownWord>, guessed_at: Duration, rewritings: List<Rewriting> }
 
 pub type Captioner {
   // Every final result, exactly as it was given.
@@ -66,6 +68,8 @@ pub type Captioner {
   scrolled_off: List<Placed> = [],
   // The keys of the last partial result's words, to tell reordered words from new ones.
   last_guess: List<Text> = [],
+  // Where the current utterance's results have put fewer words in the place of the last ones shown.
+  rewritings: List<Rewriting> = [],
   // The last words shown, if the last final result stopped short of them.
   leftovers: List<Placed> = [],
   correction: Correction? = none,
@@ -109,8 +113,13 @@ pub fn Captioner.add_partial(edit self, heard: [Word], now: Duration) -> View fa
   corrected = corrections.correct(@screen, revised, is_final: false)
   corrected.drop_repeats(edit revised.upcoming)
   @queue.add(revised.upcoming, is_final: false, now: now)
-  @correction = @correction_for(corrected)
+  before = @scrolled_off.size
   @scrolled_off = revised.update_scrolled_off(@scrolled_off)
+  @rewritings = revision.after_scrolling(revised.rewritings, before, @scrolled_off.size)
+  @correction = @correction_for(
+    corrected,
+    revision.after_scrolling(revised.rewritings_in(corrected.slots), before, @scrolled_off.size),
+  )
   @last_guess = take revised.keys
   @refresh()
 }
@@ -257,7 +266,13 @@ fn Captioner.compare(edit self, heard: [Word]) -> Revision {
   claim every spelling: Text? { @copies(spelling) <= (old self).copies(spelling) }
 
   if heard.first() is some(first) { @resume_leftovers(first) }
-  Revision(placed_words(@scrolled_off, @screen), @queue.take_provisional(), heard, @last_guess)
+  Revision(
+    placed_words(@scrolled_off, @screen),
+    @queue.take_provisional(),
+    heard,
+    @last_guess,
+    replace(edit @rewritings, []),
+  )
 }
 
 // Some recognizers finalize only the start of their last guess, and begin the next utterance with
@@ -320,12 +335,19 @@ fn Captioner.finish_utterance(edit self, take revised: Revision) {
   }
 }
 
-fn Captioner.correction_for(self, corrected: Corrected) -> Correction? {
+fn Captioner.correction_for(
+  self,
+  corrected: Corrected,
+  take rewritings: List<Rewriting>,
+) -> Correction? {
   line = try @screen.open_line()
   wanted = words_of(line, corrected.slots, is_final: false)
   if wanted == line.words { return none }
-  if @correction is some(earlier) and earlier.words == wanted { return earlier }
-  Correction { words: wanted, guessed_at: @now }
+  if @correction is some(earlier) and earlier.words == wanted {
+    return Correction { ..earlier, rewritings }
+  }
+
+  Correction { words: wanted, guessed_at: @now, rewritings }
 }
 
 fn Captioner.correct_lines(edit self, slots: [Slot]) {
@@ -398,6 +420,7 @@ fn Captioner.show_due_words(edit self) {
   if @correction is some(correction) {
     is_steady = @now - correction.guessed_at >= @screen.settings.hold_time
     if not is_steady and not @queue.is_overdue(@now) { return }
+    @rewritings = correction.rewritings
     @correct_open_line(correction.words)
     @correction = none
   }

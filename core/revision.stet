@@ -1,8 +1,8 @@
 // Splits a new result into its version of the words that have been shown, and the words to come.
 
-import ./align { align }
 import ./queue { Upcoming, Waiting }
 import ./reordering { Reordering, reorderings }
+import ./rewriting { Rewriting, align_rewritten }
 import ./screen { Line, Screen }
 import ./words { Word }
 
@@ -17,6 +17,8 @@ pub data Revision {
   upcoming: List<Upcoming> = [],
   // The key of each of the result's words.
   keys: List<Text> = [],
+  // The utterance's rewritings so far, with any that this result makes.
+  rewritings: List<Rewriting> = [],
 }
 
 pub spec fn placed_on(placed: [Placed], line: Int) -> [Word] {
@@ -92,6 +94,7 @@ pub fn Revision.new(
   waiting: [Waiting],
   heard: [Word],
   previous: [Text] = [],
+  take rewritings: List<Rewriting> = [],
 ) -> Revision {
   claim every line: Int { shown_on(result.slots, line) == placed_on(placed, line) }
   claim agree_where_marked(result.slots)
@@ -101,8 +104,8 @@ pub fn Revision.new(
   known = placed.map(each => each.word.key()) + waiting.map(each => each.shown.word.key())
   keys = heard.map(word => word.key())
   prove if is_longer { known.is_prefix_of(keys) }
-  steps = align(known, keys)
-  var revision = Revision {}, known_done = 0, heard_done = 0
+  steps = align_rewritten(known, placed.size, keys, previous, edit rewritings)
+  var revision = Revision { rewritings }, known_done = 0, heard_done = 0
   for at, step in steps {
     invariant if is_longer {
       known_done == at
@@ -197,4 +200,24 @@ pub fn Revision.update_scrolled_off(self, scrolled_off: [Placed]) -> List<Placed
   updated.truncate(agreed_size)
   updated.extend(scrolled_off[agreed_passed..])
   updated
+}
+
+// Counts the rewritings' places anew, once `update_scrolled_off` has turned `before` words into
+// `after`. One that's further back than the recent words has enough words after it to go by.
+pub fn after_scrolling(rewritings: [Rewriting], before: Size, after: Size) -> List<Rewriting> {
+  recent = rewritings.filter(each => each.end > before - recent_words)
+  recent.map(each => Rewriting { ..each, end: each.end + after - before })
+}
+
+// The rewritings, with their places counted among the words that these corrected slots show.
+pub fn Revision.rewritings_in(self, corrected: [Slot]) -> List<Rewriting> {
+  if @rewritings.is_empty() { return [] }
+
+  var ends: List<Size> = [0], shown = 0
+  for at, slot in @slots {
+    if corrected[at].shown is not none { shown += 1 }
+    if slot.shown is not none { ends.push(shown) }
+  }
+
+  @rewritings.map(each => Rewriting { ..each, end: ends[each.end] })
 }

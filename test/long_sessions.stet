@@ -42,6 +42,26 @@ fn rescore(length: Int) -> Int {
   view.waiting_words
 }
 
+// Rewrites the last three words as one figure after every 12 words, and sends a partial result
+// after each change.
+fn count_aloud(length: Int) -> Int {
+  var captioner = Captioner(Settings { line_width: 42 }), heard = List<Word>(), now = 0s
+  for position in 0..length {
+    heard.push(spoken(position))
+    now += 400ms
+    if captioner.add_partial(heard, now).waiting_words == 0 { panic("lost words") }
+    if position % 12 == 11 {
+      now += 400ms
+      _ = captioner.advance(now)
+      heard.truncate(heard.size - 3)
+      heard.push(Word { ..spoken(position), text: "${position}" })
+      _ = captioner.add_partial(heard, now)
+    }
+  }
+
+  captioner.add_final(heard, now).waiting_words
+}
+
 fn timed<E>(name: Str, run: fn() -> Int fails E) fails E {
   start = Clock.monotonic()
   waiting = run()
@@ -52,5 +72,6 @@ fn main() {
   timed("a day of 20-word utterances (216,000 partials)", () => speak(10_800, 20, 400ms))
   timed("20 minutes with no final result (3,000 partials)", () => speak(1, 3000, 400ms))
   timed("the same, too fast to read", () => speak(1, 3000, 50ms))
+  timed("3,000 words, with 250 numbers rewritten", () => count_aloud(3000))
   timed("an hour's 9,000 words, revised all at once", () => rescore(9000))
 }

@@ -75,10 +75,19 @@ test "a word that the final result corrects too late is marked as outdated" {
   expect captioner.transcript_text() == "Ana: one twelve three\n"
 }
 
-test "dropped words that have scrolled off use up as many new ones, and no more" {
+test "rewritten words that have scrolled off use up no new ones" {
   var captioner = Captioner(Settings { line_width: 11, max_lines: 1, hold_time: 0s })
   _ = after_partial(edit captioner, "twenty five dollars", 0s)
   expect after_waiting(edit captioner, 2s) == "~dollars"
   expect after_partial(edit captioner, "$25", 3s) == "~dollars"
-  expect after_final(edit captioner, "$25 for that one", 4s) == "#dollars one"
+  expect after_final(edit captioner, "$25 for that one", 4s) == "#dollars for"
+  expect after_waiting(edit captioner, 6s) == "that one"
+}
+
+test "words that a result only stops short of use up as many new ones, and no more" {
+  var captioner = Captioner(Settings { line_width: 11, max_lines: 1, hold_time: 0s })
+  _ = after_partial(edit captioner, "twenty five dollars", 0s)
+  expect after_waiting(edit captioner, 2s) == "~dollars"
+  expect after_partial(edit captioner, "twenty", 3s) == "~dollars"
+  expect after_final(edit captioner, "twenty for that one", 4s) == "#dollars one"
 }

@@ -2,7 +2,7 @@
 // m".
 
 import captions { Captioner, Settings, View }
-import ./helpers { drawn, script }
+import ./helpers { after_partial, after_waiting, drawn, script, showing }
 
 // A captioner with the default settings, and a timer that lets time pass every 0.1s.
 type Run { captioner: Captioner = Captioner(Settings { line_width: 32 }), now: Duration = 0s }
@@ -92,4 +92,96 @@ test "a word that the rewriting itself adds is taken for part of it" {
   run.partial(1.4s, "{meet} 10:30am unless it")
   run.partial(1.8s, "{meet} 10:30am unless it rains")
   expect run.second_line_at(2.1s) == "a m it rains"
+}
+
+// Sends these endings a second apart, after "10:30am", and returns the second line.
+fn after_endings(endings: List<Text>) -> Text { after_pauses(endings, 1s) }
+
+// The same, but so quickly that the new words are still waiting when the next result comes.
+fn after_quick_endings(endings: List<Text>) -> Text { after_pauses(endings, 0.1s) }
+
+fn after_pauses(endings: [Text], pause: Duration) -> Text {
+  var run = rewritten_as("10:30am")
+  for ending in endings { run.partial(run.now + pause, "{meet} {ending}") }
+  run.second_line_at(run.now + 1s)
+}
+
+// New speech is still new once some of it is showing, and whatever happens to the words before it.
+test after_endings {
+  ["10:30am in", "10:30am in a", "10:30am in a tent"]         => "a m in a tent"
+  ["10:30am or ten thirty a m"]                               => "a m or ten thirty a m"
+  ["about 10:30am in a tent"]                                 => "a m in a tent"
+  ["10:45am", "10:45am in a tent"]                            => "a m in a tent"
+  ["10:30am in", "10:30 am in a tent"]                        => "a m in a tent"
+  ["10:30am in", "10:30am at", "10:30am at a cafe"]           => "a m in a cafe"
+  ["", "10:30am in a tent"]                                   => "a m in a tent"
+  ["ten thirty a m", "10:30am in a tent"]                     => "a m in a tent"
+  ["10:30am in", "10:30am", "10:30am by a tent"]              => "a m in by a tent"
+  ["10:30am in a", "10:30am", "10:30am in a", "10:30am a hm"] => "a m in a hm"
+}
+
+test after_quick_endings {
+  ["10:30am in", "10:30 am in a tent"] => "a m in a tent"
+  ["10:30am in", "in a tent"]          => "a m in a tent"
+  ["10:30am in a", "10 thirty a m"]    => "a m"
+}
+
+// Words that come back aren't shown twice, and use up none of those after them.
+test after_endings {
+  ["10:30am thirty people"]                         => "a m people"
+  ["10:30am m m"]                                   => "a m m"
+  ["10:30am m m", "10:30am m m hm"]                 => "a m m hm"
+  ["10:30am m", "10:30am maybe"]                    => "a m maybe"
+  ["10:30 a m", "10:30 a m sharp"]                  => "a m sharp"
+  ["10:30am a m sharp"]                             => "a m sharp"
+  ["10:30am thirty a m", "10:30am dirty a m sharp"] => "a m sharp"
+  ["10:30am in a", "10 thirty a m"]                 => "a m"
+}
+
+// A word that's come back can be rewritten along with those after it, and then come back again.
+expect after_endings([
+  "10:30am in", "10:30am", "10:30am in", "10:30am in my car", "10:30am by", "10:30am by in",
+]) == "a m in"
+
+// What a result has in the place of the few is all taken for their new version.
+test after_endings {
+  ["10:30 am", "10:30 am sharp"]                        => "a m sharp"
+  ["10:45am unless", "10:45am unless it"]               => "a m it"
+  ["10:45am unless", "10:45am", "10:45am unless"]       => "a m unless"
+  ["10:45am unless it", "10:45am", "10:45am unless it"] => "a m unless it"
+}
+
+test "nothing is shown twice when a result stops at a correction for a moment" {
+  var run = Run {}
+  run.partial(0s, "{meet} ten thirty a m")
+  for ending in ["two fifteen a m", "two", "two", "two fifteen a m sharp"] {
+    run.partial(run.now + 1s, "{meet} {ending}")
+  }
+
+  expect run.second_line_at(5s) == "a m sharp"
+}
+
+test "to move the last words earlier isn't to rewrite them" {
+  var captioner = showing("a b c d e f", line_width: 5)
+  _ = after_partial(edit captioner, "e f b c d a", 1s)
+  _ = after_partial(edit captioner, "b c d a x e f", 2s)
+  expect after_waiting(edit captioner, 9s) == "~a ~b ~c / ~d ~e ~f"
+}
+
+test "new speech is counted as waiting while the open line's rewriting is held back" {
+  var run = Run {}
+  run.partial(0s, "so um twenty five dollars")
+  run.partial(1s, "so um $25")
+  run.partial(1.2s, "so um $25 for")
+  expect run.view_at(1.2s).waiting_words == 1
+  expect run.screen_at(1.3s) == "~so ~um ~$25"
+  run.partial(1.4s, "so $25 for five")
+  expect run.screen_at(1.7s) == "~so ~$25 ~for ~five"
+}
+
+test "a rewriting ends with its utterance" {
+  var run = rewritten_as("10:30am")
+  _ = run.final_result(2s, "{meet} 10:30am")
+  run.partial(3s, "10:30am a m")
+  expect run.second_line_at(4s) == "a m 10:30am a m"
 }

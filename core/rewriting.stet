@@ -1,0 +1,189 @@
+// Remembers where a result put fewer words in the place of the last ones shown, as when "ten thirty
+// a m" becomes "10:30am". Those few stand for all of them, so what follows them is new speech. An
+// alignment alone would take it for corrections of the shown words that it had left over.
+//
+// Words are given by their keys. `known` is the current utterance's words that have been shown or
+// are waiting, and `keys` is a new result.
+
+import ./align { Step, align }
+
+pub data Rewriting {
+  // The shown words that were replaced, and where they end in `known`.
+  replaced: List<Text>,
+  end: Size,
+  // The result up to the last of the few.
+  guess: List<Text>,
+  // Words after the few that aren't new speech: replaced ones that have come back, or those that
+  // the rewriting cut off the result before it.
+  rest: List<Text>,
+}
+
+// Aligns a result so that no word after a rewriting is paired with one that it replaced. It brings
+// the rewritings up to date, and adds the one that the result makes, if any. The first `shown` of
+// the known words have been shown, and `previous` is the last result.
+pub fn align_rewritten(
+  known: [Text],
+  shown: Size,
+  keys: [Text],
+  previous: [Text],
+  edit rewritings: List<Rewriting>,
+) -> List<Step> {
+  claim result.count(step => step is not :inserted) == known.size
+  claim if known.is_prefix_of(keys) {
+    every step in result { step is :kept }
+  }
+
+  // If a correction has pushed replaced words off the open line, they're waiting like any others.
+  rewritings.retain(each => each.end <= shown)
+  (steps, passed) = if rewritings.is_empty() or keys.strip_prefix(known) is not none {
+    (align(known, keys), 0)
+  } else {
+    align_in_pieces(known, shown, keys, edit rewritings)
+  }
+
+  if steps.has(:removed)
+      and made_by(outcomes_of(steps)[..shown], passed, known, keys) is some(made) {
+    add(edit rewritings, made, previous[..max(previous.size - (known.size - shown), 0)])
+  }
+
+  steps
+}
+
+// Each piece ends with a rewriting. Also returns the end of the last one that has more words after
+// it, both on the screen and in the result.
+fn align_in_pieces(
+  known: [Text],
+  shown: Size,
+  keys: [Text],
+  edit rewritings: List<Rewriting>,
+) -> (List<Step>, Size) {
+  claim result.0.count(step => step is not :inserted) == known.size
+
+  var steps = List<Step>(), known_done = 0, heard_done = 0, passed: Size = 0
+  for edit rewriting in rewritings {
+    invariant steps.count(step => step is not :inserted) == known_done
+
+    heard_end = rewriting.end_in(known, keys) else continue
+    if heard_end < heard_done { continue }
+
+    piece = align(known[known_done..rewriting.end], keys[heard_done..heard_end])
+
+    // A result that stops at the few, or has other words up to them, may only do so for a moment.
+    if keys.strip_prefix(rewriting.guess) is some(after) and not after.is_empty() {
+      goes_on = rewriting.guess.size + rewriting.rest.size <= heard_end < keys.size
+      if goes_on and rewriting.end < shown { passed = rewriting.end }
+      missing = known[known_done + kept_end(outcomes_of(piece))..rewriting.end]
+      rewriting.take_back(keys[rewriting.guess.size..heard_end], missing)
+    }
+
+    known_done = rewriting.end
+    heard_done += piece.count(step => step is not :removed)
+    steps.append(piece)
+  }
+
+  (steps + align(known[known_done..], keys[heard_done..]), passed)
+}
+
+// What became of a word, and how many of the result's words there are up to its place.
+type Outcome { is_kept: Bool, heard_end: Size }
+
+fn outcomes_of(steps: [Step]) -> List<Outcome> {
+  var outcomes = List<Outcome>(), heard_end = 0
+  for step in steps {
+    if step is not :removed { heard_end += 1 }
+    if step is not :inserted { outcomes.push(Outcome { is_kept: step is :kept, heard_end }) }
+  }
+
+  outcomes
+}
+
+// How many words there are up to the last one that's kept.
+fn kept_end(outcomes: [Outcome]) -> Size {
+  if outcomes.find_last_where(each => each.is_kept) is some(at) { at + 1 } else { 0 }
+}
+
+// How many of the result's words stand for these ones.
+fn heard_count(outcomes: [Outcome]) -> Size { outcomes.last()?.heard_end else 0 }
+
+// The rewriting that a result makes, given what became of the shown words. The first `passed` of
+// them end in an earlier rewriting, which the result goes on from.
+fn made_by(outcomes: [Outcome], passed: Size, known: [Text], keys: [Text]) -> Rewriting? {
+  guess = keys[..heard_count(outcomes)]
+  kept = kept_end(outcomes)
+  if guess.size - heard_count(outcomes[..kept]) >= outcomes.size - kept { return none }
+
+  // With no word in their place, the result only stops short of them.
+  start = max(kept, passed)
+  replaced = known[start..outcomes.size]
+  if guess.size == heard_count(outcomes[..start]) { return none }
+
+  // Words that have only been moved earlier haven't been replaced.
+  if replaced.all(word => keys.count(key => key == word) >= known.count(key => key == word)) {
+    return none
+  }
+
+  Rewriting { replaced: copy replaced, end: outcomes.size, guess: copy guess, rest: [] }
+}
+
+// A new rewriting takes the place of those that it overlaps, unless it only stretches one over more
+// shown words. `previous` is what the last result had for the shown words.
+fn add(edit rewritings: List<Rewriting>, made: Rewriting, previous: [Text]) {
+  before = if rewritings.last() is some(latest) and latest.end == made.end {
+    latest.guess + latest.rest
+  } else {
+    copy previous
+  }
+
+  start = made.end - made.replaced.size
+  rewritings.retain(each => each.end <= start or (each.end < made.end and each.guess == made.guess))
+  rewritings.push(Rewriting { ..made, rest: copy (before.strip_prefix(made.guess) else []) })
+}
+
+// How many of a result's words stand for the known ones up to `end`, if that's clear. To find out,
+// it's aligned with the known words as the rewriting has them.
+fn Rewriting.end_in(self, known: [Text], keys: [Text]) -> Size? {
+  outcomes = outcomes_of(align(@guess + @rest + known[@end..], keys))
+  few_end = try @few_end(outcomes, keys)
+
+  // A word that's already known as later speech isn't one coming back.
+  later = outcomes[@guess.size + @rest.size..].first_where(each => each.is_kept)
+  added = keys[few_end..if later is some(next) { next.heard_end - 1 } else { keys.size }]
+  few_end + @coming_back(added)
+}
+
+// If the last of the few has changed, only a word after them can show where they end. Without one,
+// nothing tells their new version from new speech.
+fn Rewriting.few_end(self, outcomes: [Outcome], keys: [Text]) -> Size? {
+  guessed = outcomes[..@guess.size]
+  if kept_end(guessed) == guessed.size { return heard_count(guessed) }
+
+  // A replaced word doesn't show it, since the result may have gone back on the rewriting.
+  between = try outcomes[@guess.size..].find_where(each => each.is_kept)
+  next = outcomes[@guess.size + between].heard_end - 1
+  if between >= @rest.size and @replaced.has(keys[next]) { return none }
+  max(heard_count(guessed), next - between)
+}
+
+// How many of the words after the few are coming back. The first may be any replaced word, and the
+// others have to follow it as they did before. Words that were cut off come back too, if a replaced
+// one would otherwise be shown twice.
+fn Rewriting.coming_back(self, added: [Text]) -> Size {
+  restored = @rest.common_prefix(added)
+  var count: Size = if restored.any(word => @replaced.has(word)) { restored.size } else { 0 }
+  for at in 0..@replaced.size {
+    count = max(count, @replaced[at..].common_prefix(added).size)
+  }
+
+  count
+}
+
+// Notes the words that have come back, and the replaced ones that are still missing after them.
+fn Rewriting.take_back(edit self, words: [Text], missing: [Text]) {
+  // One word may yet turn into new speech, as "a" does into "and". Two or more join the few, and
+  // are then revised like any other shown words.
+  if words.size < 2 {
+    @rest = copy words
+  } else {
+    self = Rewriting { replaced: copy missing, end: @end, guess: @guess + words, rest: [] }
+  }
+}
