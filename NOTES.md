@@ -2,6 +2,14 @@
 
 ## Open questions
 SPEC.md is a short brief. These are the readings that were chosen where it's silent.
+- **Can more than one replaced word come back?** Yes, if they follow each other as they did before.
+  The owner's rule only excepts the first word added, but then "ten thirty a m", "10:30" and
+  "10:30 a m" would show "m" twice, perhaps on two lines. Likewise, if a result only cuts the last one
+  short and a later one restores those words, the shown ones among them aren't repeated.
+- **Is it a rewriting if the few end in a word that's showing?** No. The few are the words after the
+  last shown word that the result keeps. So when "two thousand five hundred and twenty five dollars"
+  goes straight to "2525 dollars", later speech that repeats "and" or "five" can still be taken for a
+  correction, and be lost with the words next to it.
 - **When is a line frozen?** As soon as a word is due that can't go on it, because the line is full
   or the speaker has changed.
 - **May a frozen line be corrected?** Yes, but only by a final result, and only in place.
@@ -9,17 +17,6 @@ SPEC.md is a short brief. These are the readings that were chosen where it's sil
   around it, and keeps its order among the others. If it's unclear whether a word was said again or
   had words inserted before it, it's taken to be the same word, even though the inserted words may
   then be too late to show.
-- **And if the recognizer reorders words?** A word that one result moves past others that the previous
-  result had is the same word too. If it can't leave its line, it stays there, ends up outdated, and
-  isn't shown again. It's taken for new speech, and so does appear again, if:
-  - a new word takes its place or comes in between, as when "the cat" becomes "a cat on the mat"
-  - an earlier result had dropped it
-  - it was a stammer, as in "I I think"
-  - more than 16 later words have scrolled off.
-- **When is a word new speech?** When it comes after the words that have been shown. If a result
-  drops the last few of those and they can't be taken off the screen, as many of its next words are
-  taken for their corrections, and may be too late to show. So when a frozen "twenty five dollars"
-  becomes "$25 for that", "for that" only appears if the final result's correction fits.
 - **When does the reading time start?** When the line last changed, so its last word and any
   correction get the whole time too.
 - **May words be skipped to catch up?** No. The display falls behind, and says how far.
@@ -35,8 +32,21 @@ SPEC.md is a short brief. These are the readings that were chosen where it's sil
 5. The captions fit their box. Only a word that's wider than a whole line sticks out, on a line of
    its own.
 6. No word is skipped, repeated or shown out of order because the display is behind.
+7. Once a result has rewritten the last shown words as fewer, the new speech that later results add
+   reaches the screen, once and in order.
 
 ## Other rules
+- A word that one result moves past others that the previous result had is the same word. If it can't
+  leave its line, it stays there, ends up outdated, and isn't shown again. It's taken for new speech,
+  and so does appear again, if:
+  - a new word takes its place or comes in between, as when "the cat" becomes "a cat on the mat"
+  - an earlier result had dropped it
+  - it was a stammer, as in "I I think"
+  - more than 16 later words have scrolled off.
+- If a result only stops short of the shown words, and they can't be taken off the screen, as many of
+  its next words are taken for their corrections, and may be too late to show.
+- A rewriting still holds after a result that drops it or goes back on it, if the few then return.
+- A result that only moves the last shown words earlier hasn't rewritten them.
 - Changed words that are next to each other make one correction, which is shown whole or not at all.
   So do both ends of a move along a line.
 - New words wait behind a correction that's being held back, for at most `max_hold_time`.

@@ -81,6 +81,21 @@ The last line is *open* until a word is due that can't go on it, and then it's *
 - So a frozen word that the recognizer reorders stays where it is. If "I think we really / should"
   is settled as "I think we should really go", the second line reads "should go".
 
+## When the last words are rewritten as fewer
+Recognizers often turn "ten thirty a m" into "10:30am". When a result puts fewer words, but at least
+one, in the place of the last words shown, those few stand for all of them. Whatever later results of
+that utterance have after them is new speech, whether or not the rewriting can be shown, and even if
+it repeats a replaced word. The exception is a replaced word that's the very first to be added, as
+when "twenty five dollars" becomes "25" and then "25 dollars". It has come back, along with any that
+follow it as they did before, and isn't shown twice.
+
+There's a limit. If a single result both rewrites words and adds some, nothing tells the two apart,
+so as many of its words as were replaced are taken for the rewriting. When a frozen "ten thirty a m"
+goes straight to "10:30am unless", "unless" only appears if the final result's correction fits. The
+same goes for "10:30am" becoming "10:45am unless". What later results add does appear, and the
+transcript has every word. A result that keeps the last word shown, as "25 dollars" does, isn't such
+a rewriting, and NOTES.md says what that can lose.
+
 ## What's proved and what's tested
 Proved, for every call that returns:
 - A partial result or the passing of time never changes a frozen line's words, and nothing reopens one.
@@ -89,9 +104,10 @@ Proved, for every call that returns:
 - A line only leaves once it has read the same for the minimum reading time.
 - All of a line's words have the same speaker label, even after a correction.
 - There are at most `max_lines` lines, and each fits its width or is a single word.
-- If a result starts an utterance, or only adds to the words so far, all of its words that hadn't been
-  shown end up showing or waiting, last and in order. That leaves out the result after one that left
-  words over, and one that arrives while a reordered word is waiting.
+- If a result starts an utterance, or only adds to the words that have been shown or are waiting, all
+  of its words that hadn't been shown end up showing or waiting, last and in order. That leaves out
+  the result after one that left words over, one that arrives while a reordered word is waiting, and
+  one with a correction or a rewriting that hasn't been shown.
 - `advance` loses, repeats and reorders no word. If a correction of the open line is being held back,
   that's only proved of the waiting words.
 - Words only wait if the box is full and its top line is still being read, or if the next one or a
@@ -110,6 +126,8 @@ Only tested, with examples and with generated recognizers that a simulated viewe
   becomes "a cat on the mat". NOTES.md lists those cases.
 - New speech is shown once and in order when the words before it are revised. But words that take the
   place of shown ones count as their corrections, and may be too late to show.
+- The words that later results add after a rewriting are held back, counted as waiting, and shown once
+  and in order.
 - A `:confirmed` word agrees with the final result, and one that disagrees is `:outdated`.
 - The value of `lag`, holding back, `time_per_word` and clearing, frame by frame against a plain model.
 - The alignment, which corrections are chosen, and `transcript_text()`.
@@ -117,5 +135,6 @@ Only tested, with examples and with generated recognizers that a simulated viewe
 ## Speed
 A call's work grows with the length of the current utterance. On one core, a partial result took
 about 3 µs in utterances of 20 words, and 0.2 ms on average in one of 3,000 (test/long_sessions.stet).
+That doubled with a number rewritten every 12 words.
 A revision that rewrites most of a long utterance takes time and memory in proportion to the square
 of its length. The transcript is kept in memory.
