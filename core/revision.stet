@@ -105,6 +105,7 @@ pub fn Revision.new(
   keys = heard.map(word => word.key())
   prove if is_longer { known.is_prefix_of(keys) }
   steps = align_rewritten(known, placed.size, keys, previous, edit rewritings)
+  prove if is_longer { steps.size == known.size }
   var revision = Revision { rewritings }, known_done = 0, heard_done = 0
   for at, step in steps {
     invariant if is_longer {
