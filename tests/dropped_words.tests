@@ -1,0 +1,42 @@
+// New speech that repeats a word which an earlier result dropped, and which is still on the screen.
+
+import ./helpers { after_final, after_partial, after_waiting, script, showing }
+
+const sum_in_words = "two thousand five hundred and twenty five dollars"
+
+test "new speech follows a rewriting that keeps the last word shown" {
+  var captioner = showing(sum_in_words, line_width: 32)
+  _ = after_partial(edit captioner, "2525 dollars", 1s)
+  if each(false, true) { _ = after_partial(edit captioner, "2525 dollars an", 1.3s) }
+  expect captioner.add_partial(script("2525 dollars and nobody"), 1.4s).waiting_words == 2
+  expect after_waiting(edit captioner, 1.7s)
+    == "~two ~thousand ~five ~hundred ~and / ~twenty ~five ~dollars ~and ~nobody"
+}
+
+test "so do the words that a final result adds" {
+  var captioner = showing(sum_in_words, line_width: 32)
+  _ = after_partial(edit captioner, "2525 dollars", 1s)
+  expect after_final(edit captioner, "2525 dollars for five.", 1.4s)
+    == "#two #thousand #five #hundred #and / #twenty #five dollars for five."
+}
+
+test "a filler that was dropped uses up no words when it's said again" {
+  var captioner = showing("and so um you know we went", line_width: 21)
+  _ = after_partial(edit captioner, "and so we went", 1s)
+  _ = after_partial(edit captioner, "and so we went you know it", 1.4s)
+  expect after_waiting(edit captioner, 1.7s) == "~and ~so ~um ~you ~know ~we / ~went ~you ~know ~it"
+}
+
+test "a waiting word isn't given up for one that was dropped" {
+  var captioner = showing("um you know", line_width: 8)
+  for text in ["um you know we", "we", "we know"] { _ = after_partial(edit captioner, text, 1s) }
+  expect after_waiting(edit captioner, 1.3s) == "~um ~you / ~know ~we"
+  expect captioner.advance(1.3s).waiting_words == 1
+}
+
+test "nothing is shown twice when the recognizer goes back on such a rewriting" {
+  var captioner = showing("pay five dollars fifty five dollars", line_width: 22)
+  _ = after_partial(edit captioner, "pay 5 55 dollars", 1s)
+  _ = after_partial(edit captioner, "pay five dollars fifty five euros now", 1.4s)
+  expect after_waiting(edit captioner, 1.7s) == "~pay ~five ~dollars ~fifty / ~five ~euros ~now"
+}
