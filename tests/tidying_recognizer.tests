@@ -1,0 +1,66 @@
+// Runs the package against made-up recognizers that tidy the words before their last one, while the
+// speaker says the dropped words again.
+
+import captions { Word }
+import random
+import ./session { Session, any_word }
+
+// Each word that's said has a text of its own. One that repeats another differs from it only in its
+// punctuation.
+type Recognizer { heard: List<Word> = [], dropped: List<Word> = [], said: Int = 0 }
+
+fn Recognizer.new_word(edit self, edit rng: random.Rng) -> Word {
+  @said += 1
+  any_word(edit rng, "w{@said}")
+}
+
+// Puts fewer, as many or more words in the place of some before the last.
+fn Recognizer.tidy(edit self, edit rng: random.Rng) {
+  end = max(@heard.size - 1 - rng.below(3), 0)
+  start = max(end - rng.below(8), 0)
+  @dropped.extend(@heard[start..end])
+  others = List.filled_by(rng.below(3), _ => @new_word(edit rng))
+  @heard = @heard[..start] + others + @heard[end..]
+}
+
+// Adds a phrase that may repeat a run of dropped words, and returns it. Its last word is never a
+// repeat, since the next phrase could then be words that were inserted before it (NOTES.md).
+fn Recognizer.speak(edit self, edit rng: random.Rng) -> List<Word> {
+  var phrase = List.filled_by(rng.below(2), _ => @new_word(edit rng))
+  start = max(@dropped.size - rng.below(8), 0)
+  for earlier in copy @dropped[start..].first_items(rng.below(6)) {
+    phrase.push(Word { ..@new_word(edit rng), text: earlier.key() + "!".repeat(@said) })
+  }
+
+  phrase.push(@new_word(edit rng))
+  @heard.extend(phrase)
+  phrase
+}
+
+test "what a result adds is shown, even if it repeats words that were dropped" (seed: u64) {
+  var rng = random.new(seed), recognizer = Recognizer {}
+  var session = Session(edit rng)
+  for _ in 0..25 {
+    for _ in 0..rng.below(3) {
+      recognizer.tidy(edit rng)
+      _ = session.call(:partial, recognizer.heard, rng.below(5) * 150ms)
+    }
+
+    var added = List<Word>()
+    for _ in 0..rng.below(2) {
+      added += recognizer.speak(edit rng)
+      _ = session.call(:partial, recognizer.heard, rng.below(5) * 150ms)
+    }
+
+    added += recognizer.speak(edit rng)
+    is_last = rng.below(8) == 0
+    _ = session.call(if is_last { :final_result } else { :partial }, recognizer.heard, 150ms)
+    if is_last { recognizer = Recognizer { said: recognizer.said } }
+
+    // Otherwise the next tidying finds some of these words still waiting.
+    if rng.below(2) == 0 {
+      while session.call(:tick, [], 1h).waiting_words > 0 {}
+      expect session.viewer.words_read().last_items(added.size) == added
+    }
+  }
+}
