@@ -6,10 +6,11 @@ SPEC.md is a short brief. These are the readings that were chosen where it's sil
   The owner's rule only excepts the first word added, but then "ten thirty a m", "10:30" and
   "10:30 a m" would show "m" twice, perhaps on two lines. Likewise, if a result only cuts the last one
   short and a later one restores those words, the shown ones among them aren't repeated.
-- **Is it a rewriting if the few end in a word that's showing?** No. The few are the words after the
-  last shown word that the result keeps. So when "two thousand five hundred and twenty five dollars"
-  goes straight to "2525 dollars", later speech that repeats "and" or "five" can still be taken for a
-  correction, and be lost with the words next to it.
+- **What follows a rewriting that keeps the last word shown?** New speech, even if its first word is
+  a replaced one, as in "2525 dollars" and then "and nobody". But the added words are taken for an
+  insertion or a correction, and may be too late to show, if they have that last word again ("plus
+  five dollars"), or if they repeat a dropped word in a result that also changes an earlier one.
+  Taking those for new speech too would more often show a frozen word twice.
 - **When is a line frozen?** As soon as a word is due that can't go on it, because the line is full
   or the speaker has changed.
 - **May a frozen line be corrected?** Yes, but only by a final result, and only in place.

@@ -93,8 +93,10 @@ There's a limit. If a single result both rewrites words and adds some, nothing t
 so as many of its words as were replaced are taken for the rewriting. When a frozen "ten thirty a m"
 goes straight to "10:30am unless", "unless" only appears if the final result's correction fits. The
 same goes for "10:30am" becoming "10:45am unless". What later results add does appear, and the
-transcript has every word. A result that keeps the last word shown, as "25 dollars" does, isn't such
-a rewriting, and NOTES.md says what that can lose.
+transcript has every word.
+
+If a result keeps the last word shown, as "25 dollars" does, what later results add follows that word,
+even if it repeats a dropped one. NOTES.md gives two cases in which such words can be lost.
 
 ## What's proved and what's tested
 Proved, for every call that returns:
@@ -127,7 +129,7 @@ Only tested, with examples and with generated recognizers that a simulated viewe
 - New speech is shown once and in order when the words before it are revised. But words that take the
   place of shown ones count as their corrections, and may be too late to show.
 - The words that later results add after a rewriting are held back, counted as waiting, and shown once
-  and in order.
+  and in order. They're also shown if they repeat words that an earlier result dropped.
 - A `:confirmed` word agrees with the final result, and one that disagrees is `:outdated`.
 - The value of `lag`, holding back, `time_per_word` and clearing, frame by frame against a plain model.
 - The alignment, which corrections are chosen, and `transcript_text()`.

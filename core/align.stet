@@ -37,6 +37,27 @@ pub fn align(before: [Text], after: [Text]) -> List<Step> {
   }
 }
 
+// What became of a word of `before`, and how many words of `after` there are up to its place.
+pub data Outcome { is_kept: Bool, heard_end: Size }
+
+pub fn outcomes_of(steps: [Step]) -> List<Outcome> {
+  var outcomes = List<Outcome>(), heard_end = 0
+  for step in steps {
+    if step is not :removed { heard_end += 1 }
+    if step is not :inserted { outcomes.push(Outcome { is_kept: step is :kept, heard_end }) }
+  }
+
+  outcomes
+}
+
+// How many words there are up to the last one that's kept.
+pub fn kept_end(outcomes: [Outcome]) -> Size {
+  if outcomes.find_last_where(each => each.is_kept) is some(at) { at + 1 } else { 0 }
+}
+
+// How many words of `after` stand for these ones.
+pub fn heard_count(outcomes: [Outcome]) -> Size { outcomes.last()?.heard_end else 0 }
+
 // The last move of the cheapest way to each prefix of `after`, from the one of size `first` on.
 type Row { first: Int, moves: List<Move> }
 

@@ -5,7 +5,8 @@
 // Words are given by their keys. `known` is the current utterance's words that have been shown or
 // are waiting, and `keys` is a new result.
 
-import ./align { Step, align }
+import ./align { Outcome, Step, align, heard_count, kept_end, outcomes_of }
+import ./dropped { mend }
 
 pub data Rewriting {
   // The shown words that were replaced, and where they end in `known`.
@@ -35,10 +36,10 @@ pub fn align_rewritten(
 
   // If a correction has pushed replaced words off the open line, they're waiting like any others.
   rewritings.retain(each => each.end <= shown)
-  (steps, passed) = if rewritings.is_empty() or keys.strip_prefix(known) is not none {
+  (steps, passed) = if keys.strip_prefix(known) is not none {
     (align(known, keys), 0)
   } else {
-    align_in_pieces(known, shown, keys, edit rewritings)
+    align_in_pieces(known, shown, keys, previous, edit rewritings)
   }
 
   if steps.has(:removed)
@@ -55,6 +56,7 @@ fn align_in_pieces(
   known: [Text],
   shown: Size,
   keys: [Text],
+  previous: [Text],
   edit rewritings: List<Rewriting>,
 ) -> (List<Step>, Size) {
   claim result.0.count(step => step is not :inserted) == known.size
@@ -63,7 +65,7 @@ fn align_in_pieces(
   for edit rewriting in rewritings {
     invariant steps.count(step => step is not :inserted) == known_done
 
-    heard_end = rewriting.end_in(known, keys) else continue
+    heard_end = rewriting.end_in(known, keys, previous) else continue
     if heard_end < heard_done { continue }
 
     piece = align(known[known_done..rewriting.end], keys[heard_done..heard_end])
@@ -81,29 +83,9 @@ fn align_in_pieces(
     steps.append(piece)
   }
 
-  (steps + align(known[known_done..], keys[heard_done..]), passed)
+  steps.append(align(known[known_done..], keys[heard_done..]))
+  (mend(steps, known, keys, previous, first: known_done), passed)
 }
-
-// What became of a word, and how many of the result's words there are up to its place.
-type Outcome { is_kept: Bool, heard_end: Size }
-
-fn outcomes_of(steps: [Step]) -> List<Outcome> {
-  var outcomes = List<Outcome>(), heard_end = 0
-  for step in steps {
-    if step is not :removed { heard_end += 1 }
-    if step is not :inserted { outcomes.push(Outcome { is_kept: step is :kept, heard_end }) }
-  }
-
-  outcomes
-}
-
-// How many words there are up to the last one that's kept.
-fn kept_end(outcomes: [Outcome]) -> Size {
-  if outcomes.find_last_where(each => each.is_kept) is some(at) { at + 1 } else { 0 }
-}
-
-// How many of the result's words stand for these ones.
-fn heard_count(outcomes: [Outcome]) -> Size { outcomes.last()?.heard_end else 0 }
 
 // The rewriting that a result makes, given what became of the shown words. The first `passed` of
 // them end in an earlier rewriting, which the result goes on from.
@@ -141,8 +123,9 @@ fn add(edit rewritings: List<Rewriting>, made: Rewriting, previous: [Text]) {
 
 // How many of a result's words stand for the known ones up to `end`, if that's clear. To find out,
 // it's aligned with the known words as the rewriting has them.
-fn Rewriting.end_in(self, known: [Text], keys: [Text]) -> Size? {
-  outcomes = outcomes_of(align(@guess + @rest + known[@end..], keys))
+fn Rewriting.end_in(self, known: [Text], keys: [Text], previous: [Text]) -> Size? {
+  rewritten = @guess + @rest + known[@end..]
+  outcomes = outcomes_of(mend(align(rewritten, keys), rewritten, keys, previous))
   few_end = try @few_end(outcomes, keys)
 
   // A word that's already known as later speech isn't one coming back.

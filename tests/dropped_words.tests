@@ -40,3 +40,10 @@ test "nothing is shown twice when the recognizer goes back on such a rewriting" 
   _ = after_partial(edit captioner, "pay five dollars fifty five euros now", 1.4s)
   expect after_waiting(edit captioner, 1.7s) == "~pay ~five ~dollars ~fifty / ~five ~euros ~now"
 }
+
+test "new speech may repeat the words of a rewriting that has itself been dropped" {
+  var captioner = showing("a b c", line_width: 3)
+  for text in ["a b c d", "x y d", "d"] { _ = after_partial(edit captioner, text, 1s) }
+  expect captioner.add_partial(script("d x y e"), 1s).waiting_words == 4
+  expect captioner.add_partial(script("d x y e f"), 1s).waiting_words == 5
+}

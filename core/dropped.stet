@@ -1,0 +1,50 @@
+// Keeps new speech from being matched with words that an earlier result dropped.
+//
+// Those words are still known if they couldn't be taken off the screen, and an alignment keeps as
+// many as it can. So once "two hundred and five dollars" has become "205 dollars", it would rather
+// find "and five" than "dollars" in "205 dollars and five cents", and leave no new speech at all.
+
+import ./align { Step, align, heard_count, kept_end, outcomes_of }
+
+// The steps align `known` with the result `keys`, and `previous` is the result before that. If they
+// give up a word that both results start with, to reach past it with earlier ones, this aligns the
+// start as it was in `previous`. The word has to be in `known[first..]`.
+pub fn mend(
+  take steps: List<Step>,
+  known: [Text],
+  keys: [Text],
+  previous: [Text],
+  first: Size = 0,
+) -> List<Step> {
+  claim if (old steps).count(step => step is not :inserted) == known.size {
+    result.count(step => step is not :inserted) == known.size
+  }
+
+  outcomes = outcomes_of(steps)
+  if kept_end(outcomes) == known.size { return steps }
+
+  unchanged = previous.common_prefix(keys).size
+  earlier_steps = align(known, previous)
+  earlier = outcomes_of(earlier_steps)
+  at = earlier.find_last_where(each => each.is_kept and each.heard_end <= unchanged)
+    else return steps
+  heard_end = earlier[at].heard_end
+  if at < first or outcomes[at].is_kept or heard_count(outcomes[..at]) < heard_end { return steps }
+
+  steps_for(earlier_steps, at + 1) + align(known[at + 1..], keys[heard_end..])
+}
+
+// The steps up to the last of the first `count` known words.
+fn steps_for(steps: [Step], count: Size) -> List<Step> {
+  claim result.count(step => step is not :inserted) == count
+
+  var end = 0, done = 0
+  while done < count {
+    invariant done == steps[..end].count(step => step is not :inserted)
+
+    if steps[end] is not :inserted { done += 1 }
+    end += 1
+  }
+
+  copy steps[..end]
+}
