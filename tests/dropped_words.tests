@@ -20,6 +20,12 @@ test "so do the words that a final result adds" {
     == "#two #thousand #five #hundred #and / #twenty #five dollars for five."
 }
 
+test "new speech may repeat the word that the rewriting kept" {
+  var captioner = showing(sum_in_words, line_width: 32)
+  _ = after_partial(edit captioner, "2525 dollars", 1s)
+  expect captioner.add_partial(script("2525 dollars plus ten dollars"), 1.4s).waiting_words == 3
+}
+
 test "a filler that was dropped uses up no words when it's said again" {
   var captioner = showing("and so um you know we went", line_width: 21)
   _ = after_partial(edit captioner, "and so we went", 1s)
