@@ -64,3 +64,28 @@ test "what a result adds is shown, even if it repeats words that were dropped" (
     }
   }
 }
+
+test "after a rewriting that keeps the last words, the next result may repeat any word" (
+  seed: u64,
+) {
+  var rng = random.new(seed), recognizer = Recognizer {}
+  var session = Session(edit rng)
+  for _ in 0..10 {
+    spoken = List.filled_by(3 + rng.below(12), _ => recognizer.new_word(edit rng))
+    _ = session.call(:partial, spoken, 1s)
+    while session.call(:tick, [], 1h).waiting_words > 0 {}
+
+    end = max(spoken.size - 1 - rng.below(3), 2)
+    start = rng.below(end - 1)
+    few = List.filled_by(1 + rng.below(end - start - 1), _ => recognizer.new_word(edit rng))
+    rewritten = spoken[..start] + few + spoken[end..]
+    _ = session.call(:partial, rewritten, 1s)
+
+    said = spoken + few + [recognizer.new_word(edit rng)]
+    added = List.filled_by(1 + rng.below(6), _ => said[rng.below(said.size)])
+    _ = session.call(:partial, rewritten + added, rng.below(5) * 150ms)
+    while session.call(:tick, [], 1h).waiting_words > 0 {}
+    expect session.viewer.words_read().last_items(added.size + 1) == spoken.last_items(1) + added
+    session.finish(rewritten + added)
+  }
+}
