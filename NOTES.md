@@ -7,10 +7,9 @@ SPEC.md is a short brief. These are the readings that were chosen where it's sil
   "10:30 a m" would show "m" twice, perhaps on two lines. Likewise, if a result only cuts the last one
   short and a later one restores those words, the shown ones among them aren't repeated.
 - **What follows a rewriting that keeps the last word shown?** New speech, even if its first word is
-  a replaced one, as in "2525 dollars" and then "and nobody". But the added words are taken for an
-  insertion or a correction, and may be too late to show, if they have that last word again ("plus
-  five dollars"), or if they repeat a dropped word in a result that also changes an earlier one.
-  Taking those for new speech too would more often show a frozen word twice.
+  a replaced one, as in "2525 dollars" and then "and nobody". The exception is a result that adds a
+  dropped word and also changes an earlier one ("2,525 dollars and nobody"). Like any result that
+  both rewrites and adds, it may have its new words taken for corrections.
 - **When is a line frozen?** As soon as a word is due that can't go on it, because the line is full
   or the speaker has changed.
 - **May a frozen line be corrected?** Yes, but only by a final result, and only in place.

@@ -7,8 +7,8 @@
 import ./align { Step, align, heard_count, kept_end, outcomes_of }
 
 // The steps align `known` with the result `keys`, and `previous` is the result before that. If they
-// give up a word that both results start with, to reach past it with earlier ones, this aligns the
-// start as it was in `previous`. The word has to be in `known[first..]`.
+// reach past a word that both results start with, this aligns the start as it was in `previous`.
+// The word has to be in `known[first..]`.
 pub fn mend(
   take steps: List<Step>,
   known: [Text],
@@ -21,15 +21,22 @@ pub fn mend(
   }
 
   outcomes = outcomes_of(steps)
-  if kept_end(outcomes) == known.size { return steps }
-
   unchanged = previous.common_prefix(keys).size
+  if heard_count(outcomes) <= unchanged { return steps }
+
   earlier_steps = align(known, previous)
   earlier = outcomes_of(earlier_steps)
   at = earlier.find_last_where(each => each.is_kept and each.heard_end <= unchanged)
     else return steps
   heard_end = earlier[at].heard_end
-  if at < first or outcomes[at].is_kept or heard_count(outcomes[..at]) < heard_end { return steps }
+  if at < first or heard_count(outcomes[..at]) < heard_end { return steps }
+
+  // If the steps find that word or the last one further on, `previous` may only have stopped short,
+  // and they mustn't be shown twice. But whatever follows a rewriting is new speech.
+  is_found_later = outcomes[at].is_kept or kept_end(outcomes) == known.size
+  ends_both = at == known.size - 1 and heard_end == previous.size
+  follows_rewriting = ends_both and earlier_steps.has(:replaced) and earlier_steps.has(:removed)
+  if is_found_later and not follows_rewriting { return steps }
 
   steps_for(earlier_steps, at + 1) + align(known[at + 1..], keys[heard_end..])
 }
