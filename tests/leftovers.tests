@@ -42,3 +42,44 @@ test "a leftover word isn't shown again if the next utterance reorders it" {
   _ = after_final(edit captioner, "okay", 1s)
   expect after_final(edit captioner, "so go we all", 1s) == "okay so #we / go all"
 }
+
+test "an abandoned utterance uses up no words of the next, though they start alike" {
+  var captioner = showing("I think we should go", line_width: 10)
+  _ = after_final(edit captioner, "", 1s)
+  for text in each<List<Text>>([], ["I"], ["I", "I want"], ["I want pizza"]) {
+    _ = after_partial(edit captioner, text, 1.5s)
+  }
+
+  _ = after_final(edit captioner, "I want pizza now", 2s)
+  expect read_on(edit captioner).ends_with("want pizza now")
+}
+
+test "nor do the words that a final result rewrote" {
+  var captioner = showing("it came to a hundred and twenty five dollars", line_width: 24)
+  _ = after_final(edit captioner, "it came to $125", 1s)
+  _ = after_final(edit captioner, "hundred people came", 1.5s)
+  expect read_on(edit captioner).ends_with("dollars people came")
+}
+
+test "leftover words aren't shown twice if they come back one at a time" {
+  var captioner = showing("okay so we go on", line_width: 10)
+  _ = after_final(edit captioner, "okay", 1s)
+  for text in ["so", "so we", "so we go", "so we go on"] {
+    _ = after_partial(edit captioner, text, 1.5s)
+  }
+
+  expect after_final(edit captioner, "so we go on up", 2s) == "okay so we / go on up"
+}
+
+test "leftover words aren't shown twice if most of them come back" {
+  var captioner = showing("okay so we go on", line_width: 10)
+  _ = after_final(edit captioner, "okay", 1s)
+  expect after_final(edit captioner, "so he go on up", 2s) == "okay so he / go on up"
+}
+
+// What the box reads once no word is waiting.
+fn read_on(edit captioner: Captioner) -> Text {
+  var now = 2s
+  while captioner.advance(now).waiting_words > 0 { now += 100ms }
+  captioner.advance(now).lines.map(line => line.text()).join(" ")
+}
