@@ -159,3 +159,35 @@ test "no word is repeated or lost if a final result leaves some for the next utt
   session.finish(heard)
   expect session.viewer.words_read() == session.finals.flat_map(utterance => utterance.words)
 }
+
+test "no word is repeated or lost if the next utterance only starts like the leftover words" (
+  seed: u64,
+) {
+  var rng = random.new(seed), heard = List<Word>(), first_cut = 0
+  var session = Session(edit rng)
+  for n in 0..60 {
+    for count in 0..1 + rng.below(4) { heard.push(any_word(edit rng, "w{n}-{count}")) }
+    _ = session.call(:partial, heard, rng.below(5) * 150ms)
+    for _ in 0..rng.below(3) { _ = session.call(:tick, [], 2s) }
+    if rng.below(3) > 0 { continue }
+
+    rest = heard.split_off(first_cut + rng.below(heard.size - first_cut + 1))
+    _ = session.call(:final_result, heard, 0s)
+
+    // Any number of them come back, in any number of results, and then the speaker goes elsewhere.
+    heard = copy rest[..rng.below(rest.size + 1)]
+    var sent = 0
+    while rng.below(2) == 0 {
+      sent += rng.below(heard.size - sent + 1)
+      _ = session.call(:partial, heard[..sent], rng.below(2) * 100ms)
+    }
+
+    // Those that didn't come back mustn't be left over again. The utterance after that wouldn't
+    // start with the first leftover word, and so would be shown afresh (NOTES.md).
+    first_cut = if heard.is_empty() { 0 } else { heard.size + 1 }
+  }
+
+  session.finish(heard)
+  said = session.finals.flat_map(utterance => utterance.words)
+  expect session.viewer.words_read().filter(word => said.has(word)) == said
+}
