@@ -59,7 +59,9 @@ SPEC.md is a short brief. These are the readings that were chosen where it's sil
 - A word that's missing from a line, because it was inserted too late, leaves no mark there.
 - If a final result stops short of words that can't be taken off the screen, they're marked as
   outdated. If the next utterance starts with the first of them within two seconds, they become its
-  provisional words, and aren't shown again.
+  provisional words, and aren't shown again. Those that it doesn't repeat use up none of its words.
+  Its first result is matched with them up to the first difference, or further if it has more than
+  half of them. After that point, they only come back as a rewriting's replaced words do.
 - An empty final result is saved in the transcript, and doesn't end a silence.
 - Lines aren't cleared while any word is provisional or waiting.
 - An empty speaker label is a speaker like any other, but `transcript_text()` writes no name for it.

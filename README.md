@@ -130,6 +130,8 @@ Only tested, with examples and with generated recognizers that a simulated viewe
   place of shown ones count as their corrections, and may be too late to show.
 - The words that later results add after a rewriting are held back, counted as waiting, and shown once
   and in order. They're also shown if they repeat words that an earlier result dropped.
+- The words that a final result stops short of aren't shown again if the next utterance starts with
+  them, and use up none of its words if it goes on differently.
 - A `:confirmed` word agrees with the final result, and one that disagrees is `:outdated`.
 - The value of `lag`, holding back, `time_per_word` and clearing, frame by frame against a plain model.
 - The alignment, which corrections are chosen, and `transcript_text()`.

@@ -265,7 +265,7 @@ fn Captioner.compare(edit self, heard: [Word]) -> Revision {
   claim reads_the_same(old @screen, @screen)
   claim every spelling: Text? { @copies(spelling) <= (old self).copies(spelling) }
 
-  if heard.first() is some(first) { @resume_leftovers(first) }
+  @resume_leftovers(heard)
   Revision(
     placed_words(@scrolled_off, @screen),
     @queue.take_provisional(),
@@ -277,18 +277,23 @@ fn Captioner.compare(edit self, heard: [Word]) -> Revision {
 
 // Some recognizers finalize only the start of their last guess, and begin the next utterance with
 // the rest. Those words then belong to the new utterance, so that they aren't shown twice.
-fn Captioner.resume_leftovers(edit self, first_heard: Word) {
+fn Captioner.resume_leftovers(edit self, heard: [Word]) {
   claim gives_time_to_read(old @screen, @screen, @now) and leaves_frozen_lines(old @screen, @screen)
   claim @now == old @now and @transcript == old @transcript
   claim reads_the_same(old @screen, @screen) and identical(@queue, old @queue)
   claim every spelling: Text? { @screen.copies(spelling) == (old @screen).copies(spelling) }
   claim if (old @leftovers).is_empty() { identical(self, old self) }
 
+  first_heard = heard.first() else return
   leftovers = replace(edit @leftovers, [])
   if leftovers.is_empty() or not leftovers[0].word.says_the_same_as(first_heard) { return }
   if @transcript.last() is some(last) and @now - last.received_at > leftover_lifetime { return }
 
   @last_guess = leftovers.map(each => each.word.key())
+  if rewriting.of_leftovers(@last_guess, heard.map(word => word.key())) is some(not_carried_over) {
+    @rewritings.push(not_carried_over)
+  }
+
   @scrolled_off = leftovers.filter(each => each.line < @screen.scrolled)
   for row in 0..@screen.lines.size {
     @screen.mark_provisional(row, leftovers.count(each => each.line == @screen.lines[row].number))

@@ -50,6 +50,24 @@ pub fn align_rewritten(
   steps
 }
 
+// A new utterance starts with the first of the words that the last one left over, but may go on
+// differently. This returns a rewriting of those that it doesn't carry on with, so that they use up
+// none of its words. A match past the first difference is only trusted if most of them match.
+pub fn of_leftovers(leftovers: [Text], keys: [Text]) -> Rewriting? {
+  outcomes = outcomes_of(align(leftovers, keys))
+  has_most = outcomes.count(each => each.is_kept) * 2 > leftovers.size
+  carried = if has_most { kept_end(outcomes) } else { leftovers.common_prefix(keys).size }
+  if carried == leftovers.size { return none }
+
+  guess = keys[..heard_count(outcomes[..carried])]
+  Rewriting {
+    replaced: copy leftovers[carried..],
+    end: leftovers.size,
+    guess: copy guess,
+    rest: [],
+  }
+}
+
 // Each piece ends with a rewriting. Also returns the end of the last one that has more words after
 // it, both on the screen and in the result.
 fn align_in_pieces(
