@@ -139,3 +139,14 @@ test "a frozen word isn't shown again when the words around it all change" {
   expect after_final(edit captioner, "so we all left", 1s) == "left / #now"
   expect captioner.advance(1s).waiting_words == 0
 }
+
+test "a word is still the same word with a dash, an ellipsis or another script's full stop" {
+  var captioner = showing("we must wait for it", line_width: 12)
+  settled = each("wait—", "wait--", "...wait", "…wait", "wait۔", "wait።", "‹wait›", "【wait】")
+  expect after_final(edit captioner, "we must {settled} for it", 1s) == "we must wait / for it"
+}
+
+test "such a mark doesn't get a frozen word shown again" {
+  var captioner = showing("so wait uh", line_width: 7)
+  expect after_final(edit captioner, "so now we wait— um", 1s) == "so wait / um"
+}
