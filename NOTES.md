@@ -50,6 +50,8 @@ SPEC.md is a short brief. These are the readings that were chosen where it's sil
 - Changed words that are next to each other make one correction, which is shown whole or not at all.
   So do both ends of a move along a line.
 - New words wait behind a correction that's being held back, for at most `max_hold_time`.
+- The punctuation around a word is any script's stops, quotes and brackets, and a dash or an ellipsis.
+  A hyphen or a sign is part of the word, as in "-5", "A-" and "C#".
 - A change of case or punctuation doesn't restart a waiting word's hold time. A change of speaker does.
 - A word that a correction pushes off the open line is hidden until there's room for a new line. For
   `lag`, it counts as heard when the next waiting word was, or if there's none, when it was pushed off.

@@ -21,16 +21,34 @@ pub fn split(speaker: Str, text: Str, measure: fn(Str) -> Int) -> List<Word> {
 
 // Marks that a recognizer puts around a word without changing which word it is. Those that can
 // change its meaning, as in "-5", "5%" and "C#", aren't among them.
-const opening_marks = "\"'([¿¡«»“”„‘「『（"
-const closing_marks = "\"')].,!?:;…«»“”’」』）。、，！？：；،؟।"
+const opening_marks = marks("¿¡…—―", ["Quotation_Mark", "Open_Punctuation"])
+const closing_marks = marks("…–—―", ["Quotation_Mark", "Close_Punctuation", "Terminal_Punctuation"])
+
+// These characters, and all that have one of these Unicode properties.
+fn marks(listed: Str, properties: [Str]) -> Set<Int> {
+  var codes = Set.of(listed.chars.map(c => Int(c)))
+  for name in properties {
+    ranges = unicode.property_ranges(name) else panic("Unicode has this property")
+    for range in ranges.chunks(2) {
+      for code in range[0]..=range[1] { codes.add(code) }
+    }
+  }
+
+  codes
+}
 
 // What's left of a word without its case and the punctuation around it. Two words with the same key
 // are the same word, written in different styles.
 pub fn Word.key(self) -> Text { key_of_text(@text) }
 
 fn key_of_text(text: Str) -> Text {
-  (_, opened) = unicode.split_prefix_where(text, c => opening_marks.chars.any(mark => mark == c))
-  (bare, _) = unicode.split_suffix_where(opened, c => closing_marks.chars.any(mark => mark == c))
+  // Every word of every result comes through here, and most have no marks.
+  if text.bytes.all(c => c.is_letter() or c.is_digit()) { return text.lower_ascii() }
+
+  // In plain text, these stand for an ellipsis and a dash.
+  typeset = text.replace("...", "…").replace("--", "—")
+  (_, opened) = unicode.split_prefix_where(typeset, c => opening_marks.has(Int(c)))
+  (bare, _) = unicode.split_suffix_where(opened, c => closing_marks.has(Int(c)))
   unicode.lower(if bare.is_empty() { text } else { bare })
 }
 
