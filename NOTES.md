@@ -2,6 +2,18 @@
 
 ## Open questions
 SPEC.md is a short brief. These are the readings that were chosen where it's silent.
+- **Should a word that's missing from a line leave a mark?** It doesn't. If a frozen "do go" is settled
+  as "do not go" and there's no room, the line reads "do go", all confirmed, and only the transcript
+  has the "not". The alternative is a flag on the line, for the caller to draw.
+- **Does a new speaker end a rewriting?** No. If a frozen "ten thirty a m" goes straight to "10:30am"
+  and Ben's "sounds good", his words are taken for part of it and never shown. The owner chose that
+  limit since nothing tells the two apart, but here the speaker label could.
+- **Must the next utterance start with the very first leftover word?** Yes. If its first result
+  mishears that word, puts another before it or gives it to another speaker, or if an empty final
+  result comes in between, the leftovers stay outdated and are shown again, even from a frozen line.
+  A looser match would risk losing new speech instead.
+- **Does case depend on the language?** No. So "ışık" and "Işık" are different words, as are "iyi" and
+  "İyi", and "straße" and "STRASSE". Turkish would need a setting.
 - **Can more than one replaced word come back?** Yes, if they follow each other as they did before.
   The owner's rule only excepts the first word added, but then "ten thirty a m", "10:30" and
   "10:30 a m" would show "m" twice, perhaps on two lines. Likewise, if a result only cuts the last one
@@ -58,7 +70,6 @@ SPEC.md is a short brief. These are the readings that were chosen where it's sil
 - A frozen line changes its speaker only if all its words do. Otherwise the mislabeled words stay, and
   are marked as outdated.
 - A word that's inserted at a line break goes on the later line.
-- A word that's missing from a line, because it was inserted too late, leaves no mark there.
 - If a final result stops short of words that can't be taken off the screen, they're marked as
   outdated. If the next utterance starts with the first of them within two seconds, they become its
   provisional words, and aren't shown again. Those that it doesn't repeat use up none of its words.

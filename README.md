@@ -126,6 +126,7 @@ Only tested, with examples and with generated recognizers that a simulated viewe
 - A word that stays on a frozen line isn't shown again on another, even if the recognizer reorders
   it. The exception is a word that counts as new speech, as the second "the" does when "the cat"
   becomes "a cat on the mat". NOTES.md lists those cases.
+- A new result neither loses nor repeats the waiting words of earlier utterances.
 - New speech is shown once and in order when the words before it are revised. But words that take the
   place of shown ones count as their corrections, and may be too late to show.
 - The words that later results add after a rewriting are held back, counted as waiting, and shown once
