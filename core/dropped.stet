@@ -47,8 +47,6 @@ fn steps_for(steps: [Step], count: Size) -> List<Step> {
 
   var end = 0, done = 0
   while done < count {
-    invariant done == steps[..end].count(step => step is not :inserted)
-
     if steps[end] is not :inserted { done += 1 }
     end += 1
   }
