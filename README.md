@@ -95,8 +95,8 @@ goes straight to "10:30am unless", "unless" only appears if the final result's c
 same goes for "10:30am" becoming "10:45am unless". What later results add does appear, and the
 transcript has every word.
 
-If a result keeps the last word shown, as "25 dollars" does, what later results add is new speech
-even if it starts with a replaced one. The same limit applies.
+If the few end in the last word shown, as in "25 dollars", nothing comes back: all that later results
+add is new speech, within the same limit.
 
 ## What's proved and what's tested
 Proved, for every call that returns:
