@@ -54,3 +54,29 @@ pub fn showing(
   _ = after_waiting(edit captioner, 1s)
   captioner
 }
+
+// A captioner with the default settings, and a timer that lets time pass every 0.1s.
+pub data Run { captioner: Captioner = Captioner(Settings { line_width: 32 }), now: Duration = 0s }
+
+pub fn Run.view_at(edit self, time: Duration) -> View {
+  while @now < time {
+    @now += 0.1s
+    _ = @captioner.advance(@now)
+  }
+
+  @captioner.advance(time)
+}
+
+pub fn Run.screen_at(edit self, time: Duration) -> Text { drawn(@view_at(time)) }
+
+pub fn Run.second_line_at(edit self, time: Duration) -> Text { @view_at(time).lines[1].text() }
+
+pub fn Run.partial(edit self, time: Duration, text: Str) {
+  _ = @view_at(time)
+  _ = @captioner.add_partial(script(text), time)
+}
+
+pub fn Run.final_result(edit self, time: Duration, text: Str) -> Text {
+  _ = @view_at(time)
+  drawn(@captioner.add_final(script(text), time))
+}

@@ -1,34 +1,7 @@
 // Results that put fewer words in the place of the last ones shown, as "10:30am" for "ten thirty a
 // m".
 
-import captions { Captioner, Settings, View }
-import ./helpers { after_partial, after_waiting, drawn, script, showing }
-
-// A captioner with the default settings, and a timer that lets time pass every 0.1s.
-type Run { captioner: Captioner = Captioner(Settings { line_width: 32 }), now: Duration = 0s }
-
-fn Run.view_at(edit self, time: Duration) -> View {
-  while @now < time {
-    @now += 0.1s
-    _ = @captioner.advance(@now)
-  }
-
-  @captioner.advance(time)
-}
-
-fn Run.screen_at(edit self, time: Duration) -> Text { drawn(@view_at(time)) }
-
-fn Run.second_line_at(edit self, time: Duration) -> Text { @view_at(time).lines[1].text() }
-
-fn Run.partial(edit self, time: Duration, text: Str) {
-  _ = @view_at(time)
-  _ = @captioner.add_partial(script(text), time)
-}
-
-fn Run.final_result(edit self, time: Duration, text: Str) -> Text {
-  _ = @view_at(time)
-  drawn(@captioner.add_final(script(text), time))
-}
+import ./helpers { Run, after_partial, after_waiting, showing }
 
 const meet = "we will meet again at"
 
