@@ -18,6 +18,8 @@ pub data Line {
   is_frozen: Bool,
   // When the line appeared, or last had a word added or corrected.
   changed_at: Duration,
+  // A final result inserted a word here that couldn't be shown.
+  has_missing_words: Bool = false,
 }
 
 pub fn Line.speaker(self) -> Str { @words[0].word.speaker }

@@ -18,7 +18,7 @@ test "a missing word is put in only if there's room" {
   expect after_final(edit roomy, "do not go downstairs", 1s) == "do not go / downstairs"
 
   var tight = showing("do go downstairs", line_width: 8)
-  expect after_final(edit tight, "do not go downstairs", 1s) == "do go / downstairs"
+  expect after_final(edit tight, "do not go downstairs", 1s) == "do go ^ / downstairs"
   expect tight.transcript_text() == "Ana: do not go downstairs\n"
 }
 
@@ -62,7 +62,7 @@ test "a move along a line is shown whole or not at all" {
   expect after_final(edit roomy, "go so we afterward", 1s) == "go so we / afterward"
 
   var tight = showing("so we go afterward", line_width: 9)
-  expect after_final(edit tight, "then go so we afterward", 1s) == "so we #go / afterward"
+  expect after_final(edit tight, "then go so we afterward", 1s) == "so we #go ^ / afterward"
 }
 
 test "a dropped word that's said again is new speech" {
@@ -136,7 +136,7 @@ test "an earlier utterance on a frozen line keeps its speaker" {
 
 test "a frozen word isn't shown again when the words around it all change" {
   var captioner = showing("left now", line_width: 4)
-  expect after_final(edit captioner, "so we all left", 1s) == "left / #now"
+  expect after_final(edit captioner, "so we all left", 1s) == "left ^ / #now"
   expect captioner.advance(1s).waiting_words == 0
 }
 
@@ -148,5 +148,5 @@ test "a word is still the same word with a dash, an ellipsis or another script's
 
 test "such a mark doesn't get a frozen word shown again" {
   var captioner = showing("so wait uh", line_width: 7)
-  expect after_final(edit captioner, "so now we wait— um", 1s) == "so wait / um"
+  expect after_final(edit captioner, "so now we wait— um", 1s) == "so wait ^ / um"
 }

@@ -16,7 +16,8 @@ pub fn script(text: Str) -> List<Word> {
 }
 
 // Writes a view with a slash between its lines, and with the speaker of each that isn't Ana's.
-// A provisional word is marked with ~ and an outdated one with #.
+// A provisional word is marked with ~ and an outdated one with #. A line that words are missing
+// from ends in ^.
 pub fn drawn(view: View) -> Text {
   lines = view.lines.map(line => {
     marked = line.words.map(shown => match shown.status {
@@ -25,7 +26,8 @@ pub fn drawn(view: View) -> Text {
       :outdated => "#{shown.word.text}"
     })
 
-    if line.speaker() == "Ana" { marked.join(" ") } else { "{line.speaker()}: {marked.join(" ")}" }
+    text = marked.join(" ") + (if line.has_missing_words { " ^" } else { "" })
+    if line.speaker() == "Ana" { text } else { "{line.speaker()}: {text}" }
   })
 
   lines.join(" / ")
