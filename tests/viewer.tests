@@ -3,7 +3,12 @@
 
 import captions { Settings, ShownWord, View, Word }
 
-pub data SeenLine { words: List<ShownWord>, since: Duration, is_frozen: Bool }
+pub data SeenLine {
+  words: List<ShownWord>,
+  since: Duration,
+  is_frozen: Bool,
+  is_marked: Bool = false,
+}
 
 pub data Viewer {
   settings: Settings,
@@ -48,6 +53,10 @@ pub fn Viewer.watch(edit self, view: View, now: Duration, after_final: Bool) {
     seen.words = line.words
     seen.is_frozen = seen.is_frozen or line.is_frozen or row < view.lines.size - 1
     expect seen.is_frozen == line.is_frozen
+
+    // Only a final result marks a line, and nothing clears the mark.
+    expect line.has_missing_words == seen.is_marked or (after_final and line.has_missing_words)
+    seen.is_marked = line.has_missing_words
   }
 
   expect 0s <= view.lag <= now and (view.waiting_words > 0 or view.lag == 0s)
