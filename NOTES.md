@@ -2,9 +2,8 @@
 
 ## Open questions
 SPEC.md is a short brief. These are the readings that were chosen where it's silent.
-- **Should a word that's missing from a line leave a mark?** It doesn't. If a frozen "do go" is settled
-  as "do not go" and there's no room, the line reads "do go", all confirmed, and only the transcript
-  has the "not". The alternative is a flag on the line, for the caller to draw.
+- **Does a replacement by more words leave a mark?** Yes. If "man" is settled as "young woman" and
+  there's no room, "man" is outdated and the line is marked too, since one of the two was inserted.
 - **Does a new speaker end a rewriting?** No. If a frozen "ten thirty a m" goes straight to "10:30am"
   and Ben's "sounds good", his words are taken for part of it and never shown. The owner chose that
   limit since nothing tells the two apart, but here the speaker label could.
@@ -46,6 +45,8 @@ SPEC.md is a short brief. These are the readings that were chosen where it's sil
 6. No word is skipped, repeated or shown out of order because the display is behind.
 7. Once a result has rewritten the last shown words as fewer, the new speech that later results add
    reaches the screen, once and in order.
+8. If a final result has a word for a showing line that the viewer will never see, the view says so,
+   by an outdated word or by that line's mark.
 
 ## Other rules
 - A word that one result moves past others that the previous result had is the same word. If it can't
@@ -55,6 +56,9 @@ SPEC.md is a short brief. These are the readings that were chosen where it's sil
   - an earlier result had dropped it
   - it was a stammer, as in "I I think"
   - more than 16 later words have scrolled off.
+- A word that a final result inserts leaves no mark if it has moved later in that way, even from a line
+  that has left. Nor does it if it's showing further on, outdated, unless a new word has taken its
+  place there, before the last word that's kept.
 - If a result only stops short of the shown words, and they can't be taken off the screen, as many of
   its next words are taken for their corrections, and may be too late to show.
 - A rewriting still holds after a result that drops it or goes back on it, if the few then return.
@@ -69,7 +73,7 @@ SPEC.md is a short brief. These are the readings that were chosen where it's sil
   `lag`, it counts as heard when the next waiting word was, or if there's none, when it was pushed off.
 - A frozen line changes its speaker only if all its words do. Otherwise the mislabeled words stay, and
   are marked as outdated.
-- A word that's inserted at a line break goes on the later line.
+- A word that's inserted at a line break goes on the later line, or else marks that one.
 - If a final result stops short of words that can't be taken off the screen, they're marked as
   outdated. If the next utterance starts with the first of them within two seconds, they become its
   provisional words, and aren't shown again. Those that it doesn't repeat use up none of its words.

@@ -22,7 +22,8 @@ fn draw(view: View) {
       if shown.status is :provisional { "({shown.word.text})" } else { shown.word.text }
     })
 
-    Console.print("{line.speaker()}: {words.join(" ")}")
+    mark = if line.has_missing_words { " […]" } else { "" }
+    Console.print("{line.speaker()}: {words.join(" ")}{mark}")
   }
 }
 
@@ -53,7 +54,8 @@ since the captions began. If it goes back, the call fails with `TimeWentBack` an
 
 The first three calls return a `View`. Draw every one, since reading time counts from that call.
 - `lines` runs from top to bottom. Each has a `number` that it keeps as it scrolls, its `words`,
-  `is_frozen`, `speaker()` and `text()`. Speaker labels take no room in a line, so draw them beside it.
+  `is_frozen`, `has_missing_words`, `speaker()` and `text()`. Speaker labels and the mark for missing
+  words take no room in a line, so draw them beside it.
 - Each word's `status` is `:provisional`, `:confirmed`, or `:outdated` if the final result disagrees
   and the correction couldn't be shown.
 - `lag` is how long ago the first word that isn't showing was heard, and `waiting_words` counts those
@@ -80,6 +82,15 @@ The last line is *open* until a word is due that can't go on it, and then it's *
   change one that has scrolled off. The transcript still gets it.
 - So a frozen word that the recognizer reorders stays where it is. If "I think we really / should"
   is settled as "I think we should really go", the second line reads "should go".
+
+## When a word is missing
+If a final result inserts a word that can't be shown, as the "not" of "not guilty" on a full line, that
+line's `has_missing_words` is true until it leaves. The mark changes no line's words or timing. A
+replaced word needs none, since it's outdated, and nor does a reordered one that stays where it was.
+Partial results set no mark.
+
+There's a limit. A line that has already left can't be marked, and the mark doesn't keep one up, so a
+line that's due to leave in that very call goes unmarked too. Only the transcript has the word then.
 
 ## When the last words are rewritten as fewer
 Recognizers often turn "ten thirty a m" into "10:30am". When a result puts fewer words, but at least
@@ -134,6 +145,8 @@ Only tested, with examples and with generated recognizers that a simulated viewe
 - The words that a final result stops short of aren't shown again if the next utterance starts with
   them, and use up none of its words if it goes on differently.
 - A `:confirmed` word agrees with the final result, and one that disagrees is `:outdated`.
+- A final result marks each showing line that it has more words for than can be shown, and no other.
+  Nothing else sets or clears a mark.
 - The value of `lag`, holding back, `time_per_word` and clearing, frame by frame against a plain model.
 - The alignment, which corrections are chosen, and `transcript_text()`.
 

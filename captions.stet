@@ -8,6 +8,7 @@ pub module
 part proofs/captions
 
 import ./core/corrections { Corrected, gain, reading, spoil_no_line, words_of }
+import ./core/missing { lines_missing_words }
 import ./core/queue { Queue }
 import ./core/revision {
   Placed, Revision, Slot, are_all_new, guessed_words, only_adds, agree_where_marked, placed_words,
@@ -315,6 +316,7 @@ fn Captioner.finish_utterance(edit self, take revised: Revision) {
   corrected.drop_repeats(edit revised.upcoming)
   @queue.add(revised.upcoming, is_final: true, now: @now)
   @correct_lines(corrected.slots)
+  @screen.mark_missing_words(lines_missing_words(corrected.slots, revised.moved_later))
   spec slots = corrected.slots
   @leftovers = if @queue.size() == 0 { corrected.leftovers } else { [] }
   @correction = none

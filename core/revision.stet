@@ -19,6 +19,8 @@ pub data Revision {
   keys: List<Text> = [],
   // The utterance's rewritings so far, with any that this result makes.
   rewritings: List<Rewriting> = [],
+  // The words that the result has only moved later.
+  moved_later: List<Reordering> = [],
 }
 
 pub spec fn placed_on(placed: [Placed], line: Int) -> [Word] {
@@ -138,7 +140,9 @@ pub fn Revision.new(
   }
 
   for word in heard[heard_done..] { revision.upcoming.push(Upcoming { word }) }
-  revision.mark_reordered(reorderings(steps, known, keys, previous), waiting, keys)
+  moves = reorderings(steps, known, keys, previous)
+  revision.mark_reordered(moves, waiting, keys)
+  revision.moved_later = moves
   revision.keys = keys
   revision
 }

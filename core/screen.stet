@@ -18,7 +18,8 @@ pub data Line {
   is_frozen: Bool,
   // When the line appeared, or last had a word added or corrected.
   changed_at: Duration,
-  // A final result inserted a word here that couldn't be shown.
+  // A final result inserted a word here that couldn't be shown. The mark stays until the
+  // line leaves.
   has_missing_words: Bool = false,
 }
 
@@ -122,6 +123,13 @@ pub fn Screen.rewrite(edit self, row: Size, take words: List<ShownWord>, now: Du
   edit line = @lines[row]
   if words.map(shown => shown.word) != line.words.map(shown => shown.word) { line.changed_at = now }
   line.words = words
+}
+
+// Marks the lines with these numbers, if they're showing. Their reading time goes on as it was.
+pub fn Screen.mark_missing_words(edit self, numbers: [Int]) {
+  for edit line in @lines {
+    if numbers.has(line.number) { line.has_missing_words = true }
+  }
 }
 
 // Makes the last `count` words of a line provisional again.

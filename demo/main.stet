@@ -39,7 +39,8 @@ fn drawn(line: Line) -> Text {
     :outdated => "{shown.word.text}#"
   })
 
-  "{line.speaker()} | {words.join(" ")}"
+  mark = if line.has_missing_words { " […]" } else { "" }
+  "{line.speaker()} | {words.join(" ")}{mark}"
 }
 
 fn print_frame(view: View, now: Duration) {

@@ -1,0 +1,45 @@
+// Finds the words that a final result inserts and that can't be shown. Unlike a replacement, such a
+// word leaves nothing on its line that could be marked as outdated.
+
+import ./reordering { Reordering }
+import ./revision { Slot }
+
+// The lines that lack an inserted word, given the slots with the corrections that are shown. A word
+// that has only been reordered isn't lacking, since it stays where it was.
+pub fn lines_missing_words(slots: [Slot], moved_later: [Reordering]) -> List<Int> {
+  var lines = List<Int>(), outdated_below = List<Text>(), is_at_end = true
+  var position = slots.count(slot => slot.heard is not none)
+  outdated = Set.of(slots.filter_map(outdated_key))
+  for slot in reverse slots {
+    if slot.heard is not none { position -= 1 }
+    if slot.is_same_word { is_at_end = false }
+
+    // This word may have moved earlier, unless a new one has taken its place. After the last word
+    // that's kept, a new one may just be the speech going on.
+    if outdated_key(slot) is some(key) {
+      is_replaced = slot.heard is some(heard) and not outdated.has(heard.key())
+      if is_at_end or not is_replaced { outdated_below.push(key) }
+    }
+
+    if slot.shown is not none { continue }
+    inserted = slot.heard else continue
+    if moved_later.any(move => move.to == position and outdated_key(slots[move.step]) is not none) {
+      continue
+    }
+
+    if outdated_below.find(inserted.key()) is some(found) {
+      outdated_below.remove(found)
+    } else {
+      lines.push(slot.line)
+    }
+  }
+
+  lines
+}
+
+// The key of the word that a slot shows, if the result has another word there, or none at all.
+fn outdated_key(slot: Slot) -> Text? {
+  if slot.is_same_word { return none }
+  key = try slot.shown?.key()
+  if slot.heard?.key() == key { none } else { key }
+}
