@@ -1,0 +1,106 @@
+// Results that replace or drop the last words shown, and then go on to another speaker.
+
+import captions { Captioner, Settings }
+import ./helpers { Run, after_final, after_partial, after_waiting, showing }
+
+const meet = "we will meet again at"
+
+fn after_ten_thirty() -> Run {
+  var run = Run {}
+  run.partial(0s, "{meet} ten thirty a m")
+  run
+}
+
+test "a reply follows a rewriting that comes in the same result" {
+  var run = after_ten_thirty()
+  expect run.final_result(1s, "We will meet again at 10:30am. Ben: Sounds good.")
+    == "we will meet again at #ten #thirty / #a #m"
+  expect run.view_at(1s).waiting_words == 2
+  expect run.screen_at(2.3s) == "#a #m / Ben: Sounds good."
+}
+
+test "a reply follows words that were dropped, and they keep their speaker" {
+  var run = after_ten_thirty()
+  run.partial(1s, "{meet} ten")
+  run.partial(1.4s, "{meet} ten Ben: no we will not")
+  expect run.view_at(1.4s).waiting_words == 4
+  _ = run.final_result(2s, "We will meet again at ten. Ben: No we will not.")
+  expect run.screen_at(2.3s) == "#a #m / Ben: No we will not."
+}
+
+test "words that only change their speaker aren't shown again" {
+  var run = Run {}
+  run.partial(0s, "{meet} ten thirty sounds good")
+  expect run.final_result(1s, "We will meet again at ten thirty. Ben: Sounds good.")
+    == "we will meet again at ten thirty / Ben: Sounds good."
+  expect run.view_at(1s).waiting_words == 0
+}
+
+test "a reply is a correction if that can be shown" {
+  var open = showing("see you at um uh")
+  _ = after_partial(edit open, "see you at Ben: sounds good", 1s)
+  expect open.advance(1s).waiting_words == 0
+  expect after_waiting(edit open, 1.3s) == "~see ~you ~at / Ben: ~sounds ~good"
+
+  var frozen = showing("see you um uh so", line_width: 7)
+  expect after_waiting(edit frozen, 3s) == "~um ~uh / ~so"
+  expect after_final(edit frozen, "see you Ben: oh I see", 3s) == "Ben: oh I / Ben: see"
+}
+
+// Sends these endings three seconds apart, the last as the final result, and returns the screen.
+fn after_endings(endings: List<Text>) -> Text {
+  var run = after_ten_thirty()
+  for ending in endings[..endings.size - 1] { run.partial(run.now + 3s, "{meet} {ending}") }
+  _ = run.final_result(run.now + 3s, "{meet} {endings[endings.size - 1]}")
+  run.screen_at(run.now + 2s)
+}
+
+// A reply goes on like any other speech, and may then repeat a replaced word or be corrected.
+test after_endings {
+  ["10:30am Ben: in", "10:30am Ben: in a tent"]                => "#a #m / Ben: in a tent"
+  ["ten Ben: in", "ten Ben: in a tent"]                        => "#a #m / Ben: in a tent"
+  ["10:30am Ben: sound", "10:30am Ben: sounds good"]           => "#a #m / Ben: sounds good"
+  ["10:30am Ben: sound", "10:45am Ben: sounds good"]           => "#a #m / Ben: sounds good"
+  ["ten Ben: so", "ten Ben: so m", "ten Ben: so m thirty a m"] => "#a #m / Ben: so m thirty a m"
+  ["ten Ben: no we", "ten Ben: oh we"]                         => "#a #m / Ben: oh we"
+}
+
+// It may come after an earlier rewriting, or after the replier's own first words.
+test after_endings {
+  ["10:30am", "10:30am so", "10:30am Ben: it's a", "10:30am Ben: it's a deal"] => "#a #m #so / Ben: it's a deal"
+  ["ten thirty a m Ben: sound", "10:30am Ben: sounds good"]                    => "#a #m / Ben: sounds good"
+  ["ten thirty a m Ben: so", "10:30am Ben: oh Ana: yes"]                       => "Ben: #so / yes"
+}
+
+// Nothing is shown twice if the dropped words come back, under either name.
+test after_endings {
+  ["ten Ben: no", "ten thirteen a m"]   => "a m / Ben: #no"
+  ["ten Ben: no", "ten Ben: dirty a m"] => "Ben: a m / Ben: #no"
+}
+
+// What may be a change of label is still taken for one.
+test after_endings {
+  ["10:30am Ben: what a plan"] => "we will meet again at #ten #thirty / Ben: a plan"
+  ["Ben: ten 30"]              => "we will meet again at #ten #thirty / #a #m"
+}
+
+test "a line that's only in a reply's way doesn't get its speaker's name" {
+  var captioner = Captioner(Settings { line_width: 9, max_lines: 3, hold_time: 0s })
+  _ = after_partial(edit captioner, "see you um uh er Ben: fine", 0s)
+  expect after_final(edit captioner, "see you Ben: absolutely perfectly fine", 1s)
+    == "see you / #um #uh #er / Ben: fine"
+}
+
+test "a reply may take the place of all that was shown" {
+  var captioner = showing("um so uh er", line_width: 5)
+  _ = after_partial(edit captioner, "Ben: yes", 1s)
+  expect after_waiting(edit captioner, 3s) == "~uh ~er / Ben: ~yes"
+}
+
+test "a reply that was already waiting keeps its place in the lag" {
+  var run = after_ten_thirty()
+  run.partial(1s, "{meet} ten thirty a m Ben: sound")
+  run.partial(1.5s, "{meet} 10:30am Ben: sounds good")
+  view = run.view_at(2s)
+  expect view.waiting_words == 2 and view.lag == 1s
+}
