@@ -215,3 +215,36 @@ test "new speech after a rewriting is held back and counted like any other" (see
     expect session.call(:partial, heard, pause) == model.frame(now)
   }
 }
+
+// Nor is it told what a reply follows: fewer words in the place of the last ones shown, or none.
+test "a reply in the place of frozen words is held back and counted like any new speech" (
+  seed: u64,
+) {
+  var rng = random.new(seed), rewritten = List<Word>(), replaced = 0, speaker = "Ana"
+  var session = Session(edit rng)
+  var model = Model { settings: session.viewer.settings }
+  for n in 0..80 {
+    pause = rng.below(5) * 400ms
+    now = session.now + pause
+    start = model.open_start() - 1 - rng.below(4)
+    if rng.below(2) == 0 and start >= replaced and model.shown() == model.guesses.size {
+      few = List.filled_by(rng.below(model.shown() - start), at => {
+        Word { ..any_word(edit rng, "r{n}-{at}"), speaker: model.guesses[start + at].word.speaker }
+      })
+
+      rewritten += model.words(replaced, start) + few
+      (replaced, speaker) = (model.shown(), "Guest {n}")
+    } else if rng.below(2) == 0 {
+      expect session.call(:tick, [], pause) == model.frame(now)
+      continue
+    }
+
+    for at in 0..1 + rng.below(3) {
+      word = Word { ..any_word(edit rng, "w{n}-{at}"), speaker }
+      model.insert(model.guesses.size, word, now)
+    }
+
+    heard = rewritten + model.words(replaced, model.guesses.size)
+    expect session.call(:partial, heard, pause) == model.frame(now)
+  }
+}
