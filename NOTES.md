@@ -4,9 +4,9 @@
 SPEC.md is a short brief. These are the readings that were chosen where it's silent.
 - **Does a replacement by more words leave a mark?** Yes. If "man" is settled as "young woman" and
   there's no room, "man" is outdated and the line is marked too, since one of the two was inserted.
-- **Does a new speaker end a rewriting?** No. If a frozen "ten thirty a m" goes straight to "10:30am"
-  and Ben's "sounds good", his words are taken for part of it and never shown. The owner chose that
-  limit since nothing tells the two apart, but here the speaker label could.
+- **May a reply share a word with the replaced ones in a later result?** Yes. Once "10:30am" and Ben's
+  "sounds" have made his words new speech, all of "sounds like a plan" is shown. So if they were really
+  Ana's words, as in Ben's "25" and then "25 dollars", "dollars" is shown again.
 - **Must the next utterance start with the very first leftover word?** Yes. If its first result
   mishears that word, puts another before it or gives it to another speaker, or if an empty final
   result comes in between, the leftovers stay outdated and are shown again, even from a frozen line.
@@ -60,18 +60,20 @@ SPEC.md is a short brief. These are the readings that were chosen where it's sil
   that has left. Nor does it if it's showing further on, outdated, unless a new word has taken its
   place there, before the last word that's kept.
 - If a result only stops short of the shown words, and they can't be taken off the screen, as many of
-  its next words are taken for their corrections, and may be too late to show.
+  that speaker's next words are taken for their corrections, and may be too late to show.
 - A rewriting still holds after a result that drops it or goes back on it, if the few then return.
 - A result that only moves the last shown words earlier hasn't rewritten them.
 - Changed words that are next to each other make one correction, which is shown whole or not at all.
-  So do both ends of a move along a line.
+  So do both ends of a move along a line. But a reply's corrections are apart from the replaced words
+  before it.
 - New words wait behind a correction that's being held back, for at most `max_hold_time`.
 - The punctuation around a word is any script's stops, quotes and brackets, and a dash or an ellipsis.
   A hyphen or a sign is part of the word, as in "-5", "A-" and "C#".
 - A change of case or punctuation doesn't restart a waiting word's hold time. A change of speaker does.
 - A word that a correction pushes off the open line is hidden until there's room for a new line. For
   `lag`, it counts as heard when the next waiting word was, or if there's none, when it was pushed off.
-- A frozen line changes its speaker only if all its words do. Otherwise the mislabeled words stay, and
+- A frozen line changes its speaker only if all its words do, and either their correction is shown or
+  the result keeps some word and relabels it in the same way. Otherwise the mislabeled words stay, and
   are marked as outdated.
 - A word that's inserted at a line break goes on the later line, or else marks that one.
 - If a final result stops short of words that can't be taken off the screen, they're marked as

@@ -100,7 +100,7 @@ it repeats a replaced word. The exception is a replaced word that's the very fir
 when "twenty five dollars" becomes "25" and then "25 dollars". It has come back, along with any that
 follow it as they did before, and isn't shown twice.
 
-There's a limit. If a single result both rewrites words and adds some, nothing tells the two apart,
+There's a limit. If one result both rewrites a speaker's words and adds more, nothing tells them apart,
 so as many of its words as were replaced are taken for the rewriting. When a frozen "ten thirty a m"
 goes straight to "10:30am unless", "unless" only appears if the final result's correction fits. The
 same goes for "10:30am" becoming "10:45am unless". What later results add does appear, and the
@@ -108,6 +108,17 @@ transcript has every word.
 
 If the few end in the last word shown, as in "25 dollars", nothing comes back: all that later results
 add is new speech, within the same limit.
+
+## When another speaker replies
+If a result replaces or drops the last words shown and then goes on to another speaker, that reply is
+a correction if it can be shown. Otherwise it's new speech, and the old words keep their speaker. So
+when a frozen "ten thirty a m" goes straight to "10:30am" and Ben's "Sounds good", he gets a new line.
+
+There's a limit. A reply that shares a word with those that were replaced or dropped may be the same
+speech under another label, and is taken for that. If Ben says "what a plan" there, the "a" that's
+showing counts as his, and "what" is a correction that's too late. That also goes for a shared word in
+a turn after his, in the same result. And if some of the replaced words were already Ben's, his new
+ones are their corrections, which may be too late too.
 
 ## What's proved and what's tested
 Proved, for every call that returns:
@@ -142,6 +153,8 @@ Only tested, with examples and with generated recognizers that a simulated viewe
   place of shown ones count as their corrections, and may be too late to show.
 - The words that later results add after a rewriting are held back, counted as waiting, and shown once
   and in order. They're also shown if they repeat words that an earlier result dropped.
+- Another speaker's reply in the place of the last words shown is held back, counted as waiting, and
+  shown once and in order, and the words that it replaced don't get that speaker's name.
 - The words that a final result stops short of aren't shown again if the next utterance starts with
   them, and use up none of its words if it goes on differently.
 - A `:confirmed` word agrees with the final result, and one that disagrees is `:outdated`.

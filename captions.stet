@@ -10,6 +10,7 @@ part proofs/captions
 import ./core/corrections { Corrected, gain, reading, spoil_no_line, words_of }
 import ./core/missing { lines_missing_words }
 import ./core/queue { Queue }
+import ./core/reply
 import ./core/revision {
   Placed, Revision, Slot, are_all_new, guessed_words, only_adds, agree_where_marked, placed_words,
   stand_for,
@@ -110,7 +111,7 @@ pub fn Captioner.add_partial(edit self, heard: [Word], now: Duration) -> View fa
   claim @transcript == old @transcript
 
   @set_time(now)
-  var revised = @compare(heard)
+  var revised = @compare(heard, is_final: false)
   corrected = corrections.correct(@screen, revised, is_final: false)
   corrected.drop_repeats(edit revised.upcoming)
   @queue.add(revised.upcoming, is_final: false, now: now)
@@ -145,7 +146,7 @@ pub fn Captioner.add_final(edit self, heard: [Word], now: Duration) -> View fail
   }
 
   @set_time(now)
-  revised = @compare(heard)
+  revised = @compare(heard, is_final: true)
   spec compared = self
   @finish_utterance(revised)
   spec finished = self
@@ -257,7 +258,7 @@ fn Captioner.set_time(edit self, now: Duration) fails TimeWentBack {
 }
 
 // Aligns a result with the current utterance, whose waiting words it takes out of the queue.
-fn Captioner.compare(edit self, heard: [Word]) -> Revision {
+fn Captioner.compare(edit self, heard: [Word], is_final: Bool) -> Revision {
   claim stand_for(result.slots, @screen) and agree_where_marked(result.slots)
   claim if (old self).is_continued_by(heard) {
     are_all_new(result.upcoming, heard[(old self).shown_so_far().size..])
@@ -267,13 +268,15 @@ fn Captioner.compare(edit self, heard: [Word]) -> Revision {
   claim every spelling: Text? { @copies(spelling) <= (old self).copies(spelling) }
 
   @resume_leftovers(heard)
-  Revision(
-    placed_words(@scrolled_off, @screen),
-    @queue.take_provisional(),
-    heard,
-    @last_guess,
-    replace(edit @rewritings, []),
-  )
+  placed = placed_words(@scrolled_off, @screen)
+  waiting = @queue.take_provisional()
+  rewritings = replace(edit @rewritings, [])
+  revised = Revision(placed, waiting, heard, @last_guess, rewritings)
+
+  // Another speaker's words are only a correction if it can be shown.
+  found = reply.find(revised.slots) else return revised
+  if found.is_shown(corrections.correct(@screen, revised, is_final).slots) { return revised }
+  Revision(placed, waiting, heard, @last_guess, found.among(rewritings, revised))
 }
 
 // Some recognizers finalize only the start of their last guess, and begin the next utterance with

@@ -84,7 +84,7 @@ pub fn correct(screen: Screen, revision: Revision, is_final: Bool) -> Corrected 
     invariant identical(draft.screen, screen)
       and are_safe(draft.slots, revision, screen.next_word_line())
 
-    if line.is_frozen and line.number >= first_line { draft.correct_speaker(line) }
+    if line.is_frozen and line.number >= first_line { draft.correct_speaker(line, revision) }
   }
 
   changes =
@@ -151,6 +151,10 @@ fn wording_changes(slots: [Slot]) -> List<Change> {
   for at, slot in slots {
     if slot.line != slots[line_start].line { line_start = at }
     if slot.is_same_word { continue }
+    if at > 0 and at == line_start and starts_reply(slot, slots[at - 1]) {
+      changes.push(Change { start: at, end: at + 1 })
+      continue
+    }
 
     other_end = slots[line_start..at].find_where(other => gives(other, slot) or gives(slot, other))
     var start = if other_end is some(offset) { line_start + offset } else { at }
@@ -162,6 +166,12 @@ fn wording_changes(slots: [Slot]) -> List<Change> {
   }
 
   changes
+}
+
+// A reply's own corrections don't wait for the words before it to be dropped, which they may never
+// be.
+fn starts_reply(slot: Slot, before: Slot) -> Bool {
+  before.heard is none and slot.heard is some(word) and before.shown?.speaker != word.speaker
 }
 
 // Whether the revision takes a word out of one slot and has it in the other.
@@ -189,7 +199,7 @@ fn Draft.correct_words(edit self, change: Change) {
 }
 
 // A frozen line can't be split, so it only changes its speaker if all of its words do.
-fn Draft.correct_speaker(edit self, line: Line) {
+fn Draft.correct_speaker(edit self, line: Line, revision: Revision) {
   claim identical(@screen, old @screen) and @slots.size == (old @slots).size
   claim every at, earlier in old @slots { keeps_its_word(@slots[at], earlier) }
 
@@ -202,6 +212,9 @@ fn Draft.correct_speaker(edit self, line: Line) {
 
   speaker = labels.first() else return
   if labels.any(label => label != speaker) { return }
+
+  // Unless a word that's kept has changed its label too, these are just someone else's words.
+  if speaker == line.speaker() or not revision.relabels(line.speaker(), speaker) { return }
 
   wanted = @slots[start..end].map(slot => Slot {
     ..slot,

@@ -176,6 +176,13 @@ pub fn Revision.heard_slots(self) -> Size {
   if @slots.find_last_where(slot => slot.heard is not none) is some(at) { at + 1 } else { 0 }
 }
 
+// Whether the result keeps a word that's shown as one speaker's, and gives it to the other.
+pub fn Revision.relabels(self, from: Str, to: Str) -> Bool {
+  @slots.any(
+    slot => slot.is_same_word and slot.shown?.speaker == from and slot.heard?.speaker == to
+  )
+}
+
 // How many of the words that scrolled off last are remembered as the viewer saw them. They keep the
 // alignment's bearings if a partial result drops them for a moment.
 const recent_words = 16

@@ -8,6 +8,9 @@
 import ./align { Outcome, Step, align, heard_count, kept_end, outcomes_of }
 import ./dropped { mend }
 
+// Why the words after the few are new speech. Before a `:reply`, the few may be no words at all.
+pub type Cause = fewer_words | reply
+
 pub data Rewriting {
   // The shown words that were replaced, and where they end in `known`.
   replaced: List<Text>,
@@ -17,6 +20,7 @@ pub data Rewriting {
   // Words after the few that aren't new speech: replaced ones that have come back, or those that
   // the rewriting cut off the result before it.
   rest: List<Text>,
+  cause: Cause = :fewer_words,
 }
 
 // Aligns a result so that no word after a rewriting is paired with one that it replaced. It brings
@@ -149,6 +153,9 @@ fn Rewriting.end_in(self, known: [Text], keys: [Text], previous: [Text]) -> Size
   // A word that's already known as later speech isn't one coming back.
   later = outcomes[@guess.size + @rest.size..].first_where(each => each.is_kept)
   added = keys[few_end..if later is some(next) { next.heard_end - 1 } else { keys.size }]
+
+  // A reply that shares a word with the replaced ones may be those words, under another label.
+  if @cause is :reply and added.any(key => @replaced.has(key)) { return none }
   few_end + @coming_back(added)
 }
 
@@ -185,6 +192,6 @@ fn Rewriting.take_back(edit self, words: [Text], missing: [Text]) {
   if words.size < 2 {
     @rest = copy words
   } else {
-    self = Rewriting { replaced: copy missing, end: @end, guess: @guess + words, rest: [] }
+    self = Rewriting { ..self, replaced: copy missing, guess: @guess + words, rest: [] }
   }
 }

@@ -198,13 +198,20 @@ test "new speech after a rewriting is held back and counted like any other" (see
     start = max(replaced, model.open_start() - 1 - rng.below(4))
     if rng.below(3) == 0 and start < min(model.open_start(), model.shown() - 1) {
       count = 1 + rng.below(model.shown() - start - 1)
-      few = List.filled_by(count, at => any_word(edit rng, "r{n}-{at}"))
+      few = List.filled_by(count, at => Word {
+        ..any_word(edit rng, "r{n}-{at}"),
+        speaker: model.guesses[start + at].word.speaker,
+      })
+
       rewritten += model.words(replaced, start) + few
       replaced = model.shown()
     } else {
       // It may change any word so far, but not the last of the few while it adds another.
       at = rng.below(rewritten.size * 2 + 1)
-      if at < rewritten.size { rewritten[at] = any_word(edit rng, "c{n}") }
+      if at < rewritten.size {
+        rewritten[at] = Word { ..any_word(edit rng, "c{n}"), speaker: rewritten[at].speaker }
+      }
+
       if at != rewritten.size - 1 and rng.below(2) == 0 {
         word = any_word(edit rng, "w{n}")
         model.insert(model.guesses.size, word, now)

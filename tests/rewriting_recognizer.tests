@@ -16,6 +16,8 @@ type Recognizer {
   // What `heard[..rewritten]` was before the latest rewriting.
   before: List<Word> = [],
   rewritten: Size = 0,
+  // Whether that rewriting goes on to another speaker, whose words may then be new speech.
+  has_reply: Bool = false,
 }
 
 fn Recognizer.new_word(edit self, edit rng: random.Rng) -> Word {
@@ -55,11 +57,12 @@ fn Recognizer.rewrite(edit self, edit rng: random.Rng, read_so_far: [Word]) {
   @before = copy @heard[..end]
   @heard = @heard[..start] + few + @heard[end..]
   @rewritten = start + few.size
+  @has_reply = few.map(word => word.speaker) != replaced[..few.size].map(word => word.speaker)
 }
 
 // Adds the word that's next among those that the latest rewriting replaced, or else any of them.
 fn Recognizer.bring_back(edit self, edit rng: random.Rng) {
-  if @before.is_empty() or @heard.size > @rewritten { return }
+  if @before.is_empty() or @has_reply or @heard.size > @rewritten { return }
   start = @before.common_prefix(@heard).size
   at = if @before.find(@heard[@heard.size - 1]) is some(last) {
     last + 1

@@ -1,0 +1,54 @@
+// Finds where a result goes on to another speaker in the place of the last words shown. An
+// alignment takes that reply for their correction, so it would be lost if that can't be shown.
+
+import ./revision { Revision, Slot }
+import ./rewriting { Rewriting }
+
+// A reply's first word is in the slot `start`, but it belongs after all the slots before `end`.
+pub data Reply { start: Size, end: Size }
+
+// After the last word that's kept, each of the result's turns corrects the next shown words of its
+// own speaker. The first turn that has none is a reply, which belongs after them all. Otherwise the
+// last turn is one if it has landed on another speaker's words, ahead of its own.
+pub fn find(slots: [Slot]) -> Reply? {
+  kept = slots.find_last_where(slot => slot.is_same_word) else -1
+  var own = kept + 1, speaker = slots.get(kept)?.heard?.speaker, found: Reply? = none
+
+  // A turn that shares a word with the shown ones may only have changed its label.
+  var is_in_turn = slots.get(kept)?.shown?.speaker != speaker
+  for at in kept + 1..slots.size {
+    word = slots[at].heard else continue
+    if is_in_turn and word.speaker == speaker { continue }
+
+    own += slots[own..].find_where(slot => slot.shown?.speaker == word.speaker)
+      else return Reply { start: at, end: slots.size }
+    follows_another = speaker is some(earlier) and earlier != word.speaker
+    found = if follows_another and at < own { Reply { start: at, end: own } } else { none }
+    (speaker, is_in_turn) = (word.speaker, true)
+  }
+
+  found
+}
+
+// Whether these corrected slots show all of the reply's words that they have.
+pub fn Reply.is_shown(self, slots: [Slot]) -> Bool {
+  slots[@start..].all(slot => slot.heard is none or slot.shown == slot.heard)
+}
+
+// These rewritings, with one that puts the revision's reply where it belongs.
+pub fn Reply.among(self, rewritings: [Rewriting], revision: Revision) -> List<Rewriting> {
+  before = revision.slots[..@start]
+  place = before.count(slot => slot.shown is not none)
+  replaced = revision.slots[@start..@end].filter_map(slot => slot.shown)
+  made = Rewriting {
+    replaced: replaced.map(word => word.key()),
+    end: place + replaced.size,
+    guess: copy revision.keys[..before.count(slot => slot.heard is not none)],
+    rest: [],
+    cause: :reply,
+  }
+
+  rewritings.filter(each => each.end <= place)
+    + [made]
+    + rewritings.filter(each => each.end > made.end)
+}
