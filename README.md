@@ -109,6 +109,9 @@ transcript has every word.
 If the few end in the last word shown, as in "25 dollars", nothing comes back: all that later results
 add is new speech, within the same limit.
 
+If a result cuts a guess short for a moment at a word that occurs twice, it may be taken to end at the
+later one. The shown words between the two can then appear again.
+
 ## When another speaker replies
 If a result replaces or drops the last words shown and then goes on to another speaker, that reply is
 a correction if it can be shown. Otherwise it's new speech, and the old words keep their speaker. So

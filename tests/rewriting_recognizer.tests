@@ -85,6 +85,11 @@ fn Recognizer.falter(edit self, edit rng: random.Rng, read_so_far: [Word]) -> Li
 
   guess = copy @heard[..max(@heard.size - rng.below(4), if can_undo { start } else { @rewritten })]
 
+  // If it stops at a word that occurs again, the words between may be shown twice (README.md).
+  if guess.last() is some(last) and @heard[guess.size..].any(word => word.key() == last.key()) {
+    return copy @heard
+  }
+
   // To stop among the few is another rewriting, so the first word added will be the next of them.
   if guess.last() is some(last) and @corrections.has(last.text) { @before = [] }
   guess
