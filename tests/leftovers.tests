@@ -1,5 +1,5 @@
 import captions { Captioner, Settings }
-import ./helpers { after_final, after_partial, after_waiting, showing }
+import ./helpers { Run, after_final, after_partial, after_waiting, showing }
 
 test "words that a final result leaves for the next utterance aren't shown twice" {
   var captioner = showing("okay so we go", line_width: 7)
@@ -75,6 +75,80 @@ test "leftover words aren't shown twice if most of them come back" {
   var captioner = showing("okay so we go on", line_width: 10)
   _ = after_final(edit captioner, "okay", 1s)
   expect after_final(edit captioner, "so he go on up", 2s) == "okay so he / go on up"
+}
+
+const budget = "with the budget for next year"
+
+fn after_thanks() -> Run {
+  var run = Run {}
+  run.partial(0s, "thank you we will start {budget}")
+  _ = run.final_result(1s, "Thank you.")
+  run
+}
+
+// Sends a partial result after each of these words.
+fn build_up(edit run: Run, text: Str, pause: Duration) {
+  parts = text.words().list()
+  for count in 1..=parts.size { run.partial(run.now + pause, parts[..count].join(" ")) }
+}
+
+test "one misheard word doesn't repeat the leftover words after it" {
+  var run = after_thanks()
+  parts = "we well start with the budget for next year".words().list()
+  for count in 1..=parts.size {
+    run.partial(run.now + 0.2s, parts[..count].join(" "))
+    for time in [run.now, run.now + 0.1s] {
+      view = run.captioner.advance(time)
+      expect view.lines.map(line => line.text())
+        == ["thank you we will start with the", "budget for next year"]
+      expect time < 1.6s or view.waiting_words == 0
+    }
+  }
+
+  expect run.final_result(3.2s, "We will start {budget}.")
+    == "thank you we will start with the / budget for next year."
+}
+
+test "a misheard word that has been shown uses up no new speech" {
+  var run = after_thanks()
+  build_up(edit run, "we well start {budget} so", 0.4s)
+  expect run.second_line_at(run.now + 0.4s) == "budget for next year well so"
+  expect run.final_result(run.now, "We will start {budget} so.")
+    == "thank you we will start with the / budget for next year so."
+}
+
+// Sends these partial results 0.2s apart, and then the last again as the final one.
+fn after_guesses(guesses: List<Text>) -> Text {
+  var run = after_thanks()
+  for guess in guesses { run.partial(run.now + 0.2s, guess) }
+  run.final_result(run.now + 0.2s, guesses[guesses.size - 1])
+}
+
+// The misheard word is a correction, however the words around it arrive.
+test after_guesses {
+  ["we", "we well start {budget}"]                            => "thank you we well start with the / budget for next year"
+  ["we well", "we well start with", "we well start {budget}"] => "thank you we well start with the / budget for next year"
+  ["we", "we well start with a budget for text year"]         => "thank you we well start with a / budget for text year"
+  ["we", "we the", "we the start", "we the start {budget}"]   => "thank you we the start with the / budget for next year"
+  ["we", "we will start {budget}", "we well start {budget}"]  => "thank you we well start with the / budget for next year"
+  ["we", "we will start", "we will stark", "we will stark with a", "we will stark with a budget"] => "thank you we will stark with a / budget"
+}
+
+test "two different words in a row are new speech" {
+  var run = after_thanks()
+  build_up(edit run, "we all go with", 0.2s)
+  expect run.second_line_at(run.now + 0.3s) == "budget for next year all go with"
+}
+
+test "the words after a rewriting of the leftovers are never taken for misheard ones" {
+  var run = Run {}
+  run.partial(0s, "we will meet again at ten thirty a m")
+  _ = run.final_result(1s, "we will meet again")
+  for guess in ["at", "at ten thirty", "at ten 30", "at ten 30 on a boat"] {
+    run.partial(run.now + 0.2s, guess)
+  }
+
+  expect run.second_line_at(run.now + 0.3s) == "a m on a boat"
 }
 
 // What the box reads once no word is waiting.
