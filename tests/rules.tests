@@ -191,3 +191,40 @@ test "no word is repeated or lost if the next utterance only starts like the lef
   said = session.finals.flat_map(utterance => utterance.words)
   expect session.viewer.words_read().filter(word => said.has(word)) == said
 }
+
+test "no leftover word is repeated if some are misheard as they come back" (seed: u64) {
+  var rng = random.new(seed), in_doubt = Set<Word>()
+  var session = Session(edit rng)
+  for n in 0..10 {
+    spoken = List.filled_by(3 + rng.below(14), at => any_word(edit rng, "w{n}-{at}"))
+    _ = session.call(:partial, spoken, 1s)
+    for _ in 0..rng.below(12) { _ = session.call(:tick, [], 2s) }
+    cut = rng.below(spoken.size)
+    _ = session.call(:final_result, spoken[..cut], 0s)
+
+    // Any may be misheard but the first and the last, as long as the one before it wasn't.
+    var heard: List<Word> = [spoken[cut]], sent = 0
+    for at in cut + 1..spoken.size {
+      word = spoken[at]
+      if at < spoken.size - 1 and heard.last() == spoken[at - 1] and rng.below(3) == 0 {
+        heard.push(Word { ..word, text: "{word.text}x" })
+        in_doubt.extend([word, heard[heard.size - 1]])
+      } else {
+        heard.push(word)
+      }
+    }
+
+    added = List.filled_by(rng.below(4), at => any_word(edit rng, "new{n}-{at}"))
+    heard.extend(added)
+    while sent < heard.size {
+      sent = if sent == 0 { 1 } else { min(sent + 1 + rng.below(2) * rng.below(4), heard.size) }
+      _ = session.call(:partial, heard[..sent], rng.below(5) * 150ms)
+    }
+
+    session.finish(if rng.below(2) == 0 { heard } else { spoken[cut..] + added })
+  }
+
+  said = session.finals.flat_map(utterance => utterance.words)
+  expect session.viewer.words_read().filter(word => not in_doubt.has(word))
+    == said.filter(word => not in_doubt.has(word))
+}
