@@ -7,20 +7,9 @@ SPEC.md is a short brief. These are the readings that were chosen where it's sil
 - **May a reply share a word with the replaced ones in a later result?** Yes. Once "10:30am" and Ben's
   "sounds" have made his words new speech, all of "sounds like a plan" is shown. So if they were really
   Ana's words, as in Ben's "25" and then "25 dollars", "dollars" is shown again.
-- **Must the next utterance start with the very first leftover word?** Yes. If its first result
-  mishears that word, puts another before it or gives it to another speaker, or if an empty final
-  result comes in between, the leftovers stay outdated and are shown again, even from a frozen line.
-  A looser match would risk losing new speech instead.
-- **Does case depend on the language?** No. So "ışık" and "Işık" are different words, as are "iyi" and
-  "İyi", and "straße" and "STRASSE". Turkish would need a setting.
-- **Can more than one replaced word come back?** Yes, if they follow each other as they did before.
-  The owner's rule only excepts the first word added, but then "ten thirty a m", "10:30" and
-  "10:30 a m" would show "m" twice, perhaps on two lines. Likewise, if a result only cuts the last one
-  short and a later one restores those words, the shown ones among them aren't repeated.
-- **What follows a rewriting that keeps the last word shown?** New speech, even if its first word is
-  a replaced one, as in "2525 dollars" and then "and nobody". The exception is a result that adds a
-  dropped word and also changes an earlier one ("2,525 dollars and nobody"). Like any result that
-  both rewrites and adds, it may have its new words taken for corrections.
+- **Which leftover word is "due next" after a different word?** The one after the word that it stands
+  for, as "start" is in "we well start". So an extra word, as in "we uh will", isn't a misheard one, and
+  the leftovers after it are shown again. Otherwise "I don't think" would lose its "don't".
 - **When is a line frozen?** As soon as a word is due that can't go on it, because the line is full
   or the speaker has changed.
 - **May a frozen line be corrected?** Yes, but only by a final result, and only in place.
@@ -61,6 +50,10 @@ SPEC.md is a short brief. These are the readings that were chosen where it's sil
   place there, before the last word that's kept.
 - If a result only stops short of the shown words, and they can't be taken off the screen, as many of
   that speaker's next words are taken for their corrections, and may be too late to show.
+- If a result only cuts the last one short and a later one restores those words, the shown ones among
+  them aren't repeated.
+- A result that adds a dropped word and also changes an earlier one, as when "2525 dollars" becomes
+  "2,525 dollars and nobody", may have its new words taken for corrections.
 - A rewriting still holds after a result that drops it or goes back on it, if the few then return.
 - A result that only moves the last shown words earlier hasn't rewritten them.
 - Changed words that are next to each other make one correction, which is shown whole or not at all.
@@ -69,6 +62,8 @@ SPEC.md is a short brief. These are the readings that were chosen where it's sil
 - New words wait behind a correction that's being held back, for at most `max_hold_time`.
 - The punctuation around a word is any script's stops, quotes and brackets, and a dash or an ellipsis.
   A hyphen or a sign is part of the word, as in "-5", "A-" and "C#".
+- Case doesn't depend on the language. So "iyi" and "İyi" are different words, as are "straße" and
+  "STRASSE".
 - A change of case or punctuation doesn't restart a waiting word's hold time. A change of speaker does.
 - A word that a correction pushes off the open line is hidden until there's room for a new line. For
   `lag`, it counts as heard when the next waiting word was, or if there's none, when it was pushed off.
@@ -80,7 +75,10 @@ SPEC.md is a short brief. These are the readings that were chosen where it's sil
   outdated. If the next utterance starts with the first of them within two seconds, they become its
   provisional words, and aren't shown again. Those that it doesn't repeat use up none of its words.
   Its first result is matched with them up to the first difference, or further if it has more than
-  half of them. After that point, they only come back as a rewriting's replaced words do.
+  half of them. After that point, they only come back as a rewriting's replaced words do, or past a
+  misheard word (README.md).
+- If that first result mishears the first leftover word, puts another before it or gives it to another
+  speaker, or if an empty final result comes in between, the leftovers stay outdated and are shown again.
 - An empty final result is saved in the transcript, and doesn't end a silence.
 - Lines aren't cleared while any word is provisional or waiting.
 - An empty speaker label is a speaker like any other, but `transcript_text()` writes no name for it.

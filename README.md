@@ -123,6 +123,19 @@ showing counts as his, and "what" is a correction that's too late. That also goe
 a turn after his, in the same result. And if some of the replaced words were already Ben's, his new
 ones are their corrections, which may be too late too.
 
+## When words are carried over
+Some recognizers finalize only the start of a guess, and begin the next utterance with the rest. Those
+leftover words aren't shown again, even if they come back one at a time. If a later result adds,
+right after a single different word, the leftover word that was due next, the different word was
+misheard. So in "we", "we well", "we well start", "well" is a correction of "will", and the leftovers go
+on coming back. If "well" had already been shown as new speech, it stays until it can be taken off.
+
+There's a limit. After two different words in a row, or an extra one as in "we uh will", the rest is
+new speech, and is shown again. That can also happen if a word is misheard as a later leftover word.
+And an utterance that does go on differently has its first different word taken for a correction if
+the next happens to be the one that's due, as when "I think that" comes back as "I", "I move", "I move
+that". The rule doesn't apply to words that come in the utterance's first result.
+
 ## What's proved and what's tested
 Proved, for every call that returns:
 - A partial result or the passing of time never changes a frozen line's words, and nothing reopens one.
@@ -159,7 +172,7 @@ Only tested, with examples and with generated recognizers that a simulated viewe
 - Another speaker's reply in the place of the last words shown is held back, counted as waiting, and
   shown once and in order, and the words that it replaced don't get that speaker's name.
 - The words that a final result stops short of aren't shown again if the next utterance starts with
-  them, and use up none of its words if it goes on differently.
+  them, even if single ones are misheard, and use up none of its words if it goes on differently.
 - A `:confirmed` word agrees with the final result, and one that disagrees is `:outdated`.
 - A final result marks each showing line that it has more words for than can be shown, and no other.
   Nothing else sets or clears a mark.

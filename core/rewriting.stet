@@ -9,7 +9,8 @@ import ./align { Outcome, Step, align, heard_count, kept_end, outcomes_of }
 import ./dropped { mend }
 
 // Why the words after the few are new speech. Before a `:reply`, the few may be no words at all.
-pub type Cause = fewer_words | reply
+// `:leftovers` holds the utterance's first result, which didn't carry on with all of them.
+pub type Cause = fewer_words | reply | leftovers(List<Text>)
 
 pub data Rewriting {
   // The shown words that were replaced, and where they end in `known`.
@@ -69,6 +70,7 @@ pub fn of_leftovers(leftovers: [Text], keys: [Text]) -> Rewriting? {
     end: leftovers.size,
     guess: copy guess,
     rest: [],
+    cause: :leftovers(copy keys),
   }
 }
 
@@ -82,6 +84,11 @@ fn align_in_pieces(
   edit rewritings: List<Rewriting>,
 ) -> (List<Step>, Size) {
   claim result.0.count(step => step is not :inserted) == known.size
+
+  var has_misheard = false
+  while rewritings.first()?.past_misheard_word(known, shown, keys, previous) is some(further) {
+    (rewritings, has_misheard) = ([further], true)
+  }
 
   var steps = List<Step>(), known_done = 0, heard_done = 0, passed: Size = 0
   for edit rewriting in rewritings {
@@ -106,6 +113,9 @@ fn align_in_pieces(
   }
 
   steps.append(align(known[known_done..], keys[heard_done..]))
+
+  // The last result's alignment is no guide if it took a misheard word for new speech.
+  if has_misheard { return (steps, passed) }
   (mend(steps, known, keys, previous, first: known_done), passed)
 }
 
@@ -132,22 +142,26 @@ fn made_by(outcomes: [Outcome], passed: Size, known: [Text], keys: [Text]) -> Re
 // A new rewriting takes the place of those that it overlaps, unless it only stretches one over more
 // shown words. `previous` is what the last result had for the shown words.
 fn add(edit rewritings: List<Rewriting>, made: Rewriting, previous: [Text]) {
-  before = if rewritings.last() is some(latest) and latest.end == made.end {
-    latest.guess + latest.rest
-  } else {
-    copy previous
+  var before = copy previous, cause = made.cause
+  if rewritings.last() is some(latest) and latest.end == made.end {
+    before = latest.guess + latest.rest
+    if latest.cause is :leftovers(_) { cause = latest.cause }
   }
 
   start = made.end - made.replaced.size
   rewritings.retain(each => each.end <= start or (each.end < made.end and each.guess == made.guess))
-  rewritings.push(Rewriting { ..made, rest: copy (before.strip_prefix(made.guess) else []) })
+  rewritings.push(Rewriting { ..made, rest: copy (before.strip_prefix(made.guess) else []), cause })
 }
 
-// How many of a result's words stand for the known ones up to `end`, if that's clear. To find out,
-// it's aligned with the known words as the rewriting has them.
-fn Rewriting.end_in(self, known: [Text], keys: [Text], previous: [Text]) -> Size? {
+// Aligns a result with the known words as the rewriting has them.
+fn Rewriting.outcomes_in(self, known: [Text], keys: [Text], previous: [Text]) -> List<Outcome> {
   rewritten = @guess + @rest + known[@end..]
-  outcomes = outcomes_of(mend(align(rewritten, keys), rewritten, keys, previous))
+  outcomes_of(mend(align(rewritten, keys), rewritten, keys, previous))
+}
+
+// How many of a result's words stand for the known ones up to `end`, if that's clear.
+fn Rewriting.end_in(self, known: [Text], keys: [Text], previous: [Text]) -> Size? {
+  outcomes = @outcomes_in(known, keys, previous)
   few_end = try @few_end(outcomes, keys)
 
   // A word that's already known as later speech isn't one coming back.
@@ -183,6 +197,51 @@ fn Rewriting.coming_back(self, added: [Text]) -> Size {
   }
 
   count
+}
+
+// If a later result has the leftover word that's due next after a single different word, that one
+// was misheard. Both join the few, with any leftovers that follow. The misheard word may have been
+// shown as new speech by now, so the few then stand for all the shown words.
+fn Rewriting.past_misheard_word(
+  self,
+  known: [Text],
+  shown: Size,
+  keys: [Text],
+  previous: [Text],
+) -> Rewriting? {
+  :leftovers(first_result) = @cause else return none
+  outcomes = @outcomes_in(known, keys, previous)
+  few_end = try @few_end(outcomes, keys)
+  (misheard, due) = try @find_misheard(keys[few_end..], known.has(try keys.get(few_end - 1)))
+  at = few_end + misheard
+
+  // The due word has to be one that this result adds.
+  later = outcomes[@guess.size + @rest.size..]
+  if later.any(each => each.is_kept and each.heard_end != at + 1) { return none }
+  if first_result.strip_prefix(keys[..at + 2]) is not none { return none }
+
+  back = @replaced[due..].common_prefix(keys[at + 1..]).size
+  Rewriting {
+    ..self,
+    replaced: copy @replaced[due + back..],
+    end: shown,
+    guess: copy keys[..at + 1 + back],
+    rest: [],
+  }
+}
+
+// Where the words after the few have a misheard one, and which replaced word follows it. It can
+// only be the first of them if the few end in a word that has come back.
+fn Rewriting.find_misheard(self, added: [Text], may_be_first: Bool) -> (Size, Size)? {
+  well_heard = @coming_back(added)
+  for start in 0..@replaced.size {
+    at = @replaced[start..].common_prefix(added).size
+    if at + 2 <= well_heard or (at == 0 and not (start == 0 and may_be_first)) { continue }
+    due = start + at + 1
+    if added.get(at + 1) is some(word) and @replaced.get(due) == word { return (at, due) }
+  }
+
+  none
 }
 
 // Notes the words that have come back, and the replaced ones that are still missing after them.
