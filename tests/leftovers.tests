@@ -1,5 +1,5 @@
 import captions { Captioner, Settings }
-import ./helpers { Run, after_final, after_partial, after_waiting, showing }
+import ./helpers { Run, after_final, after_partial, after_waiting, script, showing }
 
 test "words that a final result leaves for the next utterance aren't shown twice" {
   var captioner = showing("okay so we go", line_width: 7)
@@ -75,6 +75,40 @@ test "leftover words aren't shown twice if most of them come back" {
   var captioner = showing("okay so we go on", line_width: 10)
   _ = after_final(edit captioner, "okay", 1s)
   expect after_final(edit captioner, "so he go on up", 2s) == "okay so he / go on up"
+}
+
+test "an utterance that has only half of the leftovers goes on differently" {
+  var run = Run {}
+  run.partial(0s, "good evening everyone I think that works")
+  _ = run.final_result(1s, "Good evening everyone.")
+  run.partial(1.2s, "I move that we close")
+  expect run.view_at(1.2s).waiting_words == 4
+  expect run.second_line_at(1.5s) == "that works move that we close"
+
+  // No later result adds "that", so "move" is never taken for a misheard word.
+  for text in each<List<Text>>(
+    [],
+    ["I move", "I move that we close"],
+    ["so I move that we close"],
+  ) {
+    run.partial(run.now + 0.1s, text)
+  }
+
+  expect run.final_result(2s, "I move that we close it")
+    == "good evening everyone I / move that we close it"
+}
+
+// After the first leftover word and a different one, the result has the next few.
+test "a first result is only matched past a difference if it has more than half of the leftovers" {
+  count = each(3..10)
+  matching = each(2..count)
+  leftovers = List.filled_by(count, at => "w{at}")
+  var captioner = showing(leftovers.join(" "))
+  _ = after_final(edit captioner, "", 1s)
+
+  heard = script("w0 other {leftovers[2..=matching].join(" ")}")
+  is_matched = matching > count - matching
+  expect captioner.add_partial(heard, 1s).waiting_words == if is_matched { 0 } else { matching }
 }
 
 const budget = "with the budget for next year"
