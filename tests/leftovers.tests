@@ -168,6 +168,15 @@ test after_guesses {
   ["we", "we will start", "we will stark", "we will stark with a", "we will stark with a budget"] => "thank you we will stark with a / budget"
 }
 
+test "leftovers that come back as they were aren't taken for later ones with a misheard word" {
+  var captioner = showing("okay so we go on and we sit on it", line_width: 17)
+  _ = after_final(edit captioner, "okay", 1s)
+  for text in ["so", "so we go on"] { _ = after_partial(edit captioner, text, 1s) }
+  expect after_final(edit captioner, "so we go on and we sit on it", 1s)
+    == "okay so we go on / and we sit on it"
+  expect captioner.advance(1s).waiting_words == 0
+}
+
 test "two different words in a row are new speech" {
   var run = after_thanks()
   build_up(edit run, "we all go with", 0.2s)
