@@ -92,6 +92,7 @@ test "an utterance that has only half of the leftovers goes on differently" {
     ["so I move that we close"],
   ) {
     run.partial(run.now + 0.1s, text)
+    expect run.view_at(run.now).waiting_words == 0
   }
 
   expect run.final_result(2s, "I move that we close it")
@@ -171,10 +172,12 @@ test after_guesses {
 test "leftovers that come back as they were aren't taken for later ones with a misheard word" {
   var captioner = showing("okay so we go on and we sit on it", line_width: 17)
   _ = after_final(edit captioner, "okay", 1s)
-  for text in ["so", "so we go on"] { _ = after_partial(edit captioner, text, 1s) }
+  for text in ["so", "so we go on", "so we go on and"] {
+    expect captioner.add_partial(script(text), 1s).waiting_words == 0
+  }
+
   expect after_final(edit captioner, "so we go on and we sit on it", 1s)
     == "okay so we go on / and we sit on it"
-  expect captioner.advance(1s).waiting_words == 0
 }
 
 test "two different words in a row are new speech" {
