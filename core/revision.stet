@@ -217,8 +217,10 @@ pub fn Revision.update_scrolled_off(self, scrolled_off: [Placed]) -> List<Placed
 // Counts the rewritings' places anew, once `update_scrolled_off` has turned `before` words into
 // `after`. One that's further back than the recent words has enough words after it to go by.
 pub fn after_scrolling(rewritings: [Rewriting], before: Size, after: Size) -> List<Rewriting> {
-  recent = rewritings.filter(each => each.end > before - recent_words)
-  recent.map(each => Rewriting { ..each, end: each.end + after - before })
+  rewritings.filter_map(each => {
+    if each.end <= before - recent_words { return none }
+    Rewriting { ..each, end: each.end + after - before }
+  })
 }
 
 // The rewritings, with their places counted among the words that these corrected slots show.
