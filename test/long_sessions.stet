@@ -62,6 +62,41 @@ fn count_aloud(length: Int) -> Int {
   captioner.add_final(heard, now).waiting_words
 }
 
+// After every 12 words, one result drops the last 10 and goes on to the other speaker.
+fn interrupt(length: Int) -> Int {
+  var captioner = Captioner(Settings { line_width: 42 }), heard = List<Word>(), now = 0s
+  for position in 0..length {
+    if position % 12 == 0 and position > 0 { heard.truncate(heard.size - 10) }
+    heard.push(Word {
+      ..misheard(position),
+      speaker: if position % 24 < 12 { "Ana" } else { "Ben" },
+    })
+
+    now += 3s
+    if captioner.add_partial(heard, now).waiting_words != 1 { panic("lost words") }
+    _ = captioner.advance(now + 2s)
+  }
+
+  captioner.add_final(heard, now + 2s).waiting_words
+}
+
+// Shows an utterance and abandons it. The next has one of its words, and then all of them with
+// every third one misheard. Its final result inserts a word before each of those.
+fn carry_over(length: Int) -> Int {
+  var captioner = Captioner(Settings { line_width: 42, max_lines: length, hold_time: 0s })
+  said = List.filled_by(length, at => Word { ..spoken(at), text: "w{at}" })
+  _ = captioner.add_partial(said, 0s)
+  _ = captioner.add_final([], 1s)
+  _ = captioner.add_partial(said[..1], 1s)
+  heard = List.filled_by(length, at => if at % 3 == 1 { misheard(at) } else { said[at] })
+  shown = captioner.add_partial(heard, 1s).lines.sum(line => line.words.size)
+  if shown != length { panic("repeated words") }
+
+  view = captioner.add_final(heard.chunks(3).list().flat_map(three => [misheard(-1)] + three), 1s)
+  if not view.lines[0].has_missing_words { panic("no mark") }
+  view.waiting_words
+}
+
 fn timed<E>(name: Str, run: fn() -> Int fails E) fails E {
   start = Clock.monotonic()
   waiting = run()
@@ -73,5 +108,7 @@ fn main() {
   timed("20 minutes with no final result (3,000 partials)", () => speak(1, 3000, 400ms))
   timed("the same, too fast to read", () => speak(1, 3000, 50ms))
   timed("3,000 words, with 250 numbers rewritten", () => count_aloud(3000))
+  timed("3,000 words, with 250 replies", () => interrupt(3000))
+  timed("3,000 leftover words, a third of them misheard", () => carry_over(3000))
   timed("an hour's 9,000 words, revised all at once", () => rescore(9000))
 }
