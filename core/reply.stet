@@ -20,6 +20,8 @@ pub fn find(slots: [Slot]) -> Reply? {
     word = slots[at].heard else continue
     if is_in_turn and word.speaker == speaker { continue }
 
+    // Words that the alignment has passed over were replaced by an earlier result.
+    while own < at and slots[own].heard is none { own += 1 }
     own += slots[own..].find_where(slot => slot.shown?.speaker == word.speaker)
       else return Reply { start: at, end: slots.size }
     follows_another = speaker is some(earlier) and earlier != word.speaker

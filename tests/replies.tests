@@ -97,6 +97,15 @@ test "a reply may take the place of all that was shown" {
   expect after_waiting(edit captioner, 3s) == "~uh ~er / Ben: ~yes"
 }
 
+test "a speaker may reply again once her own words have been dropped" {
+  var captioner = Captioner(Settings { line_width: 7, max_lines: 9, hold_time: 0s })
+  for text in ["see you um uh er", "see you Ben: oh no no no", "see you all at ten"] {
+    _ = after_partial(edit captioner, text, 0s)
+  }
+
+  expect after_waiting(edit captioner, 9s).ends_with("Ben: ~no ~no / ~all ~at / ~ten")
+}
+
 test "a reply that was already waiting keeps its place in the lag" {
   var run = after_ten_thirty()
   run.partial(1s, "{meet} ten thirty a m Ben: sound")
