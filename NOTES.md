@@ -2,14 +2,13 @@
 
 ## Open questions
 SPEC.md is a short brief. These are the readings that were chosen where it's silent.
-- **Does a replacement by more words leave a mark?** Yes. If "man" is settled as "young woman" and
-  there's no room, "man" is outdated and the line is marked too, since one of the two was inserted.
-- **May a reply share a word with the replaced ones in a later result?** Yes. Once "10:30am" and Ben's
-  "sounds" have made his words new speech, all of "sounds like a plan" is shown. So if they were really
-  Ana's words, as in Ben's "25" and then "25 dollars", "dollars" is shown again.
-- **Which leftover word is "due next" after a different word?** The one after the word that it stands
-  for, as "start" is in "we well start". So an extra word, as in "we uh will", isn't a misheard one, and
-  the leftovers after it are shown again. Otherwise "I don't think" would lose its "don't".
+- **Is a mark that stands alone a word that needs a correction?** No. If "Bonjour" is settled as
+  "Bonjour !", that's a difference only of punctuation, so the "!" may never be shown. But punctuation
+  inside a word makes it another word, as in "well" and "we'll".
+- **Do two speakers' corrections become one if they touch?** Yes. The second speaker still gets a new
+  line, but they begin, or are given up and counted, as one.
+- **Whose word was a dropped one?** The speaker's that it was shown under. If neither neighbor is
+  theirs, and the result has relabeled one that was, it's taken to have been relabeled too.
 - **When is a line frozen?** As soon as a word is due that can't go on it, because the line is full
   or the speaker has changed.
 - **May a frozen line be corrected?** Yes, but only by a final result, and only in place.
@@ -18,8 +17,9 @@ SPEC.md is a short brief. These are the readings that were chosen where it's sil
   had words inserted before it, it's taken to be the same word, even though the inserted words may
   then be too late to show.
 - **When does the reading time start?** When the line last changed, so its last word and any
-  correction get the whole time too.
-- **May words be skipped to catch up?** No. The display falls behind, and says how far.
+  correction get the whole time too. A result that leaves it reading the same doesn't restart it.
+- **May words be skipped to catch up?** Speech may not. The display falls behind, and says how far.
+  Only a correction that's sent on lines of its own can be given up.
 - **Can two utterances be open at once?** No. There's one recognizer, and each word has a speaker
   label. Every result replaces the last partial, and a final one ends the utterance.
 
@@ -31,13 +31,27 @@ SPEC.md is a short brief. These are the readings that were chosen where it's sil
    to display.
 5. The captions fit their box. Only a word that's wider than a whole line sticks out, on a line of
    its own.
-6. No word is skipped, repeated or shown out of order because the display is behind.
+6. No word of speech is skipped, repeated or shown out of order because the display is behind.
 7. Once a result has rewritten the last shown words as fewer, the new speech that later results add
    reaches the screen, once and in order.
 8. If a final result has a word for a showing line that the viewer will never see, the view says so,
    by an outdated word or by that line's mark.
+9. With corrections on, every word of a final result reaches the screen, in its place or in a
+   correction, unless it's minor or its correction is counted as given up.
+10. A correction that's sent has only consecutive words of one final result, and never shares a line
+    with anything else. It's a copy, so rule 1 doesn't count its words as having moved.
 
 ## Other rules
+- A correction that's due freezes the open line, which stays frozen if the correction is given up.
+- If a result has any word in the place of the last ones shown, it has replaced them all, and hasn't
+  only stopped short. So they all have to be minor for no correction to be sent.
+- If "man" is settled as "young woman" and there's no room, "man" is outdated and the line is marked
+  too, since one of the two was inserted.
+- A reply that's already new speech may share a word with the replaced ones in a later result. Once
+  "10:30am" and Ben's "sounds" have made his words new speech, all of "sounds like a plan" is shown. So
+  if they were really Ana's, as in Ben's "25" and then "25 dollars", "dollars" is shown again.
+- The leftover word that's due next after a different word is the one after the word that it stands
+  for, as "start" is in "we well start". So an extra word, as in "we uh will", isn't a misheard one.
 - A word that one result moves past others that the previous result had is the same word. If it can't
   leave its line, it stays there, ends up outdated, and isn't shown again. It's taken for new speech,
   and so does appear again, if:
