@@ -20,7 +20,7 @@ import ./core/rules {
   bare, frozen_gain, hops_off_no_frozen_line, reads_the_same, ends_with, gives_time_to_read,
   leaves_frozen_lines, thaws_no_line,
 }
-import ./core/screen { Screen }
+import ./core/screen { Screen, can_be_line }
 import ./core/settings
 import ./core/words { copies }
 
@@ -405,7 +405,15 @@ fn Captioner.correct_open_line(edit self, corrected: [ShownWord]) {
         - copies(bare((old @screen).lines[(old @screen).lines.size - 1].words), spelling)
   }
 
-  @queue.put_back(@screen.refill_open_line(corrected, @now), @now)
+  // The words that are due go on in the same step. If they only make up for those that were taken
+  // off, the line then hasn't changed, and its reading time goes on.
+  var wanted = copy corrected
+  while @queue.next_due(@now) is some(next) and can_be_line(wanted + [next], @screen.settings) {
+    wanted.push(next)
+    @queue.remove_next()
+  }
+
+  @queue.put_back(@screen.refill_open_line(wanted, @now), @now)
 }
 
 fn Captioner.refresh(edit self) -> View {

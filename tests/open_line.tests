@@ -90,3 +90,21 @@ test "a word that has to stay on the open line is shown once, however often it's
   for text in ["b a c d", "b c a d", "c b d a"] { _ = after_partial(edit captioner, text, 1s) }
   expect after_final(edit captioner, "c b d a e", 1s) == "#a c b d e"
 }
+
+// After these guesses, "b a" is taken to drop the "a" that's showing, and to add a new one.
+test "a result that leaves the open line reading the same doesn't restart its reading time" {
+  var captioner = Captioner(Settings { line_width: 3, max_lines: 1 })
+  _ = after_partial(edit captioner, "b a", 0s)
+  _ = after_waiting(edit captioner, 0.4s)
+  for text in ["c b b b b c", "c c a"] { _ = after_partial(edit captioner, text, 0.4s) }
+  if each(true, false) {
+    expect after_final(edit captioner, "b a", 0.5s) == "b a"
+  } else {
+    _ = after_partial(edit captioner, "b a", 0.5s)
+    _ = after_waiting(edit captioner, 0.8s)
+    expect after_final(edit captioner, "b a", 0.8s) == "b a"
+  }
+
+  expect after_final(edit captioner, "end", 2.3s) == "b a"
+  expect after_waiting(edit captioner, 2.4s) == "end"
+}

@@ -8,9 +8,6 @@ pub data SeenLine {
   since: Duration,
   is_frozen: Bool,
   is_marked: Bool = false,
-  // A final result may take a word off the open line and put the same one back. No viewer can see
-  // that, but the line may then stay up for as long as if it had changed.
-  refilled_at: Duration? = none,
 }
 
 pub data Viewer {
@@ -53,7 +50,7 @@ pub fn Viewer.watch(edit self, view: View, now: Duration, after_final: Bool) {
       seen.since = now
     }
 
-    if after_final and not seen.is_frozen and line.changed_at == now { seen.refilled_at = now }
+    expect line.changed_at == seen.since
     seen.words = line.words
     seen.is_frozen = seen.is_frozen or line.is_frozen or row < view.lines.size - 1
     expect seen.is_frozen == line.is_frozen
@@ -69,7 +66,6 @@ pub fn Viewer.watch(edit self, view: View, now: Duration, after_final: Bool) {
   if view.waiting_words > 0 and (after_final or view.lag >= @settings.max_hold_time) {
     expect view.lines.size == @settings.max_lines and view.lines.all(line => line.is_frozen)
     expect not @has_read_top_line(now)
-      or (@lines[@top].refilled_at is some(time) and now - time < @settings.min_reading_time)
   }
 }
 
