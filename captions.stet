@@ -9,6 +9,7 @@ part proofs/captions
 
 import ./core/corrections { Corrected, gain, reading, spoil_no_line, words_of }
 import ./core/missing { lines_missing_words }
+import ./core/proofreader { Proofreader }
 import ./core/queue { Queue }
 import ./core/reply
 import ./core/revision {
@@ -75,6 +76,8 @@ pub type Captioner {
   // The last words shown, if the last final result stopped short of them.
   leftovers: List<Placed> = [],
   correction: Correction? = none,
+  // Finds the corrections to send on lines of their own, if those are turned on.
+  proofreader: Proofreader?,
   // When the last final result with any words arrived. Some recognizers send empty ones in a
   // silence.
   quiet_since: Duration = 0s,
@@ -94,7 +97,11 @@ pub fn Captioner.new(options: Settings) -> Captioner {
     and result.screen.lines.is_empty()
     and result.screen.settings == options
 
-  Captioner { screen: Screen(options), queue: Queue(options) }
+  Captioner {
+    screen: Screen(options),
+    queue: Queue(options),
+    proofreader: if options.correction_time_limit is none { none } else { Proofreader() },
+  }
 }
 
 // Takes the recognizer's latest guess at the whole of the current utterance.
@@ -148,7 +155,7 @@ pub fn Captioner.add_final(edit self, heard: [Word], now: Duration) -> View fail
   @set_time(now)
   revised = @compare(heard, is_final: true)
   spec compared = self
-  @finish_utterance(revised)
+  @finish_utterance(heard, revised)
   spec finished = self
 
   @transcript.push(Utterance { words: copy heard, received_at: now })
@@ -304,7 +311,7 @@ fn Captioner.resume_leftovers(edit self, heard: [Word]) {
   }
 }
 
-fn Captioner.finish_utterance(edit self, take revised: Revision) {
+fn Captioner.finish_utterance(edit self, heard: [Word], take revised: Revision) {
   proved require stand_for(revised.slots, @screen) and agree_where_marked(revised.slots)
   claim gives_time_to_read(old @screen, @screen, @now) and thaws_no_line(old @screen, @screen)
   claim @screen.scrolled == (old @screen).scrolled
@@ -321,8 +328,14 @@ fn Captioner.finish_utterance(edit self, take revised: Revision) {
   @correct_lines(corrected.slots)
   @screen.mark_missing_words(lines_missing_words(corrected.slots, revised.moved_later))
   spec slots = corrected.slots
-  @leftovers = if @queue.size() == 0 { corrected.leftovers } else { [] }
+  @leftovers = if @queue.has_speech() { [] } else { corrected.leftovers }
   @correction = none
+  if edit @proofreader is some(proofreader) {
+    for words in proofreader.finish(heard, corrected.slots, revised.upcoming, @screen.scrolled) {
+      @queue.outbox.send(words, @now)
+    }
+  }
+
   @scrolled_off.clear()
   @last_guess.clear()
   prove every spelling: Text? {
@@ -444,16 +457,27 @@ fn Captioner.show_due_words(edit self) {
   }
 
   spec due = @all_words()
-  while @queue.next_due(@now) is some(word) {
+  loop {
     // Words only pass from the queue to the screen, and then off its top.
     invariant @all_words() == due
 
-    if @screen.add(word, @now) {
-      @queue.remove_next()
+    if @queue.due_correction() is some(sent) {
+      count = @screen.add_correction(sent.rest(), @now)
+      if count > 0 {
+        @queue.outbox.remove_words(count)
+        continue
+      }
     } else {
-      line = @screen.scroll(@now) else return
-      @scrolled_off.append(revision.provisional_words(line))
+      word = @queue.next_due(@now) else return
+      if @screen.add(word, @now) {
+        @queue.remove_next()
+        continue
+      }
     }
+
+    line = @screen.scroll(@now) else return
+    @scrolled_off.append(revision.provisional_words(line))
+    if edit @proofreader is some(proofreader) { proofreader.see_off(line) }
   }
 }
 

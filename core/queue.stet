@@ -1,5 +1,6 @@
 // The words that have been heard and aren't showing yet, and when each may be shown.
 
+import ./outbox { Outbox, Sent }
 import ./rules { bare }
 import ./settings { Settings }
 import ./words { ShownWord, Word }
@@ -12,6 +13,8 @@ pub data Waiting {
   guessed_at: Duration? = none,
   // Whether it's waiting to move along the open line, where it may still be showing.
   is_reordered: Bool = false,
+  // The corrections whose numbers are below this one are shown before it.
+  corrections_before: Size = 0,
 }
 
 // A word that comes after those that have been shown.
@@ -23,12 +26,18 @@ pub data Upcoming {
   moved_from: Size? = none,
 }
 
-// The words of finished utterances come first, and then the provisional ones.
-pub type Queue { pub readonly settings: Settings, items: Deque<Waiting> = Deque() }
+pub type Queue {
+  pub readonly settings: Settings,
+  // The speech. The words of finished utterances come first, and then the provisional ones.
+  items: Deque<Waiting> = Deque(),
+  pub outbox: Outbox = Outbox(),
+}
 
 pub fn Queue.new(settings: Settings) -> Queue { Queue { settings } }
 
-pub fn Queue.size(self) -> Size { @items.size }
+pub fn Queue.size(self) -> Size { @items.size + @outbox.waiting_words }
+
+pub fn Queue.has_speech(self) -> Bool { not @items.is_empty() }
 
 pub spec fn Queue.waiting(self) -> [Waiting] { @items.items() }
 
@@ -40,18 +49,27 @@ pub spec fn Queue.provisional(self) -> [Waiting] {
   @waiting()[(last_final else -1) + 1..]
 }
 
+// The first correction, once the speech that came before it has been shown.
+pub fn Queue.due_correction(self) -> read Sent? {
+  sent = try @outbox.first()
+  if @items.first() is some(next) and next.corrections_before <= sent.number { return none }
+  sent
+}
+
 // How long the next word has been waiting.
 pub fn Queue.lag(self, now: Duration) -> Duration {
+  if @due_correction() is some(sent) { return now - sent.heard_at }
   if @items.first() is some(next) { now - next.heard_at } else { 0s }
 }
 
 // Whether the next word has been held back for as long as any word may be.
 pub fn Queue.is_overdue(self, now: Duration) -> Bool {
-  not @items.is_empty() and @lag(now) >= @settings.max_hold_time
+  @size() > 0 and @lag(now) >= @settings.max_hold_time
 }
 
-// The next word, unless it's still being held back.
+// The next word of speech, unless it's still being held back or a correction comes first.
 pub fn Queue.next_due(self, now: Duration) -> ShownWord? {
+  if @due_correction() is not none { return none }
   next = try @items.first()
   is_steady = next.guessed_at is not some(time) or now - time >= @settings.hold_time
   if is_steady or @is_overdue(now) { next.shown } else { none }
@@ -91,7 +109,9 @@ pub fn Queue.add(edit self, upcoming: [Upcoming], is_final: Bool, now: Duration)
     batch[i - 1].heard_at = min(batch[i - 1].heard_at, batch[i].heard_at)
   }
 
-  for item in take batch { @items.push_back(item) }
+  for item in take batch {
+    @items.push_back(Waiting { ..item, corrections_before: @outbox.sent_count })
+  }
 }
 
 fn to_waiting(upcoming: Upcoming, is_final: Bool, now: Duration) -> Waiting {

@@ -21,6 +21,8 @@ pub data Line {
   // A final result inserted a word here that couldn't be shown. The mark stays until the
   // line leaves.
   has_missing_words: Bool = false,
+  // The line isn't new speech, but a copy of words that came too late to be shown in their place.
+  is_correction: Bool = false,
 }
 
 pub fn Line.speaker(self) -> Str { @words[0].word.speaker }
@@ -79,6 +81,13 @@ pub fn can_be_line(words: [ShownWord], settings: Settings) -> Bool {
   width <= settings.line_width and words.all(shown => shown.word.speaker == words[0].word.speaker)
 }
 
+// How many of these words go on a line that starts with the first.
+fn count_that_fit(words: [ShownWord], settings: Settings) -> Size {
+  var count: Size = 1
+  while count < words.size and can_be_line(words[..count + 1], settings) { count += 1 }
+  count
+}
+
 // Shows a word after the others. If it can't go on the open line, that line freezes. Returns false
 // if the word then has to wait for a scroll.
 pub fn Screen.add(edit self, word: ShownWord, now: Duration) -> Bool {
@@ -108,6 +117,27 @@ pub fn Screen.add(edit self, word: ShownWord, now: Duration) -> Bool {
   number = @scrolled + @lines.size
   @lines.push(Line { number, words: [word], is_frozen: false, changed_at: now })
   true
+}
+
+// Freezes the open line, and shows as many of a correction's words as fit on a frozen line of their
+// own. Returns how many that is, or 0 if they have to wait for a scroll.
+pub fn Screen.add_correction(edit self, words: [ShownWord], now: Duration) -> Size {
+  proved require not words.is_empty()
+  claim gives_time_to_read(old self, self, now) and leaves_frozen_lines(old self, self)
+
+  if edit @lines.last() is some(line) { line.is_frozen = true }
+  if @lines.size >= @settings.max_lines { return 0 }
+  if @lines.is_empty() { @top_since = now }
+  count = count_that_fit(words, @settings)
+  @lines.push(Line {
+    number: @scrolled + @lines.size,
+    words: copy words[..count],
+    is_frozen: true,
+    changed_at: now,
+    is_correction: true,
+  })
+
+  count
 }
 
 // Replaces a line's words. Its reading time starts again, unless only their statuses changed.
@@ -148,8 +178,7 @@ pub fn Screen.refill_open_line(edit self, words: [ShownWord], now: Duration) -> 
   proved require @has_open_line() and not words.is_empty()
   claim gives_time_to_read(old self, self, now) and leaves_frozen_lines(old self, self)
 
-  var count = 1
-  while count < words.size and can_be_line(words[..count + 1], @settings) { count += 1 }
+  count = count_that_fit(words, @settings)
   @rewrite(@lines.size - 1, copy words[..count], now)
   copy words[count..]
 }

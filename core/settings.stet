@@ -27,4 +27,6 @@ pub data Settings {
   frozen_corrections: FrozenCorrections = :wording,
   // How long finished captions stay unchanged before they scroll away, or none to leave them up.
   clear_after: Delay? = 5s,
+  // How long after its final result a correction may still begin to show, or none to send none.
+  correction_time_limit: Delay? = none,
 }

@@ -17,7 +17,7 @@ pub fn script(text: Str) -> List<Word> {
 
 // Writes a view with a slash between its lines, and with the speaker of each that isn't Ana's.
 // A provisional word is marked with ~ and an outdated one with #. A line that words are missing
-// from ends in ^.
+// from ends in ^, and a correction starts with ».
 pub fn drawn(view: View) -> Text {
   lines = view.lines.map(line => {
     marked = line.words.map(shown => match shown.status {
@@ -27,7 +27,8 @@ pub fn drawn(view: View) -> Text {
     })
 
     text = marked.join(" ") + (if line.has_missing_words { " ^" } else { "" })
-    if line.speaker() == "Ana" { text } else { "{line.speaker()}: {text}" }
+    named = if line.speaker() == "Ana" { text } else { "{line.speaker()}: {text}" }
+    if line.is_correction { "» {named}" } else { named }
   })
 
   lines.join(" / ")
