@@ -43,6 +43,8 @@ pub data View {
   // How long ago the first word that isn't showing yet was heard, or 0s if there's none.
   lag: Duration,
   waiting_words: Size,
+  // How many corrections have been given up so far, because they couldn't begin in time.
+  corrections_given_up: Size = 0,
 }
 
 // One final result, and when it arrived.
@@ -435,9 +437,15 @@ fn Captioner.refresh(edit self) -> View {
   claim @loses_no_word_of(old self)
   claim @now == old @now and @transcript == old @transcript
 
+  if @screen.settings.correction_time_limit is some(limit) { @queue.outbox.give_up(limit, @now) }
   @show_due_words()
   @clear_if_idle()
-  View { lines: @screen.lines, lag: @queue.lag(@now), waiting_words: @queue.size() }
+  View {
+    lines: @screen.lines,
+    lag: @queue.lag(@now),
+    waiting_words: @queue.size(),
+    corrections_given_up: @queue.outbox.given_up,
+  }
 }
 
 fn Captioner.show_due_words(edit self) {

@@ -18,6 +18,7 @@ pub type Outbox {
   items: Deque<Sent> = Deque(),
   pub readonly sent_count: Size = 0,
   pub readonly waiting_words: Size = 0,
+  pub readonly given_up: Size = 0,
 }
 
 pub fn Outbox.new() -> Outbox { Outbox {} }
@@ -38,4 +39,14 @@ pub fn Outbox.remove_words(edit self, count: Size) {
   @waiting_words -= count
   @items[0].shown += count
   if @items[0].rest().is_empty() { @items.pop_front() }
+}
+
+// Drops the corrections that haven't begun to show, and have waited for longer than the limit.
+pub fn Outbox.give_up(edit self, limit: Duration, now: Duration) {
+  // Only the first can have begun, and the others follow from the oldest to the newest.
+  oldest = if @items.first() is some(first) and first.shown > 0 { 1 } else { 0 }
+  while @items.get(oldest) is some(sent) and now - sent.heard_at > limit {
+    @waiting_words -= @items.remove(oldest).words.size
+    @given_up += 1
+  }
 }

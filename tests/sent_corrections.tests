@@ -1,7 +1,8 @@
 // Corrections that are sent on lines of their own, when the right words came too late.
 
 import captions { Captioner, Settings }
-import ./helpers { Run, script }
+import ./helpers { Run, drawn, script }
+import ./session { Call }
 
 const sending = Settings { line_width: 32, correction_time_limit: 10s }
 
@@ -84,4 +85,58 @@ test "a correction is cleared in a silence like any line" {
   expect run.screen_at(7.2s) == "all charges. / » man not guilty"
   expect run.screen_at(7.3s) == "» man not guilty"
   expect run.screen_at(7.9s) == ""
+}
+
+test "a correction may still begin exactly at the time limit" {
+  var run = after_verdict(Settings { ..sending, correction_time_limit: 1.3s })
+  expect run.screen_at(2.3s) == "all charges. / » man not guilty"
+  expect run.view_at(2.3s).corrections_given_up == 0
+}
+
+test "a correction is given up at the first call of any kind after the time limit" {
+  var run = after_verdict(Settings { ..sending, correction_time_limit: 1.2s })
+  expect run.view_at(2.2s).waiting_words == 3
+  view = match each(Call.all) {
+    :tick => run.captioner.advance(2.3s)
+    :partial => run.captioner.add_partial([], 2.3s)
+    :final_result => run.captioner.add_final([], 2.3s)
+  }
+
+  expect view.waiting_words == 0 and view.lag == 0s and view.corrections_given_up == 1
+  expect drawn(view) == "the jury found the man guilty of ^ / all charges."
+}
+
+test "a correction that has begun is shown to its end" {
+  var run = run_with(Settings { ..sending, correction_time_limit: 1.5s })
+  run.partial(0s, "please give all of the papers to the")
+  _ = run.final_result(
+    1s,
+    "Please give all of the papers that we looked at last week to the clerk.",
+  )
+  expect run.screen_at(2.3s) == "the clerk. / » papers that we looked at last"
+  expect run.screen_at(3s) == "» papers that we looked at last / » week to"
+  expect run.view_at(3s).corrections_given_up == 0
+}
+
+test "a correction is given up behind one that has begun, and the speech after it is kept" {
+  var run = run_with(Settings { ..sending, correction_time_limit: 1.5s })
+  run.partial(0s, "please give all of the papers to the")
+  _ = run.final_result(
+    1s,
+    "Please do not, whatever the judge says, give all of the documents to the clerk.",
+  )
+  _ = run.final_result(2s, "Thank you.")
+  expect run.screen_at(2.5s) == "the clerk. / » Please do not, whatever the"
+  expect run.view_at(2.5s).waiting_words == 8
+  expect run.view_at(2.6s).waiting_words == 5 and run.view_at(2.6s).corrections_given_up == 1
+  expect run.screen_at(5s) == "» judge says, give / Thank you."
+}
+
+test "a correction is given up while it waits behind speech" {
+  var run = run_with(Settings { ..sending, correction_time_limit: 0s })
+  run.partial(0s, guilty)
+  _ = run.final_result(1s, "{not_guilty} Ben: Thank you.")
+  expect run.view_at(1s).waiting_words == 5
+  expect run.view_at(1.1s).waiting_words == 2 and run.view_at(1.1s).corrections_given_up == 1
+  expect run.screen_at(4s) == "all charges. / Ben: Thank you."
 }
