@@ -99,10 +99,11 @@ pub fn Captioner.new(options: Settings) -> Captioner {
     and result.screen.lines.is_empty()
     and result.screen.settings == options
 
+  sends_corrections = options.correction_time_limit is not none
   Captioner {
     screen: Screen(options),
     queue: Queue(options),
-    proofreader: if options.correction_time_limit is none { none } else { Proofreader() },
+    proofreader: if sends_corrections { Proofreader(options.minor_words) } else { none },
   }
 }
 

@@ -15,11 +15,14 @@ fn Span.is_empty(self) -> Bool { @start == @end }
 type Mistake { seen: Span, heard: Span }
 
 // The words of each correction that a viewer who has read `seen` needs, in order.
-pub fn corrections_for(seen: [Word], heard: [Word]) -> List<Span> {
+pub fn corrections_for(seen: [Word], heard: [Word], minor_keys: Set<Text>) -> List<Span> {
   var spans = List<Span>()
   for mistake in find(seen, heard) {
     // Last words that the result only stops short of may start the next utterance.
     if mistake.heard.start == heard.size { continue }
+
+    differing = mistake.seen.of(seen) + mistake.heard.of(heard)
+    if differing.all(word => minor_keys.has(word.key()) or word.is_punctuation()) { continue }
 
     span = mistake.with_neighbors(seen, heard)
     if span.is_empty() { continue }

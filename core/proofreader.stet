@@ -10,11 +10,14 @@ import ./screen { Line }
 import ./words { Word }
 
 pub type Proofreader {
+  minor_keys: Set<Text>,
   // The current utterance's words that have left the screen, as they last looked.
   gone: List<Placed> = [],
 }
 
-pub fn Proofreader.new() -> Proofreader { Proofreader {} }
+pub fn Proofreader.new(minor_words: [Text]) -> Proofreader {
+  Proofreader { minor_keys: Set.of(minor_words.map(text => words.key_of_text(text))) }
+}
 
 pub fn Proofreader.see_off(edit self, line: Line) { @gone.append(revision.provisional_words(line)) }
 
@@ -30,5 +33,5 @@ pub fn Proofreader.finish(
   showing = slots.filter_map(slot => if slot.line >= top_line { slot.shown } else { none })
   seen = @gone.map(each => each.word) + showing + upcoming.map(each => each.word)
   @gone.clear()
-  mistakes.corrections_for(seen, heard).map(span => copy span.of(heard))
+  mistakes.corrections_for(seen, heard, @minor_keys).map(span => copy span.of(heard))
 }

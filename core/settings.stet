@@ -29,4 +29,6 @@ pub data Settings {
   clear_after: Delay? = 5s,
   // How long after its final result a correction may still begin to show, or none to send none.
   correction_time_limit: Delay? = none,
+  // Words such as "uh" and "the" that aren't worth a correction, in any case and punctuation.
+  minor_words: List<Text> = [],
 }

@@ -41,15 +41,23 @@ fn marks(listed: Str, properties: [Str]) -> Set<Int> {
 // are the same word, written in different styles.
 pub fn Word.key(self) -> Text { key_of_text(@text) }
 
-fn key_of_text(text: Str) -> Text {
+pub fn key_of_text(text: Str) -> Text {
   // Every word of every result comes through here, and most have no marks.
   if text.bytes.all(c => c.is_letter() or c.is_digit()) { return text.lower_ascii() }
 
+  bare = without_marks(text)
+  unicode.lower(if bare.is_empty() { text } else { bare })
+}
+
+// Whether it's only marks that stand alone, as the "!" of "Bonjour !" does.
+pub fn Word.is_punctuation(self) -> Bool { without_marks(@text).is_empty() }
+
+fn without_marks(text: Str) -> Text {
   // In plain text, these stand for an ellipsis and a dash.
   typeset = text.replace("...", "…").replace("--", "—")
   (_, opened) = unicode.split_prefix_where(typeset, c => opening_marks.has(Int(c)))
   (bare, _) = unicode.split_suffix_where(opened, c => closing_marks.has(Int(c)))
-  unicode.lower(if bare.is_empty() { text } else { bare })
+  bare
 }
 
 pub fn Word.says_the_same_as(self, other: Word) -> Bool {

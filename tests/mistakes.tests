@@ -5,7 +5,7 @@ import ./helpers { script }
 
 fn needed(seen: Text, final_result: Text) -> List<Text> {
   heard = script(final_result)
-  spans = mistakes.corrections_for(script(seen), heard)
+  spans = mistakes.corrections_for(script(seen), heard, Set.of(["uh", "um"]))
   spans.map(span => span.of(heard).map(word => word.text).join(" "))
 }
 
@@ -52,4 +52,16 @@ test needed {
   "it is very good", "it is very very good"          => ["very very good"]
   "at ten a m a new day", "at 10am a new day"        => ["at 10am a"]
   "we really should go on", "we should really go on" => ["we should really go"]
+}
+
+// A place needs none if all its old and new words are minor, or are marks that stand alone.
+test needed {
+  "so uh we go", "So, um, we go."   => []
+  "so we go", "So, uh, we go."      => []
+  "bonjour ana", "Bonjour -- Ana !" => []
+  "so uh we go", "So now we go."    => ["So now we"]
+  "so no we go", "So, uh, we go."   => ["So, uh, we"]
+  "so we go", "So, uh, now we go."  => ["So, uh, now we"]
+  "so uh never mind", "So, um."     => ["So, um."]
+  "it is 5", "it is - 5"            => ["is - 5"]
 }

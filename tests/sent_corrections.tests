@@ -140,3 +140,17 @@ test "a correction is given up while it waits behind speech" {
   expect run.view_at(1.1s).waiting_words == 2 and run.view_at(1.1s).corrections_given_up == 1
   expect run.screen_at(4s) == "all charges. / Ben: Thank you."
 }
+
+fn after_grant(minor_words: List<Text>) -> Text {
+  var run = run_with(Settings { ..sending, frozen_corrections: :nothing, minor_words })
+  run.partial(0s, "we did not get the grant for the new library")
+  _ = run.final_result(1s, "We did get a grant for the new library.")
+  run.screen_at(2.3s)
+}
+
+test after_grant {
+  []                  => "new library. / » did get a grant"
+  ["A", "the"]        => "new library. / » did get"
+  ["a,", "The."]      => "new library. / » did get"
+  ["A", "the", "not"] => "we did #not get #the grant for the / new library."
+}
