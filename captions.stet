@@ -309,6 +309,7 @@ fn Captioner.resume_leftovers(edit self, heard: [Word]) {
   }
 
   @scrolled_off = leftovers.filter(each => each.line < @screen.scrolled)
+  if edit @proofreader is some(proofreader) { proofreader.resume_leftovers(@screen.scrolled) }
   for row in 0..@screen.lines.size {
     @screen.mark_provisional(row, leftovers.count(each => each.line == @screen.lines[row].number))
   }
@@ -334,9 +335,9 @@ fn Captioner.finish_utterance(edit self, heard: [Word], take revised: Revision) 
   @leftovers = if @queue.has_speech() { [] } else { corrected.leftovers }
   @correction = none
   if edit @proofreader is some(proofreader) {
-    for words in proofreader.finish(heard, corrected.slots, revised.upcoming, @screen.scrolled) {
-      @queue.outbox.send(words, @now)
-    }
+    needed =
+      proofreader.finish(heard, corrected.slots, revised.upcoming, @leftovers, @screen.scrolled)
+    for words in needed { @queue.outbox.send(words, @now) }
   }
 
   @scrolled_off.clear()

@@ -14,11 +14,17 @@ fn Span.is_empty(self) -> Bool { @start == @end }
 // A place where words were replaced, inserted or dropped. One of the spans may be empty.
 type Mistake { seen: Span, heard: Span }
 
-// The words of each correction that a viewer who has read `seen` needs, in order.
-pub fn corrections_for(seen: [Word], heard: [Word], minor_keys: Set<Text>) -> List<Span> {
+// The words of each correction that a viewer who has read `seen` needs, in order. The last
+// `leftovers` of those may start the next utterance, so none can stand for a word of this one too.
+pub fn corrections_for(
+  seen: [Word],
+  heard: [Word],
+  leftovers: Size,
+  minor_keys: Set<Text>,
+) -> List<Span> {
   var spans = List<Span>()
-  for mistake in find(seen, heard) {
-    // Last words that the result only stops short of may start the next utterance.
+  for mistake in find(seen, heard, leftovers) {
+    // The result has only stopped short of these words.
     if mistake.heard.start == heard.size { continue }
 
     differing = mistake.seen.of(seen) + mistake.heard.of(heard)
@@ -38,15 +44,20 @@ pub fn corrections_for(seen: [Word], heard: [Word], minor_keys: Set<Text>) -> Li
 
 // Matches as many words as it can. Where there's a choice, it takes those that both start with,
 // then those that both end with, and then the earliest.
-fn find(seen: [Word], heard: [Word]) -> List<Mistake> {
+fn find(seen: [Word], heard: [Word], leftovers: Size) -> List<Mistake> {
   before = seen.map(word => word.key())
   after = heard.map(word => word.key())
   same_start = before.common_prefix(after).size
-  same_end = before[same_start..].common_suffix(after[same_start..]).size
+  same_end = if leftovers > 0 {
+    0
+  } else {
+    before[same_start..].common_suffix(after[same_start..]).size
+  }
+
   (seen_end, heard_end) = (seen.size - same_end, heard.size - same_end)
 
   var gaps = List<Mistake>(), seen_done = 0, heard_done = 0
-  for at, outcome in outcomes_of(align(before[..seen_end], after[..heard_end])) {
+  for at, outcome in outcomes_of(align(before[..seen_end - leftovers], after[..heard_end])) {
     if not outcome.is_kept { continue }
     gaps.push(Mistake {
       seen: Span { start: seen_done, end: at },

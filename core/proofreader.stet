@@ -3,6 +3,7 @@
 // The captioner's own list of the words that have scrolled off won't do, since that follows the
 // partial results once they're far enough back.
 
+import ./align { align, heard_count, outcomes_of }
 import ./mistakes
 import ./queue { Upcoming }
 import ./revision { Placed, Slot }
@@ -13,6 +14,8 @@ pub type Proofreader {
   minor_keys: Set<Text>,
   // The current utterance's words that have left the screen, as they last looked.
   gone: List<Placed> = [],
+  // The words that the last final result left over, as they last looked.
+  leftovers: List<Placed> = [],
 }
 
 pub fn Proofreader.new(minor_words: [Text]) -> Proofreader {
@@ -21,17 +24,43 @@ pub fn Proofreader.new(minor_words: [Text]) -> Proofreader {
 
 pub fn Proofreader.see_off(edit self, line: Line) { @gone.append(revision.provisional_words(line)) }
 
+// Starts an utterance with the leftovers. `top_line` is the number of the first line that's up.
+pub fn Proofreader.resume_leftovers(edit self, top_line: Int) {
+  @gone = @leftovers.filter(each => each.line < top_line)
+}
+
 // Ends the utterance, and returns the words of each correction that it needs. The slots have the
-// corrections that are shown in place, and `top_line` is the number of the first line that's up.
+// corrections that are shown in place.
 pub fn Proofreader.finish(
   edit self,
   heard: [Word],
   slots: [Slot],
   upcoming: [Upcoming],
+  leftovers: [Placed],
   top_line: Int,
 ) -> List<List<Word>> {
-  showing = slots.filter_map(slot => if slot.line >= top_line { slot.shown } else { none })
-  seen = @gone.map(each => each.word) + showing + upcoming.map(each => each.word)
-  @gone.clear()
-  mistakes.corrections_for(seen, heard, @minor_keys).map(span => copy span.of(heard))
+  var shown = replace(edit @gone, [])
+  for slot in slots {
+    if slot.line >= top_line and slot.shown is some(word) {
+      shown.push(Placed { word, line: slot.line })
+    }
+  }
+
+  @leftovers = copy shown.last_items(count_leftovers(shown, heard, leftovers))
+  seen = shown.map(each => each.word) + upcoming.map(each => each.word)
+  spans = mistakes.corrections_for(seen, heard, @leftovers.size, @minor_keys)
+  spans.map(span => copy span.of(heard))
 }
+
+// How many of the last words shown stand for the captioner's leftovers. They're the same words,
+// unless a partial result revised some of those long after they had left.
+fn count_leftovers(shown: [Placed], heard: [Word], leftovers: [Placed]) -> Size {
+  same = shown.common_suffix(leftovers).size
+  if same == leftovers.size { return same }
+
+  revised = heard.map(word => word.key()) + keys_of(leftovers[..leftovers.size - same])
+  outcomes = outcomes_of(align(revised, keys_of(shown[..shown.size - same])))
+  shown.size - heard_count(outcomes[..heard.size])
+}
+
+fn keys_of(placed: [Placed]) -> List<Text> { placed.map(each => each.word.key()) }

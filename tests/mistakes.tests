@@ -5,7 +5,7 @@ import ./helpers { script }
 
 fn needed(seen: Text, final_result: Text) -> List<Text> {
   heard = script(final_result)
-  spans = mistakes.corrections_for(script(seen), heard, Set.of(["uh", "um"]))
+  spans = mistakes.corrections_for(script(seen), heard, 0, Set.of(["uh", "um"]))
   spans.map(span => span.of(heard).map(word => word.text).join(" "))
 }
 

@@ -154,3 +154,57 @@ test after_grant {
   ["a,", "The."]      => "new library. / » did get"
   ["A", "the", "not"] => "we did #not get #the grant for the / new library."
 }
+
+fn after_carrying_over() -> Run {
+  var run = run_with(sending)
+  run.partial(0s, "the man is guilty we will start with the budget")
+  _ = run.final_result(1s, "The man is not guilty.")
+  run
+}
+
+test "words that are carried over past a correction are neither corrected nor shown twice" {
+  var run = after_carrying_over()
+  run.partial(1.2s, "we will start with the budget for next year")
+  expect run.view_at(1.2s).waiting_words == 6
+  expect run.screen_at(2.3s) == "~with ~the ~budget / » is not guilty."
+  expect run.screen_at(2.9s) == "» is not guilty. / ~for ~next ~year"
+  expect run.final_result(3.2s, "We will start with the budget for next year.")
+    == "» is not guilty. / for next year."
+  expect run.view_at(3.2s).waiting_words == 0
+}
+
+test "words can be carried over again while a correction is waiting" {
+  var run = after_carrying_over()
+  _ = run.final_result(1.2s, "We will")
+  expect run.screen_at(2.3s) == "#with #the #budget / » is not guilty."
+  expect run.final_result(2.4s, "start with the budget.") == "with the budget / » is not guilty."
+  expect run.view_at(2.4s).waiting_words == 0
+}
+
+test "a carried-over word that was wrong is corrected by the result that has it" {
+  var run = after_carrying_over()
+  _ = run.final_result(2.5s, "We won't start with the budget.")
+  expect run.screen_at(3s) == "» is not guilty. / » We won't start"
+}
+
+test "a result's last word isn't matched with a leftover word that repeats it" {
+  var run = run_with(Settings { ..sending, frozen_corrections: :nothing })
+  run.partial(0s, "the man is guilty and the woman is guilty")
+  _ = run.final_result(1s, "That man is guilty.")
+  _ = run.final_result(1.2s, "And the woman is guilty.")
+  expect run.screen_at(2.3s) == "is guilty / » That man"
+  expect run.view_at(2.3s).waiting_words == 0
+}
+
+test "leftover words that left long ago are compared as they last looked" {
+  rest = "and the judge thanked them for their work over the past three weeks"
+    + " and said that they were free to go home to their families"
+  revised = "the jury found the man not guilty of all charges {rest}"
+  var run = run_with(sending)
+  run.partial(0s, "so now {guilty} {rest}")
+  run.partial(8s, "so now then {revised}")
+  expect run.final_result(9s, "So now then.").ends_with(" / » now then.")
+  _ = run.final_result(9.5s, revised)
+  expect run.view_at(9.5s).waiting_words == 3
+  expect run.screen_at(12s) == "» now then. / » man not guilty"
+}
