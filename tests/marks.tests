@@ -34,6 +34,7 @@ fn gaps(said: [Text], seen: [Seen]) -> List<Gap> {
 fn seen_by(viewer: Viewer, utterance: Str) -> List<Seen> {
   var seen = List<Seen>()
   for number, line in viewer.lines {
+    if line.is_correction { continue }
     seen.extend(line.words.map(shown => Seen { text: plain(shown.word), line: number }))
   }
 

@@ -44,6 +44,7 @@ test "every word is shown once and in order if the recognizer only adds to its g
 
   session.finish(heard)
   expect session.viewer.words_read() == session.finals.flat_map(utterance => utterance.words)
+  expect session.viewer.has_had_no_correction()
 }
 
 // Returns where a result's words can only be new speech. That's after the last one that the viewer
@@ -86,7 +87,7 @@ test "new speech is shown once and in order, however the words before it are rev
 
 // `homes` has the frozen line that each word has been seen on.
 fn check_homes(edit homes: Map<Text, Int>, view: View) {
-  for line in view.lines {
+  for line in view.lines.filter(each => not each.is_correction) {
     for shown in line.words {
       expect (homes.get(shown.word.text) else line.number) == line.number
       if line.is_frozen { homes[shown.word.text] = line.number }
@@ -158,6 +159,7 @@ test "no word is repeated or lost if a final result leaves some for the next utt
 
   session.finish(heard)
   expect session.viewer.words_read() == session.finals.flat_map(utterance => utterance.words)
+  expect session.viewer.has_had_no_correction()
 }
 
 test "no word is repeated or lost if the next utterance only starts like the leftover words" (

@@ -24,6 +24,12 @@ pub fn any_settings(edit rng: random.Rng) -> Settings {
     max_hold_time: rng.below(3) * 500ms,
     frozen_corrections: FrozenCorrections.all[rng.below(3)],
     clear_after: if rng.below(2) == 0 { none } else { rng.below(3) * 2s },
+    correction_time_limit: match rng.below(4) {
+      0 | 1 => none
+      2 => rng.below(8) * 750ms
+      else => 10_000h
+    },
+    minor_words: ["A", "uh,"].filter(_ => rng.below(2) == 0).map(text => text),
   }
 }
 
@@ -44,21 +50,67 @@ pub fn Session.call(edit self, call: Call, heard: [Word], pause: Duration) -> Vi
     @finals.push(Utterance { words: copy heard, received_at: @now })
   }
 
+  first_new = @viewer.lines.size
   @viewer.watch(view, @now, after_final: call is :final_result)
   expect @captioner.transcript == @finals
+  for line in @viewer.lines[first_new..] {
+    if not line.is_correction { continue }
+    words = line.words.map(shown => shown.word)
+    expect @finals.any(each => has_run(each.words, words))
+  }
+
   view
 }
 
+fn has_run(words: [Word], run: [Word]) -> Bool {
+  for start in 0..words.size {
+    if words[start..].strip_prefix(run) is not none { return true }
+  }
+
+  false
+}
+
 // Ends the utterance, and checks that the display catches up by at least a word at a time, and by
-// just as many words as it said were waiting.
+// just as many words as it said were waiting, apart from corrections that it gives up.
 pub fn Session.finish(edit self, heard: [Word]) {
   var waiting = @call(:final_result, heard, 0s).waiting_words
-  total = @viewer.words_read().size + waiting
   while waiting > 0 {
+    (total, given_up) = (@viewer.word_count() + waiting, @viewer.given_up)
     left = @call(:tick, [], 1h).waiting_words
-    expect left < waiting and @viewer.words_read().size + left == total
+    lost = total - @viewer.word_count() - left
+    expect left < waiting
+    expect if @viewer.given_up == given_up {
+      lost == 0
+    } else {
+      lost >= @viewer.given_up - given_up
+    }
+
     waiting = left
   }
+
+  if @viewer.settings.correction_time_limit is not none and @viewer.given_up == 0 {
+    @check_every_word_was_shown()
+  }
+}
+
+// Each word that matters has been on the screen at least as often as the final results have it.
+fn Session.check_every_word_was_shown(self) {
+  var unseen = Map<Text, Int>()
+  for word in @finals.flat_map(each => each.words) {
+    if not is_minor(word, @viewer.settings) { unseen.increment(word.key()) }
+  }
+
+  for shown in @viewer.lines.flat_map(line => line.words) {
+    unseen.get_or_insert(shown.word.key(), 0) -= 1
+  }
+
+  expect unseen.all((_, count) => count <= 0)
+}
+
+// Whether a generated word is on the list of minor ones, or is no more than punctuation.
+pub fn is_minor(word: Word, settings: Settings) -> Bool {
+  plain(word) is "" | "?"
+    or settings.minor_words.any(text => text.trim_chars(",").lower_ascii() == plain(word))
 }
 
 pub fn any_call(edit rng: random.Rng) -> Call {

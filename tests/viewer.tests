@@ -8,6 +8,7 @@ pub data SeenLine {
   since: Duration,
   is_frozen: Bool,
   is_marked: Bool = false,
+  is_correction: Bool,
 }
 
 pub data Viewer {
@@ -16,6 +17,7 @@ pub data Viewer {
   lines: List<SeenLine> = [],
   top: Size = 0,
   top_since: Duration = 0s,
+  given_up: Size = 0,
 }
 
 // Checks the rules that hold for any input at all.
@@ -41,10 +43,18 @@ pub fn Viewer.watch(edit self, view: View, now: Duration, after_final: Bool) {
     }
 
     if line.number == @lines.size {
-      @lines.push(SeenLine { words: line.words, since: now, is_frozen: false })
+      is_correction = line.is_correction
+      @lines.push(SeenLine { words: line.words, since: now, is_frozen: false, is_correction })
     }
 
     edit seen = @lines[line.number]
+    expect line.is_correction == seen.is_correction
+    if line.is_correction {
+      expect @settings.correction_time_limit is not none
+      expect line.is_frozen and not line.has_missing_words and line.words == seen.words
+      expect line.words.all(shown => shown.status is :confirmed)
+    }
+
     if seen.words.map(shown => shown.word) != words {
       expect after_final or not seen.is_frozen
       seen.since = now
@@ -60,6 +70,9 @@ pub fn Viewer.watch(edit self, view: View, now: Duration, after_final: Bool) {
     seen.is_marked = line.has_missing_words
   }
 
+  expect view.corrections_given_up >= @given_up
+  expect view.corrections_given_up == 0 or @settings.correction_time_limit is not none
+  @given_up = view.corrections_given_up
   expect 0s <= view.lag <= now and (view.waiting_words > 0 or view.lag == 0s)
 
   // A word that can't be held back any longer only waits for the top line to be read.
@@ -70,11 +83,13 @@ pub fn Viewer.watch(edit self, view: View, now: Duration, after_final: Bool) {
 }
 
 // If a frozen line loses a word, no other frozen line gains it, and nor do the lines below those.
+// A correction is only a copy.
 fn Viewer.check_no_word_hops(self, view: View) {
   frozen_count = @top + @lines[@top..].count(line => line.is_frozen)
   frozen = view.lines.filter(line => line.number < frozen_count)
   below_before = @lines[frozen_count..].flat_map(line => line.words)
-  below = view.lines[frozen.size..].flat_map(line => line.words)
+  below =
+    view.lines[frozen.size..].filter(line => not line.is_correction).flat_map(line => line.words)
   for shown in frozen.flat_map(line => @lines[line.number].words) {
     gains = frozen.map(line => copies(line.words, shown) - copies(@lines[line.number].words, shown))
     if gains.all(gain => gain >= 0) { continue }
@@ -92,7 +107,16 @@ fn Viewer.has_read_top_line(self, now: Duration) -> Bool {
     and now - @top_since >= @settings.time_per_word * line.words.size
 }
 
-// Every word so far, as it last looked.
-pub fn Viewer.shown_words(self) -> List<ShownWord> { @lines.flat_map(line => line.words) }
+// Every word of speech so far, as it last looked.
+pub fn Viewer.shown_words(self) -> List<ShownWord> {
+  @lines.filter(line => not line.is_correction).flat_map(line => line.words)
+}
 
 pub fn Viewer.words_read(self) -> List<Word> { @shown_words().map(shown => shown.word) }
+
+pub fn Viewer.has_had_no_correction(self) -> Bool {
+  @given_up == 0 and @lines.all(line => not line.is_correction)
+}
+
+// How many words have been shown, with those of corrections.
+pub fn Viewer.word_count(self) -> Int { @lines.sum(line => line.words.size) }
