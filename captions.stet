@@ -329,10 +329,13 @@ fn Captioner.finish_utterance(edit self, heard: [Word], take revised: Revision) 
   corrected = corrections.correct(@screen, revised, is_final: true)
   corrected.drop_repeats(edit revised.upcoming)
   @queue.add(revised.upcoming, is_final: true, now: @now)
+  goes_on = @queue.has_speech()
   @correct_lines(corrected.slots)
   @screen.mark_missing_words(lines_missing_words(corrected.slots, revised.moved_later))
   spec slots = corrected.slots
-  @leftovers = if @queue.has_speech() { [] } else { corrected.leftovers }
+
+  // Words are only left over if no speech comes after them, on the open line or in the queue.
+  @leftovers = if goes_on or @queue.has_speech() { [] } else { corrected.leftovers }
   @correction = none
   if edit @proofreader is some(proofreader) {
     needed =

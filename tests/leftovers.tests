@@ -203,3 +203,12 @@ fn read_on(edit captioner: Captioner) -> Text {
   while captioner.advance(now).waiting_words > 0 { now += 100ms }
   captioner.advance(now).lines.map(line => line.text()).join(" ")
 }
+
+test "words aren't left over if the final result goes on after them" {
+  var run = Run {}
+  run.partial(0s, "we will meet again at ten thirty a m")
+  run.partial(0.5s, "we will meet again at 10:30am")
+  _ = run.final_result(1s, "we will meet again at 10:30am for")
+  expect run.final_result(1.2s, "thirty minutes")
+    == "we will meet again at #ten #thirty / #a #m for thirty minutes"
+}
