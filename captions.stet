@@ -10,7 +10,7 @@ part proofs/captions
 import ./core/corrections { Corrected, gain, reading, spoil_no_line, words_of }
 import ./core/missing { lines_missing_words }
 import ./core/proofreader { Proofreader }
-import ./core/queue { Queue }
+import ./core/queue { Queue, Waiting }
 import ./core/reply
 import ./core/revision {
   Placed, Revision, Slot, are_all_new, guessed_words, only_adds, agree_where_marked, placed_words,
@@ -197,7 +197,7 @@ pub fn Captioner.transcript_text(self) -> Text {
   text
 }
 
-// Every word that has scrolled off, is showing or is waiting, in reading order.
+// Every word of speech that has scrolled off, is showing or is waiting, in reading order.
 spec fn Captioner.all_words(self) -> [ShownWord] { @screen.words_shown() + @queue.words() }
 
 spec fn Captioner.copies(self, spelling: Text?) -> Int {
@@ -245,15 +245,22 @@ spec fn Captioner.loses_no_word_of(self, before: Captioner) -> Bool {
 // The view has the screen's lines, and says how many words are waiting, and since when.
 spec fn Captioner.is_drawn_by(self, view: View) -> Bool {
   waiting = @queue.waiting()
+  copied = @queue.outbox.waiting().sum(sent => sent.words.size - sent.shown)
   view.lines == @screen.lines
-    and view.waiting_words == waiting.size
-    and view.lag == if waiting.size > 0 { @now - waiting[0].heard_at } else { 0s }
+    and view.waiting_words == waiting.size + copied
+    and view.lag == if @next_waiting() is some(next) { @now - next.heard_at } else { 0s }
+}
+
+// The first word that isn't showing. A sent correction's is never a guess.
+spec fn Captioner.next_waiting(self) -> Waiting? {
+  sent = @queue.due_correction() else return @queue.waiting().first()
+  Waiting { shown: sent.words[sent.shown], heard_at: sent.heard_at }
 }
 
 // A word only waits if there's no room for it, or if it or a correction before it was guessed less
 // than `hold_time` ago. It isn't held back for that any longer than `max_hold_time`.
 spec fn Captioner.shows_all_it_can(self) -> Bool {
-  next = @queue.waiting().first() else return true
+  next = @next_waiting() else return true
   hold_time = @screen.settings.hold_time
   is_unsteady = (next.guessed_at is some(time) and @now - time < hold_time)
     or (@correction is some(correction) and @now - correction.guessed_at < hold_time)
@@ -323,7 +330,7 @@ fn Captioner.finish_utterance(edit self, heard: [Word], take revised: Revision) 
   claim @now == old @now and @transcript == old @transcript and @correction is none
   claim @moves_no_frozen_word_of(old self)
   claim if (every each in (old revised).upcoming { each.moved_from is none }) {
-    ends_with(bare(@queue.words()), (old revised).upcoming.map(each => each.word))
+    ends_with(bare(@all_words()), (old revised).upcoming.map(each => each.word))
   }
 
   corrected = corrections.correct(@screen, revised, is_final: true)
@@ -382,7 +389,7 @@ fn Captioner.correction_for(
 
 fn Captioner.correct_lines(edit self, slots: [Slot]) {
   proved require spoil_no_line(slots, @screen)
-  claim ends_with(@queue.words(), (old @queue).words())
+  claim ends_with(@all_words(), (old @queue).words())
   claim @screen.scrolled == (old @screen).scrolled
     and @screen.lines.size == (old @screen).lines.size
   claim every row, line in (old @screen).lines {
@@ -401,6 +408,8 @@ fn Captioner.correct_lines(edit self, slots: [Slot]) {
     invariant @screen.lines.size == (old @screen).lines.size
       and @screen.lines[row..] == (old @screen).lines[row..]
 
+    invariant if row < @screen.lines.size { @queue.words() == (old @queue).words() }
+    invariant ends_with(@all_words(), (old @queue).words())
     invariant every spelling: Text? {
       @copies(spelling) - (old self).copies(spelling)
         == (old @screen).lines[..row].sum(line => gain(line, slots, spelling))
@@ -418,7 +427,10 @@ fn Captioner.correct_lines(edit self, slots: [Slot]) {
 
 fn Captioner.correct_open_line(edit self, corrected: [ShownWord]) {
   proved require @screen.has_open_line() and not corrected.is_empty()
-  claim ends_with(@queue.words(), (old @queue).words())
+  claim gives_time_to_read(old @screen, @screen, @now) and leaves_frozen_lines(old @screen, @screen)
+  claim @screen.scrolled == (old @screen).scrolled
+    and @screen.lines.size == (old @screen).lines.size
+  claim ends_with(@all_words(), (old @queue).words())
   claim every spelling: Text? {
     @copies(spelling) - (old self).copies(spelling)
       == copies(bare(corrected), spelling)
@@ -428,9 +440,22 @@ fn Captioner.correct_open_line(edit self, corrected: [ShownWord]) {
   // The words that are due go on in the same step. If they only make up for those that were taken
   // off, the line then hasn't changed, and its reading time goes on.
   var wanted = copy corrected
-  while @queue.next_due(@now) is some(next) and can_be_line(wanted + [next], @screen.settings) {
+  while @queue.next_due(@now) is some(next) {
+    invariant wanted + @queue.words() == corrected + (old @queue).words()
+    invariant identical(@screen, old @screen) and not wanted.is_empty()
+
     wanted.push(next)
+    if not can_be_line(wanted, @screen.settings) {
+      _ = wanted.pop()
+      break
+    }
+
     @queue.remove_next()
+  }
+
+  prove every spelling: Text? {
+    copies(bare(wanted), spelling) + copies(bare(@queue.words()), spelling)
+      == copies(bare(corrected), spelling) + copies(bare((old @queue).words()), spelling)
   }
 
   @queue.put_back(@screen.refill_open_line(wanted, @now), @now)
@@ -473,6 +498,8 @@ fn Captioner.show_due_words(edit self) {
   loop {
     // Words only pass from the queue to the screen, and then off its top.
     invariant @all_words() == due
+    invariant gives_time_to_read(old @screen, @screen, @now)
+      and leaves_frozen_lines(old @screen, @screen)
 
     if @queue.due_correction() is some(sent) {
       count = @screen.add_correction(sent.rest(), @now)

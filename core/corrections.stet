@@ -30,6 +30,7 @@ pub data Corrected {
 
 // What a line reads with these slots: its words from earlier utterances, and then theirs.
 pub spec fn reading(line: Line, slots: [Slot]) -> [Word] {
+  if line.is_correction { return bare(line.words) }
   bare(line.words.filter(shown => shown.status is not :provisional)) + shown_on(slots, line.number)
 }
 
@@ -266,7 +267,9 @@ fn Draft.slots_of(self, line: Line) -> (Size, Size) {
 // The words that a line should have. The open line's may be too many for it.
 pub fn words_of(line: Line, slots: [Slot], is_final: Bool) -> List<ShownWord> {
   claim bare(result) == reading(line, slots)
+  claim if line.is_correction { result == line.words }
 
+  if line.is_correction { return line.words }
   var words = line.words.filter(shown => shown.status is not :provisional)
   for at, slot in slots {
     invariant bare(words) == reading(line, slots[..at])

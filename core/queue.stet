@@ -69,6 +69,8 @@ pub fn Queue.is_overdue(self, now: Duration) -> Bool {
 
 // The next word of speech, unless it's still being held back or a correction comes first.
 pub fn Queue.next_due(self, now: Duration) -> ShownWord? {
+  claim if result is some(word) { @words().first() == word }
+
   if @due_correction() is not none { return none }
   next = try @items.first()
   is_steady = next.guessed_at is not some(time) or now - time >= @settings.hold_time

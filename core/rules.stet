@@ -15,6 +15,10 @@ pub spec fn fits(words: [ShownWord], settings: Settings) -> Bool {
   words.size == 1 or words.sum(shown => Int(shown.word.width)) + spaces <= settings.line_width
 }
 
+pub spec fn are_confirmed(words: [ShownWord]) -> Bool {
+  every shown in words { shown.status is :confirmed }
+}
+
 pub spec fn bare(words: [ShownWord]) -> [Word] { words.map(shown => shown.word) }
 
 // These words have one speaker and fit, whatever their statuses.
@@ -45,6 +49,7 @@ pub spec fn gives_time_to_read(before: Screen, after: Screen, now: Duration) -> 
 
 pub spec fn is_unchanged(before: Line, after: Line) -> Bool {
   after.changed_at == before.changed_at
+    and after.is_correction == before.is_correction
     and after.words.map(shown => shown.word) == before.words.map(shown => shown.word)
 }
 
@@ -58,11 +63,15 @@ pub spec fn leaves_frozen_lines(before: Screen, after: Screen) -> Bool {
   }
 }
 
-// No frozen line is open again.
+// No frozen line is open again, and no correction has changed.
 pub spec fn thaws_no_line(before: Screen, after: Screen) -> Bool {
   every row, line in before.lines {
     at = row + before.scrolled - after.scrolled
-    if line.is_frozen and at >= 0 { at < after.lines.size and after.lines[at].is_frozen }
+    if line.is_frozen and at >= 0 {
+      at < after.lines.size
+        and after.lines[at].is_frozen
+        and (not line.is_correction or is_unchanged(line, after.lines[at]))
+    }
   }
 }
 
@@ -102,6 +111,7 @@ pub spec fn reads_the_same(before: Screen, after: Screen) -> Bool {
     and after.lines.size == before.lines.size
     and every row, line in before.lines {
       after.lines[row].is_frozen == line.is_frozen
+        and after.lines[row].is_correction == line.is_correction
         and bare(after.lines[row].words) == bare(line.words)
     }
 }

@@ -4,8 +4,8 @@
 part proofs/screen
 
 import ./rules {
-  bare, reads_the_same, fits, gives_time_to_read, has_one_speaker, leaves_frozen_lines,
-  thaws_no_line,
+  are_confirmed, bare, reads_the_same, fits, gives_time_to_read, has_one_speaker,
+  leaves_frozen_lines, thaws_no_line,
 }
 import ./settings { Settings }
 import ./words { ShownWord, copies }
@@ -36,7 +36,7 @@ pub type Screen {
   pub readonly scrolled: Int = 0,
   // When the top line became the top line.
   top_since: Duration = 0s,
-  // The words of the lines that have scrolled off, as they last looked.
+  // The speech on the lines that have scrolled off, as it last looked.
   words_gone: ProofOnly<List<ShownWord>> = proof_only([]),
 }
   // A new speaker starts a new line.
@@ -48,15 +48,25 @@ pub type Screen {
     line.number == @scrolled + row and (line.is_frozen or row == @lines.size - 1)
   }
 
+  // Nothing can join a correction, and its words are confirmed.
+  claim every line in @lines {
+    if line.is_correction { line.is_frozen and are_confirmed(line.words) }
+  }
+
 pub fn Screen.new(settings: Settings) -> Screen { Screen { settings } }
 
-// Every word that has scrolled off or is showing, in reading order.
+// A line's words, unless they're only a correction's copies.
+pub spec fn Line.speech(self) -> [ShownWord] {
+  if @is_correction { [] } else { @words }
+}
+
+// Every word of speech that has scrolled off or is showing, in reading order.
 pub spec fn Screen.words_shown(self) -> [ShownWord] {
-  @words_gone + @lines.flat_map(line => line.words)
+  @words_gone + @lines.flat_map(line => line.speech())
 }
 
 pub spec fn Screen.copies(self, spelling: Text?) -> Int {
-  copies(bare(@words_gone), spelling) + @lines.sum(line => copies(bare(line.words), spelling))
+  copies(bare(@words_gone), spelling) + @lines.sum(line => copies(bare(line.speech()), spelling))
 }
 
 pub spec fn Screen.has_open_line(self) -> Bool {
@@ -122,8 +132,14 @@ pub fn Screen.add(edit self, word: ShownWord, now: Duration) -> Bool {
 // Freezes the open line, and shows as many of a correction's words as fit on a frozen line of their
 // own. Returns how many that is, or 0 if they have to wait for a scroll.
 pub fn Screen.add_correction(edit self, words: [ShownWord], now: Duration) -> Size {
-  proved require not words.is_empty()
+  proved require not words.is_empty() and are_confirmed(words)
   claim gives_time_to_read(old self, self, now) and leaves_frozen_lines(old self, self)
+  claim @words_shown() == (old self).words_shown() and result <= words.size
+  claim if result > 0 {
+    @lines.last() is some(line) and line.is_correction and line.words == words[..result]
+  } else {
+    @lines.size == @settings.max_lines and every line in @lines { line.is_frozen }
+  }
 
   if edit @lines.last() is some(line) { line.is_frozen = true }
   if @lines.size >= @settings.max_lines { return 0 }
@@ -143,6 +159,7 @@ pub fn Screen.add_correction(edit self, words: [ShownWord], now: Duration) -> Si
 // Replaces a line's words. Its reading time starts again, unless only their statuses changed.
 pub fn Screen.rewrite(edit self, row: Size, take words: List<ShownWord>, now: Duration) {
   proved require row < @lines.size and has_one_speaker(words) and fits(words, @settings)
+  proved require if @lines[row].is_correction { words == @lines[row].words }
   claim gives_time_to_read(old self, self, now) and thaws_no_line(old self, self)
   claim if not (old @lines)[row].is_frozen { leaves_frozen_lines(old self, self) }
   claim every spelling: Text? {
@@ -165,6 +182,7 @@ pub fn Screen.mark_missing_words(edit self, numbers: [Int]) {
 // Makes the last `count` words of a line provisional again.
 pub fn Screen.mark_provisional(edit self, row: Size, count: Size) {
   require row < @lines.size and count <= @lines[row].words.size
+  require count == 0 or not @lines[row].is_correction
   claim every now: Duration { gives_time_to_read(old self, self, now) }
   claim leaves_frozen_lines(old self, self) and reads_the_same(old self, self)
   claim every spelling: Text? { @copies(spelling) == (old self).copies(spelling) }
@@ -207,7 +225,7 @@ pub fn Screen.scroll(edit self, now: Duration) -> Line? {
   if now - top.changed_at < @settings.min_reading_time { return none }
   if now - @top_since < @settings.time_per_word * top.words.size { return none }
 
-  @words_gone = proof_only(@words_gone + top.words)
+  @words_gone = proof_only(@words_gone + top.speech())
   @scrolled += 1
   @top_since = now
   @lines.remove(0)

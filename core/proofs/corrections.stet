@@ -8,6 +8,8 @@ proof fn uncorrected_line_is_sound(line: Line, slots: [Slot], settings: Settings
   require shown_on(slots, line.number) == guessed_words(line)
   claim make_a_line(reading(line, slots), settings)
 
+  statuses_take_no_room(line.words, settings)
+  if line.is_correction { return }
   settled = line.words.filter(shown => shown.status is not :provisional)
   guessed = line.words.filter(shown => shown.status is :provisional)
   prove settled.size + guessed.size == line.words.size
@@ -84,7 +86,7 @@ proof fn a_slot_lost_it(fewer: [Slot], more: [Slot], line: Int, spelling: Text?)
 }
 
 proof fn gain_is_in_the_slots(line: Line, slots: [Slot], earlier: [Slot], spelling: Text?) {
-  require shown_on(earlier, line.number) == guessed_words(line)
+  require shown_on(earlier, line.number) == guessed_words(line), not line.is_correction
   claim gain(line, slots, spelling)
     == copies(shown_on(slots, line.number), spelling)
       - copies(shown_on(earlier, line.number), spelling)
@@ -106,7 +108,7 @@ proof fn safe_slots_move_no_word(
     gain_is_in_the_slots(loser, slots, revision.slots, spelling)
     a_slot_lost_it(slots, revision.slots, loser.number, spelling)
     prove every line in screen.lines { gain(line, slots, spelling) <= 0 } by {
-      gain_is_in_the_slots(line, slots, revision.slots, spelling)
+      if not line.is_correction { gain_is_in_the_slots(line, slots, revision.slots, spelling) }
       a_slot_lost_it(revision.slots, slots, line.number, spelling)
     }
   }

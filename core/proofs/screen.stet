@@ -9,8 +9,8 @@ pub proof fn copies_are_of_words_shown(screen: Screen, spelling: Text?) {
 }
 
 proof fn copies_add_up(lines: [Line], spelling: Text?) {
-  claim copies(bare(lines.flat_map(line => line.words)), spelling)
-    == lines.sum(line => copies(bare(line.words), spelling))
+  claim copies(bare(lines.flat_map(line => line.speech())), spelling)
+    == lines.sum(line => copies(bare(line.speech()), spelling))
 
   if lines.size > 0 { copies_add_up(lines[..lines.size - 1], spelling) }
 }
