@@ -181,3 +181,47 @@ test "just the corrections that are needed are sent, in their turn or else given
   locate(edit expected, session.viewer, limit)
   for frame in frames { check_counts(frame, expected, session.viewer, limit) }
 }
+
+// This recognizer repeats, reorders and carries over its few words, so there's no model. But each
+// word of a final result has punctuation of its own, which tells whether a correction had it.
+test "every word of a final result is shown in a correction, or else in its turn" (seed: u64) {
+  var rng = random.new(seed), heard = List<Word>(), said = List<Word>()
+  settings = Settings { ..any_settings(edit rng), correction_time_limit: 10_000h }
+  var session = Session { captioner: Captioner(settings), viewer: Viewer { settings } }
+  (vocabulary, length) = (2 + rng.below(30), 3 + rng.below(60))
+  for _ in 0..150 {
+    word = any_word(edit rng, "w{rng.below(vocabulary)}")
+    revise(edit heard, edit rng, word)
+    if rng.below(12) == 0 {
+      start = max(heard.size - rng.below(6), 0)
+      rng.shuffle(edit heard[start..])
+    }
+
+    if rng.below(length) == 0 {
+      rest = heard.split_off(if rng.below(2) == 0 { heard.size } else { rng.below(heard.size + 1) })
+      for edit each in heard {
+        each.text += "!".repeat(said.size + 1)
+        said.push(each)
+      }
+
+      _ = session.call(:final_result, heard, 0s)
+      heard = rest
+    } else if rng.below(4) > 0 {
+      _ = session.call(:partial, heard, rng.below(5) * 400ms)
+    }
+  }
+
+  session.finish([])
+  expect session.viewer.given_up == 0
+  corrected = session.viewer.lines.filter(line => line.is_correction).flat_map(line => line.words)
+  expect Set.of(corrected).size == corrected.size
+
+  speech = session.viewer.words_read().map(word => word.key())
+  var passed = 0
+  for word in said {
+    if corrected.any(shown => shown.word == word) { continue }
+    found = speech[passed..].find(word.key())
+    expect found is not none
+    passed += 1 + (found else 0)
+  }
+}
