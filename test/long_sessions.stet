@@ -1,6 +1,6 @@
 // Times the package on long and awkward input, and checks that nothing is lost at that size.
 
-import captions { Captioner, Settings, Word }
+import captions { Captioner, Delay, Settings, Word }
 
 fn spoken(position: Int) -> Word {
   text = "w{position * 7919 % 1009}"
@@ -11,8 +11,14 @@ fn misheard(position: Int) -> Word { Word { ..spoken(position), text: "oops{posi
 
 // Sends a partial result after each word. Every 20th word is misheard, and put right 30 words later
 // or by the final result. Returns the words that are still waiting at the end.
-fn speak(utterances: Int, length: Int, pace: Duration) -> Int {
-  var captioner = Captioner(Settings { line_width: 42 }), now = 0s, waiting = 0
+fn speak(
+  utterances: Int,
+  length: Int,
+  pace: Duration,
+  correction_time_limit: Delay? = none,
+) -> Int {
+  var captioner = Captioner(Settings { line_width: 42, correction_time_limit })
+  var now = 0s, waiting = 0
   for _ in 0..utterances {
     var heard = List<Word>()
     for position in 0..length {
@@ -97,6 +103,26 @@ fn carry_over(length: Int) -> Int {
   view.waiting_words
 }
 
+// Lets a whole guess scroll by, and then sends a final result that changes every 20th word. Each of
+// their corrections has to be shown or given up. Returns the words that were waiting at first.
+fn correct_late(length: Int, limit: Duration) -> Int {
+  var captioner = Captioner(Settings { line_width: 42, correction_time_limit: limit }), now = 0s
+  guess = List.filled_by(length, at => if at % 20 == 0 { misheard(at) } else { spoken(at) })
+  _ = captioner.add_partial(guess, now)
+  while captioner.advance(now).waiting_words > 0 { now += 100ms }
+
+  var view = captioner.add_final(List.filled_by(length, spoken), now), shown = Set<Int>()
+  waiting = view.waiting_words
+  while view.waiting_words > 0 {
+    now += 100ms
+    view = captioner.advance(now)
+    shown.extend(view.lines.filter(line => line.is_correction).map(line => line.number))
+  }
+
+  if shown.size + view.corrections_given_up != length / 20 { panic("lost corrections") }
+  waiting
+}
+
 fn timed<E>(name: Str, run: fn() -> Int fails E) fails E {
   start = Clock.monotonic()
   waiting = run()
@@ -111,4 +137,8 @@ fn main() {
   timed("3,000 words, with 250 replies", () => interrupt(3000))
   timed("3,000 leftover words, a third of them misheard", () => carry_over(3000))
   timed("an hour's 9,000 words, revised all at once", () => rescore(9000))
+  timed("the day, with corrections on", () => speak(10_800, 20, 400ms, 10s))
+  timed("the same, too fast to read", () => speak(10_800, 20, 100ms, 1000h))
+  timed("9,000 words that have left, with 450 corrections", () => correct_late(9000, 1h))
+  timed("the same, with most given up", () => correct_late(9000, 10s))
 }
