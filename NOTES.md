@@ -37,7 +37,7 @@ SPEC.md is a short brief. These are the readings that were chosen where it's sil
 8. If a final result has a word for a showing line that the viewer will never see, the view says so,
    by an outdated word or by that line's mark.
 9. With corrections on, every word of a final result reaches the screen, in its place or in a
-   correction, unless it's minor or its correction is counted as given up.
+   correction, unless it's minor or its correction is counted as given up. Punctuation isn't a word.
 10. A correction that's sent has only consecutive words of one final result, and never shares a line
     with anything else. It's a copy, so rule 1 doesn't count its words as having moved.
 

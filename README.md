@@ -23,7 +23,8 @@ fn draw(view: View) {
     })
 
     mark = if line.has_missing_words { " […]" } else { "" }
-    Console.print("{line.speaker()}: {words.join(" ")}{mark}")
+    sign = if line.is_correction { "» " } else { "" }
+    Console.print("{sign}{line.speaker()}: {words.join(" ")}{mark}")
   }
 }
 
@@ -54,12 +55,13 @@ since the captions began. If it goes back, the call fails with `TimeWentBack` an
 
 The first three calls return a `View`. Draw every one, since reading time counts from that call.
 - `lines` runs from top to bottom. Each has a `number` that it keeps as it scrolls, its `words`,
-  `is_frozen`, `has_missing_words`, `speaker()` and `text()`. Speaker labels and the mark for missing
-  words take no room in a line, so draw them beside it.
+  `is_frozen`, `has_missing_words`, `is_correction`, `speaker()` and `text()`. Speaker labels and the
+  marks for missing words and corrections take no room in a line, so draw them beside it.
 - Each word's `status` is `:provisional`, `:confirmed`, or `:outdated` if the final result disagrees
   and the correction couldn't be shown.
 - `lag` is how long ago the first word that isn't showing was heard, and `waiting_words` counts those
-  words. None is skipped to catch up, so the lag grows while speech is too fast to read.
+  words. No speech is skipped to catch up, so the lag grows while it's too fast to read.
+- `corrections_given_up` counts the corrections so far that couldn't begin within their time limit.
 
 | Setting | Default | What it is |
 |-|-|-|
@@ -72,6 +74,8 @@ The first three calls return a `View`. Draw every one, since reading time counts
 | `max_hold_time` | 1s | When a word that keeps changing is shown anyway. |
 | `frozen_corrections` | `:wording` | What a frozen line takes from a final result: `:nothing`, changes of words or speaker, or `:everything`, with case and punctuation too. |
 | `clear_after` | 5s | How long a silence lasts before the lines scroll away, or `none`. |
+| `correction_time_limit` | `none` | Turns on sending corrections, and says how long after its final result one may still begin. |
+| `minor_words` | `[]` | Words such as "uh" and "the" that aren't worth sending a correction for. |
 
 ## Which corrections are shown
 The last line is *open* until a word is due that can't go on it, and then it's *frozen*.
@@ -90,7 +94,32 @@ replaced word needs none, since it's outdated, and nor does a reordered one that
 Partial results set no mark.
 
 There's a limit. A line that has already left can't be marked, and the mark doesn't keep one up, so a
-line that's due to leave in that very call goes unmarked too. Only the transcript has the word then.
+line that's due to leave in that very call goes unmarked too. Only the transcript has the word then,
+unless a correction is sent.
+
+## When the right words came too late
+Set `correction_time_limit`, and a viewer who read "the man guilty of" is sent "man not guilty" on a
+line whose `is_correction` is true. Each final result is compared with its utterance as the viewer
+reads it: the lines that have left, as they last looked, then the showing lines, after what can be put
+right in place, then the waiting words. Partial results send nothing.
+- **What needs one.** Each place where words were replaced, inserted or dropped, except for differences
+  only of case, punctuation or speaker, last words that the result only stops short of, and places where
+  all the old and new words are minor. Minor words match whatever their case and punctuation.
+- **What it says.** The result's words for that place, exactly as given, with the word on each side
+  unless it's another speaker's. With no words it isn't sent. Those that overlap or touch become one.
+- **Where it goes.** After the result's own words, and before later speech that isn't showing yet. It
+  starts a new line, wraps like speech, and is confirmed and frozen at once. It's only a copy, so the
+  lines that were wrong and the transcript stay as they are.
+- **When it's given up.** Its words count as waiting from when the result arrived. If it hasn't begun
+  by the first call more than the time limit after that, it's dropped and counted. One that has begun
+  is shown to its end.
+
+There's a limit. Where words are repeated or reordered, the comparison matches as many as it can in
+order: those that both versions start with, then those that both end with, and then the earliest. So a
+correction may be for another copy of a word than the one that changed, and a reordered word counts as
+dropped in one place and inserted in another, even if it only passed a minor word. Words that a result
+leaves over match none of its own. If the next utterance starts with them, they all count as its words,
+so when "I think that works" is left over and it goes on "I move that we close", "I move" may be sent.
 
 ## When the last words are rewritten as fewer
 Recognizers often turn "ten thirty a m" into "10:30am". When a result puts fewer words, but at least
@@ -141,24 +170,30 @@ Proved, for every call that returns:
 - A partial result or the passing of time never changes a frozen line's words, and nothing reopens one.
 - A final result moves no word off a frozen line. If the line loses a word, the call leaves no more
   copies of it than before on any other frozen line, or among the lines below and the waiting words.
+  The copies in sent corrections aren't counted.
+- A correction's line is frozen, its words are confirmed, and no call changes them or adds to them.
 - A line only leaves once it has read the same for the minimum reading time.
 - All of a line's words have the same speaker label, even after a correction.
 - There are at most `max_lines` lines, and each fits its width or is a single word.
 - If a result starts an utterance, or only adds to the words that have been shown or are waiting, all
-  of its words that hadn't been shown end up showing or waiting, last and in order. That leaves out
-  the result after one that left words over, one that arrives while a reordered word is waiting, and
-  one with a correction or a rewriting that hasn't been shown.
-- `advance` loses, repeats and reorders no word. If a correction of the open line is being held back,
-  that's only proved of the waiting words.
+  of its words that hadn't been shown end up showing or waiting, in order and after all other speech.
+  That leaves out the result after one that left words over, one that arrives while a reordered word
+  is waiting, and one with a correction or a rewriting that hasn't been shown.
+- `advance` loses, repeats and reorders no word of speech, and puts none on a correction's line. If a
+  correction of the open line is being held back, that's only proved of the waiting words.
 - Words only wait if the box is full and its top line is still being read, or if the next one or a
-  correction is within `hold_time` and `lag` is under `max_hold_time`. `waiting_words` counts them.
+  correction is within `hold_time` and `lag` is under `max_hold_time`. `waiting_words` counts them,
+  with those of sent corrections.
+- Giving up drops just the corrections that haven't begun and are past the limit, and counts each.
+  That every call does so, and shows the view that count, is only tested.
 - Each final result is added to `transcript` exactly as it was given, and no other call changes it.
 - A call fails only if its time goes back, and then it changes nothing.
 
 The proofs take the package's word for which spellings are the same word, for which words belong to
-the current utterance, and for when a word was heard or guessed and a line reached the top. Those are
-only tested. It isn't proved that a call never panics: positions in lists, and the number of leftover
-words on a line, are checked at run time.
+the current utterance, for whose turn it is between speech and a correction, and for when a word was
+heard or guessed and a line reached the top. Those are only tested. It isn't proved that a call never
+panics: positions in lists, the leftover words on a line, and that corrections have words and are sent
+in order of time, are checked at run time.
 
 Only tested, with examples and with generated recognizers that a simulated viewer watches:
 - A word that stays on a frozen line isn't shown again on another, even if the recognizer reorders
@@ -176,6 +211,11 @@ Only tested, with examples and with generated recognizers that a simulated viewe
 - A `:confirmed` word agrees with the final result, and one that disagrees is `:outdated`.
 - A final result marks each showing line that it has more words for than can be shown, and no other.
   Nothing else sets or clears a mark.
+- With corrections on, every word of a final result reaches the screen, in its place or in a correction,
+  unless it's minor, is only punctuation, or its correction is counted as given up.
+- A correction has only consecutive words of one final result. Which ones are sent, in what order and
+  when they're given up is checked against a plain model, where no word is repeated or reordered.
+- A result that leaves a line reading the same doesn't restart its reading time.
 - The value of `lag`, holding back, `time_per_word` and clearing, frame by frame against a plain model.
 - The alignment, which corrections are chosen, and `transcript_text()`.
 
@@ -184,4 +224,5 @@ A call's work grows with the length of the current utterance. On one core, a par
 about 3 µs in utterances of 20 words, and 0.2 ms on average in one of 3,000 (test/long_sessions.stet).
 That doubled with a number rewritten every 12 words.
 A revision that rewrites most of a long utterance takes time and memory in proportion to the square
-of its length. The transcript is kept in memory.
+of its length, and with corrections on, such a final result takes twice as long. The transcript is
+kept in memory.
