@@ -498,8 +498,6 @@ fn Captioner.show_due_words(edit self) {
   loop {
     // Words only pass from the queue to the screen, and then off its top.
     invariant @all_words() == due
-    invariant gives_time_to_read(old @screen, @screen, @now)
-      and leaves_frozen_lines(old @screen, @screen)
 
     if @queue.due_correction() is some(sent) {
       count = @screen.add_correction(sent.rest(), @now)

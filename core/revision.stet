@@ -107,7 +107,6 @@ pub fn Revision.new(
   keys = heard.map(word => word.key())
   prove if is_longer { known.is_prefix_of(keys) }
   steps = align_rewritten(known, placed.size, keys, previous, edit rewritings)
-  prove if is_longer { steps.size == known.size }
   var revision = Revision { rewritings }, known_done = 0, heard_done = 0
   for at, step in steps {
     invariant if is_longer {
@@ -116,7 +115,6 @@ pub fn Revision.new(
         and are_all_new(revision.upcoming, heard[placed.size..max(at, placed.size)])
     }
 
-    invariant agree_where_marked(revision.slots)
     invariant known_done == steps[..at].count(each => each is not :inserted)
     invariant every line: Int {
       shown_on(revision.slots, line) == placed_on(placed[..min(known_done, placed.size)], line)

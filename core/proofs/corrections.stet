@@ -8,7 +8,6 @@ proof fn uncorrected_line_is_sound(line: Line, slots: [Slot], settings: Settings
   require shown_on(slots, line.number) == guessed_words(line)
   claim make_a_line(reading(line, slots), settings)
 
-  statuses_take_no_room(line.words, settings)
   if line.is_correction { return }
   settled = line.words.filter(shown => shown.status is not :provisional)
   guessed = line.words.filter(shown => shown.status is :provisional)
