@@ -2,13 +2,14 @@
 
 ## Open questions
 SPEC.md is a short brief. These are the readings that were chosen where it's silent.
-- **Is a mark that stands alone a word that needs a correction?** No. If "Bonjour" is settled as
-  "Bonjour !", that's a difference only of punctuation, so the "!" may never be shown. But punctuation
-  inside a word makes it another word, as in "well" and "we'll".
-- **Do two speakers' corrections become one if they touch?** Yes. The second speaker still gets a new
-  line, but they begin, or are given up and counted, as one.
-- **Whose word was a dropped one?** The speaker's that it was shown under. If neither neighbor is
-  theirs, and the result has relabeled one that was, it's taken to have been relabeled too.
+- **Does a wipe take off a line that hasn't had its minimum reading time?** Not yet. The ticket says
+  that a wipe takes off the lines that are showing, but it doesn't lift rule 2, which SPEC.md gives
+  too. So that line is frozen, and leaves in the first call after it has had that time. Lines leave
+  from the top, so those below wait for it. Captions can thus outlast a cut by `min_reading_time`.
+- **May such a line still be corrected?** No, since that would restart its reading time. A final
+  result treats it as a line that has left, except that it gets its statuses and its mark (rule 8).
+- **Is another speaker's reply lost if it was being held back as a change to a wiped line?** No. A
+  reply is only a correction if it can be shown, so it becomes new speech, due when the change was.
 - **When is a line frozen?** As soon as a word is due that can't go on it, because the line is full
   or the speaker has changed.
 - **May a frozen line be corrected?** Yes, but only by a final result, and only in place.
@@ -25,7 +26,7 @@ SPEC.md is a short brief. These are the readings that were chosen where it's sil
 
 ## Rules that must always hold
 1. A word on a frozen line never moves to another line.
-2. Every line stays up for the minimum reading time.
+2. Every line stays up for the minimum reading time, even if it's wiped.
 3. A new speaker starts a new line.
 4. The saved transcript exactly matches the final results, including corrections that came too late
    to display.
@@ -40,8 +41,19 @@ SPEC.md is a short brief. These are the readings that were chosen where it's sil
    correction, unless it's minor or its correction is counted as given up. Punctuation isn't a word.
 10. A correction that's sent has only consecutive words of one final result, and never shares a line
     with anything else. It's a copy, so rule 1 doesn't count its words as having moved.
+11. A wipe loses no waiting word, and makes none appear twice.
+12. A word that appears after a wipe never joins a line from before it.
 
 ## Other rules
+- A word that was waiting only to move along a wiped line has been shown there, so it stops waiting.
+- Words that were waiting only behind a held-back change to a wiped line are due at once.
+- A mark that stands alone is punctuation. So if "Bonjour" is settled as "Bonjour !", no correction is
+  sent, and the "!" may never be shown. But punctuation inside a word makes it another word, as in
+  "well" and "we'll".
+- Two speakers' corrections become one if they touch. The second speaker still gets a new line, but
+  they begin, or are given up and counted, as one.
+- A dropped word belongs to the speaker that it was shown under. If neither neighbor is theirs, and
+  the result has relabeled one that was, it's taken to have been relabeled too.
 - A correction that's due freezes the open line, which stays frozen if the correction is given up.
 - If a result has any word in the place of the last ones shown, it has replaced them all, and hasn't
   only stopped short. So they all have to be minor for no correction to be sent.
