@@ -185,6 +185,15 @@ pub fn Captioner.advance(edit self, now: Duration) -> View fails TimeWentBack {
   @refresh()
 }
 
+// Takes the showing lines off, as for a break, and then lets time pass. A line that hasn't had the
+// minimum reading time is frozen, and leaves as soon as it has. The utterance goes on.
+pub fn Captioner.wipe(edit self, now: Duration) -> View fails TimeWentBack {
+  @set_time(now)
+  @correction = none
+  @screen.wipe()
+  @refresh()
+}
+
 // The transcript as text, with a line such as "Ana: Hello there." for each speaker's turn.
 pub fn Captioner.transcript_text(self) -> Text {
   var text = ""
@@ -468,6 +477,7 @@ fn Captioner.refresh(edit self) -> View {
   claim @now == old @now and @transcript == old @transcript
 
   if @screen.settings.correction_time_limit is some(limit) { @queue.outbox.give_up(limit, @now) }
+  while @screen.has_wiped_line() and @scroll() {}
   @show_due_words()
   @clear_if_idle()
   View {
@@ -513,10 +523,16 @@ fn Captioner.show_due_words(edit self) {
       }
     }
 
-    line = @screen.scroll(@now) else return
-    @scrolled_off.append(revision.provisional_words(line))
-    if edit @proofreader is some(proofreader) { proofreader.see_off(line) }
+    if not @scroll() { return }
   }
+}
+
+// Removes the top line and remembers its words. Returns false if it may still be being read.
+fn Captioner.scroll(edit self) -> Bool {
+  line = @screen.scroll(@now) else return false
+  @scrolled_off.append(revision.provisional_words(line))
+  if edit @proofreader is some(proofreader) { proofreader.see_off(line) }
+  true
 }
 
 fn Captioner.clear_if_idle(edit self) {

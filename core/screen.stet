@@ -34,6 +34,8 @@ pub type Screen {
   pub readonly lines: List<Line> = [],
   // How many lines have scrolled off.
   pub readonly scrolled: Int = 0,
+  // How many lines have been wiped or had left by then. Any that are still up are being read.
+  pub readonly wiped: Int = 0,
   // When the top line became the top line.
   top_since: Duration = 0s,
   // The speech on the lines that have scrolled off, as it last looked.
@@ -201,11 +203,19 @@ pub fn Screen.refill_open_line(edit self, words: [ShownWord], now: Duration) -> 
   copy words[count..]
 }
 
+// Freezes the lines that are showing, and frees them from the pace of scrolling.
+pub fn Screen.wipe(edit self) {
+  if edit @lines.last() is some(line) { line.is_frozen = true }
+  @wiped = @scrolled + @lines.size
+}
+
+pub fn Screen.has_wiped_line(self) -> Bool { @scrolled < @wiped }
+
 // Whether the viewer has had time to read the top line.
 pub spec fn Screen.top_line_is_read(self, now: Duration) -> Bool {
   @lines.first() is some(top)
     and now - top.changed_at >= @settings.min_reading_time
-    and now - @top_since >= @settings.time_per_word * top.words.size
+    and (top.number < @wiped or now - @top_since >= @settings.time_per_word * top.words.size)
 }
 
 // No line can take another word, and none may leave yet.
@@ -223,7 +233,8 @@ pub fn Screen.scroll(edit self, now: Duration) -> Line? {
 
   top = try @lines.first()
   if now - top.changed_at < @settings.min_reading_time { return none }
-  if now - @top_since < @settings.time_per_word * top.words.size { return none }
+  is_too_fast = now - @top_since < @settings.time_per_word * top.words.size
+  if is_too_fast and not @has_wiped_line() { return none }
 
   @words_gone = proof_only(@words_gone + top.speech())
   @scrolled += 1

@@ -83,3 +83,10 @@ pub fn Run.final_result(edit self, time: Duration, text: Str) -> Text {
   _ = @view_at(time)
   drawn(@captioner.add_final(script(text), time))
 }
+
+// The wipe takes the place of the timer's call at that time.
+pub fn Run.wipe(edit self, time: Duration) -> View {
+  if @now < time { _ = @view_at(time - 0.1s) }
+  @now = time
+  @captioner.wipe(time)
+}
