@@ -76,9 +76,9 @@ pub fn correct(screen: Screen, revision: Revision, is_final: Bool) -> Corrected 
   }
 
   // Each correction restarts a line's reading time. If partial results could correct a frozen line,
-  // a restless recognizer could keep it from ever scrolling.
+  // a restless recognizer could keep it from ever scrolling. Nor may anything keep a wiped line up.
   frozen = if is_final { screen.settings.frozen_corrections } else { :nothing }
-  first_line = if frozen is :nothing { screen.next_word_line() } else { screen.scrolled }
+  first_line = if frozen is :nothing { screen.next_word_line() } else { screen.first_unwiped() }
   var draft = Draft { screen, first_line, slots: revision.slots }
 
   for line in screen.lines {

@@ -211,6 +211,9 @@ pub fn Screen.wipe(edit self) {
 
 pub fn Screen.has_wiped_line(self) -> Bool { @scrolled < @wiped }
 
+// The number of the first line that has neither left nor been wiped.
+pub fn Screen.first_unwiped(self) -> Int { max(@scrolled, @wiped) }
+
 // Whether the viewer has had time to read the top line.
 pub spec fn Screen.top_line_is_read(self, now: Duration) -> Bool {
   @lines.first() is some(top)

@@ -146,3 +146,21 @@ test "a wiped line leaves on time while a change to a later one is being held ba
   expect run.screen_at(2s) == "~good ~mourning"
   expect run.screen_at(2.2s) == "~good ~morning"
 }
+
+// A result for this line comes while it's still up, and would fit on it.
+fn after_early_wipe(final_result: Text) -> Text {
+  var run = run_with(Settings { ..sending, frozen_corrections: :everything })
+  run.partial(0s, "the man is guilty")
+  _ = run.wipe(1s)
+  screen = run.final_result(2s, final_result)
+  expect run.view_at(2.3s).lines.all(line => line.number > 0)
+  screen
+}
+
+// A wiped line takes no correction, but says that it's wrong.
+test after_early_wipe {
+  "The man is not guilty."   => "the man is guilty ^ / » is not guilty."
+  "The men are guilty."      => "the #man #is guilty / » The men are guilty."
+  "The man is guilty again." => "the man is guilty / again."
+  "Ben: the man is guilty"   => "#the #man #is #guilty"
+}
