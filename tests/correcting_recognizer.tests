@@ -151,6 +151,7 @@ test "just the corrections that are needed are sent, in their turn or else given
   minor_words = List.filled_by(rng.below(2) * 60, _ => "{rng.below(6)}U{rng.below(20)},")
   settings = Settings { ..any_settings(edit rng), correction_time_limit: limit, minor_words }
   var session = Session { captioner: Captioner(settings), viewer: Viewer { settings } }
+  has_wipes = rng.below(2) == 0
   for utterance in 0..6 {
     var heard = List<Word>()
     count = rng.below(60)
@@ -160,10 +161,15 @@ test "just the corrections that are needed are sent, in their turn or else given
       if n < count - 4 or rng.below(3) == 0 {
         frames.push(record(edit session, :partial, heard, rng.below(5) * 250ms))
       }
+
+      if has_wipes and rng.below(8) == 0 { frames.push(record(edit session, :wipe, [], 100ms)) }
     }
 
     frames.push(record(edit session, :final_result, heard, 0s))
-    for _ in 0..rng.below(8) { frames.push(record(edit session, :tick, [], 500ms)) }
+    for _ in 0..rng.below(8) {
+      call = if has_wipes and rng.below(4) == 0 { Call.wipe } else { Call.tick }
+      frames.push(record(edit session, call, [], 500ms))
+    }
   }
 
   while frames[frames.size - 1].view.waiting_words > 0 {

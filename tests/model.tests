@@ -3,9 +3,10 @@
 // The model aligns nothing, since it's told what the recognizer changed. So the recognizer here
 // makes one change at a time, and leaves frozen lines alone.
 
-import captions { Line, Settings, ShownWord, View, Word }
+import captions { Captioner, Line, Settings, ShownWord, Status, View, Word }
 import random
-import ./session { Call, Session, any_call, any_word }
+import ./session { Call, Session, any_call, any_settings, any_word, plain }
+import ./viewer { Viewer }
 
 type Guess { word: Word, heard_at: Duration, steady_at: Duration }
 
@@ -21,6 +22,10 @@ type Model {
   lines: List<ModelLine> = [],
   top: Size = 0,
   top_since: Duration = 0s,
+  // The lines before this one have been wiped.
+  wiped: Size = 0,
+  // The recognizer leaves the words before this one alone.
+  settled: Size = 0,
   correction_steady_at: Duration = 0s,
   last_final_at: Duration = 0s,
 }
@@ -98,6 +103,22 @@ fn Model.scroll(edit self, now: Duration) -> Bool {
   true
 }
 
+fn Model.wipe(edit self) {
+  // A change to the word after one that came too late would be part of that correction (NOTES.md).
+  if @has_open_line() and @lines[@lines.size - 1].words != @words(@open_start(), @shown()) {
+    @settled = @shown() + 1
+  }
+
+  for edit line in @lines { line.is_frozen = true }
+  @wiped = @lines.size
+}
+
+fn Model.drop_wiped_lines(edit self, now: Duration) {
+  while @top < @wiped and now >= @lines[@top].changed_at + @settings.min_reading_time {
+    (@top, @top_since) = (@top + 1, now)
+  }
+}
+
 // Returns false if there's no room for the word yet.
 fn Model.show(edit self, word: Word, now: Duration) -> Bool {
   if @has_open_line() {
@@ -126,7 +147,13 @@ fn Model.is_silent(self, now: Duration) -> Bool {
     and @lines[@top..].all(line => now >= line.changed_at + delay)
 }
 
+fn Model.status_of(self, shown: Word, position: Int) -> Status {
+  if position >= @finished { return :provisional }
+  if plain(shown) == plain(@guesses[position].word) { :confirmed } else { :outdated }
+}
+
 fn Model.frame(edit self, now: Duration) -> View {
+  @drop_wiped_lines(now)
   if @correct_open_line(now) {
     while @guesses.get(@shown()) is some(next) and @is_due(next.steady_at, now) {
       if not @show(next.word, now) { break }
@@ -142,7 +169,7 @@ fn Model.frame(edit self, now: Duration) -> View {
     line = @lines[number]
     words = List.filled_by(line.words.size, at => ShownWord {
       word: line.words[at],
-      status: if line.start + at < @finished { :confirmed } else { :provisional },
+      status: @status_of(line.words[at], line.start + at),
     })
 
     lines.push(Line { number, words, is_frozen: line.is_frozen, changed_at: line.changed_at })
@@ -153,7 +180,7 @@ fn Model.frame(edit self, now: Duration) -> View {
 
 // Makes at most one change to the words that aren't final or frozen, or adds some after them.
 fn Model.revise(edit self, edit rng: random.Rng, word: Word, now: Duration) {
-  first = max(@finished, @open_start())
+  first = min(max(max(@finished, @open_start()), @settled), @guesses.size)
   at = first + rng.below(@guesses.size - first + 1)
   earlier = @guesses.get(at)?.word else return @insert(at, word, now)
   match rng.below(8) {
@@ -183,6 +210,29 @@ test "every frame is the model's, with its lag and its count of waiting words" (
 
     heard = model.words(model.finished, model.guesses.size)
     if call is :final_result { model.finish_utterance(now) }
+    expect session.call(call, heard, pause) == model.frame(now)
+  }
+}
+
+// A change to a wiped line stays in the later results, but is never shown. This model sends no
+// correction for it, and knows no replies, so those are checked by the recognizers made for them.
+test "every frame is the model's when the screen is wiped" (seed: u64) {
+  var rng = random.new(seed)
+  settings = Settings { ..any_settings(edit rng), correction_time_limit: none }
+  var session = Session { captioner: Captioner(settings), viewer: Viewer { settings } }
+  var model = Model { settings }
+  for n in 0..120 {
+    pause = rng.below(5) * (if rng.below(8) == 0 { 1s } else { 100ms })
+    now = session.now + pause
+    call = if rng.below(8) == 0 { Call.wipe } else { any_call(edit rng) }
+    if call is :partial | :final_result {
+      word = Word { ..any_word(edit rng, "w{n}"), speaker: "Guest {session.finals.size / 2}" }
+      model.revise(edit rng, word, now)
+    }
+
+    heard = model.words(model.finished, model.guesses.size)
+    if call is :final_result { model.finish_utterance(now) }
+    if call is :wipe { model.wipe() }
     expect session.call(call, heard, pause) == model.frame(now)
   }
 }

@@ -96,14 +96,21 @@ test "a correction may still begin exactly at the time limit" {
 test "a correction is given up at the first call of any kind after the time limit" {
   var run = after_verdict(Settings { ..sending, correction_time_limit: 1.2s })
   expect run.view_at(2.2s).waiting_words == 3
-  view = match each(Call.all) {
+  call = each(Call.all)
+  view = match call {
     :tick => run.captioner.advance(2.3s)
     :partial => run.captioner.add_partial([], 2.3s)
     :final_result => run.captioner.add_final([], 2.3s)
+    :wipe => run.captioner.wipe(2.3s)
   }
 
   expect view.waiting_words == 0 and view.lag == 0s and view.corrections_given_up == 1
-  expect drawn(view) == "the jury found the man guilty of ^ / all charges."
+  expect drawn(view)
+    == if call is :wipe {
+      "all charges."
+    } else {
+      "the jury found the man guilty of ^ / all charges."
+    }
 }
 
 test "a correction that has begun is shown to its end" {

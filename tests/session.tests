@@ -4,7 +4,7 @@ import captions { Captioner, FrozenCorrections, Settings, Utterance, View, Word 
 import random
 import ./viewer { Viewer }
 
-pub type Call = partial | final_result | tick
+pub type Call = partial | final_result | tick | wipe
 
 pub data Session {
   captioner: Captioner,
@@ -44,8 +44,10 @@ pub fn Session.call(edit self, call: Call, heard: [Word], pause: Duration) -> Vi
     :partial => @captioner.add_partial(heard, @now)
     :final_result => @captioner.add_final(heard, @now)
     :tick => @captioner.advance(@now)
+    :wipe => @captioner.wipe(@now)
   }
 
+  if call is :wipe { @viewer.wiped = @viewer.lines.size }
   if call is :final_result {
     @finals.push(Utterance { words: copy heard, received_at: @now })
   }

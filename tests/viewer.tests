@@ -18,6 +18,8 @@ pub data Viewer {
   top: Size = 0,
   top_since: Duration = 0s,
   given_up: Size = 0,
+  // How many lines there had been at the last wipe.
+  wiped: Size = 0,
 }
 
 // Checks the rules that hold for any input at all.
@@ -31,6 +33,9 @@ pub fn Viewer.watch(edit self, view: View, now: Duration, after_final: Bool) {
     expect @has_read_top_line(now)
     (@top, @top_since) = (@top + 1, now)
   }
+
+  // A wiped line only stays while it's being read.
+  expect @top >= @wiped or not @has_read_top_line(now)
 
   for row, line in view.lines {
     expect line.number == top + row
@@ -55,7 +60,9 @@ pub fn Viewer.watch(edit self, view: View, now: Duration, after_final: Bool) {
       expect line.words.all(shown => shown.status is :confirmed)
     }
 
+    if line.number < @wiped { expect line.is_frozen }
     if seen.words.map(shown => shown.word) != words {
+      expect line.number >= @wiped
       expect after_final or not seen.is_frozen
       seen.since = now
     }
@@ -104,7 +111,7 @@ fn copies(words: [ShownWord], of: ShownWord) -> Int {
 fn Viewer.has_read_top_line(self, now: Duration) -> Bool {
   line = @lines[@top]
   now - line.since >= @settings.min_reading_time
-    and now - @top_since >= @settings.time_per_word * line.words.size
+    and (@top < @wiped or now - @top_since >= @settings.time_per_word * line.words.size)
 }
 
 // Every word of speech so far, as it last looked.
