@@ -10,7 +10,7 @@ part proofs/captions
 import ./core/corrections { Corrected, gain, reading, spoil_no_line, words_of }
 import ./core/missing { lines_missing_words }
 import ./core/proofreader { Proofreader }
-import ./core/queue { Queue, Waiting }
+import ./core/queue { Queue, Upcoming, Waiting }
 import ./core/reply
 import ./core/revision {
   Placed, Revision, Slot, are_all_new, guessed_words, only_adds, agree_where_marked, placed_words,
@@ -189,7 +189,7 @@ pub fn Captioner.advance(edit self, now: Duration) -> View fails TimeWentBack {
 // minimum reading time is frozen, and leaves as soon as it has. The utterance goes on.
 pub fn Captioner.wipe(edit self, now: Duration) -> View fails TimeWentBack {
   @set_time(now)
-  @correction = none
+  @abandon_correction()
   @screen.wipe()
   @refresh()
 }
@@ -394,6 +394,14 @@ fn Captioner.correction_for(
   }
 
   Correction { words: wanted, guessed_at: @now, rewritings }
+}
+
+// The open line stays as it is, so the words that were waiting to move along it stay there.
+fn Captioner.abandon_correction(edit self) {
+  held = @correction.take() else return
+  unshown = @queue.take_provisional().filter(each => not each.is_reordered)
+  upcoming = unshown.map(each => Upcoming { word: each.shown.word, earlier: each })
+  @queue.add(upcoming, is_final: false, now: held.guessed_at)
 }
 
 fn Captioner.correct_lines(edit self, slots: [Slot]) {

@@ -194,6 +194,7 @@ test "every word of a final result is shown in a correction, or else in its turn
   var rng = random.new(seed), heard = List<Word>(), said = List<Word>()
   settings = Settings { ..any_settings(edit rng), correction_time_limit: 10_000h }
   var session = Session { captioner: Captioner(settings), viewer: Viewer { settings } }
+  if rng.below(2) == 0 { session.breaks = random.new(seed) }
   (vocabulary, length) = (2 + rng.below(30), 3 + rng.below(60))
   for _ in 0..150 {
     word = any_word(edit rng, "w{rng.below(vocabulary)}")

@@ -2,13 +2,13 @@
 
 import captions { View, Word }
 import random
-import ./session { Call, Session, any_call, any_word, plain, revise }
+import ./session { Call, Session, any_call, any_word, plain, revise, with_breaks }
 
 const few_words: List<Text> = ["the", "The", "the,", "a", "no", "No!", "", "?"]
 
 test "the rules hold however wildly the recognizer revises" (seed: u64) {
   var rng = random.new(seed), heard = List<Word>()
-  var session = Session(edit rng)
+  var session = with_breaks(edit rng)
   for _ in 0..80 {
     word = any_word(edit rng, few_words[rng.below(few_words.size)])
     at = rng.below(heard.size + 1)
@@ -31,7 +31,7 @@ test "the rules hold however wildly the recognizer revises" (seed: u64) {
 
 test "every word is shown once and in order if the recognizer only adds to its guess" (seed: u64) {
   var rng = random.new(seed), heard = List<Word>()
-  var session = Session(edit rng)
+  var session = with_breaks(edit rng)
   for _ in 0..80 {
     for _ in 0..rng.below(4) {
       heard.push(any_word(edit rng, few_words[rng.below(few_words.size)]))
@@ -62,7 +62,7 @@ fn new_speech_start(heard: [Text], read_so_far: [Text], edit passed_over: Set<Te
 test "new speech is shown once and in order, however the words before it are revised" (seed: u64) {
   var rng = random.new(seed), heard = List<Word>(), owed = Set<Text>(), passed_over = Set<Text>()
   length = 5 + rng.below(100)
-  var session = Session(edit rng)
+  var session = with_breaks(edit rng)
   for n in 0..100 {
     utterance = "u{session.finals.size}w"
     for change in 0..rng.below(4) {
@@ -99,7 +99,7 @@ fn check_homes(edit homes: Map<Text, Int>, view: View) {
 test "a word on a frozen line is never seen on another line" (seed: u64) {
   var rng = random.new(seed), heard = List<Word>(), homes = Map<Text, Int>()
   is_one_utterance = rng.below(2) == 0
-  var session = Session(edit rng)
+  var session = with_breaks(edit rng)
   for n in 0..120 {
     word = any_word(edit rng, "w{n}")
     at = rng.below(heard.size + 1)
@@ -119,7 +119,7 @@ test "a word on a frozen line is never seen on another line" (seed: u64) {
 
 test "a frozen word isn't seen again when the recognizer reorders its words" (seed: u64) {
   var rng = random.new(seed), heard = List<Word>(), homes = Map<Text, Int>(), reordered = 0
-  var session = Session(edit rng)
+  var session = with_breaks(edit rng)
 
   // Only the last 16 words that scrolled off are remembered as they were shown. So an utterance
   // either stays that short, or has each of its words reordered once and within a phrase.
@@ -145,7 +145,7 @@ test "no word is repeated or lost if a final result leaves some for the next utt
   seed: u64,
 ) {
   var rng = random.new(seed), heard = List<Word>()
-  var session = Session(edit rng)
+  var session = with_breaks(edit rng)
   for n in 0..60 {
     heard.push(any_word(edit rng, "w{n}"))
     if rng.below(5) == 0 {
@@ -166,7 +166,7 @@ test "no word is repeated or lost if the next utterance only starts like the lef
   seed: u64,
 ) {
   var rng = random.new(seed), heard = List<Word>(), first_cut = 0
-  var session = Session(edit rng)
+  var session = with_breaks(edit rng)
   for n in 0..60 {
     for count in 0..1 + rng.below(4) { heard.push(any_word(edit rng, "w{n}-{count}")) }
     _ = session.call(:partial, heard, rng.below(5) * 150ms)
@@ -196,7 +196,7 @@ test "no word is repeated or lost if the next utterance only starts like the lef
 
 test "no leftover word is repeated if some are misheard as they come back" (seed: u64) {
   var rng = random.new(seed), in_doubt = Set<Word>()
-  var session = Session(edit rng)
+  var session = with_breaks(edit rng)
   for n in 0..10 {
     spoken = List.filled_by(3 + rng.below(14), at => any_word(edit rng, "w{n}-{at}"))
     _ = session.call(:partial, spoken, 1s)
@@ -229,4 +229,43 @@ test "no leftover word is repeated if some are misheard as they come back" (seed
   said = session.finals.flat_map(utterance => utterance.words)
   expect session.viewer.words_read().filter(word => not in_doubt.has(word))
     == said.filter(word => not in_doubt.has(word))
+}
+
+// A word that's moving along the open line is showing there and waiting too.
+test "a wipe neither loses nor repeats a word while the recognizer reorders them" (seed: u64) {
+  var rng = random.new(seed), in_doubt = Set<Text>()
+  var session = Session(edit rng)
+  for utterance in 0..10 {
+    var heard = List<Word>()
+    for n in 0..1 + rng.below(3) {
+      for count in 0..1 + rng.below(4) {
+        heard.push(Word { ..any_word(edit rng, "{utterance}-{n}-{count}"), speaker: "Ana" })
+      }
+
+      _ = session.call(:partial, heard, 0s)
+      while session.call(:tick, [], 1h).waiting_words > 0 {}
+
+      // One of the last words moves to the end, and the speaker may go on.
+      heard.push(heard.remove(max(heard.size - 1 - rng.below(4), 0)))
+      if rng.below(2) == 0 {
+        heard.push(Word { ..any_word(edit rng, "{utterance}-{n}"), speaker: "Ana" })
+      }
+
+      for _ in 0..1 + rng.below(2) {
+        // A new word that isn't waiting may have been taken for a moved one's correction
+        // (README.md).
+        if session.call(:partial, heard, rng.below(3) * 100ms).waiting_words == 0 {
+          in_doubt.add("{utterance}-{n}")
+        }
+      }
+
+      _ = session.call(:wipe, [], rng.below(3) * 100ms)
+    }
+
+    session.finish(heard)
+  }
+
+  said = session.finals.flat_map(utterance => utterance.words.map(plain))
+  shown = session.viewer.words_read().map(plain)
+  expect shown.sorted() == said.filter(text => shown.has(text) or not in_doubt.has(text)).sorted()
 }

@@ -11,6 +11,8 @@ pub data Session {
   viewer: Viewer,
   now: Duration = 0s,
   finals: List<Utterance> = [],
+  // Decides which calls are followed by a wipe, if any are.
+  breaks: random.Rng? = none,
 }
 
 pub fn any_settings(edit rng: random.Rng) -> Settings {
@@ -38,7 +40,21 @@ pub fn Session.new(edit rng: random.Rng) -> Session {
   Session { captioner: Captioner(settings), viewer: Viewer { settings } }
 }
 
+// Half of these sessions wipe the screen now and then.
+pub fn with_breaks(edit rng: random.Rng) -> Session {
+  var session = Session(edit rng)
+  if rng.below(2) == 0 { session.breaks = random.new(u64(rng.below(1 << 32))) }
+  session
+}
+
+// Returns the call's own view, even if a wipe follows it.
 pub fn Session.call(edit self, call: Call, heard: [Word], pause: Duration) -> View {
+  view = @watch_call(call, heard, pause)
+  if edit @breaks is some(rng) and rng.below(6) == 0 { _ = @watch_call(:wipe, [], 0s) }
+  view
+}
+
+fn Session.watch_call(edit self, call: Call, heard: [Word], pause: Duration) -> View {
   @now += pause
   view = match call {
     :partial => @captioner.add_partial(heard, @now)
@@ -75,10 +91,11 @@ fn has_run(words: [Word], run: [Word]) -> Bool {
 // Ends the utterance, and checks that the display catches up by at least a word at a time, and by
 // just as many words as it said were waiting, apart from corrections that it gives up.
 pub fn Session.finish(edit self, heard: [Word]) {
-  var waiting = @call(:final_result, heard, 0s).waiting_words
+  var waiting = @watch_call(:final_result, heard, 0s).waiting_words
   while waiting > 0 {
     (total, given_up) = (@viewer.word_count() + waiting, @viewer.given_up)
-    left = @call(:tick, [], 1h).waiting_words
+    call = if @breaks is not none and waiting % 3 == 0 { Call.wipe } else { Call.tick }
+    left = @watch_call(call, [], 1h).waiting_words
     lost = total - @viewer.word_count() - left
     expect left < waiting
     expect if @viewer.given_up == given_up {

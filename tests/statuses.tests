@@ -2,14 +2,14 @@
 
 import captions { Word }
 import random
-import ./session { Session, any_call, any_word, plain, revise }
+import ./session { any_call, any_word, plain, revise, with_breaks }
 
 fn meaning(word: Word) -> (Text, Text) { (word.speaker, plain(word)) }
 
 // No two words have the same text here, so it's clear which ones a final result agrees with.
 test "a word is confirmed if the final result has it, and outdated if it doesn't" (seed: u64) {
   var rng = random.new(seed), heard = List<Word>()
-  var session = Session(edit rng)
+  var session = with_breaks(edit rng)
   for n in 0..100 {
     word = any_word(edit rng, "w{n}")
     revise(edit heard, edit rng, word)
@@ -28,7 +28,7 @@ test "a word is confirmed if the final result has it, and outdated if it doesn't
 // Each utterance has three words of its own, which it repeats and reorders.
 test "the confirmed words can be read off the final results, in order" (seed: u64) {
   var rng = random.new(seed), heard = List<Word>()
-  var session = Session(edit rng)
+  var session = with_breaks(edit rng)
   for _ in 0..100 {
     word = any_word(edit rng, "u{session.finals.size}w{rng.below(3)}")
     if rng.below(12) == 0 { rng.shuffle(edit heard) } else { revise(edit heard, edit rng, word) }

@@ -3,7 +3,7 @@
 
 import captions { Word }
 import random
-import ./session { Session, any_word }
+import ./session { any_word, with_breaks }
 
 // Each word that's said has a text of its own. One that repeats another differs from it only in its
 // punctuation.
@@ -39,7 +39,7 @@ fn Recognizer.speak(edit self, edit rng: random.Rng) -> List<Word> {
 
 test "what a result adds is shown, even if it repeats words that were dropped" (seed: u64) {
   var rng = random.new(seed), recognizer = Recognizer {}
-  var session = Session(edit rng)
+  var session = with_breaks(edit rng)
   for _ in 0..25 {
     for _ in 0..rng.below(3) {
       recognizer.tidy(edit rng)
@@ -69,7 +69,7 @@ test "after a rewriting that keeps the last words, the next result may repeat an
   seed: u64,
 ) {
   var rng = random.new(seed), recognizer = Recognizer {}
-  var session = Session(edit rng)
+  var session = with_breaks(edit rng)
   for _ in 0..10 {
     spoken = List.filled_by(3 + rng.below(12), _ => recognizer.new_word(edit rng))
     _ = session.call(:partial, spoken, 1s)

@@ -164,3 +164,21 @@ test after_early_wipe {
   "The man is guilty again." => "the man is guilty / again."
   "Ben: the man is guilty"   => "#the #man #is #guilty"
 }
+
+test "a word that was waiting to move along a wiped line isn't shown again" {
+  var run = Run {}
+  run.partial(0s, "we really should")
+  run.partial(2.9s, "we should really go")
+  expect run.wipe(3s).waiting_words == 1
+  expect run.screen_at(3.2s) == "~go"
+  expect run.final_result(4s, "We should really go on.") == "go on."
+}
+
+test "a moved word that has already been taken off the wiped line still appears" {
+  var run = run_with(Settings { line_width: 16, max_lines: 1 })
+  run.partial(0s, "we really should")
+  run.partial(1s, "we shouldn't've really")
+  expect run.screen_at(1.3s) == "~we ~shouldn't've"
+  _ = run.wipe(2s)
+  expect run.screen_at(3.3s) == "~really"
+}
