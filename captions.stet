@@ -11,7 +11,7 @@ import ./core/corrections { Corrected, gain, reading, spoil_no_line, words_of }
 import ./core/missing { lines_missing_words }
 import ./core/proofreader { Proofreader }
 import ./core/queue { Queue, Upcoming, Waiting }
-import ./core/reply
+import ./core/reply { AsSpeech }
 import ./core/revision {
   Placed, Revision, Slot, are_all_new, guessed_words, only_adds, agree_where_marked, placed_words,
   stand_for,
@@ -62,7 +62,12 @@ const leftover_lifetime = 2s
 
 // The words that a partial result wants the open line to have, and since when. Showing them may
 // change how many words come before a rewriting, so the rewritings as they'll be then go with it.
-type Correction { words: List<ShownWord>, guessed_at: Duration, rewritings: List<Rewriting> }
+type Correction {
+  words: List<ShownWord>,
+  guessed_at: Duration,
+  rewritings: List<Rewriting>,
+  reply: AsSpeech?,
+}
 
 pub type Captioner {
   // Every final result, exactly as it was given.
@@ -121,16 +126,21 @@ pub fn Captioner.add_partial(edit self, heard: [Word], now: Duration) -> View fa
   claim @transcript == old @transcript
 
   @set_time(now)
-  var revised = @compare(heard, is_final: false)
+  var (revised, held_reply) = @compare(heard, is_final: false)
   corrected = corrections.correct(@screen, revised, is_final: false)
   corrected.drop_repeats(edit revised.upcoming)
   @queue.add(revised.upcoming, is_final: false, now: now)
   before = @scrolled_off.size
   @scrolled_off = revised.update_scrolled_off(@scrolled_off)
   @rewritings = revision.after_scrolling(revised.rewritings, before, @scrolled_off.size)
+  if edit held_reply is some(speech) {
+    speech.rewritings = revision.after_scrolling(speech.rewritings, before, @scrolled_off.size)
+  }
+
   @correction = @correction_for(
     corrected,
     revision.after_scrolling(revised.rewritings_in(corrected.slots), before, @scrolled_off.size),
+    held_reply,
   )
   @last_guess = take revised.keys
   @refresh()
@@ -156,7 +166,7 @@ pub fn Captioner.add_final(edit self, heard: [Word], now: Duration) -> View fail
   }
 
   @set_time(now)
-  revised = @compare(heard, is_final: true)
+  (revised, _) = @compare(heard, is_final: true)
   spec compared = self
   @finish_utterance(heard, revised)
   spec finished = self
@@ -283,11 +293,12 @@ fn Captioner.set_time(edit self, now: Duration) fails TimeWentBack {
   @now = now
 }
 
-// Aligns a result with the current utterance, whose waiting words it takes out of the queue.
-fn Captioner.compare(edit self, heard: [Word], is_final: Bool) -> Revision {
-  claim stand_for(result.slots, @screen) and agree_where_marked(result.slots)
+// Aligns a result with the current utterance, whose waiting words it takes out of the queue. If
+// it takes a partial result's reply for a correction, it also returns what that would be as speech.
+fn Captioner.compare(edit self, heard: [Word], is_final: Bool) -> (Revision, AsSpeech?) {
+  claim stand_for(result.0.slots, @screen) and agree_where_marked(result.0.slots)
   claim if (old self).is_continued_by(heard) {
-    are_all_new(result.upcoming, heard[(old self).shown_so_far().size..])
+    are_all_new(result.0.upcoming, heard[(old self).shown_so_far().size..])
   }
 
   claim reads_the_same(old @screen, @screen)
@@ -300,9 +311,14 @@ fn Captioner.compare(edit self, heard: [Word], is_final: Bool) -> Revision {
   revised = Revision(placed, waiting, heard, @last_guess, rewritings)
 
   // Another speaker's words are only a correction if it can be shown.
-  found = reply.find(revised.slots) else return revised
-  if found.is_shown(corrections.correct(@screen, revised, is_final).slots) { return revised }
-  Revision(placed, waiting, heard, @last_guess, found.among(rewritings, revised))
+  found = reply.find(revised.slots) else return (revised, none)
+  is_shown = found.is_shown(corrections.correct(@screen, revised, is_final).slots)
+  if is_shown and is_final { return (revised, none) }
+
+  speaking = Revision(placed, waiting, heard, @last_guess, found.among(rewritings, revised))
+  if not is_shown { return (speaking, none) }
+  held_reply = reply.as_speech(revised, speaking)
+  (revised, held_reply)
 }
 
 // Some recognizers finalize only the start of their last guess, and begin the next utterance with
@@ -385,22 +401,29 @@ fn Captioner.correction_for(
   self,
   corrected: Corrected,
   take rewritings: List<Rewriting>,
+  take held_reply: AsSpeech?,
 ) -> Correction? {
   line = try @screen.open_line()
   wanted = words_of(line, corrected.slots, is_final: false)
   if wanted == line.words { return none }
   if @correction is some(earlier) and earlier.words == wanted {
-    return Correction { ..earlier, rewritings }
+    return Correction { ..earlier, rewritings, reply: held_reply }
   }
 
-  Correction { words: wanted, guessed_at: @now, rewritings }
+  Correction { words: wanted, guessed_at: @now, rewritings, reply: held_reply }
 }
 
-// The open line stays as it is, so the words that were waiting to move along it stay there.
+// The open line stays as it is, so the words that were waiting to move along it stay there. A
+// reply that was to be shown on it is due when the correction would have been.
 fn Captioner.abandon_correction(edit self) {
   held = @correction.take() else return
   unshown = @queue.take_provisional().filter(each => not each.is_reordered)
-  upcoming = unshown.map(each => Upcoming { word: each.shown.word, earlier: each })
+  var upcoming = unshown.map(each => Upcoming { word: each.shown.word, earlier: each })
+  if held.reply is some(speech) {
+    upcoming = speech.words + upcoming
+    @rewritings = speech.rewritings
+  }
+
   @queue.add(upcoming, is_final: false, now: held.guessed_at)
 }
 

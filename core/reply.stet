@@ -1,11 +1,26 @@
 // Finds where a result goes on to another speaker in the place of the last words shown. An
 // alignment takes that reply for their correction, so it would be lost if that can't be shown.
 
+import ./queue { Upcoming }
 import ./revision { Revision, Slot }
 import ./rewriting { Rewriting }
 
 // A reply's first word is in the slot `start`, but it belongs after all the slots before `end`.
 pub data Reply { start: Size, end: Size }
+
+// A reply that's being held back as a correction is new speech after all, if its line is wiped.
+// These words then come before the waiting ones, and these are the utterance's rewritings.
+pub data AsSpeech { words: List<Upcoming>, rewritings: List<Rewriting> }
+
+// Compares the two revisions of a result, which take its reply for a correction and for speech.
+pub fn as_speech(correcting: Revision, speaking: Revision) -> AsSpeech? {
+  count = speaking.upcoming.size - correcting.upcoming.size
+  if count <= 0 { return none }
+  AsSpeech {
+    words: speaking.upcoming[..count].filter(each => each.moved_from is none),
+    rewritings: speaking.rewritings,
+  }
+}
 
 // After the last word that's kept, each of the result's turns corrects the next shown words of its
 // own speaker. The first turn that has none is a reply, which belongs after them all. Otherwise the

@@ -3,7 +3,7 @@
 
 import captions { Word }
 import random
-import ./session { Session, any_word }
+import ./session { any_word, with_breaks }
 
 const speakers: List<Text> = ["Ana", "Ben", "Cy"]
 
@@ -45,7 +45,7 @@ fn Recognizer.reply(edit self, edit rng: random.Rng, read_so_far: [Word]) {
 
 test "a reply is shown once and in order, and no word gets another speaker's name" (seed: u64) {
   var rng = random.new(seed), recognizer = Recognizer {}, earlier_words = 0
-  var session = Session(edit rng)
+  var session = with_breaks(edit rng)
   length = 3 + rng.below(30)
   for _ in 0..60 {
     if rng.below(3) == 0 {

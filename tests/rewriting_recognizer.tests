@@ -2,7 +2,7 @@
 
 import captions { View, Word }
 import random
-import ./session { Session, any_word }
+import ./session { any_word, with_breaks }
 
 // Each word that's said has a text of its own, so that the viewer can tell which one is missing or
 // doubled. One that repeats another differs from it only in its punctuation.
@@ -97,7 +97,7 @@ fn Recognizer.falter(edit self, edit rng: random.Rng, read_so_far: [Word]) -> Li
 
 test "after a rewriting, what's said is shown once and in order" (seed: u64) {
   var rng = random.new(seed), recognizer = Recognizer {}
-  var session = Session(edit rng)
+  var session = with_breaks(edit rng)
   length = 5 + rng.below(100)
   for _ in 0..100 {
     read_so_far = session.viewer.words_read()

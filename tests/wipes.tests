@@ -182,3 +182,23 @@ test "a moved word that has already been taken off the wiped line still appears"
   _ = run.wipe(2s)
   expect run.screen_at(3.3s) == "~really"
 }
+
+test "a reply that was being held back as a change to a wiped line is new speech" {
+  var run = Run {}
+  run.partial(0s, "see you at um uh")
+  run.partial(2.9s, "see you at Ben: sounds good then")
+  view = run.wipe(3s)
+  expect view.lines.is_empty() and view.waiting_words == 3 and view.lag == 0.1s
+  expect run.screen_at(3.1s) == ""
+  expect run.screen_at(3.2s) == "Ben: ~sounds ~good ~then"
+  expect run.final_result(4s, "See you at Ben: Sounds good then, Ana.")
+    == "Ben: Sounds good then, Ana."
+}
+
+test "what follows such a reply is shown, even if it repeats a word that was replaced" {
+  var run = Run {}
+  run.partial(0s, "at ten thirty a m")
+  run.partial(2.9s, "at 10:30am Ben: in")
+  _ = run.wipe(3s)
+  expect run.final_result(4s, "at 10:30am Ben: in a tent") == "Ben: in a tent"
+}
