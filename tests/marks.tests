@@ -110,13 +110,16 @@ test "a final result that only replaces or only reorders words marks no line" (s
 }
 
 // The box is so tall that no line leaves, and the recognizer repeats and reorders its few words.
+// No time passes, so wiped lines stay up too.
 test "captions with no mark and no outdated word read just as the final result does" (seed: u64) {
   var rng = random.new(seed)
   for _ in 0..20 {
     settings = Settings { line_width: rng.below(24), max_lines: 100, hold_time: 0s }
     var captioner = Captioner(settings), heard = List<Word>()
+    has_wipes = rng.below(2) == 0
     for _ in 0..rng.below(20) {
       _ = captioner.add_partial(heard, 0s)
+      if has_wipes and rng.below(6) == 0 { _ = captioner.wipe(0s) }
       word = any_word(edit rng, "w{rng.below(4)}")
       if rng.below(12) == 0 { rng.shuffle(edit heard) } else { revise(edit heard, edit rng, word) }
     }
