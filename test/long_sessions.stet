@@ -123,6 +123,40 @@ fn correct_late(length: Int, limit: Duration) -> Int {
   waiting
 }
 
+// Sends a partial result after each word, and wipes the screen after every fifth. Before each wipe,
+// it changes the last word shown. Every word has to appear once, in one version or the other.
+fn wipe_often(utterances: Int, length: Int) -> Int {
+  var captioner = Captioner(Settings { line_width: 42 }), sizes = Map<Int, Int>(), now = 0s
+  for _ in 0..utterances {
+    var heard = List<Word>()
+    for position in 0..length {
+      heard.push(spoken(position))
+      is_break = position % 5 == 4
+      if is_break { heard[position - 1] = misheard(position) }
+      _ = captioner.add_partial(heard, now)
+      if is_break { _ = captioner.wipe(now) }
+      now += 1s
+      for line in captioner.advance(now).lines { sizes[line.number] = line.words.size }
+    }
+
+    _ = captioner.add_final(heard, now)
+  }
+
+  if sizes.values().sum() != utterances * length { panic("lost or repeated words") }
+  captioner.advance(now).waiting_words
+}
+
+// Wipes a box that's tall enough to show a whole guess.
+fn wipe_at_once(length: Int) -> Int {
+  var captioner = Captioner(Settings { line_width: 42, max_lines: length, hold_time: 0s })
+  said = List.filled_by(length, spoken)
+  _ = captioner.add_partial(said, 0s)
+  if not captioner.wipe(2s).lines.is_empty() { panic("not wiped") }
+  view = captioner.add_final(said, 2s)
+  if not view.lines.is_empty() { panic("repeated words") }
+  view.waiting_words
+}
+
 fn timed<E>(name: Str, run: fn() -> Int fails E) fails E {
   start = Clock.monotonic()
   waiting = run()
@@ -141,4 +175,7 @@ fn main() {
   timed("the same, too fast to read", () => speak(10_800, 20, 100ms, 1000h))
   timed("9,000 words that have left, with 450 corrections", () => correct_late(9000, 1h))
   timed("the same, with most given up", () => correct_late(9000, 10s))
+  timed("216,000 partials, with 43,200 wipes", () => wipe_often(10_800, 20))
+  timed("3,000 words with no final result, and 600 wipes", () => wipe_often(1, 3000))
+  timed("9,000 words, wiped all at once", () => wipe_at_once(9000))
 }
