@@ -19,7 +19,7 @@ import ./core/revision {
 import ./core/rewriting { Rewriting }
 import ./core/rules {
   bare, frozen_gain, hops_off_no_frozen_line, reads_the_same, ends_with, gives_time_to_read,
-  leaves_frozen_lines, thaws_no_line,
+  leaves_frozen_lines, thaws_no_line, wipes_every_line,
 }
 import ./core/screen { Screen, can_be_line }
 import ./core/settings
@@ -122,6 +122,7 @@ pub fn Captioner.add_partial(edit self, heard: [Word], now: Duration) -> View fa
   }
 
   claim gives_time_to_read(old @screen, @screen, now) and leaves_frozen_lines(old @screen, @screen)
+  claim @screen.wiped == (old @screen).wiped and if succeeds { @screen.has_no_stale_line(now) }
   claim if succeeds { @has_new_speech(heard, old self) }
   claim @transcript == old @transcript
 
@@ -157,6 +158,7 @@ pub fn Captioner.add_final(edit self, heard: [Word], now: Duration) -> View fail
   }
 
   claim gives_time_to_read(old @screen, @screen, now) and thaws_no_line(old @screen, @screen)
+  claim @screen.wiped == (old @screen).wiped and if succeeds { @screen.has_no_stale_line(now) }
   claim if succeeds {
     @moves_no_frozen_word_of(old self) and @has_new_speech(heard, old self)
   }
@@ -188,6 +190,7 @@ pub fn Captioner.advance(edit self, now: Duration) -> View fails TimeWentBack {
   }
 
   claim gives_time_to_read(old @screen, @screen, now) and leaves_frozen_lines(old @screen, @screen)
+  claim @screen.wiped == (old @screen).wiped and if succeeds { @screen.has_no_stale_line(now) }
   claim @transcript == old @transcript
   claim @loses_no_word_of(old self)
 
@@ -198,6 +201,21 @@ pub fn Captioner.advance(edit self, now: Duration) -> View fails TimeWentBack {
 // Takes the showing lines off, as for a break, and then lets time pass. A line that hasn't had the
 // minimum reading time is frozen, and leaves as soon as it has. The utterance goes on.
 pub fn Captioner.wipe(edit self, now: Duration) -> View fails TimeWentBack {
+  claim fails == (now < old @now)
+  claim if fails {
+    identical(self, old self)
+  } else {
+    @now == now and @is_drawn_by(result) and @shows_all_it_can()
+  }
+
+  claim gives_time_to_read(old @screen, @screen, now) and leaves_frozen_lines(old @screen, @screen)
+  claim if succeeds {
+    wipes_every_line(old @screen, @screen) and @screen.has_no_stale_line(now)
+  }
+
+  claim if succeeds { bare(@all_words()) == (old self).words_without_correction() }
+  claim @transcript == old @transcript
+
   @set_time(now)
   @abandon_correction()
   @screen.wipe()
@@ -259,6 +277,18 @@ spec fn Captioner.loses_no_word_of(self, before: Captioner) -> Bool {
   } else {
     ends_with(@all_words(), before.queue.words())
   }
+}
+
+// All the words, once a correction that's being held back has come too late. Its reply is speech,
+// and the words that were waiting to move along its line stay where they're showing.
+spec fn Captioner.words_without_correction(self) -> [Word] {
+  held = @correction else return bare(@all_words())
+  guesses = @queue.provisional()
+  earlier = @all_words()[..@all_words().size - guesses.size]
+  replied = if held.reply is some(speech) { speech.words.map(each => each.word) } else { [] }
+  bare(earlier)
+    + replied
+    + guesses.filter(each => not each.is_reordered).map(each => each.shown.word)
 }
 
 // The view has the screen's lines, and says how many words are waiting, and since when.
@@ -416,6 +446,9 @@ fn Captioner.correction_for(
 // The open line stays as it is, so the words that were waiting to move along it stay there. A
 // reply that was to be shown on it is due when the correction would have been.
 fn Captioner.abandon_correction(edit self) {
+  claim bare(@all_words()) == (old self).words_without_correction()
+  claim @correction is none and identical(@screen, old @screen)
+
   held = @correction.take() else return
   unshown = @queue.take_provisional().filter(each => not each.is_reordered)
   var upcoming = unshown.map(each => Upcoming { word: each.shown.word, earlier: each })
@@ -504,11 +537,12 @@ fn Captioner.correct_open_line(edit self, corrected: [ShownWord]) {
 fn Captioner.refresh(edit self) -> View {
   claim gives_time_to_read(old @screen, @screen, @now) and leaves_frozen_lines(old @screen, @screen)
   claim @is_drawn_by(result) and @shows_all_it_can()
+  claim @screen.wiped == (old @screen).wiped and @screen.has_no_stale_line(@now)
   claim @loses_no_word_of(old self)
   claim @now == old @now and @transcript == old @transcript
 
   if @screen.settings.correction_time_limit is some(limit) { @queue.outbox.give_up(limit, @now) }
-  while @screen.has_wiped_line() and @scroll() {}
+  @remove_wiped_lines()
   @show_due_words()
   @clear_if_idle()
   View {
@@ -519,9 +553,18 @@ fn Captioner.refresh(edit self) -> View {
   }
 }
 
+fn Captioner.remove_wiped_lines(edit self) {
+  claim gives_time_to_read(old @screen, @screen, @now) and leaves_frozen_lines(old @screen, @screen)
+  claim @screen.wiped == (old @screen).wiped and @screen.has_no_stale_line(@now)
+  claim @screen.words_shown() == (old @screen).words_shown()
+
+  while @screen.has_wiped_line() and @scroll() {}
+}
+
 fn Captioner.show_due_words(edit self) {
   claim gives_time_to_read(old @screen, @screen, @now) and leaves_frozen_lines(old @screen, @screen)
   claim @shows_all_it_can()
+  claim if (old @screen).has_no_stale_line(@now) { @screen.has_no_stale_line(@now) }
   claim @loses_no_word_of(old self)
   claim @now == old @now and @transcript == old @transcript
 
@@ -560,6 +603,8 @@ fn Captioner.show_due_words(edit self) {
 
 // Removes the top line and remembers its words. Returns false if it may still be being read.
 fn Captioner.scroll(edit self) -> Bool {
+  proved require @correction is none or @screen.has_wiped_line()
+
   line = @screen.scroll(@now) else return false
   @scrolled_off.append(revision.provisional_words(line))
   if edit @proofreader is some(proofreader) { proofreader.see_off(line) }

@@ -63,6 +63,15 @@ pub spec fn leaves_frozen_lines(before: Screen, after: Screen) -> Bool {
   }
 }
 
+// All the lines are wiped, and any that's still up is frozen and has the same words.
+pub spec fn wipes_every_line(before: Screen, after: Screen) -> Bool {
+  after.wiped == before.scrolled + before.lines.size and every row, line in before.lines {
+    if after.lines.get(row + before.scrolled - after.scrolled) is some(later) {
+      later.is_frozen and is_unchanged(line, later)
+    }
+  }
+}
+
 // No frozen line is open again, and no correction has changed.
 pub spec fn thaws_no_line(before: Screen, after: Screen) -> Bool {
   every row, line in before.lines {

@@ -55,6 +55,12 @@ pub type Screen {
     if line.is_correction { line.is_frozen and are_confirmed(line.words) }
   }
 
+  // Nothing can join a wiped line, and no line is wiped before it appears.
+  claim @wiped <= @scrolled + @lines.size
+  claim every line in @lines {
+    if line.number < @wiped { line.is_frozen }
+  }
+
 pub fn Screen.new(settings: Settings) -> Screen { Screen { settings } }
 
 // A line's words, unless they're only a correction's copies.
@@ -219,6 +225,13 @@ pub spec fn Screen.top_line_is_read(self, now: Duration) -> Bool {
   @lines.first() is some(top)
     and now - top.changed_at >= @settings.min_reading_time
     and (top.number < @wiped or now - @top_since >= @settings.time_per_word * top.words.size)
+}
+
+// A wiped line is only up if it, or one above it, hasn't had the minimum reading time.
+pub spec fn Screen.has_no_stale_line(self, now: Duration) -> Bool {
+  if @lines.first() is some(top) and top.number < @wiped {
+    now - top.changed_at < @settings.min_reading_time
+  }
 }
 
 // No line can take another word, and none may leave yet.
