@@ -19,7 +19,7 @@ import ./core/revision {
 import ./core/rewriting { Rewriting }
 import ./core/rules {
   bare, frozen_gain, hops_off_no_frozen_line, reads_the_same, ends_with, gives_time_to_read,
-  leaves_frozen_lines, thaws_no_line, wipes_every_line,
+  keeps_wiped_lines, leaves_frozen_lines, thaws_no_line, wipes_every_line,
 }
 import ./core/screen { Screen, can_be_line }
 import ./core/settings
@@ -241,6 +241,7 @@ spec fn Captioner.copies(self, spelling: Text?) -> Int {
   @screen.copies(spelling) + copies(bare(@queue.words()), spelling)
 }
 
+// No word hops off a frozen line, and none joins or leaves a wiped one.
 spec fn Captioner.moves_no_frozen_word_of(self, before: Captioner) -> Bool {
   every spelling: Text? {
     hops_off_no_frozen_line(
@@ -248,7 +249,7 @@ spec fn Captioner.moves_no_frozen_word_of(self, before: Captioner) -> Bool {
       @screen,
       spelling,
       @copies(spelling) - before.copies(spelling),
-    )
+    ) and keeps_wiped_lines(before.screen, @screen, spelling)
   }
 }
 
@@ -424,6 +425,10 @@ fn Captioner.finish_utterance(edit self, heard: [Word], take revised: Revision) 
       spelling,
       @copies(spelling) - (old self).copies(spelling),
     )
+  }
+
+  prove every spelling: Text? { keeps_wiped_lines(old @screen, @screen, spelling) } by {
+    corrections.wiped_lines_gain_nothing(old @screen, @screen, slots, spelling)
   }
 }
 

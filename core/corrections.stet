@@ -6,7 +6,7 @@ part proofs/corrections
 import ./queue { Upcoming }
 import ./revision { Placed, Revision, Slot, agree_where_marked, guessed_words, shown_on, stand_for }
 import ./rules {
-  bare, frozen_gain, hops_off_no_frozen_line, fits, has_one_speaker, make_a_line,
+  bare, frozen_gain, hops_off_no_frozen_line, fits, has_one_speaker, keeps_wiped_lines, make_a_line,
   statuses_take_no_room,
 }
 import ./screen { Line, Screen, can_be_line }
@@ -20,6 +20,7 @@ type Change { start: Size, end: Size }
 // The corrections that have been accepted so far. No line before `first_line` may be corrected.
 type Draft { screen: read Screen, first_line: Int, slots: List<Slot> }
   claim spoil_no_line(@slots, @screen)
+  claim @first_line >= @screen.wiped and leave_wiped_lines(@slots, @screen)
 
 pub data Corrected {
   // The last words shown, if the revision stops short of them and they weren't removed.
@@ -44,6 +45,13 @@ pub spec fn spoil_no_line(slots: [Slot], screen: Screen) -> Bool {
   every line in screen.lines { can_hold(line, reading(line, slots), screen.settings) }
 }
 
+// A wiped line's slots have just the words that it's showing.
+pub spec fn leave_wiped_lines(slots: [Slot], screen: Screen) -> Bool {
+  every line in screen.lines {
+    if line.number < screen.wiped { shown_on(slots, line.number) == guessed_words(line) }
+  }
+}
+
 // How many more times a line has this word with these slots than it has now.
 pub spec fn gain(line: Line, slots: [Slot], spelling: Text?) -> Int {
   copies(reading(line, slots), spelling) - copies(bare(line.words), spelling)
@@ -64,7 +72,7 @@ pub spec fn move_no_frozen_word(
 
 pub fn correct(screen: Screen, revision: Revision, is_final: Bool) -> Corrected {
   proved require stand_for(revision.slots, screen) and agree_where_marked(revision.slots)
-  claim spoil_no_line(result.slots, screen)
+  claim spoil_no_line(result.slots, screen) and leave_wiped_lines(result.slots, screen)
   claim every spelling: Text? {
     move_no_frozen_word(result.slots, revision.upcoming, screen, spelling)
   }
@@ -234,7 +242,7 @@ fn Draft.accept_if_allowed(edit self, start: Size, wanted: [Slot]) {
     or @slots == (old @slots)[..start] + wanted + (old @slots)[start + wanted.size..]
 
   end = start + wanted.size
-  if wanted[0].line < @first_line or wanted == @slots[start..end] { return }
+  if wanted.any(slot => slot.line < @first_line) or wanted == @slots[start..end] { return }
 
   before = copy @slots[start..end]
   overwrite(edit @slots, start, wanted)

@@ -98,6 +98,11 @@ pub spec fn frozen_gain(before: Screen, after: Screen, row: Int, spelling: Text?
   }
 }
 
+// Each wiped line that's still up has this word as many times as it did.
+pub spec fn keeps_wiped_lines(before: Screen, after: Screen, spelling: Text?) -> Bool {
+  every row in 0..before.wiped - before.scrolled { frozen_gain(before, after, row, spelling) == 0 }
+}
+
 // If a frozen line loses this word, it turns up nowhere else. No other frozen line gains it, and
 // nor does the rest of `total_gain`, which also counts the lines below them and the waiting words.
 pub spec fn hops_off_no_frozen_line(

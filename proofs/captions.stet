@@ -16,6 +16,7 @@ proof fn final_result_moves_no_word(
   now: Duration,
 ) {
   require reads_the_same(first.screen, compared.screen)
+  require compared.screen.wiped == first.screen.wiped
   require every spelling: Text? { compared.copies(spelling) <= first.copies(spelling) }
   require finished.screen.scrolled == compared.screen.scrolled,
     finished.screen.lines.size == compared.screen.lines.size
@@ -33,7 +34,7 @@ proof fn final_result_moves_no_word(
       last.screen,
       spelling,
       last.copies(spelling) - first.copies(spelling),
-    )
+    ) and keeps_wiped_lines(first.screen, last.screen, spelling)
   } by {
     // Showing and scrolling keep all the words, so the count is the same at both ends.
     copies_are_of_all_words(finished, spelling)

@@ -134,3 +134,24 @@ pub proof fn corrected_lines_have_no_hop(
       + copies(queued.map(each => each.word), spelling)
   claim hops_off_no_frozen_line(before, after, spelling, total_gain)
 }
+
+pub proof fn wiped_lines_gain_nothing(
+  before: Screen,
+  after: Screen,
+  slots: [Slot],
+  spelling: Text?,
+) {
+  require leave_wiped_lines(slots, before)
+  require after.scrolled == before.scrolled, after.lines.size == before.lines.size
+  require every row, line in before.lines {
+    if line.is_frozen { bare(after.lines[row].words) == reading(line, slots) }
+  }
+
+  claim keeps_wiped_lines(before, after, spelling)
+
+  prove every line in before.lines {
+    if line.number < before.wiped { gain(line, slots, spelling) == 0 }
+  } by {
+    if not line.is_correction { gain_is_in_the_slots(line, slots, slots, spelling) }
+  }
+}

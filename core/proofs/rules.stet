@@ -22,7 +22,9 @@ pub proof fn scrolling_hides_no_hop(
   require gives_time_to_read(compared, corrected, now), thaws_no_line(compared, corrected)
   require gives_time_to_read(corrected, last, now), leaves_frozen_lines(corrected, last)
   require hops_off_no_frozen_line(compared, corrected, spelling, gain)
+  require compared.wiped == first.wiped, keeps_wiped_lines(compared, corrected, spelling)
   claim hops_off_no_frozen_line(first, last, spelling, total_gain)
+  claim keeps_wiped_lines(first, last, spelling)
 
   prove every row in 0..first.lines.size {
     frozen_gain(first, last, row, spelling) == frozen_gain(compared, corrected, row, spelling)
