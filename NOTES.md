@@ -11,7 +11,7 @@ SPEC.md is a short brief. These are the readings that were chosen where it's sil
 - **Is another speaker's reply lost if it was being held back as a change to a wiped line?** No. A
   reply is only a correction if it can be shown, so it becomes new speech, due when the change was.
 - **When is a line frozen?** As soon as a word is due that can't go on it, because the line is full
-  or the speaker has changed.
+  or the speaker has changed. A wipe freezes it too.
 - **May a frozen line be corrected?** Yes, but only by a final result, and only in place.
 - **When is a word the same word?** When it's spelled the same, apart from case and the punctuation
   around it, and keeps its order among the others. If it's unclear whether a word was said again or

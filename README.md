@@ -48,12 +48,13 @@ and run `tmp/demo`.
 | `add_partial(words, now)` | Takes the latest guess at the whole of the current utterance. |
 | `add_final(words, now)` | Ends the utterance, and saves it. If the recognizer abandons one, pass no words. |
 | `advance(now)` | Lets time pass. Nothing happens between calls, so call it every 100 ms or so. |
+| `wipe(now)` | Takes the showing lines off, as for a break, and then lets time pass. |
 | `transcript`, `transcript_text()` | The final results, exactly as given, or as text with a line for each turn. |
 
 Each `Word` has a `text`, a `width` in any unit that you like, and a `speaker`. `now` is the time
 since the captions began. If it goes back, the call fails with `TimeWentBack` and changes nothing.
 
-The first three calls return a `View`. Draw every one, since reading time counts from that call.
+The first four calls return a `View`. Draw every one, since reading time counts from that call.
 - `lines` runs from top to bottom. Each has a `number` that it keeps as it scrolls, its `words`,
   `is_frozen`, `has_missing_words`, `is_correction`, `speaker()` and `text()`. Speaker labels and the
   marks for missing words and corrections take no room in a line, so draw them beside it.
@@ -77,8 +78,23 @@ The first three calls return a `View`. Draw every one, since reading time counts
 | `correction_time_limit` | `none` | Turns on sending corrections, and says how long after its final result one may still begin. |
 | `minor_words` | `[]` | Words such as "uh" and "the" that aren't worth sending a correction for. |
 
+## Wiping the screen
+`wipe` takes off the lines that are showing, open or frozen, speech or correction. It doesn't wait for
+a silence, a final result or `time_per_word`. The waiting words that are due appear in the same view,
+on new lines, and those that are being held back appear when they would have. Line numbers go on.
+
+The utterance goes on too, and the transcript stays as it is. Wiped lines count as lines that have
+left: their words aren't shown again, a change to them that was being held back comes too late, and a
+final result that disagrees with them sends a correction if those are on. If that change was another
+speaker's reply, the reply is new speech.
+
+There's a limit. **Even a wiped line gets its `min_reading_time`.** One that changed more recently is
+frozen, and leaves in the first call after it has had that time, and any below it wait for it. So keep
+calling `advance`. Meanwhile it takes no words and no corrections, though a final result still sets
+its statuses and its mark, and new words go below it if there's room.
+
 ## Which corrections are shown
-The last line is *open* until a word is due that can't go on it, and then it's *frozen*.
+The last line is *open* until it's wiped or a word is due that can't go on it, and then it's *frozen*.
 - The open line takes a partial result's correction once that has held still, and a final one's at
   once. Words that no longer fit go on to the next line.
 - A frozen line only takes a final result's corrections, in place, and only those that fit.
@@ -167,12 +183,19 @@ that". The rule doesn't apply to words that come in the utterance's first result
 
 ## What's proved and what's tested
 Proved, for every call that returns:
-- A partial result or the passing of time never changes a frozen line's words, and nothing reopens one.
+- A partial result, a wipe or the passing of time never changes a frozen line's words, and nothing
+  reopens one.
 - A final result moves no word off a frozen line. If the line loses a word, the call leaves no more
   copies of it than before on any other frozen line, or among the lines below and the waiting words.
   The copies in sent corrections aren't counted.
 - A correction's line is frozen, its words are confirmed, and no call changes them or adds to them.
-- A line only leaves once it has read the same for the minimum reading time.
+- A line only leaves once it has read the same for the minimum reading time, even if it's wiped.
+- A wipe wipes every line that's showing, and no other call wipes any. After any call, a wiped line is
+  only up if it, or one above it, hasn't had the minimum reading time.
+- A wiped line is frozen, and no call adds a word to it or takes one off.
+- A wipe loses, repeats and reorders no word of speech, showing or waiting. But if a correction is
+  being held back, the words that were waiting to move along its line stop waiting, and its reply
+  starts to. That those are the right words is only tested.
 - All of a line's words have the same speaker label, even after a correction.
 - There are at most `max_lines` lines, and each fits its width or is a single word.
 - If a result starts an utterance, or only adds to the words that have been shown or are waiting, all
@@ -216,7 +239,10 @@ Only tested, with examples and with generated recognizers that a simulated viewe
 - A correction has only consecutive words of one final result. Which ones are sent, in what order and
   when they're given up is checked against a plain model, where no word is repeated or reordered.
 - A result that leaves a line reading the same doesn't restart its reading time.
-- The value of `lag`, holding back, `time_per_word` and clearing, frame by frame against a plain model.
+- What's said above of new speech, reordered words, rewritings, replies, leftovers and sent corrections
+  also holds when the screen is wiped, so later results don't show a wiped word again.
+- The value of `lag`, holding back, `time_per_word`, clearing and wiping, frame by frame against a plain
+  model.
 - The alignment, which corrections are chosen, and `transcript_text()`.
 
 ## Speed
