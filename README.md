@@ -182,43 +182,53 @@ the next happens to be the one that's due, as when "I think that" comes back as 
 that". The rule doesn't apply to words that come in the utterance's first result.
 
 ## What's proved and what's tested
-Proved, for every call that returns:
-- A partial result, a wipe or the passing of time never changes a frozen line's words, and nothing
-  reopens one.
-- A final result moves no word off a frozen line. If the line loses a word, the call leaves no more
-  copies of it than before on any other frozen line, or among the lines below and the waiting words.
-  The copies in sent corrections aren't counted.
-- A correction's line is frozen, its words are confirmed, and no call changes them or adds to them.
-- A line only leaves once it has read the same for the minimum reading time, even if it's wiped.
-- A wipe wipes every line that's showing, and no other call wipes any. After any call, a wiped line is
-  only up if it, or one above it, hasn't had the minimum reading time.
-- A wiped line is frozen, and no call adds a word to it or takes one off.
-- A wipe loses, repeats and reorders no word of speech, showing or waiting. But if a correction is
-  being held back, the words that were waiting to move along its line stop waiting, and its reply
-  starts to. That those are the right words is only tested.
-- All of a line's words have the same speaker label, even after a correction.
+These are proved, for every call that returns.
+
+**Lines**
 - There are at most `max_lines` lines, and each fits its width or is a single word.
-- If a result starts an utterance, or only adds to the words that have been shown or are waiting, all
-  of its words that hadn't been shown end up showing or waiting, in order and after all other speech.
-  That leaves out the result after one that left words over, one that arrives while a reordered word
-  is waiting, and one with a correction or a rewriting that hasn't been shown.
-- `advance` loses, repeats and reorders no word of speech, and puts none on a correction's line. If a
-  correction of the open line is being held back, that's only proved of the waiting words.
-- Words only wait if the box is full and its top line is still being read, or if the next one or a
-  correction is within `hold_time` and `lag` is under `max_hold_time`. `waiting_words` counts them,
-  with those of sent corrections.
-- Giving up drops just the corrections that haven't begun and are past the limit, and counts each.
-  That every call does so, and shows the view that count, is only tested.
+- All of a line's words have the same speaker label, even after a correction.
+- A line only leaves once it has read the same for the minimum reading time, even if it's wiped.
+- A frozen line stays frozen, and only a final result can change its words.
+- A word on a frozen line never moves to another line. What's proved is that no single call takes a
+  word off a frozen line and adds it to another frozen line, a line below or the waiting words. A sent
+  correction may copy it. That no later call shows it again is only tested.
+
+**Speech**
+- New speech ends up showing or waiting, in order and after all earlier speech. That's proved of a
+  result that starts an utterance, and of one that only adds to the words that have been shown or are
+  waiting. Those must be exactly as they were, even in case and punctuation. It isn't proved just after
+  words were left over, or while a reordered word is waiting. That no word appears twice is only tested.
+- `advance` and `wipe` lose, repeat and reorder no word of speech, showing or waiting. If a change to
+  the open line is being held back, what becomes of the words that it affects is only tested.
+- Words only wait for room or for a guess to settle. Either the box is full and its top line is still
+  being read, or the next word or a change before it was guessed less than `hold_time` ago and `lag` is
+  under `max_hold_time`. `waiting_words` counts them, with the words of sent corrections.
+
+A word that's taken for a change to the words already shown isn't waiting. So `lag` and `waiting_words`
+leave it out, and nothing proves that it appears soon, or at all.
+
+**Wipes**
+- A wipe freezes every line that's showing, and no later call adds a word to one or takes one off.
+- Each of those lines leaves in the first call in which it, and any above it, has had the minimum
+  reading time. That a final result can't restart that time is only tested.
+
+**Sent corrections**
+- A correction's line is frozen, its words are confirmed, and no call changes them or adds to them.
+- A correction is given up only if it hasn't begun and is past its time limit, and then it's counted.
+  That's proved of the step that gives them up. That every call takes that step, and puts the count in
+  the view, is only tested.
+
+**The transcript and the time**
 - Each final result is added to `transcript` exactly as it was given, and no other call changes it.
 - A call fails only if its time goes back, and then it changes nothing.
 
-The proofs take the package's word for which spellings are the same word, for which words belong to
-the current utterance, for whose turn it is between speech and a correction, and for when a word was
-heard or guessed and a line reached the top. Those are only tested. It isn't proved that a call never
-panics: positions in lists, the leftover words on a line, and that corrections have words and are sent
-in order of time, are checked at run time.
+The proofs rely on the package to work out four things, which are only tested: which spellings are the
+same word, which words belong to the current utterance, whether speech or a sent correction goes next,
+and when a word was heard or guessed and a line reached the top. It isn't proved that a call never
+panics. Some checks of the package's own bookkeeping run on every call, and would panic if they failed.
 
-Only tested, with examples and with generated recognizers that a simulated viewer watches:
+These are only tested, with examples and with generated recognizers that a simulated viewer watches.
+REVIEWS.md has cases where some of them fail.
 - A word that stays on a frozen line isn't shown again on another, even if the recognizer reorders
   it. The exception is a word that counts as new speech, as the second "the" does when "the cat"
   becomes "a cat on the mat". NOTES.md lists those cases.
