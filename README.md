@@ -196,10 +196,11 @@ These are proved, for every call that returns.
 **Speech**
 - New speech ends up showing or waiting, in order and after all earlier speech. That's proved of a
   result that starts an utterance, and of one that only adds to the words that have been shown or are
-  waiting. Those must be exactly as they were, even in case and punctuation. It isn't proved just after
-  words were left over, or while a reordered word is waiting. That no word appears twice is only tested.
+  waiting. It has to have those exactly as the captions do, even in case and punctuation. It isn't proved
+  just after words were left over, or while a reordered word is waiting. That a result shows no word
+  twice is only tested.
 - `advance` and `wipe` lose, repeat and reorder no word of speech, showing or waiting. If a change to
-  the open line is being held back, what becomes of the words that it affects is only tested.
+  the open line is being held back, what becomes of that line's words and of the change is only tested.
 - Words only wait for room or for a guess to settle. Either the box is full and its top line is still
   being read, or the next word or a change before it was guessed less than `hold_time` ago and `lag` is
   under `max_hold_time`. `waiting_words` counts them, with the words of sent corrections.
