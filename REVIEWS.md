@@ -98,3 +98,82 @@ case starts with a partial result at 0 s and a wipe at 3 s, and the view gives n
 - **A tall box is slow in a long utterance.** With 1,500 words, late corrections and a number rewritten
   every 12 words, the results took 0.3 s in all with 2 lines, 19 s with 50 and 81 s with 200, at a
   width of 60. README.md's section on speed doesn't mention `max_lines`.
+
+## 2027-01-09, a second look, at fab0382
+Four more bugs were found. The code is the same as above, so those four still stand. The cases are
+written in the same way, and the transcript isn't at issue in any of them.
+
+### What was tried
+All through a caller that isn't committed, and aimed at what the review above left out.
+- About 50 sessions by hand, the demo, and README.md's example in a new project after `stet add`.
+- 120,000 sessions against a known text, in boxes of 1 to 3 lines: guesses that end in half a word,
+  speaker labels that come late or only in final results, one guess settled as several final results,
+  and chants of three words. The only faults seen were words shown twice or left outdated, after
+  carrying over or a change of speaker. Those that I read were known limits.
+- 160,000 sessions that mix edits, rewritings, relabeling, wipes and guesses that stop short for a
+  moment, following each word. These found bug 4.
+- 90,000 final results with one or two edits, where a wrong screen had to have a mark or an outdated
+  word. These found bug 3, and hundreds like bug 1.
+- 30,000 wild sessions with long utterances, odd text and extreme settings. None panicked or stuck.
+- 3,000 results of one growing utterance: in Cyrillic, of one repeated word, with a backlog, and on one
+  endless line. The slowest took under 5 s in all.
+
+### Bugs, worst first
+**1. An inserted word is lost with no mark if the carried-over words have the same word.**
+- Input: the partial result "he was found guilty of the manslaughter he did not speak" at 0 s. The final
+  results are "He was found not guilty of the manslaughter." at 1 s and "He did not speak." at 1.5 s.
+- Right: the first line reads "he was found not guilty of the", as it does with "he did then speak", or
+  at least it's marked. Rule 8 in NOTES.md says that the view tells of a word that the viewer will never
+  see. NOTES.md excuses a word that's showing further on, outdated, but this "not" is another one, and
+  ends up confirmed in its own sentence.
+- Seen: "he was found guilty of the / manslaughter. He did not speak.", all confirmed, with no mark.
+
+**2. A new word is skipped if the same result drops that word from far back in the utterance.**
+- Input: the partial result "no the committee met on Monday to look at every one of the plans that were
+  sent in by people from all over town during the last three months of this year and we have" at 0 s. The
+  final result at 12 s drops the first "no", and ends in "and we have no money left."
+- Right: the last line reads "year and we have no money left.", as it does if the dropped word is "um".
+  By then 24 later words have scrolled off, and NOTES.md says that past 16 the word is new speech.
+- Seen: "year and we have money left.", all confirmed, with no mark and nothing waiting. It's the same
+  if the guess grows a word at a time. With corrections on, "have no money" follows 2 s later.
+
+**3. Right words are outdated, and a sentence is shown twice, if an inserted word is also among the
+carried-over ones.** Unlike in bug 3 above, the final result leaves its ending alone.
+- Input: the partial result "they will close one the pools people of the town are angry" at 0 s. The
+  final results are "They will close one of the pools." at 1 s and "People of the town are angry." at
+  1.5 s.
+- Right: "they will close one of the pools / People of the town are angry.", all confirmed, as with
+  "people in the town". README.md says that leftovers aren't shown again.
+- Seen: at 1 s, "they will close one #the #pools / #people of the #town #are #angry". At 2.3 s, "#people
+  of the #town #are #angry / People of the town are angry."
+
+**4. Shown words are repeated when a guess is cut short and restored for the second time.**
+- Input: the partial result "our mayor met ten pupils at the new school on Monday morning" at 0 s. From
+  1 s, these partial results come 0.2 s apart, and the last is the final result at 3 s:
+  - "our mayor met 10"
+  - "our mayor met 10 pupils at the new school on Monday morning"
+  - "our mayor met 10 pupils at their old school on Monday morning"
+  - "our mayor met 10 pupils at their"
+  - "our mayor met 10 pupils at their old school on Monday morning".
+- Right: "our mayor met 10 pupils at their / old school on Monday morning", as when either short result
+  is left out. NOTES.md says that shown words aren't repeated if a result only cuts the last one short
+  and a later one restores them. No word occurs twice here.
+- Seen: at 2.3 s, "new school on Monday morning old / school on Monday morning". The first line is
+  frozen, and its first five words end up outdated.
+
+### For the owner to decide
+These are known limits, or could be meant, but each could hurt a viewer.
+- **Bug 2's loss is the rule for a word that's nearer.** After the partial result "no I told them that we
+  have" at 0 s and a wipe at 3 s, the final result "I told them that we have no money left." shows only
+  "money left."
+- **One empty partial result can lose words that were waiting.** The partial results are "the people of
+  this town have been waiting years um you know since nobody ever came" at 0 s, and the same without "um
+  you know" at 1 s. After an empty one at 1.2 s, and the last one again at 1.4 s, "since nobody ever"
+  never appears, though the three fillers end up outdated. Without the empty one, it does appear.
+- **It also resets `lag`.** Eight words that had waited for 4 s were reported with no lag once restored.
+- **Carrying over fails if only final results have speaker labels.** The leftovers are then shown twice,
+  since the next partial result seems to give them to another speaker.
+- **`split_words` splits at no-break spaces.** So "20 000 €" with those can wrap as "20 / 000 €", and
+  French typesetting doesn't escape bug 1 of the first review.
+- **`split_words` panics if `measure` returns a negative width,** as C's `wcswidth` does for a control
+  character. Its signature allows any Int.
