@@ -1,6 +1,6 @@
 // New speech that repeats a word which an earlier result dropped, and which is still on the screen.
 
-import ./helpers { after_final, after_partial, after_waiting, script, showing }
+import ./helpers { Run, after_final, after_partial, after_waiting, script, showing }
 
 const sum_in_words = "two thousand five hundred and twenty five dollars"
 
@@ -52,4 +52,14 @@ test "new speech may repeat the words of a rewriting that has itself been droppe
   for text in ["a b c d", "x y d", "d"] { _ = after_partial(edit captioner, text, 1s) }
   expect captioner.add_partial(script("d x y e"), 1s).waiting_words == 4
   expect captioner.add_partial(script("d x y e f"), 1s).waiting_words == 5
+}
+
+const committee = "the committee met on Monday to look at every one of the plans that were sent in"
+  + " by people from all over town during the last three months of this year and we have"
+
+test "a word is new speech if the same result drops it from far back" {
+  var run = Run {}
+  run.partial(0s, "{each("no", "um")} {committee}{each("", " money")}")
+  expect run.final_result(12s, "{committee} no money left.")
+    == "the last three months of this / year and we have no money left."
 }
