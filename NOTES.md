@@ -70,7 +70,7 @@ SPEC.md is a short brief. These are the readings that were chosen where it's sil
   - a new word takes its place or comes in between, as when "the cat" becomes "a cat on the mat"
   - an earlier result had dropped it
   - it was a stammer, as in "I I think"
-  - more than 16 later words have scrolled off.
+  - more than 16 later words have scrolled off or been wiped.
 - A word that a final result inserts leaves no mark if it has moved later in that way, even from a line
   that has left. Nor does it if it's showing further on, outdated, unless a new word has taken its
   place there, before the last word that's kept.

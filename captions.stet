@@ -339,14 +339,16 @@ fn Captioner.compare(edit self, heard: [Word], is_final: Bool) -> (Revision, AsS
   placed = placed_words(@scrolled_off, @screen)
   waiting = @queue.take_provisional()
   rewritings = replace(edit @rewritings, [])
-  revised = Revision(placed, waiting, heard, @last_guess, rewritings)
+  first_line = @screen.first_unwiped()
+  revised = Revision(placed, waiting, heard, @last_guess, rewritings, first_line)
 
   // Another speaker's words are only a correction if it can be shown.
   found = reply.find(revised.slots) else return (revised, none)
   is_shown = found.is_shown(corrections.correct(@screen, revised, is_final).slots)
   if is_shown and is_final { return (revised, none) }
 
-  speaking = Revision(placed, waiting, heard, @last_guess, found.among(rewritings, revised))
+  speaking =
+    Revision(placed, waiting, heard, @last_guess, found.among(rewritings, revised), first_line)
   if not is_shown { return (speaking, none) }
   held_reply = reply.as_speech(revised, speaking)
   (revised, held_reply)

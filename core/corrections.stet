@@ -306,9 +306,9 @@ fn Moves.new(revision: Revision, next_word_line: Int) -> Moves {
   claim every each in revision.upcoming { result.arrives(each.word, next_word_line) }
 
   var moves = Moves {}
-  for slot in revision.slots {
+  for at, slot in revision.slots {
     if slot.is_same_word { continue }
-    if slot.shown is some(word) {
+    if at >= revision.distant_slots and slot.shown is some(word) {
       moves.leaving.get_or_insert(word.key(), Set()).add(slot.line)
     }
 

@@ -21,6 +21,8 @@ pub data Revision {
   rewritings: List<Rewriting> = [],
   // The words that the result has only moved later.
   moved_later: List<Reordering> = [],
+  // The words in this many of the first slots left so long ago that they can't have moved.
+  distant_slots: Size = 0,
 }
 
 pub spec fn placed_on(placed: [Placed], line: Int) -> [Word] {
@@ -91,12 +93,14 @@ pub fn provisional_words(line: Line) -> List<Placed> {
 
 // The waiting words are aligned too. They keep their times that way, and they help to tell where
 // the words that are showing end. `previous` is the `keys` of the result that this one replaces.
+// The lines before `first_line` have left or been wiped.
 pub fn Revision.new(
   placed: [Placed],
   waiting: [Waiting],
   heard: [Word],
   previous: [Text] = [],
   take rewritings: List<Rewriting> = [],
+  first_line: Int = 0,
 ) -> Revision {
   claim every line: Int { shown_on(result.slots, line) == placed_on(placed, line) }
   claim agree_where_marked(result.slots)
@@ -138,11 +142,25 @@ pub fn Revision.new(
   }
 
   for word in heard[heard_done..] { revision.upcoming.push(Upcoming { word }) }
-  moves = reorderings(steps, known, keys, previous)
+  distant = count_distant(revision.slots, first_line)
+  moves = reorderings(steps, known, keys, previous).filter(move => move.step >= distant)
+  revision.distant_slots = distant
   revision.mark_reordered(moves, waiting, keys)
   revision.moved_later = moves
   revision.keys = keys
   revision
+}
+
+// How many slots there are up to the last word that has more than `recent_words` later ones gone.
+fn count_distant(slots: [Slot], first_line: Int) -> Size {
+  var later = 0
+  for at, slot in reverse slots {
+    if slot.line >= first_line or slot.shown is none { continue }
+    if later > recent_words { return at + 1 }
+    later += 1
+  }
+
+  0
 }
 
 // Tells each upcoming word that has moved out of a slot which one that was.
@@ -164,8 +182,8 @@ fn Revision.mark_reordered(edit self, moves: [Reordering], waiting: [Waiting], k
     if not each.is_reordered { continue }
     key = each.shown.word.key()
     at = keys[first..].find(key) else continue
-    @upcoming[at].moved_from =
-      @slots.find_last_where(slot => not slot.is_same_word and slot.shown?.key() == key)
+    from = @slots.find_last_where(slot => not slot.is_same_word and slot.shown?.key() == key)
+    @upcoming[at].moved_from = if (from else 0) < @distant_slots { none } else { from }
   }
 }
 
