@@ -71,3 +71,12 @@ test "a line that has left passes no mark on to the others" {
   expect after_waiting(edit captioner, 3s) == "~up ~on / ~to ~it"
   expect after_final(edit captioner, "do not go up on to it", 3s) == "up on / to it"
 }
+
+test "a word is missing even if the words that are carried over have one like it" {
+  var run = Run {}
+  run.partial(0s, "he was found guilty of the manslaughter he did not speak")
+  expect run.final_result(1s, "He was found not guilty of the manslaughter.")
+    == "he was found guilty of the ^ / manslaughter. #he #did #not #speak"
+  expect run.final_result(1.5s, "He did not speak.")
+    == "he was found guilty of the ^ / manslaughter. He did not speak."
+}
