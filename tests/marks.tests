@@ -131,3 +131,36 @@ test "captions with no mark and no outdated word read just as the final result d
     }
   }
 }
+
+// The same, but one guess is settled as several final results, and each may put in or move words.
+test "they read as the final results do, even when words are carried over" (seed: u64) {
+  var rng = random.new(seed)
+  for _ in 0..100 {
+    var captioner = Captioner(Settings { line_width: rng.below(24), max_lines: 100, hold_time: 0s })
+    vocabulary = 3 + rng.below(12)
+    var guess =
+      List.filled_by(2 + rng.below(12), _ => any_word(edit rng, "w{rng.below(vocabulary)}"))
+    _ = captioner.add_partial(guess, 0s)
+    if rng.below(4) == 0 { _ = captioner.wipe(0s) }
+
+    var said = List<Word>()
+    while not guess.is_empty() {
+      rest = guess.split_off(1 + rng.below(guess.size))
+      match rng.below(4) {
+        0 => guess.insert(rng.below(guess.size), any_word(edit rng, "w{rng.below(vocabulary)}"))
+        1 => rng.shuffle(edit guess)
+        else => {}
+      }
+
+      _ = captioner.add_final(guess, 0s)
+      said.extend(guess)
+      guess = rest
+    }
+
+    view = captioner.advance(0s)
+    shown = view.lines.flat_map(line => line.words)
+    if marked_lines(view).is_empty() and shown.all(each => each.status is :confirmed) {
+      expect shown.map(each => plain(each.word)) == said.map(plain)
+    }
+  }
+}
