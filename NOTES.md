@@ -36,7 +36,7 @@ SPEC.md is a short brief. These are the readings that were chosen where it's sil
 7. Once a result has rewritten the last shown words as fewer, the new speech that later results add
    reaches the screen, once and in order.
 8. If a final result has a word for a showing line that the viewer will never see, the view says so,
-   by an outdated word or by that line's mark.
+   by an outdated word or by that line's mark, even when words are carried over.
 9. With corrections on, every word of a final result reaches the screen, in its place or in a
    correction, unless it's minor or its correction is counted as given up. Punctuation isn't a word.
 10. A correction that's sent has only consecutive words of one final result, and never shares a line
@@ -73,7 +73,7 @@ SPEC.md is a short brief. These are the readings that were chosen where it's sil
   - more than 16 later words have scrolled off or been wiped.
 - A word that a final result inserts leaves no mark if it has moved later in that way, even from a line
   that has left. Nor does it if it's showing further on, outdated, unless a new word has taken its
-  place there, before the last word that's kept.
+  place there, before the last word that's kept, or it's among the words that are left over.
 - If a result only stops short of the shown words, and they can't be taken off the screen, as many of
   that speaker's next words are taken for their corrections, and may be too late to show.
 - If a result only cuts the last one short and a later one restores those words, the shown ones among

@@ -107,7 +107,8 @@ The last line is *open* until it's wiped or a word is due that can't go on it, a
 If a final result inserts a word that can't be shown, as the "not" of "not guilty" on a full line, that
 line's `has_missing_words` is true until it leaves. The mark changes no line's words or timing. A
 replaced word needs none, since it's outdated, and nor does a reordered one that stays where it was.
-Partial results set no mark.
+Partial results set no mark. If the word is also among those that the result stops short of, nothing
+tells whether it has moved earlier or is being carried over, so the line is marked, perhaps needlessly.
 
 There's a limit. A line that has already left can't be marked, and the mark doesn't keep one up, so a
 line that's due to leave in that very call goes unmarked too. Only the transcript has the word then,

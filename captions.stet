@@ -396,11 +396,12 @@ fn Captioner.finish_utterance(edit self, heard: [Word], take revised: Revision) 
   @queue.add(revised.upcoming, is_final: true, now: @now)
   goes_on = @queue.has_speech()
   @correct_lines(corrected.slots)
-  @screen.mark_missing_words(lines_missing_words(corrected.slots, revised.moved_later))
   spec slots = corrected.slots
 
   // Words are only left over if no speech comes after them, on the open line or in the queue.
   @leftovers = if goes_on or @queue.has_speech() { [] } else { corrected.leftovers }
+  missing = lines_missing_words(corrected.slots, revised.moved_later, @leftovers.size)
+  @screen.mark_missing_words(missing)
   @correction = none
   if edit @proofreader is some(proofreader) {
     needed =

@@ -5,23 +5,33 @@ import ./reordering { Reordering }
 import ./revision { Slot }
 
 // The lines that lack an inserted word, given the slots with the corrections that are shown. A word
-// that has only been reordered isn't lacking, since it stays where it was.
-pub fn lines_missing_words(slots: [Slot], moved_later: [Reordering]) -> List<Int> {
-  var lines = List<Int>(), outdated_below = List<Text>(), is_at_end = true
+// that has only been reordered isn't lacking, since it stays where it was. The last `leftovers` of
+// the shown words don't count as reordered, since the next utterance may confirm them as its own.
+pub fn lines_missing_words(slots: [Slot], moved_later: [Reordering], leftovers: Size) -> List<Int> {
+  var lines = List<Int>(), outdated_below = List<Text>(), is_at_end = true, shown_below = 0
   var position = slots.count(slot => slot.heard is not none)
   outdated = Set.of(slots.filter_map(outdated_key))
-  for slot in reverse slots {
+  for at, slot in reverse slots {
     if slot.heard is not none { position -= 1 }
     if slot.is_same_word { is_at_end = false }
 
     // This word may have moved earlier, unless a new one has taken its place. After the last word
     // that's kept, a new one may just be the speech going on.
-    if outdated_key(slot) is some(key) {
+    if shown_below >= leftovers and outdated_key(slot) is some(key) {
       is_replaced = slot.heard is some(heard) and not outdated.has(heard.key())
       if is_at_end or not is_replaced { outdated_below.push(key) }
     }
 
-    if slot.shown is not none { continue }
+    if slot.shown is not none {
+      // A word that was taken for this leftover one hasn't been added to the speech either.
+      if shown_below < leftovers and moved_later.any(move => move.step == at) {
+        lines.push(slot.line)
+      }
+
+      shown_below += 1
+      continue
+    }
+
     inserted = slot.heard else continue
     if moved_later.any(move => move.to == position and outdated_key(slots[move.step]) is not none) {
       continue

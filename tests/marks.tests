@@ -1,6 +1,6 @@
 // Checks the marks for missing words against the final results of recognizers that revise.
 
-import captions { Captioner, Settings, View, Word }
+import captions { Captioner, Settings, ShownWord, View, Word }
 import random
 import ./session { Session, any_word, plain, revise }
 import ./viewer { Viewer }
@@ -96,6 +96,7 @@ test "a final result that only replaces or only reorders words marks no line" (s
     _ = session.call(:partial, heard, 0s)
     while session.call(:tick, [], 1h).waiting_words > 0 {}
 
+    last = copy heard.last()
     if rng.below(2) == 0 {
       start = rng.below(heard.size + 1)
       rng.shuffle(edit heard[start..])
@@ -105,7 +106,14 @@ test "a final result that only replaces or only reorders words marks no line" (s
       }
     }
 
-    expect marked_lines(session.call(:final_result, heard, 0s)).is_empty()
+    earlier = marked_lines(session.call(:tick, [], 0s))
+    marked = marked_lines(session.call(:final_result, heard, 0s))
+
+    // If the last word has moved earlier and is left outdated, it may be being carried over.
+    may_be_carried = last is some(word)
+      and heard[..heard.size - 1].has(word)
+      and session.viewer.shown_words().last() == ShownWord { word, status: :outdated }
+    expect marked.all(line => earlier.has(line)) or may_be_carried
   }
 }
 

@@ -51,6 +51,11 @@ test settled {
   "we do not go", "go we do not stay"  => "we do not / #go"
 }
 
+// But the last words may be being carried over, unless the result goes on after them.
+test settled {
+  "we do not go", "go we do not" => "we do not ^ / #go"
+}
+
 // A word wasn't reordered if another took its place, and one word can't stand for two.
 test settled {
   "not we do go on", "now we do go not on" => "#not we do / go on ^"
@@ -79,4 +84,10 @@ test "a word is missing even if the words that are carried over have one like it
     == "he was found guilty of the ^ / manslaughter. #he #did #not #speak"
   expect run.final_result(1.5s, "He did not speak.")
     == "he was found guilty of the ^ / manslaughter. He did not speak."
+}
+
+test "so is a result's last word, if it's taken for one that's left over" {
+  var captioner = showing("okay so we go on up now", line_width: 13)
+  _ = after_final(edit captioner, "okay", 1s)
+  expect after_final(edit captioner, "so go now", 1s) == "okay so go / #on #up #now ^"
 }
