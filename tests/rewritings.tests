@@ -1,6 +1,7 @@
 // Results that put fewer words in the place of the last ones shown, as "10:30am" for "ten thirty a
 // m".
 
+import captions { Captioner, Settings }
 import ./helpers { Run, after_partial, after_waiting, showing }
 
 const meet = "we will meet again at"
@@ -157,4 +158,17 @@ test "a rewriting ends with its utterance" {
   _ = run.final_result(2s, "{meet} 10:30am")
   run.partial(3s, "10:30am a m")
   expect run.second_line_at(4s) == "a m 10:30am a m"
+}
+
+test "a rewriting that the open line has shown doesn't outdate a later word in its place" {
+  var run = Run { captioner: Captioner(Settings { line_width: 16, max_lines: 3 }) }
+  if each(false, true) {
+    run.partial(0s, "they are")
+    run.partial(0.4s, "there")
+  }
+
+  run.partial(0.8s, "we should start with that one")
+  run.partial(1.2s, "we Ben: yes")
+  expect run.final_result(2s, "And we agree. Ben: Yes.")
+    == "we #should #start ^ / #with #that #one / Ben: Yes. ^"
 }
