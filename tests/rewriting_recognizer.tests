@@ -1,8 +1,9 @@
 // Runs the package against made-up recognizers that rewrite the last words shown as fewer.
 
-import captions { View, Word }
+import captions { Captioner, Settings, View, Word }
 import random
-import ./session { any_word, with_breaks }
+import ./helpers { drawn }
+import ./session { any_word, revise, with_breaks }
 
 // Each word that's said has a text of its own, so that the viewer can tell which one is missing or
 // doubled. One that repeats another differs from it only in its punctuation.
@@ -123,4 +124,38 @@ test "after a rewriting, what's said is shown once and in order" (seed: u64) {
   shown = session.viewer.words_read().map(word => word.text)
   expect shown.filter(text => said.has(text))
     == said.filter(text => shown.has(text) or not recognizer.corrections.has(text))
+}
+
+// Two captioners get the same results, but one has had other guesses first, all on its open line.
+test "guesses that were replaced on the open line change nothing that follows" (seed: u64) {
+  var rng = random.new(seed)
+  for _ in 0..30 {
+    settings = Settings { line_width: 24, max_lines: 100, hold_time: 0s }
+    var direct = Captioner(settings), hesitant = Captioner(settings)
+    for _ in 0..1 + rng.below(3) {
+      guess = List.filled_by(1 + rng.below(5), _ => Word {
+        text: "early{rng.below(20)}",
+        width: 4,
+        speaker: "Ana",
+      })
+
+      _ = hesitant.add_partial(guess, 0s)
+    }
+
+    var heard = List.filled_by(2 + rng.below(10), at => Word {
+      ..any_word(edit rng, "w{at}"),
+      speaker: "Ana",
+    })
+
+    for n in 0..rng.below(5) {
+      expect drawn(hesitant.add_partial(heard, 0s)) == drawn(direct.add_partial(heard, 0s))
+      if rng.below(2) == 0 { heard.truncate(1 + rng.below(heard.size + 1)) }
+      for count in 0..rng.below(4) {
+        word = any_word(edit rng, "w{n}-{count}")
+        if rng.below(3) == 0 { heard.insert(0, word) } else { revise(edit heard, edit rng, word) }
+      }
+    }
+
+    expect drawn(hesitant.add_final(heard, 0s)) == drawn(direct.add_final(heard, 0s))
+  }
 }
