@@ -81,6 +81,7 @@ SPEC.md is a short brief. These are the readings that were chosen where it's sil
 - A result that adds a dropped word and also changes an earlier one, as when "2525 dollars" becomes
   "2,525 dollars and nobody", may have its new words taken for corrections.
 - A rewriting still holds after a result that drops it or goes back on it, if the few then return.
+  But it's forgotten once the open line has been corrected for all the words that it replaced.
 - A result that only moves the last shown words earlier hasn't rewritten them.
 - Changed words that are next to each other make one correction, which is shown whole or not at all.
   So do both ends of a move along a line. But a reply's corrections are apart from the replaced words

@@ -58,8 +58,9 @@ pub fn Reply.among(self, rewritings: [Rewriting], revision: Revision) -> List<Re
   place = before.count(slot => slot.shown is not none)
   replaced = revision.slots[@start..@end].filter_map(slot => slot.shown)
   made = Rewriting {
-    replaced: replaced.map(word => word.key()),
+    start: place,
     end: place + replaced.size,
+    replaced: replaced.map(word => word.key()),
     guess: copy revision.keys[..before.count(slot => slot.heard is not none)],
     rest: [],
     cause: :reply,

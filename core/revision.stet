@@ -235,19 +235,29 @@ pub fn Revision.update_scrolled_off(self, scrolled_off: [Placed]) -> List<Placed
 pub fn after_scrolling(rewritings: [Rewriting], before: Size, after: Size) -> List<Rewriting> {
   rewritings.filter_map(each => {
     if each.end <= before - recent_words { return none }
-    Rewriting { ..each, end: each.end + after - before }
+    Rewriting { ..each, start: max(each.start + after - before, 0), end: each.end + after - before }
   })
 }
 
-// The rewritings, with their places counted among the words that these corrected slots show.
+// The rewritings, with their places counted among the words that these corrected slots show. One is
+// over once its words have been corrected, since the screen then has nothing that it replaced.
 pub fn Revision.rewritings_in(self, corrected: [Slot]) -> List<Rewriting> {
   if @rewritings.is_empty() { return [] }
 
-  var ends: List<Size> = [0], shown = 0
+  var ends: List<Size> = [0], shown = 0, places = List<Size>()
   for at, slot in @slots {
     if corrected[at].shown is not none { shown += 1 }
-    if slot.shown is not none { ends.push(shown) }
+    if slot.shown is none { continue }
+    ends.push(shown)
+    places.push(at)
   }
 
-  @rewritings.map(each => Rewriting { ..each, end: ends[each.end] })
+  @rewritings.filter_map(each => {
+    changed = places[each.start..each.end].filter(at => not @slots[at].is_same_word)
+    if not changed.is_empty() and changed.all(at => corrected[at].shown == corrected[at].heard) {
+      return none
+    }
+
+    Rewriting { ..each, start: ends[each.start], end: ends[each.end] }
+  })
 }

@@ -13,9 +13,10 @@ import ./dropped { mend }
 pub type Cause = fewer_words | reply | leftovers(List<Text>)
 
 pub data Rewriting {
-  // The shown words that were replaced, and where they end in `known`.
-  replaced: List<Text>,
+  // Where the shown words that were replaced are in `known`, and those that haven't come back.
+  start: Size,
   end: Size,
+  replaced: List<Text>,
   // The result up to the last of the few.
   guess: List<Text>,
   // Words after the few that aren't new speech: replaced ones that have come back, or those that
@@ -66,8 +67,9 @@ pub fn of_leftovers(leftovers: [Text], keys: [Text]) -> Rewriting? {
 
   guess = keys[..heard_count(outcomes[..carried])]
   Rewriting {
-    replaced: copy leftovers[carried..],
+    start: carried,
     end: leftovers.size,
+    replaced: copy leftovers[carried..],
     guess: copy guess,
     rest: [],
     cause: :leftovers(copy keys),
@@ -136,7 +138,7 @@ fn made_by(outcomes: [Outcome], passed: Size, known: [Text], keys: [Text]) -> Re
     return none
   }
 
-  Rewriting { replaced: copy replaced, end: outcomes.size, guess: copy guess, rest: [] }
+  Rewriting { start, end: outcomes.size, replaced: copy replaced, guess: copy guess, rest: [] }
 }
 
 // A new rewriting takes the place of those that it overlaps, unless it only stretches one over more
@@ -148,8 +150,9 @@ fn add(edit rewritings: List<Rewriting>, made: Rewriting, previous: [Text]) {
     if latest.cause is :leftovers(_) { cause = latest.cause }
   }
 
-  start = made.end - made.replaced.size
-  rewritings.retain(each => each.end <= start or (each.end < made.end and each.guess == made.guess))
+  rewritings.retain(
+    each => each.end <= made.start or (each.end < made.end and each.guess == made.guess)
+  )
   rewritings.push(Rewriting { ..made, rest: copy (before.strip_prefix(made.guess) else []), cause })
 }
 
