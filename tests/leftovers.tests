@@ -212,3 +212,24 @@ test "words aren't left over if the final result goes on after them" {
   expect run.final_result(1.2s, "thirty minutes")
     == "we will meet again at #ten #thirty / #a #m for thirty minutes"
 }
+
+test "no word leaves a frozen line if the last leftover word is said again" {
+  var run = Run {}
+  run.partial(0s, "that is all the news for today next is the budget")
+  _ = run.final_result(1s, "That is all the news for today.")
+  build_up(edit run, "next is the budget", 0.1s)
+  run.partial(2s, "next is the budget this budget is late")
+  expect run.final_result(3s, "Next is the budget.")
+    == "next is the budget #this #budget / #is #late"
+  expect run.final_result(4s, "This budget is late.") == "next is the budget this budget / is late."
+}
+
+test "nor is a right word outdated" {
+  var run = Run {}
+  run.partial(0s, "now for the weather tomorrow thunderstorms and")
+  _ = run.final_result(1s, "Now for the weather tomorrow.")
+  build_up(edit run, "thunderstorms and", 0.1s)
+  run.partial(2s, "thunderstorms and hailstones and flooding")
+  _ = run.final_result(3s, "Thunderstorms and hailstones.")
+  expect run.final_result(4s, "And flooding.") == "thunderstorms and hailstones and / flooding."
+}

@@ -172,3 +172,16 @@ test "a rewriting that the open line has shown doesn't outdate a later word in i
   expect run.final_result(2s, "And we agree. Ben: Yes.")
     == "we #should #start ^ / #with #that #one / Ben: Yes. ^"
 }
+
+test "nothing is shown twice when a guess is cut short and restored for the second time" {
+  var run = Run {}
+  run.partial(0s, "our mayor met ten pupils at the new school on Monday morning")
+  run.partial(1s, "our mayor met 10")
+  run.partial(1.2s, "our mayor met 10 pupils at the new school on Monday morning")
+  restored = "our mayor met 10 pupils at their old school on Monday morning"
+  run.partial(1.4s, restored)
+  run.partial(1.6s, "our mayor met 10 pupils at their")
+  run.partial(1.8s, restored)
+  expect run.final_result(3s, restored)
+    == "our mayor met 10 pupils at their / old school on Monday morning"
+}
