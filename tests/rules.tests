@@ -194,6 +194,39 @@ test "no word is repeated or lost if the next utterance only starts like the lef
   expect session.viewer.words_read().filter(word => said.has(word)) == said
 }
 
+// The recognizer goes through a known text of few words. After each final result it starts again
+// from the next word, and catches up at any pace.
+test "carried-over words stay where they are, however they come back and are said again" (
+  seed: u64,
+) {
+  var rng = random.new(seed), homes = Map<Text, Int>(), start = 0, end = 0, furthest = 0
+  var session = with_breaks(edit rng)
+  vocabulary = 2 + rng.below(8)
+
+  // Each word has a text of its own. One that repeats another differs only in its punctuation.
+  said = List.filled_by(80, n => any_word(edit rng, "w{rng.below(vocabulary)}" + "!".repeat(n)))
+  while start < said.size {
+    end = min(end + 1 + rng.below(2) * rng.below(6), said.size)
+    pause = rng.below(3) * (if end > furthest > 0 { 500ms } else { 50ms })
+    check_homes(edit homes, session.call(:partial, said[start..end], pause))
+    furthest = max(furthest, end)
+    if rng.below(4) > 0 { continue }
+
+    end = start + 1 + rng.below(end - start)
+    view = session.call(:final_result, said[start..end], pause)
+    check_homes(edit homes, view)
+    for shown in view.lines.flat_map(line => line.words) {
+      expect (shown.status is :confirmed) == said[..end].has(shown.word)
+    }
+
+    start = end
+  }
+
+  session.finish([])
+  expect session.viewer.words_read() == said
+  expect session.viewer.has_had_no_correction()
+}
+
 test "no leftover word is repeated if some are misheard as they come back" (seed: u64) {
   var rng = random.new(seed), in_doubt = Set<Word>()
   var session = with_breaks(edit rng)
