@@ -48,6 +48,11 @@ pub fn align_rewritten(
     align_in_pieces(known, shown, keys, previous, edit rewritings)
   }
 
+  if not rewritings.is_empty() {
+    outcomes = outcomes_of(steps)
+    for edit each in rewritings { each.take_back_in_place(known, outcomes) }
+  }
+
   if steps.has(:removed)
       and made_by(outcomes_of(steps)[..shown], passed, known, keys) is some(made) {
     add(edit rewritings, made, previous[..max(previous.size - (known.size - shown), 0)])
@@ -146,7 +151,9 @@ fn made_by(outcomes: [Outcome], passed: Size, known: [Text], keys: [Text]) -> Re
 fn add(edit rewritings: List<Rewriting>, made: Rewriting, previous: [Text]) {
   var before = copy previous, cause = made.cause
   if rewritings.last() is some(latest) and latest.end == made.end {
-    before = latest.guess + latest.rest
+    // Its words may have been revised since, and the last result then knows better what's cut off.
+    remembered = latest.guess + latest.rest
+    if remembered.strip_prefix(made.guess) is not none { before = remembered }
     if latest.cause is :leftovers(_) { cause = latest.cause }
   }
 
@@ -256,4 +263,20 @@ fn Rewriting.take_back(edit self, words: [Text], missing: [Text]) {
   } else {
     self = Rewriting { ..self, replaced: copy missing, guess: @guess + words, rest: [] }
   }
+}
+
+// If the shown words only go on past the guess, as leftovers do, they come back in their own place.
+// That counts even if the result needed no aligning in pieces, or changes a word before them.
+fn Rewriting.take_back_in_place(edit self, known: [Text], outcomes: [Outcome]) {
+  missing = known[..@end].strip_prefix(@guess) else return
+  if missing != @replaced { return }
+
+  heard = heard_count(outcomes[..@guess.size])
+  var count: Size = 0
+  for outcome in outcomes[@guess.size..@end] {
+    if not outcome.is_kept or outcome.heard_end != heard + count + 1 { break }
+    count += 1
+  }
+
+  if count > @rest.size { @take_back(missing[..count], missing[count..]) }
 }
