@@ -1,4 +1,4 @@
-import captions { Captioner, Settings }
+import captions { Captioner, Delay, Settings }
 import ./helpers { Run, after_final, after_partial, after_waiting, script, showing }
 
 test "words that a final result leaves for the next utterance aren't shown twice" {
@@ -232,4 +232,24 @@ test "nor is a right word outdated" {
   run.partial(2s, "thunderstorms and hailstones and flooding")
   _ = run.final_result(3s, "Thunderstorms and hailstones.")
   expect run.final_result(4s, "And flooding.") == "thunderstorms and hailstones and / flooding."
+}
+
+test "an abandoned guess that has left the screen takes no word of the next utterance" {
+  settings = Settings { line_width: 32, correction_time_limit: each<Delay?>(none, 10s) }
+  var run = Run { captioner: Captioner(settings) }
+  run.partial(0s, "no word yet on the budget")
+  if each(false, true) { _ = run.wipe(3s) }
+  expect run.final_result(10s, "") == ""
+  expect run.final_result(11s, "No one was hurt.") == "No one was hurt."
+  expect run.view_at(11s).waiting_words == 0
+}
+
+test "a wiped line has left even while it's up, but one that's only showing hasn't" {
+  var run = Run {}
+  run.partial(0s, "no word yet")
+  _ = run.final_result(1s, "")
+  is_wiped = each(false, true)
+  if is_wiped { _ = run.wipe(1.1s) }
+  expect run.final_result(1.2s, "No word yet.")
+    == if is_wiped { "#no #word #yet / No word yet." } else { "No word yet." }
 }
