@@ -227,6 +227,28 @@ test "carried-over words stay where they are, however they come back and are sai
   expect session.viewer.has_had_no_correction()
 }
 
+test "an utterance is shown in full once the start of an abandoned guess has left" (seed: u64) {
+  var rng = random.new(seed)
+  for _ in 0..20 {
+    var session = with_breaks(edit rng)
+    guess = List.filled_by(1 + rng.below(8), _ => any_word(edit rng, "w{rng.below(3)}"))
+    _ = session.call(:partial, guess, 0s)
+    while session.call(:tick, [], 1s).waiting_words > 0 {}
+    _ = session.call(:final_result, [], rng.below(3) * 2s)
+    for _ in 0..rng.below(3) { _ = session.call(:partial, [], 500ms) }
+
+    // While it's up, an utterance that repeats the guess goes on from it.
+    has_left = max(session.viewer.top, session.viewer.wiped) > 0
+    repeated = if has_left { 1 + rng.below(guess.size) } else { guess.size }
+    added = List.filled_by(rng.below(4), _ => any_word(edit rng, "w{rng.below(3)}"))
+    heard = guess[..repeated] + added
+    if rng.below(2) == 0 { _ = session.call(:partial, heard, 0s) }
+    session.finish(heard)
+    expect session.viewer.words_read() == guess + (if has_left { heard } else { added })
+    expect session.viewer.has_had_no_correction()
+  }
+}
+
 test "no leftover word is repeated if some are misheard as they come back" (seed: u64) {
   var rng = random.new(seed), in_doubt = Set<Word>()
   var session = with_breaks(edit rng)
