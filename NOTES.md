@@ -106,6 +106,8 @@ SPEC.md is a short brief. These are the readings that were chosen where it's sil
   misheard word (README.md).
 - If that first result mishears the first leftover word, puts another before it or gives it to another
   speaker, or if an empty final result comes in between, the leftovers stay outdated and are shown again.
+- If the next utterance starts after the first word of an abandoned guess has left or been wiped, none
+  of that guess is carried over (README.md). Its first word is the first that was shown for it.
 - An empty final result is saved in the transcript, and doesn't end a silence.
 - Lines aren't cleared while any word is provisional or waiting.
 - An empty speaker label is a speaker like any other, but `transcript_text()` writes no name for it.

@@ -182,6 +182,11 @@ And an utterance that does go on differently has its first different word taken 
 the next happens to be the one that's due, as when "I think that" comes back as "I", "I move", "I move
 that". The rule doesn't apply to words that come in the utterance's first result.
 
+A final result with no words abandons its guess. If that guess's first word has left the screen when
+the next utterance starts, nothing is carried over, and all of that utterance is new speech. A wiped
+line counts as having left, even while it's still up. So there's a limit here too: if the recognizer
+does start again with the same words, they're shown again.
+
 ## What's proved and what's tested
 These are proved, for every call that returns.
 

@@ -366,7 +366,11 @@ fn Captioner.resume_leftovers(edit self, heard: [Word]) {
   first_heard = heard.first() else return
   leftovers = replace(edit @leftovers, [])
   if leftovers.is_empty() or not leftovers[0].word.says_the_same_as(first_heard) { return }
-  if @transcript.last() is some(last) and @now - last.received_at > leftover_lifetime { return }
+  last = @transcript.last() else panic("a final result left them over")
+  if @now - last.received_at > leftover_lifetime { return }
+
+  // Nothing is carried over from an abandoned guess whose start the viewer can't see any more.
+  if last.words.is_empty() and leftovers[0].line < @screen.first_unwiped() { return }
 
   @last_guess = leftovers.map(each => each.word.key())
   if rewriting.of_leftovers(@last_guess, heard.map(word => word.key())) is some(not_carried_over) {

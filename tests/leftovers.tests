@@ -31,10 +31,16 @@ test "leftover words are forgotten in a silence" {
 }
 
 test "leftover words aren't shown again just because the screen was cleared" {
-  var captioner = Captioner(Settings { line_width: 20, hold_time: 0s, clear_after: 0s })
-  _ = after_partial(edit captioner, "so we", 0s)
-  expect after_final(edit captioner, "", 3s) == ""
-  expect after_partial(edit captioner, "so we go", 3.2s) == "~go"
+  var captioner = Captioner(Settings { line_width: 5, hold_time: 0s, clear_after: 0s })
+  _ = after_partial(edit captioner, "okay so we", 0s)
+
+  // But an abandoned guess is.
+  (settled, next, expected) =
+    each<(Text, Text, Text)>(("okay", "so we go", "~go"), ("", "okay so we", "~okay / ~so ~we"))
+
+  _ = after_final(edit captioner, settled, 3s)
+  expect after_waiting(edit captioner, 3.4s) == ""
+  expect after_partial(edit captioner, next, 3.6s) == expected
 }
 
 test "a leftover word isn't shown again if the next utterance reorders it" {

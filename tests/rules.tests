@@ -141,10 +141,22 @@ test "a frozen word isn't seen again when the recognizer reorders its words" (se
   }
 }
 
+// These words are about to start an utterance. If they're those of an abandoned guess whose start
+// has left, they're new speech. They then get texts of their own, and the old ones are returned.
+fn renew_if_abandoned(edit heard: [Word], session: Session) -> List<Word> {
+  gone = session.viewer.lines[..max(session.viewer.top, session.viewer.wiped)]
+  has_left = gone.any(line => line.words.any(shown => shown.word == heard.first()))
+  if not has_left or not session.finals[session.finals.size - 1].words.is_empty() { return [] }
+
+  abandoned = copy heard
+  for edit word in heard { word.text += "!" }
+  abandoned
+}
+
 test "no word is repeated or lost if a final result leaves some for the next utterance" (
   seed: u64,
 ) {
-  var rng = random.new(seed), heard = List<Word>()
+  var rng = random.new(seed), heard = List<Word>(), abandoned = List<Word>()
   var session = with_breaks(edit rng)
   for n in 0..60 {
     heard.push(any_word(edit rng, "w{n}"))
@@ -152,13 +164,15 @@ test "no word is repeated or lost if a final result leaves some for the next utt
       rest = heard.split_off(rng.below(heard.size + 1))
       _ = session.call(:final_result, heard, 0s)
       heard = rest
+      abandoned.extend(renew_if_abandoned(edit heard, session))
     }
 
     _ = session.call(:partial, heard, rng.below(5) * 150ms)
   }
 
   session.finish(heard)
-  expect session.viewer.words_read() == session.finals.flat_map(utterance => utterance.words)
+  expect session.viewer.words_read().filter(word => not abandoned.has(word))
+    == session.finals.flat_map(utterance => utterance.words)
   expect session.viewer.has_had_no_correction()
 }
 
@@ -179,7 +193,9 @@ test "no word is repeated or lost if the next utterance only starts like the lef
     // Any number of them come back, in any number of results, and then the speaker goes elsewhere.
     heard = copy rest[..rng.below(rest.size + 1)]
     var sent = 0
-    while rng.below(2) == 0 {
+    loop {
+      if sent == 0 { _ = renew_if_abandoned(edit heard, session) }
+      if rng.below(2) > 0 { break }
       sent += rng.below(heard.size - sent + 1)
       _ = session.call(:partial, heard[..sent], rng.below(2) * 100ms)
     }
@@ -253,11 +269,12 @@ test "no leftover word is repeated if some are misheard as they come back" (seed
   var rng = random.new(seed), in_doubt = Set<Word>()
   var session = with_breaks(edit rng)
   for n in 0..10 {
-    spoken = List.filled_by(3 + rng.below(14), at => any_word(edit rng, "w{n}-{at}"))
+    var spoken = List.filled_by(3 + rng.below(14), at => any_word(edit rng, "w{n}-{at}"))
     _ = session.call(:partial, spoken, 1s)
     for _ in 0..rng.below(12) { _ = session.call(:tick, [], 2s) }
     cut = rng.below(spoken.size)
     _ = session.call(:final_result, spoken[..cut], 0s)
+    in_doubt.extend(renew_if_abandoned(edit spoken[cut..], session))
 
     // Any may be misheard but the first and the last, as long as the one before it wasn't.
     var heard: List<Word> = [spoken[cut]], sent = 0
