@@ -17,6 +17,8 @@ SPEC.md is a short brief. These are the readings that were chosen where it's sil
   around it, and keeps its order among the others. If it's unclear whether a word was said again or
   had words inserted before it, it's taken to be the same word, even though the inserted words may
   then be too late to show.
+- **Is a hyphen or a sign that stands alone punctuation?** No, since "-" may be a minus and "%" is read
+  aloud. It's a word, so words added before a last "-" can still be too late to show.
 - **When does the reading time start?** When the line last changed, so its last word and any
   correction get the whole time too. A result that leaves it reading the same doesn't restart it.
 - **May words be skipped to catch up?** Speech may not. The display falls behind, and says how far.
@@ -25,7 +27,7 @@ SPEC.md is a short brief. These are the readings that were chosen where it's sil
   label. Every result replaces the last partial, and a final one ends the utterance.
 
 ## Rules that must always hold
-1. A word on a frozen line never moves to another line.
+1. A word on a frozen line never moves to another line, even over several results.
 2. Every line stays up for the minimum reading time, even if it's wiped.
 3. A new speaker starts a new line.
 4. The saved transcript exactly matches the final results, including corrections that came too late
@@ -43,6 +45,7 @@ SPEC.md is a short brief. These are the readings that were chosen where it's sil
     with anything else. It's a copy, so rule 1 doesn't count its words as having moved.
 11. A wipe loses no waiting word, and makes none appear twice.
 12. A word that appears after a wipe never joins a line from before it.
+13. Punctuation that stands alone never costs the viewer a word of new speech.
 
 ## Other rules
 - A word that was waiting only to move along a wiped line has been shown there, so it stops waiting.
@@ -50,6 +53,11 @@ SPEC.md is a short brief. These are the readings that were chosen where it's sil
 - A mark that stands alone is punctuation. So if "Bonjour" is settled as "Bonjour !", no correction is
   sent, and the "!" may never be shown. But punctuation inside a word makes it another word, as in
   "well" and "we'll".
+- Such a mark goes with the word before it. It's held back no longer than that word, and stays as it is
+  if that word can't be corrected. A frozen line only takes a change of it under `:everything`, or along
+  with another correction. No correction leaves a line with only such marks.
+- Such marks don't count among the 16 words below. A final result that has nothing else abandons its
+  guess, and a partial one isn't shown while leftover words may yet be carried over.
 - Two speakers' corrections become one if they touch. The second speaker still gets a new line, but
   they begin, or are given up and counted, as one.
 - A dropped word belongs to the speaker that it was shown under. If neither neighbor is theirs, and

@@ -103,6 +103,16 @@ The last line is *open* until it's wiped or a word is due that can't go on it, a
 - So a frozen word that the recognizer reorders stays where it is. If "I think we really / should"
   is settled as "I think we should really go", the second line reads "should go".
 
+## Punctuation that stands alone
+French puts a space before "?" and "!", so `split_words` gives those as `Word`s of their own. They're
+shown, take room and count in `waiting_words`, but only the real words are aligned. So when "Tu viens ?"
+becomes "Tu viens demain ?", "demain" is new speech, and is held back and shown as it would be with no
+space. A line is never marked for missing punctuation.
+
+There's a limit. The punctuation itself may be shown again, or not at all. A "?" that can't be taken
+off its line stays there and ends up outdated, and another follows the new words. A hyphen or a sign,
+such as "-" or "%", counts as a word.
+
 ## When a word is missing
 If a final result inserts a word that can't be shown, as the "not" of "not guilty" on a full line, that
 line's `has_missing_words` is true until it leaves. The mark changes no line's words or timing. A

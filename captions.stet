@@ -10,11 +10,12 @@ part proofs/captions
 import ./core/corrections { Corrected, gain, reading, spoil_no_line, words_of }
 import ./core/missing { lines_missing_words }
 import ./core/proofreader { Proofreader }
+import ./core/punctuation { without_punctuation }
 import ./core/queue { Queue, Upcoming, Waiting }
 import ./core/reply { AsSpeech }
 import ./core/revision {
   Placed, Revision, Slot, are_all_new, guessed_words, only_adds, agree_where_marked, placed_words,
-  stand_for,
+  stand_for, word_count,
 }
 import ./core/rewriting { Rewriting }
 import ./core/rules {
@@ -127,20 +128,24 @@ pub fn Captioner.add_partial(edit self, heard: [Word], now: Duration) -> View fa
   claim @transcript == old @transcript
 
   @set_time(now)
-  var (revised, held_reply) = @compare(heard, is_final: false)
+
+  // Only a word can tell whether leftovers are being carried over, so punctuation waits for one.
+  is_unclear = not @leftovers.is_empty() and heard.all(word => word.is_punctuation())
+  var (revised, held_reply) = @compare(if is_unclear { heard[..0] } else { heard }, is_final: false)
   corrected = corrections.correct(@screen, revised, is_final: false)
   corrected.drop_repeats(edit revised.upcoming)
   @queue.add(revised.upcoming, is_final: false, now: now)
-  before = @scrolled_off.size
+  before = word_count(@scrolled_off)
   @scrolled_off = revised.update_scrolled_off(@scrolled_off)
-  @rewritings = revision.after_scrolling(revised.rewritings, before, @scrolled_off.size)
+  after = word_count(@scrolled_off)
+  @rewritings = revision.after_scrolling(revised.rewritings, before, after)
   if edit held_reply is some(speech) {
-    speech.rewritings = revision.after_scrolling(speech.rewritings, before, @scrolled_off.size)
+    speech.rewritings = revision.after_scrolling(speech.rewritings, before, after)
   }
 
   @correction = @correction_for(
     corrected,
-    revision.after_scrolling(revised.rewritings_in(corrected.slots), before, @scrolled_off.size),
+    revision.after_scrolling(revised.rewritings_in(corrected.slots), before, after),
     held_reply,
   )
   @last_guess = take revised.keys
@@ -363,17 +368,20 @@ fn Captioner.resume_leftovers(edit self, heard: [Word]) {
   claim every spelling: Text? { @screen.copies(spelling) == (old @screen).copies(spelling) }
   claim if (old @leftovers).is_empty() { identical(self, old self) }
 
-  first_heard = heard.first() else return
+  first_heard = heard.first_where(word => not word.is_punctuation()) else return
   leftovers = replace(edit @leftovers, [])
-  if leftovers.is_empty() or not leftovers[0].word.says_the_same_as(first_heard) { return }
+  first = leftovers.first_where(each => not each.word.is_punctuation()) else return
+  if not first.word.says_the_same_as(first_heard) { return }
   last = @transcript.last() else panic("a final result left them over")
   if @now - last.received_at > leftover_lifetime { return }
 
   // Nothing is carried over from an abandoned guess whose start the viewer can't see any more.
-  if last.words.is_empty() and leftovers[0].line < @screen.first_unwiped() { return }
+  is_abandoned = last.words.all(word => word.is_punctuation())
+  if is_abandoned and first.line < @screen.first_unwiped() { return }
 
-  @last_guess = leftovers.map(each => each.word.key())
-  if rewriting.of_leftovers(@last_guess, heard.map(word => word.key())) is some(not_carried_over) {
+  @last_guess = without_punctuation(leftovers.map(each => each.word.key()))
+  keys = without_punctuation(heard.map(word => word.key()))
+  if rewriting.of_leftovers(@last_guess, keys) is some(not_carried_over) {
     @rewritings.push(not_carried_over)
   }
 
@@ -452,7 +460,12 @@ fn Captioner.correction_for(
     return Correction { ..earlier, rewritings, reply: held_reply }
   }
 
-  Correction { words: wanted, guessed_at: @now, rewritings, reply: held_reply }
+  // Punctuation that was alone on the line couldn't be taken off until a word had joined it. That's
+  // no new guess, so the words that have been waiting since don't wait for it.
+  is_tidying = line.words.strip_suffix(wanted) is some(dropped)
+    and dropped.all(shown => shown.word.is_punctuation())
+  guessed_at = if is_tidying { @now - @queue.lag(@now) } else { @now }
+  Correction { words: wanted, guessed_at, rewritings, reply: held_reply }
 }
 
 // The open line stays as it is, so the words that were waiting to move along it stay there. A

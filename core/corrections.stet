@@ -98,19 +98,26 @@ pub fn correct(screen: Screen, revision: Revision, is_final: Bool) -> Corrected 
 
   changes =
     wording_changes(revision.slots).filter(each => revision.slots[each.start].line >= first_line)
-  moves = if changes.is_empty() { Moves {} } else { Moves(revision, screen.next_word_line()) }
+  moves = if changes.is_empty() and frozen is :nothing {
+    Moves {}
+  } else {
+    Moves(revision, screen.next_word_line())
+  }
+
   for change in changes {
     invariant identical(draft.screen, screen)
       and are_safe(draft.slots, revision, screen.next_word_line())
 
-    if revision.slots[change.start..change.end].any(slot => moves.involve(slot)) { continue }
+    wider = change.with_punctuation(revision.slots)
+    touched = revision.slots[wider.start..wider.end]
+    if touched.any(slot => not slot.is_punctuation and moves.involve(slot)) { continue }
 
     // Words that are cut off the end may start the next utterance, so a frozen line keeps them.
     last = revision.slots[change.end - 1]
     is_cut_off = change.end > revision.heard_slots() and revision.upcoming.is_empty()
     if is_cut_off and last.line < screen.next_word_line() { continue }
 
-    draft.correct_words(change)
+    draft.correct_words(wider)
   }
 
   // Style comes last, so that a comma can't take the room that a word needs.
@@ -118,7 +125,20 @@ pub fn correct(screen: Screen, revision: Revision, is_final: Bool) -> Corrected 
     invariant identical(draft.screen, screen)
       and are_safe(draft.slots, revision, screen.next_word_line())
 
-    if slot.is_same_word and (slot.line == screen.next_word_line() or frozen is :everything) {
+    is_open = slot.line == screen.next_word_line()
+    is_wanted = if slot.is_same_word {
+      is_open or frozen is :everything
+    } else if slot.is_punctuation and slot.line >= first_line and draft.follows_right_word(at) {
+      // A frozen line that's being corrected anyway takes its punctuation too.
+      is_open
+        or (frozen is not :nothing
+          and not moves.involve(slot)
+          and (frozen is :everything or draft.has_changed(slot.line, revision)))
+    } else {
+      false
+    }
+
+    if is_wanted {
       draft.accept_if_allowed(at, [Slot { ..slot, shown: slot.heard }])
     }
   }
@@ -139,13 +159,18 @@ pub fn correct(screen: Screen, revision: Revision, is_final: Bool) -> Corrected 
   }
 }
 
-// A reordered word that has to stay where it was isn't shown a second time.
+// A reordered word that has to stay where it was isn't shown a second time, and nor is the
+// punctuation that follows it.
 pub fn Corrected.drop_repeats(self, edit upcoming: List<Upcoming>) {
   claim every each in upcoming { (old upcoming).has(each) }
   claim if (every each in old upcoming { each.moved_from is none }) { upcoming == old upcoming }
 
   if upcoming.any(each => each.moved_from is not none) {
-    upcoming.retain(each => not @still_shows(each))
+    var is_repeat = false
+    for each in replace(edit upcoming, []) {
+      if not each.word.is_punctuation() { is_repeat = @still_shows(each) }
+      if not is_repeat { upcoming.push(each) }
+    }
   }
 }
 
@@ -154,20 +179,22 @@ fn Corrected.still_shows(self, upcoming: Upcoming) -> Bool {
 }
 
 // Changed words that are next to each other make one change, and so do both ends of a move along a
-// line.
+// line. Punctuation that stands alone is only style, and doesn't keep two words apart.
 fn wording_changes(slots: [Slot]) -> List<Change> {
   var changes = List<Change>(), line_start = 0
   for at, slot in slots {
+    if slot.is_punctuation { continue }
     if slot.line != slots[line_start].line { line_start = at }
     if slot.is_same_word { continue }
-    if at > 0 and at == line_start and starts_reply(slot, slots[at - 1]) {
+    if at == line_start and word_before(slots, at) is some(before) and starts_reply(slot, before) {
       changes.push(Change { start: at, end: at + 1 })
       continue
     }
 
     other_end = slots[line_start..at].find_where(other => gives(other, slot) or gives(slot, other))
     var start = if other_end is some(offset) { line_start + offset } else { at }
-    while changes.last() is some(earlier) and earlier.end >= start {
+    while changes.last() is some(earlier)
+        and slots[min(earlier.end, start)..start].all(each => each.is_punctuation) {
       start = min(start, changes.remove(changes.size - 1).start)
     }
 
@@ -175,6 +202,31 @@ fn wording_changes(slots: [Slot]) -> List<Change> {
   }
 
   changes
+}
+
+// The same change, with the punctuation that's next to it on its lines.
+fn Change.with_punctuation(self, slots: [Slot]) -> Change {
+  (first, last) = (slots[@start].line, slots[@end - 1].line)
+  before = slots[..@start].find_last_where(slot => not slot.is_punctuation or slot.line != first)
+  after = slots[@end..].find_where(slot => not slot.is_punctuation or slot.line != last)
+  Change { start: (before else -1) + 1, end: @end + (after else slots.size - @end) }
+}
+
+fn word_before(slots: [Slot], at: Size) -> read Slot? {
+  slots[..at].last_where(slot => not slot.is_punctuation)
+}
+
+// Punctuation goes with the word before it. So it stays as it is if that one can't be corrected,
+// and none is put on a later line, where it could push a word off.
+fn Draft.follows_right_word(self, at: Size) -> Bool {
+  word = word_before(@slots, at) else return true
+  (word.is_same_word or word.shown == word.heard)
+    and (@slots[at].heard is none or @slots[at].line == word.line)
+}
+
+fn Draft.has_changed(self, line: Int, revision: Revision) -> Bool {
+  (start, end) = @slots_of(line)
+  @slots[start..end] != revision.slots[start..end]
 }
 
 // A reply's own corrections don't wait for the words before it to be dropped, which they may never
@@ -201,10 +253,19 @@ fn Draft.correct_words(edit self, change: Change) {
 
   wanted = @slots[change.start..change.end].map(slot => Slot {
     ..slot,
-    shown: if slot.is_same_word { slot.shown } else { slot.heard },
+    shown: if slot.is_same_word or slot.is_punctuation { slot.shown } else { slot.heard },
   })
 
-  @accept_if_allowed(change.start, wanted)
+  // Punctuation doesn't keep a line from going to another speaker.
+  relabeled = wanted.map(slot => {
+    if not slot.is_punctuation { return slot }
+    speaker = wanted.first_where(
+      other => other.line == slot.line and other.shows_word()
+    )?.shown?.speaker else return slot
+    Slot { ..slot, shown: slot.shown.map(word => Word { ..word, speaker }) }
+  })
+
+  @accept_if_allowed(change.start, relabeled)
 }
 
 // A frozen line can't be split, so it only changes its speaker if all of its words do.
@@ -212,11 +273,11 @@ fn Draft.correct_speaker(edit self, line: Line, revision: Revision) {
   claim identical(@screen, old @screen) and @slots.size == (old @slots).size
   claim every at, earlier in old @slots { keeps_its_word(@slots[at], earlier) }
 
-  (start, end) = @slots_of(line)
-  labels = @slots[start..end].filter_map(slot => if slot.shown is none {
-    none
-  } else {
+  (start, end) = @slots_of(line.number)
+  labels = @slots[start..end].filter_map(slot => if slot.shows_word() {
     slot.heard?.speaker
+  } else {
+    none
   })
 
   speaker = labels.first() else return
@@ -247,7 +308,8 @@ fn Draft.accept_if_allowed(edit self, start: Size, wanted: [Slot]) {
   before = copy @slots[start..end]
   overwrite(edit @slots, start, wanted)
   if not @screen.lines.all(
-    line => wanted.all(slot => slot.line != line.number) or is_sound(line, @slots, @screen.settings)
+    line => wanted.all(slot => slot.line != line.number)
+      or (is_sound(line, @slots, @screen.settings) and not loses_every_word(line, @slots))
   ) {
     overwrite(edit @slots, start, before)
   }
@@ -267,9 +329,15 @@ fn is_sound(line: Line, slots: [Slot], settings: Settings) -> Bool {
   if line.is_frozen { can_be_line(words, settings) } else { not words.is_empty() }
 }
 
-fn Draft.slots_of(self, line: Line) -> (Size, Size) {
-  start = @slots.partition_point(slot => slot.line < line.number)
-  (start, @slots.partition_point(slot => slot.line <= line.number))
+// To leave a line with only its punctuation is as good as emptying it.
+fn loses_every_word(line: Line, slots: [Slot]) -> Bool {
+  0 < line.words.count(shown => shown.word.is_punctuation()) < line.words.size
+    and words_of(line, slots, is_final: false).all(shown => shown.word.is_punctuation())
+}
+
+fn Draft.slots_of(self, line: Int) -> (Size, Size) {
+  start = @slots.partition_point(slot => slot.line < line)
+  (start, @slots.partition_point(slot => slot.line <= line))
 }
 
 // The words that a line should have. The open line's may be too many for it.

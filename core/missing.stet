@@ -13,7 +13,7 @@ pub fn lines_missing_words(slots: [Slot], moved_later: [Reordering], leftovers: 
   outdated = Set.of(slots.filter_map(outdated_key))
   for at, slot in reverse slots {
     if slot.heard is not none { position -= 1 }
-    if slot.is_same_word { is_at_end = false }
+    if slot.keeps_word() { is_at_end = false }
 
     // This word may have moved earlier, unless a new one has taken its place. After the last word
     // that's kept, a new one may just be the speech going on.
@@ -32,6 +32,7 @@ pub fn lines_missing_words(slots: [Slot], moved_later: [Reordering], leftovers: 
       continue
     }
 
+    if slot.is_punctuation { continue }
     inserted = slot.heard else continue
     if moved_later.any(move => move.to == position and outdated_key(slots[move.step]) is not none) {
       continue

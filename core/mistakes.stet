@@ -1,7 +1,8 @@
 // Finds where a final result differs from its utterance as the viewer reads it, and which of its
 // words would put that right.
 
-import ./align { align, outcomes_of }
+import ./align { outcomes_of }
+import ./punctuation { align_words }
 import ./words { Word }
 
 // The words from `start` up to `end`.
@@ -25,7 +26,7 @@ pub fn corrections_for(
   var spans = List<Span>()
   for mistake in find(seen, heard, leftovers) {
     // The result has only stopped short of these words.
-    if mistake.heard.start == heard.size { continue }
+    if heard[mistake.heard.start..].all(word => word.is_punctuation()) { continue }
 
     differing = mistake.seen.of(seen) + mistake.heard.of(heard)
     if differing.all(word => minor_keys.has(word.key()) or word.is_punctuation()) { continue }
@@ -57,7 +58,7 @@ fn find(seen: [Word], heard: [Word], leftovers: Size) -> List<Mistake> {
   (seen_end, heard_end) = (seen.size - same_end, heard.size - same_end)
 
   var gaps = List<Mistake>(), seen_done = 0, heard_done = 0
-  for at, outcome in outcomes_of(align(before[..seen_end - leftovers], after[..heard_end])) {
+  for at, outcome in outcomes_of(align_words(before[..seen_end - leftovers], after[..heard_end])) {
     if not outcome.is_kept { continue }
     gaps.push(Mistake {
       seen: Span { start: seen_done, end: at },

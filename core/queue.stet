@@ -109,6 +109,9 @@ pub fn Queue.add(edit self, upcoming: [Upcoming], is_final: Bool, now: Duration)
   // hide the lag, and could keep the older word back past max_hold_time.
   for i in reverse 1..batch.size {
     batch[i - 1].heard_at = min(batch[i - 1].heard_at, batch[i].heard_at)
+
+    // Punctuation that stands alone is held back with the word before it, and no longer.
+    if batch[i].shown.word.is_punctuation() { batch[i].guessed_at = none }
   }
 
   for item in take batch {

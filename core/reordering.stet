@@ -6,6 +6,7 @@
 // had every word that it passes.
 
 import ./align { Step }
+import ./words { is_only_punctuation }
 
 // The word that the alignment drops at `step` is at `to` in the new result.
 pub data Reordering { step: Size, to: Size }
@@ -57,9 +58,11 @@ fn edits_of(steps: [Step], before: [Text], after: [Text]) -> List<Edit> {
 
   var edits = List<Edit>(), i = 0, j = 0
   for step, outcome in steps {
-    if outcome is not :kept {
+    if outcome is not :kept
+        and not is_only_punctuation(if outcome is :inserted { after[j] } else { before[i] }) {
       // A stammer, as in "I I think", has been tidied away and not moved.
-      is_dropped = outcome is not :inserted and (i == 0 or before[i - 1] != before[i])
+      is_dropped = outcome is not :inserted
+        and before[..i].last_where(key => not is_only_punctuation(key)) != before[i]
       edits.push(Edit {
         step,
         dropped: if is_dropped { some(before[i][..]) } else { none },
@@ -72,6 +75,7 @@ fn edits_of(steps: [Step], before: [Text], after: [Text]) -> List<Edit> {
   }
 
   for at in j..after.size {
+    if is_only_punctuation(after[at]) { continue }
     edits.push(Edit { step: steps.size, dropped: none, added: at })
   }
 

@@ -26,19 +26,21 @@ pub fn as_speech(correcting: Revision, speaking: Revision) -> AsSpeech? {
 // own speaker. The first turn that has none is a reply, which belongs after them all. Otherwise the
 // last turn is one if it has landed on another speaker's words, ahead of its own.
 pub fn find(slots: [Slot]) -> Reply? {
-  kept = slots.find_last_where(slot => slot.is_same_word) else -1
+  kept = slots.find_last_where(slot => slot.keeps_word()) else -1
   var own = kept + 1, speaker = slots.get(kept)?.heard?.speaker, found: Reply? = none
 
   // A turn that shares a word with the shown ones may only have changed its label.
   var is_in_turn = slots.get(kept)?.shown?.speaker != speaker
   for at in kept + 1..slots.size {
+    if slots[at].is_punctuation { continue }
     word = slots[at].heard else continue
     if is_in_turn and word.speaker == speaker { continue }
 
     // Words that the alignment has passed over were replaced by an earlier result.
-    while own < at and slots[own].heard is none { own += 1 }
-    own += slots[own..].find_where(slot => slot.shown?.speaker == word.speaker)
-      else return Reply { start: at, end: slots.size }
+    while own < at and not slots[own].hears_word() { own += 1 }
+    own += slots[own..].find_where(
+      slot => slot.shows_word() and slot.shown?.speaker == word.speaker
+    ) else return Reply { start: at, end: slots.size }
     follows_another = speaker is some(earlier) and earlier != word.speaker
     found = if follows_another and at < own { Reply { start: at, end: own } } else { none }
     (speaker, is_in_turn) = (word.speaker, true)
@@ -49,19 +51,20 @@ pub fn find(slots: [Slot]) -> Reply? {
 
 // Whether these corrected slots show all of the reply's words that they have.
 pub fn Reply.is_shown(self, slots: [Slot]) -> Bool {
-  slots[@start..].all(slot => slot.heard is none or slot.shown == slot.heard)
+  slots[@start..].all(slot => not slot.hears_word() or slot.shown == slot.heard)
 }
 
 // These rewritings, with one that puts the revision's reply where it belongs.
 pub fn Reply.among(self, rewritings: [Rewriting], revision: Revision) -> List<Rewriting> {
   before = revision.slots[..@start]
-  place = before.count(slot => slot.shown is not none)
-  replaced = revision.slots[@start..@end].filter_map(slot => slot.shown)
+  place = before.count(slot => slot.shows_word())
+  replaced =
+    revision.slots[@start..@end].filter(slot => slot.shows_word()).filter_map(slot => slot.shown)
   made = Rewriting {
     start: place,
     end: place + replaced.size,
     replaced: replaced.map(word => word.key()),
-    guess: copy revision.keys[..before.count(slot => slot.heard is not none)],
+    guess: copy revision.keys[..before.count(slot => slot.hears_word())],
     rest: [],
     cause: :reply,
   }

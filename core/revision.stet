@@ -1,21 +1,29 @@
 // Splits a new result into its version of the words that have been shown, and the words to come.
 
+import ./punctuation { with_punctuation, without_punctuation }
 import ./queue { Upcoming, Waiting }
 import ./reordering { Reordering, reorderings }
 import ./rewriting { Rewriting, align_rewritten }
 import ./screen { Line, Screen }
-import ./words { Word }
+import ./words { Word, is_only_punctuation }
 
 // A word that's showing or has scrolled off, and the number of its line.
 pub data Placed { word: Word, line: Int }
 
-// A place on a line, with the word that's there and the word that the new result has for it.
-pub data Slot { line: Int, shown: Word?, heard: Word?, is_same_word: Bool }
+// A place on a line, with the word that's there and the word that the new result has for it. It
+// may be a place for punctuation that stands alone, and then neither is a real word.
+pub data Slot { line: Int, shown: Word?, heard: Word?, is_same_word: Bool, is_punctuation: Bool }
+
+pub fn Slot.keeps_word(self) -> Bool { @is_same_word and not @is_punctuation }
+
+pub fn Slot.shows_word(self) -> Bool { @shown is not none and not @is_punctuation }
+
+pub fn Slot.hears_word(self) -> Bool { @heard is not none and not @is_punctuation }
 
 pub data Revision {
   slots: List<Slot> = [],
   upcoming: List<Upcoming> = [],
-  // The key of each of the result's words.
+  // The key of each of the result's words, without the punctuation that stands alone.
   keys: List<Text> = [],
   // The utterance's rewritings so far, with any that this result makes.
   rewritings: List<Rewriting> = [],
@@ -62,6 +70,8 @@ pub spec fn only_adds(heard: [Word], shown: [Word], waiting: [Waiting]) -> Bool 
 pub spec fn are_all_new(upcoming: [Upcoming], words: [Word]) -> Bool {
   upcoming.map(each => each.word) == words and every each in upcoming { each.moved_from is none }
 }
+
+pub fn word_count(placed: [Placed]) -> Size { placed.count(each => not each.word.is_punctuation()) }
 
 // The current utterance's words that have scrolled off or are showing.
 pub fn placed_words(scrolled_off: [Placed], screen: Screen) -> List<Placed> {
@@ -110,7 +120,16 @@ pub fn Revision.new(
   known = placed.map(each => each.word.key()) + waiting.map(each => each.shown.word.key())
   keys = heard.map(word => word.key())
   prove if is_longer { known.is_prefix_of(keys) }
-  steps = align_rewritten(known, placed.size, keys, previous, edit rewritings)
+  shown_words = word_count(placed)
+  steps = if known.any(key => is_only_punctuation(key))
+      or keys.any(key => is_only_punctuation(key)) {
+    (known_words, heard_words) = (without_punctuation(known), without_punctuation(keys))
+    word_steps = align_rewritten(known_words, shown_words, heard_words, previous, edit rewritings)
+    with_punctuation(word_steps, known, keys)
+  } else {
+    align_rewritten(known, shown_words, keys, previous, edit rewritings)
+  }
+
   var revision = Revision { rewritings }, known_done = 0, heard_done = 0
   for at, step in steps {
     invariant if is_longer {
@@ -127,11 +146,23 @@ pub fn Revision.new(
     has_known = step is not :inserted
     word = if step is :removed { none } else { some(heard[heard_done]) }
 
-    // An inserted word belongs with the word after it.
     if placed.get(known_done) is some(place) {
       shown = if has_known { some(place.word) } else { none }
       is_same_word = has_known and word is not none and known[known_done] == keys[heard_done]
-      revision.slots.push(Slot { line: place.line, shown, heard: word, is_same_word })
+      is_punctuation = if has_known {
+        place.word.is_punctuation()
+      } else {
+        heard[heard_done].is_punctuation()
+      }
+
+      // An inserted word belongs with the word after it, and punctuation with the one before.
+      line = if is_punctuation and not has_known {
+        revision.slots.last()?.line else place.line
+      } else {
+        place.line
+      }
+
+      revision.slots.push(Slot { line, shown, heard: word, is_same_word, is_punctuation })
     } else if word is some(unshown) {
       earlier = if has_known { some(waiting[known_done - placed.size]) } else { none }
       revision.upcoming.push(Upcoming { word: unshown, earlier })
@@ -148,6 +179,7 @@ pub fn Revision.new(
   revision.mark_reordered(moves, waiting, keys)
   revision.moved_later = moves
   revision.keys = keys
+  revision.keys.retain(key => not is_only_punctuation(key))
   revision
 }
 
@@ -155,7 +187,7 @@ pub fn Revision.new(
 fn count_distant(slots: [Slot], first_line: Int) -> Size {
   var later = 0
   for at, slot in reverse slots {
-    if slot.line >= first_line or slot.shown is none { continue }
+    if slot.line >= first_line or not slot.shows_word() { continue }
     if later > recent_words { return at + 1 }
     later += 1
   }
@@ -195,7 +227,7 @@ pub fn Revision.heard_slots(self) -> Size {
 // Whether the result keeps a word that's shown as one speaker's, and gives it to the other.
 pub fn Revision.relabels(self, from: Str, to: Str) -> Bool {
   @slots.any(
-    slot => slot.is_same_word and slot.shown?.speaker == from and slot.heard?.speaker == to
+    slot => slot.keeps_word() and slot.shown?.speaker == from and slot.heard?.speaker == to
   )
 }
 
@@ -211,18 +243,19 @@ pub fn Revision.update_scrolled_off(self, scrolled_off: [Placed]) -> List<Placed
     any earlier in scrolled_off { each.line == earlier.line }
   }
 
-  var updated = List<Placed>(), passed = 0
+  var updated = List<Placed>(), passed = 0, words_left = word_count(scrolled_off)
 
   // The two versions can only be joined at a word that they agree on.
   var agreed_size = 0, agreed_passed = 0
   for slot in @slots {
-    if passed >= scrolled_off.size - recent_words { break }
+    if words_left <= recent_words { break }
     if slot.heard is some(word) {
       updated.push(Placed { word, line: scrolled_off[passed].line })
     }
 
     if slot.shown is not none { passed += 1 }
-    if slot.is_same_word { (agreed_size, agreed_passed) = (updated.size, passed) }
+    if slot.shows_word() { words_left -= 1 }
+    if slot.keeps_word() { (agreed_size, agreed_passed) = (updated.size, passed) }
   }
 
   updated.truncate(agreed_size)
@@ -246,8 +279,8 @@ pub fn Revision.rewritings_in(self, corrected: [Slot]) -> List<Rewriting> {
 
   var ends: List<Size> = [0], shown = 0, places = List<Size>()
   for at, slot in @slots {
-    if corrected[at].shown is not none { shown += 1 }
-    if slot.shown is none { continue }
+    if corrected[at].shows_word() { shown += 1 }
+    if not slot.shows_word() { continue }
     ends.push(shown)
     places.push(at)
   }

@@ -2,8 +2,8 @@
 // a m" becomes "10:30am". Those few stand for all of them, so what follows them is new speech. An
 // alignment alone would take it for corrections of the shown words that it had left over.
 //
-// Words are given by their keys. `known` is the current utterance's words that have been shown or
-// are waiting, and `keys` is a new result.
+// Words are given by their keys, without any punctuation that stands alone. `known` is the current
+// utterance's words that have been shown or are waiting, and `keys` is a new result.
 
 import ./align { Outcome, Step, align, heard_count, kept_end, outcomes_of }
 import ./dropped { mend }

@@ -23,6 +23,7 @@ pub fn split(speaker: Str, text: Str, measure: fn(Str) -> Int) -> List<Word> {
 // change its meaning, as in "-5", "5%" and "C#", aren't among them.
 const opening_marks = marks("¿¡…—―", ["Quotation_Mark", "Open_Punctuation"])
 const closing_marks = marks("…–—―", ["Quotation_Mark", "Close_Punctuation", "Terminal_Punctuation"])
+const all_marks = opening_marks.union(closing_marks)
 
 // These characters, and all that have one of these Unicode properties.
 fn marks(listed: Str, properties: [Str]) -> Set<Int> {
@@ -50,7 +51,18 @@ pub fn key_of_text(text: Str) -> Text {
 }
 
 // Whether it's only marks that stand alone, as the "!" of "Bonjour !" does.
-pub fn Word.is_punctuation(self) -> Bool { without_marks(@text).is_empty() }
+pub fn Word.is_punctuation(self) -> Bool { is_only_punctuation(@text) }
+
+// The same for a word's text or its key.
+pub fn is_only_punctuation(text: Str) -> Bool {
+  // Every word comes through here too, and its first character nearly always tells.
+  if text.get(0) is some(first) and (first.is_letter() or first.is_digit()) { return false }
+  for c in text.chars {
+    if c != '-' and not all_marks.has(Int(c)) { return false }
+  }
+
+  without_marks(text).is_empty()
+}
 
 fn without_marks(text: Str) -> Text {
   // In plain text, these stand for an ellipsis and a dash.

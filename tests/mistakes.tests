@@ -65,3 +65,9 @@ test needed {
   "so uh never mind", "So, um."     => ["So, um."]
   "it is 5", "it is - 5"            => ["is - 5"]
 }
+
+// Such a mark is never matched in a word's place, and a result that ends in one may stop short.
+test needed {
+  "tu viens ? demain", "tu viens demain ?" => []
+  "merci nous allons", "Merci !"           => []
+}

@@ -1,5 +1,6 @@
 // Punctuation that stands alone, as French has before "?" and "!".
 
+import captions { Captioner, Settings }
 import ./helpers { Run, script, showing, after_final }
 
 test "the words that are added before a question mark are shown after a wipe" {
@@ -49,4 +50,58 @@ test "nor does it take the place of a word that's carried over" {
   _ = after_final(edit captioner, "Bonjour à tous !", 1s)
   expect after_final(edit captioner, "Nous allons parler du budget.", 2s)
     == "bonjour à tous nous allons / parler du budget."
+}
+
+test "a word in a wiped mark's place is new speech, and so is one after a rewriting or a reply" {
+  var run = Run {}
+  run.partial(0s, "à dix heures trente ?")
+  _ = run.wipe(3s)
+  (guess, settled, expected) = each<(Text, Text, Text)>(
+    ("à dix heures trente ?", "à dix heures trente demain", "demain"),
+    ("à 10h30 ?", "à 10h30 demain soir ?", "demain soir ?"),
+    ("à dix heures trente ?", "à 10h30 ? Ben: Oui ?", "Ben: Oui ?"),
+  )
+
+  run.partial(3.5s, guess)
+  expect run.final_result(4s, settled) == expected
+}
+
+fn settled(guess: Text, final_result: Text) -> Text {
+  var captioner = showing(guess, line_width: 16)
+  after_final(edit captioner, final_result, 1s)
+}
+
+// A frozen line's punctuation changes along with its words, unless that would move it.
+test settled {
+  "tu es ? oui absolument", "tu es là ? oui absolument" => "tu es là ? oui / absolument"
+  "tu es ? absolument", "tu es ! absolument"            => "tu es #? / absolument"
+  "tu es ? absolument", "tu as absolument ?"            => "tu as #? / absolument ?"
+  "Ben: non ? Ana: si", "bon ! si"                      => "bon ! / si"
+  "Ben: euh ? Ana: si", "si"                            => "Ben: #euh #? / si"
+}
+
+test "a mark that was alone on the open line holds no word back" {
+  var run = Run { captioner: Captioner(Settings { line_width: 11 }) }
+  run.partial(0s, "est-ce vrai ?")
+  run.partial(0.5s, "est-ce vrai ou ?")
+  run.partial(0.7s, "est-ce vrai ou pas ?")
+  run.partial(0.9s, "est-ce vrai ou pas vrai ?")
+  expect run.second_line_at(0.9s) == "? ou"
+  expect run.second_line_at(1s) == "ou pas"
+}
+
+test "words are carried over past an opening mark that comes by itself" {
+  var captioner = showing("il dit « nous allons partir", line_width: 16)
+  _ = after_final(edit captioner, "Il dit", 1s)
+  _ = captioner.add_partial(script("«"), 1.2s)
+  expect after_final(edit captioner, "« Nous allons partir »", 2s)
+    == "il dit « nous / allons partir »"
+}
+
+test "a final result with only punctuation abandons its guess" {
+  var run = Run {}
+  run.partial(0s, "« non merci")
+  _ = run.wipe(3s)
+  _ = run.final_result(4s, "…")
+  expect run.final_result(5s, "« Non !") == "« Non !"
 }
