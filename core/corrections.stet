@@ -248,7 +248,9 @@ fn Draft.correct_words(edit self, change: Change) {
   claim identical(@screen, old @screen) and @slots.size == (old @slots).size
   claim every at, earlier in old @slots {
     keeps_its_word(@slots[at], earlier)
-      or (change.start <= at < change.end and is_corrected(@slots[at], earlier))
+      or (change.start <= at < change.end
+        and not earlier.is_punctuation
+        and is_corrected(@slots[at], earlier))
   }
 
   wanted = @slots[change.start..change.end].map(slot => Slot {

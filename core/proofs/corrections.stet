@@ -26,20 +26,20 @@ spec fn are_alike(a: Word?, b: Word?) -> Bool {
   if a is some(word) { holds(b, word.spelling()) } else { b is none }
 }
 
-// The revision doesn't bring this slot's word to any other line.
+// The slot's line isn't frozen, or the revision doesn't bring its word to any other line.
 spec fn may_leave(slot: Slot, revision: Revision, next_word_line: Int) -> Bool {
+  if slot.line == next_word_line { return true }
   word = slot.shown else return true
   (every other in revision.slots {
     other.is_same_word or other.line == slot.line or not holds(other.heard, word.spelling())
-  })
-    and (slot.line == next_word_line
-      or every each in revision.upcoming { each.word.spelling() != word.spelling() })
+  }) and every each in revision.upcoming { each.word.spelling() != word.spelling() }
 }
 
 // The slot shows the word that it did, perhaps in another style or with another speaker.
 spec fn keeps_its_word(slot: Slot, earlier: Slot) -> Bool {
   slot.line == earlier.line
     and slot.heard == earlier.heard
+    and slot.is_punctuation == earlier.is_punctuation
     and slot.is_same_word == earlier.is_same_word
     and are_alike(slot.shown, earlier.shown)
 }
@@ -47,12 +47,13 @@ spec fn keeps_its_word(slot: Slot, earlier: Slot) -> Bool {
 spec fn is_corrected(slot: Slot, earlier: Slot) -> Bool {
   slot.line == earlier.line
     and slot.heard == earlier.heard
+    and slot.is_punctuation == earlier.is_punctuation
     and not slot.is_same_word
     and not earlier.is_same_word
     and are_alike(slot.shown, earlier.heard)
 }
 
-// Each slot has kept its word, or has been corrected without that word going to another line.
+// Each slot has kept its word, or has been corrected without a frozen word going to another line.
 spec fn are_safe(slots: [Slot], revision: Revision, next_word_line: Int) -> Bool {
   slots.size == revision.slots.size and every at, earlier in revision.slots {
     keeps_its_word(slots[at], earlier)
