@@ -173,6 +173,15 @@ test "a rewriting that the open line has shown doesn't outdate a later word in i
     == "we #should #start ^ / #with #that #one / Ben: Yes. ^"
 }
 
+test "nor does one that was never shown, once other words have been put in among its own" {
+  var run = Run {}
+  run.partial(0s, "to the shop")
+  run.partial(0.4s, "no no")
+  run.partial(0.5s, "no I never went to the shop yesterday")
+  expect run.final_result(2s, "Well no I never went to the shop yesterday")
+    == "Well no I never went to the shop / yesterday"
+}
+
 test "nothing is shown twice when a guess is cut short and restored for the second time" {
   var run = Run {}
   run.partial(0s, "our mayor met ten pupils at the new school on Monday morning")
