@@ -277,20 +277,19 @@ pub fn after_scrolling(rewritings: [Rewriting], before: Size, after: Size) -> Li
 pub fn Revision.rewritings_in(self, corrected: [Slot]) -> List<Rewriting> {
   if @rewritings.is_empty() { return [] }
 
-  var ends: List<Size> = [0], shown = 0, places = List<Size>()
+  // After each word that was shown, how many are shown now, and how many slots have been passed.
+  var ends: List<Size> = [0], slot_ends: List<Size> = [0], shown = 0
   for at, slot in @slots {
     if corrected[at].shows_word() { shown += 1 }
     if not slot.shows_word() { continue }
     ends.push(shown)
-    places.push(at)
+    slot_ends.push(at + 1)
   }
 
   @rewritings.filter_map(each => {
-    changed = places[each.start..each.end].filter(at => not @slots[at].is_same_word)
-    if not changed.is_empty() and changed.all(at => corrected[at].shown == corrected[at].heard) {
-      return none
-    }
-
+    own = corrected[slot_ends[each.start]..slot_ends[each.end]]
+    changed = own.filter(slot => not slot.is_same_word and not slot.is_punctuation)
+    if not changed.is_empty() and changed.all(slot => slot.shown == slot.heard) { return none }
     Rewriting { ..each, start: ends[each.start], end: ends[each.end] }
   })
 }
