@@ -157,6 +157,29 @@ fn wipe_at_once(length: Int) -> Int {
   view.waiting_words
 }
 
+// Every partial result ends in a "?" that stands alone, and the screen is wiped after every fifth.
+fn ask_often(utterances: Int, length: Int) -> Int {
+  var captioner = Captioner(Settings { line_width: 42 }), sizes = Map<Int, Int>(), now = 0s
+  mark = Word { text: "?", width: 1, speaker: "Ana" }
+  for _ in 0..utterances {
+    var heard: List<Word> = [mark]
+    for position in 0..length {
+      heard.insert(position, spoken(position))
+      _ = captioner.add_partial(heard, now)
+      if position % 5 == 4 { _ = captioner.wipe(now) }
+      now += 1s
+      for line in captioner.advance(now).lines {
+        sizes[line.number] = line.words.count(shown => shown.word != mark)
+      }
+    }
+
+    _ = captioner.add_final(heard, now)
+  }
+
+  if sizes.values().sum() != utterances * length { panic("lost or repeated words") }
+  captioner.advance(now).waiting_words
+}
+
 fn timed<E>(name: Str, run: fn() -> Int fails E) fails E {
   start = Clock.monotonic()
   waiting = run()
@@ -178,4 +201,6 @@ fn main() {
   timed("216,000 partials, with 43,200 wipes", () => wipe_often(10_800, 20))
   timed("3,000 words with no final result, and 600 wipes", () => wipe_often(1, 3000))
   timed("9,000 words, wiped all at once", () => wipe_at_once(9000))
+  timed("216,000 partials that end in a question mark", () => ask_often(10_800, 20))
+  timed("3,000 words with no final result, all before one", () => ask_often(1, 3000))
 }
