@@ -19,6 +19,10 @@ SPEC.md is a short brief. These are the readings that were chosen where it's sil
   then be too late to show.
 - **Is a hyphen or a sign that stands alone punctuation?** No, since "-" may be a minus and "%" is read
   aloud. It's a word, so words added before a last "-" can still be too late to show.
+- **Does rule 1 cover a final result whose last words also occur among the carried-over ones?** Only
+  if it has the guess's words up to there. If it inserts or changes one, it may be matched with the later
+  copies, and the words between are dropped or outdated, and then shown again. That's taken to be an
+  accepted limit (bug 3 of the second review in REVIEWS.md).
 - **When does the reading time start?** When the line last changed, so its last word and any
   correction get the whole time too. A result that leaves it reading the same doesn't restart it.
 - **May words be skipped to catch up?** Speech may not. The display falls behind, and says how far.

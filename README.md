@@ -245,7 +245,7 @@ and when a word was heard or guessed and a line reached the top. It isn't proved
 panics. Some checks of the package's own bookkeeping run on every call, and would panic if they failed.
 
 These are only tested, with examples and with generated recognizers that a simulated viewer watches.
-REVIEWS.md has cases where some of them fail.
+REVIEWS.md has cases where some of them fail, which the owner has accepted as limits.
 - A word that stays on a frozen line isn't shown again on another, even if the recognizer reorders
   it. The exception is a word that counts as new speech, as the second "the" does when "the cat"
   becomes "a cat on the mat". NOTES.md lists those cases.
@@ -257,17 +257,24 @@ REVIEWS.md has cases where some of them fail.
 - Another speaker's reply in the place of the last words shown is held back, counted as waiting, and
   shown once and in order, and the words that it replaced don't get that speaker's name.
 - The words that a final result stops short of aren't shown again if the next utterance starts with
-  them, even if single ones are misheard, and use up none of its words if it goes on differently.
+  them, even if single ones are misheard or are then said again, and use up none of its words if it goes
+  on differently. An abandoned guess whose first word has left uses up none at all.
+- A word that a result drops from more than 16 words above the screen is new speech if it comes again.
+- Punctuation that stands alone costs no word of new speech. With one speaker, and room for it, it
+  changes no word, status or mark. Words added before it are timed as they are with no space.
+- Guesses that the open line has shown and replaced don't change what later results show.
 - A `:confirmed` word agrees with the final result, and one that disagrees is `:outdated`.
 - A final result marks each showing line that it has more words for than can be shown, and no other.
-  Nothing else sets or clears a mark.
+  The exception is a needless mark for a word that may be being carried over. Nothing else sets or
+  clears a mark.
 - With corrections on, every word of a final result reaches the screen, in its place or in a correction,
   unless it's minor, is only punctuation, or its correction is counted as given up.
 - A correction has only consecutive words of one final result. Which ones are sent, in what order and
   when they're given up is checked against a plain model, where no word is repeated or reordered.
 - A result that leaves a line reading the same doesn't restart its reading time.
 - What's said above of new speech, reordered words, rewritings, replies, leftovers and sent corrections
-  also holds when the screen is wiped, so later results don't show a wiped word again.
+  also holds when the screen is wiped, so later results don't show a wiped word again, unless its
+  guess was abandoned.
 - The value of `lag`, holding back, `time_per_word`, clearing and wiping, frame by frame against a plain
   model.
 - The alignment, which corrections are chosen, and `transcript_text()`.
@@ -275,7 +282,7 @@ REVIEWS.md has cases where some of them fail.
 ## Speed
 A call's work grows with the length of the current utterance. On one core, a partial result took
 about 3 µs in utterances of 20 words, and 0.2 ms on average in one of 3,000 (test/long_sessions.stet).
-That doubled with a number rewritten every 12 words.
+That took up to twice as long with a number rewritten every 12 words, or a "?" that stands alone.
 A revision that rewrites most of a long utterance takes time and memory in proportion to the square
 of its length, and with corrections on, such a final result takes twice as long. The transcript is
 kept in memory.

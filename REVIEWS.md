@@ -1,4 +1,10 @@
 # Reviews
+These have been fixed since, and their cases are in tests/:
+- From the first review, bugs 1, 2 and 4, bug 3 where the ending only gains a "!", and the abandoned
+  guess that takes the next scene's first word.
+- From the second, bugs 1, 2 and 4.
+
+The owner has accepted the other findings as limits.
 
 ## 2027-01-09, at cc3a188
 Four bugs were found. The transcript isn't at issue in any of them.
