@@ -113,3 +113,14 @@ test "a reply that was already waiting keeps its place in the lag" {
   view = run.view_at(2s)
   expect view.waiting_words == 2 and view.lag == 1s
 }
+
+test "a guess that's cut short for a moment doesn't turn corrections into a reply" {
+  var run = Run {}
+  run.partial(0s, "we meet at ten thirty on Monday")
+  _ = run.wipe(3s)
+  revised = "we meet Ben: oh Ana: yes"
+  run.partial(3.5s, "{revised} on Monday")
+  if each(false, true) { run.partial(4s, revised) }
+  run.partial(4.5s, "{revised} on Monday morning")
+  expect run.screen_at(9s) == "~morning"
+}
