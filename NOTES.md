@@ -90,6 +90,8 @@ SPEC.md is a short brief. These are the readings that were chosen where it's sil
   that speaker's next words are taken for their corrections, and may be too late to show.
 - If a result only cuts the last one short and a later one restores those words, the shown ones among
   them aren't repeated.
+- A partial result that only cuts the last one short doesn't make a reply of words that were taken for
+  corrections. The next result does, if it doesn't restore the rest.
 - A result that adds a dropped word and also changes an earlier one, as when "2525 dollars" becomes
   "2,525 dollars and nobody", may have its new words taken for corrections.
 - A rewriting still holds after a result that drops it or goes back on it, if the few then return.

@@ -352,6 +352,10 @@ fn Captioner.compare(edit self, heard: [Word], is_final: Bool) -> (Revision, AsS
   is_shown = found.is_shown(corrections.correct(@screen, revised, is_final).slots)
   if is_shown and is_final { return (revised, none) }
 
+  // A guess may only be cut short for a moment, so that turns none of its corrections into speech.
+  is_cut_short = @last_guess.strip_prefix(revised.keys) is some(cut_off) and not cut_off.is_empty()
+  if is_cut_short and not is_shown and not is_final { return (revised, none) }
+
   speaking =
     Revision(placed, waiting, heard, @last_guess, found.among(rewritings, revised), first_line)
   if not is_shown { return (speaking, none) }
