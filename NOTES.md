@@ -1,37 +1,10 @@
 # Notes
 
-## Open questions
-SPEC.md is a short brief. These are the readings that were chosen where it's silent.
-- **Does a wipe take off a line that hasn't had its minimum reading time?** Not yet. The ticket says
-  that a wipe takes off the lines that are showing, but it doesn't lift rule 2, which SPEC.md gives
-  too. So that line is frozen, and leaves in the first call after it has had that time. Lines leave
-  from the top, so those below wait for it. Captions can thus outlast a cut by `min_reading_time`.
-- **May such a line still be corrected?** No, since that would restart its reading time. A final
-  result treats it as a line that has left, except that it gets its statuses and its mark (rule 8).
-- **Is another speaker's reply lost if it was being held back as a change to a wiped line?** No. A
-  reply is only a correction if it can be shown, so it becomes new speech, due when the change was.
-- **When is a line frozen?** As soon as a word is due that can't go on it, because the line is full
-  or the speaker has changed. A wipe freezes it too.
-- **May a frozen line be corrected?** Yes, but only by a final result, and only in place.
-- **When is a word the same word?** When it's spelled the same, apart from case and the punctuation
-  around it, and keeps its order among the others. If it's unclear whether a word was said again or
-  had words inserted before it, it's taken to be the same word, even though the inserted words may
-  then be too late to show.
-- **Is a hyphen or a sign that stands alone punctuation?** No, since "-" may be a minus and "%" is read
-  aloud. It's a word, so words added before a last "-" can still be too late to show.
-- **Does rule 1 cover a final result whose last words also occur among the carried-over ones?** Only
-  if it has the guess's words up to there. If it inserts or changes one, it may be matched with the later
-  copies, and the words between are dropped or outdated, and then shown again. That's taken to be an
-  accepted limit (bug 3 of the second review in REVIEWS.md).
-- **When does the reading time start?** When the line last changed, so its last word and any
-  correction get the whole time too. A result that leaves it reading the same doesn't restart it.
-- **May words be skipped to catch up?** Speech may not. The display falls behind, and says how far.
-  Only a correction that's sent on lines of its own can be given up.
-- **Can two utterances be open at once?** No. There's one recognizer, and each word has a speaker
-  label. Every result replaces the last partial, and a final one ends the utterance.
-
 ## Rules that must always hold
-1. A word on a frozen line never moves to another line, even over several results.
+1. A word on a frozen line never moves to another line, even over several results. The owner
+   accepts one limit on this. A final result that inserts or changes a word may be matched with later
+   copies among the carried-over words. Words can then be taken off a frozen line, and shown again by
+   the next utterance.
 2. Every line stays up for the minimum reading time, even if it's wiped.
 3. A new speaker starts a new line.
 4. The saved transcript exactly matches the final results, including corrections that came too late
@@ -52,6 +25,12 @@ SPEC.md is a short brief. These are the readings that were chosen where it's sil
 13. Punctuation that stands alone never costs the viewer a word of new speech.
 
 ## Other rules
+- A word is the same word if it's spelled the same, apart from case and the punctuation around it, and
+  keeps its order among the others. If it's unclear whether a word was said again or had words inserted
+  before it, it's taken to be the same word, even though the inserted words may then be too late to show.
+- A line's reading time starts when it last changed, so its last word and any correction get the whole
+  time too. A result that leaves it reading the same doesn't restart it.
+- Only one utterance is open at a time, whoever is speaking. Every result replaces the last partial one.
 - A word that was waiting only to move along a wiped line has been shown there, so it stops waiting.
 - Words that were waiting only behind a held-back change to a wiped line are due at once.
 - A mark that stands alone is punctuation. So if "Bonjour" is settled as "Bonjour !", no correction is
