@@ -34,59 +34,80 @@ pub fn drawn(view: View) -> Text {
   lines.join(" / ")
 }
 
-pub fn after_partial(edit captioner: Captioner, text: Str, now: Duration) -> Text {
-  drawn(captioner.add_partial(script(text), now))
+// A captioner that an example drives. Its timer lets time pass every 0.1s, and a call that the
+// example names takes the timer's place at that time.
+pub data Run {
+  captioner: Captioner,
+  has_timer: Bool = true,
+  // The latest time so far, and what the last call returned.
+  now: Duration = 0s,
+  view: View = View { lines: [], lag: 0s, waiting_words: 0 },
 }
 
-pub fn after_final(edit captioner: Captioner, text: Str, now: Duration) -> Text {
-  drawn(captioner.add_final(script(text), now))
-}
+pub const standard = Settings { line_width: 32 }
+pub const sending = Settings { ..standard, correction_time_limit: 10s }
 
-pub fn after_waiting(edit captioner: Captioner, now: Duration) -> Text {
-  drawn(captioner.advance(now))
-}
+pub fn Run.new(settings: Settings = standard) -> Run { Run { captioner: Captioner(settings) } }
 
-// A captioner that has been showing this partial result since 1s.
+// No time passes in this one but by the example's own calls.
+pub fn untimed(settings: Settings) -> Run { Run { ..Run(settings), has_timer: false } }
+
+// An untimed run that has been showing this partial result since 1s.
 pub fn showing(
   text: Str,
   line_width: Int = 40,
   frozen_corrections: FrozenCorrections = :wording,
-) -> Captioner {
-  var captioner = Captioner(Settings { line_width, frozen_corrections })
-  _ = after_partial(edit captioner, text, 0s)
-  _ = after_waiting(edit captioner, 1s)
-  captioner
+) -> Run {
+  var run = untimed(Settings { line_width, frozen_corrections })
+  run.partial(0s, text)
+  run.screen_at(1s)
+  run
 }
 
-// A captioner with the default settings, and a timer that lets time pass every 0.1s.
-pub data Run { captioner: Captioner = Captioner(Settings { line_width: 32 }), now: Duration = 0s }
+// Each of these four calls returns the screen, as `drawn` writes it.
+pub fn Run.partial(edit self, time: Duration, text: Str) -> ignorable Text {
+  @run_timer_until(time)
+  @keep(@captioner.add_partial(script(text), time))
+}
+
+pub fn Run.final_result(edit self, time: Duration, text: Str) -> ignorable Text {
+  @run_timer_until(time)
+  @keep(@captioner.add_final(script(text), time))
+}
+
+pub fn Run.wipe(edit self, time: Duration) -> ignorable Text {
+  @run_timer_until(time)
+  @keep(@captioner.wipe(time))
+}
+
+pub fn Run.screen_at(edit self, time: Duration) -> ignorable Text {
+  @run_timer_until(time)
+  @keep(@captioner.advance(time))
+}
 
 pub fn Run.view_at(edit self, time: Duration) -> View {
-  while @now < time {
-    @now += 0.1s
-    _ = @captioner.advance(@now)
-  }
-
-  @captioner.advance(time)
+  @screen_at(time)
+  @view
 }
-
-pub fn Run.screen_at(edit self, time: Duration) -> Text { drawn(@view_at(time)) }
 
 pub fn Run.second_line_at(edit self, time: Duration) -> Text { @view_at(time).lines[1].text() }
 
-pub fn Run.partial(edit self, time: Duration, text: Str) {
-  _ = @view_at(time)
-  _ = @captioner.add_partial(script(text), time)
+fn Run.run_timer_until(edit self, time: Duration) {
+  while @has_timer and @now + 0.1s < time {
+    @now += 0.1s
+    @view = @captioner.advance(@now)
+  }
+
+  @now = max(@now, time)
 }
 
-pub fn Run.final_result(edit self, time: Duration, text: Str) -> Text {
-  _ = @view_at(time)
-  drawn(@captioner.add_final(script(text), time))
+fn Run.keep(edit self, take view: View) -> Text {
+  @view = view
+  drawn(@view)
 }
 
-// The wipe takes the place of the timer's call at that time.
-pub fn Run.wipe(edit self, time: Duration) -> View {
-  if @now < time { _ = @view_at(time - 0.1s) }
-  @now = time
-  @captioner.wipe(time)
+// The screen after a guess that's showing has been settled as this final result.
+pub fn settled(line_width: Int, guess: Text, final_result: Text) -> Text {
+  var run = showing(guess, line_width)
+  run.final_result(1s, final_result)
 }

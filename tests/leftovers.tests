@@ -1,92 +1,90 @@
-import captions { Captioner, Delay, Settings }
-import ./helpers { Run, after_final, after_partial, after_waiting, script, showing }
+import captions { Delay, Settings }
+import ./helpers { Run, showing, standard, untimed }
 
 test "words that a final result leaves for the next utterance aren't shown twice" {
-  var captioner = showing("okay so we go", line_width: 7)
-  expect after_final(edit captioner, "okay", 1s) == "okay #so / #we #go"
-  expect after_partial(edit captioner, "so we go", 1.2s) == "okay ~so / ~we ~go"
-  expect after_final(edit captioner, "so we go.", 1.4s) == "okay so / we go."
-  expect captioner.transcript_text() == "Ana: okay so we go.\n"
+  var run = showing("okay so we go", line_width: 7)
+  expect run.final_result(1s, "okay") == "okay #so / #we #go"
+  expect run.partial(1.2s, "so we go") == "okay ~so / ~we ~go"
+  expect run.final_result(1.4s, "so we go.") == "okay so / we go."
+  expect run.captioner.transcript_text() == "Ana: okay so we go.\n"
 }
 
 test "leftover words don't hide an utterance that starts differently" {
-  var captioner = showing("okay so we", line_width: 7)
-  _ = after_final(edit captioner, "okay", 1s)
-  expect after_final(edit captioner, "next", 2s) == "okay #so / #we next"
+  var run = showing("okay so we", line_width: 7)
+  run.final_result(1s, "okay")
+  expect run.final_result(2s, "next") == "okay #so / #we next"
 }
 
 test "a leftover word isn't taken off a frozen line to start the next" {
-  var captioner = Captioner(Settings { line_width: 7, max_lines: 1, hold_time: 0s })
-  expect after_partial(edit captioner, "okay so we", 0s) == "~okay ~so"
-  expect after_final(edit captioner, "okay", 1s) == "okay #so"
-  expect after_final(edit captioner, "so we go", 1s) == "okay so"
-  expect after_waiting(edit captioner, 2s) == "we go"
+  var run = untimed(Settings { line_width: 7, max_lines: 1, hold_time: 0s })
+  expect run.partial(0s, "okay so we") == "~okay ~so"
+  expect run.final_result(1s, "okay") == "okay #so"
+  expect run.final_result(1s, "so we go") == "okay so"
+  expect run.screen_at(2s) == "we go"
 }
 
 test "leftover words are forgotten in a silence" {
-  var captioner = showing("thank you")
-  _ = after_final(edit captioner, "", 1s)
-  expect after_waiting(edit captioner, 10s) == ""
-  expect after_final(edit captioner, "thank you", 11s) == "thank you"
+  var run = showing("thank you")
+  run.final_result(1s, "")
+  expect run.screen_at(10s) == ""
+  expect run.final_result(11s, "thank you") == "thank you"
 }
 
 test "leftover words aren't shown again just because the screen was cleared" {
-  var captioner = Captioner(Settings { line_width: 5, hold_time: 0s, clear_after: 0s })
-  _ = after_partial(edit captioner, "okay so we", 0s)
+  var run = untimed(Settings { line_width: 5, hold_time: 0s, clear_after: 0s })
+  run.partial(0s, "okay so we")
 
   // But an abandoned guess is.
   (settled, next, expected) =
     each<(Text, Text, Text)>(("okay", "so we go", "~go"), ("", "okay so we", "~okay / ~so ~we"))
 
-  _ = after_final(edit captioner, settled, 3s)
-  expect after_waiting(edit captioner, 3.4s) == ""
-  expect after_partial(edit captioner, next, 3.6s) == expected
+  run.final_result(3s, settled)
+  expect run.screen_at(3.4s) == ""
+  expect run.partial(3.6s, next) == expected
 }
 
 test "a leftover word isn't shown again if the next utterance reorders it" {
-  var captioner = showing("okay so we go", line_width: 10)
-  _ = after_final(edit captioner, "okay", 1s)
-  expect after_final(edit captioner, "so go we all", 1s) == "okay so #we / go all"
+  var run = showing("okay so we go", line_width: 10)
+  run.final_result(1s, "okay")
+  expect run.final_result(1s, "so go we all") == "okay so #we / go all"
 }
 
 test "an abandoned utterance uses up no words of the next, though they start alike" {
-  var captioner = showing("I think we should go", line_width: 10)
-  _ = after_final(edit captioner, "", 1s)
+  var run = showing("I think we should go", line_width: 10)
+  run.final_result(1s, "")
   for text in each<List<Text>>([], ["I"], ["I", "I want"], ["I want pizza"]) {
-    _ = after_partial(edit captioner, text, 1.5s)
+    run.partial(1.5s, text)
   }
 
-  _ = after_final(edit captioner, "I want pizza now", 2s)
-  expect read_on(edit captioner).ends_with("want pizza now")
+  run.final_result(2s, "I want pizza now")
+  expect read_on(edit run).ends_with("want pizza now")
 }
 
 test "nor do the words that a final result rewrote" {
-  var captioner = showing("it came to a hundred and twenty five dollars", line_width: 24)
-  _ = after_final(edit captioner, "it came to $125", 1s)
-  _ = after_final(edit captioner, "hundred people came", 1.5s)
-  expect read_on(edit captioner).ends_with("dollars people came")
+  var run = showing("it came to a hundred and twenty five dollars", line_width: 24)
+  run.final_result(1s, "it came to $125")
+  run.final_result(1.5s, "hundred people came")
+  expect read_on(edit run).ends_with("dollars people came")
 }
 
 test "leftover words aren't shown twice if they come back one at a time" {
-  var captioner = showing("okay so we go on", line_width: 10)
-  _ = after_final(edit captioner, "okay", 1s)
-  for text in ["so", "so we", "so we go", "so we go on"] {
-    _ = after_partial(edit captioner, text, 1.5s)
-  }
+  var run = showing("okay so we go on", line_width: 10)
+  run.final_result(1s, "okay")
+  for text in ["so", "so we", "so we go", "so we go on"] { run.partial(1.5s, text) }
 
-  expect after_final(edit captioner, "so we go on up", 2s) == "okay so we / go on up"
+  expect run.final_result(2s, "so we go on up") == "okay so we / go on up"
 }
 
 test "leftover words aren't shown twice if most of them come back" {
-  var captioner = showing("okay so we go on", line_width: 10)
-  _ = after_final(edit captioner, "okay", 1s)
-  expect after_final(edit captioner, "so he go on up", 2s) == "okay so he / go on up"
+  var run = showing("okay so we go on", line_width: 10)
+  run.final_result(1s, "okay")
+  expect run.final_result(2s, "so he go on up") == "okay so he / go on up"
 }
 
 test "an utterance that has only half of the leftovers goes on differently" {
-  var run = Run {}
+  var run = Run()
   run.partial(0s, "good evening everyone I think that works")
-  _ = run.final_result(1s, "Good evening everyone.")
+  run.final_result(1s, "Good evening everyone.")
   run.partial(1.2s, "I move that we close")
   expect run.view_at(1.2s).waiting_words == 4
   expect run.second_line_at(1.5s) == "that works move that we close"
@@ -110,20 +108,20 @@ test "a first result is only matched past a difference if it has more than half 
   count = each(3..10)
   matching = each(2..count)
   leftovers = List.filled_by(count, at => "w{at}")
-  var captioner = showing(leftovers.join(" "))
-  _ = after_final(edit captioner, "", 1s)
+  var run = showing(leftovers.join(" "))
+  run.final_result(1s, "")
 
-  heard = script("w0 other {leftovers[2..=matching].join(" ")}")
+  run.partial(1s, "w0 other {leftovers[2..=matching].join(" ")}")
   is_matched = matching > count - matching
-  expect captioner.add_partial(heard, 1s).waiting_words == if is_matched { 0 } else { matching }
+  expect run.view.waiting_words == if is_matched { 0 } else { matching }
 }
 
 const budget = "with the budget for next year"
 
 fn after_thanks() -> Run {
-  var run = Run {}
+  var run = Run()
   run.partial(0s, "thank you we will start {budget}")
-  _ = run.final_result(1s, "Thank you.")
+  run.final_result(1s, "Thank you.")
   run
 }
 
@@ -137,9 +135,10 @@ test "one misheard word doesn't repeat the leftover words after it" {
   var run = after_thanks()
   parts = "we well start with the budget for next year".words().list()
   for count in 1..=parts.size {
-    run.partial(run.now + 0.2s, parts[..count].join(" "))
-    for time in [run.now, run.now + 0.1s] {
-      view = run.captioner.advance(time)
+    now = 1s + count * 0.2s
+    run.partial(now, parts[..count].join(" "))
+    for time in [now, now + 0.1s] {
+      view = run.view_at(time)
       expect view.lines.map(line => line.text())
         == ["thank you we will start with the", "budget for next year"]
       expect time < 1.6s or view.waiting_words == 0
@@ -176,13 +175,14 @@ test after_guesses {
 }
 
 test "leftovers that come back as they were aren't taken for later ones with a misheard word" {
-  var captioner = showing("okay so we go on and we sit on it", line_width: 17)
-  _ = after_final(edit captioner, "okay", 1s)
+  var run = showing("okay so we go on and we sit on it", line_width: 17)
+  run.final_result(1s, "okay")
   for text in ["so", "so we go on", "so we go on and"] {
-    expect captioner.add_partial(script(text), 1s).waiting_words == 0
+    run.partial(1s, text)
+    expect run.view.waiting_words == 0
   }
 
-  expect after_final(edit captioner, "so we go on and we sit on it", 1s)
+  expect run.final_result(1s, "so we go on and we sit on it")
     == "okay so we go on / and we sit on it"
 }
 
@@ -193,9 +193,9 @@ test "two different words in a row are new speech" {
 }
 
 test "the words after a rewriting of the leftovers are never taken for misheard ones" {
-  var run = Run {}
+  var run = Run()
   run.partial(0s, "we will meet again at ten thirty a m")
-  _ = run.final_result(1s, "we will meet again")
+  run.final_result(1s, "we will meet again")
   for guess in ["at", "at ten thirty", "at ten 30", "at ten 30 on a boat"] {
     run.partial(run.now + 0.2s, guess)
   }
@@ -204,25 +204,25 @@ test "the words after a rewriting of the leftovers are never taken for misheard 
 }
 
 // What the box reads once no word is waiting.
-fn read_on(edit captioner: Captioner) -> Text {
+fn read_on(edit run: Run) -> Text {
   var now = 2s
-  while captioner.advance(now).waiting_words > 0 { now += 100ms }
-  captioner.advance(now).lines.map(line => line.text()).join(" ")
+  while run.view_at(now).waiting_words > 0 { now += 100ms }
+  run.view_at(now).lines.map(line => line.text()).join(" ")
 }
 
 test "words aren't left over if the final result goes on after them" {
-  var run = Run {}
+  var run = Run()
   run.partial(0s, "we will meet again at ten thirty a m")
   run.partial(0.5s, "we will meet again at 10:30am")
-  _ = run.final_result(1s, "we will meet again at 10:30am for")
+  run.final_result(1s, "we will meet again at 10:30am for")
   expect run.final_result(1.2s, "thirty minutes")
     == "we will meet again at #ten #thirty / #a #m for thirty minutes"
 }
 
 test "no word leaves a frozen line if the last leftover word is said again" {
-  var run = Run {}
+  var run = Run()
   run.partial(0s, "that is all the news for today next is the budget")
-  _ = run.final_result(1s, "That is all the news for today.")
+  run.final_result(1s, "That is all the news for today.")
   build_up(edit run, "next is the budget", 0.1s)
   run.partial(2s, "next is the budget this budget is late")
   expect run.final_result(3s, "Next is the budget.")
@@ -231,31 +231,31 @@ test "no word leaves a frozen line if the last leftover word is said again" {
 }
 
 test "nor is a right word outdated" {
-  var run = Run {}
+  var run = Run()
   run.partial(0s, "now for the weather tomorrow thunderstorms and")
-  _ = run.final_result(1s, "Now for the weather tomorrow.")
+  run.final_result(1s, "Now for the weather tomorrow.")
   build_up(edit run, "thunderstorms and", 0.1s)
   run.partial(2s, "thunderstorms and hailstones and flooding")
-  _ = run.final_result(3s, "Thunderstorms and hailstones.")
+  run.final_result(3s, "Thunderstorms and hailstones.")
   expect run.final_result(4s, "And flooding.") == "thunderstorms and hailstones and / flooding."
 }
 
 test "an abandoned guess that has left the screen takes no word of the next utterance" {
-  settings = Settings { line_width: 32, correction_time_limit: each<Delay?>(none, 10s) }
-  var run = Run { captioner: Captioner(settings) }
+  settings = Settings { ..standard, correction_time_limit: each<Delay?>(none, 10s) }
+  var run = Run(settings)
   run.partial(0s, "no word yet on the budget")
-  if each(false, true) { _ = run.wipe(3s) }
+  if each(false, true) { run.wipe(3s) }
   expect run.final_result(10s, "") == ""
   expect run.final_result(11s, "No one was hurt.") == "No one was hurt."
   expect run.view_at(11s).waiting_words == 0
 }
 
 test "a wiped line has left even while it's up, but one that's only showing hasn't" {
-  var run = Run {}
+  var run = Run()
   run.partial(0s, "no word yet")
-  _ = run.final_result(1s, "")
+  run.final_result(1s, "")
   is_wiped = each(false, true)
-  if is_wiped { _ = run.wipe(1.1s) }
+  if is_wiped { run.wipe(1.1s) }
   expect run.final_result(1.2s, "No word yet.")
     == if is_wiped { "#no #word #yet / No word yet." } else { "No word yet." }
 }

@@ -1,13 +1,13 @@
 // Punctuation that stands alone, as French has before "?" and "!".
 
-import captions { Captioner, Settings }
-import ./helpers { Run, script, showing, after_final }
+import captions { Settings }
+import ./helpers { Run, settled, showing }
 
 test "the words that are added before a question mark are shown after a wipe" {
-  var run = Run {}
+  var run = Run()
   mark = each("?", "!", "…", "? »")
   run.partial(0s, "Tu viens {mark}")
-  _ = run.wipe(3s)
+  run.wipe(3s)
   run.partial(3.5s, "Tu viens demain {mark}")
   expect run.screen_at(3.7s) == ""
   expect run.view_at(3.8s).lines[0].text() == "demain {mark}"
@@ -18,7 +18,7 @@ test "the words that are added before a question mark are shown after a wipe" {
 }
 
 test "they're held back and counted like any new speech" {
-  var run = Run {}
+  var run = Run()
   added = "demain soir avec nous chez mes parents pour le repas".words().list()
   run.partial(0s, "Tu viens ?")
   for tenths in 5..=26 {
@@ -41,47 +41,42 @@ test "such a mark isn't a missing word, and isn't put into a frozen line for its
     ("ensemble", "bonjour à tous et bienvenue / ensemble."),
   )
 
-  var captioner = showing("bonjour à tous et bienvenue {rest}", line_width: 32)
-  expect after_final(edit captioner, "Bonjour à tous ! Et bienvenue {rest}.", 1s) == expected
+  var run = showing("bonjour à tous et bienvenue {rest}", line_width: 32)
+  expect run.final_result(1s, "Bonjour à tous ! Et bienvenue {rest}.") == expected
 }
 
 test "nor does it take the place of a word that's carried over" {
-  var captioner = showing("bonjour à tous nous allons parler du budget", line_width: 32)
-  _ = after_final(edit captioner, "Bonjour à tous !", 1s)
-  expect after_final(edit captioner, "Nous allons parler du budget.", 2s)
+  var run = showing("bonjour à tous nous allons parler du budget", line_width: 32)
+  run.final_result(1s, "Bonjour à tous !")
+  expect run.final_result(2s, "Nous allons parler du budget.")
     == "bonjour à tous nous allons / parler du budget."
 }
 
 test "a word in a wiped mark's place is new speech, and so is one after a rewriting or a reply" {
-  var run = Run {}
+  var run = Run()
   run.partial(0s, "à dix heures trente ?")
-  _ = run.wipe(3s)
-  (guess, settled, expected) = each<(Text, Text, Text)>(
+  run.wipe(3s)
+  (guess, final_result, expected) = each<(Text, Text, Text)>(
     ("à dix heures trente ?", "à dix heures trente demain", "demain"),
     ("à 10h30 ?", "à 10h30 demain soir ?", "demain soir ?"),
     ("à dix heures trente ?", "à 10h30 ? Ben: Oui ?", "Ben: Oui ?"),
   )
 
   run.partial(3.5s, guess)
-  expect run.final_result(4s, settled) == expected
-}
-
-fn settled(guess: Text, final_result: Text) -> Text {
-  var captioner = showing(guess, line_width: 16)
-  after_final(edit captioner, final_result, 1s)
+  expect run.final_result(4s, final_result) == expected
 }
 
 // A frozen line's punctuation changes along with its words, unless that would move it.
 test settled {
-  "tu es ? oui absolument", "tu es là ? oui absolument" => "tu es là ? oui / absolument"
-  "tu es ? absolument", "tu es ! absolument"            => "tu es #? / absolument"
-  "tu es ? absolument", "tu as absolument ?"            => "tu as #? / absolument ?"
-  "Ben: non ? Ana: si", "bon ! si"                      => "bon ! / si"
-  "Ben: euh ? Ana: si", "si"                            => "Ben: #euh #? / si"
+  16, "tu es ? oui absolument", "tu es là ? oui absolument" => "tu es là ? oui / absolument"
+  16, "tu es ? absolument", "tu es ! absolument"            => "tu es #? / absolument"
+  16, "tu es ? absolument", "tu as absolument ?"            => "tu as #? / absolument ?"
+  16, "Ben: non ? Ana: si", "bon ! si"                      => "bon ! / si"
+  16, "Ben: euh ? Ana: si", "si"                            => "Ben: #euh #? / si"
 }
 
 test "a mark that was alone on the open line holds no word back" {
-  var run = Run { captioner: Captioner(Settings { line_width: 11 }) }
+  var run = Run(Settings { line_width: 11 })
   run.partial(0s, "est-ce vrai ?")
   run.partial(0.5s, "est-ce vrai ou ?")
   run.partial(0.7s, "est-ce vrai ou pas ?")
@@ -91,17 +86,16 @@ test "a mark that was alone on the open line holds no word back" {
 }
 
 test "words are carried over past an opening mark that comes by itself" {
-  var captioner = showing("il dit « nous allons partir", line_width: 16)
-  _ = after_final(edit captioner, "Il dit", 1s)
-  _ = captioner.add_partial(script("«"), 1.2s)
-  expect after_final(edit captioner, "« Nous allons partir »", 2s)
-    == "il dit « nous / allons partir »"
+  var run = showing("il dit « nous allons partir", line_width: 16)
+  run.final_result(1s, "Il dit")
+  run.partial(1.2s, "«")
+  expect run.final_result(2s, "« Nous allons partir »") == "il dit « nous / allons partir »"
 }
 
 test "a final result with only punctuation abandons its guess" {
-  var run = Run {}
+  var run = Run()
   run.partial(0s, "« non merci")
-  _ = run.wipe(3s)
-  _ = run.final_result(4s, "…")
+  run.wipe(3s)
+  run.final_result(4s, "…")
   expect run.final_result(5s, "« Non !") == "« Non !"
 }

@@ -1,12 +1,12 @@
 // Results that replace or drop the last words shown, and then go on to another speaker.
 
-import captions { Captioner, Settings }
-import ./helpers { Run, after_final, after_partial, after_waiting, showing }
+import captions { Settings }
+import ./helpers { Run, showing, untimed }
 
 const meet = "we will meet again at"
 
 fn after_ten_thirty() -> Run {
-  var run = Run {}
+  var run = Run()
   run.partial(0s, "{meet} ten thirty a m")
   run
 }
@@ -24,12 +24,12 @@ test "a reply follows words that were dropped, and they keep their speaker" {
   run.partial(1s, "{meet} ten")
   run.partial(1.4s, "{meet} ten Ben: no we will not")
   expect run.view_at(1.4s).waiting_words == 4
-  _ = run.final_result(2s, "We will meet again at ten. Ben: No we will not.")
+  run.final_result(2s, "We will meet again at ten. Ben: No we will not.")
   expect run.screen_at(2.3s) == "#a #m / Ben: No we will not."
 }
 
 test "words that only change their speaker aren't shown again" {
-  var run = Run {}
+  var run = Run()
   run.partial(0s, "{meet} ten thirty sounds good")
   expect run.final_result(1s, "We will meet again at ten thirty. Ben: Sounds good.")
     == "we will meet again at ten thirty / Ben: Sounds good."
@@ -38,20 +38,20 @@ test "words that only change their speaker aren't shown again" {
 
 test "a reply is a correction if that can be shown" {
   var open = showing("see you at um uh")
-  _ = after_partial(edit open, "see you at Ben: sounds good", 1s)
-  expect open.advance(1s).waiting_words == 0
-  expect after_waiting(edit open, 1.3s) == "~see ~you ~at / Ben: ~sounds ~good"
+  open.partial(1s, "see you at Ben: sounds good")
+  expect open.view_at(1s).waiting_words == 0
+  expect open.screen_at(1.3s) == "~see ~you ~at / Ben: ~sounds ~good"
 
   var frozen = showing("see you um uh so", line_width: 7)
-  expect after_waiting(edit frozen, 3s) == "~um ~uh / ~so"
-  expect after_final(edit frozen, "see you Ben: oh I see", 3s) == "Ben: oh I / Ben: see"
+  expect frozen.screen_at(3s) == "~um ~uh / ~so"
+  expect frozen.final_result(3s, "see you Ben: oh I see") == "Ben: oh I / Ben: see"
 }
 
 // Sends these endings three seconds apart, the last as the final result, and returns the screen.
 fn after_endings(endings: List<Text>) -> Text {
   var run = after_ten_thirty()
   for ending in endings[..endings.size - 1] { run.partial(run.now + 3s, "{meet} {ending}") }
-  _ = run.final_result(run.now + 3s, "{meet} {endings[endings.size - 1]}")
+  run.final_result(run.now + 3s, "{meet} {endings[endings.size - 1]}")
   run.screen_at(run.now + 2s)
 }
 
@@ -85,25 +85,25 @@ test after_endings {
 }
 
 test "a line that's only in a reply's way doesn't get its speaker's name" {
-  var captioner = Captioner(Settings { line_width: 9, max_lines: 3, hold_time: 0s })
-  _ = after_partial(edit captioner, "see you um uh er Ben: fine", 0s)
-  expect after_final(edit captioner, "see you Ben: absolutely perfectly fine", 1s)
+  var run = untimed(Settings { line_width: 9, max_lines: 3, hold_time: 0s })
+  run.partial(0s, "see you um uh er Ben: fine")
+  expect run.final_result(1s, "see you Ben: absolutely perfectly fine")
     == "see you / #um #uh #er / Ben: fine"
 }
 
 test "a reply may take the place of all that was shown" {
-  var captioner = showing("um so uh er", line_width: 5)
-  _ = after_partial(edit captioner, "Ben: yes", 1s)
-  expect after_waiting(edit captioner, 3s) == "~uh ~er / Ben: ~yes"
+  var run = showing("um so uh er", line_width: 5)
+  run.partial(1s, "Ben: yes")
+  expect run.screen_at(3s) == "~uh ~er / Ben: ~yes"
 }
 
 test "a speaker may reply again once her own words have been dropped" {
-  var captioner = Captioner(Settings { line_width: 7, max_lines: 9, hold_time: 0s })
+  var run = untimed(Settings { line_width: 7, max_lines: 9, hold_time: 0s })
   for text in ["see you um uh er", "see you Ben: oh no no no", "see you all at ten"] {
-    _ = after_partial(edit captioner, text, 0s)
+    run.partial(0s, text)
   }
 
-  expect after_waiting(edit captioner, 9s).ends_with("Ben: ~no ~no / ~all ~at / ~ten")
+  expect run.screen_at(9s).ends_with("Ben: ~no ~no / ~all ~at / ~ten")
 }
 
 test "a reply that was already waiting keeps its place in the lag" {
@@ -115,9 +115,9 @@ test "a reply that was already waiting keeps its place in the lag" {
 }
 
 test "a guess that's cut short for a moment doesn't turn corrections into a reply" {
-  var run = Run {}
+  var run = Run()
   run.partial(0s, "we meet at ten thirty on Monday")
-  _ = run.wipe(3s)
+  run.wipe(3s)
   revised = "we meet Ben: oh Ana: yes"
   run.partial(3.5s, "{revised} on Monday")
   if each(false, true) { run.partial(4s, revised) }

@@ -1,13 +1,13 @@
 // Results that put fewer words in the place of the last ones shown, as "10:30am" for "ten thirty a
 // m".
 
-import captions { Captioner, Settings }
-import ./helpers { Run, after_partial, after_waiting, showing }
+import captions { Settings }
+import ./helpers { Run, showing }
 
 const meet = "we will meet again at"
 
 fn rewritten_as(few: Str) -> Run {
-  var run = Run {}
+  var run = Run()
   run.partial(0s, "{meet} ten thirty a m")
   run.partial(1s, "{meet} {few}")
   expect run.screen_at(1s) == "~we ~will ~meet ~again ~at ~ten ~thirty / ~a ~m"
@@ -46,7 +46,7 @@ test "nothing is shown twice when the recognizer goes back on a rewriting" {
 }
 
 test "a final result's new words follow a rewriting that's too late to show" {
-  var run = Run {}
+  var run = Run()
   run.partial(0s, "the bill came to two thousand five hundred and twenty five dollars")
   run.partial(3s, "the bill came to $2,525")
   expect run.final_result(3.5s, "The bill came to $2,525 which nobody will pay.")
@@ -54,7 +54,7 @@ test "a final result's new words follow a rewriting that's too late to show" {
 }
 
 test "a replaced word that's the first to be added is the same word coming back" {
-  var run = Run {}
+  var run = Run()
   run.partial(0s, "we sold it for about twenty five dollars")
   run.partial(1s, "we sold it for about 25")
   run.partial(1.4s, "we sold it for about 25 dollars each")
@@ -126,7 +126,7 @@ test after_endings {
 }
 
 test "nothing is shown twice when a result stops at a correction for a moment" {
-  var run = Run {}
+  var run = Run()
   run.partial(0s, "{meet} ten thirty a m")
   for ending in ["two fifteen a m", "two", "two", "two fifteen a m sharp"] {
     run.partial(run.now + 1s, "{meet} {ending}")
@@ -136,14 +136,14 @@ test "nothing is shown twice when a result stops at a correction for a moment" {
 }
 
 test "to move the last words earlier isn't to rewrite them" {
-  var captioner = showing("a b c d e f", line_width: 5)
-  _ = after_partial(edit captioner, "e f b c d a", 1s)
-  _ = after_partial(edit captioner, "b c d a x e f", 2s)
-  expect after_waiting(edit captioner, 9s) == "~a ~b ~c / ~d ~e ~f"
+  var run = showing("a b c d e f", line_width: 5)
+  run.partial(1s, "e f b c d a")
+  run.partial(2s, "b c d a x e f")
+  expect run.screen_at(9s) == "~a ~b ~c / ~d ~e ~f"
 }
 
 test "new speech is counted as waiting while the open line's rewriting is held back" {
-  var run = Run {}
+  var run = Run()
   run.partial(0s, "so um twenty five dollars")
   run.partial(1s, "so um $25")
   run.partial(1.2s, "so um $25 for")
@@ -155,13 +155,13 @@ test "new speech is counted as waiting while the open line's rewriting is held b
 
 test "a rewriting ends with its utterance" {
   var run = rewritten_as("10:30am")
-  _ = run.final_result(2s, "{meet} 10:30am")
+  run.final_result(2s, "{meet} 10:30am")
   run.partial(3s, "10:30am a m")
   expect run.second_line_at(4s) == "a m 10:30am a m"
 }
 
 test "a rewriting that the open line has shown doesn't outdate a later word in its place" {
-  var run = Run { captioner: Captioner(Settings { line_width: 16, max_lines: 3 }) }
+  var run = Run(Settings { line_width: 16, max_lines: 3 })
   if each(false, true) {
     run.partial(0s, "they are")
     run.partial(0.4s, "there")
@@ -174,7 +174,7 @@ test "a rewriting that the open line has shown doesn't outdate a later word in i
 }
 
 test "nor does one that was never shown, once other words have been put in among its own" {
-  var run = Run {}
+  var run = Run()
   run.partial(0s, "to the shop")
   run.partial(0.4s, "no no")
   run.partial(0.5s, "no I never went to the shop yesterday")
@@ -183,7 +183,7 @@ test "nor does one that was never shown, once other words have been put in among
 }
 
 test "nothing is shown twice when a guess is cut short and restored for the second time" {
-  var run = Run {}
+  var run = Run()
   run.partial(0s, "our mayor met ten pupils at the new school on Monday morning")
   run.partial(1s, "our mayor met 10")
   run.partial(1.2s, "our mayor met 10 pupils at the new school on Monday morning")

@@ -1,18 +1,14 @@
 // Corrections that are sent on lines of their own, when the right words came too late.
 
-import captions { Captioner, Settings }
-import ./helpers { Run, drawn, script }
+import captions { Settings }
+import ./helpers { Run, script, sending, standard }
 import ./session { Call }
-
-const sending = Settings { line_width: 32, correction_time_limit: 10s }
-
-fn run_with(settings: Settings) -> Run { Run { captioner: Captioner(settings) } }
 
 const guilty = "the jury found the man guilty of all charges"
 const not_guilty = "The jury found the man not guilty of all charges."
 
 fn after_verdict(settings: Settings) -> Run {
-  var run = run_with(settings)
+  var run = Run(settings)
   run.partial(0s, guilty)
   expect run.final_result(1s, not_guilty) == "the jury found the man guilty of ^ / all charges."
   run
@@ -23,14 +19,14 @@ test "a word that came too late is sent with its neighbors, on a frozen line of 
   expect run.view_at(1s).waiting_words == 3 and run.view_at(2.2s).lag == 1.2s
   expect run.screen_at(2.3s) == "all charges. / » man not guilty"
   expect run.view_at(2.3s).lines.all(line => line.is_frozen)
-  _ = run.final_result(2.5s, "Thank you.")
+  run.final_result(2.5s, "Thank you.")
   expect run.screen_at(3s) == "» man not guilty / Thank you."
   expect run.captioner.transcript.map(each => each.words)
     == [script(not_guilty), script("Thank you.")]
 }
 
 test "corrections are off by default" {
-  var run = after_verdict(Settings { line_width: 32 })
+  var run = after_verdict(standard)
   expect run.view_at(1s).waiting_words == 0
   expect run.screen_at(3s) == "the jury found the man guilty of ^ / all charges."
 }
@@ -39,7 +35,7 @@ test "a line that left long ago is compared as it last looked" {
   rest = "and the judge thanked them for their work over the past three weeks"
     + " and said that they were free to go home to their families"
   revised = "the jury found the man not guilty of all charges {rest}"
-  var run = run_with(sending)
+  var run = Run(sending)
   run.partial(0s, "{guilty} {rest}")
   run.partial(8s, revised)
   expect run.view_at(8s).waiting_words == 0
@@ -47,7 +43,7 @@ test "a line that left long ago is compared as it last looked" {
 }
 
 test "nothing is sent for what's put right in place, or for a change of case" {
-  var run = run_with(sending)
+  var run = Run(sending)
   run.partial(0s, guilty)
   expect run.final_result(1s, "The jury found the woman guilty of all ten charges.")
     == "the jury found the #man guilty of / all ten charges."
@@ -57,24 +53,24 @@ test "nothing is sent for what's put right in place, or for a change of case" {
 }
 
 test "a correction comes after its result's own words, under its own speaker's name" {
-  var run = run_with(sending)
+  var run = Run(sending)
   run.partial(0s, "we will meet again at ten thirty a m")
-  _ = run.final_result(1s, "We will meet again at 10:30am. Ben: Sounds good.")
+  run.final_result(1s, "We will meet again at 10:30am. Ben: Sounds good.")
   expect run.view_at(1s).waiting_words == 4
   expect run.screen_at(2.3s) == "#a #m / Ben: Sounds good."
   expect run.screen_at(2.7s) == "Ben: Sounds good. / » at 10:30am."
 }
 
 test "corrections come in order, each on a new line, and before later speech" {
-  var run = run_with(Settings { ..sending, max_lines: 5, frozen_corrections: :nothing })
+  var run = Run(Settings { ..sending, max_lines: 5, frozen_corrections: :nothing })
   run.partial(0s, guilty)
-  _ = run.final_result(1s, "A jury found the man not guilty of all charges.")
+  run.final_result(1s, "A jury found the man not guilty of all charges.")
   expect run.final_result(1s, "Thank you.")
     == "#the jury found the man guilty of ^ / all charges. / » A jury / » man not guilty / Thank you."
 }
 
 test "two speakers' corrections that touch don't share a line" {
-  var run = run_with(Settings { ..sending, max_lines: 5, frozen_corrections: :nothing })
+  var run = Run(Settings { ..sending, max_lines: 5, frozen_corrections: :nothing })
   run.partial(0s, "are you thirsty Ben: know thanks Ana: fine")
   expect run.final_result(1s, "Are you Thursday? Ben: No thanks. Ana: fine")
     == "are you #thirsty / Ben: #know thanks / fine / » you Thursday? / » Ben: No thanks."
@@ -97,15 +93,16 @@ test "a correction is given up at the first call of any kind after the time limi
   var run = after_verdict(Settings { ..sending, correction_time_limit: 1.2s })
   expect run.view_at(2.2s).waiting_words == 3
   call = each(Call.all)
-  view = match call {
-    :tick => run.captioner.advance(2.3s)
-    :partial => run.captioner.add_partial([], 2.3s)
-    :final_result => run.captioner.add_final([], 2.3s)
-    :wipe => run.captioner.wipe(2.3s)
+  screen = match call {
+    :tick => run.screen_at(2.3s)
+    :partial => run.partial(2.3s, "")
+    :final_result => run.final_result(2.3s, "")
+    :wipe => run.wipe(2.3s)
   }
 
+  view = run.view
   expect view.waiting_words == 0 and view.lag == 0s and view.corrections_given_up == 1
-  expect drawn(view)
+  expect screen
     == if call is :wipe {
       "all charges."
     } else {
@@ -114,25 +111,22 @@ test "a correction is given up at the first call of any kind after the time limi
 }
 
 test "a correction that has begun is shown to its end" {
-  var run = run_with(Settings { ..sending, correction_time_limit: 1.5s })
+  var run = Run(Settings { ..sending, correction_time_limit: 1.5s })
   run.partial(0s, "please give all of the papers to the")
-  _ = run.final_result(
-    1s,
-    "Please give all of the papers that we looked at last week to the clerk.",
-  )
+  run.final_result(1s, "Please give all of the papers that we looked at last week to the clerk.")
   expect run.screen_at(2.3s) == "the clerk. / » papers that we looked at last"
   expect run.screen_at(3s) == "» papers that we looked at last / » week to"
   expect run.view_at(3s).corrections_given_up == 0
 }
 
 test "a correction is given up behind one that has begun, and the speech after it is kept" {
-  var run = run_with(Settings { ..sending, correction_time_limit: 1.5s })
+  var run = Run(Settings { ..sending, correction_time_limit: 1.5s })
   run.partial(0s, "please give all of the papers to the")
-  _ = run.final_result(
+  run.final_result(
     1s,
     "Please do not, whatever the judge says, give all of the documents to the clerk.",
   )
-  _ = run.final_result(2s, "Thank you.")
+  run.final_result(2s, "Thank you.")
   expect run.screen_at(2.5s) == "the clerk. / » Please do not, whatever the"
   expect run.view_at(2.5s).waiting_words == 8
   expect run.view_at(2.6s).waiting_words == 5 and run.view_at(2.6s).corrections_given_up == 1
@@ -140,18 +134,18 @@ test "a correction is given up behind one that has begun, and the speech after i
 }
 
 test "a correction is given up while it waits behind speech" {
-  var run = run_with(Settings { ..sending, correction_time_limit: 0s })
+  var run = Run(Settings { ..sending, correction_time_limit: 0s })
   run.partial(0s, guilty)
-  _ = run.final_result(1s, "{not_guilty} Ben: Thank you.")
+  run.final_result(1s, "{not_guilty} Ben: Thank you.")
   expect run.view_at(1s).waiting_words == 5
   expect run.view_at(1.1s).waiting_words == 2 and run.view_at(1.1s).corrections_given_up == 1
   expect run.screen_at(4s) == "all charges. / Ben: Thank you."
 }
 
 fn after_grant(minor_words: List<Text>) -> Text {
-  var run = run_with(Settings { ..sending, frozen_corrections: :nothing, minor_words })
+  var run = Run(Settings { ..sending, frozen_corrections: :nothing, minor_words })
   run.partial(0s, "we did not get the grant for the new library")
-  _ = run.final_result(1s, "We did get a grant for the new library.")
+  run.final_result(1s, "We did get a grant for the new library.")
   run.screen_at(2.3s)
 }
 
@@ -163,9 +157,9 @@ test after_grant {
 }
 
 fn after_carrying_over() -> Run {
-  var run = run_with(sending)
+  var run = Run(sending)
   run.partial(0s, "the man is guilty we will start with the budget")
-  _ = run.final_result(1s, "The man is not guilty.")
+  run.final_result(1s, "The man is not guilty.")
   run
 }
 
@@ -182,7 +176,7 @@ test "words that are carried over past a correction are neither corrected nor sh
 
 test "words can be carried over again while a correction is waiting" {
   var run = after_carrying_over()
-  _ = run.final_result(1.2s, "We will")
+  run.final_result(1.2s, "We will")
   expect run.screen_at(2.3s) == "#with #the #budget / » is not guilty."
   expect run.final_result(2.4s, "start with the budget.") == "with the budget / » is not guilty."
   expect run.view_at(2.4s).waiting_words == 0
@@ -190,15 +184,15 @@ test "words can be carried over again while a correction is waiting" {
 
 test "a carried-over word that was wrong is corrected by the result that has it" {
   var run = after_carrying_over()
-  _ = run.final_result(2.5s, "We won't start with the budget.")
+  run.final_result(2.5s, "We won't start with the budget.")
   expect run.screen_at(3s) == "» is not guilty. / » We won't start"
 }
 
 test "a result's last word isn't matched with a leftover word that repeats it" {
-  var run = run_with(Settings { ..sending, frozen_corrections: :nothing })
+  var run = Run(Settings { ..sending, frozen_corrections: :nothing })
   run.partial(0s, "the man is guilty and the woman is guilty")
-  _ = run.final_result(1s, "That man is guilty.")
-  _ = run.final_result(1.2s, "And the woman is guilty.")
+  run.final_result(1s, "That man is guilty.")
+  run.final_result(1.2s, "And the woman is guilty.")
   expect run.screen_at(2.3s) == "is guilty / » That man"
   expect run.view_at(2.3s).waiting_words == 0
 }
@@ -207,11 +201,11 @@ test "leftover words that left long ago are compared as they last looked" {
   rest = "and the judge thanked them for their work over the past three weeks"
     + " and said that they were free to go home to their families"
   revised = "the jury found the man not guilty of all charges {rest}"
-  var run = run_with(sending)
+  var run = Run(sending)
   run.partial(0s, "so now {guilty} {rest}")
   run.partial(8s, "so now then {revised}")
   expect run.final_result(9s, "So now then.").ends_with(" / » now then.")
-  _ = run.final_result(9.5s, revised)
+  run.final_result(9.5s, revised)
   expect run.view_at(9.5s).waiting_words == 3
   expect run.screen_at(12s) == "» now then. / » man not guilty"
 }
