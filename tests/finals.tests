@@ -1,5 +1,5 @@
 import captions { Captioner, Settings, TimeWentBack, Utterance }
-import ./helpers { untimed }
+import ./helpers { Run, standard, untimed }
 
 test "a final result shows at once, and the same speaker carries on along the line" {
   var run = untimed(Settings { line_width: 20 })
@@ -49,4 +49,12 @@ test "a transcript without speaker labels is plain text" {
   expect heard.map(word => word.width) == [4, 2]
   _ = captioner.add_final(heard, 0s)
   expect captioner.transcript_text() == "déjà vu\n"
+}
+
+test "an empty speaker label gets a line of its own, and no name in the transcript" {
+  var run = Run(Settings { ..standard, max_lines: 3 })
+  run.final_result(0s, "Hello.")
+  run.final_result(0.1s, ": Music.")
+  expect run.final_result(0.2s, "Welcome.") == "Hello. / : Music. / Welcome."
+  expect run.captioner.transcript_text() == "Ana: Hello.\nMusic.\nAna: Welcome.\n"
 }

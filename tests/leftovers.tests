@@ -259,3 +259,24 @@ test "a wiped line has left even while it's up, but one that's only showing hasn
   expect run.final_result(1.2s, "No word yet.")
     == if is_wiped { "#no #word #yet / No word yet." } else { "No word yet." }
 }
+
+test "leftover words are carried over for two seconds, and after that they've been said afresh" {
+  (time, expected) = each<(Duration, Text)>(
+    (3s, "that is all the news for today / Next is the budget."),
+    (3.1s, "#next #is #the #budget Next is the / budget."),
+  )
+
+  var run = Run()
+  run.partial(0s, "that is all the news for today next is the budget")
+  run.final_result(1s, "That is all the news for today.")
+  expect run.final_result(time, "Next is the budget.") == expected
+}
+
+// This is an accepted limit (README.md).
+test "words leave a frozen line if a result's ending is matched with a later, carried-over copy" {
+  var run = Run()
+  run.partial(0s, "take a vote it I think we can do it")
+  expect run.final_result(1s, "Take a vote on it.") == "take a vote on / it."
+  expect run.final_result(1.5s, "I think we can do it.")
+    == "take a vote on / it. I think we can do it."
+}

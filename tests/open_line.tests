@@ -1,5 +1,5 @@
 import captions { Settings }
-import ./helpers { showing, untimed }
+import ./helpers { Run, showing, untimed }
 
 test "a correction shows once it has held still, and new words wait for it" {
   var run = showing("I can recognize")
@@ -24,6 +24,22 @@ test "a correction that never settles only holds up new words until max_hold_tim
   }
 
   expect run.partial(2s, "guess10 one two") == "~guess10 ~one ~two"
+}
+
+test "a change that never settles is held past max_hold_time if no word waits behind it" {
+  var run = Run()
+  run.partial(0s, "the man is")
+  for tenths in 3..=32 {
+    screen = if 10 <= tenths <= 30 and tenths % 2 == 0 {
+      run.partial(tenths * 0.1s, if tenths % 4 == 2 { "the mean is" } else { "the men is" })
+    } else {
+      run.screen_at(tenths * 0.1s)
+    }
+
+    expect screen == "~the ~man ~is" and run.view.lag == 0s and run.view.waiting_words == 0
+  }
+
+  expect run.screen_at(3.3s) == "~the ~mean ~is"
 }
 
 test "a final result corrects the open line at once" {

@@ -1,5 +1,5 @@
-import captions { Settings }
-import ./helpers { untimed }
+import captions { Settings, TimeWentBack }
+import ./helpers { standard, untimed }
 
 test "a guess shows once it has held still, and is provisional until the final result" {
   var run = untimed(Settings { line_width: 40 })
@@ -88,4 +88,12 @@ test "words that a result only stops short of use up as many new ones, and no mo
   expect run.screen_at(2s) == "~dollars"
   expect run.partial(3s, "twenty") == "~dollars"
   expect run.final_result(4s, "twenty for that one") == "#dollars one"
+}
+
+test "a partial result whose time goes back is refused, and the guess before it stands" {
+  var run = untimed(standard)
+  run.partial(1s, "good morning")
+  expect run.partial(0.9s, "good evening") fails TimeWentBack { now: 0.9s, latest: 1s }
+  expect "{TimeWentBack { now: 0.9s, latest: 1s }}" == "the time went back from 1s to 900ms"
+  expect run.screen_at(1.3s) == "~good ~morning"
 }

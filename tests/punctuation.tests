@@ -1,7 +1,7 @@
 // Punctuation that stands alone, as French has before "?" and "!".
 
 import captions { Settings }
-import ./helpers { Run, settled, showing }
+import ./helpers { Run, settled, showing, standard }
 
 test "the words that are added before a question mark are shown after a wipe" {
   var run = Run()
@@ -43,6 +43,13 @@ test "such a mark isn't a missing word, and isn't put into a frozen line for its
 
   var run = showing("bonjour à tous et bienvenue {rest}", line_width: 32)
   expect run.final_result(1s, "Bonjour à tous ! Et bienvenue {rest}.") == expected
+}
+
+test "punctuation is put into a frozen line that takes everything" {
+  var run = Run(Settings { ..standard, frozen_corrections: :everything })
+  run.partial(0s, "bonjour à tous et bienvenue ensemble")
+  expect run.final_result(1s, "Bonjour à tous ! Et bienvenue ensemble.")
+    == "Bonjour à tous ! Et bienvenue / ensemble."
 }
 
 test "nor does it take the place of a word that's carried over" {

@@ -1,6 +1,6 @@
 // Corrections that are sent on lines of their own, when the right words came too late.
 
-import captions { Settings }
+import captions { Delay, Settings }
 import ./helpers { Run, script, sending, standard }
 import ./session { Call }
 
@@ -108,6 +108,33 @@ test "a correction is given up at the first call of any kind after the time limi
     } else {
       "the jury found the man guilty of ^ / all charges."
     }
+}
+
+test "a line that a correction froze stays frozen when the correction is given up" {
+  (correction_time_limit, given_up, expected) = each<(Delay?, Int, Text)>(
+    (1.2s, 1, "all charges. / Thank you."),
+    (none, 0, "the jury found the man guilty of ^ / all charges. Thank you."),
+  )
+
+  var run = after_verdict(Settings { ..standard, correction_time_limit })
+  expect run.view_at(2.2s).corrections_given_up == 0
+  expect run.view_at(2.3s).corrections_given_up == given_up
+  expect run.final_result(3s, "Thank you.") == expected
+}
+
+test "two speakers' corrections that touch are given up and counted as one" {
+  var run = Run(Settings {
+    ..standard,
+    max_lines: 3,
+    frozen_corrections: :nothing,
+    correction_time_limit: 0s,
+  })
+
+  run.partial(0s, "are you thirsty Ben: know thanks Ana: fine")
+  run.final_result(1s, "Are you Thursday? Ben: No thanks. Ana: Fine.")
+  expect run.view.waiting_words == 4
+  view = run.view_at(1.1s)
+  expect view.waiting_words == 0 and view.corrections_given_up == 1
 }
 
 test "a correction that has begun is shown to its end" {
