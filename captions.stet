@@ -2,12 +2,17 @@
 //
 // Every call takes the time as a Duration since the captions began. The package reads no clock, so
 // it works the same on a live stream and on a recording.
+//
+// There are three ways to put shown words right, and each has one name here:
+// - A *repair* changes them in place. The `frozen_corrections` setting is about these.
+// - A *held change* is a partial result's repair of the open line, while it's being held back.
+// - A *correction* is a copy of the right words, which is sent on a line of its own.
 
 pub module
 
 part proofs/captions
 
-import ./core/corrections { Corrected, gain, reading, spoil_no_line, words_of }
+import ./core/repairs { Repaired, gain, reading, spoil_no_line, words_of }
 import ./core/missing { lines_missing_words }
 import ./core/proofreader { Proofreader }
 import ./core/punctuation { without_punctuation }
@@ -63,7 +68,7 @@ const leftover_lifetime = 2s
 
 // The words that a partial result wants the open line to have, and since when. Showing them may
 // change how many words come before a rewriting, so the rewritings as they'll be then go with it.
-type Correction {
+type HeldChange {
   words: List<ShownWord>,
   guessed_at: Duration,
   rewritings: List<Rewriting>,
@@ -83,7 +88,7 @@ pub type Captioner {
   rewritings: List<Rewriting> = [],
   // The last words shown, if the last final result stopped short of them.
   leftovers: List<Placed> = [],
-  correction: Correction? = none,
+  held_change: HeldChange? = none,
   // Finds the corrections to send on lines of their own, if those are turned on.
   proofreader: Proofreader?,
   // When the last final result with any words arrived. Some recognizers send empty ones in a
@@ -93,7 +98,7 @@ pub type Captioner {
 }
   claim @queue.settings == @screen.settings
   claim every each in @scrolled_off { each.line < @screen.scrolled }
-  claim if @correction is some(pending) { @screen.has_open_line() and pending.words.size >= 1 }
+  claim if @held_change is some(held) { @screen.has_open_line() and held.words.size >= 1 }
 
 // Splits a text at its white space, and asks `measure` for the width of each word.
 pub fn split_words(speaker: Str, text: Str, measure: fn(Str) -> Int) -> List<Word> {
@@ -132,8 +137,8 @@ pub fn Captioner.add_partial(edit self, heard: [Word], now: Duration) -> View fa
   // Only a word can tell whether leftovers are being carried over, so punctuation waits for one.
   is_unclear = not @leftovers.is_empty() and heard.all(word => word.is_punctuation())
   var (revised, held_reply) = @compare(if is_unclear { heard[..0] } else { heard }, is_final: false)
-  corrected = corrections.correct(@screen, revised, is_final: false)
-  corrected.drop_repeats(edit revised.upcoming)
+  repaired = repairs.repair(@screen, revised, is_final: false)
+  repaired.drop_repeats(edit revised.upcoming)
   @queue.add(revised.upcoming, is_final: false, now: now)
   before = word_count(@scrolled_off)
   @scrolled_off = revised.update_scrolled_off(@scrolled_off)
@@ -143,9 +148,9 @@ pub fn Captioner.add_partial(edit self, heard: [Word], now: Duration) -> View fa
     speech.rewritings = revision.after_scrolling(speech.rewritings, before, after)
   }
 
-  @correction = @correction_for(
-    corrected,
-    revision.after_scrolling(revised.rewritings_in(corrected.slots), before, after),
+  @held_change = @change_to_hold(
+    repaired,
+    revision.after_scrolling(revised.rewritings_in(repaired.slots), before, after),
     held_reply,
   )
   @last_guess = take revised.keys
@@ -218,11 +223,11 @@ pub fn Captioner.wipe(edit self, now: Duration) -> View fails TimeWentBack {
     wipes_every_line(old @screen, @screen) and @screen.has_no_stale_line(now)
   }
 
-  claim if succeeds { bare(@all_words()) == (old self).words_without_correction() }
+  claim if succeeds { bare(@all_words()) == (old self).words_without_held_change() }
   claim @transcript == old @transcript
 
   @set_time(now)
-  @abandon_correction()
+  @abandon_held_change()
   @screen.wipe()
   @refresh()
 }
@@ -276,19 +281,19 @@ spec fn Captioner.has_new_speech(self, heard: [Word], before: Captioner) -> Bool
   }
 }
 
-// No word is lost, repeated or reordered, apart from what a correction does to the open line.
+// No word is lost, repeated or reordered, apart from what a held change does to the open line.
 spec fn Captioner.loses_no_word_of(self, before: Captioner) -> Bool {
-  if before.correction is none {
+  if before.held_change is none {
     @all_words() == before.all_words()
   } else {
     ends_with(@all_words(), before.queue.words())
   }
 }
 
-// All the words, once a correction that's being held back has come too late. Its reply is speech,
+// All the words, once a held change has come too late. Its reply is speech,
 // and the words that were waiting to move along its line stay where they're showing.
-spec fn Captioner.words_without_correction(self) -> [Word] {
-  held = @correction else return bare(@all_words())
+spec fn Captioner.words_without_held_change(self) -> [Word] {
+  held = @held_change else return bare(@all_words())
   guesses = @queue.provisional()
   earlier = @all_words()[..@all_words().size - guesses.size]
   replied = if held.reply is some(speech) { speech.words.map(each => each.word) } else { [] }
@@ -312,13 +317,13 @@ spec fn Captioner.next_waiting(self) -> Waiting? {
   Waiting { shown: sent.words[sent.shown], heard_at: sent.heard_at }
 }
 
-// A word only waits if there's no room for it, or if it or a correction before it was guessed less
+// A word only waits if there's no room for it, or if it or a held change before it was guessed less
 // than `hold_time` ago. It isn't held back for that any longer than `max_hold_time`.
 spec fn Captioner.shows_all_it_can(self) -> Bool {
   next = @next_waiting() else return true
   hold_time = @screen.settings.hold_time
   is_unsteady = (next.guessed_at is some(time) and @now - time < hold_time)
-    or (@correction is some(correction) and @now - correction.guessed_at < hold_time)
+    or (@held_change is some(held) and @now - held.guessed_at < hold_time)
 
   @screen.has_no_room(@now)
     or (is_unsteady and @now - next.heard_at < @screen.settings.max_hold_time)
@@ -330,7 +335,7 @@ fn Captioner.set_time(edit self, now: Duration) fails TimeWentBack {
 }
 
 // Aligns a result with the current utterance, whose waiting words it takes out of the queue. If
-// it takes a partial result's reply for a correction, it also returns what that would be as speech.
+// it takes a partial result's reply for a repair, it also returns what that would be as speech.
 fn Captioner.compare(edit self, heard: [Word], is_final: Bool) -> (Revision, AsSpeech?) {
   claim stand_for(result.0.slots, @screen) and agree_where_marked(result.0.slots)
   claim if (old self).is_continued_by(heard) {
@@ -347,12 +352,12 @@ fn Captioner.compare(edit self, heard: [Word], is_final: Bool) -> (Revision, AsS
   first_line = @screen.first_unwiped()
   revised = Revision(placed, waiting, heard, @last_guess, rewritings, first_line)
 
-  // Another speaker's words are only a correction if it can be shown.
+  // Another speaker's words are only a repair if it can be shown.
   found = reply.find(revised.slots) else return (revised, none)
-  is_shown = found.is_shown(corrections.correct(@screen, revised, is_final).slots)
+  is_shown = found.is_shown(repairs.repair(@screen, revised, is_final).slots)
   if is_shown and is_final { return (revised, none) }
 
-  // A guess may only be cut short for a moment, so that turns none of its corrections into speech.
+  // A guess may only be cut short for a moment, so that turns none of its repairs into speech.
   is_cut_short = @last_guess.strip_prefix(revised.keys) is some(cut_off) and not cut_off.is_empty()
   if is_cut_short and not is_shown and not is_final { return (revised, none) }
 
@@ -401,27 +406,27 @@ fn Captioner.finish_utterance(edit self, heard: [Word], take revised: Revision) 
   claim gives_time_to_read(old @screen, @screen, @now) and thaws_no_line(old @screen, @screen)
   claim @screen.scrolled == (old @screen).scrolled
     and @screen.lines.size == (old @screen).lines.size
-  claim @now == old @now and @transcript == old @transcript and @correction is none
+  claim @now == old @now and @transcript == old @transcript and @held_change is none
   claim @moves_no_frozen_word_of(old self)
   claim if (every each in (old revised).upcoming { each.moved_from is none }) {
     ends_with(bare(@all_words()), (old revised).upcoming.map(each => each.word))
   }
 
-  corrected = corrections.correct(@screen, revised, is_final: true)
-  corrected.drop_repeats(edit revised.upcoming)
+  repaired = repairs.repair(@screen, revised, is_final: true)
+  repaired.drop_repeats(edit revised.upcoming)
   @queue.add(revised.upcoming, is_final: true, now: @now)
   goes_on = @queue.has_speech()
-  @correct_lines(corrected.slots)
-  spec slots = corrected.slots
+  @repair_lines(repaired.slots)
+  spec slots = repaired.slots
 
   // Words are only left over if no speech comes after them, on the open line or in the queue.
-  @leftovers = if goes_on or @queue.has_speech() { [] } else { corrected.leftovers }
-  missing = lines_missing_words(corrected.slots, revised.moved_later, @leftovers.size)
+  @leftovers = if goes_on or @queue.has_speech() { [] } else { repaired.leftovers }
+  missing = lines_missing_words(repaired.slots, revised.moved_later, @leftovers.size)
   @screen.mark_missing_words(missing)
-  @correction = none
+  @held_change = none
   if edit @proofreader is some(proofreader) {
     needed =
-      proofreader.finish(heard, corrected.slots, revised.upcoming, @leftovers, @screen.scrolled)
+      proofreader.finish(heard, repaired.slots, revised.upcoming, @leftovers, @screen.scrolled)
     for words in needed { @queue.outbox.send(words, @now) }
   }
 
@@ -435,7 +440,7 @@ fn Captioner.finish_utterance(edit self, heard: [Word], take revised: Revision) 
       @copies(spelling) - (old self).copies(spelling),
     )
   } by {
-    corrections.corrected_lines_have_no_hop(
+    repairs.repaired_lines_have_no_hop(
       old @screen,
       @screen,
       slots,
@@ -447,21 +452,21 @@ fn Captioner.finish_utterance(edit self, heard: [Word], take revised: Revision) 
   }
 
   prove every spelling: Text? { keeps_wiped_lines(old @screen, @screen, spelling) } by {
-    corrections.wiped_lines_gain_nothing(old @screen, @screen, slots, spelling)
+    repairs.wiped_lines_gain_nothing(old @screen, @screen, slots, spelling)
   }
 }
 
-fn Captioner.correction_for(
+fn Captioner.change_to_hold(
   self,
-  corrected: Corrected,
+  repaired: Repaired,
   take rewritings: List<Rewriting>,
   take held_reply: AsSpeech?,
-) -> Correction? {
+) -> HeldChange? {
   line = try @screen.open_line()
-  wanted = words_of(line, corrected.slots, is_final: false)
+  wanted = words_of(line, repaired.slots, is_final: false)
   if wanted == line.words { return none }
-  if @correction is some(earlier) and earlier.words == wanted {
-    return Correction { ..earlier, rewritings, reply: held_reply }
+  if @held_change is some(earlier) and earlier.words == wanted {
+    return HeldChange { ..earlier, rewritings, reply: held_reply }
   }
 
   // Punctuation that was alone on the line couldn't be taken off until a word had joined it. That's
@@ -469,16 +474,16 @@ fn Captioner.correction_for(
   is_tidying = line.words.strip_suffix(wanted) is some(dropped)
     and dropped.all(shown => shown.word.is_punctuation())
   guessed_at = if is_tidying { @now - @queue.lag(@now) } else { @now }
-  Correction { words: wanted, guessed_at, rewritings, reply: held_reply }
+  HeldChange { words: wanted, guessed_at, rewritings, reply: held_reply }
 }
 
 // The open line stays as it is, so the words that were waiting to move along it stay there. A
-// reply that was to be shown on it is due when the correction would have been.
-fn Captioner.abandon_correction(edit self) {
-  claim bare(@all_words()) == (old self).words_without_correction()
-  claim @correction is none and identical(@screen, old @screen)
+// reply that was to be shown on it is due when the change would have been.
+fn Captioner.abandon_held_change(edit self) {
+  claim bare(@all_words()) == (old self).words_without_held_change()
+  claim @held_change is none and identical(@screen, old @screen)
 
-  held = @correction.take() else return
+  held = @held_change.take() else return
   unshown = @queue.take_provisional().filter(each => not each.is_reordered)
   var upcoming = unshown.map(each => Upcoming { word: each.shown.word, earlier: each })
   if held.reply is some(speech) {
@@ -489,7 +494,7 @@ fn Captioner.abandon_correction(edit self) {
   @queue.add(upcoming, is_final: false, now: held.guessed_at)
 }
 
-fn Captioner.correct_lines(edit self, slots: [Slot]) {
+fn Captioner.repair_lines(edit self, slots: [Slot]) {
   proved require spoil_no_line(slots, @screen)
   claim ends_with(@all_words(), (old @queue).words())
   claim @screen.scrolled == (old @screen).scrolled
@@ -517,33 +522,33 @@ fn Captioner.correct_lines(edit self, slots: [Slot]) {
         == (old @screen).lines[..row].sum(line => gain(line, slots, spelling))
     }
 
-    corrected = words_of(@screen.lines[row], slots, is_final: true)
-    proof rules.statuses_take_no_room(corrected, @screen.settings)
+    repaired = words_of(@screen.lines[row], slots, is_final: true)
+    proof rules.statuses_take_no_room(repaired, @screen.settings)
     if @screen.lines[row].is_frozen {
-      @screen.rewrite(row, corrected, @now)
+      @screen.rewrite(row, repaired, @now)
     } else {
-      @correct_open_line(corrected)
+      @repair_open_line(repaired)
     }
   }
 }
 
-fn Captioner.correct_open_line(edit self, corrected: [ShownWord]) {
-  proved require @screen.has_open_line() and not corrected.is_empty()
+fn Captioner.repair_open_line(edit self, repaired: [ShownWord]) {
+  proved require @screen.has_open_line() and not repaired.is_empty()
   claim gives_time_to_read(old @screen, @screen, @now) and leaves_frozen_lines(old @screen, @screen)
   claim @screen.scrolled == (old @screen).scrolled
     and @screen.lines.size == (old @screen).lines.size
   claim ends_with(@all_words(), (old @queue).words())
   claim every spelling: Text? {
     @copies(spelling) - (old self).copies(spelling)
-      == copies(bare(corrected), spelling)
+      == copies(bare(repaired), spelling)
         - copies(bare((old @screen).lines[(old @screen).lines.size - 1].words), spelling)
   }
 
   // The words that are due go on in the same step. If they only make up for those that were taken
   // off, the line then hasn't changed, and its reading time goes on.
-  var wanted = copy corrected
+  var wanted = copy repaired
   while @queue.next_due(@now) is some(next) {
-    invariant wanted + @queue.words() == corrected + (old @queue).words()
+    invariant wanted + @queue.words() == repaired + (old @queue).words()
     invariant identical(@screen, old @screen) and not wanted.is_empty()
 
     wanted.push(next)
@@ -557,7 +562,7 @@ fn Captioner.correct_open_line(edit self, corrected: [ShownWord]) {
 
   prove every spelling: Text? {
     copies(bare(wanted), spelling) + copies(bare(@queue.words()), spelling)
-      == copies(bare(corrected), spelling) + copies(bare((old @queue).words()), spelling)
+      == copies(bare(repaired), spelling) + copies(bare((old @queue).words()), spelling)
   }
 
   @queue.put_back(@screen.refill_open_line(wanted, @now), @now)
@@ -597,14 +602,13 @@ fn Captioner.show_due_words(edit self) {
   claim @loses_no_word_of(old self)
   claim @now == old @now and @transcript == old @transcript
 
-  // New words wait for a correction that's being held back, since they may make no sense without
-  // it.
-  if @correction is some(correction) {
-    is_steady = @now - correction.guessed_at >= @screen.settings.hold_time
+  // New words wait for a held change, since they may make no sense without it.
+  if @held_change is some(held) {
+    is_steady = @now - held.guessed_at >= @screen.settings.hold_time
     if not is_steady and not @queue.is_overdue(@now) { return }
-    @rewritings = correction.rewritings
-    @correct_open_line(correction.words)
-    @correction = none
+    @rewritings = held.rewritings
+    @repair_open_line(held.words)
+    @held_change = none
   }
 
   spec due = @all_words()
@@ -632,7 +636,7 @@ fn Captioner.show_due_words(edit self) {
 
 // Removes the top line and remembers its words. Returns false if it may still be being read.
 fn Captioner.scroll(edit self) -> Bool {
-  proved require @correction is none or @screen.has_wiped_line()
+  proved require @held_change is none or @screen.has_wiped_line()
 
   line = @screen.scroll(@now) else return false
   @scrolled_off.append(revision.provisional_words(line))
@@ -642,7 +646,7 @@ fn Captioner.scroll(edit self) -> Bool {
 
 fn Captioner.clear_if_idle(edit self) {
   delay = @screen.settings.clear_after else return
-  if @queue.size() > 0 or @correction is not none or @now - @quiet_since < delay { return }
+  if @queue.size() > 0 or @held_change is not none or @now - @quiet_since < delay { return }
   for line in @screen.lines {
     is_unfinished = line.words.any(shown => shown.status is :provisional)
     if is_unfinished or @now - line.changed_at < delay { return }

@@ -2,7 +2,7 @@
 //
 // This isn't an ordinary diff, because speech goes on: new words at the end are expected, and cost
 // nothing. A diff might match the last "the" that's showing with any later "the", and take all the
-// new words between them for a correction.
+// new words between them for a repair.
 
 // What became of a word.
 pub type Step = kept | replaced | removed | inserted

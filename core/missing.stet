@@ -4,7 +4,7 @@
 import ./reordering { Reordering }
 import ./revision { Slot }
 
-// The lines that lack an inserted word, given the slots with the corrections that are shown. A word
+// The lines that lack an inserted word, given the slots with the repairs that are shown. A word
 // that has only been reordered isn't lacking, since it stays where it was. The last `leftovers` of
 // the shown words don't count as reordered, since the next utterance may confirm them as its own.
 pub fn lines_missing_words(slots: [Slot], moved_later: [Reordering], leftovers: Size) -> List<Int> {

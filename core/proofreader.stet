@@ -31,7 +31,7 @@ pub fn Proofreader.resume_leftovers(edit self, top_line: Int) {
 }
 
 // Ends the utterance, and returns the words of each correction that it needs. The slots have the
-// corrections that are shown in place.
+// repairs that are shown.
 pub fn Proofreader.finish(
   edit self,
   heard: [Word],

@@ -1,5 +1,5 @@
 // Punctuation that stands alone, as the "?" of "Tu viens ?" does, takes no part in aligning words.
-// Otherwise new speech before it would be an insertion, and a word in its place a correction.
+// Otherwise new speech before it would be an insertion, and a word in its place a repair.
 
 import ./align { Step, align }
 import ./words { is_only_punctuation }

@@ -79,7 +79,7 @@ pub fn Queue.next_due(self, now: Duration) -> ShownWord? {
 
 pub fn Queue.remove_next(edit self) { @items.pop_front() }
 
-// Takes back words that a correction pushed off the open line. They're due again at once.
+// Takes back words that a repair pushed off the open line. They're due again at once.
 pub fn Queue.put_back(edit self, words: [ShownWord], now: Duration) {
   claim @words() == words + (old self).words()
 

@@ -1,5 +1,5 @@
 // Finds where a result goes on to another speaker in the place of the last words shown. An
-// alignment takes that reply for their correction, so it would be lost if that can't be shown.
+// alignment takes that reply for their repair, so it would be lost if that can't be shown.
 
 import ./queue { Upcoming }
 import ./revision { Revision, Slot }
@@ -8,13 +8,13 @@ import ./rewriting { Rewriting }
 // A reply's first word is in the slot `start`, but it belongs after all the slots before `end`.
 pub data Reply { start: Size, end: Size }
 
-// A reply that's being held back as a correction is new speech after all, if its line is wiped.
+// A reply that's being held back as a repair is new speech after all, if its line is wiped.
 // These words then come before the waiting ones, and these are the utterance's rewritings.
 pub data AsSpeech { words: List<Upcoming>, rewritings: List<Rewriting> }
 
-// Compares the two revisions of a result, which take its reply for a correction and for speech.
-pub fn as_speech(correcting: Revision, speaking: Revision) -> AsSpeech? {
-  count = speaking.upcoming.size - correcting.upcoming.size
+// Compares the two revisions of a result, which take its reply for a repair and for speech.
+pub fn as_speech(repairing: Revision, speaking: Revision) -> AsSpeech? {
+  count = speaking.upcoming.size - repairing.upcoming.size
   if count <= 0 { return none }
   AsSpeech {
     words: speaking.upcoming[..count].filter(each => each.moved_from is none),
@@ -22,7 +22,7 @@ pub fn as_speech(correcting: Revision, speaking: Revision) -> AsSpeech? {
   }
 }
 
-// After the last word that's kept, each of the result's turns corrects the next shown words of its
+// After the last word that's kept, each of the result's turns repairs the next shown words of its
 // own speaker. The first turn that has none is a reply, which belongs after them all. Otherwise the
 // last turn is one if it has landed on another speaker's words, ahead of its own.
 pub fn find(slots: [Slot]) -> Reply? {
@@ -49,7 +49,7 @@ pub fn find(slots: [Slot]) -> Reply? {
   found
 }
 
-// Whether these corrected slots show all of the reply's words that they have.
+// Whether these repaired slots show all of the reply's words that they have.
 pub fn Reply.is_shown(self, slots: [Slot]) -> Bool {
   slots[@start..].all(slot => not slot.hears_word() or slot.shown == slot.heard)
 }

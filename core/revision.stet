@@ -236,7 +236,7 @@ pub fn Revision.relabels(self, from: Str, to: Str) -> Bool {
 const recent_words = 16
 
 // Returns the words that have scrolled off, with all but the recent ones as this revision has them.
-// Otherwise each correction that came too late would be found again in every later result, and a
+// Otherwise each repair that came too late would be found again in every later result, and a
 // long utterance would get slower and slower to align.
 pub fn Revision.update_scrolled_off(self, scrolled_off: [Placed]) -> List<Placed> {
   claim every each in result {
@@ -272,22 +272,22 @@ pub fn after_scrolling(rewritings: [Rewriting], before: Size, after: Size) -> Li
   })
 }
 
-// The rewritings, with their places counted among the words that these corrected slots show. One is
-// over once its words have been corrected, since the screen then has nothing that it replaced.
-pub fn Revision.rewritings_in(self, corrected: [Slot]) -> List<Rewriting> {
+// The rewritings, with their places counted among the words that these repaired slots show. One is
+// over once its words have been repaired, since the screen then has nothing that it replaced.
+pub fn Revision.rewritings_in(self, repaired: [Slot]) -> List<Rewriting> {
   if @rewritings.is_empty() { return [] }
 
   // After each word that was shown, how many are shown now, and how many slots have been passed.
   var ends: List<Size> = [0], slot_ends: List<Size> = [0], shown = 0
   for at, slot in @slots {
-    if corrected[at].shows_word() { shown += 1 }
+    if repaired[at].shows_word() { shown += 1 }
     if not slot.shows_word() { continue }
     ends.push(shown)
     slot_ends.push(at + 1)
   }
 
   @rewritings.filter_map(each => {
-    own = corrected[slot_ends[each.start]..slot_ends[each.end]]
+    own = repaired[slot_ends[each.start]..slot_ends[each.end]]
     changed = own.filter(slot => not slot.is_same_word and not slot.is_punctuation)
     if not changed.is_empty() and changed.all(slot => slot.shown == slot.heard) { return none }
     Rewriting { ..each, start: ends[each.start], end: ends[each.end] }

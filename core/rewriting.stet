@@ -1,6 +1,6 @@
 // Remembers where a result put fewer words in the place of the last ones shown, as when "ten thirty
 // a m" becomes "10:30am". Those few stand for all of them, so what follows them is new speech. An
-// alignment alone would take it for corrections of the shown words that it had left over.
+// alignment alone would take it for repairs of the shown words that it had left over.
 //
 // Words are given by their keys, without any punctuation that stands alone. `known` is the current
 // utterance's words that have been shown or are waiting, and `keys` is a new result.
@@ -40,7 +40,7 @@ pub fn align_rewritten(
     every step in result { step is :kept }
   }
 
-  // If a correction has pushed replaced words off the open line, they're waiting like any others.
+  // If a repair has pushed replaced words off the open line, they're waiting like any others.
   rewritings.retain(each => each.end <= shown)
   (steps, passed) = if keys.strip_prefix(known) is not none {
     (align(known, keys), 0)

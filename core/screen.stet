@@ -16,7 +16,7 @@ pub data Line {
   words: List<ShownWord>,
   // A frozen line takes no more words. Only the last line can be open.
   is_frozen: Bool,
-  // When the line appeared, or last had a word added or corrected.
+  // When the line appeared, or last had a word added or repaired.
   changed_at: Duration,
   // A final result inserted a word here that couldn't be shown. The mark stays until the
   // line leaves.

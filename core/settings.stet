@@ -8,8 +8,9 @@ pub type Delay = Duration where it >= 0s
 // It can't be zero, or a line could come and go within one call and never be drawn.
 pub type ReadingTime = Duration where it > 0s
 
-// Which of a final result's corrections a frozen line shows, where they fit. `:wording` is a change
-// of words or of speaker, and `:everything` adds changes that are only of case or punctuation.
+// Which of a final result's repairs a frozen line shows in place, where they fit. `:wording` is a
+// change of words or of speaker, and `:everything` adds changes that are only of case or
+// punctuation.
 pub type FrozenCorrections = nothing | wording | everything
 
 pub data Settings {
@@ -20,7 +21,7 @@ pub data Settings {
   min_reading_time: ReadingTime = 2s,
   // How long the top line stays at the top, for each of its words. This spaces out the scrolls.
   time_per_word: Delay = 200ms,
-  // How long a partial result's word or correction has to stay the same before it's shown.
+  // How long a partial result's word or repair has to stay the same before it's shown.
   hold_time: Delay = 300ms,
   // How long a word that keeps changing is held back, before the latest guess is shown anyway.
   max_hold_time: Delay = 1s,

@@ -9,7 +9,7 @@ pub type Width = Int where 0 <= it <= 0xffff_ffff
 pub data Word { text: Text, width: Width, speaker: Text }
 
 // A `:provisional` word comes from a partial result, and may still change. The final result then
-// makes it `:confirmed`, or `:outdated` if it disagrees and its correction can't be shown.
+// makes it `:confirmed`, or `:outdated` if it disagrees and its repair can't be shown.
 pub type Status = provisional | confirmed | outdated
 
 pub data ShownWord { word: Word, status: Status }

@@ -1,7 +1,7 @@
 import captions { FrozenCorrections }
 import ./helpers { showing }
 
-test "a correction that fits is shown in place, but only when it's final" {
+test "a repair that fits is shown in place, but only when it's final" {
   var run = showing("we mist the last bus", line_width: 13)
   run.partial(1s, "we missed the last bus")
   expect run.screen_at(2s) == "~we ~mist ~the / ~last ~bus"
@@ -22,7 +22,7 @@ test "a missing word is put in only if there's room" {
   expect tight.captioner.transcript_text() == "Ana: do not go downstairs\n"
 }
 
-test "a correction that fits isn't held back by another that doesn't" {
+test "a repair that fits isn't held back by another that doesn't" {
   var run = showing("a cat on mars today", line_width: 13)
   expect run.final_result(1s, "a kitten on maps today") == "a #cat on maps / today"
 }
@@ -91,7 +91,7 @@ test "a frozen word isn't shown again when it swaps places with a waiting one" {
   expect run.final_result(1s, "cents and dollars too") == "#dollars / and too"
 }
 
-test "a correction gets the whole reading time" {
+test "a repair gets the whole reading time" {
   var run = showing("one too three", line_width: 7)
   expect run.final_result(2s, "one two three four") == "one two / three"
   expect run.screen_at(4s - 1us) == "one two / three"
@@ -104,7 +104,7 @@ test "confirming a line doesn't keep it up any longer" {
   expect run.screen_at(3s) == "three / four"
 }
 
-test "the settings say which corrections a frozen line shows" {
+test "the settings say which repairs a frozen line shows" {
   (choice, expected) = each<(FrozenCorrections, Text)>(
     (:nothing, "well #its #fine / already."),
     (:wording, "well it's mine / already."),

@@ -164,7 +164,7 @@ fn after_guesses(guesses: List<Text>) -> Text {
   run.final_result(run.now + 0.2s, guesses[guesses.size - 1])
 }
 
-// The misheard word is a correction, however the words around it arrive.
+// The misheard word is a repair, however the words around it arrive.
 test after_guesses {
   ["we", "we well start {budget}"]                            => "thank you we well start with the / budget for next year"
   ["we well", "we well start with", "we well start {budget}"] => "thank you we well start with the / budget for next year"

@@ -71,7 +71,7 @@ test "a final result marks the showing lines that it has more words for, and no 
     marked = marked_lines(view)
     found = gaps(heard.map(plain), seen_by(session.viewer, "u{utterance}-"))
 
-    // A correction may have pushed the word after a gap off the last line.
+    // A repair may have pushed the word after a gap off the last line.
     bottom = before.lines.last()?.number else continue
     top = view.lines.first()?.number else continue
     for gap in found {

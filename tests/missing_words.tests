@@ -58,7 +58,7 @@ test settled {
   9, "we do not go on", "go go we do not on"  => "we do not ^ / #go on"
 }
 
-test "a mark outlasts the corrections of later utterances" {
+test "a mark outlasts the repairs of later utterances" {
   var run = showing("he is the man", line_width: 9)
   run.final_result(1s, "he is really a man")
   run.partial(1s, "oh")

@@ -1,4 +1,4 @@
-// Compares every frame with a plain model of when words appear, are corrected and scroll away.
+// Compares every frame with a plain model of when words appear, are repaired and scroll away.
 //
 // The model aligns nothing, since it's told what the recognizer changed. So the recognizer here
 // makes one change at a time, and leaves frozen lines alone.
@@ -26,7 +26,7 @@ type Model {
   wiped: Size = 0,
   // The recognizer leaves the words before this one alone.
   settled: Size = 0,
-  correction_steady_at: Duration = 0s,
+  change_steady_at: Duration = 0s,
   last_final_at: Duration = 0s,
 }
 
@@ -65,24 +65,24 @@ fn Model.change(edit self, at: Int, word: Word, now: Duration, is_only_style: Bo
   if word == @guesses[at].word { return }
   @guesses[at].word = word
   if not is_only_style { @guesses[at].steady_at = now + @settings.hold_time }
-  if at < @shown() { @correction_steady_at = now + @settings.hold_time }
+  if at < @shown() { @change_steady_at = now + @settings.hold_time }
 }
 
 fn Model.finish_utterance(edit self, now: Duration) {
   if @finished < @guesses.size { @last_final_at = now }
   for edit guess in @guesses[@finished..] { guess.steady_at = now }
-  (@finished, @correction_steady_at) = (@guesses.size, now)
+  (@finished, @change_steady_at) = (@guesses.size, now)
 }
 
 fn Model.is_due(self, steady_at: Duration, now: Duration) -> Bool {
   now >= steady_at or (@shown() < @guesses.size and @lag(now) >= @settings.max_hold_time)
 }
 
-// Returns false if the open line has a correction that's still held back.
-fn Model.correct_open_line(edit self, now: Duration) -> Bool {
+// Returns false if the open line has a change that's still held back.
+fn Model.repair_open_line(edit self, now: Duration) -> Bool {
   var wanted = @words(@open_start(), @shown())
   if not @has_open_line() or wanted == @lines[@lines.size - 1].words { return true }
-  if not @is_due(@correction_steady_at, now) { return false }
+  if not @is_due(@change_steady_at, now) { return false }
 
   heard_at = now - @lag(now)
   while not @is_one_line(wanted) {
@@ -104,7 +104,7 @@ fn Model.scroll(edit self, now: Duration) -> Bool {
 }
 
 fn Model.wipe(edit self) {
-  // A change to the word after one that came too late would be part of that correction (NOTES.md).
+  // A change to the word after one that came too late would be part of that repair (NOTES.md).
   if @has_open_line() and @lines[@lines.size - 1].words != @words(@open_start(), @shown()) {
     @settled = @shown() + 1
   }
@@ -154,7 +154,7 @@ fn Model.status_of(self, shown: Word, position: Int) -> Status {
 
 fn Model.frame(edit self, now: Duration) -> View {
   @drop_wiped_lines(now)
-  if @correct_open_line(now) {
+  if @repair_open_line(now) {
     while @guesses.get(@shown()) is some(next) and @is_due(next.steady_at, now) {
       if not @show(next.word, now) { break }
     }
@@ -237,7 +237,7 @@ test "every frame is the model's when the screen is wiped" (seed: u64) {
   }
 }
 
-// A partial result can't correct a frozen line, so the model isn't even told of these rewritings.
+// A partial result can't repair a frozen line, so the model isn't even told of these rewritings.
 test "new speech after a rewriting is held back and counted like any other" (seed: u64) {
   var rng = random.new(seed), rewritten = List<Word>(), replaced = 0
   var session = Session(edit rng)

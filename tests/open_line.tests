@@ -1,7 +1,7 @@
 import captions { Settings }
 import ./helpers { Run, showing, untimed }
 
-test "a correction shows once it has held still, and new words wait for it" {
+test "a repair shows once it has held still, and new words wait for it" {
   var run = showing("I can recognize")
   expect run.partial(1s, "I can recognize speech") == "~I ~can ~recognize"
   expect run.partial(1.2s, "I can't recognize speech") == "~I ~can ~recognize"
@@ -9,7 +9,7 @@ test "a correction shows once it has held still, and new words wait for it" {
   expect run.screen_at(1.5s) == "~I ~can't ~recognize ~speech"
 }
 
-test "a correction that the recognizer goes back on is never seen" {
+test "a repair that the recognizer goes back on is never seen" {
   var run = showing("over there now")
   flicker = each("over their now", "Over there, now.", "over", "", "over there Ben: now")
   expect run.partial(1s, flicker) == "~over ~there ~now"
@@ -17,7 +17,7 @@ test "a correction that the recognizer goes back on is never seen" {
   expect run.screen_at(2s) == "~over ~there ~now"
 }
 
-test "a correction that never settles only holds up new words until max_hold_time" {
+test "a repair that never settles only holds up new words until max_hold_time" {
   var run = showing("guess one")
   for n in 0..10 {
     expect run.partial(1s + n * 100ms, "guess{n} one two") == "~guess ~one"
@@ -42,7 +42,7 @@ test "a change that never settles is held past max_hold_time if no word waits be
   expect run.screen_at(3.3s) == "~the ~mean ~is"
 }
 
-test "a final result corrects the open line at once" {
+test "a final result repairs the open line at once" {
   var run = showing("so um its twenty five")
   run.partial(1s, "sew um its twenty five")
   expect run.final_result(1.1s, "So it's 25.") == "So it's 25."
@@ -64,14 +64,14 @@ test "an open line that was all someone else's changes its speaker" {
   expect run.final_result(1s, "Ben: not yet") == "Ben: not yet"
 }
 
-test "a correction leaves the words of an earlier utterance alone" {
+test "a repair leaves the words of an earlier utterance alone" {
   var run = untimed(Settings { line_width: 40, hold_time: 0s })
   run.final_result(0s, "Hello.")
   expect run.partial(1s, "uh") == "Hello. ~uh"
   expect run.final_result(2s, "") == "Hello."
 }
 
-test "a correction never empties a line" {
+test "a repair never empties a line" {
   var run = showing("uh huh")
   expect run.final_result(1s, "") == "#uh #huh"
 }

@@ -36,7 +36,7 @@ test "words that only change their speaker aren't shown again" {
   expect run.view_at(1s).waiting_words == 0
 }
 
-test "a reply is a correction if that can be shown" {
+test "a reply is a repair if that can be shown" {
   var open = showing("see you at um uh")
   open.partial(1s, "see you at Ben: sounds good")
   expect open.view_at(1s).waiting_words == 0
@@ -55,7 +55,7 @@ fn after_endings(endings: List<Text>) -> Text {
   run.screen_at(run.now + 2s)
 }
 
-// A reply goes on like any other speech, and may then repeat a replaced word or be corrected.
+// A reply goes on like any other speech, and may then repeat a replaced word or be repaired.
 test after_endings {
   ["10:30am Ben: in", "10:30am Ben: in a tent"]                => "#a #m / Ben: in a tent"
   ["ten Ben: in", "ten Ben: in a tent"]                        => "#a #m / Ben: in a tent"
@@ -114,7 +114,7 @@ test "a reply that was already waiting keeps its place in the lag" {
   expect view.waiting_words == 2 and view.lag == 1s
 }
 
-test "a guess that's cut short for a moment doesn't turn corrections into a reply" {
+test "a guess that's cut short for a moment doesn't turn repairs into a reply" {
   var run = Run()
   run.partial(0s, "we meet at ten thirty on Monday")
   run.wipe(3s)

@@ -11,8 +11,8 @@ const speakers: List<Text> = ["Ana", "Ben", "Cy"]
 type Recognizer {
   heard: List<Word> = [],
   speaker_of: Map<Text, Text> = Map(),
-  // The texts of its corrections, which may be too late to show.
-  corrections: Set<Text> = Set(),
+  // The texts of its repairs, which may be too late to show.
+  repairs: Set<Text> = Set(),
 }
 
 fn Recognizer.say(edit self, edit rng: random.Rng, speaker: Str) -> Text {
@@ -32,14 +32,14 @@ fn Recognizer.reply(edit self, edit rng: random.Rng, read_so_far: [Word]) {
   start = max(@heard.size - 1 - rng.below(if rng.below(4) == 0 { 24 } else { 5 }), 0)
   speaker = copy @heard.get(start)?.speaker else return
 
-  // Someone whose own words were replaced would be correcting them, and not replying.
+  // Someone whose own words were replaced would be repairing them, and not replying.
   kept = read_so_far.find_last_where(word => @heard[..start].has(word)) else -1
   replaced = read_so_far[kept + 1..]
   others = speakers.filter(name => name != speaker and replaced.all(word => word.speaker != name))
   replier = rng.choice(others) else return
 
   @heard.truncate(start)
-  for _ in 0..rng.below(4) { @corrections.add(@say(edit rng, speaker)) }
+  for _ in 0..rng.below(4) { @repairs.add(@say(edit rng, speaker)) }
   for _ in 0..1 + rng.below(4) { _ = @say(edit rng, replier) }
 }
 
@@ -72,5 +72,5 @@ test "a reply is shown once and in order, and no word gets another speaker's nam
   said = session.finals.flat_map(utterance => utterance.words.map(word => word.text))
   shown = session.viewer.words_read().map(word => word.text)
   expect shown.filter(text => said.has(text))
-    == said.filter(text => shown.has(text) or not recognizer.corrections.has(text))
+    == said.filter(text => shown.has(text) or not recognizer.repairs.has(text))
 }

@@ -10,8 +10,8 @@ import ./session { any_word, revise, with_breaks }
 type Recognizer {
   heard: List<Word> = [],
   said: Int = 0,
-  // The texts of its corrections, which may be too late to show.
-  corrections: Set<Text> = Set(),
+  // The texts of its repairs, which may be too late to show.
+  repairs: Set<Text> = Set(),
   // The words that this utterance's rewritings have replaced.
   replaced: List<Word> = [],
   // What `heard[..rewritten]` was before the latest rewriting.
@@ -26,9 +26,9 @@ fn Recognizer.new_word(edit self, edit rng: random.Rng) -> Word {
   any_word(edit rng, "w{@said}")
 }
 
-fn Recognizer.correction(edit self, edit rng: random.Rng) -> Word {
+fn Recognizer.repair(edit self, edit rng: random.Rng) -> Word {
   word = @new_word(edit rng)
-  @corrections.add(word.text)
+  @repairs.add(word.text)
   word
 }
 
@@ -53,7 +53,7 @@ fn Recognizer.rewrite(edit self, edit rng: random.Rng, read_so_far: [Word]) {
   replaced = copy @heard[start..end]
   if @heard[end..].any(word => replaced.any(other => other.key() == word.key())) { return }
 
-  few = List.filled_by(1 + rng.below(replaced.size - 1), _ => @correction(edit rng))
+  few = List.filled_by(1 + rng.below(replaced.size - 1), _ => @repair(edit rng))
   @replaced.extend(replaced)
   @before = copy @heard[..end]
   @heard = @heard[..start] + few + @heard[end..]
@@ -92,7 +92,7 @@ fn Recognizer.falter(edit self, edit rng: random.Rng, read_so_far: [Word]) -> Li
   }
 
   // To stop among the few is another rewriting, so the first word added will be the next of them.
-  if guess.last() is some(last) and @corrections.has(last.text) { @before = [] }
+  if guess.last() is some(last) and @repairs.has(last.text) { @before = [] }
   guess
 }
 
@@ -113,7 +113,7 @@ test "after a rewriting, what's said is shown once and in order" (seed: u64) {
     pause = rng.below(5) * (if rng.below(4) == 0 { 1s } else { 100ms })
     _ = session.call(if is_last { :final_result } else { :partial }, recognizer.heard, pause)
     if is_last {
-      recognizer = Recognizer { said: recognizer.said, corrections: recognizer.corrections }
+      recognizer = Recognizer { said: recognizer.said, repairs: recognizer.repairs }
     }
 
     for _ in 0..rng.below(3) { _ = session.call(:tick, [], 2s) }
@@ -123,7 +123,7 @@ test "after a rewriting, what's said is shown once and in order" (seed: u64) {
   said = session.finals.flat_map(utterance => utterance.words.map(word => word.text))
   shown = session.viewer.words_read().map(word => word.text)
   expect shown.filter(text => said.has(text))
-    == said.filter(text => shown.has(text) or not recognizer.corrections.has(text))
+    == said.filter(text => shown.has(text) or not recognizer.repairs.has(text))
 }
 
 // Two captioners get the same results, but one has had other guesses first, all on its open line.

@@ -125,7 +125,7 @@ test after_endings {
   ["10:45am unless it", "10:45am", "10:45am unless it"] => "a m unless it"
 }
 
-test "nothing is shown twice when a result stops at a correction for a moment" {
+test "nothing is shown twice when a result stops at a repair for a moment" {
   var run = Run()
   run.partial(0s, "{meet} ten thirty a m")
   for ending in ["two fifteen a m", "two", "two", "two fifteen a m sharp"] {

@@ -48,14 +48,14 @@ test "every word is shown once and in order if the recognizer only adds to its g
 }
 
 // Returns where a result's words can only be new speech. That's after the last one that the viewer
-// has read, and after as many more as could be corrections of what was read since. `passed_over`
+// has read, and after as many more as could be repairs of what was read since. `passed_over`
 // collects the words that a later one was shown without.
 fn new_speech_start(heard: [Text], read_so_far: [Text], edit passed_over: Set<Text>) -> Int {
   start = 1 + (heard.find_last_where(word => read_so_far.has(word)) else -1)
   gone = read_so_far.size - 1 - (read_so_far.find_last_where(word => heard.has(word)) else -1)
   passed_over.extend(heard[..start].filter(word => not read_so_far.has(word)))
 
-  // More than 16 words back, a correction may also be of a word that was passed over.
+  // More than 16 words back, a repair may also be of a word that was passed over.
   min(start + gone + (if gone > 16 { passed_over.size } else { 0 }), heard.size)
 }
 
@@ -324,7 +324,7 @@ test "a wipe neither loses nor repeats a word while the recognizer reorders them
       }
 
       for _ in 0..1 + rng.below(2) {
-        // A new word that isn't waiting may have been taken for a moved one's correction
+        // A new word that isn't waiting may have been taken for a moved one's repair
         // (README.md).
         if session.call(:partial, heard, rng.below(3) * 100ms).waiting_words == 0 {
           in_doubt.add("{utterance}-{n}")

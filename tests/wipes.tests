@@ -151,7 +151,7 @@ fn after_early_wipe(final_result: Text) -> Text {
   screen
 }
 
-// A wiped line takes no correction, but says that it's wrong.
+// A wiped line takes no repair, but says that it's wrong.
 test after_early_wipe {
   "The man is not guilty."   => "the man is guilty ^ / » is not guilty."
   "The men are guilty."      => "the #man #is guilty / » The men are guilty."

@@ -6,11 +6,11 @@ pub proof fn statuses_take_no_room(words: [ShownWord], settings: Settings) {
   claim make_a_line(bare(words), settings) == (has_one_speaker(words) and fits(words, settings))
 }
 
-// A line only scrolls off in the call that corrects it if it reads as it did.
+// A line only scrolls off in the call that repairs it if it reads as it did.
 pub proof fn scrolling_hides_no_hop(
   first: Screen,
   compared: Screen,
-  corrected: Screen,
+  repaired: Screen,
   last: Screen,
   now: Duration,
   spelling: Text?,
@@ -18,15 +18,15 @@ pub proof fn scrolling_hides_no_hop(
   total_gain: Int,
 ) {
   require reads_the_same(first, compared), total_gain <= gain
-  require corrected.scrolled == compared.scrolled, corrected.lines.size == compared.lines.size
-  require gives_time_to_read(compared, corrected, now), thaws_no_line(compared, corrected)
-  require gives_time_to_read(corrected, last, now), leaves_frozen_lines(corrected, last)
-  require hops_off_no_frozen_line(compared, corrected, spelling, gain)
-  require compared.wiped == first.wiped, keeps_wiped_lines(compared, corrected, spelling)
+  require repaired.scrolled == compared.scrolled, repaired.lines.size == compared.lines.size
+  require gives_time_to_read(compared, repaired, now), thaws_no_line(compared, repaired)
+  require gives_time_to_read(repaired, last, now), leaves_frozen_lines(repaired, last)
+  require hops_off_no_frozen_line(compared, repaired, spelling, gain)
+  require compared.wiped == first.wiped, keeps_wiped_lines(compared, repaired, spelling)
   claim hops_off_no_frozen_line(first, last, spelling, total_gain)
   claim keeps_wiped_lines(first, last, spelling)
 
   prove every row in 0..first.lines.size {
-    frozen_gain(first, last, row, spelling) == frozen_gain(compared, corrected, row, spelling)
+    frozen_gain(first, last, row, spelling) == frozen_gain(compared, repaired, row, spelling)
   }
 }

@@ -1,9 +1,9 @@
-// Why the corrections spoil no line and move no frozen word. A line only loses a word if one of its
-// slots was corrected, and that isn't allowed if the word arrives anywhere else.
+// Why the repairs spoil no line and move no frozen word. A line only loses a word if one of its
+// slots was repaired, and that isn't allowed if the word arrives anywhere else.
 
-part of corrections
+part of repairs
 
-proof fn uncorrected_line_is_sound(line: Line, slots: [Slot], settings: Settings) {
+proof fn unrepaired_line_is_sound(line: Line, slots: [Slot], settings: Settings) {
   require has_one_speaker(line.words), fits(line.words, settings)
   require shown_on(slots, line.number) == guessed_words(line)
   claim make_a_line(reading(line, slots), settings)
@@ -44,7 +44,7 @@ spec fn keeps_its_word(slot: Slot, earlier: Slot) -> Bool {
     and are_alike(slot.shown, earlier.shown)
 }
 
-spec fn is_corrected(slot: Slot, earlier: Slot) -> Bool {
+spec fn is_repaired(slot: Slot, earlier: Slot) -> Bool {
   slot.line == earlier.line
     and slot.heard == earlier.heard
     and slot.is_punctuation == earlier.is_punctuation
@@ -53,11 +53,11 @@ spec fn is_corrected(slot: Slot, earlier: Slot) -> Bool {
     and are_alike(slot.shown, earlier.heard)
 }
 
-// Each slot has kept its word, or has been corrected without a frozen word going to another line.
+// Each slot has kept its word, or has been repaired without a frozen word going to another line.
 spec fn are_safe(slots: [Slot], revision: Revision, next_word_line: Int) -> Bool {
   slots.size == revision.slots.size and every at, earlier in revision.slots {
     keeps_its_word(slots[at], earlier)
-      or (is_corrected(slots[at], earlier) and may_leave(earlier, revision, next_word_line))
+      or (is_repaired(slots[at], earlier) and may_leave(earlier, revision, next_word_line))
   }
 }
 
@@ -114,7 +114,7 @@ proof fn safe_slots_move_no_word(
   }
 }
 
-pub proof fn corrected_lines_have_no_hop(
+pub proof fn repaired_lines_have_no_hop(
   before: Screen,
   after: Screen,
   slots: [Slot],

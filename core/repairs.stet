@@ -1,7 +1,7 @@
-// Decides which of a revision's corrections are shown. Accepting one copies the heard words of its
+// Decides which of a revision's repairs are shown. Accepting one copies the heard words of its
 // slots over the shown ones, so afterward the slots say what each line should read.
 
-part proofs/corrections
+part proofs/repairs
 
 import ./queue { Upcoming }
 import ./revision { Placed, Revision, Slot, agree_where_marked, guessed_words, shown_on, stand_for }
@@ -13,19 +13,19 @@ import ./screen { Line, Screen, can_be_line }
 import ./settings { Settings }
 import ./words { ShownWord, Word, copies }
 
-// The slots from `start` up to `end`. They're corrected together or not at all, since half of a
+// The slots from `start` up to `end`. They're repaired together or not at all, since half of a
 // change from "ice cream" to "I scream" would be worse than none.
-type Change { start: Size, end: Size }
+type Stretch { start: Size, end: Size }
 
-// The corrections that have been accepted so far. No line before `first_line` may be corrected.
+// The repairs that have been accepted so far. No line before `first_line` may be repaired.
 type Draft { screen: read Screen, first_line: Int, slots: List<Slot> }
   claim spoil_no_line(@slots, @screen)
   claim @first_line >= @screen.wiped and leave_wiped_lines(@slots, @screen)
 
-pub data Corrected {
+pub data Repaired {
   // The last words shown, if the revision stops short of them and they weren't removed.
   leftovers: List<Placed>,
-  // The slots, with the corrections that are shown.
+  // The slots, with the repairs that are shown.
   slots: List<Slot>,
 }
 
@@ -70,7 +70,7 @@ pub spec fn move_no_frozen_word(
   }
 }
 
-pub fn correct(screen: Screen, revision: Revision, is_final: Bool) -> Corrected {
+pub fn repair(screen: Screen, revision: Revision, is_final: Bool) -> Repaired {
   proved require stand_for(revision.slots, screen) and agree_where_marked(revision.slots)
   claim spoil_no_line(result.slots, screen) and leave_wiped_lines(result.slots, screen)
   claim every spelling: Text? {
@@ -80,10 +80,10 @@ pub fn correct(screen: Screen, revision: Revision, is_final: Bool) -> Corrected 
   prove every line in screen.lines {
     make_a_line(reading(line, revision.slots), screen.settings)
   } by {
-    uncorrected_line_is_sound(line, revision.slots, screen.settings)
+    unrepaired_line_is_sound(line, revision.slots, screen.settings)
   }
 
-  // Each correction restarts a line's reading time. If partial results could correct a frozen line,
+  // Each repair restarts a line's reading time. If partial results could repair a frozen line,
   // a restless recognizer could keep it from ever scrolling. Nor may anything keep a wiped line up.
   frozen = if is_final { screen.settings.frozen_corrections } else { :nothing }
   first_line = if frozen is :nothing { screen.next_word_line() } else { screen.first_unwiped() }
@@ -93,31 +93,31 @@ pub fn correct(screen: Screen, revision: Revision, is_final: Bool) -> Corrected 
     invariant identical(draft.screen, screen)
       and are_safe(draft.slots, revision, screen.next_word_line())
 
-    if line.is_frozen and line.number >= first_line { draft.correct_speaker(line, revision) }
+    if line.is_frozen and line.number >= first_line { draft.repair_speaker(line, revision) }
   }
 
-  changes =
-    wording_changes(revision.slots).filter(each => revision.slots[each.start].line >= first_line)
-  moves = if changes.is_empty() and frozen is :nothing {
+  stretches =
+    changed_stretches(revision.slots).filter(each => revision.slots[each.start].line >= first_line)
+  moves = if stretches.is_empty() and frozen is :nothing {
     Moves {}
   } else {
     Moves(revision, screen.next_word_line())
   }
 
-  for change in changes {
+  for stretch in stretches {
     invariant identical(draft.screen, screen)
       and are_safe(draft.slots, revision, screen.next_word_line())
 
-    wider = change.with_punctuation(revision.slots)
+    wider = stretch.with_punctuation(revision.slots)
     touched = revision.slots[wider.start..wider.end]
     if touched.any(slot => not slot.is_punctuation and moves.involve(slot)) { continue }
 
     // Words that are cut off the end may start the next utterance, so a frozen line keeps them.
-    last = revision.slots[change.end - 1]
-    is_cut_off = change.end > revision.heard_slots() and revision.upcoming.is_empty()
+    last = revision.slots[stretch.end - 1]
+    is_cut_off = stretch.end > revision.heard_slots() and revision.upcoming.is_empty()
     if is_cut_off and last.line < screen.next_word_line() { continue }
 
-    draft.correct_words(wider)
+    draft.repair_words(wider)
   }
 
   // Style comes last, so that a comma can't take the room that a word needs.
@@ -129,7 +129,7 @@ pub fn correct(screen: Screen, revision: Revision, is_final: Bool) -> Corrected 
     is_wanted = if slot.is_same_word {
       is_open or frozen is :everything
     } else if slot.is_punctuation and slot.line >= first_line and draft.follows_right_word(at) {
-      // A frozen line that's being corrected anyway takes its punctuation too.
+      // A frozen line that's being repaired anyway takes its punctuation too.
       is_open
         or (frozen is not :nothing
           and not moves.involve(slot)
@@ -150,7 +150,7 @@ pub fn correct(screen: Screen, revision: Revision, is_final: Bool) -> Corrected 
     safe_slots_move_no_word(draft.slots, revision, screen, next_word_line, spelling)
   }
 
-  Corrected {
+  Repaired {
     leftovers: draft.slots[revision.heard_slots()..].filter_map(slot => Placed {
       word: try slot.shown,
       line: slot.line,
@@ -161,7 +161,7 @@ pub fn correct(screen: Screen, revision: Revision, is_final: Bool) -> Corrected 
 
 // A reordered word that has to stay where it was isn't shown a second time, and nor is the
 // punctuation that follows it.
-pub fn Corrected.drop_repeats(self, edit upcoming: List<Upcoming>) {
+pub fn Repaired.drop_repeats(self, edit upcoming: List<Upcoming>) {
   claim every each in upcoming { (old upcoming).has(each) }
   claim if (every each in old upcoming { each.moved_from is none }) { upcoming == old upcoming }
 
@@ -174,49 +174,49 @@ pub fn Corrected.drop_repeats(self, edit upcoming: List<Upcoming>) {
   }
 }
 
-fn Corrected.still_shows(self, upcoming: Upcoming) -> Bool {
+fn Repaired.still_shows(self, upcoming: Upcoming) -> Bool {
   upcoming.moved_from is some(at) and @slots[at].shown?.key() == upcoming.word.key()
 }
 
-// Changed words that are next to each other make one change, and so do both ends of a move along a
+// Changed words that are next to each other make one stretch, and so do both ends of a move along a
 // line. Punctuation that stands alone is only style, and doesn't keep two words apart.
-fn wording_changes(slots: [Slot]) -> List<Change> {
-  var changes = List<Change>(), line_start = 0
+fn changed_stretches(slots: [Slot]) -> List<Stretch> {
+  var stretches = List<Stretch>(), line_start = 0
   for at, slot in slots {
     if slot.is_punctuation { continue }
     if slot.line != slots[line_start].line { line_start = at }
     if slot.is_same_word { continue }
     if at == line_start and word_before(slots, at) is some(before) and starts_reply(slot, before) {
-      changes.push(Change { start: at, end: at + 1 })
+      stretches.push(Stretch { start: at, end: at + 1 })
       continue
     }
 
     other_end = slots[line_start..at].find_where(other => gives(other, slot) or gives(slot, other))
     var start = if other_end is some(offset) { line_start + offset } else { at }
-    while changes.last() is some(earlier)
+    while stretches.last() is some(earlier)
         and slots[min(earlier.end, start)..start].all(each => each.is_punctuation) {
-      start = min(start, changes.remove(changes.size - 1).start)
+      start = min(start, stretches.remove(stretches.size - 1).start)
     }
 
-    changes.push(Change { start, end: at + 1 })
+    stretches.push(Stretch { start, end: at + 1 })
   }
 
-  changes
+  stretches
 }
 
-// The same change, with the punctuation that's next to it on its lines.
-fn Change.with_punctuation(self, slots: [Slot]) -> Change {
+// The same stretch, with the punctuation that's next to it on its lines.
+fn Stretch.with_punctuation(self, slots: [Slot]) -> Stretch {
   (first, last) = (slots[@start].line, slots[@end - 1].line)
   before = slots[..@start].find_last_where(slot => not slot.is_punctuation or slot.line != first)
   after = slots[@end..].find_where(slot => not slot.is_punctuation or slot.line != last)
-  Change { start: (before else -1) + 1, end: @end + (after else slots.size - @end) }
+  Stretch { start: (before else -1) + 1, end: @end + (after else slots.size - @end) }
 }
 
 fn word_before(slots: [Slot], at: Size) -> read Slot? {
   slots[..at].last_where(slot => not slot.is_punctuation)
 }
 
-// Punctuation goes with the word before it. So it stays as it is if that one can't be corrected,
+// Punctuation goes with the word before it. So it stays as it is if that one can't be repaired,
 // and none is put on a later line, where it could push a word off.
 fn Draft.follows_right_word(self, at: Size) -> Bool {
   word = word_before(@slots, at) else return true
@@ -229,7 +229,7 @@ fn Draft.has_changed(self, line: Int, revision: Revision) -> Bool {
   @slots[start..end] != revision.slots[start..end]
 }
 
-// A reply's own corrections don't wait for the words before it to be dropped, which they may never
+// A reply's own repairs don't wait for the words before it to be dropped, which they may never
 // be.
 fn starts_reply(slot: Slot, before: Slot) -> Bool {
   before.heard is none and slot.heard is some(word) and before.shown?.speaker != word.speaker
@@ -244,16 +244,16 @@ fn gives(from: Slot, to: Slot) -> Bool {
     and shown.key() == heard.key()
 }
 
-fn Draft.correct_words(edit self, change: Change) {
+fn Draft.repair_words(edit self, stretch: Stretch) {
   claim identical(@screen, old @screen) and @slots.size == (old @slots).size
   claim every at, earlier in old @slots {
     keeps_its_word(@slots[at], earlier)
-      or (change.start <= at < change.end
+      or (stretch.start <= at < stretch.end
         and not earlier.is_punctuation
-        and is_corrected(@slots[at], earlier))
+        and is_repaired(@slots[at], earlier))
   }
 
-  wanted = @slots[change.start..change.end].map(slot => Slot {
+  wanted = @slots[stretch.start..stretch.end].map(slot => Slot {
     ..slot,
     shown: if slot.is_same_word or slot.is_punctuation { slot.shown } else { slot.heard },
   })
@@ -267,11 +267,11 @@ fn Draft.correct_words(edit self, change: Change) {
     Slot { ..slot, shown: slot.shown.map(word => Word { ..word, speaker }) }
   })
 
-  @accept_if_allowed(change.start, relabeled)
+  @accept_if_allowed(stretch.start, relabeled)
 }
 
 // A frozen line can't be split, so it only changes its speaker if all of its words do.
-fn Draft.correct_speaker(edit self, line: Line, revision: Revision) {
+fn Draft.repair_speaker(edit self, line: Line, revision: Revision) {
   claim identical(@screen, old @screen) and @slots.size == (old @slots).size
   claim every at, earlier in old @slots { keeps_its_word(@slots[at], earlier) }
 
