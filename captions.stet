@@ -19,7 +19,7 @@ import ./core/punctuation { without_punctuation }
 import ./core/queue { Queue, Upcoming, Waiting }
 import ./core/reply { AsSpeech }
 import ./core/revision {
-  Placed, Revision, Slot, are_all_new, guessed_words, only_adds, agree_where_marked, placed_words,
+  Placed, Revision, Slot, are_all_new, guessed_words, only_adds, same_words_agree, placed_words,
   stand_for, word_count,
 }
 import ./core/rewriting { Rewriting }
@@ -337,7 +337,7 @@ fn Captioner.set_time(edit self, now: Duration) fails TimeWentBack {
 // Aligns a result with the current utterance, whose waiting words it takes out of the queue. If
 // it takes a partial result's reply for a repair, it also returns what that would be as speech.
 fn Captioner.compare(edit self, heard: [Word], is_final: Bool) -> (Revision, AsSpeech?) {
-  claim stand_for(result.0.slots, @screen) and agree_where_marked(result.0.slots)
+  claim stand_for(result.0.slots, @screen) and same_words_agree(result.0.slots)
   claim if (old self).is_continued_by(heard) {
     are_all_new(result.0.upcoming, heard[(old self).shown_so_far().size..])
   }
@@ -397,12 +397,12 @@ fn Captioner.resume_leftovers(edit self, heard: [Word]) {
   @scrolled_off = leftovers.filter(each => each.line < @screen.scrolled)
   if edit @proofreader is some(proofreader) { proofreader.resume_leftovers(@screen.scrolled) }
   for row in 0..@screen.lines.size {
-    @screen.mark_provisional(row, leftovers.count(each => each.line == @screen.lines[row].number))
+    @screen.make_provisional(row, leftovers.count(each => each.line == @screen.lines[row].number))
   }
 }
 
 fn Captioner.finish_utterance(edit self, heard: [Word], take revised: Revision) {
-  proved require stand_for(revised.slots, @screen) and agree_where_marked(revised.slots)
+  proved require stand_for(revised.slots, @screen) and same_words_agree(revised.slots)
   claim gives_time_to_read(old @screen, @screen, @now) and thaws_no_line(old @screen, @screen)
   claim @screen.scrolled == (old @screen).scrolled
     and @screen.lines.size == (old @screen).lines.size

@@ -1,5 +1,5 @@
 // Finds the words that a final result inserts and that can't be shown. Unlike a replacement, such a
-// word leaves nothing on its line that could be marked as outdated.
+// word leaves nothing on its line that could be shown as outdated.
 
 import ./reordering { Reordering }
 import ./revision { Slot }

@@ -4,7 +4,7 @@
 part proofs/repairs
 
 import ./queue { Upcoming }
-import ./revision { Placed, Revision, Slot, agree_where_marked, guessed_words, shown_on, stand_for }
+import ./revision { Placed, Revision, Slot, same_words_agree, guessed_words, shown_on, stand_for }
 import ./rules {
   bare, frozen_gain, hops_off_no_frozen_line, fits, has_one_speaker, keeps_wiped_lines, make_a_line,
   statuses_take_no_room,
@@ -71,7 +71,7 @@ pub spec fn move_no_frozen_word(
 }
 
 pub fn repair(screen: Screen, revision: Revision, is_final: Bool) -> Repaired {
-  proved require stand_for(revision.slots, screen) and agree_where_marked(revision.slots)
+  proved require stand_for(revision.slots, screen) and same_words_agree(revision.slots)
   claim spoil_no_line(result.slots, screen) and leave_wiped_lines(result.slots, screen)
   claim every spelling: Text? {
     move_no_frozen_word(result.slots, revision.upcoming, screen, spelling)

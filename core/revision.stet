@@ -50,7 +50,7 @@ pub spec fn stand_for(slots: [Slot], screen: Screen) -> Bool {
   every line in screen.lines { shown_on(slots, line.number) == guessed_words(line) }
 }
 
-pub spec fn agree_where_marked(slots: [Slot]) -> Bool {
+pub spec fn same_words_agree(slots: [Slot]) -> Bool {
   every slot in slots {
     if slot.is_same_word {
       slot.shown is some(shown)
@@ -113,7 +113,7 @@ pub fn Revision.new(
   first_line: Int = 0,
 ) -> Revision {
   claim every line: Int { shown_on(result.slots, line) == placed_on(placed, line) }
-  claim agree_where_marked(result.slots)
+  claim same_words_agree(result.slots)
   spec is_longer = only_adds(heard, placed.map(each => each.word), waiting)
   claim if is_longer { are_all_new(result.upcoming, heard[placed.size..]) }
 
@@ -176,7 +176,7 @@ pub fn Revision.new(
   distant = count_distant(revision.slots, first_line)
   moves = reorderings(steps, known, keys, previous).filter(move => move.step >= distant)
   revision.distant_slots = distant
-  revision.mark_reordered(moves, waiting, keys)
+  revision.note_reordered(moves, waiting, keys)
   revision.moved_later = moves
   revision.keys = keys
   revision.keys.retain(key => not is_only_punctuation(key))
@@ -196,7 +196,7 @@ fn count_distant(slots: [Slot], first_line: Int) -> Size {
 }
 
 // Tells each upcoming word that has moved out of a slot which one that was.
-fn Revision.mark_reordered(edit self, moves: [Reordering], waiting: [Waiting], keys: [Text]) {
+fn Revision.note_reordered(edit self, moves: [Reordering], waiting: [Waiting], keys: [Text]) {
   claim @slots == old @slots
   claim if moves.is_empty() and (every each in waiting { not each.is_reordered }) {
     @upcoming == old @upcoming

@@ -188,7 +188,7 @@ pub fn Screen.mark_missing_words(edit self, numbers: [Int]) {
 }
 
 // Makes the last `count` words of a line provisional again.
-pub fn Screen.mark_provisional(edit self, row: Size, count: Size) {
+pub fn Screen.make_provisional(edit self, row: Size, count: Size) {
   require row < @lines.size and count <= @lines[row].words.size
   require count == 0 or not @lines[row].is_correction
   claim every now: Duration { gives_time_to_read(old self, self, now) }

@@ -19,14 +19,17 @@ pub fn split(speaker: Str, text: Str, measure: fn(Str) -> Int) -> List<Word> {
   unicode.words(text).map(part => Word { text: part, width: measure(part), speaker })
 }
 
-// Marks that a recognizer puts around a word without changing which word it is. Those that can
-// change its meaning, as in "-5", "5%" and "C#", aren't among them.
-const opening_marks = marks("¿¡…—―", ["Quotation_Mark", "Open_Punctuation"])
-const closing_marks = marks("…–—―", ["Quotation_Mark", "Close_Punctuation", "Terminal_Punctuation"])
-const all_marks = opening_marks.union(closing_marks)
+// The punctuation that a recognizer puts around a word without changing which word it is. Signs
+// that can change its meaning, as in "-5", "5%" and "C#", aren't part of it.
+const opening_punctuation = characters("¿¡…—―", ["Quotation_Mark", "Open_Punctuation"])
+
+const closing_punctuation =
+  characters("…–—―", ["Quotation_Mark", "Close_Punctuation", "Terminal_Punctuation"])
+
+const all_punctuation = opening_punctuation.union(closing_punctuation)
 
 // These characters, and all that have one of these Unicode properties.
-fn marks(listed: Str, properties: [Str]) -> Set<Int> {
+fn characters(listed: Str, properties: [Str]) -> Set<Int> {
   var codes = Set.of(listed.chars.map(c => Int(c)))
   for name in properties {
     ranges = unicode.property_ranges(name) else panic("Unicode has this property")
@@ -43,14 +46,14 @@ fn marks(listed: Str, properties: [Str]) -> Set<Int> {
 pub fn Word.key(self) -> Text { key_of_text(@text) }
 
 pub fn key_of_text(text: Str) -> Text {
-  // Every word of every result comes through here, and most have no marks.
+  // Every word of every result comes through here, and most have no punctuation.
   if text.bytes.all(c => c.is_letter() or c.is_digit()) { return text.lower_ascii() }
 
-  bare = without_marks(text)
+  bare = trim_punctuation(text)
   unicode.lower(if bare.is_empty() { text } else { bare })
 }
 
-// Whether it's only marks that stand alone, as the "!" of "Bonjour !" does.
+// Whether it's only punctuation that stands alone, as the "!" of "Bonjour !" does.
 pub fn Word.is_punctuation(self) -> Bool { is_only_punctuation(@text) }
 
 // The same for a word's text or its key.
@@ -58,17 +61,17 @@ pub fn is_only_punctuation(text: Str) -> Bool {
   // Every word comes through here too, and its first character nearly always tells.
   if text.get(0) is some(first) and (first.is_letter() or first.is_digit()) { return false }
   for c in text.chars {
-    if c != '-' and not all_marks.has(Int(c)) { return false }
+    if c != '-' and not all_punctuation.has(Int(c)) { return false }
   }
 
-  without_marks(text).is_empty()
+  trim_punctuation(text).is_empty()
 }
 
-fn without_marks(text: Str) -> Text {
+fn trim_punctuation(text: Str) -> Text {
   // In plain text, these stand for an ellipsis and a dash.
   typeset = text.replace("...", "…").replace("--", "—")
-  (_, opened) = unicode.split_prefix_where(typeset, c => opening_marks.has(Int(c)))
-  (bare, _) = unicode.split_suffix_where(opened, c => closing_marks.has(Int(c)))
+  (_, opened) = unicode.split_prefix_where(typeset, c => opening_punctuation.has(Int(c)))
+  (bare, _) = unicode.split_suffix_where(opened, c => closing_punctuation.has(Int(c)))
   bare
 }
 

@@ -5,7 +5,7 @@ expect key_of("¿QUÉ?") == "qué"
 expect key_of("好。") == "好"
 expect key_of("?") != key_of("!")
 
-test "marks that change a word's meaning are part of its key" {
+test "signs that change a word's meaning are part of its key" {
   text = each("we're", "-5", ".5", "3.5", "5%", "$5", "c#", "")
   expect key_of(text) == text
 }
@@ -22,12 +22,12 @@ fn chars_of(name: Str) -> List<Char> {
 }
 
 test "every script's stops, quotes and brackets leave a word the same" {
-  for mark in chars_of("Terminal_Punctuation") + chars_of("Close_Punctuation") {
-    expect key_of("go{mark}") == "go"
+  for c in chars_of("Terminal_Punctuation") + chars_of("Close_Punctuation") {
+    expect key_of("go{c}") == "go"
   }
 
-  for mark in chars_of("Open_Punctuation") { expect key_of("{mark}go") == "go" }
-  for mark in chars_of("Quotation_Mark") { expect key_of("{mark}go{mark}") == "go" }
+  for c in chars_of("Open_Punctuation") { expect key_of("{c}go") == "go" }
+  for c in chars_of("Quotation_Mark") { expect key_of("{c}go{c}") == "go" }
 }
 
 test "no sign of money or arithmetic is taken for punctuation" {

@@ -160,16 +160,16 @@ fn wipe_at_once(length: Int) -> Int {
 // Every partial result ends in a "?" that stands alone, and the screen is wiped after every fifth.
 fn ask_often(utterances: Int, length: Int) -> Int {
   var captioner = Captioner(Settings { line_width: 42 }), sizes = Map<Int, Int>(), now = 0s
-  mark = Word { text: "?", width: 1, speaker: "Ana" }
+  question = Word { text: "?", width: 1, speaker: "Ana" }
   for _ in 0..utterances {
-    var heard: List<Word> = [mark]
+    var heard: List<Word> = [question]
     for position in 0..length {
       heard.insert(position, spoken(position))
       _ = captioner.add_partial(heard, now)
       if position % 5 == 4 { _ = captioner.wipe(now) }
       now += 1s
       for line in captioner.advance(now).lines {
-        sizes[line.number] = line.words.count(shown => shown.word != mark)
+        sizes[line.number] = line.words.count(shown => shown.word != question)
       }
     }
 

@@ -145,7 +145,7 @@ test "a word is still the same word with a dash, an ellipsis or another script's
   expect run.final_result(1s, "we must {settled} for it") == "we must wait / for it"
 }
 
-test "such a mark doesn't get a frozen word shown again" {
+test "a dash that a word gains doesn't get a frozen word shown again" {
   var run = showing("so wait uh", line_width: 7)
   expect run.final_result(1s, "so now we wait— um") == "so wait ^ / um"
 }

@@ -16,17 +16,17 @@ pub fn script(text: Str) -> List<Word> {
 }
 
 // Writes a view with a slash between its lines, and with the speaker of each that isn't Ana's.
-// A provisional word is marked with ~ and an outdated one with #. A line that words are missing
+// A provisional word starts with ~ and an outdated one with #. A line that words are missing
 // from ends in ^, and a correction starts with ».
 pub fn drawn(view: View) -> Text {
   lines = view.lines.map(line => {
-    marked = line.words.map(shown => match shown.status {
+    words = line.words.map(shown => match shown.status {
       :provisional => "~{shown.word.text}"
       :confirmed => shown.word.text
       :outdated => "#{shown.word.text}"
     })
 
-    text = marked.join(" ") + (if line.has_missing_words { " ^" } else { "" })
+    text = words.join(" ") + (if line.has_missing_words { " ^" } else { "" })
     named = if line.speaker() == "Ana" { text } else { "{line.speaker()}: {text}" }
     if line.is_correction { "» {named}" } else { named }
   })

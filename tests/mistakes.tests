@@ -54,7 +54,7 @@ test needed {
   "we really should go on", "we should really go on" => ["we should really go"]
 }
 
-// A place needs none if all its old and new words are minor, or are marks that stand alone.
+// A place needs none if all its old and new words are minor, or are punctuation that stands alone.
 test needed {
   "so uh we go", "So, um, we go."   => []
   "so we go", "So, uh, we go."      => []
@@ -66,7 +66,7 @@ test needed {
   "it is 5", "it is - 5"            => ["is - 5"]
 }
 
-// Such a mark is never matched in a word's place, and a result that ends in one may stop short.
+// Punctuation is never matched in a word's place, and a result that ends in it may stop short.
 test needed {
   "tu viens ? demain", "tu viens demain ?" => []
   "merci nous allons", "Merci !"           => []

@@ -66,7 +66,7 @@ test "a partial result leaves the waiting words of a finished utterance alone" {
   expect run.screen_at(2s) == "one ~two"
 }
 
-test "a word that the final result repairs too late is marked as outdated" {
+test "a word that the final result repairs too late is outdated" {
   var run = untimed(Settings { line_width: 7, hold_time: 0s })
   expect run.partial(0s, "one too three") == "~one ~too / ~three"
   expect run.final_result(1s, "one twelve three") == "one #too / three"

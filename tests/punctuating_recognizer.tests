@@ -6,30 +6,30 @@ import ./helpers { drawn }
 import ./session { Call, Session, any_settings, any_word, revise }
 import ./viewer { Viewer }
 
-const marks: List<Text> = ["?", "!", ":", "«", "»", "…", "--"]
+const punctuation: List<Text> = ["?", "!", ":", "«", "»", "…", "--"]
 
-fn is_mark(word: Word) -> Bool { marks.has(word.text) }
+fn stands_alone(word: Word) -> Bool { punctuation.has(word.text) }
 
-fn any_mark(edit rng: random.Rng, beside: Word) -> Word {
-  Word { text: marks[rng.below(marks.size)], width: 0, speaker: beside.speaker }
+fn any_punctuation(edit rng: random.Rng, beside: Word) -> Word {
+  Word { text: punctuation[rng.below(punctuation.size)], width: 0, speaker: beside.speaker }
 }
 
-// Puts marks anywhere, and in other places each time. They take no room.
+// Puts punctuation anywhere, and in other places each time. It takes no room.
 fn punctuated(heard: [Word], edit rng: random.Rng) -> List<Word> {
   var words = List<Word>()
   for at, word in heard {
-    if rng.below(12) == 0 { words.push(any_mark(edit rng, word)) }
+    if rng.below(12) == 0 { words.push(any_punctuation(edit rng, word)) }
     words.push(word)
     while rng.below(if at == heard.size - 1 { 2 } else { 6 }) == 0 {
-      words.push(any_mark(edit rng, word))
+      words.push(any_punctuation(edit rng, word))
     }
   }
 
   words
 }
 
-fn without_marks(take view: View) -> Text {
-  for edit line in view.lines { line.words.retain(shown => not is_mark(shown.word)) }
+fn drawn_without_punctuation(take view: View) -> Text {
+  for edit line in view.lines { line.words.retain(shown => not stands_alone(shown.word)) }
   view.lines.retain(line => not line.words.is_empty())
   drawn(view)
 }
@@ -51,7 +51,7 @@ test "the words, their statuses and the lines' marks are the same with any punct
     correction_time_limit: if rng.below(4) == 0 { 1h } else { none },
   }
 
-  var bare = session_with(settings), marked = session_with(settings)
+  var bare = session_with(settings), spaced = session_with(settings)
   (vocabulary, length) = (2 + rng.below(60), 3 + rng.below(40))
   for _ in 0..60 {
     for _ in 0..1 + rng.below(3) {
@@ -64,19 +64,19 @@ test "the words, their statuses and the lines' marks are the same with any punct
     end = if rng.below(4) == 0 { rng.below(heard.size + 1) } else { heard.size }
     call = if is_final { Call.final_result } else { Call.partial }
     _ = bare.call(call, heard[..end], 0s)
-    _ = marked.call(call, punctuated(heard[..end], edit rng), 0s)
+    _ = spaced.call(call, punctuated(heard[..end], edit rng), 0s)
     if is_final { heard.remove_range(0, end) }
 
     // A correction is sent to both or to neither. From then on they differ, since it may have
-    // marks.
-    expect marked.viewer.has_had_no_correction() == bare.viewer.has_had_no_correction()
+    // punctuation.
+    expect spaced.viewer.has_had_no_correction() == bare.viewer.has_had_no_correction()
     if not bare.viewer.has_had_no_correction() { return }
-    expect without_marks(marked.call(:tick, [], 1s)) == drawn(bare.call(:tick, [], 1s))
-    if rng.below(8) == 0 { _ = (bare.call(:wipe, [], 1h), marked.call(:wipe, [], 1h)) }
+    expect drawn_without_punctuation(spaced.call(:tick, [], 1s)) == drawn(bare.call(:tick, [], 1s))
+    if rng.below(8) == 0 { _ = (bare.call(:wipe, [], 1h), spaced.call(:wipe, [], 1h)) }
   }
 }
 
-test "words added before a closing mark are timed just as they are with no space" (seed: u64) {
+test "words added before closing punctuation are timed just as they are with no space" (seed: u64) {
   var rng = random.new(seed), heard = List<Word>()
   settings = Settings { ..any_settings(edit rng), max_lines: 200 }
   var joined = session_with(settings), spaced = session_with(settings)
@@ -86,17 +86,17 @@ test "words added before a closing mark are timed just as they are with no space
     if rng.below(2) == 0 {
       call = if rng.below(10) == 0 { :final_result } else { :partial }
       heard.push(any_word(edit rng, "w{n}"))
-      ending = [Word { ..heard[heard.size - 1], text: marks[rng.below(2)], width: 1 }]
+      ending = [Word { ..heard[heard.size - 1], text: punctuation[rng.below(2)], width: 1 }]
     }
 
     var with_no_space = copy heard
-    if ending.first() is some(mark) { with_no_space[heard.size - 1].text += mark.text }
+    if ending.first() is some(last) { with_no_space[heard.size - 1].text += last.text }
     pause = rng.below(4) * 100ms
     expected = joined.call(call, with_no_space, pause)
     view = spaced.call(call, heard + ending, pause)
     if call is :final_result { heard.clear() }
 
-    expect spaced.viewer.words_read().filter(word => not is_mark(word)).map(word => word.key())
+    expect spaced.viewer.words_read().filter(word => not stands_alone(word)).map(word => word.key())
       == joined.viewer.words_read().map(word => word.key())
     expect view.lag == expected.lag and view.waiting_words >= expected.waiting_words
     expect spaced.viewer.has_had_no_correction()

@@ -5,16 +5,16 @@ import ./helpers { Run, settled, showing, standard }
 
 test "the words that are added before a question mark are shown after a wipe" {
   var run = Run()
-  mark = each("?", "!", "…", "? »")
-  run.partial(0s, "Tu viens {mark}")
+  ending = each("?", "!", "…", "? »")
+  run.partial(0s, "Tu viens {ending}")
   run.wipe(3s)
-  run.partial(3.5s, "Tu viens demain {mark}")
+  run.partial(3.5s, "Tu viens demain {ending}")
   expect run.screen_at(3.7s) == ""
-  expect run.view_at(3.8s).lines[0].text() == "demain {mark}"
-  run.partial(4s, "Tu viens demain soir {mark}")
-  expect run.view_at(4.3s).lines[0].text() == "demain soir {mark}"
-  expect run.final_result(5s, "Tu viens demain soir avec nous {mark}")
-    == "demain soir avec nous {mark}"
+  expect run.view_at(3.8s).lines[0].text() == "demain {ending}"
+  run.partial(4s, "Tu viens demain soir {ending}")
+  expect run.view_at(4.3s).lines[0].text() == "demain soir {ending}"
+  expect run.final_result(5s, "Tu viens demain soir avec nous {ending}")
+    == "demain soir avec nous {ending}"
 }
 
 test "they're held back and counted like any new speech" {
@@ -35,7 +35,7 @@ test "they're held back and counted like any new speech" {
   }
 }
 
-test "such a mark isn't a missing word, and isn't put into a frozen line for its own sake" {
+test "punctuation isn't a missing word, and isn't put into a frozen line for its own sake" {
   (rest, expected) = each<(Text, Text)>(
     ("dans cette émission", "bonjour à tous et bienvenue dans / cette émission."),
     ("ensemble", "bonjour à tous et bienvenue / ensemble."),
@@ -59,7 +59,7 @@ test "nor does it take the place of a word that's carried over" {
     == "bonjour à tous nous allons / parler du budget."
 }
 
-test "a word in a wiped mark's place is new speech, and so is one after a rewriting or a reply" {
+test "a word in the place of wiped punctuation is new speech, and so is one after a rewriting or a reply" {
   var run = Run()
   run.partial(0s, "à dix heures trente ?")
   run.wipe(3s)
@@ -82,7 +82,7 @@ test settled {
   16, "Ben: euh ? Ana: si", "si"                            => "Ben: #euh #? / si"
 }
 
-test "a mark that was alone on the open line holds no word back" {
+test "punctuation that was alone on the open line holds no word back" {
   var run = Run(Settings { line_width: 11 })
   run.partial(0s, "est-ce vrai ?")
   run.partial(0.5s, "est-ce vrai ou ?")
@@ -92,7 +92,7 @@ test "a mark that was alone on the open line holds no word back" {
   expect run.second_line_at(1s) == "ou pas"
 }
 
-test "words are carried over past an opening mark that comes by itself" {
+test "words are carried over past an opening quote that comes by itself" {
   var run = showing("il dit « nous allons partir", line_width: 16)
   run.final_result(1s, "Il dit")
   run.partial(1.2s, "«")
