@@ -15,7 +15,7 @@ part proofs/captions
 import ./core/repairs { Repaired, gain, reading, spoil_no_line, words_of }
 import ./core/missing { lines_missing_words }
 import ./core/proofreader { Proofreader }
-import ./core/punctuation { without_punctuation }
+import ./core/punctuation { Keys }
 import ./core/queue { Queue, Upcoming, Waiting }
 import ./core/reply { AsSpeech }
 import ./core/revision {
@@ -388,8 +388,8 @@ fn Captioner.resume_leftovers(edit self, heard: [Word]) {
   is_abandoned = last.words.all(word => word.is_punctuation())
   if is_abandoned and first.line < @screen.first_unwiped() { return }
 
-  @last_guess = without_punctuation(leftovers.map(each => each.word.key()))
-  keys = without_punctuation(heard.map(word => word.key()))
+  @last_guess = Keys(leftovers.map(each => each.word.key())).into_words()
+  keys = Keys.of(heard).into_words()
   if rewriting.of_leftovers(@last_guess, keys) is some(not_carried_over) {
     @rewritings.push(not_carried_over)
   }

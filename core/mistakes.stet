@@ -2,7 +2,7 @@
 // words would put that right.
 
 import ./align { outcomes_of }
-import ./punctuation { align_words }
+import ./punctuation { Keys, align_words }
 import ./words { Word }
 
 // The words from `start` up to `end`.
@@ -46,8 +46,8 @@ pub fn corrections_for(
 // Matches as many words as it can. Where there's a choice, it takes those that both start with,
 // then those that both end with, and then the earliest.
 fn find(seen: [Word], heard: [Word], leftovers: Size) -> List<Mistake> {
-  before = seen.map(word => word.key())
-  after = heard.map(word => word.key())
+  var before = seen.map(word => word.key())
+  var after = heard.map(word => word.key())
   same_start = before.common_prefix(after).size
   same_end = if leftovers > 0 {
     0
@@ -56,9 +56,11 @@ fn find(seen: [Word], heard: [Word], leftovers: Size) -> List<Mistake> {
   }
 
   (seen_end, heard_end) = (seen.size - same_end, heard.size - same_end)
+  before.truncate(seen_end - leftovers)
+  after.truncate(heard_end)
 
   var gaps = List<Mistake>(), seen_done = 0, heard_done = 0
-  for at, outcome in outcomes_of(align_words(before[..seen_end - leftovers], after[..heard_end])) {
+  for at, outcome in outcomes_of(align_words(Keys(before), Keys(after))) {
     if not outcome.is_kept { continue }
     gaps.push(Mistake {
       seen: Span { start: seen_done, end: at },

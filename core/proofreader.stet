@@ -5,7 +5,7 @@
 
 import ./align { heard_count, outcomes_of }
 import ./mistakes
-import ./punctuation { align_words }
+import ./punctuation { Keys, align_words }
 import ./queue { Upcoming }
 import ./revision { Placed, Slot }
 import ./screen { Line }
@@ -60,7 +60,7 @@ fn count_leftovers(shown: [Placed], heard: [Word], leftovers: [Placed]) -> Size 
   if same == leftovers.size { return same }
 
   revised = heard.map(word => word.key()) + keys_of(leftovers[..leftovers.size - same])
-  outcomes = outcomes_of(align_words(revised, keys_of(shown[..shown.size - same])))
+  outcomes = outcomes_of(align_words(Keys(revised), Keys(keys_of(shown[..shown.size - same]))))
   shown.size - heard_count(outcomes[..heard.size])
 }
 

@@ -1,11 +1,11 @@
 // Splits a new result into its version of the words that have been shown, and the words to come.
 
-import ./punctuation { with_punctuation, without_punctuation }
+import ./punctuation { Keys, with_punctuation }
 import ./queue { Upcoming, Waiting }
 import ./reordering { Reordering, reorderings }
 import ./rewriting { Rewriting, align_rewritten }
 import ./screen { Line, Screen }
-import ./words { Word, is_only_punctuation }
+import ./words { Word }
 
 // A word that's showing or has scrolled off, and the number of its line.
 pub data Placed { word: Word, line: Int }
@@ -117,18 +117,12 @@ pub fn Revision.new(
   spec is_longer = only_adds(heard, placed.map(each => each.word), waiting)
   claim if is_longer { are_all_new(result.upcoming, heard[placed.size..]) }
 
-  known = placed.map(each => each.word.key()) + waiting.map(each => each.shown.word.key())
-  keys = heard.map(word => word.key())
-  prove if is_longer { known.is_prefix_of(keys) }
-  shown_words = word_count(placed)
-  steps = if known.any(key => is_only_punctuation(key))
-      or keys.any(key => is_only_punctuation(key)) {
-    (known_words, heard_words) = (without_punctuation(known), without_punctuation(keys))
-    word_steps = align_rewritten(known_words, shown_words, heard_words, previous, edit rewritings)
-    with_punctuation(word_steps, known, keys)
-  } else {
-    align_rewritten(known, shown_words, keys, previous, edit rewritings)
-  }
+  known = Keys(placed.map(each => each.word.key()) + waiting.map(each => each.shown.word.key()))
+  keys = Keys.of(heard)
+  prove if is_longer { known.all.is_prefix_of(keys.all) }
+  shown_words = known.words_before(placed.size)
+  word_steps = align_rewritten(known.words(), shown_words, keys.words(), previous, edit rewritings)
+  steps = with_punctuation(word_steps, known, keys)
 
   var revision = Revision { rewritings }, known_done = 0, heard_done = 0
   for at, step in steps {
@@ -148,7 +142,8 @@ pub fn Revision.new(
 
     if placed.get(known_done) is some(place) {
       shown = if has_known { some(place.word) } else { none }
-      is_same_word = has_known and word is not none and known[known_done] == keys[heard_done]
+      is_same_word =
+        has_known and word is not none and known.all[known_done] == keys.all[heard_done]
       is_punctuation = if has_known {
         place.word.is_punctuation()
       } else {
@@ -174,12 +169,11 @@ pub fn Revision.new(
 
   for word in heard[heard_done..] { revision.upcoming.push(Upcoming { word }) }
   distant = count_distant(revision.slots, first_line)
-  moves = reorderings(steps, known, keys, previous).filter(move => move.step >= distant)
+  moves = reorderings(steps, known.all, keys.all, previous).filter(move => move.step >= distant)
   revision.distant_slots = distant
-  revision.note_reordered(moves, waiting, keys)
+  revision.note_reordered(moves, waiting, keys.all)
   revision.moved_later = moves
-  revision.keys = keys
-  revision.keys.retain(key => not is_only_punctuation(key))
+  revision.keys = keys.into_words()
   revision
 }
 
