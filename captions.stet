@@ -18,10 +18,7 @@ import ./core/proofreader { Proofreader }
 import ./core/punctuation { Keys }
 import ./core/queue { Queue, Upcoming, Waiting }
 import ./core/reply { AsSpeech }
-import ./core/revision {
-  Placed, Revision, Slot, are_all_new, guessed_words, only_adds, same_words_agree, placed_words,
-  stand_for, word_count,
-}
+import ./core/revision { Revision, are_all_new, only_adds, word_count }
 import ./core/rewriting { Rewriting }
 import ./core/rules {
   bare, frozen_gain, hops_off_no_frozen_line, reads_the_same, ends_with, gives_time_to_read,
@@ -29,6 +26,9 @@ import ./core/rules {
 }
 import ./core/screen { Screen, can_be_line }
 import ./core/settings
+import ./core/slots {
+  Placed, Slot, guessed_words, placed_words, provisional_words, same_words_agree, stand_for,
+}
 import ./core/words { copies }
 
 pub type Settings = settings.Settings
@@ -639,7 +639,7 @@ fn Captioner.scroll(edit self) -> Bool {
   proved require @held_change is none or @screen.has_wiped_line()
 
   line = @screen.scroll(@now) else return false
-  @scrolled_off.append(revision.provisional_words(line))
+  @scrolled_off.append(provisional_words(line))
   if edit @proofreader is some(proofreader) { proofreader.see_off(line) }
   true
 }

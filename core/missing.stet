@@ -2,7 +2,7 @@
 // word leaves nothing on its line that could be shown as outdated.
 
 import ./reordering { Reordering }
-import ./revision { Slot }
+import ./slots { Slot }
 
 // The lines that lack an inserted word, given the slots with the repairs that are shown. A word
 // that has only been reordered isn't lacking, since it stays where it was. The last `leftovers` of

@@ -7,8 +7,8 @@ import ./align { heard_count, outcomes_of }
 import ./mistakes
 import ./punctuation { Keys, align_words }
 import ./queue { Upcoming }
-import ./revision { Placed, Slot }
 import ./screen { Line }
+import ./slots { Placed, Slot, provisional_words }
 import ./words { Word }
 
 pub type Proofreader {
@@ -23,7 +23,7 @@ pub fn Proofreader.new(minor_words: [Text]) -> Proofreader {
   Proofreader { minor_keys: Set.of(minor_words.map(text => words.key_of_text(text))) }
 }
 
-pub fn Proofreader.see_off(edit self, line: Line) { @gone.append(revision.provisional_words(line)) }
+pub fn Proofreader.see_off(edit self, line: Line) { @gone.append(provisional_words(line)) }
 
 // Starts an utterance with the leftovers. `top_line` is the number of the first line that's up.
 pub fn Proofreader.resume_leftovers(edit self, top_line: Int) {

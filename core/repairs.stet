@@ -4,13 +4,14 @@
 part proofs/repairs
 
 import ./queue { Upcoming }
-import ./revision { Placed, Revision, Slot, same_words_agree, guessed_words, shown_on, stand_for }
+import ./revision { Revision }
 import ./rules {
   bare, frozen_gain, hops_off_no_frozen_line, fits, has_one_speaker, keeps_wiped_lines, make_a_line,
   statuses_take_no_room,
 }
 import ./screen { Line, Screen, can_be_line }
 import ./settings { Settings }
+import ./slots { Placed, Slot, guessed_words, same_words_agree, shown_on, stand_for }
 import ./words { ShownWord, Word, copies }
 
 // The slots from `start` up to `end`. They're repaired together or not at all, since half of a

@@ -2,8 +2,9 @@
 // alignment takes that reply for their repair, so it would be lost if that can't be shown.
 
 import ./queue { Upcoming }
-import ./revision { Revision, Slot }
+import ./revision { Revision }
 import ./rewriting { Rewriting }
+import ./slots { Slot }
 
 // A reply's first word is in the slot `start`, but it belongs after all the slots before `end`.
 pub data Reply { start: Size, end: Size }
