@@ -153,7 +153,7 @@ pub fn Captioner.add_partial(edit self, heard: [Word], now: Duration) -> View fa
     revision.after_scrolling(revised.rewritings_in(repaired.slots), before, after),
     held_reply,
   )
-  @last_guess = take revised.keys
+  @last_guess = take revised.word_keys
   @refresh()
 }
 
@@ -358,7 +358,8 @@ fn Captioner.compare(edit self, heard: [Word], is_final: Bool) -> (Revision, AsS
   if is_shown and is_final { return (revised, none) }
 
   // A guess may only be cut short for a moment, so that turns none of its repairs into speech.
-  is_cut_short = @last_guess.strip_prefix(revised.keys) is some(cut_off) and not cut_off.is_empty()
+  is_cut_short =
+    @last_guess.strip_prefix(revised.word_keys) is some(cut_off) and not cut_off.is_empty()
   if is_cut_short and not is_shown and not is_final { return (revised, none) }
 
   speaking =

@@ -1,18 +1,16 @@
 // Finds the words that a final result inserts and that can't be shown. Unlike a replacement, such a
 // word leaves nothing on its line that could be shown as outdated.
 
-import ./reordering { Reordering }
+import ./revision { Move }
 import ./slots { Slot }
 
 // The lines that lack an inserted word, given the slots with the repairs that are shown. A word
 // that has only been reordered isn't lacking, since it stays where it was. The last `leftovers` of
 // the shown words don't count as reordered, since the next utterance may confirm them as its own.
-pub fn lines_missing_words(slots: [Slot], moved_later: [Reordering], leftovers: Size) -> List<Int> {
+pub fn lines_missing_words(slots: [Slot], moved_later: [Move], leftovers: Size) -> List<Int> {
   var lines = List<Int>(), outdated_below = List<Text>(), is_at_end = true, shown_below = 0
-  var position = slots.count(slot => slot.heard is not none)
   outdated = Set.of(slots.filter_map(outdated_key))
   for at, slot in reverse slots {
-    if slot.heard is not none { position -= 1 }
     if slot.keeps_word() { is_at_end = false }
 
     // This word may have moved earlier, unless a new one has taken its place. After the last word
@@ -24,7 +22,7 @@ pub fn lines_missing_words(slots: [Slot], moved_later: [Reordering], leftovers: 
 
     if slot.shown is not none {
       // A word that was taken for this leftover one hasn't been added to the speech either.
-      if shown_below < leftovers and moved_later.any(move => move.step == at) {
+      if shown_below < leftovers and moved_later.any(move => move.from == at) {
         lines.push(slot.line)
       }
 
@@ -32,9 +30,8 @@ pub fn lines_missing_words(slots: [Slot], moved_later: [Reordering], leftovers: 
       continue
     }
 
-    if slot.is_punctuation { continue }
-    inserted = slot.heard else continue
-    if moved_later.any(move => move.to == position and outdated_key(slots[move.step]) is not none) {
+    inserted = slot.heard_word() else continue
+    if moved_later.any(move => move.to == at and outdated_key(slots[move.from]) is not none) {
       continue
     }
 

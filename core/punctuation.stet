@@ -40,6 +40,33 @@ pub fn Keys.words_before(self, index: Size) -> WordCount {
   if @fewer is none { index } else { @all[..index].count(key => not is_only_punctuation(key)) }
 }
 
+// Where the real words are in a list that has other things too.
+pub type WordPlaces { indexes: List<Size> }
+
+pub fn WordPlaces.of<T>(items: [T], is_word: fn(T) -> Bool) -> WordPlaces {
+  var indexes = List<Size>()
+  indexes.reserve(items.size)
+  for index, item in items {
+    if is_word(item) { indexes.push(index) }
+  }
+
+  WordPlaces { indexes }
+}
+
+pub fn WordPlaces.count(self) -> WordCount { @indexes.size }
+
+pub fn WordPlaces.words_before(self, index: Size) -> WordCount {
+  @indexes.partition_point(each => each < index)
+}
+
+// The index of the word at this position, if there are that many.
+pub fn WordPlaces.index_of(self, word: WordCount) -> Size? { @indexes.get(word) }
+
+// The index just after the last of this many words.
+pub fn WordPlaces.end_of(self, count: WordCount) -> Size {
+  if count == 0 { 0 } else { @indexes[count - 1] + 1 }
+}
+
 // Like `align`, but it pairs no word with punctuation, and gives up none to keep some.
 pub fn align_words(before: Keys, after: Keys) -> List<Step> {
   with_punctuation(align(before.words(), after.words()), before, after)

@@ -3,6 +3,7 @@
 import ./outbox { Outbox, Sent }
 import ./rules { bare }
 import ./settings { Settings }
+import ./slots { SlotIndex }
 import ./words { ShownWord, Word }
 
 pub data Waiting {
@@ -23,7 +24,7 @@ pub data Upcoming {
   // The word that was waiting in its place.
   earlier: Waiting? = none,
   // The slot that it was shown in, if the recognizer has only reordered it.
-  moved_from: Size? = none,
+  moved_from: SlotIndex? = none,
 }
 
 pub type Queue {

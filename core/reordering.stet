@@ -6,15 +6,16 @@
 // had every word that it passes.
 
 import ./align { Step }
-import ./words { is_only_punctuation }
+import ./punctuation { WordCount }
 
-// The word that the alignment drops at `step` is at `to` in the new result.
-pub data Reordering { step: Size, to: Size }
+// The word that the alignment drops from `before` is at `to` in the new result.
+pub data Reordering { from: WordCount, to: WordCount }
 
-// A step that keeps no word, with the word that it drops and the place of the one that it adds.
-type Edit { step: Size, dropped: Str?, added: Size? }
+// A step that keeps no word, with the positions of the word that it drops and the one that it adds.
+type Edit { dropped: WordCount?, added: WordCount? }
 
-// The steps align `before` with `after`, and `previous` is the result that `after` replaces.
+// The steps align `before` with `after`, and `previous` is the result that `after` replaces. All
+// three are the keys of real words.
 pub fn reorderings(
   steps: [Step],
   before: [Text],
@@ -23,8 +24,8 @@ pub fn reorderings(
 ) -> List<Reordering> {
   claim if (every step in steps { step is :kept }) { result.is_empty() }
 
-  edits = edits_of(steps, before, after)
-  dropped = Set.of(edits.filter_map(each => each.dropped))
+  edits = edits_of(steps, before, after.size)
+  dropped = Set.of(edits.filter_map(each => before[try each.dropped][..]))
   if not edits.any(each => each.added is some(at) and dropped.has(after[at])) { return [] }
 
   // How many times the previous result had each word, besides those that are kept.
@@ -35,49 +36,42 @@ pub fn reorderings(
     if each.added is some(at) { spare.increment(after[at]) }
   }
 
-  var found = List<Reordering>(), on_the_move = List<Edit>()
+  var found = List<Reordering>(), on_the_move = List<WordCount>()
   for each in edits {
-    if each.dropped is not none { on_the_move.push(each) }
+    if each.dropped is some(from) { on_the_move.push(from) }
     to = each.added else continue
     edit left = spare.get_or_insert(after[to], 0)
     left -= 1
     if left < 0 {
       on_the_move.clear()
-    } else if on_the_move.find_last_where(earlier => earlier.dropped == after[to]) is some(at) {
-      found.push(Reordering { step: on_the_move.remove(at).step, to })
+    } else if on_the_move.find_last_where(from => before[from] == after[to]) is some(at) {
+      found.push(Reordering { from: on_the_move.remove(at), to })
     }
   }
 
   found
 }
 
-fn edits_of(steps: [Step], before: [Text], after: [Text]) -> List<Edit> {
+fn edits_of(steps: [Step], before: [Text], after_size: WordCount) -> List<Edit> {
   claim if (every step in steps { step is :kept }) {
     every each in result { each.dropped is none }
   }
 
   var edits = List<Edit>(), i = 0, j = 0
-  for step, outcome in steps {
-    if outcome is not :kept
-        and not is_only_punctuation(if outcome is :inserted { after[j] } else { before[i] }) {
+  for step in steps {
+    if step is not :kept {
       // A stammer, as in "I I think", has been tidied away and not moved.
-      is_dropped = outcome is not :inserted
-        and before[..i].last_where(key => not is_only_punctuation(key)) != before[i]
+      is_dropped = step is not :inserted and before[..i].last() != before[i]
       edits.push(Edit {
-        step,
-        dropped: if is_dropped { some(before[i][..]) } else { none },
-        added: if outcome is :removed { none } else { some(j) },
+        dropped: if is_dropped { some(i) } else { none },
+        added: if step is :removed { none } else { some(j) },
       })
     }
 
-    if outcome is not :inserted { i += 1 }
-    if outcome is not :removed { j += 1 }
+    if step is not :inserted { i += 1 }
+    if step is not :removed { j += 1 }
   }
 
-  for at in j..after.size {
-    if is_only_punctuation(after[at]) { continue }
-    edits.push(Edit { step: steps.size, dropped: none, added: at })
-  }
-
+  for at in j..after_size { edits.push(Edit { dropped: none, added: at }) }
   edits
 }

@@ -115,7 +115,7 @@ pub fn repair(screen: Screen, revision: Revision, is_final: Bool) -> Repaired {
 
     // Words that are cut off the end may start the next utterance, so a frozen line keeps them.
     last = revision.slots[stretch.end - 1]
-    is_cut_off = stretch.end > revision.heard_slots() and revision.upcoming.is_empty()
+    is_cut_off = stretch.end > revision.heard_end() and revision.upcoming.is_empty()
     if is_cut_off and last.line < screen.next_word_line() { continue }
 
     draft.repair_words(wider)
@@ -152,7 +152,7 @@ pub fn repair(screen: Screen, revision: Revision, is_final: Bool) -> Repaired {
   }
 
   Repaired {
-    leftovers: draft.slots[revision.heard_slots()..].filter_map(slot => Placed {
+    leftovers: draft.slots[revision.heard_end()..].filter_map(slot => Placed {
       word: try slot.shown,
       line: slot.line,
     }),
@@ -379,7 +379,7 @@ fn Moves.new(revision: Revision, next_word_line: Int) -> Moves {
   var moves = Moves {}
   for at, slot in revision.slots {
     if slot.is_same_word { continue }
-    if at >= revision.distant_slots and slot.shown is some(word) {
+    if at >= revision.distant_end and slot.shown is some(word) {
       moves.leaving.get_or_insert(word.key(), Set()).add(slot.line)
     }
 

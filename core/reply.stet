@@ -1,13 +1,14 @@
 // Finds where a result goes on to another speaker in the place of the last words shown. An
 // alignment takes that reply for their repair, so it would be lost if that can't be shown.
 
+import ./punctuation { WordPlaces }
 import ./queue { Upcoming }
 import ./revision { Revision }
 import ./rewriting { Rewriting }
-import ./slots { Slot }
+import ./slots { Slot, SlotIndex }
 
 // A reply's first word is in the slot `start`, but it belongs after all the slots before `end`.
-pub data Reply { start: Size, end: Size }
+pub data Reply { start: SlotIndex, end: SlotIndex }
 
 // A reply that's being held back as a repair is new speech after all, if its line is wiped.
 // These words then come before the waiting ones, and these are the utterance's rewritings.
@@ -33,8 +34,7 @@ pub fn find(slots: [Slot]) -> Reply? {
   // A turn that shares a word with the shown ones may only have changed its label.
   var is_in_turn = slots.get(kept)?.shown?.speaker != speaker
   for at in kept + 1..slots.size {
-    if slots[at].is_punctuation { continue }
-    word = slots[at].heard else continue
+    word = slots[at].heard_word() else continue
     if is_in_turn and word.speaker == speaker { continue }
 
     // Words that the alignment has passed over were replaced by an earlier result.
@@ -57,20 +57,19 @@ pub fn Reply.is_shown(self, slots: [Slot]) -> Bool {
 
 // These rewritings, with one that puts the revision's reply where it belongs.
 pub fn Reply.among(self, rewritings: [Rewriting], revision: Revision) -> List<Rewriting> {
-  before = revision.slots[..@start]
-  place = before.count(slot => slot.shows_word())
   replaced =
     revision.slots[@start..@end].filter(slot => slot.shows_word()).filter_map(slot => slot.shown)
+  heard_words = WordPlaces.of(revision.slots, slot => slot.hears_word())
   made = Rewriting {
-    start: place,
-    end: place + replaced.size,
+    start: revision.shown_words.words_before(@start),
+    end: revision.shown_words.words_before(@end),
     replaced: replaced.map(word => word.key()),
-    guess: copy revision.keys[..before.count(slot => slot.hears_word())],
+    guess: copy revision.word_keys[..heard_words.words_before(@start)],
     rest: [],
     cause: :reply,
   }
 
-  rewritings.filter(each => each.end <= place)
+  rewritings.filter(each => each.end <= made.start)
     + [made]
     + rewritings.filter(each => each.end > made.end)
 }

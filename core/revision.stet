@@ -1,24 +1,30 @@
 // Splits a new result into its version of the words that have been shown, and the words to come.
 
-import ./punctuation { Keys, with_punctuation }
+import ./align { Step }
+import ./punctuation { Keys, WordCount, WordPlaces, with_punctuation }
 import ./queue { Upcoming, Waiting }
 import ./reordering { Reordering, reorderings }
 import ./rewriting { Rewriting, align_rewritten }
-import ./slots { Placed, Slot, placed_on, same_words_agree, shown_on }
+import ./slots { Placed, Slot, SlotIndex, add_slot, placed_on, same_words_agree, shown_on }
 import ./words { Word }
 
 pub data Revision {
-  slots: List<Slot> = [],
-  upcoming: List<Upcoming> = [],
-  // The key of each of the result's words, without the punctuation that stands alone.
-  keys: List<Text> = [],
+  slots: List<Slot>,
+  upcoming: List<Upcoming>,
+  // Which of the slots show real words.
+  shown_words: WordPlaces,
+  // The keys of the result's real words.
+  word_keys: List<Text> = [],
   // The utterance's rewritings so far, with any that this result makes.
-  rewritings: List<Rewriting> = [],
-  // The words that the result has only moved later.
-  moved_later: List<Reordering> = [],
-  // The words in this many of the first slots left so long ago that they can't have moved.
-  distant_slots: Size = 0,
+  rewritings: List<Rewriting>,
+  // The shown words that the result has only moved later.
+  moved_later: List<Move> = [],
+  // The words in the slots before this one left so long ago that they can't have moved.
+  distant_end: SlotIndex = 0,
 }
+
+// A word's new place has no slot if it comes after all the words that have been shown.
+pub data Move { from: SlotIndex, to: SlotIndex? }
 
 // A result starts with the words that have been shown and those that are waiting, just as they are.
 pub spec fn only_adds(heard: [Word], shown: [Word], waiting: [Waiting]) -> Bool {
@@ -31,11 +37,9 @@ pub spec fn are_all_new(upcoming: [Upcoming], words: [Word]) -> Bool {
   upcoming.map(each => each.word) == words and every each in upcoming { each.moved_from is none }
 }
 
-pub fn word_count(placed: [Placed]) -> Size { placed.count(each => not each.word.is_punctuation()) }
-
 // The waiting words are aligned too. They keep their times that way, and they help to tell where
-// the words that are showing end. `previous` is the `keys` of the result that this one replaces.
-// The lines before `first_line` have left or been wiped.
+// the words that are showing end. `previous` is the `word_keys` of the result that this one
+// replaces. The lines before `first_line` have left or been wiped.
 pub fn Revision.new(
   placed: [Placed],
   waiting: [Waiting],
@@ -52,101 +56,111 @@ pub fn Revision.new(
   known = Keys(placed.map(each => each.word.key()) + waiting.map(each => each.shown.word.key()))
   keys = Keys.of(heard)
   prove if is_longer { known.all.is_prefix_of(keys.all) }
-  shown_words = known.words_before(placed.size)
-  word_steps = align_rewritten(known.words(), shown_words, keys.words(), previous, edit rewritings)
-  steps = with_punctuation(word_steps, known, keys)
+  shown = known.words_before(placed.size)
+  word_steps = align_rewritten(known.words(), shown, keys.words(), previous, edit rewritings)
+  moves = reorderings(word_steps, known.words(), keys.words(), previous)
+  (slots, upcoming) = lay_out(with_punctuation(word_steps, known, keys), placed, waiting, heard)
 
-  var revision = Revision { rewritings }, known_done = 0, heard_done = 0
+  shown_words = WordPlaces.of(slots, slot => slot.shows_word())
+  var revision = Revision { slots, upcoming, shown_words, rewritings }
+  revision.distant_end = revision.end_of_distant_words(first_line)
+  revision.note_moves(moves)
+  revision.note_earlier_moves(waiting, keys)
+  revision.word_keys = keys.into_words()
+  revision
+}
+
+// Follows the steps that align the placed and the waiting words with the heard ones. Each step up
+// to the last placed word gets a slot, and the rest of the heard words are upcoming.
+fn lay_out(
+  steps: [Step],
+  placed: [Placed],
+  waiting: [Waiting],
+  heard: [Word],
+) -> (List<Slot>, List<Upcoming>) {
+  proved require steps.count(step => step is not :inserted) == placed.size + waiting.size
+  claim every line: Int { shown_on(result.0, line) == placed_on(placed, line) }
+  claim same_words_agree(result.0)
+  spec keeps_all = every step in steps { step is :kept }
+  claim if keeps_all { are_all_new(result.1, heard[placed.size..]) }
+
+  var slots = List<Slot>(), upcoming = List<Upcoming>(), known_done = 0, heard_done = 0
   for at, step in steps {
-    invariant if is_longer {
+    invariant if keeps_all {
       known_done == at
         and heard_done == at
-        and are_all_new(revision.upcoming, heard[placed.size..max(at, placed.size)])
+        and are_all_new(upcoming, heard[placed.size..max(at, placed.size)])
     }
 
     invariant known_done == steps[..at].count(each => each is not :inserted)
     invariant every line: Int {
-      shown_on(revision.slots, line) == placed_on(placed[..min(known_done, placed.size)], line)
+      shown_on(slots, line) == placed_on(placed[..min(known_done, placed.size)], line)
     }
 
     has_known = step is not :inserted
     word = if step is :removed { none } else { some(heard[heard_done]) }
-
     if placed.get(known_done) is some(place) {
-      shown = if has_known { some(place.word) } else { none }
-      is_same_word =
-        has_known and word is not none and known.all[known_done] == keys.all[heard_done]
-      is_punctuation = if has_known {
-        place.word.is_punctuation()
-      } else {
-        heard[heard_done].is_punctuation()
-      }
-
-      // An inserted word belongs with the word after it, and punctuation with the one before.
-      line = if is_punctuation and not has_known {
-        revision.slots.last()?.line else place.line
-      } else {
-        place.line
-      }
-
-      revision.slots.push(Slot { line, shown, heard: word, is_same_word, is_punctuation })
+      add_slot(edit slots, place.line, if has_known { some(place.word) } else { none }, word)
     } else if word is some(unshown) {
       earlier = if has_known { some(waiting[known_done - placed.size]) } else { none }
-      revision.upcoming.push(Upcoming { word: unshown, earlier })
+      upcoming.push(Upcoming { word: unshown, earlier })
     }
 
     if has_known { known_done += 1 }
-    if word is not none { heard_done += 1 }
+    if step is not :removed { heard_done += 1 }
   }
 
-  for word in heard[heard_done..] { revision.upcoming.push(Upcoming { word }) }
-  distant = count_distant(revision.slots, first_line)
-  moves = reorderings(steps, known.all, keys.all, previous).filter(move => move.step >= distant)
-  revision.distant_slots = distant
-  revision.note_reordered(moves, waiting, keys.all)
-  revision.moved_later = moves
-  revision.keys = keys.into_words()
-  revision
+  for word in heard[heard_done..] { upcoming.push(Upcoming { word }) }
+  (slots, upcoming)
 }
 
-// How many slots there are up to the last word that has more than `recent_words` later ones gone.
-fn count_distant(slots: [Slot], first_line: Int) -> Size {
-  var later = 0
-  for at, slot in reverse slots {
-    if slot.line >= first_line or not slot.shows_word() { continue }
-    if later > recent_words { return at + 1 }
-    later += 1
-  }
-
-  0
+// How many real words were shown on the lines before this one.
+fn Revision.words_before_line(self, line: Int) -> WordCount {
+  @shown_words.words_before(@slots.partition_point(slot => slot.line < line))
 }
 
-// Tells each upcoming word that has moved out of a slot which one that was.
-fn Revision.note_reordered(edit self, moves: [Reordering], waiting: [Waiting], keys: [Text]) {
-  claim @slots == old @slots
-  claim if moves.is_empty() and (every each in waiting { not each.is_reordered }) {
-    @upcoming == old @upcoming
-  }
+// A word is distant if more than `recent_words` later ones are on the lines before `first_line`.
+fn Revision.end_of_distant_words(self, first_line: Int) -> SlotIndex {
+  @shown_words.end_of(max(@words_before_line(first_line) - recent_words - 1, 0))
+}
 
-  first = keys.size - @upcoming.size
+// Finds the slots of the words that have moved, and tells each that's upcoming where it came from.
+fn Revision.note_moves(edit self, moves: [Reordering]) {
+  claim @slots == old @slots and if moves.is_empty() { @upcoming == old @upcoming }
+
+  if moves.is_empty() { return }
+  in_slots = WordPlaces.of(@slots, slot => slot.hears_word())
+  in_upcoming = WordPlaces.of(@upcoming, each => not each.word.is_punctuation())
   for move in moves {
-    if move.step < @slots.size and move.to >= first {
-      @upcoming[move.to - first].moved_from = move.step
+    // A word that was only waiting has no slot.
+    from = @shown_words.index_of(move.from) else continue
+    if from < @distant_end { continue }
+
+    @moved_later.push(Move { from, to: in_slots.index_of(move.to) })
+    if move.to >= in_slots.count()
+        and in_upcoming.index_of(move.to - in_slots.count()) is some(at) {
+      @upcoming[at].moved_from = from
     }
   }
+}
 
-  // A word that was already waiting to move is known twice, so the alignment may keep it.
+// A word that was already waiting to move is known twice, so the alignment may keep it, and find no
+// move. `keys` are the result's.
+fn Revision.note_earlier_moves(edit self, waiting: [Waiting], keys: Keys) {
+  claim @slots == old @slots
+  claim if (every each in waiting { not each.is_reordered }) { @upcoming == old @upcoming }
+
   for each in waiting {
     if not each.is_reordered { continue }
     key = each.shown.word.key()
-    at = keys[first..].find(key) else continue
+    at = keys.all.last_items(@upcoming.size).find(key) else continue
     from = @slots.find_last_where(slot => not slot.is_same_word and slot.shown?.key() == key)
-    @upcoming[at].moved_from = if (from else 0) < @distant_slots { none } else { from }
+    @upcoming[at].moved_from = if (from else 0) < @distant_end { none } else { from }
   }
 }
 
-// How many slots there are up to the last one that the new result has a word for.
-pub fn Revision.heard_slots(self) -> Size {
+// The end of the slots that the new result has anything for.
+pub fn Revision.heard_end(self) -> SlotIndex {
   if @slots.find_last_where(slot => slot.heard is not none) is some(at) { at + 1 } else { 0 }
 }
 
@@ -161,6 +175,11 @@ pub fn Revision.relabels(self, from: Str, to: Str) -> Bool {
 // alignment's bearings if a partial result drops them for a moment.
 const recent_words = 16
 
+// How many real words have scrolled off.
+fn Revision.words_in(self, scrolled_off: [Placed]) -> WordCount {
+  if scrolled_off.last() is some(last) { @words_before_line(last.line + 1) } else { 0 }
+}
+
 // Returns the words that have scrolled off, with all but the recent ones as this revision has them.
 // Otherwise each repair that came too late would be found again in every later result, and a
 // long utterance would get slower and slower to align.
@@ -169,18 +188,17 @@ pub fn Revision.update_scrolled_off(self, scrolled_off: [Placed]) -> List<Placed
     any earlier in scrolled_off { each.line == earlier.line }
   }
 
-  var updated = List<Placed>(), passed = 0, words_left = word_count(scrolled_off)
+  older = @shown_words.end_of(max(@words_in(scrolled_off) - recent_words, 0))
+  var updated = List<Placed>(), passed = 0
 
   // The two versions can only be joined at a word that they agree on.
   var agreed_size = 0, agreed_passed = 0
-  for slot in @slots {
-    if words_left <= recent_words { break }
+  for slot in @slots[..older] {
     if slot.heard is some(word) {
       updated.push(Placed { word, line: scrolled_off[passed].line })
     }
 
     if slot.shown is not none { passed += 1 }
-    if slot.shows_word() { words_left -= 1 }
     if slot.keeps_word() { (agreed_size, agreed_passed) = (updated.size, passed) }
   }
 
@@ -189,9 +207,17 @@ pub fn Revision.update_scrolled_off(self, scrolled_off: [Placed]) -> List<Placed
   updated
 }
 
+pub fn word_count(placed: [Placed]) -> WordCount {
+  placed.count(each => not each.word.is_punctuation())
+}
+
 // Counts the rewritings' places anew, once `update_scrolled_off` has turned `before` words into
 // `after`. One that's further back than the recent words has enough words after it to go by.
-pub fn after_scrolling(rewritings: [Rewriting], before: Size, after: Size) -> List<Rewriting> {
+pub fn after_scrolling(
+  rewritings: [Rewriting],
+  before: WordCount,
+  after: WordCount,
+) -> List<Rewriting> {
   rewritings.filter_map(each => {
     if each.end <= before - recent_words { return none }
     Rewriting { ..each, start: max(each.start + after - before, 0), end: each.end + after - before }
@@ -203,19 +229,11 @@ pub fn after_scrolling(rewritings: [Rewriting], before: Size, after: Size) -> Li
 pub fn Revision.rewritings_in(self, repaired: [Slot]) -> List<Rewriting> {
   if @rewritings.is_empty() { return [] }
 
-  // After each word that was shown, how many are shown now, and how many slots have been passed.
-  var ends: List<Size> = [0], slot_ends: List<Size> = [0], shown = 0
-  for at, slot in @slots {
-    if repaired[at].shows_word() { shown += 1 }
-    if not slot.shows_word() { continue }
-    ends.push(shown)
-    slot_ends.push(at + 1)
-  }
-
+  now_shown = WordPlaces.of(repaired, slot => slot.shows_word())
   @rewritings.filter_map(each => {
-    own = repaired[slot_ends[each.start]..slot_ends[each.end]]
-    changed = own.filter(slot => not slot.is_same_word and not slot.is_punctuation)
+    (start, end) = (@shown_words.end_of(each.start), @shown_words.end_of(each.end))
+    changed = repaired[start..end].filter(slot => slot.changes_word())
     if not changed.is_empty() and changed.all(slot => slot.shown == slot.heard) { return none }
-    Rewriting { ..each, start: ends[each.start], end: ends[each.end] }
+    Rewriting { ..each, start: now_shown.words_before(start), end: now_shown.words_before(end) }
   })
 }

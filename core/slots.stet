@@ -10,11 +10,41 @@ pub data Placed { word: Word, line: Int }
 // may be a place for punctuation that stands alone, and then neither is a real word.
 pub data Slot { line: Int, shown: Word?, heard: Word?, is_same_word: Bool, is_punctuation: Bool }
 
+// A position among all the slots, which counts those for punctuation too.
+pub type SlotIndex = Size
+
+fn Slot.new(line: Int, take shown: Word?, take heard: Word?) -> Slot {
+  is_same_word = shown is some(earlier) and heard is some(later) and earlier.has_key_of(later)
+  is_punctuation = if shown is some(word) {
+    word.is_punctuation()
+  } else {
+    heard?.is_punctuation() == true
+  }
+
+  Slot { line, shown, heard, is_same_word, is_punctuation }
+}
+
+// `line` is that of the shown word, or else of the next one, which an inserted word belongs with.
+// But inserted punctuation goes with the word before it.
+pub fn add_slot(edit slots: List<Slot>, line: Int, take shown: Word?, take heard: Word?) {
+  var slot = Slot(line, shown, heard)
+  if slot.is_punctuation and slot.shown is none { slot.line = slots.last()?.line else line }
+  slots.push(slot)
+}
+
+// These four only hold for real words.
 pub fn Slot.keeps_word(self) -> Bool { @is_same_word and not @is_punctuation }
+
+pub fn Slot.changes_word(self) -> Bool { not @is_same_word and not @is_punctuation }
 
 pub fn Slot.shows_word(self) -> Bool { @shown is not none and not @is_punctuation }
 
 pub fn Slot.hears_word(self) -> Bool { @heard is not none and not @is_punctuation }
+
+pub fn Slot.heard_word(self) -> read Word? {
+  if @is_punctuation { return none }
+  try @heard
+}
 
 pub spec fn placed_on(placed: [Placed], line: Int) -> [Word] {
   placed.filter(each => each.line == line).map(each => each.word)

@@ -75,8 +75,10 @@ fn trim_punctuation(text: Str) -> Text {
   bare
 }
 
+pub fn Word.has_key_of(self, other: Word) -> Bool { @text == other.text or @key() == other.key() }
+
 pub fn Word.says_the_same_as(self, other: Word) -> Bool {
-  @speaker == other.speaker and (@text == other.text or @key() == other.key())
+  @speaker == other.speaker and @has_key_of(other)
 }
 
 // The key, for claims. It's only none for a text so long that there's no room to work it out.
