@@ -13,13 +13,14 @@ pub module
 part proofs/captions
 
 import ./core/repairs { Repaired, gain, reading, spoil_no_line, words_of }
+import ./core/boundary { Boundary }
+import ./core/leftovers { first_boundary }
 import ./core/missing { lines_missing_words }
 import ./core/proofreader { Proofreader }
 import ./core/punctuation { Keys }
 import ./core/queue { Queue, Upcoming, Waiting }
 import ./core/reply { AsSpeech }
 import ./core/revision { Revision, are_all_new, only_adds, word_count }
-import ./core/rewriting { Rewriting }
 import ./core/rules {
   bare, frozen_gain, hops_off_no_frozen_line, reads_the_same, ends_with, gives_time_to_read,
   keeps_wiped_lines, leaves_frozen_lines, thaws_no_line, wipes_every_line,
@@ -67,11 +68,11 @@ TimeWentBack is Shown {
 const leftover_lifetime = 2s
 
 // The words that a partial result wants the open line to have, and since when. Showing them may
-// change how many words come before a rewriting, so the rewritings as they'll be then go with it.
+// change how many words come before a boundary, so the boundaries as they'll be then go with it.
 type HeldChange {
   words: List<ShownWord>,
   guessed_at: Duration,
-  rewritings: List<Rewriting>,
+  boundaries: List<Boundary>,
   reply: AsSpeech?,
 }
 
@@ -84,8 +85,8 @@ pub type Captioner {
   scrolled_off: List<Placed> = [],
   // The keys of the last partial result's words, to tell reordered words from new ones.
   last_guess: List<Text> = [],
-  // Where the current utterance's results have put fewer words in the place of the last ones shown.
-  rewritings: List<Rewriting> = [],
+  // Where the current utterance's results go on to new speech.
+  boundaries: List<Boundary> = [],
   // The last words shown, if the last final result stopped short of them.
   leftovers: List<Placed> = [],
   held_change: HeldChange? = none,
@@ -143,14 +144,14 @@ pub fn Captioner.add_partial(edit self, heard: [Word], now: Duration) -> View fa
   before = word_count(@scrolled_off)
   @scrolled_off = revised.update_scrolled_off(@scrolled_off)
   after = word_count(@scrolled_off)
-  @rewritings = revision.after_scrolling(revised.rewritings, before, after)
+  @boundaries = revision.after_scrolling(revised.boundaries, before, after)
   if edit held_reply is some(speech) {
-    speech.rewritings = revision.after_scrolling(speech.rewritings, before, after)
+    speech.boundaries = revision.after_scrolling(speech.boundaries, before, after)
   }
 
   @held_change = @change_to_hold(
     repaired,
-    revision.after_scrolling(revised.rewritings_in(repaired.slots), before, after),
+    revision.after_scrolling(revised.boundaries_in(repaired.slots), before, after),
     held_reply,
   )
   @last_guess = take revised.word_keys
@@ -348,9 +349,9 @@ fn Captioner.compare(edit self, heard: [Word], is_final: Bool) -> (Revision, AsS
   @resume_leftovers(heard)
   placed = placed_words(@scrolled_off, @screen)
   waiting = @queue.take_provisional()
-  rewritings = replace(edit @rewritings, [])
+  boundaries = replace(edit @boundaries, [])
   first_line = @screen.first_unwiped()
-  revised = Revision(placed, waiting, heard, @last_guess, rewritings, first_line)
+  revised = Revision(placed, waiting, heard, @last_guess, boundaries, first_line)
 
   // Another speaker's words are only a repair if it can be shown.
   found = reply.find(revised.slots) else return (revised, none)
@@ -363,7 +364,7 @@ fn Captioner.compare(edit self, heard: [Word], is_final: Bool) -> (Revision, AsS
   if is_cut_short and not is_shown and not is_final { return (revised, none) }
 
   speaking =
-    Revision(placed, waiting, heard, @last_guess, found.among(rewritings, revised), first_line)
+    Revision(placed, waiting, heard, @last_guess, found.added_to(boundaries, revised), first_line)
   if not is_shown { return (speaking, none) }
   held_reply = reply.as_speech(revised, speaking)
   (revised, held_reply)
@@ -391,8 +392,8 @@ fn Captioner.resume_leftovers(edit self, heard: [Word]) {
 
   @last_guess = Keys(leftovers.map(each => each.word.key())).into_words()
   keys = Keys.of(heard).into_words()
-  if rewriting.of_leftovers(@last_guess, keys) is some(not_carried_over) {
-    @rewritings.push(not_carried_over)
+  if first_boundary(@last_guess, keys) is some(not_carried_over) {
+    @boundaries.push(not_carried_over)
   }
 
   @scrolled_off = leftovers.filter(each => each.line < @screen.scrolled)
@@ -460,14 +461,14 @@ fn Captioner.finish_utterance(edit self, heard: [Word], take revised: Revision) 
 fn Captioner.change_to_hold(
   self,
   repaired: Repaired,
-  take rewritings: List<Rewriting>,
+  take boundaries: List<Boundary>,
   take held_reply: AsSpeech?,
 ) -> HeldChange? {
   line = try @screen.open_line()
   wanted = words_of(line, repaired.slots, is_final: false)
   if wanted == line.words { return none }
   if @held_change is some(earlier) and earlier.words == wanted {
-    return HeldChange { ..earlier, rewritings, reply: held_reply }
+    return HeldChange { ..earlier, boundaries, reply: held_reply }
   }
 
   // Punctuation that was alone on the line couldn't be taken off until a word had joined it. That's
@@ -475,7 +476,7 @@ fn Captioner.change_to_hold(
   is_tidying = line.words.strip_suffix(wanted) is some(dropped)
     and dropped.all(shown => shown.word.is_punctuation())
   guessed_at = if is_tidying { @now - @queue.lag(@now) } else { @now }
-  HeldChange { words: wanted, guessed_at, rewritings, reply: held_reply }
+  HeldChange { words: wanted, guessed_at, boundaries, reply: held_reply }
 }
 
 // The open line stays as it is, so the words that were waiting to move along it stay there. A
@@ -489,7 +490,7 @@ fn Captioner.abandon_held_change(edit self) {
   var upcoming = unshown.map(each => Upcoming { word: each.shown.word, earlier: each })
   if held.reply is some(speech) {
     upcoming = speech.words + upcoming
-    @rewritings = speech.rewritings
+    @boundaries = speech.boundaries
   }
 
   @queue.add(upcoming, is_final: false, now: held.guessed_at)
@@ -607,7 +608,7 @@ fn Captioner.show_due_words(edit self) {
   if @held_change is some(held) {
     is_steady = @now - held.guessed_at >= @screen.settings.hold_time
     if not is_steady and not @queue.is_overdue(@now) { return }
-    @rewritings = held.rewritings
+    @boundaries = held.boundaries
     @repair_open_line(held.words)
     @held_change = none
   }

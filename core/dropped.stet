@@ -5,23 +5,24 @@
 // find "and five" than "dollars" in "205 dollars and five cents", and leave no new speech at all.
 
 import ./align { Step, align, heard_count, kept_end, outcomes_of }
+import ./punctuation { WordCount }
 
-// The steps align `known` with the result `keys`, and `previous` is the result before that. If they
-// reach past a word that both results start with, this aligns the start as it was in `previous`.
-// The word has to be in `known[first..]`.
-pub fn mend(
+// The steps align `known` with the result `heard`, and `previous` is the result before that. If
+// they reach past a word that both results start with, this aligns the start as it was in
+// `previous`. The word has to be in `known[first..]`.
+pub fn unmatch_dropped_words(
   take steps: List<Step>,
   known: [Text],
-  keys: [Text],
+  heard: [Text],
   previous: [Text],
-  first: Size = 0,
+  first: WordCount = 0,
 ) -> List<Step> {
   claim if (old steps).count(step => step is not :inserted) == known.size {
     result.count(step => step is not :inserted) == known.size
   }
 
   outcomes = outcomes_of(steps)
-  unchanged = previous.common_prefix(keys).size
+  unchanged = previous.common_prefix(heard).size
   if heard_count(outcomes) <= unchanged { return steps }
 
   earlier_steps = align(known, previous)
@@ -38,7 +39,7 @@ pub fn mend(
   follows_rewriting = ends_both and earlier_steps.has(:replaced) and earlier_steps.has(:removed)
   if is_found_later and not follows_rewriting { return steps }
 
-  steps_for(earlier_steps, at + 1) + align(known[at + 1..], keys[heard_end..])
+  steps_for(earlier_steps, at + 1) + align(known[at + 1..], heard[heard_end..])
 }
 
 // The steps up to the last of the first `count` known words.

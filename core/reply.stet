@@ -1,18 +1,19 @@
 // Finds where a result goes on to another speaker in the place of the last words shown. An
-// alignment takes that reply for their repair, so it would be lost if that can't be shown.
+// alignment takes that reply for their repair, so it would be lost if that can't be shown. A
+// boundary before the reply makes it new speech.
 
+import ./boundary { Boundary }
 import ./punctuation { WordPlaces }
 import ./queue { Upcoming }
 import ./revision { Revision }
-import ./rewriting { Rewriting }
 import ./slots { Slot, SlotIndex }
 
 // A reply's first word is in the slot `start`, but it belongs after all the slots before `end`.
 pub data Reply { start: SlotIndex, end: SlotIndex }
 
 // A reply that's being held back as a repair is new speech after all, if its line is wiped.
-// These words then come before the waiting ones, and these are the utterance's rewritings.
-pub data AsSpeech { words: List<Upcoming>, rewritings: List<Rewriting> }
+// These words then come before the waiting ones, and these are the utterance's boundaries.
+pub data AsSpeech { words: List<Upcoming>, boundaries: List<Boundary> }
 
 // Compares the two revisions of a result, which take its reply for a repair and for speech.
 pub fn as_speech(repairing: Revision, speaking: Revision) -> AsSpeech? {
@@ -20,7 +21,7 @@ pub fn as_speech(repairing: Revision, speaking: Revision) -> AsSpeech? {
   if count <= 0 { return none }
   AsSpeech {
     words: speaking.upcoming[..count].filter(each => each.moved_from is none),
-    rewritings: speaking.rewritings,
+    boundaries: speaking.boundaries,
   }
 }
 
@@ -55,21 +56,20 @@ pub fn Reply.is_shown(self, slots: [Slot]) -> Bool {
   slots[@start..].all(slot => not slot.hears_word() or slot.shown == slot.heard)
 }
 
-// These rewritings, with one that puts the revision's reply where it belongs.
-pub fn Reply.among(self, rewritings: [Rewriting], revision: Revision) -> List<Rewriting> {
+// These boundaries, with one that puts the revision's reply where it belongs.
+pub fn Reply.added_to(self, boundaries: [Boundary], revision: Revision) -> List<Boundary> {
   replaced =
     revision.slots[@start..@end].filter(slot => slot.shows_word()).filter_map(slot => slot.shown)
   heard_words = WordPlaces.of(revision.slots, slot => slot.hears_word())
-  made = Rewriting {
+  made = Boundary {
     start: revision.shown_words.words_before(@start),
     end: revision.shown_words.words_before(@end),
     replaced: replaced.map(word => word.key()),
     guess: copy revision.word_keys[..heard_words.words_before(@start)],
-    rest: [],
     cause: :reply,
   }
 
-  rewritings.filter(each => each.end <= made.start)
+  boundaries.filter(each => each.end <= made.start)
     + [made]
-    + rewritings.filter(each => each.end > made.end)
+    + boundaries.filter(each => each.end > made.end)
 }

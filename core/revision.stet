@@ -1,10 +1,11 @@
 // Splits a new result into its version of the words that have been shown, and the words to come.
 
 import ./align { Step }
+import ./boundary { Boundary, Versions }
+import ./pieces { align_at_boundaries }
 import ./punctuation { Keys, WordCount, WordPlaces, with_punctuation }
 import ./queue { Upcoming, Waiting }
 import ./reordering { Reordering, reorderings }
-import ./rewriting { Rewriting, align_rewritten }
 import ./slots { Placed, Slot, SlotIndex, add_slot, placed_on, same_words_agree, shown_on }
 import ./words { Word }
 
@@ -15,8 +16,8 @@ pub data Revision {
   shown_words: WordPlaces,
   // The keys of the result's real words.
   word_keys: List<Text> = [],
-  // The utterance's rewritings so far, with any that this result makes.
-  rewritings: List<Rewriting>,
+  // The utterance's boundaries so far, with any that this result makes.
+  boundaries: List<Boundary>,
   // The shown words that the result has only moved later.
   moved_later: List<Move> = [],
   // The words in the slots before this one left so long ago that they can't have moved.
@@ -45,7 +46,7 @@ pub fn Revision.new(
   waiting: [Waiting],
   heard: [Word],
   previous: [Text] = [],
-  take rewritings: List<Rewriting> = [],
+  take boundaries: List<Boundary> = [],
   first_line: Int = 0,
 ) -> Revision {
   claim every line: Int { shown_on(result.slots, line) == placed_on(placed, line) }
@@ -57,12 +58,13 @@ pub fn Revision.new(
   keys = Keys.of(heard)
   prove if is_longer { known.all.is_prefix_of(keys.all) }
   shown = known.words_before(placed.size)
-  word_steps = align_rewritten(known.words(), shown, keys.words(), previous, edit rewritings)
+  versions = Versions { known: known.words(), shown, heard: keys.words(), previous }
+  word_steps = align_at_boundaries(versions, edit boundaries)
   moves = reorderings(word_steps, known.words(), keys.words(), previous)
   (slots, upcoming) = lay_out(with_punctuation(word_steps, known, keys), placed, waiting, heard)
 
   shown_words = WordPlaces.of(slots, slot => slot.shows_word())
-  var revision = Revision { slots, upcoming, shown_words, rewritings }
+  var revision = Revision { slots, upcoming, shown_words, boundaries }
   revision.distant_end = revision.end_of_distant_words(first_line)
   revision.note_moves(moves)
   revision.note_earlier_moves(waiting, keys)
@@ -211,29 +213,29 @@ pub fn word_count(placed: [Placed]) -> WordCount {
   placed.count(each => not each.word.is_punctuation())
 }
 
-// Counts the rewritings' places anew, once `update_scrolled_off` has turned `before` words into
+// Counts the boundaries' places anew, once `update_scrolled_off` has turned `before` words into
 // `after`. One that's further back than the recent words has enough words after it to go by.
 pub fn after_scrolling(
-  rewritings: [Rewriting],
+  boundaries: [Boundary],
   before: WordCount,
   after: WordCount,
-) -> List<Rewriting> {
-  rewritings.filter_map(each => {
+) -> List<Boundary> {
+  boundaries.filter_map(each => {
     if each.end <= before - recent_words { return none }
-    Rewriting { ..each, start: max(each.start + after - before, 0), end: each.end + after - before }
+    Boundary { ..each, start: max(each.start + after - before, 0), end: each.end + after - before }
   })
 }
 
-// The rewritings, with their places counted among the words that these repaired slots show. One is
+// The boundaries, with their places counted among the words that these repaired slots show. One is
 // over once its words have been repaired, since the screen then has nothing that it replaced.
-pub fn Revision.rewritings_in(self, repaired: [Slot]) -> List<Rewriting> {
-  if @rewritings.is_empty() { return [] }
+pub fn Revision.boundaries_in(self, repaired: [Slot]) -> List<Boundary> {
+  if @boundaries.is_empty() { return [] }
 
   now_shown = WordPlaces.of(repaired, slot => slot.shows_word())
-  @rewritings.filter_map(each => {
+  @boundaries.filter_map(each => {
     (start, end) = (@shown_words.end_of(each.start), @shown_words.end_of(each.end))
     changed = repaired[start..end].filter(slot => slot.changes_word())
     if not changed.is_empty() and changed.all(slot => slot.shown == slot.heard) { return none }
-    Rewriting { ..each, start: now_shown.words_before(start), end: now_shown.words_before(end) }
+    Boundary { ..each, start: now_shown.words_before(start), end: now_shown.words_before(end) }
   })
 }
