@@ -12,9 +12,9 @@ pub module
 
 part proofs/captions
 
-import ./core/repairs { Repaired, gain, reading, spoil_no_line, words_of }
+import ./core/repairs { drop_repeats, gain, reading, spoil_no_line, words_of }
 import ./core/boundary { Boundary }
-import ./core/leftovers { first_boundary }
+import ./core/leftovers { Leftovers, first_boundary }
 import ./core/missing { lines_missing_words }
 import ./core/proofreader { Proofreader }
 import ./core/punctuation { Keys }
@@ -28,7 +28,8 @@ import ./core/rules {
 import ./core/screen { Screen, can_be_line }
 import ./core/settings
 import ./core/slots {
-  Placed, Slot, guessed_words, placed_words, provisional_words, same_words_agree, stand_for,
+  Placed, Slot, guessed_words, keys_of, placed_words, provisional_words, same_words_agree,
+  stand_for,
 }
 import ./core/words { copies }
 
@@ -64,9 +65,6 @@ TimeWentBack is Shown {
   fn text(self) -> Text { "the time went back from {@latest} to {@now}" }
 }
 
-// A recognizer that carries words over sends them again promptly. Later, they've been said afresh.
-const leftover_lifetime = 2s
-
 // The words that a partial result wants the open line to have, and since when. Showing them may
 // change how many words come before a boundary, so the boundaries as they'll be then go with it.
 type HeldChange {
@@ -88,7 +86,7 @@ pub type Captioner {
   // Where the current utterance's results go on to new speech.
   boundaries: List<Boundary> = [],
   // The last words shown, if the last final result stopped short of them.
-  leftovers: List<Placed> = [],
+  leftovers: Leftovers = Leftovers.empty(),
   held_change: HeldChange? = none,
   // Finds the corrections to send on lines of their own, if those are turned on.
   proofreader: Proofreader?,
@@ -135,11 +133,10 @@ pub fn Captioner.add_partial(edit self, heard: [Word], now: Duration) -> View fa
 
   @set_time(now)
 
-  // Only a word can tell whether leftovers are being carried over, so punctuation waits for one.
-  is_unclear = not @leftovers.is_empty() and heard.all(word => word.is_punctuation())
+  is_unclear = @leftovers.are_undecided_by(heard)
   var (revised, held_reply) = @compare(if is_unclear { heard[..0] } else { heard }, is_final: false)
   repaired = repairs.repair(@screen, revised, is_final: false)
-  repaired.drop_repeats(edit revised.upcoming)
+  drop_repeats(repaired, edit revised.upcoming)
   @queue.add(revised.upcoming, is_final: false, now: now)
   before = word_count(@scrolled_off)
   @scrolled_off = revised.update_scrolled_off(@scrolled_off)
@@ -151,7 +148,7 @@ pub fn Captioner.add_partial(edit self, heard: [Word], now: Duration) -> View fa
 
   @held_change = @change_to_hold(
     repaired,
-    revision.after_scrolling(revised.boundaries_in(repaired.slots), before, after),
+    revision.after_scrolling(revised.boundaries_in(repaired), before, after),
     held_reply,
   )
   @last_guess = take revised.word_keys
@@ -271,7 +268,7 @@ spec fn Captioner.shown_so_far(self) -> [Word] {
 
 // A result starts an utterance with nothing carried over, or only adds to the words so far.
 spec fn Captioner.is_continued_by(self, heard: [Word]) -> Bool {
-  @leftovers.is_empty() and only_adds(heard, @shown_so_far(), @queue.provisional())
+  @leftovers.words.is_empty() and only_adds(heard, @shown_so_far(), @queue.provisional())
 }
 
 // All of such a result's words that hadn't been shown are now showing or waiting, last and in
@@ -346,7 +343,7 @@ fn Captioner.compare(edit self, heard: [Word], is_final: Bool) -> (Revision, AsS
   claim reads_the_same(old @screen, @screen)
   claim every spelling: Text? { @copies(spelling) <= (old self).copies(spelling) }
 
-  @resume_leftovers(heard)
+  @carry_over(heard)
   placed = placed_words(@scrolled_off, @screen)
   waiting = @queue.take_provisional()
   boundaries = replace(edit @boundaries, [])
@@ -355,7 +352,7 @@ fn Captioner.compare(edit self, heard: [Word], is_final: Bool) -> (Revision, AsS
 
   // Another speaker's words are only a repair if it can be shown.
   found = reply.find(revised.slots) else return (revised, none)
-  is_shown = found.is_shown(repairs.repair(@screen, revised, is_final).slots)
+  is_shown = found.is_shown(repairs.repair(@screen, revised, is_final))
   if is_shown and is_final { return (revised, none) }
 
   // A guess may only be cut short for a moment, so that turns none of its repairs into speech.
@@ -370,36 +367,29 @@ fn Captioner.compare(edit self, heard: [Word], is_final: Bool) -> (Revision, AsS
   (revised, held_reply)
 }
 
-// Some recognizers finalize only the start of their last guess, and begin the next utterance with
-// the rest. Those words then belong to the new utterance, so that they aren't shown twice.
-fn Captioner.resume_leftovers(edit self, heard: [Word]) {
+// If this result starts an utterance that goes on from the leftovers, they become its shown words.
+fn Captioner.carry_over(edit self, heard: [Word]) {
   claim gives_time_to_read(old @screen, @screen, @now) and leaves_frozen_lines(old @screen, @screen)
   claim @now == old @now and @transcript == old @transcript
   claim reads_the_same(old @screen, @screen) and identical(@queue, old @queue)
   claim every spelling: Text? { @screen.copies(spelling) == (old @screen).copies(spelling) }
-  claim if (old @leftovers).is_empty() { identical(self, old self) }
+  claim if (old @leftovers).words.is_empty() { identical(self, old self) }
 
-  first_heard = heard.first_where(word => not word.is_punctuation()) else return
-  leftovers = replace(edit @leftovers, [])
-  first = leftovers.first_where(each => not each.word.is_punctuation()) else return
-  if not first.word.says_the_same_as(first_heard) { return }
-  last = @transcript.last() else panic("a final result left them over")
-  if @now - last.received_at > leftover_lifetime { return }
+  if @leftovers.words.is_empty() or @leftovers.are_undecided_by(heard) { return }
+  offered = replace(edit @leftovers, Leftovers.empty())
+  if not offered.are_carried_over_by(heard, @now, @screen.first_unwiped()) { return }
 
-  // Nothing is carried over from an abandoned guess whose start the viewer can't see any more.
-  is_abandoned = last.words.all(word => word.is_punctuation())
-  if is_abandoned and first.line < @screen.first_unwiped() { return }
-
-  @last_guess = Keys(leftovers.map(each => each.word.key())).into_words()
+  carried = offered.words
+  @last_guess = Keys(keys_of(carried)).into_words()
   keys = Keys.of(heard).into_words()
   if first_boundary(@last_guess, keys) is some(not_carried_over) {
     @boundaries.push(not_carried_over)
   }
 
-  @scrolled_off = leftovers.filter(each => each.line < @screen.scrolled)
-  if edit @proofreader is some(proofreader) { proofreader.resume_leftovers(@screen.scrolled) }
+  @scrolled_off = carried.filter(each => each.line < @screen.scrolled)
+  if edit @proofreader is some(proofreader) { proofreader.carry_over(@screen.scrolled) }
   for row in 0..@screen.lines.size {
-    @screen.make_provisional(row, leftovers.count(each => each.line == @screen.lines[row].number))
+    @screen.make_provisional(row, carried.count(each => each.line == @screen.lines[row].number))
   }
 }
 
@@ -415,20 +405,24 @@ fn Captioner.finish_utterance(edit self, heard: [Word], take revised: Revision) 
   }
 
   repaired = repairs.repair(@screen, revised, is_final: true)
-  repaired.drop_repeats(edit revised.upcoming)
+  drop_repeats(repaired, edit revised.upcoming)
   @queue.add(revised.upcoming, is_final: true, now: @now)
   goes_on = @queue.has_speech()
-  @repair_lines(repaired.slots)
-  spec slots = repaired.slots
+  @repair_lines(repaired)
+  spec slots = repaired
 
   // Words are only left over if no speech comes after them, on the open line or in the queue.
-  @leftovers = if goes_on or @queue.has_speech() { [] } else { repaired.leftovers }
-  missing = lines_missing_words(repaired.slots, revised.moved_later, @leftovers.size)
+  @leftovers = if goes_on or @queue.has_speech() {
+    Leftovers.empty()
+  } else {
+    Leftovers.of(repaired, heard, @now)
+  }
+
+  missing = lines_missing_words(repaired, revised.moved_later, @leftovers.words.size)
   @screen.mark_missing_words(missing)
   @held_change = none
   if edit @proofreader is some(proofreader) {
-    needed =
-      proofreader.finish(heard, repaired.slots, revised.upcoming, @leftovers, @screen.scrolled)
+    needed = proofreader.finish(heard, repaired, revised.upcoming, @leftovers, @screen.scrolled)
     for words in needed { @queue.outbox.send(words, @now) }
   }
 
@@ -460,12 +454,12 @@ fn Captioner.finish_utterance(edit self, heard: [Word], take revised: Revision) 
 
 fn Captioner.change_to_hold(
   self,
-  repaired: Repaired,
+  repaired: [Slot],
   take boundaries: List<Boundary>,
   take held_reply: AsSpeech?,
 ) -> HeldChange? {
   line = try @screen.open_line()
-  wanted = words_of(line, repaired.slots, is_final: false)
+  wanted = words_of(line, repaired, is_final: false)
   if wanted == line.words { return none }
   if @held_change is some(earlier) and earlier.words == wanted {
     return HeldChange { ..earlier, boundaries, reply: held_reply }

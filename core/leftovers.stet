@@ -1,8 +1,57 @@
-// Carries words over from one utterance to the next.
+// Carries words over from one utterance to the next. Some recognizers finalize only the start of
+// their last guess, and begin the next utterance with the rest, which mustn't be shown twice.
+//
+// This file follows those words in order:
+// 1. A final result leaves them over, and those that stay on the screen are outdated.
+// 2. If the next utterance starts with the first of them, they all become its shown words.
+// 3. A boundary after those that its first result lacks keeps them from using up new speech.
+// 4. Later results take them back, as they come again in their place or past a misheard word.
+// 5. If corrections are on, they're also found among the words as the viewer read them.
 
 import ./align { Outcome, align, heard_count, kept_end, outcomes_of }
 import ./boundary { Boundary, Versions }
-import ./punctuation { WordCount }
+import ./punctuation { Keys, WordCount, align_words, has_word }
+import ./slots { Placed, Slot, heard_end, keys_of }
+import ./words { Word }
+
+// A recognizer that carries words over sends them again promptly. Later, they've been said afresh.
+const lifetime = 2s
+
+pub type Leftovers {
+  pub readonly words: List<Placed> = [],
+  // When the final result arrived.
+  left_at: Duration = 0s,
+  // Whether it had no words at all.
+  is_abandoned: Bool = false,
+}
+
+pub fn Leftovers.empty() -> Leftovers { Leftovers {} }
+
+// The last words shown, if a final result stops short of them and its repairs didn't remove them.
+pub fn Leftovers.of(repaired: [Slot], heard: [Word], now: Duration) -> Leftovers {
+  words = repaired[heard_end(repaired)..].filter_map(slot => Placed {
+    word: try slot.shown,
+    line: slot.line,
+  })
+
+  Leftovers { words, left_at: now, is_abandoned: not has_word(heard) }
+}
+
+// Only a word can tell whether they're being carried over, so punctuation alone settles nothing.
+pub fn Leftovers.are_undecided_by(self, heard: [Word]) -> Bool {
+  not @words.is_empty() and not has_word(heard)
+}
+
+// Whether an utterance that starts with this result goes on from them. The lines before
+// `first_line` have left or been wiped.
+pub fn Leftovers.are_carried_over_by(self, heard: [Word], now: Duration, first_line: Int) -> Bool {
+  first = @words.first_where(each => not each.word.is_punctuation()) else return false
+  first_heard = heard.first_where(word => not word.is_punctuation()) else return false
+
+  // Nothing is carried over from an abandoned guess whose start the viewer can't see any more.
+  is_forgotten = now - @left_at > lifetime or (@is_abandoned and first.line < first_line)
+  first.word.says_the_same_as(first_heard) and not is_forgotten
+}
 
 // An utterance that starts with the first of the leftovers may go on differently. This returns a
 // boundary after those that its first result doesn't carry on with, so that they use up none of its
@@ -84,4 +133,15 @@ fn find_misheard(boundary: Boundary, added: [Text], may_be_first: Bool) -> (Word
   }
 
   none
+}
+
+// How many of the last words that the viewer read stand for the leftovers of the final result
+// `heard`. They're the same words, unless a partial result revised some long after they had left.
+pub fn Leftovers.count_among(self, read_words: [Placed], heard: [Word]) -> Size {
+  same = read_words.common_suffix(@words).size
+  if same == @words.size { return same }
+
+  revised = Keys(heard.map(word => word.key()) + keys_of(@words[..@words.size - same]))
+  outcomes = outcomes_of(align_words(revised, Keys(keys_of(read_words[..read_words.size - same]))))
+  read_words.size - heard_count(outcomes[..heard.size])
 }

@@ -3,9 +3,8 @@
 // The captioner's own list of the words that have scrolled off won't do, since that follows the
 // partial results once they're far enough back.
 
-import ./align { heard_count, outcomes_of }
+import ./leftovers { Leftovers }
 import ./mistakes
-import ./punctuation { Keys, align_words }
 import ./queue { Upcoming }
 import ./screen { Line }
 import ./slots { Placed, Slot, provisional_words }
@@ -26,7 +25,7 @@ pub fn Proofreader.new(minor_words: [Text]) -> Proofreader {
 pub fn Proofreader.see_off(edit self, line: Line) { @gone.append(provisional_words(line)) }
 
 // Starts an utterance with the leftovers. `top_line` is the number of the first line that's up.
-pub fn Proofreader.resume_leftovers(edit self, top_line: Int) {
+pub fn Proofreader.carry_over(edit self, top_line: Int) {
   @gone = @leftovers.filter(each => each.line < top_line)
 }
 
@@ -37,7 +36,7 @@ pub fn Proofreader.finish(
   heard: [Word],
   slots: [Slot],
   upcoming: [Upcoming],
-  leftovers: [Placed],
+  leftovers: Leftovers,
   top_line: Int,
 ) -> List<List<Word>> {
   var shown = replace(edit @gone, [])
@@ -47,21 +46,8 @@ pub fn Proofreader.finish(
     }
   }
 
-  @leftovers = copy shown.last_items(count_leftovers(shown, heard, leftovers))
+  @leftovers = copy shown.last_items(leftovers.count_among(shown, heard))
   seen = shown.map(each => each.word) + upcoming.map(each => each.word)
   spans = mistakes.corrections_for(seen, heard, @leftovers.size, @minor_keys)
   spans.map(span => copy span.of(heard))
 }
-
-// How many of the last words shown stand for the captioner's leftovers. They're the same words,
-// unless a partial result revised some of those long after they had left.
-fn count_leftovers(shown: [Placed], heard: [Word], leftovers: [Placed]) -> Size {
-  same = shown.common_suffix(leftovers).size
-  if same == leftovers.size { return same }
-
-  revised = heard.map(word => word.key()) + keys_of(leftovers[..leftovers.size - same])
-  outcomes = outcomes_of(align_words(Keys(revised), Keys(keys_of(shown[..shown.size - same]))))
-  shown.size - heard_count(outcomes[..heard.size])
-}
-
-fn keys_of(placed: [Placed]) -> List<Text> { placed.map(each => each.word.key()) }

@@ -11,6 +11,8 @@ import ./words { Word, is_only_punctuation }
 // A number of real words, or the position that comes after that many.
 pub type WordCount = Size
 
+pub fn has_word(words: [Word]) -> Bool { words.any(word => not word.is_punctuation()) }
+
 // The keys of some Words, in both counts.
 pub type Keys {
   pub readonly all: List<Text>,

@@ -11,7 +11,7 @@ import ./rules {
 }
 import ./screen { Line, Screen, can_be_line }
 import ./settings { Settings }
-import ./slots { Placed, Slot, guessed_words, same_words_agree, shown_on, stand_for }
+import ./slots { Slot, guessed_words, heard_end, same_words_agree, shown_on, stand_for }
 import ./words { ShownWord, Word, copies }
 
 // The slots from `start` up to `end`. They're repaired together or not at all, since half of a
@@ -22,13 +22,6 @@ type Stretch { start: Size, end: Size }
 type Draft { screen: read Screen, first_line: Int, slots: List<Slot> }
   claim spoil_no_line(@slots, @screen)
   claim @first_line >= @screen.wiped and leave_wiped_lines(@slots, @screen)
-
-pub data Repaired {
-  // The last words shown, if the revision stops short of them and they weren't removed.
-  leftovers: List<Placed>,
-  // The slots, with the repairs that are shown.
-  slots: List<Slot>,
-}
 
 // What a line reads with these slots: its words from earlier utterances, and then theirs.
 pub spec fn reading(line: Line, slots: [Slot]) -> [Word] {
@@ -71,11 +64,12 @@ pub spec fn move_no_frozen_word(
   }
 }
 
-pub fn repair(screen: Screen, revision: Revision, is_final: Bool) -> Repaired {
+// Returns the slots, with the repairs that are shown.
+pub fn repair(screen: Screen, revision: Revision, is_final: Bool) -> List<Slot> {
   proved require stand_for(revision.slots, screen) and same_words_agree(revision.slots)
-  claim spoil_no_line(result.slots, screen) and leave_wiped_lines(result.slots, screen)
+  claim spoil_no_line(result, screen) and leave_wiped_lines(result, screen)
   claim every spelling: Text? {
-    move_no_frozen_word(result.slots, revision.upcoming, screen, spelling)
+    move_no_frozen_word(result, revision.upcoming, screen, spelling)
   }
 
   prove every line in screen.lines {
@@ -115,7 +109,7 @@ pub fn repair(screen: Screen, revision: Revision, is_final: Bool) -> Repaired {
 
     // Words that are cut off the end may start the next utterance, so a frozen line keeps them.
     last = revision.slots[stretch.end - 1]
-    is_cut_off = stretch.end > revision.heard_end() and revision.upcoming.is_empty()
+    is_cut_off = stretch.end > heard_end(revision.slots) and revision.upcoming.is_empty()
     if is_cut_off and last.line < screen.next_word_line() { continue }
 
     draft.repair_words(wider)
@@ -151,32 +145,26 @@ pub fn repair(screen: Screen, revision: Revision, is_final: Bool) -> Repaired {
     safe_slots_move_no_word(draft.slots, revision, screen, next_word_line, spelling)
   }
 
-  Repaired {
-    leftovers: draft.slots[revision.heard_end()..].filter_map(slot => Placed {
-      word: try slot.shown,
-      line: slot.line,
-    }),
-    slots: draft.slots,
-  }
+  draft.slots
 }
 
 // A reordered word that has to stay where it was isn't shown a second time, and nor is the
 // punctuation that follows it.
-pub fn Repaired.drop_repeats(self, edit upcoming: List<Upcoming>) {
+pub fn drop_repeats(repaired: [Slot], edit upcoming: List<Upcoming>) {
   claim every each in upcoming { (old upcoming).has(each) }
   claim if (every each in old upcoming { each.moved_from is none }) { upcoming == old upcoming }
 
   if upcoming.any(each => each.moved_from is not none) {
     var is_repeat = false
     for each in replace(edit upcoming, []) {
-      if not each.word.is_punctuation() { is_repeat = @still_shows(each) }
+      if not each.word.is_punctuation() { is_repeat = still_shows(repaired, each) }
       if not is_repeat { upcoming.push(each) }
     }
   }
 }
 
-fn Repaired.still_shows(self, upcoming: Upcoming) -> Bool {
-  upcoming.moved_from is some(at) and @slots[at].shown?.key() == upcoming.word.key()
+fn still_shows(repaired: [Slot], upcoming: Upcoming) -> Bool {
+  upcoming.moved_from is some(at) and repaired[at].shown?.key() == upcoming.word.key()
 }
 
 // Changed words that are next to each other make one stretch, and so do both ends of a move along a

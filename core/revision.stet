@@ -6,7 +6,7 @@ import ./pieces { align_at_boundaries }
 import ./punctuation { Keys, WordCount, WordPlaces, with_punctuation }
 import ./queue { Upcoming, Waiting }
 import ./reordering { Reordering, reorderings }
-import ./slots { Placed, Slot, SlotIndex, add_slot, placed_on, same_words_agree, shown_on }
+import ./slots { Placed, Slot, SlotIndex, add_slot, keys_of, placed_on, same_words_agree, shown_on }
 import ./words { Word }
 
 pub data Revision {
@@ -54,7 +54,7 @@ pub fn Revision.new(
   spec is_longer = only_adds(heard, placed.map(each => each.word), waiting)
   claim if is_longer { are_all_new(result.upcoming, heard[placed.size..]) }
 
-  known = Keys(placed.map(each => each.word.key()) + waiting.map(each => each.shown.word.key()))
+  known = Keys(keys_of(placed) + waiting.map(each => each.shown.word.key()))
   keys = Keys.of(heard)
   prove if is_longer { known.all.is_prefix_of(keys.all) }
   shown = known.words_before(placed.size)
@@ -159,11 +159,6 @@ fn Revision.note_earlier_moves(edit self, waiting: [Waiting], keys: Keys) {
     from = @slots.find_last_where(slot => not slot.is_same_word and slot.shown?.key() == key)
     @upcoming[at].moved_from = if (from else 0) < @distant_end { none } else { from }
   }
-}
-
-// The end of the slots that the new result has anything for.
-pub fn Revision.heard_end(self) -> SlotIndex {
-  if @slots.find_last_where(slot => slot.heard is not none) is some(at) { at + 1 } else { 0 }
 }
 
 // Whether the result keeps a word that's shown as one speaker's, and gives it to the other.

@@ -46,6 +46,11 @@ pub fn Slot.heard_word(self) -> read Word? {
   try @heard
 }
 
+// The end of the slots that the result has anything for.
+pub fn heard_end(slots: [Slot]) -> SlotIndex {
+  if slots.find_last_where(slot => slot.heard is not none) is some(at) { at + 1 } else { 0 }
+}
+
 pub spec fn placed_on(placed: [Placed], line: Int) -> [Word] {
   placed.filter(each => each.line == line).map(each => each.word)
 }
@@ -100,3 +105,5 @@ pub fn provisional_words(line: Line) -> List<Placed> {
   guesses = line.words.filter(shown => shown.status is :provisional)
   guesses.map(shown => Placed { word: shown.word, line: line.number })
 }
+
+pub fn keys_of(placed: [Placed]) -> List<Text> { placed.map(each => each.word.key()) }
