@@ -14,23 +14,20 @@ part proofs/captions
 
 import ./core/repairs { drop_repeats, gain, reading, spoil_no_line, words_of }
 import ./core/boundary { Boundary }
-import ./core/leftovers { Leftovers, first_boundary }
+import ./core/leftovers { Leftovers }
 import ./core/missing { lines_missing_words }
 import ./core/proofreader { Proofreader }
-import ./core/punctuation { Keys }
 import ./core/queue { Queue, Upcoming, Waiting }
 import ./core/reply { AsSpeech }
-import ./core/revision { Revision, are_all_new, only_adds, word_count }
+import ./core/revision { Revision, only_adds }
 import ./core/rules {
   bare, frozen_gain, hops_off_no_frozen_line, reads_the_same, ends_with, gives_time_to_read,
   keeps_wiped_lines, leaves_frozen_lines, thaws_no_line, wipes_every_line,
 }
 import ./core/screen { Screen, can_be_line }
 import ./core/settings
-import ./core/slots {
-  Placed, Slot, guessed_words, keys_of, placed_words, provisional_words, same_words_agree,
-  stand_for,
-}
+import ./core/slots { Slot, same_words_agree, stand_for }
+import ./core/utterance { CurrentUtterance }
 import ./core/words { copies }
 
 pub type Settings = settings.Settings
@@ -79,14 +76,7 @@ pub type Captioner {
   pub readonly transcript: List<Utterance> = [],
   screen: Screen,
   queue: Queue,
-  // The current utterance's words that have left the screen, so that they aren't shown again.
-  scrolled_off: List<Placed> = [],
-  // The keys of the last partial result's words, to tell reordered words from new ones.
-  last_guess: List<Text> = [],
-  // Where the current utterance's results go on to new speech.
-  boundaries: List<Boundary> = [],
-  // The last words shown, if the last final result stopped short of them.
-  leftovers: Leftovers = Leftovers.empty(),
+  utterance: CurrentUtterance = CurrentUtterance(),
   held_change: HeldChange? = none,
   // Finds the corrections to send on lines of their own, if those are turned on.
   proofreader: Proofreader?,
@@ -96,7 +86,7 @@ pub type Captioner {
   now: Duration = 0s,
 }
   claim @queue.settings == @screen.settings
-  claim every each in @scrolled_off { each.line < @screen.scrolled }
+  claim every each in @utterance.scrolled_off { each.line < @screen.scrolled }
   claim if @held_change is some(held) { @screen.has_open_line() and held.words.size >= 1 }
 
 // Splits a text at its white space, and asks `measure` for the width of each word.
@@ -133,25 +123,15 @@ pub fn Captioner.add_partial(edit self, heard: [Word], now: Duration) -> View fa
 
   @set_time(now)
 
-  is_unclear = @leftovers.are_undecided_by(heard)
-  var (revised, held_reply) = @compare(if is_unclear { heard[..0] } else { heard }, is_final: false)
+  guess = if @utterance.leftovers.are_undecided_by(heard) { heard[..0] } else { heard }
+  @carry_over(guess)
+  waiting = @queue.take_provisional()
+  var (revised, held_reply) = @utterance.compare(guess, waiting, @screen, is_final: false)
   repaired = repairs.repair(@screen, revised, is_final: false)
   drop_repeats(repaired, edit revised.upcoming)
   @queue.add(revised.upcoming, is_final: false, now: now)
-  before = word_count(@scrolled_off)
-  @scrolled_off = revised.update_scrolled_off(@scrolled_off)
-  after = word_count(@scrolled_off)
-  @boundaries = revision.after_scrolling(revised.boundaries, before, after)
-  if edit held_reply is some(speech) {
-    speech.boundaries = revision.after_scrolling(speech.boundaries, before, after)
-  }
-
-  @held_change = @change_to_hold(
-    repaired,
-    revision.after_scrolling(revised.boundaries_in(repaired), before, after),
-    held_reply,
-  )
-  @last_guess = take revised.word_keys
+  @held_change = @change_to_hold(repaired, revised.boundaries_in(repaired), held_reply)
+  @utterance.follow(revised)
   @refresh()
 }
 
@@ -176,7 +156,9 @@ pub fn Captioner.add_final(edit self, heard: [Word], now: Duration) -> View fail
   }
 
   @set_time(now)
-  (revised, _) = @compare(heard, is_final: true)
+  @carry_over(heard)
+  waiting = @queue.take_provisional()
+  (revised, _) = @utterance.compare(heard, waiting, @screen, is_final: true)
   spec compared = self
   @finish_utterance(heard, revised)
   spec finished = self
@@ -261,21 +243,17 @@ spec fn Captioner.moves_no_frozen_word_of(self, before: Captioner) -> Bool {
   }
 }
 
-// The current utterance's words that have scrolled off or are showing.
-spec fn Captioner.shown_so_far(self) -> [Word] {
-  @scrolled_off.map(each => each.word) + @screen.lines.flat_map(guessed_words)
-}
-
 // A result starts an utterance with nothing carried over, or only adds to the words so far.
 spec fn Captioner.is_continued_by(self, heard: [Word]) -> Bool {
-  @leftovers.words.is_empty() and only_adds(heard, @shown_so_far(), @queue.provisional())
+  @utterance.leftovers.words.is_empty()
+    and only_adds(heard, @utterance.shown_so_far(@screen), @queue.provisional())
 }
 
 // All of such a result's words that hadn't been shown are now showing or waiting, last and in
 // order.
 spec fn Captioner.has_new_speech(self, heard: [Word], before: Captioner) -> Bool {
   if before.is_continued_by(heard) {
-    ends_with(bare(@all_words()), heard[before.shown_so_far().size..])
+    ends_with(bare(@all_words()), heard[before.utterance.shown_so_far(before.screen).size..])
   }
 }
 
@@ -332,61 +310,15 @@ fn Captioner.set_time(edit self, now: Duration) fails TimeWentBack {
   @now = now
 }
 
-// Aligns a result with the current utterance, whose waiting words it takes out of the queue. If
-// it takes a partial result's reply for a repair, it also returns what that would be as speech.
-fn Captioner.compare(edit self, heard: [Word], is_final: Bool) -> (Revision, AsSpeech?) {
-  claim stand_for(result.0.slots, @screen) and same_words_agree(result.0.slots)
-  claim if (old self).is_continued_by(heard) {
-    are_all_new(result.0.upcoming, heard[(old self).shown_so_far().size..])
-  }
-
-  claim reads_the_same(old @screen, @screen)
-  claim every spelling: Text? { @copies(spelling) <= (old self).copies(spelling) }
-
-  @carry_over(heard)
-  placed = placed_words(@scrolled_off, @screen)
-  waiting = @queue.take_provisional()
-  boundaries = replace(edit @boundaries, [])
-  first_line = @screen.first_unwiped()
-  revised = Revision(placed, waiting, heard, @last_guess, boundaries, first_line)
-
-  // Another speaker's words are only a repair if it can be shown.
-  found = reply.find(revised.slots) else return (revised, none)
-  is_shown = found.is_shown(repairs.repair(@screen, revised, is_final))
-  if is_shown and is_final { return (revised, none) }
-
-  // A guess may only be cut short for a moment, so that turns none of its repairs into speech.
-  is_cut_short =
-    @last_guess.strip_prefix(revised.word_keys) is some(cut_off) and not cut_off.is_empty()
-  if is_cut_short and not is_shown and not is_final { return (revised, none) }
-
-  speaking =
-    Revision(placed, waiting, heard, @last_guess, found.added_to(boundaries, revised), first_line)
-  if not is_shown { return (speaking, none) }
-  held_reply = reply.as_speech(revised, speaking)
-  (revised, held_reply)
-}
-
 // If this result starts an utterance that goes on from the leftovers, they become its shown words.
 fn Captioner.carry_over(edit self, heard: [Word]) {
   claim gives_time_to_read(old @screen, @screen, @now) and leaves_frozen_lines(old @screen, @screen)
   claim @now == old @now and @transcript == old @transcript
   claim reads_the_same(old @screen, @screen) and identical(@queue, old @queue)
   claim every spelling: Text? { @screen.copies(spelling) == (old @screen).copies(spelling) }
-  claim if (old @leftovers).words.is_empty() { identical(self, old self) }
+  claim if (old @utterance).leftovers.words.is_empty() { identical(self, old self) }
 
-  if @leftovers.words.is_empty() or @leftovers.are_undecided_by(heard) { return }
-  offered = replace(edit @leftovers, Leftovers.empty())
-  if not offered.are_carried_over_by(heard, @now, @screen.first_unwiped()) { return }
-
-  carried = offered.words
-  @last_guess = Keys(keys_of(carried)).into_words()
-  keys = Keys.of(heard).into_words()
-  if first_boundary(@last_guess, keys) is some(not_carried_over) {
-    @boundaries.push(not_carried_over)
-  }
-
-  @scrolled_off = carried.filter(each => each.line < @screen.scrolled)
+  carried = @utterance.carry_over(heard, @screen, @now) else return
   if edit @proofreader is some(proofreader) { proofreader.carry_over(@screen.scrolled) }
   for row in 0..@screen.lines.size {
     @screen.make_provisional(row, carried.count(each => each.line == @screen.lines[row].number))
@@ -412,22 +344,16 @@ fn Captioner.finish_utterance(edit self, heard: [Word], take revised: Revision) 
   spec slots = repaired
 
   // Words are only left over if no speech comes after them, on the open line or in the queue.
-  @leftovers = if goes_on or @queue.has_speech() {
-    Leftovers.empty()
-  } else {
-    Leftovers.of(repaired, heard, @now)
-  }
-
-  missing = lines_missing_words(repaired, revised.moved_later, @leftovers.words.size)
-  @screen.mark_missing_words(missing)
-  @held_change = none
+  is_followed = goes_on or @queue.has_speech()
+  left = if is_followed { Leftovers.empty() } else { Leftovers.of(repaired, heard, @now) }
+  @screen.mark_missing_words(lines_missing_words(repaired, revised.moved_later, left.words.size))
   if edit @proofreader is some(proofreader) {
-    needed = proofreader.finish(heard, repaired, revised.upcoming, @leftovers, @screen.scrolled)
+    needed = proofreader.finish(heard, repaired, revised.upcoming, left, @screen.scrolled)
     for words in needed { @queue.outbox.send(words, @now) }
   }
 
-  @scrolled_off.clear()
-  @last_guess.clear()
+  @held_change = none
+  @utterance = CurrentUtterance(left)
   prove every spelling: Text? {
     hops_off_no_frozen_line(
       old @screen,
@@ -484,7 +410,7 @@ fn Captioner.abandon_held_change(edit self) {
   var upcoming = unshown.map(each => Upcoming { word: each.shown.word, earlier: each })
   if held.reply is some(speech) {
     upcoming = speech.words + upcoming
-    @boundaries = speech.boundaries
+    @utterance.replace_boundaries(speech.boundaries)
   }
 
   @queue.add(upcoming, is_final: false, now: held.guessed_at)
@@ -602,7 +528,7 @@ fn Captioner.show_due_words(edit self) {
   if @held_change is some(held) {
     is_steady = @now - held.guessed_at >= @screen.settings.hold_time
     if not is_steady and not @queue.is_overdue(@now) { return }
-    @boundaries = held.boundaries
+    @utterance.replace_boundaries(held.boundaries)
     @repair_open_line(held.words)
     @held_change = none
   }
@@ -635,7 +561,7 @@ fn Captioner.scroll(edit self) -> Bool {
   proved require @held_change is none or @screen.has_wiped_line()
 
   line = @screen.scroll(@now) else return false
-  @scrolled_off.append(provisional_words(line))
+  @utterance.see_off(line)
   if edit @proofreader is some(proofreader) { proofreader.see_off(line) }
   true
 }

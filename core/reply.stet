@@ -11,6 +11,19 @@ import ./slots { Slot, SlotIndex }
 // A reply's first word is in the slot `start`, but it belongs after all the slots before `end`.
 pub data Reply { start: SlotIndex, end: SlotIndex }
 
+// What a reply is taken for. A `:held_change` is a repair too, but one that may never be shown.
+pub type Role = repair | held_change | speech
+
+// Another speaker's words are only a repair if it can be shown. But a guess may only be cut short
+// for a moment, so a partial result that does no more than that turns no repair into speech.
+pub table role(is_final: Bool, is_shown: Bool, is_cut_short: Bool) -> Role {
+  true  | true  | _     => :repair
+  true  | false | _     => :speech
+  false | true  | _     => :held_change
+  false | false | true  => :repair
+  false | false | false => :speech
+}
+
 // A reply that's being held back as a repair is new speech after all, if its line is wiped.
 // These words then come before the waiting ones, and these are the utterance's boundaries.
 pub data AsSpeech { words: List<Upcoming>, boundaries: List<Boundary> }

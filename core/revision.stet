@@ -9,6 +9,10 @@ import ./reordering { Reordering, reorderings }
 import ./slots { Placed, Slot, SlotIndex, add_slot, keys_of, placed_on, same_words_agree, shown_on }
 import ./words { Word }
 
+// How many of the words that scrolled off last are remembered as the viewer saw them. They keep the
+// alignment's bearings if a partial result drops them for a moment.
+pub const recent_words = 16
+
 pub data Revision {
   slots: List<Slot>,
   upcoming: List<Upcoming>,
@@ -117,7 +121,7 @@ fn lay_out(
 }
 
 // How many real words were shown on the lines before this one.
-fn Revision.words_before_line(self, line: Int) -> WordCount {
+pub fn Revision.words_before_line(self, line: Int) -> WordCount {
   @shown_words.words_before(@slots.partition_point(slot => slot.line < line))
 }
 
@@ -166,59 +170,6 @@ pub fn Revision.relabels(self, from: Str, to: Str) -> Bool {
   @slots.any(
     slot => slot.keeps_word() and slot.shown?.speaker == from and slot.heard?.speaker == to
   )
-}
-
-// How many of the words that scrolled off last are remembered as the viewer saw them. They keep the
-// alignment's bearings if a partial result drops them for a moment.
-const recent_words = 16
-
-// How many real words have scrolled off.
-fn Revision.words_in(self, scrolled_off: [Placed]) -> WordCount {
-  if scrolled_off.last() is some(last) { @words_before_line(last.line + 1) } else { 0 }
-}
-
-// Returns the words that have scrolled off, with all but the recent ones as this revision has them.
-// Otherwise each repair that came too late would be found again in every later result, and a
-// long utterance would get slower and slower to align.
-pub fn Revision.update_scrolled_off(self, scrolled_off: [Placed]) -> List<Placed> {
-  claim every each in result {
-    any earlier in scrolled_off { each.line == earlier.line }
-  }
-
-  older = @shown_words.end_of(max(@words_in(scrolled_off) - recent_words, 0))
-  var updated = List<Placed>(), passed = 0
-
-  // The two versions can only be joined at a word that they agree on.
-  var agreed_size = 0, agreed_passed = 0
-  for slot in @slots[..older] {
-    if slot.heard is some(word) {
-      updated.push(Placed { word, line: scrolled_off[passed].line })
-    }
-
-    if slot.shown is not none { passed += 1 }
-    if slot.keeps_word() { (agreed_size, agreed_passed) = (updated.size, passed) }
-  }
-
-  updated.truncate(agreed_size)
-  updated.extend(scrolled_off[agreed_passed..])
-  updated
-}
-
-pub fn word_count(placed: [Placed]) -> WordCount {
-  placed.count(each => not each.word.is_punctuation())
-}
-
-// Counts the boundaries' places anew, once `update_scrolled_off` has turned `before` words into
-// `after`. One that's further back than the recent words has enough words after it to go by.
-pub fn after_scrolling(
-  boundaries: [Boundary],
-  before: WordCount,
-  after: WordCount,
-) -> List<Boundary> {
-  boundaries.filter_map(each => {
-    if each.end <= before - recent_words { return none }
-    Boundary { ..each, start: max(each.start + after - before, 0), end: each.end + after - before }
-  })
 }
 
 // The boundaries, with their places counted among the words that these repaired slots show. One is

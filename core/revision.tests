@@ -26,15 +26,3 @@ test "a waiting word shows where the words on the screen end" {
   expect revision.upcoming.map(each => each.word) == said("for that")
   expect revision.upcoming.map(each => each.earlier?.heard_at) == [1s, none]
 }
-
-test "only the older words that have scrolled off follow a revision" {
-  recent = List.filled_by(recent_words - 1, n => " w{n}").join("")
-  scrolled_off = on_line(0, "a um b c wrong{recent}")
-  revision = Revision(scrolled_off, [], said("x a b c right{recent}"))
-  expect revision.update_scrolled_off(scrolled_off) == on_line(0, "x a b c wrong{recent}")
-}
-
-test "a partial result that's empty for a moment forgets nothing" {
-  scrolled_off = on_line(0, List.filled_by(40, n => "w{n}").join(" "))
-  expect Revision(scrolled_off, [], []).update_scrolled_off(scrolled_off) == scrolled_off
-}
