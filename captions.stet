@@ -13,7 +13,7 @@ pub module
 part proofs/captions
 
 import ./core/repairs { drop_repeats, gain, reading, spoil_no_line, words_of }
-import ./core/boundary { Boundary }
+import ./core/held_change { HeldChange, hold_start }
 import ./core/leftovers { Leftovers }
 import ./core/missing { lines_missing_words }
 import ./core/proofreader { Proofreader }
@@ -60,15 +60,6 @@ pub data TimeWentBack { now: Duration, latest: Duration }
 
 TimeWentBack is Shown {
   fn text(self) -> Text { "the time went back from {@latest} to {@now}" }
-}
-
-// The words that a partial result wants the open line to have, and since when. Showing them may
-// change how many words come before a boundary, so the boundaries as they'll be then go with it.
-type HeldChange {
-  words: List<ShownWord>,
-  guessed_at: Duration,
-  boundaries: List<Boundary>,
-  reply: AsSpeech?,
 }
 
 pub type Captioner {
@@ -130,7 +121,7 @@ pub fn Captioner.add_partial(edit self, heard: [Word], now: Duration) -> View fa
   repaired = repairs.repair(@screen, revised, is_final: false)
   drop_repeats(repaired, edit revised.upcoming)
   @queue.add(revised.upcoming, is_final: false, now: now)
-  @held_change = @change_to_hold(repaired, revised.boundaries_in(repaired), held_reply)
+  @held_change = @change_to_hold(revised, repaired, held_reply)
   @utterance.follow(revised)
   @refresh()
 }
@@ -299,7 +290,7 @@ spec fn Captioner.shows_all_it_can(self) -> Bool {
   next = @next_waiting() else return true
   hold_time = @screen.settings.hold_time
   is_unsteady = (next.guessed_at is some(time) and @now - time < hold_time)
-    or (@held_change is some(held) and @now - held.guessed_at < hold_time)
+    or (@held_change is some(held) and @now - held.held_since < hold_time)
 
   @screen.has_no_room(@now)
     or (is_unsteady and @now - next.heard_at < @screen.settings.max_hold_time)
@@ -378,25 +369,19 @@ fn Captioner.finish_utterance(edit self, heard: [Word], take revised: Revision) 
   }
 }
 
+// What these repairs of a partial result would do to the open line, if anything.
 fn Captioner.change_to_hold(
   self,
+  revised: Revision,
   repaired: [Slot],
-  take boundaries: List<Boundary>,
-  take held_reply: AsSpeech?,
+  take reply: AsSpeech?,
 ) -> HeldChange? {
   line = try @screen.open_line()
   wanted = words_of(line, repaired, is_final: false)
   if wanted == line.words { return none }
-  if @held_change is some(earlier) and earlier.words == wanted {
-    return HeldChange { ..earlier, boundaries, reply: held_reply }
-  }
 
-  // Punctuation that was alone on the line couldn't be taken off until a word had joined it. That's
-  // no new guess, so the words that have been waiting since don't wait for it.
-  is_tidying = line.words.strip_suffix(wanted) is some(dropped)
-    and dropped.all(shown => shown.word.is_punctuation())
-  guessed_at = if is_tidying { @now - @queue.lag(@now) } else { @now }
-  HeldChange { words: wanted, guessed_at, boundaries, reply: held_reply }
+  held_since = hold_start(wanted, line, @held_change, @queue, @now)
+  HeldChange { words: wanted, held_since, boundaries: revised.boundaries_in(repaired), reply }
 }
 
 // The open line stays as it is, so the words that were waiting to move along it stay there. A
@@ -413,7 +398,7 @@ fn Captioner.abandon_held_change(edit self) {
     @utterance.replace_boundaries(speech.boundaries)
   }
 
-  @queue.add(upcoming, is_final: false, now: held.guessed_at)
+  @queue.add(upcoming, is_final: false, now: held.held_since)
 }
 
 fn Captioner.repair_lines(edit self, slots: [Slot]) {
@@ -524,10 +509,8 @@ fn Captioner.show_due_words(edit self) {
   claim @loses_no_word_of(old self)
   claim @now == old @now and @transcript == old @transcript
 
-  // New words wait for a held change, since they may make no sense without it.
   if @held_change is some(held) {
-    is_steady = @now - held.guessed_at >= @screen.settings.hold_time
-    if not is_steady and not @queue.is_overdue(@now) { return }
+    if not held.is_due(@queue, @now) { return }
     @utterance.replace_boundaries(held.boundaries)
     @repair_open_line(held.words)
     @held_change = none

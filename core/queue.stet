@@ -57,11 +57,12 @@ pub fn Queue.due_correction(self) -> read Sent? {
   sent
 }
 
-// How long the next word has been waiting.
-pub fn Queue.lag(self, now: Duration) -> Duration {
-  if @due_correction() is some(sent) { return now - sent.heard_at }
-  if @items.first() is some(next) { now - next.heard_at } else { 0s }
+// When the next word was heard, if any is waiting.
+pub fn Queue.waiting_since(self) -> Duration? {
+  if @due_correction() is some(sent) { sent.heard_at } else { @items.first()?.heard_at }
 }
+
+pub fn Queue.lag(self, now: Duration) -> Duration { now - (@waiting_since() else now) }
 
 // Whether the next word has been held back for as long as any word may be.
 pub fn Queue.is_overdue(self, now: Duration) -> Bool {
