@@ -1,7 +1,7 @@
 // Decides which of a revision's repairs are shown. Accepting one copies the heard words of its
 // slots over the shown ones, so afterward the slots say what each line should read.
 
-part proofs/repairs
+part style, proofs/repairs
 
 import ./queue { Upcoming }
 import ./revision { Revision }
@@ -10,16 +10,24 @@ import ./rules {
   statuses_take_no_room,
 }
 import ./screen { Line, Screen, can_be_line }
-import ./settings { Settings }
-import ./slots { Slot, guessed_words, heard_end, same_words_agree, shown_on, stand_for }
+import ./settings { FrozenCorrections, Settings }
+import ./slots { Slot, SlotIndex, guessed_words, heard_end, same_words_agree, shown_on, stand_for }
 import ./words { ShownWord, Word, copies }
 
 // The slots from `start` up to `end`. They're repaired together or not at all, since half of a
 // change from "ice cream" to "I scream" would be worse than none.
-type Stretch { start: Size, end: Size }
+type Stretch { start: SlotIndex, end: SlotIndex }
 
-// The repairs that have been accepted so far. No line before `first_line` may be repaired.
-type Draft { screen: read Screen, first_line: Int, slots: List<Slot> }
+// The repairs that have been accepted so far.
+type Draft {
+  screen: read Screen,
+  revision: read Revision,
+  // What a frozen line takes from this result.
+  frozen: FrozenCorrections,
+  // No line before this one may be repaired.
+  first_line: Int,
+  slots: List<Slot>,
+}
   claim spoil_no_line(@slots, @screen)
   claim @first_line >= @screen.wiped and leave_wiped_lines(@slots, @screen)
 
@@ -82,15 +90,9 @@ pub fn repair(screen: Screen, revision: Revision, is_final: Bool) -> List<Slot> 
   // a restless recognizer could keep it from ever scrolling. Nor may anything keep a wiped line up.
   frozen = if is_final { screen.settings.frozen_corrections } else { :nothing }
   first_line = if frozen is :nothing { screen.next_word_line() } else { screen.first_unwiped() }
-  var draft = Draft { screen, first_line, slots: revision.slots }
+  var draft = Draft { screen, revision, frozen, first_line, slots: revision.slots }
 
-  for line in screen.lines {
-    invariant identical(draft.screen, screen)
-      and are_safe(draft.slots, revision, screen.next_word_line())
-
-    if line.is_frozen and line.number >= first_line { draft.repair_speaker(line, revision) }
-  }
-
+  // Most partial results have no words to repair, and then nothing asks which ones move.
   stretches =
     changed_stretches(revision.slots).filter(each => revision.slots[each.start].line >= first_line)
   moves = if stretches.is_empty() and frozen is :nothing {
@@ -99,44 +101,10 @@ pub fn repair(screen: Screen, revision: Revision, is_final: Bool) -> List<Slot> 
     Moves(revision, screen.next_word_line())
   }
 
-  for stretch in stretches {
-    invariant identical(draft.screen, screen)
-      and are_safe(draft.slots, revision, screen.next_word_line())
-
-    wider = stretch.with_punctuation(revision.slots)
-    touched = revision.slots[wider.start..wider.end]
-    if touched.any(slot => not slot.is_punctuation and moves.involve(slot)) { continue }
-
-    // Words that are cut off the end may start the next utterance, so a frozen line keeps them.
-    last = revision.slots[stretch.end - 1]
-    is_cut_off = stretch.end > heard_end(revision.slots) and revision.upcoming.is_empty()
-    if is_cut_off and last.line < screen.next_word_line() { continue }
-
-    draft.repair_words(wider)
-  }
-
   // Style comes last, so that a comma can't take the room that a word needs.
-  for at, slot in revision.slots {
-    invariant identical(draft.screen, screen)
-      and are_safe(draft.slots, revision, screen.next_word_line())
-
-    is_open = slot.line == screen.next_word_line()
-    is_wanted = if slot.is_same_word {
-      is_open or frozen is :everything
-    } else if slot.is_punctuation and slot.line >= first_line and draft.follows_right_word(at) {
-      // A frozen line that's being repaired anyway takes its punctuation too.
-      is_open
-        or (frozen is not :nothing
-          and not moves.involve(slot)
-          and (frozen is :everything or draft.has_changed(slot.line, revision)))
-    } else {
-      false
-    }
-
-    if is_wanted {
-      draft.accept_if_allowed(at, [Slot { ..slot, shown: slot.heard }])
-    }
-  }
+  draft.repair_speakers()
+  draft.repair_wording(stretches, moves)
+  draft.repair_style(moves)
 
   spec next_word_line = screen.next_word_line()
   prove every spelling: Text? {
@@ -168,22 +136,18 @@ fn still_shows(repaired: [Slot], upcoming: Upcoming) -> Bool {
 }
 
 // Changed words that are next to each other make one stretch, and so do both ends of a move along a
-// line. Punctuation that stands alone is only style, and doesn't keep two words apart.
+// line.
 fn changed_stretches(slots: [Slot]) -> List<Stretch> {
-  var stretches = List<Stretch>(), line_start = 0
+  var stretches = List<Stretch>()
   for at, slot in slots {
-    if slot.is_punctuation { continue }
-    if slot.line != slots[line_start].line { line_start = at }
-    if slot.is_same_word { continue }
-    if at == line_start and word_before(slots, at) is some(before) and starts_reply(slot, before) {
+    if not slot.changes_word() { continue }
+    if starts_reply(slots, at) {
       stretches.push(Stretch { start: at, end: at + 1 })
       continue
     }
 
-    other_end = slots[line_start..at].find_where(other => gives(other, slot) or gives(slot, other))
-    var start = if other_end is some(offset) { line_start + offset } else { at }
-    while stretches.last() is some(earlier)
-        and slots[min(earlier.end, start)..start].all(each => each.is_punctuation) {
+    var start = other_end_of_move(slots, at) else at
+    while stretches.last() is some(earlier) and earlier.reaches(start, slots) {
       start = min(start, stretches.remove(stretches.size - 1).start)
     }
 
@@ -193,35 +157,22 @@ fn changed_stretches(slots: [Slot]) -> List<Stretch> {
   stretches
 }
 
-// The same stretch, with the punctuation that's next to it on its lines.
-fn Stretch.with_punctuation(self, slots: [Slot]) -> Stretch {
-  (first, last) = (slots[@start].line, slots[@end - 1].line)
-  before = slots[..@start].find_last_where(slot => not slot.is_punctuation or slot.line != first)
-  after = slots[@end..].find_where(slot => not slot.is_punctuation or slot.line != last)
-  Stretch { start: (before else -1) + 1, end: @end + (after else slots.size - @end) }
+// Whether this slot starts a line, with another speaker's word, after a word that's dropped. That
+// reply's own repairs don't wait for the words before it to be dropped, which they may never be.
+fn starts_reply(slots: [Slot], at: SlotIndex) -> Bool {
+  before = word_before(slots, at) else return false
+  before.line != slots[at].line
+    and before.heard is none
+    and slots[at].heard is some(word)
+    and before.shown?.speaker != word.speaker
 }
 
-fn word_before(slots: [Slot], at: Size) -> read Slot? {
-  slots[..at].last_where(slot => not slot.is_punctuation)
-}
-
-// Punctuation goes with the word before it. So it stays as it is if that one can't be repaired,
-// and none is put on a later line, where it could push a word off.
-fn Draft.follows_right_word(self, at: Size) -> Bool {
-  word = word_before(@slots, at) else return true
-  (word.is_same_word or word.shown == word.heard)
-    and (@slots[at].heard is none or @slots[at].line == word.line)
-}
-
-fn Draft.has_changed(self, line: Int, revision: Revision) -> Bool {
-  (start, end) = @slots_of(line)
-  @slots[start..end] != revision.slots[start..end]
-}
-
-// A reply's own repairs don't wait for the words before it to be dropped, which they may never
-// be.
-fn starts_reply(slot: Slot, before: Slot) -> Bool {
-  before.heard is none and slot.heard is some(word) and before.shown?.speaker != word.speaker
+// The first earlier slot on the same line that this one gives a word to, or takes one from.
+fn other_end_of_move(slots: [Slot], at: SlotIndex) -> SlotIndex? {
+  slot = slots[at]
+  line_start = slots[..at].partition_point(other => other.line < slot.line)
+  offset = try slots[line_start..at].find_where(other => gives(other, slot) or gives(slot, other))
+  line_start + offset
 }
 
 // Whether the revision takes a word out of one slot and has it in the other.
@@ -233,8 +184,32 @@ fn gives(from: Slot, to: Slot) -> Bool {
     and shown.key() == heard.key()
 }
 
+fn Draft.repair_wording(edit self, stretches: [Stretch], moves: Moves) {
+  proved require @is_safe()
+    and (stretches.is_empty() or moves.cover(@revision, @screen.next_word_line()))
+  claim @is_safe() and @is_for_the_same_as(old self)
+
+  for stretch in stretches {
+    invariant @is_safe() and @is_for_the_same_as(old self)
+
+    wider = stretch.with_punctuation(@revision.slots)
+    touched = @revision.slots[wider.start..wider.end]
+    if touched.any(slot => slot.changes_word() and moves.involve(slot)) { continue }
+    if not @cuts_off_frozen_words(stretch) { @repair_words(wider) }
+  }
+}
+
+// Words that are cut off the end may start the next utterance, so a frozen line keeps them.
+fn Draft.cuts_off_frozen_words(self, stretch: Stretch) -> Bool {
+  stretch.end > heard_end(@revision.slots)
+    and @revision.upcoming.is_empty()
+    and not @is_open(@revision.slots[stretch.end - 1])
+}
+
+fn Draft.is_open(self, slot: Slot) -> Bool { slot.line == @screen.next_word_line() }
+
 fn Draft.repair_words(edit self, stretch: Stretch) {
-  claim identical(@screen, old @screen) and @slots.size == (old @slots).size
+  claim @is_for_the_same_as(old self) and @slots.size == (old @slots).size
   claim every at, earlier in old @slots {
     keeps_its_word(@slots[at], earlier)
       or (stretch.start <= at < stretch.end
@@ -244,24 +219,27 @@ fn Draft.repair_words(edit self, stretch: Stretch) {
 
   wanted = @slots[stretch.start..stretch.end].map(slot => Slot {
     ..slot,
-    shown: if slot.is_same_word or slot.is_punctuation { slot.shown } else { slot.heard },
+    shown: if slot.changes_word() { slot.heard } else { slot.shown },
   })
 
-  // Punctuation doesn't keep a line from going to another speaker.
-  relabeled = wanted.map(slot => {
-    if not slot.is_punctuation { return slot }
-    speaker = wanted.first_where(
-      other => other.line == slot.line and other.shows_word()
-    )?.shown?.speaker else return slot
-    Slot { ..slot, shown: slot.shown.map(word => Word { ..word, speaker }) }
-  })
+  @accept_if_allowed(stretch.start, with_punctuation_relabeled(wanted))
+}
 
-  @accept_if_allowed(stretch.start, relabeled)
+fn Draft.repair_speakers(edit self) {
+  proved require @is_safe()
+  claim @is_safe() and @is_for_the_same_as(old self)
+
+  screen = @screen
+  for line in screen.lines {
+    invariant @is_safe() and @is_for_the_same_as(old self)
+
+    if line.is_frozen and line.number >= @first_line { @repair_speaker(line) }
+  }
 }
 
 // A frozen line can't be split, so it only changes its speaker if all of its words do.
-fn Draft.repair_speaker(edit self, line: Line, revision: Revision) {
-  claim identical(@screen, old @screen) and @slots.size == (old @slots).size
+fn Draft.repair_speaker(edit self, line: Line) {
+  claim @is_for_the_same_as(old self) and @slots.size == (old @slots).size
   claim every at, earlier in old @slots { keeps_its_word(@slots[at], earlier) }
 
   (start, end) = @slots_of(line.number)
@@ -275,7 +253,7 @@ fn Draft.repair_speaker(edit self, line: Line, revision: Revision) {
   if labels.any(label => label != speaker) { return }
 
   // Unless a word that's kept has changed its label too, these are just someone else's words.
-  if speaker == line.speaker() or not revision.relabels(line.speaker(), speaker) { return }
+  if speaker == line.speaker() or not @revision.relabels(line.speaker(), speaker) { return }
 
   wanted = @slots[start..end].map(slot => Slot {
     ..slot,
@@ -286,10 +264,10 @@ fn Draft.repair_speaker(edit self, line: Line, revision: Revision) {
 }
 
 // Puts these slots in from `start` on, unless that would spoil one of their lines.
-fn Draft.accept_if_allowed(edit self, start: Size, wanted: [Slot]) {
+fn Draft.accept_if_allowed(edit self, start: SlotIndex, wanted: [Slot]) {
   proved require start + wanted.size <= @slots.size
   proved require every at, slot in wanted { slot.line == @slots[start + at].line }
-  claim identical(@screen, old @screen)
+  claim @is_for_the_same_as(old self)
   claim @slots == old @slots
     or @slots == (old @slots)[..start] + wanted + (old @slots)[start + wanted.size..]
 
@@ -306,7 +284,7 @@ fn Draft.accept_if_allowed(edit self, start: Size, wanted: [Slot]) {
   }
 }
 
-fn overwrite(edit slots: List<Slot>, start: Size, wanted: [Slot]) {
+fn overwrite(edit slots: List<Slot>, start: SlotIndex, wanted: [Slot]) {
   proved require start + wanted.size <= slots.size
   claim slots == (old slots)[..start] + wanted + (old slots)[start + wanted.size..]
 
@@ -320,13 +298,7 @@ fn is_sound(line: Line, slots: [Slot], settings: Settings) -> Bool {
   if line.is_frozen { can_be_line(words, settings) } else { not words.is_empty() }
 }
 
-// To leave a line with only its punctuation is as good as emptying it.
-fn loses_every_word(line: Line, slots: [Slot]) -> Bool {
-  0 < line.words.count(shown => shown.word.is_punctuation()) < line.words.size
-    and words_of(line, slots, is_final: false).all(shown => shown.word.is_punctuation())
-}
-
-fn Draft.slots_of(self, line: Int) -> (Size, Size) {
+fn Draft.slots_of(self, line: Int) -> (SlotIndex, SlotIndex) {
   start = @slots.partition_point(slot => slot.line < line)
   (start, @slots.partition_point(slot => slot.line <= line))
 }
@@ -358,11 +330,7 @@ pub fn words_of(line: Line, slots: [Slot], is_final: Bool) -> List<ShownWord> {
 type Moves { leaving: Map<Text, Set<Int>> = Map(), arriving: Map<Text, Set<Int>> = Map() }
 
 fn Moves.new(revision: Revision, next_word_line: Int) -> Moves {
-  claim every slot in revision.slots {
-    if not slot.is_same_word and slot.heard is some(word) { result.arrives(word, slot.line) }
-  }
-
-  claim every each in revision.upcoming { result.arrives(each.word, next_word_line) }
+  claim result.cover(revision, next_word_line)
 
   var moves = Moves {}
   for at, slot in revision.slots {

@@ -61,6 +61,22 @@ spec fn are_safe(slots: [Slot], revision: Revision, next_word_line: Int) -> Bool
   }
 }
 
+spec fn Draft.is_safe(self) -> Bool { are_safe(@slots, @revision, @screen.next_word_line()) }
+
+// Nothing but the slots has changed.
+spec fn Draft.is_for_the_same_as(self, earlier: Draft) -> Bool {
+  identical(@screen, earlier.screen)
+    and identical(@revision, earlier.revision)
+    and @frozen == earlier.frozen
+}
+
+// Every word that the revision puts on a line, or that's still to come, is noted as arriving there.
+spec fn Moves.cover(self, revision: Revision, next_word_line: Int) -> Bool {
+  (every slot in revision.slots {
+    if not slot.is_same_word and slot.heard is some(word) { @arrives(word, slot.line) }
+  }) and every each in revision.upcoming { @arrives(each.word, next_word_line) }
+}
+
 spec fn Moves.arrives(self, word: Word, line: Int) -> Bool {
   word.spelling() is some(key) and @arriving.get(key) is some(lines) and lines.has(line)
 }
