@@ -337,7 +337,7 @@ fn Captioner.finish_utterance(edit self, heard: [Word], take revised: Revision) 
   // Words are only left over if no speech comes after them, on the open line or in the queue.
   is_followed = goes_on or @queue.has_speech()
   left = if is_followed { Leftovers.empty() } else { Leftovers.of(repaired, heard, @now) }
-  @screen.mark_missing_words(lines_missing_words(repaired, revised.moved_later, left.words.size))
+  @screen.mark_missing_words(lines_missing_words(repaired, revised.moved_later, left))
   if edit @proofreader is some(proofreader) {
     needed = proofreader.finish(heard, repaired, revised.upcoming, left, @screen.scrolled)
     for words in needed { @queue.outbox.send(words, @now) }
