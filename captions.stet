@@ -550,6 +550,8 @@ fn Captioner.scroll(edit self) -> Bool {
 }
 
 fn Captioner.clear_if_idle(edit self) {
+  claim gives_time_to_read(old @screen, @screen, @now) and leaves_frozen_lines(old @screen, @screen)
+
   delay = @screen.settings.clear_after else return
   if @queue.size() > 0 or @held_change is not none or @now - @quiet_since < delay { return }
   for line in @screen.lines {

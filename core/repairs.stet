@@ -26,6 +26,8 @@ type Draft {
   frozen: FrozenCorrections,
   // No line before this one may be repaired.
   first_line: Int,
+  // The open line, or else the next one.
+  next_word_line: Int,
   slots: List<Slot>,
 }
   claim spoil_no_line(@slots, @screen)
@@ -89,8 +91,9 @@ pub fn repair(screen: Screen, revision: Revision, is_final: Bool) -> List<Slot> 
   // Each repair restarts a line's reading time. If partial results could repair a frozen line,
   // a restless recognizer could keep it from ever scrolling. Nor may anything keep a wiped line up.
   frozen = if is_final { screen.settings.frozen_corrections } else { :nothing }
-  first_line = if frozen is :nothing { screen.next_word_line() } else { screen.first_unwiped() }
-  var draft = Draft { screen, revision, frozen, first_line, slots: revision.slots }
+  next_word_line = screen.next_word_line()
+  first_line = if frozen is :nothing { next_word_line } else { screen.first_unwiped() }
+  var draft = Draft { screen, revision, frozen, first_line, next_word_line, slots: revision.slots }
 
   // Most partial results have no words to repair, and then nothing asks which ones move.
   stretches =
@@ -98,7 +101,7 @@ pub fn repair(screen: Screen, revision: Revision, is_final: Bool) -> List<Slot> 
   moves = if stretches.is_empty() and frozen is :nothing {
     Moves {}
   } else {
-    Moves(revision, screen.next_word_line())
+    Moves(revision, next_word_line)
   }
 
   // Style comes last, so that a comma can't take the room that a word needs.
@@ -106,7 +109,6 @@ pub fn repair(screen: Screen, revision: Revision, is_final: Bool) -> List<Slot> 
   draft.repair_wording(stretches, moves)
   draft.repair_style(moves)
 
-  spec next_word_line = screen.next_word_line()
   prove every spelling: Text? {
     move_no_frozen_word(draft.slots, revision.upcoming, screen, spelling)
   } by {
@@ -185,12 +187,11 @@ fn gives(from: Slot, to: Slot) -> Bool {
 }
 
 fn Draft.repair_wording(edit self, stretches: [Stretch], moves: Moves) {
-  proved require @is_safe()
-    and (stretches.is_empty() or moves.cover(@revision, @screen.next_word_line()))
-  claim @is_safe() and @is_for_the_same_as(old self)
+  proved require @is_safe() and (stretches.is_empty() or moves.cover(@revision, @next_word_line))
+  claim @is_safe() and @differs_only_in_slots_from(old self)
 
   for stretch in stretches {
-    invariant @is_safe() and @is_for_the_same_as(old self)
+    invariant @is_safe() and @differs_only_in_slots_from(old self)
 
     wider = stretch.with_punctuation(@revision.slots)
     touched = @revision.slots[wider.start..wider.end]
@@ -206,10 +207,10 @@ fn Draft.cuts_off_frozen_words(self, stretch: Stretch) -> Bool {
     and not @is_open(@revision.slots[stretch.end - 1])
 }
 
-fn Draft.is_open(self, slot: Slot) -> Bool { slot.line == @screen.next_word_line() }
+fn Draft.is_open(self, slot: Slot) -> Bool { slot.line == @next_word_line }
 
 fn Draft.repair_words(edit self, stretch: Stretch) {
-  claim @is_for_the_same_as(old self) and @slots.size == (old @slots).size
+  claim @differs_only_in_slots_from(old self) and @slots.size == (old @slots).size
   claim every at, earlier in old @slots {
     keeps_its_word(@slots[at], earlier)
       or (stretch.start <= at < stretch.end
@@ -227,11 +228,11 @@ fn Draft.repair_words(edit self, stretch: Stretch) {
 
 fn Draft.repair_speakers(edit self) {
   proved require @is_safe()
-  claim @is_safe() and @is_for_the_same_as(old self)
+  claim @is_safe() and @differs_only_in_slots_from(old self)
 
   screen = @screen
   for line in screen.lines {
-    invariant @is_safe() and @is_for_the_same_as(old self)
+    invariant @is_safe() and @differs_only_in_slots_from(old self)
 
     if line.is_frozen and line.number >= @first_line { @repair_speaker(line) }
   }
@@ -239,7 +240,7 @@ fn Draft.repair_speakers(edit self) {
 
 // A frozen line can't be split, so it only changes its speaker if all of its words do.
 fn Draft.repair_speaker(edit self, line: Line) {
-  claim @is_for_the_same_as(old self) and @slots.size == (old @slots).size
+  claim @differs_only_in_slots_from(old self) and @slots.size == (old @slots).size
   claim every at, earlier in old @slots { keeps_its_word(@slots[at], earlier) }
 
   (start, end) = @slots_of(line.number)
@@ -267,7 +268,7 @@ fn Draft.repair_speaker(edit self, line: Line) {
 fn Draft.accept_if_allowed(edit self, start: SlotIndex, wanted: [Slot]) {
   proved require start + wanted.size <= @slots.size
   proved require every at, slot in wanted { slot.line == @slots[start + at].line }
-  claim @is_for_the_same_as(old self)
+  claim @differs_only_in_slots_from(old self)
   claim @slots == old @slots
     or @slots == (old @slots)[..start] + wanted + (old @slots)[start + wanted.size..]
 

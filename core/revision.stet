@@ -87,7 +87,7 @@ fn lay_out(
   proved require steps.count(step => step is not :inserted) == placed.size + waiting.size
   claim every line: Int { shown_on(result.0, line) == placed_on(placed, line) }
   claim same_words_agree(result.0)
-  spec keeps_all = every step in steps { step is :kept }
+  spec keeps_all = placed.size <= heard.size and every step in steps { step is :kept }
   claim if keeps_all { are_all_new(result.1, heard[placed.size..]) }
 
   var slots = List<Slot>(), upcoming = List<Upcoming>(), known_done = 0, heard_done = 0

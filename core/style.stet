@@ -5,12 +5,12 @@ part of repairs
 
 fn Draft.repair_style(edit self, moves: Moves) {
   proved require @is_safe() and same_words_agree(@revision.slots)
-  proved require @frozen is :nothing or moves.cover(@revision, @screen.next_word_line())
-  claim @is_safe() and @is_for_the_same_as(old self)
+  proved require @frozen is :nothing or moves.cover(@revision, @next_word_line)
+  claim @is_safe() and @differs_only_in_slots_from(old self)
 
   revision = @revision
   for at, slot in revision.slots {
-    invariant @is_safe() and @is_for_the_same_as(old self)
+    invariant @is_safe() and @differs_only_in_slots_from(old self)
 
     if @takes_restyled_word(slot) or @takes_other_punctuation(at, moves) {
       @accept_if_allowed(at, [Slot { ..slot, shown: slot.heard }])

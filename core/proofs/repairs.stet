@@ -61,13 +61,14 @@ spec fn are_safe(slots: [Slot], revision: Revision, next_word_line: Int) -> Bool
   }
 }
 
-spec fn Draft.is_safe(self) -> Bool { are_safe(@slots, @revision, @screen.next_word_line()) }
+spec fn Draft.is_safe(self) -> Bool { are_safe(@slots, @revision, @next_word_line) }
 
-// Nothing but the slots has changed.
-spec fn Draft.is_for_the_same_as(self, earlier: Draft) -> Bool {
+spec fn Draft.differs_only_in_slots_from(self, earlier: Draft) -> Bool {
   identical(@screen, earlier.screen)
     and identical(@revision, earlier.revision)
     and @frozen == earlier.frozen
+    and @first_line == earlier.first_line
+    and @next_word_line == earlier.next_word_line
 }
 
 // Every word that the revision puts on a line, or that's still to come, is noted as arriving there.
