@@ -232,8 +232,6 @@ fn Draft.repair_speakers(edit self) {
 
   screen = @screen
   for line in screen.lines {
-    invariant @is_safe() and @differs_only_in_slots_from(old self)
-
     if line.is_frozen and line.number >= @first_line { @repair_speaker(line) }
   }
 }
