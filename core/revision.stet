@@ -91,6 +91,7 @@ fn lay_out(
   claim if keeps_all { are_all_new(result.1, heard[placed.size..]) }
 
   var slots = List<Slot>(), upcoming = List<Upcoming>(), known_done = 0, heard_done = 0
+  slots.reserve(placed.size)
   for at, step in steps {
     invariant if keeps_all {
       known_done == at
