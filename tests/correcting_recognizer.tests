@@ -3,7 +3,7 @@
 // No two words have the same text here, and they keep their order. So the model aligns nothing: a
 // word that the viewer read is right if the final result has it.
 
-import captions { Captioner, Settings, View, Word }
+import captions { Settings, View, Word }
 import random
 import ./session { Call, Session, any_settings, any_word, is_minor, plain, revise }
 import ./viewer { Viewer }
@@ -150,7 +150,7 @@ test "just the corrections that are needed are sent, in their turn or else given
   limit = rng.below(12) * 1s
   minor_words = List.filled_by(rng.below(2) * 60, _ => "{rng.below(6)}U{rng.below(20)},")
   settings = Settings { ..any_settings(edit rng), correction_time_limit: limit, minor_words }
-  var session = Session { captioner: Captioner(settings), viewer: Viewer { settings } }
+  var session = Session(settings)
   has_wipes = rng.below(2) == 0
   for utterance in 0..6 {
     var heard = List<Word>()
@@ -193,7 +193,7 @@ test "just the corrections that are needed are sent, in their turn or else given
 test "every word of a final result is shown in a correction, or else in its turn" (seed: u64) {
   var rng = random.new(seed), heard = List<Word>(), said = List<Word>()
   settings = Settings { ..any_settings(edit rng), correction_time_limit: 10_000h }
-  var session = Session { captioner: Captioner(settings), viewer: Viewer { settings } }
+  var session = Session(settings)
   if rng.below(2) == 0 { session.breaks = random.new(seed) }
   (vocabulary, length) = (2 + rng.below(30), 3 + rng.below(60))
   for _ in 0..150 {
@@ -211,10 +211,10 @@ test "every word of a final result is shown in a correction, or else in its turn
         said.push(each)
       }
 
-      _ = session.call(:final_result, heard, 0s)
+      session.call(:final_result, heard, 0s)
       heard = rest
     } else if rng.below(4) > 0 {
-      _ = session.call(:partial, heard, rng.below(5) * 400ms)
+      session.call(:partial, heard, rng.below(5) * 400ms)
     }
   }
 

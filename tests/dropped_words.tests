@@ -79,11 +79,10 @@ test "a moved word is like any new one once more than 16 later words have left, 
   for _ in 0..10 {
     var session = with_breaks(edit rng)
     var heard = List.filled_by(20 + rng.below(20), at => any_word(edit rng, "w{at}"))
-    _ = session.call(:partial, heard, 0s)
-    while session.call(:tick, [], 1h).waiting_words > 0 {}
+    session.call(:partial, heard, 0s)
+    session.catch_up()
 
-    gone_lines = session.viewer.lines[..max(session.viewer.top, session.viewer.wiped)]
-    gone = gone_lines.sum(line => line.words.size)
+    gone = session.viewer.lines_gone().sum(line => line.words.size)
     later_gone = 14 + rng.below(8)
     if later_gone >= gone { continue }
 

@@ -2,7 +2,7 @@
 
 import captions { Captioner, Settings, ShownWord, View, Word }
 import random
-import ./session { Session, any_word, plain, revise }
+import ./session { any_session, any_word, plain, revise }
 import ./viewer { Viewer }
 
 // A word of an utterance as the viewer last saw it, and the number of its line.
@@ -50,13 +50,13 @@ test "a final result marks the showing lines that it has more words for, and no 
   seed: u64,
 ) {
   var rng = random.new(seed)
-  var session = Session(edit rng)
+  var session = any_session(edit rng)
   for utterance in 0..12 {
     var heard = List<Word>()
     for n in 0..rng.below(20) {
       word = any_word(edit rng, "u{utterance}-w{n}")
       revise(edit heard, edit rng, word)
-      _ = session.call(:partial, heard, rng.below(5) * 150ms)
+      session.call(:partial, heard, rng.below(5) * 150ms)
     }
 
     for n in 0..rng.below(4) {
@@ -66,7 +66,7 @@ test "a final result marks the showing lines that it has more words for, and no 
 
     before = session.call(:tick, [], 0s)
     view = session.call(:final_result, heard, 0s)
-    while session.call(:tick, [], 1h).waiting_words > 0 {}
+    session.catch_up()
 
     marked = marked_lines(view)
     found = gaps(heard.map(plain), seen_by(session.viewer, "u{utterance}-"))
@@ -90,11 +90,11 @@ test "a final result marks the showing lines that it has more words for, and no 
 
 test "a final result that only replaces or only reorders words marks no line" (seed: u64) {
   var rng = random.new(seed)
-  var session = Session(edit rng)
+  var session = any_session(edit rng)
   for utterance in 0..12 {
     var heard = List.filled_by(rng.below(15), n => any_word(edit rng, "u{utterance}w{n}"))
-    _ = session.call(:partial, heard, 0s)
-    while session.call(:tick, [], 1h).waiting_words > 0 {}
+    session.call(:partial, heard, 0s)
+    session.catch_up()
 
     last = copy heard.last()
     if rng.below(2) == 0 {

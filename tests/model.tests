@@ -3,10 +3,9 @@
 // The model aligns nothing, since it's told what the recognizer changed. So the recognizer here
 // makes one change at a time, and leaves frozen lines alone.
 
-import captions { Captioner, Line, Settings, ShownWord, Status, View, Word }
+import captions { Line, Settings, ShownWord, Status, View, Word }
 import random
-import ./session { Call, Session, any_call, any_settings, any_word, plain }
-import ./viewer { Viewer }
+import ./session { Call, Session, any_call, any_session, any_settings, any_word, plain }
 
 type Guess { word: Word, heard_at: Duration, steady_at: Duration }
 
@@ -195,7 +194,7 @@ fn Model.revise(edit self, edit rng: random.Rng, word: Word, now: Duration) {
 
 test "every frame is the model's, with its lag and its count of waiting words" (seed: u64) {
   var rng = random.new(seed)
-  var session = Session(edit rng)
+  var session = any_session(edit rng)
   var model = Model { settings: session.viewer.settings }
   pace = 50ms * (1 + rng.below(4))
   for n in 0..120 {
@@ -219,7 +218,7 @@ test "every frame is the model's, with its lag and its count of waiting words" (
 test "every frame is the model's when the screen is wiped" (seed: u64) {
   var rng = random.new(seed)
   settings = Settings { ..any_settings(edit rng), correction_time_limit: none }
-  var session = Session { captioner: Captioner(settings), viewer: Viewer { settings } }
+  var session = Session(settings)
   var model = Model { settings }
   for n in 0..120 {
     pause = rng.below(5) * (if rng.below(8) == 0 { 1s } else { 100ms })
@@ -240,7 +239,7 @@ test "every frame is the model's when the screen is wiped" (seed: u64) {
 // A partial result can't repair a frozen line, so the model isn't even told of these rewritings.
 test "new speech after a rewriting is held back and counted like any other" (seed: u64) {
   var rng = random.new(seed), rewritten = List<Word>(), replaced = 0
-  var session = Session(edit rng)
+  var session = any_session(edit rng)
   var model = Model { settings: session.viewer.settings }
   for n in 0..80 {
     pause = rng.below(5) * 200ms
@@ -278,7 +277,7 @@ test "a reply in the place of frozen words is held back and counted like any new
   seed: u64,
 ) {
   var rng = random.new(seed), rewritten = List<Word>(), replaced = 0, speaker = "Ana"
-  var session = Session(edit rng)
+  var session = any_session(edit rng)
   var model = Model { settings: session.viewer.settings }
   for n in 0..80 {
     pause = rng.below(5) * 400ms

@@ -1,10 +1,9 @@
 // Runs two captioners side by side, and gives just one of them punctuation that stands alone.
 
-import captions { Captioner, Settings, View, Word }
+import captions { Settings, View, Word }
 import random
 import ./helpers { drawn }
 import ./session { Call, Session, any_settings, any_word, revise }
-import ./viewer { Viewer }
 
 const punctuation: List<Text> = ["?", "!", ":", "«", "»", "…", "--"]
 
@@ -34,10 +33,6 @@ fn drawn_without_punctuation(take view: View) -> Text {
   drawn(view)
 }
 
-fn session_with(settings: Settings) -> Session {
-  Session { captioner: Captioner(settings), viewer: Viewer { settings } }
-}
-
 test "the words, their statuses and the lines' marks are the same with any punctuation" (
   seed: u64,
 ) {
@@ -51,7 +46,7 @@ test "the words, their statuses and the lines' marks are the same with any punct
     correction_time_limit: if rng.below(4) == 0 { 1h } else { none },
   }
 
-  var bare = session_with(settings), spaced = session_with(settings)
+  var bare = Session(settings), spaced = Session(settings)
   (vocabulary, length) = (2 + rng.below(60), 3 + rng.below(40))
   for _ in 0..60 {
     for _ in 0..1 + rng.below(3) {
@@ -63,8 +58,8 @@ test "the words, their statuses and the lines' marks are the same with any punct
     is_final = rng.below(length) == 0
     end = if rng.below(4) == 0 { rng.below(heard.size + 1) } else { heard.size }
     call = if is_final { Call.final_result } else { Call.partial }
-    _ = bare.call(call, heard[..end], 0s)
-    _ = spaced.call(call, punctuated(heard[..end], edit rng), 0s)
+    bare.call(call, heard[..end], 0s)
+    spaced.call(call, punctuated(heard[..end], edit rng), 0s)
     if is_final { heard.remove_range(0, end) }
 
     // A correction is sent to both or to neither. From then on they differ, since it may have
@@ -79,7 +74,7 @@ test "the words, their statuses and the lines' marks are the same with any punct
 test "words added before closing punctuation are timed just as they are with no space" (seed: u64) {
   var rng = random.new(seed), heard = List<Word>()
   settings = Settings { ..any_settings(edit rng), max_lines: 200 }
-  var joined = session_with(settings), spaced = session_with(settings)
+  var joined = Session(settings), spaced = Session(settings)
   for n in 0..60 {
     var call = if rng.below(10) == 0 { Call.wipe } else { Call.tick }
     var ending = List<Word>()

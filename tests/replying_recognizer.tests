@@ -59,8 +59,8 @@ test "a reply is shown once and in order, and no word gets another speaker's nam
       recognizer.heard.clear()
       earlier_words = session.viewer.words_read().size
     } else {
-      _ = session.call(:partial, recognizer.heard, rng.below(5) * 150ms)
-      for _ in 0..rng.below(3) { _ = session.call(:tick, [], 2s) }
+      session.call(:partial, recognizer.heard, rng.below(5) * 150ms)
+      for _ in 0..rng.below(3) { session.call(:tick, [], 2s) }
     }
 
     for word in session.viewer.words_read() {

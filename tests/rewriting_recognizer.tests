@@ -1,9 +1,9 @@
 // Runs the package against made-up recognizers that rewrite the last words shown as fewer.
 
-import captions { Captioner, Settings, View, Word }
+import captions { Captioner, Settings, Word }
 import random
 import ./helpers { drawn }
-import ./session { any_word, revise, with_breaks }
+import ./session { any_word, new_word, revise, with_breaks }
 
 // Each word that's said has a text of its own, so that the viewer can tell which one is missing or
 // doubled. One that repeats another differs from it only in its punctuation.
@@ -21,20 +21,15 @@ type Recognizer {
   has_reply: Bool = false,
 }
 
-fn Recognizer.new_word(edit self, edit rng: random.Rng) -> Word {
-  @said += 1
-  any_word(edit rng, "w{@said}")
-}
-
 fn Recognizer.repair(edit self, edit rng: random.Rng) -> Word {
-  word = @new_word(edit rng)
+  word = new_word(edit rng, edit @said)
   @repairs.add(word.text)
   word
 }
 
 // Adds a word, which may repeat a replaced one unless it's the first after a rewriting.
 fn Recognizer.speak(edit self, edit rng: random.Rng) {
-  var word = @new_word(edit rng)
+  var word = new_word(edit rng, edit @said)
   if @heard.size > @rewritten and rng.below(3) == 0 and rng.choice(@replaced) is some(earlier) {
     word.text = earlier.key() + "!".repeat(@said)
   }
@@ -105,18 +100,18 @@ test "after a rewriting, what's said is shown once and in order" (seed: u64) {
     match rng.below(8) {
       0 | 1 => recognizer.rewrite(edit rng, read_so_far)
       2 => for _ in 0..1 + rng.below(2) { recognizer.bring_back(edit rng) }
-      3 => _ = session.call(:partial, recognizer.falter(edit rng, read_so_far), 100ms)
+      3 => session.call(:partial, recognizer.falter(edit rng, read_so_far), 100ms)
       else => for _ in 0..1 + rng.below(3) { recognizer.speak(edit rng) }
     }
 
     is_last = rng.below(length) == 0
     pause = rng.below(5) * (if rng.below(4) == 0 { 1s } else { 100ms })
-    _ = session.call(if is_last { :final_result } else { :partial }, recognizer.heard, pause)
+    session.call(if is_last { :final_result } else { :partial }, recognizer.heard, pause)
     if is_last {
       recognizer = Recognizer { said: recognizer.said, repairs: recognizer.repairs }
     }
 
-    for _ in 0..rng.below(3) { _ = session.call(:tick, [], 2s) }
+    for _ in 0..rng.below(3) { session.call(:tick, [], 2s) }
   }
 
   session.finish(recognizer.heard)

@@ -2,7 +2,7 @@
 
 import captions { View, Word }
 import random
-import ./session { Call, Session, any_call, any_word, plain, revise, with_breaks }
+import ./session { Call, Session, any_call, any_session, any_word, plain, revise, with_breaks }
 
 const few_words: List<Text> = ["the", "The", "the,", "a", "no", "No!", "", "?"]
 
@@ -22,7 +22,7 @@ test "the rules hold however wildly the recognizer revises" (seed: u64) {
     }
 
     call = any_call(edit rng)
-    _ = session.call(call, heard, rng.below(5) * 150ms)
+    session.call(call, heard, rng.below(5) * 150ms)
     if call is :final_result { heard.clear() }
   }
 
@@ -38,7 +38,7 @@ test "every word is shown once and in order if the recognizer only adds to its g
     }
 
     call = any_call(edit rng)
-    _ = session.call(call, heard, rng.below(5) * 150ms)
+    session.call(call, heard, rng.below(5) * 150ms)
     if call is :final_result { heard.clear() }
   }
 
@@ -74,7 +74,7 @@ test "new speech is shown once and in order, however the words before it are rev
     texts = heard.map(plain)
     owed.extend(texts[new_speech_start(texts, read_so_far, edit passed_over)..])
     is_last = rng.below(length) == 0
-    _ = session.call(if is_last { :final_result } else { :partial }, heard, rng.below(5) * 150ms)
+    session.call(if is_last { :final_result } else { :partial }, heard, rng.below(5) * 150ms)
     if is_last { (heard, passed_over) = ([], Set()) }
   }
 
@@ -144,7 +144,7 @@ test "a frozen word isn't seen again when the recognizer reorders its words" (se
 // These words are about to start an utterance. If they're those of an abandoned guess whose start
 // has left, they're new speech. They then get texts of their own, and the old ones are returned.
 fn renew_if_abandoned(edit heard: [Word], session: Session) -> List<Word> {
-  gone = session.viewer.lines[..max(session.viewer.top, session.viewer.wiped)]
+  gone = session.viewer.lines_gone()
   has_left = gone.any(line => line.words.any(shown => shown.word == heard.first()))
   if not has_left or not session.finals[session.finals.size - 1].words.is_empty() { return [] }
 
@@ -162,12 +162,12 @@ test "no word is repeated or lost if a final result leaves some for the next utt
     heard.push(any_word(edit rng, "w{n}"))
     if rng.below(5) == 0 {
       rest = heard.split_off(rng.below(heard.size + 1))
-      _ = session.call(:final_result, heard, 0s)
+      session.call(:final_result, heard, 0s)
       heard = rest
       abandoned.extend(renew_if_abandoned(edit heard, session))
     }
 
-    _ = session.call(:partial, heard, rng.below(5) * 150ms)
+    session.call(:partial, heard, rng.below(5) * 150ms)
   }
 
   session.finish(heard)
@@ -183,12 +183,12 @@ test "no word is repeated or lost if the next utterance only starts like the lef
   var session = with_breaks(edit rng)
   for n in 0..60 {
     for count in 0..1 + rng.below(4) { heard.push(any_word(edit rng, "w{n}-{count}")) }
-    _ = session.call(:partial, heard, rng.below(5) * 150ms)
-    for _ in 0..rng.below(3) { _ = session.call(:tick, [], 2s) }
+    session.call(:partial, heard, rng.below(5) * 150ms)
+    for _ in 0..rng.below(3) { session.call(:tick, [], 2s) }
     if rng.below(3) > 0 { continue }
 
     rest = heard.split_off(first_cut + rng.below(heard.size - first_cut + 1))
-    _ = session.call(:final_result, heard, 0s)
+    session.call(:final_result, heard, 0s)
 
     // Any number of them come back, in any number of results, and then the speaker goes elsewhere.
     heard = copy rest[..rng.below(rest.size + 1)]
@@ -197,7 +197,7 @@ test "no word is repeated or lost if the next utterance only starts like the lef
       if sent == 0 { _ = renew_if_abandoned(edit heard, session) }
       if rng.below(2) > 0 { break }
       sent += rng.below(heard.size - sent + 1)
-      _ = session.call(:partial, heard[..sent], rng.below(2) * 100ms)
+      session.call(:partial, heard[..sent], rng.below(2) * 100ms)
     }
 
     // Those that didn't come back mustn't be left over again. The utterance after that wouldn't
@@ -248,17 +248,17 @@ test "an utterance is shown in full once the start of an abandoned guess has lef
   for _ in 0..20 {
     var session = with_breaks(edit rng)
     guess = List.filled_by(1 + rng.below(8), _ => any_word(edit rng, "w{rng.below(3)}"))
-    _ = session.call(:partial, guess, 0s)
-    while session.call(:tick, [], 1s).waiting_words > 0 {}
-    _ = session.call(:final_result, [], rng.below(3) * 2s)
-    for _ in 0..rng.below(3) { _ = session.call(:partial, [], 500ms) }
+    session.call(:partial, guess, 0s)
+    session.catch_up(1s)
+    session.call(:final_result, [], rng.below(3) * 2s)
+    for _ in 0..rng.below(3) { session.call(:partial, [], 500ms) }
 
     // While it's up, an utterance that repeats the guess goes on from it.
-    has_left = max(session.viewer.top, session.viewer.wiped) > 0
+    has_left = not session.viewer.lines_gone().is_empty()
     repeated = if has_left { 1 + rng.below(guess.size) } else { guess.size }
     added = List.filled_by(rng.below(4), _ => any_word(edit rng, "w{rng.below(3)}"))
     heard = guess[..repeated] + added
-    if rng.below(2) == 0 { _ = session.call(:partial, heard, 0s) }
+    if rng.below(2) == 0 { session.call(:partial, heard, 0s) }
     session.finish(heard)
     expect session.viewer.words_read() == guess + (if has_left { heard } else { added })
     expect session.viewer.has_had_no_correction()
@@ -270,10 +270,10 @@ test "no leftover word is repeated if some are misheard as they come back" (seed
   var session = with_breaks(edit rng)
   for n in 0..10 {
     var spoken = List.filled_by(3 + rng.below(14), at => any_word(edit rng, "w{n}-{at}"))
-    _ = session.call(:partial, spoken, 1s)
-    for _ in 0..rng.below(12) { _ = session.call(:tick, [], 2s) }
+    session.call(:partial, spoken, 1s)
+    for _ in 0..rng.below(12) { session.call(:tick, [], 2s) }
     cut = rng.below(spoken.size)
-    _ = session.call(:final_result, spoken[..cut], 0s)
+    session.call(:final_result, spoken[..cut], 0s)
     in_doubt.extend(renew_if_abandoned(edit spoken[cut..], session))
 
     // Any may be misheard but the first and the last, as long as the one before it wasn't.
@@ -292,7 +292,7 @@ test "no leftover word is repeated if some are misheard as they come back" (seed
     heard.extend(added)
     while sent < heard.size {
       sent = if sent == 0 { 1 } else { min(sent + 1 + rng.below(2) * rng.below(4), heard.size) }
-      _ = session.call(:partial, heard[..sent], rng.below(5) * 150ms)
+      session.call(:partial, heard[..sent], rng.below(5) * 150ms)
     }
 
     session.finish(if rng.below(2) == 0 { heard } else { spoken[cut..] + added })
@@ -306,7 +306,7 @@ test "no leftover word is repeated if some are misheard as they come back" (seed
 // A word that's moving along the open line is showing there and waiting too.
 test "a wipe neither loses nor repeats a word while the recognizer reorders them" (seed: u64) {
   var rng = random.new(seed), in_doubt = Set<Text>()
-  var session = Session(edit rng)
+  var session = any_session(edit rng)
   for utterance in 0..10 {
     var heard = List<Word>()
     for n in 0..1 + rng.below(3) {
@@ -314,8 +314,8 @@ test "a wipe neither loses nor repeats a word while the recognizer reorders them
         heard.push(Word { ..any_word(edit rng, "{utterance}-{n}-{count}"), speaker: "Ana" })
       }
 
-      _ = session.call(:partial, heard, 0s)
-      while session.call(:tick, [], 1h).waiting_words > 0 {}
+      session.call(:partial, heard, 0s)
+      session.catch_up()
 
       // One of the last words moves to the end, and the speaker may go on.
       heard.push(heard.remove(max(heard.size - 1 - rng.below(4), 0)))
@@ -331,7 +331,7 @@ test "a wipe neither loses nor repeats a word while the recognizer reorders them
         }
       }
 
-      _ = session.call(:wipe, [], rng.below(3) * 100ms)
+      session.call(:wipe, [], rng.below(3) * 100ms)
     }
 
     session.finish(heard)

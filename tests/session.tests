@@ -35,23 +35,29 @@ pub fn any_settings(edit rng: random.Rng) -> Settings {
   }
 }
 
-pub fn Session.new(edit rng: random.Rng) -> Session {
-  settings = any_settings(edit rng)
+pub fn Session.new(settings: Settings) -> Session {
   Session { captioner: Captioner(settings), viewer: Viewer { settings } }
 }
 
+pub fn any_session(edit rng: random.Rng) -> Session { Session(any_settings(edit rng)) }
+
 // Half of these sessions wipe the screen now and then.
 pub fn with_breaks(edit rng: random.Rng) -> Session {
-  var session = Session(edit rng)
+  var session = any_session(edit rng)
   if rng.below(2) == 0 { session.breaks = random.new(u64(rng.below(1 << 32))) }
   session
 }
 
 // Returns the call's own view, even if a wipe follows it.
-pub fn Session.call(edit self, call: Call, heard: [Word], pause: Duration) -> View {
+pub fn Session.call(edit self, call: Call, heard: [Word], pause: Duration) -> ignorable View {
   view = @watch_call(call, heard, pause)
   if edit @breaks is some(rng) and rng.below(6) == 0 { _ = @watch_call(:wipe, [], 0s) }
   view
+}
+
+// Lets time pass, in steps of this length, until no word is waiting.
+pub fn Session.catch_up(edit self, pause: Duration = 1h) {
+  while @call(:tick, [], pause).waiting_words > 0 {}
 }
 
 fn Session.watch_call(edit self, call: Call, heard: [Word], pause: Duration) -> View {
@@ -142,6 +148,12 @@ pub fn any_call(edit rng: random.Rng) -> Call {
 
 pub fn any_word(edit rng: random.Rng, text: Str) -> Word {
   Word { text, width: rng.below(8), speaker: if rng.below(8) == 0 { "Ben" } else { "Ana" } }
+}
+
+// A word with a text of its own. `said` counts those that have been made.
+pub fn new_word(edit rng: random.Rng, edit said: Int) -> Word {
+  said += 1
+  any_word(edit rng, "w{said}")
 }
 
 // Changes a guess in one way or another, but keeps the order of the words that stay.

@@ -33,7 +33,7 @@ test "the confirmed words can be read off the final results, in order" (seed: u6
     word = any_word(edit rng, "u{session.finals.size}w{rng.below(3)}")
     if rng.below(12) == 0 { rng.shuffle(edit heard) } else { revise(edit heard, edit rng, word) }
     call = any_call(edit rng)
-    _ = session.call(call, heard, rng.below(5) * 150ms)
+    session.call(call, heard, rng.below(5) * 150ms)
     if call is :final_result { heard.clear() }
   }
 

@@ -114,6 +114,9 @@ fn Viewer.has_read_top_line(self, now: Duration) -> Bool {
     and (@top < @wiped or now - @top_since >= @settings.time_per_word * line.words.size)
 }
 
+// The lines that have left or been wiped.
+pub fn Viewer.lines_gone(self) -> [SeenLine] { @lines[..max(@top, @wiped)] }
+
 // Every word of speech so far, as it last looked.
 pub fn Viewer.shown_words(self) -> List<ShownWord> {
   @lines.filter(line => not line.is_correction).flat_map(line => line.words)
