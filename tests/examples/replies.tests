@@ -1,7 +1,7 @@
 // Results that replace or drop the last words shown, and then go on to another speaker.
 
 import captions { Settings }
-import ./helpers { Run, showing, untimed }
+import ../support/run { Run, showing, untimed }
 
 const meet = "we will meet again at"
 

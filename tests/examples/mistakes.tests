@@ -1,7 +1,7 @@
 // Which corrections a viewer needs, given what they've read and the final result.
 
-import ../core/mistakes
-import ./helpers { script }
+import ../../core/mistakes
+import ../support/run { script }
 
 fn needed(seen: Text, final_result: Text) -> List<Text> {
   heard = script(final_result)

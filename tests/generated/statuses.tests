@@ -2,7 +2,8 @@
 
 import captions { Word }
 import random
-import ./session { any_call, any_word, plain, revise, with_breaks }
+import ../support/guesses { any_word, plain, revise }
+import ../support/session { any_call, with_breaks }
 
 fn meaning(word: Word) -> (Text, Text) { (word.speaker, plain(word)) }
 

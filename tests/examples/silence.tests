@@ -1,5 +1,7 @@
+// Clearing the screen in a silence.
+
 import captions { Settings }
-import ./helpers { showing, untimed }
+import ../support/run { showing, untimed }
 
 test "finished captions scroll away in a silence, and the next words start a fresh line" {
   var run = untimed(Settings { line_width: 7 })

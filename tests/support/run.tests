@@ -1,3 +1,5 @@
+// Drives the examples, which give their results and their screens as text.
+
 import captions { Captioner, FrozenCorrections, Settings, View, Word }
 
 // Reads a text such as "hello Ben: hi there" as words that are one unit wide for each character.

@@ -1,9 +1,6 @@
 // New speech that repeats a word which an earlier result dropped, and which is still on the screen.
 
-import captions { Word }
-import random
-import ./helpers { Run, drawn, showing }
-import ./session { Call, any_word, with_breaks }
+import ../support/run { Run, showing }
 
 const sum_in_words = "two thousand five hundred and twenty five dollars"
 
@@ -69,40 +66,4 @@ test "a word is new speech if the same result drops it from far back" {
   run.partial(0s, "{each("no", "um")} {committee}{each("", " money")}")
   expect run.final_result(12s, "{committee} no money left.")
     == "the last three months of this / year and we have no money left."
-}
-
-// One result drops a word and has it again later. A second captioner gets a new word there instead.
-test "a moved word is like any new one once more than 16 later words have left, and no sooner" (
-  seed: u64,
-) {
-  var rng = random.new(seed)
-  for _ in 0..10 {
-    var session = with_breaks(edit rng)
-    var heard = List.filled_by(20 + rng.below(20), at => any_word(edit rng, "w{at}"))
-    session.call(:partial, heard, 0s)
-    session.catch_up()
-
-    gone = session.viewer.lines_gone().sum(line => line.words.size)
-    later_gone = 14 + rng.below(8)
-    if later_gone >= gone { continue }
-
-    moved = heard.remove(gone - 1 - later_gone)
-    to = heard.size - rng.below(4)
-    heard.insert(to, Word { ..moved, text: "{moved.text}!" })
-    var other_session = copy session, other_heard = copy heard
-    other_heard[to].text = "new"
-
-    call = if rng.below(2) == 0 { Call.partial } else { Call.final_result }
-    var view = session.call(call, heard, 0s), other = other_session.call(call, other_heard, 0s)
-    for _ in 0..3 {
-      if later_gone > 16 {
-        expect drawn(view).replace(heard[to].text, "new") == drawn(other)
-        expect view.waiting_words == other.waiting_words
-      } else {
-        expect not session.viewer.words_read().has(heard[to])
-      }
-
-      (view, other) = (session.call(:tick, [], 1h), other_session.call(:tick, [], 1h))
-    }
-  }
 }

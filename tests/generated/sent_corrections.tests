@@ -5,8 +5,9 @@
 
 import captions { Settings, View, Word }
 import random
-import ./session { Call, Session, any_settings, any_word, is_minor, plain, revise }
-import ./viewer { Viewer }
+import ../support/guesses { any_word, plain, revise }
+import ../support/session { Call, Session, any_settings, is_minor }
+import ../support/viewer { Viewer }
 
 // A call, and how much had been said and shown by the end of it.
 type Frame { now: Duration, view: View, is_final: Bool, finals: Size, lines: Size, speech: Size }
@@ -34,7 +35,7 @@ fn record(edit session: Session, call: Call, heard: [Word], pause: Duration) -> 
 
 fn utterance_of(word: Word) -> Int { plain(word).cut('u').0.to_int() else panic("it has one") }
 
-// The corrections that the ticket's rules call for.
+// The corrections that a viewer who has read `seen` needs, by the rules in README.md.
 fn corrections(seen: [Word], heard: [Word], settings: Settings) -> List<List<Word>> {
   var is_sent = List.filled(heard.size, false), start = 0, wrong = List<Word>()
   for at in 0..=seen.size {

@@ -1,5 +1,7 @@
+// Partial results, and how their words are held back.
+
 import captions { Settings, TimeWentBack }
-import ./helpers { standard, untimed }
+import ../support/run { standard, untimed }
 
 test "a guess shows once it has held still, and is provisional until the final result" {
   var run = untimed(Settings { line_width: 40 })

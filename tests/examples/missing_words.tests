@@ -1,7 +1,7 @@
 // Words that a final result inserts too late to show.
 
 import captions { FrozenCorrections, Settings }
-import ./helpers { Run, settled, showing, standard }
+import ../support/run { Run, settled, showing, standard }
 
 test "a line that a word is missing from is marked by the final result, until it leaves" {
   var run = Run()

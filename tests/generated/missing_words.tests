@@ -2,8 +2,9 @@
 
 import captions { Captioner, Settings, ShownWord, View, Word }
 import random
-import ./session { any_session, any_word, plain, revise }
-import ./viewer { Viewer }
+import ../support/guesses { any_word, plain, revise }
+import ../support/session { any_session }
+import ../support/viewer { Viewer }
 
 // A word of an utterance as the viewer last saw it, and the number of its line.
 type Seen { text: Text, line: Int }

@@ -1,8 +1,8 @@
 // Corrections that are sent on lines of their own, when the right words came too late.
 
 import captions { Delay, Settings }
-import ./helpers { Run, script, sending, standard }
-import ./session { Call }
+import ../support/run { Run, script, sending, standard }
+import ../support/session { Call }
 
 const guilty = "the jury found the man guilty of all charges"
 const not_guilty = "The jury found the man not guilty of all charges."

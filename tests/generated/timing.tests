@@ -5,7 +5,8 @@
 
 import captions { Line, Settings, ShownWord, Status, View, Word }
 import random
-import ./session { Call, Session, any_call, any_session, any_settings, any_word, plain }
+import ../support/guesses { any_word, plain }
+import ../support/session { Call, Session, any_call, any_session, any_settings }
 
 type Guess { word: Word, heard_at: Duration, steady_at: Duration }
 

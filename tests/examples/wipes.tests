@@ -1,7 +1,7 @@
 // Wiping the screen for a break.
 
 import captions { Delay, Settings, TimeWentBack }
-import ./helpers { Run, script, sending, standard }
+import ../support/run { Run, script, sending, standard }
 
 test "a wipe empties the screen, and the line numbers go on" {
   var run = Run(Settings { ..standard, clear_after: each<Delay?>(5s, none) })

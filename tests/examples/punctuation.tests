@@ -1,7 +1,7 @@
 // Punctuation that stands alone, as French has before "?" and "!".
 
 import captions { Settings }
-import ./helpers { Run, settled, showing, standard }
+import ../support/run { Run, settled, showing, standard }
 
 test "the words that are added before a question mark are shown after a wipe" {
   var run = Run()

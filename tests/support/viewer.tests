@@ -130,3 +130,14 @@ pub fn Viewer.has_had_no_correction(self) -> Bool {
 
 // How many words have been shown, with those of corrections.
 pub fn Viewer.word_count(self) -> Int { @lines.sum(line => line.words.size) }
+
+// Checks that no word turns up away from its frozen line, where each word has a text of its own.
+// `homes` has the frozen line that each word has been seen on.
+pub fn check_homes(edit homes: Map<Text, Int>, view: View) {
+  for line in view.lines.filter(each => not each.is_correction) {
+    for shown in line.words {
+      expect (homes.get(shown.word.text) else line.number) == line.number
+      if line.is_frozen { homes[shown.word.text] = line.number }
+    }
+  }
+}

@@ -3,7 +3,8 @@
 
 import captions { Word }
 import random
-import ./session { any_word, with_breaks }
+import ../support/guesses { any_word }
+import ../support/session { with_breaks }
 
 const speakers: List<Text> = ["Ana", "Ben", "Cy"]
 

@@ -1,9 +1,10 @@
-// Runs the package against made-up recognizers that tidy the words before their last one, while the
-// speaker says the dropped words again.
+// Runs the package against made-up recognizers that drop words, while the speaker says them again.
 
 import captions { Word }
 import random
-import ./session { new_word, with_breaks }
+import ../support/guesses { any_word, new_word }
+import ../support/run { drawn }
+import ../support/session { Call, with_breaks }
 
 // Each word that's said has a text of its own. One that repeats another differs from it only in its
 // punctuation.
@@ -82,5 +83,41 @@ test "after a rewriting that keeps the last words, the next result may repeat an
     session.catch_up()
     expect session.viewer.words_read().last_items(added.size + 1) == spoken.last_items(1) + added
     session.finish(rewritten + added)
+  }
+}
+
+// One result drops a word and has it again later. A second captioner gets a new word there instead.
+test "a moved word is like any new one once more than 16 later words have left, and no sooner" (
+  seed: u64,
+) {
+  var rng = random.new(seed)
+  for _ in 0..10 {
+    var session = with_breaks(edit rng)
+    var heard = List.filled_by(20 + rng.below(20), at => any_word(edit rng, "w{at}"))
+    session.call(:partial, heard, 0s)
+    session.catch_up()
+
+    gone = session.viewer.lines_gone().sum(line => line.words.size)
+    later_gone = 14 + rng.below(8)
+    if later_gone >= gone { continue }
+
+    moved = heard.remove(gone - 1 - later_gone)
+    to = heard.size - rng.below(4)
+    heard.insert(to, Word { ..moved, text: "{moved.text}!" })
+    var other_session = copy session, other_heard = copy heard
+    other_heard[to].text = "new"
+
+    call = if rng.below(2) == 0 { Call.partial } else { Call.final_result }
+    var view = session.call(call, heard, 0s), other = other_session.call(call, other_heard, 0s)
+    for _ in 0..3 {
+      if later_gone > 16 {
+        expect drawn(view).replace(heard[to].text, "new") == drawn(other)
+        expect view.waiting_words == other.waiting_words
+      } else {
+        expect not session.viewer.words_read().has(heard[to])
+      }
+
+      (view, other) = (session.call(:tick, [], 1h), other_session.call(:tick, [], 1h))
+    }
   }
 }

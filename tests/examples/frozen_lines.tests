@@ -1,5 +1,7 @@
+// What a frozen line takes from a later result, and what it keeps.
+
 import captions { FrozenCorrections }
-import ./helpers { showing }
+import ../support/run { showing }
 
 test "a repair that fits is shown in place, but only when it's final" {
   var run = showing("we mist the last bus", line_width: 13)

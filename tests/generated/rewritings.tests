@@ -2,8 +2,9 @@
 
 import captions { Captioner, Settings, Word }
 import random
-import ./helpers { drawn }
-import ./session { any_word, new_word, revise, with_breaks }
+import ../support/guesses { any_word, new_word, revise }
+import ../support/run { drawn }
+import ../support/session { with_breaks }
 
 // Each word that's said has a text of its own, so that the viewer can tell which one is missing or
 // doubled. One that repeats another differs from it only in its punctuation.

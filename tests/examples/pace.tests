@@ -1,3 +1,5 @@
+// Keeping up with a fast speaker.
+
 import captions { Captioner, Settings, Word }
 
 test "with the default settings, the captions keep up with 200 words a minute" {

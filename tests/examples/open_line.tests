@@ -1,5 +1,7 @@
+// Repairs of the open line, and how they are held back.
+
 import captions { Settings }
-import ./helpers { Run, showing, untimed }
+import ../support/run { Run, showing, untimed }
 
 test "a repair shows once it has held still, and new words wait for it" {
   var run = showing("I can recognize")

@@ -1,5 +1,7 @@
+// Final results and the transcript.
+
 import captions { Captioner, Settings, TimeWentBack, Utterance }
-import ./helpers { Run, standard, untimed }
+import ../support/run { Run, standard, untimed }
 
 test "a final result shows at once, and the same speaker carries on along the line" {
   var run = untimed(Settings { line_width: 20 })

@@ -2,8 +2,9 @@
 
 import captions { Settings, View, Word }
 import random
-import ./helpers { drawn }
-import ./session { Call, Session, any_settings, any_word, revise }
+import ../support/guesses { any_word, revise }
+import ../support/run { drawn }
+import ../support/session { Call, Session, any_settings }
 
 const punctuation: List<Text> = ["?", "!", ":", "«", "»", "…", "--"]
 

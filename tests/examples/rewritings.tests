@@ -2,7 +2,7 @@
 // m".
 
 import captions { Settings }
-import ./helpers { Run, showing }
+import ../support/run { Run, showing }
 
 const meet = "we will meet again at"
 

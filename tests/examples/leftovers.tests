@@ -1,5 +1,7 @@
+// Words that a final result stops short of, and that the next utterance may start with.
+
 import captions { Delay, Settings }
-import ./helpers { Run, showing, standard, untimed }
+import ../support/run { Run, showing, standard, untimed }
 
 test "words that a final result leaves for the next utterance aren't shown twice" {
   var run = showing("okay so we go", line_width: 7)
