@@ -68,13 +68,19 @@ fn checked_cost(steps: [Step], before: [Text], after: [Text]) -> Cost {
 
 type Sound = ah | oh | um
 
-test "no alignment is cheaper" (first: List<Sound>, second: List<Sound>) {
+test "no alignment is cheaper than the one that align finds" (
+  first: List<Sound>,
+  second: List<Sound>,
+) {
   before = first.first_items(6).map(sound => "{sound.name}")
   after = second.first_items(7).map(sound => "{sound.name}")
   expect checked_cost(align(before, after), before, after) == least_cost(before, after)
 }
 
-test "the band loses nothing against the whole table" (first: List<Sound>, second: List<Sound>) {
+test "aligning in a band loses nothing against the whole table" (
+  first: List<Sound>,
+  second: List<Sound>,
+) {
   before = first.map(sound => "{sound.name}")
   after = second.map(sound => "{sound.name}")
   whole = search(before, after, max_lost: before.size)

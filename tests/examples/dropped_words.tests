@@ -14,14 +14,14 @@ test "new speech follows a rewriting that keeps the last word shown" {
     == "~two ~thousand ~five ~hundred ~and / ~twenty ~five ~dollars ~and ~nobody"
 }
 
-test "so do the words that a final result adds" {
+test "a final result's new words follow a rewriting that keeps the last word shown" {
   var run = showing(sum_in_words, line_width: 32)
   run.partial(1s, "2525 dollars")
   expect run.final_result(1.4s, "2525 dollars for five.")
     == "#two #thousand #five #hundred #and / #twenty #five dollars for five."
 }
 
-test "new speech may repeat the word that the rewriting kept" {
+test "new speech may repeat the word that a rewriting kept" {
   var run = showing(sum_in_words, line_width: 32)
   run.partial(1s, "2525 dollars")
   run.partial(1.4s, "2525 dollars plus ten dollars")
@@ -42,7 +42,7 @@ test "a waiting word isn't given up for one that was dropped" {
   expect run.view_at(1.3s).waiting_words == 1
 }
 
-test "nothing is shown twice when the recognizer goes back on such a rewriting" {
+test "nothing is shown twice when a rewriting that kept the last word is undone" {
   var run = showing("pay five dollars fifty five dollars", line_width: 22)
   run.partial(1s, "pay 5 55 dollars")
   run.partial(1.4s, "pay five dollars fifty five euros now")

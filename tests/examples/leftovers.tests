@@ -62,7 +62,7 @@ test "an abandoned utterance uses up no words of the next, though they start ali
   expect read_on(edit run).ends_with("want pizza now")
 }
 
-test "nor do the words that a final result rewrote" {
+test "the words that a final result rewrote use up no words of the next utterance" {
   var run = showing("it came to a hundred and twenty five dollars", line_width: 24)
   run.final_result(1s, "it came to $125")
   run.final_result(1.5s, "hundred people came")
@@ -188,7 +188,7 @@ test "leftovers that come back as they were aren't taken for later ones with a m
     == "okay so we go on / and we sit on it"
 }
 
-test "two different words in a row are new speech" {
+test "two different words in a row among the leftovers are new speech" {
   var run = after_thanks()
   build_up(edit run, "we all go with", 0.2s)
   expect run.second_line_at(run.now + 0.3s) == "budget for next year all go with"
@@ -232,7 +232,7 @@ test "no word leaves a frozen line if the last leftover word is said again" {
   expect run.final_result(4s, "This budget is late.") == "next is the budget this budget / is late."
 }
 
-test "nor is a right word outdated" {
+test "no right word is outdated if the last leftover word is said again" {
   var run = Run()
   run.partial(0s, "now for the weather tomorrow thunderstorms and")
   run.final_result(1s, "Now for the weather tomorrow.")
@@ -252,7 +252,7 @@ test "an abandoned guess that has left the screen takes no word of the next utte
   expect run.view_at(11s).waiting_words == 0
 }
 
-test "a wiped line has left even while it's up, but one that's only showing hasn't" {
+test "an abandoned guess is carried over while it's showing, but not once it's wiped" {
   var run = Run()
   run.partial(0s, "no word yet")
   run.final_result(1s, "")

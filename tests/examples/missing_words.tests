@@ -81,7 +81,7 @@ test "a word is missing even if the words that are carried over have one like it
     == "he was found guilty of the ^ / manslaughter. He did not speak."
 }
 
-test "so is a result's last word, if it's taken for one that's left over" {
+test "a result's last word is missing if it's taken for one that's left over" {
   var run = showing("okay so we go on up now", line_width: 13)
   run.final_result(1s, "okay")
   expect run.final_result(1s, "so go now") == "okay so go / #on #up #now ^"

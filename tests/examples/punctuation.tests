@@ -17,7 +17,7 @@ test "the words that are added before a question mark are shown after a wipe" {
     == "demain soir avec nous {ending}"
 }
 
-test "they're held back and counted like any new speech" {
+test "words added before a question mark are held back and counted like any new speech" {
   var run = Run()
   added = "demain soir avec nous chez mes parents pour le repas".words().list()
   run.partial(0s, "Tu viens ?")
@@ -52,14 +52,14 @@ test "punctuation is put into a frozen line that takes everything" {
     == "Bonjour à tous ! Et bienvenue / ensemble."
 }
 
-test "nor does it take the place of a word that's carried over" {
+test "punctuation doesn't take the place of a word that's carried over" {
   var run = showing("bonjour à tous nous allons parler du budget", line_width: 32)
   run.final_result(1s, "Bonjour à tous !")
   expect run.final_result(2s, "Nous allons parler du budget.")
     == "bonjour à tous nous allons / parler du budget."
 }
 
-test "a word in the place of wiped punctuation is new speech, and so is one after a rewriting or a reply" {
+test "a word in the place of wiped punctuation is new speech, even after a rewriting or a reply" {
   var run = Run()
   run.partial(0s, "à dix heures trente ?")
   run.wipe(3s)

@@ -48,7 +48,7 @@ test "a reply is a repair if that can be shown" {
 }
 
 // Sends these endings three seconds apart, the last as the final result, and returns the screen.
-fn after_endings(endings: List<Text>) -> Text {
+fn after_replies(endings: List<Text>) -> Text {
   var run = after_ten_thirty()
   for ending in endings[..endings.size - 1] { run.partial(run.now + 3s, "{meet} {ending}") }
   run.final_result(run.now + 3s, "{meet} {endings[endings.size - 1]}")
@@ -56,7 +56,7 @@ fn after_endings(endings: List<Text>) -> Text {
 }
 
 // A reply goes on like any other speech, and may then repeat a replaced word or be repaired.
-test after_endings {
+test after_replies {
   ["10:30am Ben: in", "10:30am Ben: in a tent"]                => "#a #m / Ben: in a tent"
   ["ten Ben: in", "ten Ben: in a tent"]                        => "#a #m / Ben: in a tent"
   ["10:30am Ben: sound", "10:30am Ben: sounds good"]           => "#a #m / Ben: sounds good"
@@ -66,20 +66,20 @@ test after_endings {
 }
 
 // It may come after an earlier rewriting, or after the replier's own first words.
-test after_endings {
+test after_replies {
   ["10:30am", "10:30am so", "10:30am Ben: it's a", "10:30am Ben: it's a deal"] => "#a #m #so / Ben: it's a deal"
   ["ten thirty a m Ben: sound", "10:30am Ben: sounds good"]                    => "#a #m / Ben: sounds good"
   ["ten thirty a m Ben: so", "10:30am Ben: oh Ana: yes"]                       => "Ben: #so / yes"
 }
 
 // Nothing is shown twice if the dropped words come back, under either name.
-test after_endings {
+test after_replies {
   ["ten Ben: no", "ten thirteen a m"]   => "a m / Ben: #no"
   ["ten Ben: no", "ten Ben: dirty a m"] => "Ben: a m / Ben: #no"
 }
 
 // What may be a change of label is still taken for one.
-test after_endings {
+test after_replies {
   ["10:30am Ben: what a plan"] => "we will meet again at #ten #thirty / Ben: a plan"
   ["Ben: ten 30"]              => "we will meet again at #ten #thirty / #a #m"
 }

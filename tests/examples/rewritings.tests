@@ -27,7 +27,7 @@ test "the words after a rewriting are held back, counted and shown" {
     == "we will meet again at 10:30am / unless it rains."
 }
 
-test "new speech may repeat a replaced word" {
+test "new speech may repeat a word that a rewriting replaced" {
   var run = rewritten_as("10:30am")
   run.partial(1.4s, "{meet} 10:30am in a tent")
   expect run.second_line_at(1.7s) == "a m in a tent"
@@ -61,7 +61,7 @@ test "a replaced word that's the first to be added is the same word coming back"
   expect run.screen_at(1.7s) == "~we ~sold ~it ~for ~about ~twenty ~five / ~dollars ~each"
 }
 
-test "a word that the rewriting itself adds is taken for part of it" {
+test "a word that a rewriting itself adds is taken for part of it" {
   var run = rewritten_as("10:30am unless")
   run.partial(1.4s, "{meet} 10:30am unless it")
   run.partial(1.8s, "{meet} 10:30am unless it rains")
@@ -173,7 +173,7 @@ test "a rewriting that the open line has shown doesn't outdate a later word in i
     == "we #should #start ^ / #with #that #one / Ben: Yes. ^"
 }
 
-test "nor does one that was never shown, once other words have been put in among its own" {
+test "a rewriting that was never shown outdates no word once others are put in among its own" {
   var run = Run()
   run.partial(0s, "to the shop")
   run.partial(0.4s, "no no")

@@ -7,6 +7,12 @@ import ../support/session { Call }
 const guilty = "the jury found the man guilty of all charges"
 const not_guilty = "The jury found the man not guilty of all charges."
 
+// This is long enough for the verdict to have left long ago.
+const rest = "and the judge thanked them for their work over the past three weeks"
+  + " and said that they were free to go home to their families"
+
+const revised = "the jury found the man not guilty of all charges {rest}"
+
 fn after_verdict(settings: Settings) -> Run {
   var run = Run(settings)
   run.partial(0s, guilty)
@@ -31,10 +37,7 @@ test "corrections are off by default" {
   expect run.screen_at(3s) == "the jury found the man guilty of ^ / all charges."
 }
 
-test "a line that left long ago is compared as it last looked" {
-  rest = "and the judge thanked them for their work over the past three weeks"
-    + " and said that they were free to go home to their families"
-  revised = "the jury found the man not guilty of all charges {rest}"
+test "a correction is sent for a line that left long ago, as that line last looked" {
   var run = Run(sending)
   run.partial(0s, "{guilty} {rest}")
   run.partial(8s, revised)
@@ -42,7 +45,7 @@ test "a line that left long ago is compared as it last looked" {
   expect run.final_result(9s, revised) == "to their families / » man not guilty"
 }
 
-test "nothing is sent for what's put right in place, or for a change of case" {
+test "no correction is sent for what's repaired in place, or for a change of case" {
   var run = Run(sending)
   run.partial(0s, guilty)
   expect run.final_result(1s, "The jury found the woman guilty of all ten charges.")
@@ -215,7 +218,7 @@ test "a carried-over word that was wrong is corrected by the result that has it"
   expect run.screen_at(3s) == "» is not guilty. / » We won't start"
 }
 
-test "a result's last word isn't matched with a leftover word that repeats it" {
+test "no correction comes of matching a result's last word with a leftover that repeats it" {
   var run = Run(Settings { ..sending, frozen_corrections: :nothing })
   run.partial(0s, "the man is guilty and the woman is guilty")
   run.final_result(1s, "That man is guilty.")
@@ -224,10 +227,7 @@ test "a result's last word isn't matched with a leftover word that repeats it" {
   expect run.view_at(2.3s).waiting_words == 0
 }
 
-test "leftover words that left long ago are compared as they last looked" {
-  rest = "and the judge thanked them for their work over the past three weeks"
-    + " and said that they were free to go home to their families"
-  revised = "the jury found the man not guilty of all charges {rest}"
+test "a correction is sent for leftover words that left long ago, as they last looked" {
   var run = Run(sending)
   run.partial(0s, "so now {guilty} {rest}")
   run.partial(8s, "so now then {revised}")

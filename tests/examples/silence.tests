@@ -20,7 +20,7 @@ test "clearing never cuts the reading time short" {
   expect run.screen_at(2s) == ""
 }
 
-test "an unfinished utterance stays up" {
+test "an unfinished utterance stays up in a silence" {
   var run = showing("and then")
   expect run.screen_at(1h) == "~and ~then"
 }

@@ -35,7 +35,7 @@ test "the utterance goes on after a wipe, without the wiped words" {
   expect run.captioner.transcript_text() == "Ana: We will start with the budget for next year.\n"
 }
 
-test "words that are being held back appear when they would have" {
+test "words that are being held back at a wipe appear when they would have" {
   var run = Run()
   run.partial(0s, "we will start")
   run.partial(2.9s, "we will start with the budget")
@@ -45,7 +45,7 @@ test "words that are being held back appear when they would have" {
   expect run.screen_at(3.2s) == "~with ~the ~budget"
 }
 
-test "a change that was being held back comes too late" {
+test "a held change comes too late once its line is wiped" {
   var run = Run()
   run.partial(0s, "good mourning")
   run.partial(2.9s, "good morning everyone")
@@ -54,7 +54,7 @@ test "a change that was being held back comes too late" {
   expect run.screen_at(3.2s) == "~everyone"
 }
 
-test "a word that was only waiting behind such a change appears at once" {
+test "a word that was only waiting behind a held change appears at once after a wipe" {
   var run = Run()
   run.partial(0s, "good mourning")
   run.partial(2.7s, "good mourning everyone")
@@ -71,7 +71,7 @@ test "a final result that disagrees with a wiped line sends a correction, which 
   expect run.view.corrections_given_up == 0
 }
 
-test "with corrections off, the screen stays empty" {
+test "with corrections off, a final result that disagrees with a wiped line shows nothing" {
   var run = Run()
   run.partial(0s, "the man is guilty")
   expect run.wipe(3s) == ""
@@ -79,7 +79,7 @@ test "with corrections off, the screen stays empty" {
   expect run.screen_at(6.9s) == "" and run.wipe(7s) == ""
 }
 
-test "a correction that has begun is shown to its end" {
+test "a correction that has begun is shown to its end after a wipe" {
   var run = Run(Settings { ..sending, line_width: 8, max_lines: 1, time_per_word: 1h })
   run.partial(0s, "he is in")
   run.wipe(3s)
@@ -190,7 +190,7 @@ test "a reply that was being held back as a change to a wiped line is new speech
     == "Ben: Sounds good then, Ana."
 }
 
-test "what follows such a reply is shown, even if it repeats a word that was replaced" {
+test "what follows a reply that a wipe made new speech is shown, even a replaced word" {
   var run = Run()
   run.partial(0s, "at ten thirty a m")
   run.partial(2.9s, "at 10:30am Ben: in")

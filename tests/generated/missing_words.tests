@@ -142,7 +142,9 @@ test "captions with no mark and no outdated word read just as the final result d
 }
 
 // The same, but one guess is settled as several final results, and each may put in or move words.
-test "they read as the final results do, even when words are carried over" (seed: u64) {
+test "captions with no sign read as the final results do, even when words are carried over" (
+  seed: u64,
+) {
   var rng = random.new(seed)
   for _ in 0..100 {
     var captioner = Captioner(Settings { line_width: rng.below(24), max_lines: 100, hold_time: 0s })

@@ -92,6 +92,8 @@ fn Recognizer.falter(edit self, edit rng: random.Rng, read_so_far: [Word]) -> Li
   guess
 }
 
+// This fails on about one seed in 10,000, such as 11633, 12883 and 22681. The owner accepts that as
+// a limit (README.md), and wants the test kept as strict.
 test "after a rewriting, what's said is shown once and in order" (seed: u64) {
   var rng = random.new(seed), recognizer = Recognizer {}
   var session = with_breaks(edit rng)

@@ -193,7 +193,7 @@ fn Model.revise(edit self, edit rng: random.Rng, word: Word, now: Duration) {
   }
 }
 
-test "every frame is the model's, with its lag and its count of waiting words" (seed: u64) {
+test "every frame is the timing model's, with its lag and its count of waiting words" (seed: u64) {
   var rng = random.new(seed)
   var session = any_session(edit rng)
   var model = Model { settings: session.viewer.settings }
@@ -216,7 +216,7 @@ test "every frame is the model's, with its lag and its count of waiting words" (
 
 // A change to a wiped line stays in the later results, but is never shown. This model sends no
 // correction for it, and knows no replies, so those are checked by the recognizers made for them.
-test "every frame is the model's when the screen is wiped" (seed: u64) {
+test "every frame is the timing model's when the screen is wiped" (seed: u64) {
   var rng = random.new(seed)
   settings = Settings { ..any_settings(edit rng), correction_time_limit: none }
   var session = Session(settings)
