@@ -12,12 +12,12 @@ pub module
 
 part proofs/captions
 
-import ./core/repairs { drop_repeats, gain, reading, spoil_no_line, words_of }
 import ./core/held_change { HeldChange, hold_start }
 import ./core/leftovers { Leftovers }
 import ./core/missing { lines_missing_words }
 import ./core/proofreader { Proofreader }
 import ./core/queue { Queue, Upcoming, Waiting }
+import ./core/repairs { drop_repeats, gain, reading, spoil_no_line, words_of }
 import ./core/reply { AsSpeech }
 import ./core/revision { Revision, only_adds }
 import ./core/rules {
@@ -114,6 +114,7 @@ pub fn Captioner.add_partial(edit self, heard: [Word], now: Duration) -> View fa
 
   @set_time(now)
 
+  // Punctuation alone isn't shown after leftover words that may yet be carried over.
   guess = if @utterance.leftovers.are_undecided_by(heard) { heard[..0] } else { heard }
   @carry_over(guess)
   waiting = @queue.take_provisional()
@@ -332,7 +333,6 @@ fn Captioner.finish_utterance(edit self, heard: [Word], take revised: Revision) 
   @queue.add(revised.upcoming, is_final: true, now: @now)
   goes_on = @queue.has_speech()
   @repair_lines(repaired)
-  spec slots = repaired
 
   // Words are only left over if no speech comes after them, on the open line or in the queue.
   is_followed = goes_on or @queue.has_speech()
@@ -356,7 +356,7 @@ fn Captioner.finish_utterance(edit self, heard: [Word], take revised: Revision) 
     repairs.repaired_lines_have_no_hop(
       old @screen,
       @screen,
-      slots,
+      repaired,
       (old revised).upcoming,
       revised.upcoming,
       spelling,
@@ -365,7 +365,7 @@ fn Captioner.finish_utterance(edit self, heard: [Word], take revised: Revision) 
   }
 
   prove every spelling: Text? { keeps_wiped_lines(old @screen, @screen, spelling) } by {
-    repairs.wiped_lines_gain_nothing(old @screen, @screen, slots, spelling)
+    repairs.wiped_lines_gain_nothing(old @screen, @screen, repaired, spelling)
   }
 }
 

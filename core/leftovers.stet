@@ -10,7 +10,7 @@
 
 import ./align { Outcome, align, heard_count, kept_end, outcomes_of }
 import ./boundary { Boundary, Versions }
-import ./punctuation { Keys, WordCount, align_words, has_word }
+import ./punctuation { Keys, WordCount, align_words, first_word, has_word }
 import ./slots { Placed, Slot, heard_end, keys_of }
 import ./words { Word }
 
@@ -19,6 +19,8 @@ const lifetime = 2s
 
 pub type Leftovers {
   pub readonly words: List<Placed> = [],
+  // The first of them that's a real word.
+  first: Placed? = none,
   // When the final result arrived.
   left_at: Duration = 0s,
   // Whether it had no words at all.
@@ -29,12 +31,13 @@ pub fn Leftovers.empty() -> Leftovers { Leftovers {} }
 
 // The last words shown, if a final result stops short of them and its repairs didn't remove them.
 pub fn Leftovers.of(repaired: [Slot], heard: [Word], now: Duration) -> Leftovers {
-  words = repaired[heard_end(repaired)..].filter_map(slot => Placed {
-    word: try slot.shown,
-    line: slot.line,
-  })
-
-  Leftovers { words, left_at: now, is_abandoned: not has_word(heard) }
+  slots = repaired[heard_end(repaired)..]
+  Leftovers {
+    words: slots.filter_map(slot => slot.placed()),
+    first: slots.first_where(slot => slot.shows_word())?.placed(),
+    left_at: now,
+    is_abandoned: not has_word(heard),
+  }
 }
 
 // Only a word can tell whether they're being carried over, so punctuation alone settles nothing.
@@ -45,8 +48,8 @@ pub fn Leftovers.are_undecided_by(self, heard: [Word]) -> Bool {
 // Whether an utterance that starts with this result goes on from them. The lines before
 // `first_line` have left or been wiped.
 pub fn Leftovers.are_carried_over_by(self, heard: [Word], now: Duration, first_line: Int) -> Bool {
-  first = @words.first_where(each => not each.word.is_punctuation()) else return false
-  first_heard = heard.first_where(word => not word.is_punctuation()) else return false
+  first = @first else return false
+  first_heard = first_word(heard) else return false
 
   // Nothing is carried over from an abandoned guess whose start the viewer can't see any more.
   is_forgotten = now - @left_at > lifetime or (@is_abandoned and first.line < first_line)

@@ -2,7 +2,7 @@
 // words would put that right.
 
 import ./align { outcomes_of }
-import ./punctuation { Keys, align_words }
+import ./punctuation { Keys, align_words, has_word }
 import ./words { Word }
 
 // The words from `start` up to `end`.
@@ -26,10 +26,10 @@ pub fn corrections_for(
   var spans = List<Span>()
   for mistake in find(seen, heard, leftovers) {
     // The result has only stopped short of these words.
-    if heard[mistake.heard.start..].all(word => word.is_punctuation()) { continue }
+    if not has_word(heard[mistake.heard.start..]) { continue }
 
-    differing = mistake.seen.of(seen) + mistake.heard.of(heard)
-    if differing.all(word => minor_keys.has(word.key()) or word.is_punctuation()) { continue }
+    differing = Keys.of(mistake.seen.of(seen) + mistake.heard.of(heard))
+    if differing.words().all(key => minor_keys.has(key)) { continue }
 
     span = mistake.with_neighbors(seen, heard)
     if span.is_empty() { continue }

@@ -41,9 +41,7 @@ pub fn Proofreader.finish(
 ) -> List<List<Word>> {
   var shown = replace(edit @gone, [])
   for slot in slots {
-    if slot.line >= top_line and slot.shown is some(word) {
-      shown.push(Placed { word, line: slot.line })
-    }
+    if slot.line >= top_line and slot.placed() is some(placed) { shown.push(placed) }
   }
 
   @leftovers = copy shown.last_items(leftovers.count_among(shown, heard))

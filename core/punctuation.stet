@@ -11,7 +11,11 @@ import ./words { Word, is_only_punctuation }
 // A number of real words, or the position that comes after that many.
 pub type WordCount = Size
 
-pub fn has_word(words: [Word]) -> Bool { words.any(word => not word.is_punctuation()) }
+pub fn first_word(words: [Word]) -> read Word? {
+  words.first_where(word => not word.is_punctuation())
+}
+
+pub fn has_word(words: [Word]) -> Bool { first_word(words) is not none }
 
 // The keys of some Words, in both counts.
 pub type Keys {
@@ -42,6 +46,8 @@ pub fn Keys.words_before(self, index: Size) -> WordCount {
   if @fewer is none { index } else { @all[..index].count(key => not is_only_punctuation(key)) }
 }
 
+pub fn Keys.places(self) -> WordPlaces { WordPlaces.of(@all, key => not is_only_punctuation(key)) }
+
 // Where the real words are in a list that has other things too.
 pub type WordPlaces { indexes: List<Size> }
 
@@ -54,8 +60,6 @@ pub fn WordPlaces.of<T>(items: [T], is_word: fn(T) -> Bool) -> WordPlaces {
 
   WordPlaces { indexes }
 }
-
-pub fn WordPlaces.count(self) -> WordCount { @indexes.size }
 
 pub fn WordPlaces.words_before(self, index: Size) -> WordCount {
   @indexes.partition_point(each => each < index)

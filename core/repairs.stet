@@ -214,7 +214,7 @@ fn Draft.repair_words(edit self, stretch: Stretch) {
   claim every at, earlier in old @slots {
     keeps_its_word(@slots[at], earlier)
       or (stretch.start <= at < stretch.end
-        and not earlier.is_punctuation
+        and earlier.changes_word()
         and is_repaired(@slots[at], earlier))
   }
 

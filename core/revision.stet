@@ -70,7 +70,7 @@ pub fn Revision.new(
   shown_words = WordPlaces.of(slots, slot => slot.shows_word())
   var revision = Revision { slots, upcoming, shown_words, boundaries }
   revision.distant_end = revision.end_of_distant_words(first_line)
-  revision.note_moves(moves)
+  revision.note_moves(moves, keys)
   revision.note_earlier_moves(waiting, keys)
   revision.word_keys = keys.into_words()
   revision
@@ -132,27 +132,28 @@ fn Revision.end_of_distant_words(self, first_line: Int) -> SlotIndex {
 }
 
 // Finds the slots of the words that have moved, and tells each that's upcoming where it came from.
-fn Revision.note_moves(edit self, moves: [Reordering]) {
+// `keys` are the result's.
+fn Revision.note_moves(edit self, moves: [Reordering], keys: Keys) {
   claim @slots == old @slots and if moves.is_empty() { @upcoming == old @upcoming }
 
   if moves.is_empty() { return }
   in_slots = WordPlaces.of(@slots, slot => slot.hears_word())
-  in_upcoming = WordPlaces.of(@upcoming, each => not each.word.is_punctuation())
+  in_result = keys.places()
+  first_upcoming = keys.all.size - @upcoming.size
   for move in moves {
     // A word that was only waiting has no slot.
     from = @shown_words.index_of(move.from) else continue
     if from < @distant_end { continue }
 
     @moved_later.push(Move { from, to: in_slots.index_of(move.to) })
-    if move.to >= in_slots.count()
-        and in_upcoming.index_of(move.to - in_slots.count()) is some(at) {
-      @upcoming[at].moved_from = from
+    if in_result.index_of(move.to) is some(at) and at >= first_upcoming {
+      @upcoming[at - first_upcoming].moved_from = from
     }
   }
 }
 
 // A word that was already waiting to move is known twice, so the alignment may keep it, and find no
-// move. `keys` are the result's.
+// move.
 fn Revision.note_earlier_moves(edit self, waiting: [Waiting], keys: Keys) {
   claim @slots == old @slots
   claim if (every each in waiting { not each.is_reordered }) { @upcoming == old @upcoming }

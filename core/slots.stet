@@ -41,6 +41,8 @@ pub fn Slot.shows_word(self) -> Bool { @shown is not none and not @is_punctuatio
 
 pub fn Slot.hears_word(self) -> Bool { @heard is not none and not @is_punctuation }
 
+pub fn Slot.placed(self) -> Placed? { Placed { word: try @shown, line: @line } }
+
 pub fn Slot.heard_word(self) -> read Word? {
   if @is_punctuation { return none }
   try @heard
