@@ -551,6 +551,9 @@ fn Captioner.scroll(edit self) -> Bool {
 
 fn Captioner.clear_if_idle(edit self) {
   claim gives_time_to_read(old @screen, @screen, @now) and leaves_frozen_lines(old @screen, @screen)
+  claim @all_words() == (old self).all_words()
+  claim if (old self).shows_all_it_can() { @shows_all_it_can() }
+  claim if (old @screen).has_no_stale_line(@now) { @screen.has_no_stale_line(@now) }
 
   delay = @screen.settings.clear_after else return
   if @queue.size() > 0 or @held_change is not none or @now - @quiet_since < delay { return }
