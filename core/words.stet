@@ -75,7 +75,9 @@ fn trim_punctuation(text: Str) -> Text {
   bare
 }
 
-pub fn Word.has_key_of(self, other: Word) -> Bool { @text == other.text or @key() == other.key() }
+internal fn Word.has_key_of(self, other: Word) -> Bool {
+  @text == other.text or @key() == other.key()
+}
 
 pub fn Word.says_the_same_as(self, other: Word) -> Bool {
   @speaker == other.speaker and @has_key_of(other)
